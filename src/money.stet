@@ -1,0 +1,129 @@
+// Reads and writes amounts of money as whole cents.
+
+import unicode
+
+pub type Cents = Int where 0 <= it
+
+pub table AmountError | message: Str {
+  not_an_amount       | "isn't an amount"
+  too_many_decimals   | "has more than two decimals"
+  negative            | "is negative"
+  too_large           | "is too large"
+}
+
+spec fn are_digits(text: [u8]) -> Bool {
+  every byte in text { '0' <= byte <= '9' }
+}
+
+// What the digits on each side of a decimal mark are worth, in cents.
+spec fn is_worth(whole: [u8], decimals: [u8], cents: Int) -> Bool {
+  units = value_of_digits(whole, 10)
+  fraction = value_of_digits(decimals, 10)
+  match decimals.size {
+    0 => cents == units * 100
+    1 => cents == units * 100 + fraction * 10
+    2 => cents == units * 100 + fraction
+    else => false
+  }
+}
+
+spec fn is_readable(whole: [u8], decimals: [u8]) -> Bool {
+  fraction = value_of_digits(decimals, 10) * (if decimals.size == 1 { 10 } else { 1 })
+  are_digits(whole)
+    and are_digits(decimals)
+    and whole.size + decimals.size > 0
+    and decimals.size <= 2
+    and value_of_digits(whole, 10) * 100 + fraction <= Int.max_value()
+}
+
+fn to_cents(whole: [u8], decimals: [u8]) -> Cents {
+  claim if succeeds { is_worth(whole, decimals, result) }
+  claim succeeds == is_readable(whole, decimals)
+
+  if not (whole.all(b => b.is_digit()) and decimals.all(b => b.is_digit())) {
+    fail AmountError.not_an_amount
+  }
+
+  if whole.is_empty() and decimals.is_empty() { fail AmountError.not_an_amount }
+  if decimals.size > 2 { fail AmountError.too_many_decimals }
+
+  fraction = digits_value(decimals) * (if decimals.size == 1 { 10 } else { 1 })
+  cents = digits_value(whole).checked_mul(100) else fail AmountError.too_large
+  cents.checked_add(fraction) else fail AmountError.too_large
+}
+
+fn digits_value(digits: [u8]) -> Int {
+  if digits.is_empty() { return 0 }
+  digits.parse_digits(10) else fail AmountError.too_large
+}
+
+// Removes the marks between thousands. They have to be in their places, so that a mistyped decimal
+// mark can't multiply the amount.
+fn ungrouped(whole: [u8], mark: u8) -> List<u8> {
+  if not whole.has(mark) { return copy whole }
+
+  groups = whole.split(mark).list()
+  is_grouped =
+    1 <= groups[0].size <= 3 and groups[0][0] != '0' and groups[1..].all(group => group.size == 3)
+  if not is_grouped { fail AmountError.not_an_amount }
+
+  whole.filter(byte => byte != mark)
+}
+
+// Reads a number such as 12.5, 1,234.50 or 1.234,50. A comma is the decimal mark only if it's
+// followed by the number's last one or two digits.
+pub fn parse_number(number: [u8]) -> Cents {
+  // A plain number with up to two decimals is read exactly.
+  claim if not number.has(',') and succeeds {
+    is_worth(number.cut('.').0, number.cut('.').1 else [], result)
+  }
+
+  // Such a number is never refused, unless it's too large to store.
+  claim if is_readable(number.cut('.').0, number.cut('.').1 else []) { succeeds }
+
+  // Nothing that ends in a point and three or more digits is ever read.
+  claim every point in 0..number.size - 3 {
+    if number[point] == '.' and are_digits(number[point + 1..]) { fails }
+  }
+
+  if number.cut(',') is (whole, some(decimals))
+      and 1 <= decimals.size <= 2
+      and not decimals.has('.') {
+    return to_cents(ungrouped(whole, '.'), decimals)
+  }
+
+  (whole, decimals) = number.cut('.')
+  to_cents(ungrouped(whole, ','), decimals else [])
+}
+
+// Only these count as currencies, because any three letters would also take "TOTAL VAT 2.00".
+const currency_names: List<Text> = """
+  aed ars aud brl cad chf clp cny cop czk dkk egp eur gbp hkd huf idr ils inr isk jpy kes krw mxn
+  myr ngn nok nzd php pln ron sar sek sgd thb try twd usd vnd zar
+  us$ a$ au$ c$ ca$ hk$ mx$ nz$ r$ s$
+  """.words()
+  .map(word => copy word)
+
+fn is_currency(text: Str) -> Bool {
+  text.words().all(word => {
+    word.char_list().all(c => unicode.category(c) is :currency_symbol)
+      or currency_names.has(word.lower_ascii())
+  })
+}
+
+// Reads a total as a receipt gives it, such as "$1,234.50" or "12,5 EUR (incl. VAT)".
+pub fn parse_total(text: Str) -> Cents {
+  (amount, _) = text.cut_text(" (")
+  (before, rest) = unicode.split_prefix_where(amount, c => not (c.is_digit() or c == '.'))
+  (number, after) = unicode.split_prefix_where(rest, c => c.is_digit() or c is '.' | ',')
+  if not (is_currency(before.replace("-", " ")) and is_currency(after)) {
+    fail AmountError.not_an_amount
+  }
+
+  cents = parse_number(number)
+  if before.has('-') { fail AmountError.negative }
+
+  cents
+}
+
+pub fn format(cents: Cents) -> Text { "{cents / 100}.{(cents % 100).zero_pad(2)}" }
