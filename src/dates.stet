@@ -1,0 +1,67 @@
+// Reads a date as a receipt gives it.
+
+import time
+
+// Which number comes first in a date such as 03/04/2027.
+pub type DateOrder = month_first | day_first
+
+const weekday_names: [Str; 7] = [
+  "Monday", "Tuesday", "Wednesday", "Thursday", "Friday", "Saturday", "Sunday",
+]
+
+const digits = ascii_set("0123456789")
+const letters = ascii_set_where(c => c is 'a'..='z' | 'A'..='Z')
+
+// The position of the name that `word` spells out, or shortens to three or more letters.
+fn find_name(names: [Str], word: Str) -> Size? {
+  if word.size < 3 { return none }
+  names.find_where(name => name.first_bytes(word.size).equals_no_case_ascii(word))
+}
+
+fn is_filler(word: Str) -> Bool {
+  word.lower_ascii() is "st" | "nd" | "rd" | "th" | "of"
+    or find_name(weekday_names, word) is not none
+}
+
+// The runs of digits and of letters that come before any time of day.
+fn date_words(text: Str) -> List<Str> {
+  (before_colon, minutes) = text.cut(':')
+  date = if minutes is none { text } else { before_colon.trim_end_chars(digits) }
+
+  var words = List<Str>(), at = 0
+  while at < date.size {
+    end = max(date.skip(at, digits), date.skip(at, letters))
+    if end > at and not is_filler(date[at..end]) { words.push(date[at..end]) }
+    at = max(end, at + 1)
+  }
+
+  words
+}
+
+fn date_of(year: Str, month: Str, day: Str) -> time.Date? {
+  if year.size is not (2 | 4) { return none }
+
+  century = if year.size == 2 { 2000 } else { 0 }
+  month_number =
+    find_name(time.month_names, month).map(index => index + 1) else month.parse_digits(10)
+  time.Date.of(century + (try year.parse_digits(10)), try month_number, try day.parse_digits(10))
+}
+
+// Reads the date that `text` begins with, such as 2027-01-05, "Tue, 5th Jan 2027 14:02" or 1/5/27.
+// `order` only decides a date that's valid both ways. One with dots is taken to be European.
+pub fn parse_date(text: Str, order: DateOrder) -> time.Date? {
+  words = date_words(text)
+  [first, second, third, ..] = words else return none
+  if first.size == 4 and first.parse_digits(10) is not none { return date_of(first, second, third) }
+
+  // In "Jan 5 - 10, 2027", the 10 isn't a year.
+  if third.size == 2 and words[3..].any(word => word.parse_digits(10) is not none) { return none }
+
+  day_first = date_of(third, second, first)
+  month_first = date_of(third, first, second)
+  if order is :day_first or text.contains("{first}.{second}.") {
+    day_first else month_first
+  } else {
+    month_first else day_first
+  }
+}

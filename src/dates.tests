@@ -1,0 +1,53 @@
+fn shown(text: Str, order: DateOrder) -> Text {
+  parse_date(text, order).map(date => "{date}") else "none"
+}
+
+test "the usual ways to write a date all agree" {
+  text = each(
+    "2027-01-05",
+    "2027/1/5",
+    "2027-01-05T23:59:00-08:00",
+    "5 Jan 2027",
+    "05-JAN-27",
+    "05.01.2027",
+    "January 5, 2027 at 3:04 PM",
+    "Tuesday, 5th of January 2027",
+    "Jan. 5, 2027 3pm",
+    "5 Jan 27 10:30",
+  )
+  expect shown(text, each(DateOrder.all)) == "2027-01-05"
+}
+
+test "the order only decides a date that's valid both ways" {
+  expect shown("03/04/2027", :month_first) == "2027-03-04"
+  expect shown("03/04/2027", :day_first) == "2027-04-03"
+  expect shown(each("13/04/27", "04/13/27"), each(DateOrder.all)) == "2027-04-13"
+}
+
+test "an impossible or partial date isn't read" {
+  text = each(
+    "",
+    "yesterday",
+    "2027-02-29",
+    "2027-13-01",
+    "13/13/2027",
+    "January 2027",
+    "Jan 5 10:30",
+    "Jan 5 - 10, 2027",
+    "1/5/202",
+    "5 Janitor 2027",
+    "1/99999999999999999999/2027",
+    "5 月 2027",
+  )
+  expect shown(text, each(DateOrder.all)) == "none"
+}
+
+test "any date reads back" (date: time.Date, order: DateOrder) {
+  year = date.year.zero_pad(4)
+  month = time.month_names[date.month - 1]
+  expect parse_date("{date}", order) == date
+  expect parse_date("{month} {date.day}, {year}", order) == date
+  expect parse_date("{date.day} {month} {year}", order) == date
+  expect parse_date("{date.day}/{date.month}/{year}", :day_first) == date
+  expect parse_date("{date.month}/{date.day}/{year}", :month_first) == date
+}
