@@ -1,0 +1,72 @@
+// Decides which receipts are duplicates, and which submission of each is the original.
+
+import ./receipt { Identity }
+
+// When a submission reached the mailbox, and when its sender says it was sent.
+pub data Timing { arrived: Moment?, sent: Moment? }
+
+pub data Entry { identity: Identity, timing: Timing }
+
+// An unknown time comes after every known one.
+fn is_sooner(a: Moment?, b: Moment?) -> Bool {
+  first = a else return false
+  second = b else return true
+  first < second
+}
+
+// The sender's own time only breaks a tie.
+fn Timing.is_before(self, other: Timing) -> Bool {
+  if @arrived == other.arrived { return is_sooner(@sent, other.sent) }
+  is_sooner(@arrived, other.arrived)
+}
+
+spec fn is_earliest(entries: [Entry], original: Int, other: Int) -> Bool {
+  0 <= original < entries.size
+    and 0 <= other < entries.size
+    and entries[original].identity == entries[other].identity
+    and (entries[original].timing.is_before(entries[other].timing)
+      or (entries[original].timing == entries[other].timing and original <= other))
+}
+
+// Returns the position of each entry's original, which is its own unless it's a duplicate.
+pub fn find_originals(entries: [Entry]) -> List<Size> {
+  claim result.size == entries.size
+
+  // Each entry's original is the same receipt and is no later. A tie goes to the first in the list.
+  claim every at in 0..entries.size { is_earliest(entries, result[at], at) }
+
+  // No copy of a receipt escapes its group, and no other receipt joins it.
+  claim every a in 0..entries.size {
+    every b in 0..entries.size {
+      (result[a] == result[b]) == (entries[a].identity == entries[b].identity)
+    }
+  }
+
+  // Nobody is blamed for a receipt that they handed in before its original arrived.
+  claim every at in 0..entries.size {
+    if entries[at].timing.arrived is some(mine) {
+      entries[result[at]].timing.arrived is some(theirs) and theirs <= mine
+    }
+  }
+
+  var earliest = Map<Identity, Size>()
+  for at, entry in entries {
+    invariant every identity, original in earliest {
+      original < at and entries[original].identity == identity
+    }
+
+    invariant every done in 0..at {
+      earliest.get(entries[done].identity) is some(original)
+        and is_earliest(entries, original, done)
+    }
+
+    is_first = match earliest.get(entry.identity) {
+      some(original) => entry.timing.is_before(entries[original].timing)
+      none => true
+    }
+
+    if is_first { earliest[entry.identity] = at }
+  }
+
+  entries.map(entry => earliest[entry.identity])
+}
