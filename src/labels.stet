@@ -1,0 +1,165 @@
+// Finds the labelled values in a text's lines, such as "Total: $12.50".
+
+import unicode
+import ./dates
+import ./money
+import ./receipt
+
+pub table Field | title: Str {
+  vendor        | "vendor"
+  date          | "date"
+  total         | "total"
+  number        | "receipt number"
+}
+
+// A receipt may give a field under several labels. The lowest rank is the one that counts.
+pub data Mention { field: Field, rank: Size, value: Text }
+
+// A phrase runs straight into its value. A bare noun has other uses, as in "Order: two coffees".
+type Style = label | phrase | bare_noun
+
+type Label { text: Text, field: Field, rank: Size, style: Style }
+
+fn labels_for(field: Field, rank: Size, texts: Str, style: Style = :label) -> List<Label> {
+  texts.split_text(", ").map(text => Label { text, field, rank, style })
+}
+
+fn number_labels(noun: Str, rank: Size) -> List<Label> {
+  [" #", "#", " no", " no.", " number", " id"].flat_map(
+    suffix => labels_for(:number, rank, noun + suffix)
+  ) + labels_for(:number, rank + 4, noun, :bare_noun)
+}
+
+const known_labels: List<Label> = labels_for(
+  :vendor,
+  0,
+  "vendor, vendor name, merchant, merchant name",
+)
+  + labels_for(:vendor, 1, "store, store name, shop, seller, sold by, supplier")
+  + labels_for(:vendor, 2, "receipt from, your receipt from, invoice from", :phrase)
+  + labels_for(:vendor, 3, "thank you for shopping at, thanks for shopping at", :phrase)
+  + labels_for(:date, 0, "date, receipt date, purchase date, date of purchase, transaction date")
+  + labels_for(:date, 1, "date paid, payment date, paid on")
+  + labels_for(:date, 2, "invoice date, date of issue, order date")
+  + labels_for(:total, 0, "grand total")
+  + labels_for(:total, 1, "total, total amount, order total, total incl. vat, total (incl. vat)")
+  + labels_for(:total, 2, "total paid, amount paid, total charged, amount charged")
+  + labels_for(:total, 3, "total due, amount due, amount")
+  + number_labels("receipt", 0)
+  + number_labels("invoice", 1)
+  + number_labels("order", 2)
+  + number_labels("transaction", 3)
+
+fn Label.begins(self, cell: Str) -> Bool {
+  cell.first_bytes(@text.size).equals_no_case_ascii(@text)
+    and (@text.ends_with("#") or @text.ends_with(".") or not continues_word(cell, @text.size))
+}
+
+fn continues_word(text: Str, at: Size) -> Bool {
+  text.get(at) is some(byte) and (byte.is_letter() or byte.is_digit())
+}
+
+// A label and what follows it. `has_gap` is true if they're laid out in columns.
+type Labelled { label: Label, value: Text, has_colon: Bool, has_gap: Bool }
+
+const dots_and_spaces = ascii_set(". \t")
+
+fn split_label(cell: Str) -> Labelled? {
+  label = try known_labels.filter(known => known.begins(cell)).max_by(known => known.text.size)
+  after = cell[label.text.size..]
+  has_leader = after.trim_start().starts_with("..")
+  rest = if has_leader { after.trim_start_chars(dots_and_spaces) } else { after.trim_start() }
+  Labelled {
+    label,
+    value: rest.trim_prefix(":").words().list().join(" "),
+    has_colon: rest.starts_with(":"),
+    has_gap: has_leader or after.starts_with("\t") or after.starts_with("  "),
+  }
+}
+
+// Whether `value` has the field's form. That tells a field from prose, such as "Total savings $3".
+fn has_form_of(field: Field, value: Str) -> Bool {
+  match field {
+    :vendor => true
+    :date => dates.parse_date(value, :month_first) is not none
+    :number => value.words().all(word => word.bytes.any(byte => byte.is_digit()))
+    :total => {
+      _ = money.parse_total(value) catch e { return e is not :not_an_amount }
+      true
+    }
+  }
+}
+
+fn Labelled.mention(self) -> Mention? {
+  if receipt.normalize(@value).is_empty() { return none }
+
+  is_field = match @label.style {
+    :phrase => true
+    :label if @has_colon => true
+    :label if @label.field is :vendor => @has_gap
+    :label | :bare_noun => has_form_of(@label.field, @value)
+  }
+
+  if is_field {
+    Mention { field: @label.field, rank: @label.rank, value: @value }
+  } else {
+    none
+  }
+}
+
+// Whether a cell gives a field, or is a label whose value comes later.
+fn starts_field(cell: Str) -> Bool {
+  split_label(cell) is some(found) and (found.value.is_empty() or found.mention() is not none)
+}
+
+// Undoes what mail programs and tills add: *bold*, column rules, odd spaces and invisible marks.
+pub fn plain_line(line: Str) -> Text {
+  var plain = ""
+  for c in line.chars {
+    if c is '|' | '\t' {
+      plain.push('\t')
+    } else if c == '*' or c.is_space() {
+      plain.push(' ')
+    } else if not unicode.is_default_ignorable(c) {
+      plain.push_char(c)
+    }
+  }
+
+  plain.trim()
+}
+
+// Splits a line that has several fields, as "Date: 2027-01-05   Receipt #7" does. A line that
+// doesn't begin with a label stays whole, so that an item's own "Total:" isn't taken for the
+// receipt's.
+fn split_cells(line: Str) -> List<Text> {
+  if split_label(line) is none { return [line] }
+
+  var cells = List<Text>()
+  for piece in line.replace("  ", "\t").split('\t') {
+    is_new = split_label(piece.trim()) is some(found)
+      and (found.has_colon or found.label.text.ends_with("#"))
+    if not is_new and edit cells.last() is some(cell) {
+      cell.add("\t{piece}")
+    } else {
+      cells.push(piece.trim())
+    }
+  }
+
+  cells
+}
+
+// Returns the mentions in the order that they're written. `lines` are from `plain_line`.
+pub fn find_mentions(lines: [Text]) -> List<Mention> {
+  cells = lines.filter(line => not line.is_empty()).flat_map(line => split_cells(line))
+  var mentions = List<Mention>()
+  for at, cell in cells {
+    var found = split_label(cell) else continue
+    if found.value.is_empty() and cells.get(at + 1) is some(below) and not starts_field(below) {
+      found.value = below.words().list().join(" ")
+    }
+
+    if found.mention() is some(mention) { mentions.push(mention) }
+  }
+
+  mentions
+}
