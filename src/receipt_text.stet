@@ -1,0 +1,100 @@
+// Puts the labelled values of one passage together into receipts. It never guesses: a passage that
+// can be read in two ways is rejected.
+
+import time
+import ./dates { DateOrder }
+import ./labels { Field, Mention }
+import ./money
+import ./receipt { Receipt }
+
+pub type Rejection =
+  | missing(List<Field>)
+  | conflicting(Field, Text, Text)
+  | bad_date(Text)
+  | bad_total(Text, money.AmountError)
+
+pub type Reading = receipt(Receipt) | rejected(Rejection)
+
+// Keeps each field's mentions of its best rank.
+fn best_mentions(mentions: [Mention]) -> List<Mention> {
+  var best = Map<Field, Size>()
+  for mention in mentions {
+    edit rank = best.get_or_insert(mention.field, mention.rank)
+    rank = min(rank, mention.rank)
+  }
+
+  mentions.filter(mention => mention.rank == best[mention.field])
+}
+
+fn missing_fields(mentions: [Mention]) -> List<Field> {
+  Field.all.filter(field => not mentions.any(mention => mention.field == field))
+}
+
+// Whether the mentions are whole receipts, one after another.
+fn are_whole_receipts(mentions: [Mention]) -> Bool {
+  mentions.chunks(Field.all.size).all(chunk => missing_fields(chunk).is_empty())
+}
+
+// A total is enough. A date, a shop or a number alone turns up in ordinary notes.
+fn looks_like_receipt(mentions: [Mention]) -> Bool {
+  missing = missing_fields(mentions)
+  not missing.has(:total) or missing.size < Field.all.size - 1
+}
+
+// Reads a field, which has to mean the same each time that it's given.
+fn read_field<T: Equal, E>(
+  mentions: [Mention],
+  field: Field,
+  read: fn(Str) -> T fails E | Rejection,
+) -> Text? fails E | Rejection {
+  first = try mentions.first_where(mention => mention.field == field)
+  meaning = read(first.value)
+  for mention in mentions {
+    if mention.field == field and read(mention.value) != meaning {
+      fail Rejection.conflicting(field, first.value, mention.value)
+    }
+  }
+
+  first.value
+}
+
+fn read_total(text: Str) -> money.Cents {
+  money.parse_total(text) catch e { fail Rejection.bad_total(text, e) }
+}
+
+fn read_date(text: Str, order: DateOrder) -> time.Date {
+  dates.parse_date(text, order) else fail Rejection.bad_date(text)
+}
+
+fn assemble(mentions: [Mention], order: DateOrder) -> Receipt {
+  fields = (
+    read_field(mentions, :total, text => read_total(text)),
+    read_field(mentions, :date, text => read_date(text, order)),
+    read_field(mentions, :vendor, text => receipt.normalize(text)),
+    read_field(mentions, :number, text => receipt.normalize(text)),
+  )
+  (some(total), some(date), some(vendor), some(number)) =
+    fields else fail Rejection.missing(missing_fields(mentions))
+
+  Receipt { vendor, date: read_date(date, order), total: read_total(total), number }
+}
+
+fn read_one(mentions: [Mention], order: DateOrder) -> Reading {
+  :receipt(assemble(mentions, order) catch rejection { return :rejected(rejection) })
+}
+
+fn read_each(mentions: [Mention], order: DateOrder) -> List<Reading> {
+  mentions.chunks(Field.all.size).map(chunk => read_one(chunk, order))
+}
+
+// `lines` are from `labels.plain_line`.
+pub fn read_receipts(lines: [Text], order: DateOrder) -> List<Reading> {
+  mentions = labels.find_mentions(lines)
+  if not looks_like_receipt(mentions) { return [] }
+
+  // This comes before the ranking, since each shop has its own labels.
+  if are_whole_receipts(mentions) { return read_each(mentions, order) }
+
+  best = best_mentions(mentions)
+  if are_whole_receipts(best) { read_each(best, order) } else { [read_one(best, order)] }
+}

@@ -1,0 +1,49 @@
+fn read(text: Str) -> List<Reading> {
+  read_receipts(text.lines().map(line => labels.plain_line(line)), :month_first)
+}
+
+const acme_text = "Vendor: Acme\nDate: 2027-01-05\nReceipt #R-1\nTotal: 12.5\n"
+
+fn whole(vendor: Str, total: money.Cents, number: Str) -> Reading {
+  date = time.Date.of(2027, 1, 5) else panic("that's a date")
+  :receipt(Receipt { vendor, date, total, number })
+}
+
+expect read(acme_text) == [whole("Acme", 1250, "R-1")]
+expect read(each("", "Thanks!", "Date: 2027-01-05", "Receipt from lunch, attached")) == []
+
+test "the best label for each field wins, and a field may be repeated" {
+  text = """
+    Thank you for shopping at Acme
+    Order #555
+    Order date: 2026-12-30
+    Receipt #R-1
+    Date paid: Jan 5, 2027
+    Subtotal   $10.00
+    Total      $12.50
+    Amount paid $2.50
+    Receipt no: r1
+    Total: 12.5 USD
+    """
+  expect read(text) == [whole("Acme", 1250, "R-1")]
+}
+
+test "one passage can hold several receipts, or the same one twice" {
+  bolt = "Receipt from Bolt\nOrder #9\nAmount paid: 3\nOrder date: 5 Jan 2027\n"
+  acme = whole("Acme", 1250, "R-1")
+  expect read(acme_text + bolt + acme_text) == [acme, whole("Bolt", 300, "9"), acme]
+}
+
+test "a total with three decimals rejects its receipt, and only that one" {
+  bad = acme_text.replace("12.5", "12.505")
+  rejected = Reading.rejected(:bad_total("12.505", :too_many_decimals))
+  expect read(bad + "Amount paid: 12.51") == [rejected]
+  expect read(bad + acme_text) == [rejected, whole("Acme", 1250, "R-1")]
+}
+
+test "a receipt that's incomplete or unclear is rejected" {
+  expect read("Total: 5") == [:rejected(:missing([:vendor, :date, :number]))]
+  expect read("Vendor: Acme\nReceipt #1") == [:rejected(:missing([:date, :total]))]
+  expect read(acme_text.replace("01-05", "02-30")) == [:rejected(:bad_date("2027-02-30"))]
+  expect read("Total: 20\n" + acme_text) == [:rejected(:conflicting(:total, "20", "12.5"))]
+}
