@@ -1,0 +1,101 @@
+// Splits a message's text where an inline forward or a quotation begins or ends. That keeps a
+// forwarder's note, and the "Date:" of a forwarded header, out of the receipt below them.
+
+import ./labels
+import ./place { Heading, Place }
+
+pub data Passage { place: Place, lines: List<Text> }
+
+type Line { quote_depth: Size, text: Text }
+
+const quote_marks = ascii_set("> \t")
+
+fn read_line(line: Str) -> Line {
+  plain = labels.plain_line(line)
+  text_start = plain.skip(0, quote_marks)
+  Line { quote_depth: plain[..text_start].count(">"), text: plain[text_start..] }
+}
+
+const marker_decoration = ascii_set("-_=: ")
+
+fn is_forward_marker(text: Str) -> Bool {
+  text.trim_chars(marker_decoration).lower_ascii() is "forwarded message"
+    | "begin forwarded message" | "original message"
+}
+
+// Outlook writes "Sent" for "Date".
+fn header_field(text: Str) -> (Text, Text)? {
+  (label, value) = text.cut(':')
+  name = match label.trim().lower_ascii() {
+    "sent" => "date"
+    other => other
+  }
+
+  if name is not ("from" | "date" | "subject" | "to" | "cc" | "bcc" | "reply-to") { return none }
+
+  (name, (try value).trim())
+}
+
+// Whether a line between two fields can be the rest of a long value that was wrapped.
+fn may_be_wrapped(text: Text) -> Bool {
+  not text.is_empty() and not is_forward_marker(text) and labels.find_mentions([text]).is_empty()
+}
+
+type QuotedHeader { heading: Heading, line_count: Size }
+
+// Reads the header that a mail program writes above an inline forward, if `lines` begin with one.
+fn read_header(lines: [Line]) -> QuotedHeader? {
+  var fields = Map<Text, Text>(), line_count = 0
+  for at, line in lines {
+    if header_field(line.text) is some((name, value)) {
+      if fields.has(name) { break }
+      fields[name] = value
+      line_count = at + 1
+    } else if fields.is_empty() or not may_be_wrapped(line.text) {
+      break
+    }
+  }
+
+  // A receipt can have a "From:" of its own, which names the shop.
+  sender = try fields.get("from")
+  if not (fields.has("subject") or sender.has('@')) { return none }
+
+  QuotedHeader { heading: Heading { sender, subject: fields.get("subject") else "" }, line_count }
+}
+
+type OpenForward { quote_depth: Size, place: Place }
+
+// `place` is that of the whole text.
+pub fn split(text: Str, place: Place) -> List<Passage> {
+  lines = text.lines().map(line => read_line(line))
+  var passages = List<Passage>(), current = Passage { place, lines: [] }
+  var forwards = List<OpenForward>(), quote_depth: Size = 0, at = 0
+  while at < lines.size {
+    line = lines[at]
+    header = read_header(lines[at..])
+    at += header?.line_count else 1
+    if line.text.is_empty() { continue }
+    if header is none and line.quote_depth == quote_depth and not is_forward_marker(line.text) {
+      current.lines.push(line.text)
+      continue
+    }
+
+    // A forward that's quoted ends with its quotation.
+    quote_depth = line.quote_depth
+    while forwards.last() is some(last) and last.quote_depth > quote_depth { _ = forwards.pop() }
+
+    var next = Passage { place: forwards.last()?.place else place, lines: [] }
+    if header is some(found) {
+      next.place = next.place.then(:forwarded_inline(found.heading))
+      forwards.push(OpenForward { quote_depth, place: next.place })
+    } else if not is_forward_marker(line.text) {
+      next.lines.push(line.text)
+    }
+
+    passages.push(replace(edit current, next))
+  }
+
+  passages.push(current)
+  passages.retain(passage => not passage.lines.is_empty())
+  passages
+}

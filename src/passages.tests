@@ -1,0 +1,55 @@
+// Each passage, as the subjects of its inline forwards and then its lines.
+fn outline(text: Str) -> List<Text> {
+  split(text, Place.submitted(Heading { sender: "", subject: "" })).map(passage => {
+    var shown = ""
+    for step in passage.place.steps() {
+      if step is :forwarded_inline(heading) { shown.add("[{heading.subject}] ") }
+    }
+
+    shown + passage.lines.join(" / ")
+  })
+}
+
+expect outline("") == []
+expect outline("a\r\n\r\nb\r\n") == ["a / b"]
+expect outline("note\n> a\n>\n> b\nbye") == ["note", "a / b", "bye"]
+expect outline("note\n----- Forwarded Message -----\na") == ["note", "a"]
+
+test "each mail program's header is left out, and the receipt's own date is kept" {
+  header = each(
+    "---------- Forwarded message ---------\nFrom: A <a@x>\nDate: Wed, Jan 6, 2027\nSubject: S\nTo: b@x\n\n",
+    "*From:* A\n*Sent:* 6 January 2027\n*To:* b@x;\nc@x\n*Subject:* S\n",
+    "-------- Forwarded Message --------\nSubject: \tS\nDate: \t6 Jan 2027\nFrom: \tA\n\n",
+    "Date: 6 Jan 2027\nFrom: a@x\nTo: b@x\nSubject: S\n",
+  )
+  expect outline("note\n{header}Date: 2027-01-05") == ["note", "[S] Date: 2027-01-05"]
+}
+
+test "forwards nest, and a quoted one ends with its quotation" {
+  text = """
+    mine
+    Begin forwarded message:
+    > From: b@x
+    > Subject: B
+    >
+    > Bob's
+    >> From: shop@x
+    >> Subject: C
+    >>
+    >> the shop's
+    > Bob's again
+    mine again
+    """
+  expect outline(text)
+    == ["mine", "[B] Bob's", "[B] [C] the shop's", "[B] Bob's again", "mine again"]
+}
+
+test "a receipt's own From line isn't a header" {
+  expect outline("From: Acme\nTo: Ann\nDate: 2027-01-05")
+    == ["From: Acme / To: Ann / Date: 2027-01-05"]
+}
+
+test "a header with no date doesn't reach into the receipt for one" {
+  expect outline("From: a@x\nSubject: S\nVendor: V\nDate: 1/5/27")
+    == ["[S] Vendor: V / Date: 1/5/27"]
+}
