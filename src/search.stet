@@ -1,0 +1,149 @@
+// Searches a message, and the messages attached to it, for receipts.
+
+import system
+import extra/mime { Part }
+import ./dates { DateOrder }
+import ./passages
+import ./place { Heading, Place }
+import ./receipt { Receipt }
+import ./receipt_text
+
+// The search is recursive, and this many levels fit on the stack.
+pub type Depth = Int where 0 <= it <= 10_000
+
+// A submission is at depth 0, and a message that's attached to it is at depth 1.
+pub data Settings { max_depth: Depth, date_order: DateOrder }
+
+// Something that the clerk has to look at by hand.
+pub type Problem =
+  | rejected(receipt_text.Rejection)
+  | too_deep(limit: Depth)
+  | no_receipt
+  | unread_file(content_type: Text)
+  | damaged(Text)
+
+pub type Outcome = receipt(Receipt) | problem(Problem)
+
+pub data Finding { place: Place, outcome: Outcome }
+
+// The parser keeps its own limit on depth. It only says how much of a chain is parsed in one go.
+const parser_limits = mime.Limits { max_header_bytes: system.no_limit, max_parts: system.no_limit }
+
+fn problem_at(place: Place, take problem: Problem) -> Finding {
+  Finding { place, outcome: :problem(problem) }
+}
+
+pub fn heading_of(headers: mime.Headers) -> Heading {
+  senders = mime.parse_mailboxes_lossy(headers.get("from") else [])
+  Heading {
+    sender: senders.map(mailbox => mailbox.address).join(", "),
+    subject: headers.get_text("subject") else "",
+  }
+}
+
+fn is_message(headers: mime.Headers) -> Bool {
+  headers.content_type() is "message/rfc822" | "message/global"
+    or (headers.file_name() is some(name) and name.lower_ascii().ends_with(".eml"))
+}
+
+// Signatures, and the pictures that a page shows, come with most mail and aren't worth reporting.
+fn is_decoration(headers: mime.Headers) -> Bool {
+  content_type = headers.content_type()
+  is_embedded = headers.get("content-id") is not none
+    and not (headers.get("content-disposition") else []).lower_ascii().starts_with("attachment")
+  content_type.ends_with("-signature") or (content_type.starts_with("image/") and is_embedded)
+}
+
+// The message that's attached as `part`, if the parser has been through all of its own parts.
+fn parsed_message(part: Part) -> read Part? {
+  if part.is_multipart { return none }
+
+  message = try part.parts.first()
+  is_cut_off =
+    message.attachments().any(inner => inner.headers.content_type().starts_with("multipart/"))
+  if is_cut_off { none } else { message }
+}
+
+fn read_text(part: Part, place: Place, order: DateOrder) -> List<Finding> {
+  var findings = List<Finding>()
+  _ = part.decoded_body_strict() catch e { findings.push(problem_at(place, :damaged(e.message))) }
+  for passage in passages.split(part.text_lossy(), place) {
+    for reading in receipt_text.read_receipts(passage.lines, order) {
+      findings.push(match reading {
+        :receipt(receipt) => Finding { place: passage.place, outcome: :receipt(receipt) }
+        :rejected(why) => problem_at(passage.place, :rejected(why))
+      })
+    }
+  }
+
+  findings
+}
+
+// Reads a message's own text. A part with a file name is left to be read as an attachment.
+fn read_body(message: Part, place: Place, order: DateOrder) -> List<Finding> {
+  attached = Set.of(message.attachments().map(part => (part.body_start, part.end)))
+  message.body_parts("text/plain")
+    .filter(part => not attached.has((part.body_start, part.end)))
+    .flat_map(part => read_text(part, place, order))
+}
+
+type Search { settings: Settings, findings: List<Finding> = [] }
+
+fn Search.report(edit self, place: Place, take problem: Problem) {
+  @findings.push(problem_at(place, problem))
+}
+
+fn Search.parse_and_visit(edit self, bytes: [u8], place: Place, depth: Depth) {
+  (message, flaws) = mime.parse(bytes, parser_limits)
+
+  // What was too deep for the parser is parsed again, or reported, when the search gets to it.
+  for flaw in flaws {
+    if flaw is not :too_deep { @report(place, :damaged("{flaw}")) }
+  }
+
+  @visit(message, place, depth)
+}
+
+fn Search.visit(edit self, message: Part, place: Place, depth: Depth) {
+  count_before = @findings.size
+  @findings.append(read_body(message, place, @settings.date_order))
+  for index, part in message.attachments() {
+    if is_message(part.headers) {
+      @visit_attached(part, index + 1, place, depth)
+    } else if not is_decoration(part.headers) {
+      @visit_file(part, place.then(:file(index + 1, part.headers.file_name() else "")))
+    }
+  }
+
+  if @findings.size == count_before { @report(place, :no_receipt) }
+}
+
+fn Search.visit_attached(edit self, part: Part, number: Size, outer: Place, outer_depth: Depth) {
+  var decoded = List<u8>()
+  parsed = parsed_message(part)
+  if parsed is none { decoded = part.decoded_body_lossy() }
+
+  headers = parsed?.headers else mime.Headers.parse(decoded)
+  place = outer.then(:attached(number, heading_of(headers)))
+  if outer_depth >= @settings.max_depth { return @report(place, :too_deep(@settings.max_depth)) }
+  if parsed is some(message) { return @visit(message, place, outer_depth + 1) }
+
+  _ = part.decoded_body_strict() catch e { @report(place, :damaged(e.message)) }
+  @parse_and_visit(decoded, place, outer_depth + 1)
+}
+
+fn Search.visit_file(edit self, part: Part, place: Place) {
+  content_type = part.headers.content_type()
+  if content_type is not "text/plain" { return @report(place, :unread_file(content_type)) }
+
+  findings = read_text(part, place, @settings.date_order)
+  if findings.is_empty() { @report(place, :no_receipt) }
+  @findings.append(findings)
+}
+
+// Returns the receipts and problems in a submission. A message's own come before its attachments'.
+pub fn search(bytes: [u8], place: Place, settings: Settings) -> List<Finding> {
+  var state = Search { settings }
+  state.parse_and_visit(bytes, place, 0)
+  state.findings
+}

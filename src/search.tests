@@ -1,0 +1,108 @@
+import ./sample_mail {
+  attached, base64_part, forward, mail, multipart, receipt_body, shop_mail, text_part,
+}
+
+// Each finding, as the attachment numbers that lead to it and what was there.
+fn outline(message: Str, max_depth: Depth = 100) -> List<Text> {
+  top = Place.submitted(Heading { sender: "", subject: "" })
+  search(message, top, Settings { max_depth, date_order: :month_first }).map(finding => {
+    path = finding.place.steps().map(step => match step {
+      :submitted(_) => ""
+      :attached(number, _) => "{number}/"
+      :forwarded_inline(_) => "inline/"
+      :file(number, name) => "{number}:{name}/"
+    })
+
+    path.join("") + match finding.outcome {
+      :receipt(receipt) => receipt.number
+      :problem(:rejected(_)) => "rejected"
+      :problem(:too_deep(_)) => "too deep"
+      :problem(:no_receipt) => "no receipt"
+      :problem(:unread_file(content_type)) => content_type
+      :problem(:damaged(_)) => "damaged"
+    }
+  })
+}
+
+fn with_parts(parts: [Text]) -> Text { mail("ann@x", "Claim", multipart(parts)) }
+
+expect outline(shop_mail("R1")) == ["R1"]
+expect outline(each("", mail("ann@x", "Hello", text_part("Lunch?")))) == ["no receipt"]
+expect outline(forward("ann@x", "Fwd", shop_mail("R1", "1.005"))) == ["1/rejected"]
+expect outline(forward("ann@x", "Fwd", shop_mail("R1")).replace("\n", "\r\n")) == ["1/R1"]
+
+test "a chain is searched exactly to the limit, even past the parser's own" {
+  depth = each(1, 2, 49, 50, 51, 101)
+  var message = each(shop_mail("R1"), with_parts([multipart([text_part(receipt_body("R1"))])]))
+  for _ in 0..depth { message = forward("ann@x", "Fwd", message) }
+
+  expect outline(message, depth) == ["1/".repeat(depth) + "R1"]
+  expect outline(message, depth - 1) == ["1/".repeat(depth) + "too deep"]
+}
+
+test "text files are read once, and other files are reported" {
+  message = with_parts([
+    "Content-Type: text/plain; name=r.txt\n\n{receipt_body("R1")}",
+    base64_part("application/pdf; name=r.pdf", "%PDF"),
+    "Content-Type: image/png\nContent-ID: <logo>\n\nPNG",
+    "Content-Type: image/png\nContent-ID: <a>\nContent-Disposition: attachment\n\nPNG",
+    "Content-Type: text/plain\nContent-Disposition: attachment; filename=n.txt\n\nhello",
+  ])
+  expect outline(message)
+    == ["1:r.txt/R1", "2:r.pdf/application/pdf", "4:/image/png", "5:n.txt/no receipt"]
+}
+
+test "a digest's messages are searched" {
+  digest = multipart(["\n{shop_mail("R1")}", "\n{shop_mail("R2")}"], "digest")
+  expect outline(mail("ann@x", "Claims", digest)) == ["1/R1", "2/R2"]
+}
+
+test "damage is reported, and what's left is still read" {
+  whole = forward("ann@x", "Fwd", shop_mail("R1"))
+  expect outline(whole.cut_last_text("--b").0) == ["damaged", "1/R1"]
+  expect outline(base64_part("text/plain", receipt_body("R1")).replace("\n\n", "\n\n!"))
+    == ["damaged", "R1"]
+}
+
+test "parts that nest too deeply for the parser are reported" {
+  var part = text_part(receipt_body("R1"))
+  for _ in 0..101 { part = multipart([part]) }
+  expect outline(mail("ann@x", "Claim", part)) == ["1:/multipart/mixed"]
+}
+
+type Wrapping = plain | base64 | eml_file
+type Tree { wrapping: Wrapping, has_receipt: Bool, children: List<Tree> }
+
+// Writes a tree as a message whose receipts are numbered by their paths.
+fn write_tree(tree: Tree, path: Str) -> Text {
+  var parts: List<Text> = [
+    text_part(if tree.has_receipt { receipt_body("0/{path}") } else { "Hi" }),
+  ]
+  for index, child in tree.children {
+    message = write_tree(child, "{path}{index + 1}/")
+    parts.push(match child.wrapping {
+      :plain => attached(message)
+      :base64 => base64_part("message/rfc822", message)
+      :eml_file => base64_part("application/octet-stream; name=Fwd.EML", message)
+    })
+  }
+
+  with_parts(parts)
+}
+
+fn expected_outline(tree: Tree, path: Str, levels_left: Int) -> List<Text> {
+  if levels_left < 0 { return ["{path}too deep"] }
+  if not tree.has_receipt and tree.children.is_empty() { return ["{path}no receipt"] }
+
+  var lines: List<Text> = if tree.has_receipt { ["{path}0/{path}"] } else { [] }
+  for index, child in tree.children {
+    lines.append(expected_outline(child, "{path}{index + 1}/", levels_left - 1))
+  }
+
+  lines
+}
+
+test "every message in a tree is searched or reported" (tree: Tree) {
+  limit = each(0, 1, 2, 100)
+  expect outline(write_tree(tree, ""), limit) == expected_outline(tree, "", limit)
+}
