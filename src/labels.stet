@@ -112,10 +112,17 @@ fn starts_field(cell: Str) -> Bool {
   split_label(cell) is some(found) and (found.value.is_empty() or found.mention() is not none)
 }
 
-// Undoes what mail programs and tills add: *bold*, column rules, odd spaces and invisible marks.
+// The plain version of an HTML mail has each link's address after its words.
+fn without_links(line: Str) -> Text {
+  pieces = line.split_text("<http")
+  pieces[0] + pieces[1..].map(piece => piece.cut('>').1 else "").join("")
+}
+
+// Undoes what mail programs and tills add: links, *bold*, column rules, odd spaces and invisible
+// marks.
 pub fn plain_line(line: Str) -> Text {
   var plain = ""
-  for c in line.chars {
+  for c in without_links(line).chars {
     if c is '|' | '\t' {
       plain.push('\t')
     } else if c == '*' or c.is_space() {

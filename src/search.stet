@@ -3,6 +3,7 @@
 import system
 import extra/mime { Part }
 import ./dates { DateOrder }
+import ./html_text
 import ./passages
 import ./place { Heading, Place }
 import ./receipt { Receipt }
@@ -67,7 +68,10 @@ fn parsed_message(part: Part) -> read Part? {
 fn read_text(part: Part, place: Place, order: DateOrder) -> List<Finding> {
   var findings = List<Finding>()
   _ = part.decoded_body_strict() catch e { findings.push(problem_at(place, :damaged(e.message))) }
-  for passage in passages.split(part.text_lossy(), place) {
+  var text = part.text_lossy()
+  if part.headers.content_type() == "text/html" { text = html_text.to_text(text) }
+
+  for passage in passages.split(text, place) {
     for reading in receipt_text.read_receipts(passage.lines, order) {
       findings.push(match reading {
         :receipt(receipt) => Finding { place: passage.place, outcome: :receipt(receipt) }
@@ -79,12 +83,25 @@ fn read_text(part: Part, place: Place, order: DateOrder) -> List<Finding> {
   findings
 }
 
-// Reads a message's own text. A part with a file name is left to be read as an attachment.
-fn read_body(message: Part, place: Place, order: DateOrder) -> List<Finding> {
+// Reads one version of a message's own text. A part with a file name is left to be read as an
+// attachment.
+fn read_version(message: Part, content_type: Str, place: Place, order: DateOrder) -> List<Finding> {
   attached = Set.of(message.attachments().map(part => (part.body_start, part.end)))
-  message.body_parts("text/plain")
+  message.body_parts(content_type)
     .filter(part => not attached.has((part.body_start, part.end)))
     .flat_map(part => read_text(part, place, order))
+}
+
+fn usefulness(findings: [Finding]) -> (Int, Int) {
+  (findings.count(finding => finding.outcome is :receipt(_)), findings.size)
+}
+
+// The plain and HTML versions are one claim, so only one of them counts. Either may be a stub. A
+// tie goes to the HTML, which is what the clerk sees.
+fn read_body(message: Part, place: Place, order: DateOrder) -> List<Finding> {
+  plain = read_version(message, "text/plain", place, order)
+  rich = read_version(message, "text/html", place, order)
+  if usefulness(plain) > usefulness(rich) { plain } else { rich }
 }
 
 type Search { settings: Settings, findings: List<Finding> = [] }
@@ -134,7 +151,9 @@ fn Search.visit_attached(edit self, part: Part, number: Size, outer: Place, oute
 
 fn Search.visit_file(edit self, part: Part, place: Place) {
   content_type = part.headers.content_type()
-  if content_type is not "text/plain" { return @report(place, :unread_file(content_type)) }
+  if content_type is not ("text/plain" | "text/html") {
+    return @report(place, :unread_file(content_type))
+  }
 
   findings = read_text(part, place, @settings.date_order)
   if findings.is_empty() { @report(place, :no_receipt) }

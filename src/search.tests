@@ -52,6 +52,20 @@ test "text files are read once, and other files are reported" {
     == ["1:r.txt/R1", "2:r.pdf/application/pdf", "4:/image/png", "5:n.txt/no receipt"]
 }
 
+fn html_part(text: Str) -> Text { "Content-Type: text/html\n\n{text.replace("\n", "<br>")}" }
+
+test "a receipt in either version of a message, or in both, is found once" {
+  body = receipt_body("R1")
+  (plain, rich) = each((body, body), ("See the HTML.", body), (body, "Total: 12.50"))
+  expect outline(multipart([text_part(plain), html_part(rich)], "alternative")) == ["R1"]
+}
+
+test "a message that's attached inside one version is searched" {
+  rich = multipart([html_part("Here it is"), attached(shop_mail("R1"))])
+  expect outline(multipart([text_part("Here it is"), rich], "alternative")) == ["1/R1"]
+  expect outline(multipart([rich, html_part("Here it is")], "alternative")) == ["1/R1"]
+}
+
 test "a digest's messages are searched" {
   digest = multipart(["\n{shop_mail("R1")}", "\n{shop_mail("R2")}"], "digest")
   expect outline(mail("ann@x", "Claims", digest)) == ["1/R1", "2/R2"]
