@@ -1,0 +1,89 @@
+import time
+import ./sample_mail { forward, mail, receipt_body, shop_mail, text_part }
+
+fn audit_of(messages: [mbox.Message]) -> Audit {
+  var audit = Audit.new()
+  for message in messages {
+    audit.add(message, search.Settings { max_depth: 10_000, date_order: :month_first })
+  }
+
+  audit
+}
+
+fn stored(text: Str, at: Moment? = none) -> mbox.Message {
+  mbox.Message { bytes: copy text.bytes, sender: "envelope@x", received_at: at }
+}
+
+fn arrival_of(header: Str, separator_time: Str) -> Text {
+  audit = audit_of([stored(header + shop_mail("R1"), time.parse(separator_time))])
+  audit.claims[0].submission.timing.arrived.map(at => time.format(at)) else "unknown"
+}
+
+test "the server's time comes first, then the mailbox's, and then the sender's" {
+  received =
+    "Received: by mx; 3 Jan 2027 12:00 +0200\nReceived: by forger; 1 Jan 2020 00:00 +0000\n"
+  date = "Date: 1 Jan 2027 09:00 -0100\n"
+  expect arrival_of(received + date, "2027-01-02T00:00:00Z") == "2027-01-03T10:00:00.000Z"
+  expect arrival_of(date, "2027-01-02T00:00:00Z") == "2027-01-02T00:00:00.000Z"
+  expect arrival_of(date, each("", "1970-01-01T00:00:00Z")) == "2027-01-01T10:00:00.000Z"
+  expect arrival_of("Date: 1 Jan 2027 09:00\n", "") == "2027-01-01T09:00:00.000Z"
+  expect arrival_of(each("", "Date: soon\n"), "") == "unknown"
+}
+
+test "a message with no From field is credited to the sender on its separator line" {
+  expect audit_of([stored(text_part(receipt_body("R1")))]).claims[0].submission.employee
+    == "envelope@x"
+}
+
+type Few = Int where 0 <= it <= 2
+type Forward = attached | inline
+type Plan { employee: Few, number: Few, hour: Few, is_retyped: Bool, forwards: List<Forward> }
+
+// Inline forwards come first, since they can't carry an attached message.
+fn write_plan(plan: Plan) -> mbox.Message {
+  var body = if plan.is_retyped {
+    "MERCHANT: ACME.\nOrder no: r-{plan.number}\nDate paid: 5 Jan 2027\nTotal $12.5\n"
+  } else {
+    receipt_body("R{plan.number}")
+  }
+
+  for _ in 0..plan.forwards.count(kind => kind is :inline) {
+    body = "Total: 99\n\nFrom: colleague@x\nDate: 6 Jan 2027\nSubject: Fwd\n\n{body}"
+  }
+
+  var part = text_part(body)
+  for _ in 0..plan.forwards.count(kind => kind is :attached) {
+    part = sample_mail.multipart([sample_mail.attached(mail("colleague@x", "Fwd", part))])
+  }
+
+  stored(mail("e{plan.employee}@x", "Claim", part), Moment.epoch() + 1h * (plan.hour + 1))
+}
+
+test "receipts are grouped by what they say, however they were forwarded" (plans: List<Plan>) {
+  audit = audit_of(plans.map(plan => write_plan(plan)))
+  expect audit.claims.map(found => found.submission.employee)
+    == plans.map(plan => "e{plan.employee}@x")
+
+  var expected = List<Group>()
+  for at, plan in plans {
+    var others = List<Size>(), is_original = true
+    for other_at, other in plans {
+      if other_at == at or other.number != plan.number { continue }
+      others.push(other_at)
+      if (other.hour, other_at) < (plan.hour, at) { is_original = false }
+    }
+
+    if is_original and not others.is_empty() {
+      expected.push(Group { original: at, duplicates: others })
+    }
+  }
+
+  expect audit.groups() == expected
+}
+
+test "receipts that differ in any one field aren't duplicates" {
+  (before, after) = each(("Acme\n", "Acne\n"), ("01-05", "01-06"), ("12.50", "12.51"), ("R1", "R2"))
+  first = forward("ann@x", "Fwd", shop_mail("R1"))
+  audit = audit_of([stored(first), stored(first.replace(before, after))])
+  expect audit.claims.size == 2 and audit.groups() == []
+}
