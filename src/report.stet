@@ -1,0 +1,132 @@
+// Writes what the clerk reads. Anything that came from the mail is made safe to show in a terminal.
+
+import printf
+import unicode
+import zone
+import ./audit { Audit, Claim, Group, Submission }
+import ./money
+import ./place { Heading, Place, Step }
+import ./receipt_text { Rejection }
+import ./search { Problem }
+
+// One long value would otherwise widen every row of the table.
+const max_cell_width = 100
+
+fn sender_text(sender: Str) -> Str {
+  if sender.is_empty() { "(unknown sender)" } else { sender }
+}
+
+fn heading_text(heading: Heading) -> Text { "{sender_text(heading.sender)}, \"{heading.subject}\"" }
+
+fn step_text(step: Step) -> Text {
+  match step {
+    :submitted(heading) => "submitted by {heading_text(heading)}"
+    :attached(number, heading) => "> attachment {number}: message from {heading_text(heading)}"
+    :forwarded_inline(heading) => "> inline: message from {heading_text(heading)}"
+    :file(number, "") => "> attachment {number}: unnamed file"
+    :file(number, name) => "> attachment {number}: file \"{name}\""
+  }
+}
+
+fn rejection_text(rejection: Rejection) -> Text {
+  match rejection {
+    :missing(fields) => "it has no {fields.map(field => field.title).join(", no ")}"
+    :conflicting(field, a, b) => "it gives the {field.title} as both \"{a}\" and \"{b}\""
+    :bad_date(text) => "\"{text}\" can't be read as a date"
+    :bad_total(text, error) => "the total \"{text}\" {error.message}"
+  }
+}
+
+fn problem_text(problem: Problem) -> Text {
+  match problem {
+    :rejected(rejection) => "receipt rejected: {rejection_text(rejection)}"
+    :too_deep(limit) => "not searched: this message is deeper than --max-depth {limit}"
+    :no_receipt => "no receipt found"
+    :unread_file(content_type) => "not searched: can't read {content_type}"
+    :damaged(reason) => "damaged, so a receipt may be missing or wrong: {reason}"
+  }
+}
+
+fn submission_text(submission: Submission) -> Text {
+  arrived = submission.timing.arrived.map(at => zone.format("%F %T UTC", at)) else "undated"
+  "message {submission.number}, {arrived}"
+}
+
+fn safe_line(text: Str) -> Text { printf.replace_control_chars(text) + "\n" }
+
+fn chain_text(place: Place) -> Text {
+  place.steps().map(step => safe_line("    {step_text(step)}")).join("")
+}
+
+fn receipt_table(claims: [Claim], groups: [Group]) -> Text {
+  var flags = List.filled(claims.size, Text())
+  for group in groups {
+    flags[group.original] = "original"
+    for at in group.duplicates { flags[at] = "DUPLICATE of #{group.original + 1}" }
+  }
+
+  var rows: List<List<Text>> = [
+    ["#", "Message", "Employee", "Vendor", "Date", "Total", "Number", "Flag"],
+  ]
+  for at, found in claims {
+    cells: List<Text> = [
+      "{at + 1}",
+      "{found.submission.number}",
+      sender_text(found.submission.employee),
+      found.receipt.vendor,
+      "{found.receipt.date}",
+      money.format(found.receipt.total),
+      found.receipt.number,
+    ]
+    var row = cells.map(cell => unicode.truncate(cell, max_cell_width))
+    if not flags[at].is_empty() { row.push(flags[at]) }
+    rows.push(row)
+  }
+
+  unicode.format_table(rows, [:right, :right, :left, :left, :left, :right])
+}
+
+fn group_title(claims: [Claim], group: Group) -> Text {
+  receipt = claims[group.original].receipt
+  fields =
+    "{receipt.vendor}, {receipt.date}, {money.format(receipt.total)}, number {receipt.number}"
+  safe_line("Claimed {group.duplicates.size + 1} times: {fields}")
+}
+
+fn copy_text(claims: [Claim], at: Size, role: Str) -> Text {
+  "  {role} #{at + 1}: {submission_text(claims[at].submission)}\n{chain_text(claims[at].place)}"
+}
+
+fn summary(result: Audit, groups: [Group]) -> Text {
+  counts = [
+    result.message_count.with_noun("message", "messages"),
+    result.claims.size.with_noun("receipt", "receipts"),
+    groups.sum(group => group.duplicates.size).with_noun("duplicate", "duplicates"),
+    "{result.notices.size.with_commas()} to check by hand",
+  ]
+  counts.join(", ") + "\n"
+}
+
+// Passes the report to `add`, a piece at a time.
+pub fn write<E>(result: Audit, groups: [Group], add: fn([u8]) fails E) {
+  if not result.claims.is_empty() { add(receipt_table(result.claims, groups) + "\n") }
+
+  for group in groups {
+    add(group_title(result.claims, group))
+    add(copy_text(result.claims, group.original, "original"))
+    for at in group.duplicates { add(copy_text(result.claims, at, "duplicate")) }
+    add("\n")
+  }
+
+  if not result.notices.is_empty() {
+    add("To check by hand:\n")
+    for notice in result.notices {
+      add(safe_line("  {submission_text(notice.submission)}: {problem_text(notice.problem)}"))
+      add(chain_text(notice.place))
+    }
+
+    add("\n")
+  }
+
+  add(summary(result, groups))
+}
