@@ -11,8 +11,8 @@ import ./search
 // One message in the claims mailbox. `number` counts from 1.
 pub data Submission { number: Size, employee: Text, timing: Timing }
 
-pub data Claim { submission: Submission, place: Place, receipt: Receipt }
-pub data Notice { submission: Submission, place: Place, problem: search.Problem }
+pub data Claim { submission: Frozen<Submission>, place: Place, receipt: Receipt }
+pub data Notice { submission: Frozen<Submission>, place: Place, problem: search.Problem }
 
 // Both lists are in the mailbox's order.
 pub type Audit {
@@ -47,7 +47,7 @@ pub fn Audit.add(edit self, message: mbox.Message, settings: search.Settings) {
 
   @message_count += 1
   timing = timing_of(message, headers)
-  submission = Submission { number: @message_count, employee: heading.sender, timing }
+  submission = Frozen.of(Submission { number: @message_count, employee: heading.sender, timing })
   for finding in search.search(message.bytes, Place.submitted(heading), settings) {
     match finding.outcome {
       :receipt(receipt) => @claims.push(Claim { submission, place: finding.place, receipt })

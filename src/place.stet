@@ -9,21 +9,25 @@ pub type Step =
   | forwarded_inline(Heading)
   | file(Size, name: Text)
 
-// Places share their outer steps, so a long chain is only stored once.
-pub type Place { step: Step, outer: Frozen<Place>? }
+// Places share their steps, so a long chain or subject is stored once and not for each receipt.
+pub type Place { last: Frozen<Link> }
+
+type Link { step: Step, outer: Frozen<Link>? }
 
 pub fn Place.submitted(heading: Heading) -> Place {
-  Place { step: :submitted(heading), outer: none }
+  Place { last: Frozen.of(Link { step: :submitted(heading), outer: none }) }
 }
 
-pub fn Place.then(self, take step: Step) -> Place { Place { step, outer: Frozen.of(self) } }
+pub fn Place.then(self, take step: Step) -> Place {
+  Place { last: Frozen.of(Link { step, outer: @last }) }
+}
 
 // The steps from the submission inward.
 pub fn Place.steps(self) -> List<Step> {
-  var steps: List<Step> = [@step], next = copy @outer
-  while next is some(place) {
-    steps.push(place.step)
-    next = place.outer
+  var steps = List<Step>(), next = some(@last)
+  while next is some(link) {
+    steps.push(link.step)
+    next = link.outer
   }
 
   steps.reversed()

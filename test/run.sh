@@ -1,0 +1,26 @@
+#!/bin/sh
+# Runs the built program, $PROGRAM, on real files and pipes.
+set -eu
+example=$(dirname "$0")/../example
+
+expect_exit() {
+  expected=$1
+  shift
+  code=0
+  "$@" > out 2> err || code=$?
+  [ "$code" = "$expected" ] || { echo "$*: exited with $code, not $expected: $(cat err)"; exit 1; }
+}
+
+cp "$example/claims.mbox" .
+expect_exit 1 "$PROGRAM" claims.mbox
+diff "$example/report.txt" out
+
+# The same mailbox with CR LF line endings, through a pipe.
+awk '{ printf "%s\r\n", $0 }' claims.mbox | expect_exit 1 "$PROGRAM" -
+diff "$example/report.txt" out
+
+expect_exit 3 "$PROGRAM" --max-depth 0 claims.mbox
+[ "$(grep -c 'deeper than --max-depth 0' out)" = 3 ]
+
+expect_exit 2 "$PROGRAM" missing.mbox
+[ ! -c /dev/full ] || expect_exit 2 sh -c '"$PROGRAM" claims.mbox > /dev/full'

@@ -1,0 +1,40 @@
+#!/bin/sh
+# Runs the built program, $PROGRAM, on mailboxes that are long, deep and wide.
+set -eu
+
+# Writes the file `in` with an awk statement, which can call these functions.
+generate() {
+  awk '
+    function submit() { print "From ann@x Thu Jan  7 08:00:00 2027" }
+    function receipt(n) { print "\nVendor: Acme\nDate: 2027-01-05\nReceipt #" n "\nTotal: 12.50\n" }
+    function open_forward(n) {
+      print "From: e" n "@x\nContent-Type: multipart/mixed; boundary=b" n "b\n"
+      print "--b" n "b\nContent-Type: message/rfc822\n"
+    }
+    function close_forward(n) { print "--b" n "b--" }
+    BEGIN { '"$1"' }' > in
+}
+
+expect_report() {
+  expected_code=$1 expected_summary=$2
+  shift 2
+  code=0
+  "$PROGRAM" "$@" in > out || code=$?
+  summary=$(tail -n 1 out)
+  [ "$code: $summary" = "$expected_code: $expected_summary" ] || { echo "got $code: $summary"; exit 1; }
+}
+
+generate 'for (i = 0; i < 100000; i++) { submit(); open_forward(1); receipt(i % 90000); close_forward(1) }'
+expect_report 1 "100,000 messages, 100,000 receipts, 10,000 duplicates, 0 to check by hand"
+
+# The deepest chain that --max-depth allows.
+generate 'submit(); for (i = 0; i < 10000; i++) open_forward(i); receipt(1); while (i--) close_forward(i)'
+expect_report 0 "1 message, 1 receipt, 0 duplicates, 0 to check by hand" --max-depth 10000
+expect_report 3 "1 message, 0 receipts, 0 duplicates, 1 to check by hand" --max-depth 9999
+
+generate 'submit(); for (i = 0; i < 50000; i++) { print "From: a@x\nSubject: Fwd"; receipt(i) }'
+expect_report 0 "1 message, 50,000 receipts, 0 duplicates, 0 to check by hand"
+
+# A long subject above many receipts.
+generate 'submit(); printf "Subject:"; for (i = 0; i < 20000; i++) printf " word"; print ""; for (i = 0; i < 20000; i++) receipt(i)'
+expect_report 0 "1 message, 20,000 receipts, 0 duplicates, 0 to check by hand"
