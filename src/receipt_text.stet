@@ -15,15 +15,19 @@ pub type Rejection =
 
 pub type Reading = receipt(Receipt) | rejected(Rejection)
 
-// Keeps each field's mentions of its best rank.
+// Keeps each field's mentions of its best rank. If there's enough for two receipts, it keeps every
+// vendor, so that one shop's labels can't hide another shop's receipt.
 fn best_mentions(mentions: [Mention]) -> List<Mention> {
+  may_be_two = Field.all.all(field => mentions.count(mention => mention.field == field) > 1)
   var best = Map<Field, Size>()
   for mention in mentions {
     edit rank = best.get_or_insert(mention.field, mention.rank)
     rank = min(rank, mention.rank)
   }
 
-  mentions.filter(mention => mention.rank == best[mention.field])
+  mentions.filter(
+    mention => mention.rank == best[mention.field] or (may_be_two and mention.field is :vendor)
+  )
 }
 
 fn missing_fields(mentions: [Mention]) -> List<Field> {

@@ -47,3 +47,9 @@ test "a receipt that's incomplete or unclear is rejected" {
   expect read(acme_text.replace("01-05", "02-30")) == [:rejected(:bad_date("2027-02-30"))]
   expect read("Total: 20\n" + acme_text) == [:rejected(:conflicting(:total, "20", "12.5"))]
 }
+
+test "one receipt's labels don't outrank another's in the same passage" {
+  bolt = "Receipt from Bolt\nOrder #9\nAmount paid: 3\nOrder date: 5 Jan 2027\n"
+  expect read(acme_text + "Amount paid: 12.50\n" + bolt)
+    == [:rejected(:conflicting(:vendor, "Acme", "Bolt"))]
+}
