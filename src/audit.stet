@@ -3,7 +3,7 @@
 import zone
 import extra/mbox
 import extra/mime
-import ./duplicates { Timing }
+import ./duplicates { Group, Timing }
 import ./place { Place }
 import ./receipt { Receipt }
 import ./search
@@ -56,22 +56,10 @@ pub fn Audit.add(edit self, message: mbox.Message, settings: search.Settings) {
   }
 }
 
-// The positions of one receipt's claims.
-pub data Group { original: Size, duplicates: List<Size> }
-
 // Returns a group for each receipt that was claimed more than once.
 pub fn Audit.groups(self) -> List<Group> {
-  originals = duplicates.find_originals(@claims.map(each_claim => duplicates.Entry {
-    identity: each_claim.receipt.identity(),
-    timing: each_claim.submission.timing,
+  duplicates.find_groups(@claims.map(found => duplicates.Entry {
+    identity: found.receipt.identity(),
+    timing: found.submission.timing,
   }))
-
-  var repeats = Map<Size, List<Size>>()
-  for at, original in originals {
-    if at != original { repeats.get_or_insert(original, []).push(at) }
-  }
-
-  repeats
-    .map((original, positions) => Group { original, duplicates: positions })
-    .sorted_by(group => group.original)
 }

@@ -29,7 +29,7 @@ spec fn is_earliest(entries: [Entry], original: Int, other: Int) -> Bool {
 }
 
 // Returns the position of each entry's original, which is its own unless it's a duplicate.
-pub fn find_originals(entries: [Entry]) -> List<Size> {
+fn find_originals(entries: [Entry]) -> List<Size> {
   claim result.size == entries.size
 
   // Each entry's original is the same receipt and is no later. A tie goes to the first in the list.
@@ -69,4 +69,49 @@ pub fn find_originals(entries: [Entry]) -> List<Size> {
   }
 
   entries.map(entry => earliest[entry.identity])
+}
+
+// The positions of one receipt's entries.
+pub data Group { original: Size, duplicates: List<Size> }
+
+// Returns a group for each receipt that has more than one entry, in the order of their originals.
+pub fn find_groups(entries: [Entry]) -> List<Group> {
+  // Whatever is flagged is another entry for the same receipt as its original, and is no earlier.
+  claim every group in result {
+    not group.duplicates.is_empty() and every at in group.duplicates {
+      at != group.original and is_earliest(entries, group.original, at)
+    }
+  }
+
+  // Any two entries for one receipt are in a group together.
+  claim every a in 0..entries.size {
+    every b in 0..entries.size {
+      if a != b and entries[a].identity == entries[b].identity {
+        any group in result { is_member(group, a) and is_member(group, b) }
+      }
+    }
+  }
+
+  originals = find_originals(entries)
+  var groups = List.filled_by(entries.size, at => Group { original: at, duplicates: [] })
+  for at, original in originals {
+    invariant groups.size == entries.size
+    invariant every i in 0..groups.size {
+      groups[i].original == i and every other in groups[i].duplicates {
+        other < at and other != i and originals[other] == i
+      }
+    }
+
+    invariant every done in 0..at {
+      originals[done] == done or groups[originals[done]].duplicates.has(done)
+    }
+
+    if at != original { groups[original].duplicates.push(at) }
+  }
+
+  groups.filter(group => not group.duplicates.is_empty())
+}
+
+spec fn is_member(group: Group, at: Int) -> Bool {
+  group.original == at or any other in group.duplicates { other == at }
 }

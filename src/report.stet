@@ -3,7 +3,8 @@
 import printf
 import unicode
 import zone
-import ./audit { Audit, Claim, Group, Submission }
+import ./audit { Audit, Claim, Submission }
+import ./duplicates { Group }
 import ./money
 import ./place { Heading, Place, Step }
 import ./receipt_text { Rejection }
