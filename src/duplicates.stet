@@ -95,7 +95,6 @@ pub fn find_groups(entries: [Entry]) -> List<Group> {
   originals = find_originals(entries)
   var groups = List.filled_by(entries.size, at => Group { original: at, duplicates: [] })
   for at, original in originals {
-    invariant groups.size == entries.size
     invariant every i in 0..groups.size {
       groups[i].original == i and every other in groups[i].duplicates {
         other < at and other != i and originals[other] == i
