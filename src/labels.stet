@@ -100,11 +100,10 @@ fn Labelled.mention(self) -> Mention? {
     :label | :bare_noun => has_form_of(@label.field, @value)
   }
 
-  if is_field {
-    Mention { field: @label.field, rank: @label.rank, value: @value }
-  } else {
-    none
-  }
+  if not is_field { return none }
+
+  value = if @label.style is :phrase { @value.trim_suffix("!") } else { @value }
+  Mention { field: @label.field, rank: @label.rank, value }
 }
 
 // Whether a cell gives a field, or is a label whose value comes later.

@@ -27,6 +27,7 @@ test "a vendor follows a label or a phrase" {
     "Vendor: Total Wine",
     "Store   Total  Wine",
     "Receipt from Total Wine",
+    "Thanks for shopping at Total Wine!",
     "Shop:\nTotal Wine",
   )
   expect found_in(text) == "vendor=Total Wine"

@@ -113,7 +113,7 @@ fn is_currency(text: Str) -> Bool {
 
 // Reads a total as a receipt gives it, such as "$1,234.50" or "12,5 EUR (incl. VAT)".
 pub fn parse_total(text: Str) -> Cents {
-  (amount, _) = text.cut_text(" (")
+  (amount, _) = text.trim_suffix(".").cut_text(" (")
   (before, rest) = unicode.split_prefix_where(amount, c => not (c.is_digit() or c == '.'))
   (number, after) = unicode.split_prefix_where(rest, c => c.is_digit() or c is '.' | ',')
   if not (is_currency(before.replace("-", " ")) and is_currency(after)) {

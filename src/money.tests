@@ -4,6 +4,8 @@ test "12.5 and 12.50 are both 1250, however the currency is written" {
 }
 
 expect parse_total("12") == 1200
+expect parse_total(each("USD 12.50.", "12.50 USD.")) == 1250
+expect parse_total("12.505.") fails :too_many_decimals
 expect parse_total("0.00") == 0
 expect parse_total("$.05") == 5
 expect parse_total("EUR 19.99 (incl. 3.19 VAT)") == 1999
