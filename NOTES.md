@@ -13,3 +13,30 @@
 4. The original in each group of duplicates is its earliest submission.
 5. Every attached message is searched down to the depth limit, and one that's deeper is reported.
 6. A receipt is credited to the employee who sent it to the claims mailbox, and not to anyone further down its chain.
+
+## Other rules
+**Submissions**
+- The employee is the address in the outermost From field, or else the one on the mbox separator line. It isn't authenticated.
+- A submission's time is that of its top Received field, or else of its separator line, or else of its Date field. A time with no zone is UTC. A tie goes to the earlier Date, and then to the first in the mailbox. An undated submission comes last.
+- Messages that are marked as deleted are still read, since a sender can write that mark. A mail server's own data at the start of the file is skipped.
+
+**Searching**
+- A submission is at depth 0. Only attached messages, including .eml files, count toward the limit. Inline forwards don't.
+- A message that's too deep is reported once, and stands for all that's inside it.
+- Parts that nest more than 100 deep within one message are reported and not searched.
+- Of a message's plain and HTML versions, the one with more receipts counts, then the one with more to report, and then the HTML. Hidden and struck-out HTML isn't read.
+- Signatures, and pictures that are embedded in the text by a Content-ID, are passed over without a report.
+
+**Reading a receipt**
+- A forward's header, a "Forwarded message" line or a change of quoting starts a new passage, and fields are never joined across passages. A note that's typed straight onto a pasted receipt, with none of those between them, is read as part of it.
+- A passage is taken for a receipt if it has a total, or any two other fields.
+- Where a field has several labels the best counts: "Grand total" before "Total" before "Amount paid", and a receipt number before an invoice or order number. Two different values under equally good labels reject the receipt.
+- A passage can hold several receipts if each gives its four fields once. Otherwise it's rejected as unclear.
+- Vendors and numbers are compared without case, spacing, punctuation or invisible characters. Accents, leading zeros and words such as "Inc" count.
+- The currency isn't part of the identity. A negative total is rejected.
+- "12.500" and "1.234" have three decimals, and are rejected. A comma before three digits marks thousands, so "1,234" is 1234.00.
+- A date in numbers that's only valid one way is read that way. One with dots is read day first. A two-digit year is in the 2000s.
+
+**The report**
+- Receipts, groups and the copies in a group are in the mailbox's order, apart from each group's original, which comes first.
+- A cell of the table is cut short at 100 columns. The whole value is still compared.
