@@ -3,10 +3,10 @@
 import zone
 import extra/mbox
 import extra/mime
-import ./duplicates { Group, Timing }
-import ./place { Place }
+import ./duplicates { Group, Timing, comes_first, is_member, is_rising }
+import ./place { Heading, Place }
 import ./receipt { Receipt }
-import ./search
+import ./search { Finding }
 
 // One message in the claims mailbox. `number` counts from 1.
 pub data Submission { number: Size, employee: Text, timing: Timing }
@@ -40,15 +40,53 @@ fn timing_of(message: mbox.Message, headers: mime.Headers) -> Timing {
   Timing { arrived: received else stored else sent, sent }
 }
 
-pub fn Audit.add(edit self, message: mbox.Message, settings: search.Settings) {
-  headers = mime.Headers.parse(message.bytes)
-  var heading = search.heading_of(headers)
-  if heading.sender.is_empty() { heading.sender = message.sender }
+// Who submitted `message`, going only by its outermost header and its separator line.
+fn submitter_of(message: mbox.Message, headers: mime.Headers) -> Heading {
+  heading = search.heading_of(headers)
+  if heading.sender.is_empty() { Heading { ..heading, sender: message.sender } } else { heading }
+}
 
+spec fn receipts_in(findings: [Finding], submission: Frozen<Submission>) -> [Claim] {
+  findings.flat_map(finding => match finding.outcome {
+    :receipt(receipt) => [Claim { submission, place: finding.place, receipt }]
+    :problem(_) => []
+  })
+}
+
+spec fn problems_in(findings: [Finding], submission: Frozen<Submission>) -> [Notice] {
+  findings.flat_map(finding => match finding.outcome {
+    :receipt(_) => []
+    :problem(problem) => [Notice { submission, place: finding.place, problem }]
+  })
+}
+
+pub fn Audit.add(edit self, message: mbox.Message, settings: search.Settings) {
+  claim @message_count == old @message_count + 1
+
+  // All that the search finds is kept, once, and nothing is made up or lost. It's credited to the
+  // sender in the outermost header, and at that header's time.
+  spec outermost = mime.Headers.parse(message.bytes)
+  spec submitter = submitter_of(message, outermost)
+  spec found = search.search(message.bytes, Place.submitted(submitter), settings)
+  spec credited = Frozen.of(Submission {
+    number: old @message_count + 1,
+    employee: submitter.sender,
+    timing: timing_of(message, outermost),
+  })
+
+  claim @claims == old @claims + receipts_in(found, credited)
+  claim @notices == old @notices + problems_in(found, credited)
+
+  headers = mime.Headers.parse(message.bytes)
+  heading = submitter_of(message, headers)
   @message_count += 1
   timing = timing_of(message, headers)
   submission = Frozen.of(Submission { number: @message_count, employee: heading.sender, timing })
-  for finding in search.search(message.bytes, Place.submitted(heading), settings) {
+  findings = search.search(message.bytes, Place.submitted(heading), settings)
+  for at, finding in findings {
+    invariant @claims == old @claims + receipts_in(findings[..at], submission)
+    invariant @notices == old @notices + problems_in(findings[..at], submission)
+
     match finding.outcome {
       :receipt(receipt) => @claims.push(Claim { submission, place: finding.place, receipt })
       :problem(problem) => @notices.push(Notice { submission, place: finding.place, problem })
@@ -58,6 +96,38 @@ pub fn Audit.add(edit self, message: mbox.Message, settings: search.Settings) {
 
 // Returns a group for each receipt that was claimed more than once.
 pub fn Audit.groups(self) -> List<Group> {
+  // Whatever is flagged is another copy of its original's receipt, and was submitted after it.
+  claim every group in result {
+    original = group.original
+    original < @claims.size and not group.duplicates.is_empty() and every at in group.duplicates {
+      at < @claims.size
+        and at != original
+        and @claims[at].receipt.identity() == @claims[original].receipt.identity()
+        and comes_first(
+          @claims[original].submission.timing,
+          original,
+          @claims[at].submission.timing,
+          at,
+        )
+    }
+  }
+
+  // Any two copies of a receipt are in a group together, whoever sent them and wherever they sit.
+  claim every a in 0..@claims.size {
+    every b in 0..@claims.size {
+      if a != b and @claims[a].receipt.identity() == @claims[b].receipt.identity() {
+        any group in result { is_member(group, a) and is_member(group, b) }
+      }
+    }
+  }
+
+  // No receipt has two originals, and no copy is flagged twice.
+  claim every a, group in result {
+    is_rising(group.duplicates) and every b in 0..a {
+      @claims[result[b].original].receipt.identity() != @claims[group.original].receipt.identity()
+    }
+  }
+
   duplicates.find_groups(@claims.map(found => duplicates.Entry {
     identity: found.receipt.identity(),
     timing: found.submission.timing,

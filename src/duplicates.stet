@@ -20,12 +20,23 @@ fn Timing.is_before(self, other: Timing) -> Bool {
   is_sooner(@arrived, other.arrived)
 }
 
+// The order of submissions, stated apart from the code that compares them. A tie goes to the one
+// that was sent first, and then to the lower position.
+pub spec fn comes_first(a: Timing, a_at: Int, b: Timing, b_at: Int) -> Bool {
+  if a.arrived != b.arrived {
+    a.arrived is some(mine) and (if b.arrived is some(theirs) { mine < theirs } else { true })
+  } else if a.sent != b.sent {
+    a.sent is some(mine) and (if b.sent is some(theirs) { mine < theirs } else { true })
+  } else {
+    a_at <= b_at
+  }
+}
+
 spec fn is_earliest(entries: [Entry], original: Int, other: Int) -> Bool {
   0 <= original < entries.size
     and 0 <= other < entries.size
     and entries[original].identity == entries[other].identity
-    and (entries[original].timing.is_before(entries[other].timing)
-      or (entries[original].timing == entries[other].timing and original <= other))
+    and comes_first(entries[original].timing, original, entries[other].timing, other)
 }
 
 // Returns the position of each entry's original, which is its own unless it's a duplicate.
@@ -92,13 +103,24 @@ pub fn find_groups(entries: [Entry]) -> List<Group> {
     }
   }
 
+  // No receipt has two groups, and no entry is flagged twice.
+  claim every a, first in result {
+    every b in 0..a {
+      entries[result[b].original].identity != entries[first.original].identity
+    }
+  }
+
+  claim every group in result { is_rising(group.duplicates) }
+
   originals = find_originals(entries)
   var groups = List.filled_by(entries.size, at => Group { original: at, duplicates: [] })
   for at, original in originals {
     invariant every i in 0..groups.size {
-      groups[i].original == i and every other in groups[i].duplicates {
-        other < at and other != i and originals[other] == i
-      }
+      groups[i].original == i
+        and is_rising(groups[i].duplicates)
+        and every other in groups[i].duplicates {
+          other < at and other != i and originals[other] == i
+        }
     }
 
     invariant every done in 0..at {
@@ -108,9 +130,29 @@ pub fn find_groups(entries: [Entry]) -> List<Group> {
     if at != original { groups[original].duplicates.push(at) }
   }
 
+  proof filter_keeps_order(groups)
+  prove every group in groups {
+    group.duplicates.is_empty() or originals[group.original] == group.original
+  }
+
   groups.filter(group => not group.duplicates.is_empty())
 }
 
-spec fn is_member(group: Group, at: Int) -> Bool {
+proof fn filter_keeps_order(groups: [Group]) {
+  require every at, group in groups { group.original == at }
+
+  spec kept = groups.filter(group => not group.duplicates.is_empty())
+  claim every a, group in kept {
+    group.original < groups.size and every b in 0..a { kept[b].original < group.original }
+  }
+
+  if groups.size > 0 { filter_keeps_order(groups[..groups.size - 1]) }
+}
+
+pub spec fn is_rising(positions: [Size]) -> Bool {
+  every i in 1..positions.size { positions[i - 1] < positions[i] }
+}
+
+pub spec fn is_member(group: Group, at: Int) -> Bool {
   group.original == at or any other in group.duplicates { other == at }
 }
