@@ -36,6 +36,43 @@ spec fn is_readable(whole: [u8], decimals: [u8]) -> Bool {
     and value_of_digits(whole, 10) * 100 + fraction <= Int.max_value()
 }
 
+// Where a number's decimal mark is, or its size if it has none. That's its last mark, unless it's a
+// comma before three digits.
+spec fn decimal_mark_at(number: [u8]) -> Int {
+  at = number.find_last_where(byte => byte is '.' | ',') else return number.size
+  if number[at] == ',' and number.size - at == 4 { number.size } else { at }
+}
+
+spec fn whole_of(number: [u8]) -> [u8] { number[..decimal_mark_at(number)] }
+
+spec fn decimals_of(number: [u8]) -> [u8] {
+  number[min(decimal_mark_at(number) + 1, number.size)..]
+}
+
+spec fn digits_in(text: [u8]) -> [u8] { text.filter(byte => '0' <= byte <= '9') }
+
+// Whether `whole` is just digits, or has `mark` before every three of them.
+spec fn is_whole_part(whole: [u8], mark: u8) -> Bool {
+  are_digits(whole)
+    or (whole.size % 4 != 0 and whole[0] != '0' and every at, byte in whole {
+      if (whole.size - at) % 4 == 0 { byte == mark } else { '0' <= byte <= '9' }
+    })
+}
+
+// Whether `number` is well formed, has at most two decimals and is small enough to store.
+spec fn is_amount(number: [u8]) -> Bool {
+  is_readable(digits_in(whole_of(number)), decimals_of(number))
+    and if number.get(decimal_mark_at(number)) == some(',') {
+      is_whole_part(whole_of(number), '.') and decimals_of(number).size > 0
+    } else {
+      is_whole_part(whole_of(number), ',')
+    }
+}
+
+spec fn is_number_worth(number: [u8], cents: Int) -> Bool {
+  is_worth(digits_in(whole_of(number)), decimals_of(number), cents)
+}
+
 fn to_cents(whole: [u8], decimals: [u8]) -> Cents {
   claim if succeeds { is_worth(whole, decimals, result) }
   claim succeeds == is_readable(whole, decimals)
@@ -60,19 +97,37 @@ fn digits_value(digits: [u8]) -> Int {
 // Removes the marks between thousands. They have to be in their places, so that a mistyped decimal
 // mark can't multiply the amount.
 fn ungrouped(whole: [u8], mark: u8) -> List<u8> {
-  if not whole.has(mark) { return copy whole }
+  require mark is '.' | ','
+  claim succeeds == is_whole_part(whole, mark)
+  claim if succeeds { result == digits_in(whole) }
 
-  groups = whole.split(mark).list()
-  is_grouped =
-    1 <= groups[0].size <= 3 and groups[0][0] != '0' and groups[1..].all(group => group.size == 3)
-  if not is_grouped { fail AmountError.not_an_amount }
+  is_grouped = whole.has(mark)
+  if is_grouped and (whole.size % 4 == 0 or whole[0] == '0') { fail AmountError.not_an_amount }
 
-  whole.filter(byte => byte != mark)
+  for at, byte in whole {
+    is_mark_due = is_grouped and (whole.size - at) % 4 == 0
+    if not (if is_mark_due { byte == mark } else { byte.is_digit() }) {
+      fail AmountError.not_an_amount
+    }
+  }
+
+  whole.filter(byte => byte.is_digit())
+}
+
+proof fn grouped_has_no_decimals(number: [u8]) {
+  require is_whole_part(number, ',')
+  claim decimal_mark_at(number) == number.size
+
+  prove are_digits(number) or number.size < 4 or number[number.size - 4] == ','
 }
 
 // Reads a number such as 12.5, 1,234.50 or 1.234,50. A comma is the decimal mark only if it's
 // followed by the number's last one or two digits.
 pub fn parse_number(number: [u8]) -> Cents {
+  // Every well-formed number is read, to the exact cent, and nothing else is.
+  claim succeeds == is_amount(number)
+  claim if succeeds { is_number_worth(number, result) }
+
   // A plain number with up to two decimals is read exactly.
   claim if not number.has(',') and succeeds {
     is_worth(number.cut('.').0, number.cut('.').1 else [], result)
@@ -93,6 +148,12 @@ pub fn parse_number(number: [u8]) -> Cents {
   }
 
   (whole, decimals) = number.cut('.')
+  prove if decimals is none and is_whole_part(whole, ',') {
+    decimal_mark_at(number) == number.size
+  } by {
+    grouped_has_no_decimals(number)
+  }
+
   to_cents(ungrouped(whole, ','), decimals else [])
 }
 
