@@ -166,23 +166,80 @@ const currency_names: List<Text> = """
   .map(word => copy word)
 
 fn is_currency(text: Str) -> Bool {
+  claim if result {
+    every byte in text.bytes { not ('0' <= byte <= '9' or byte == '-') }
+  }
+
+  claim if text.is_empty() { result }
+
+  if text.bytes.any(byte => byte.is_digit() or byte == '-') { return false }
+
   text.words().all(word => {
     word.char_list().all(c => unicode.category(c) is :currency_symbol)
       or currency_names.has(word.lower_ascii())
   })
 }
 
+// A total, without a sentence's last point or a remark in brackets.
+spec fn amount_in(text: Str) -> Str { text.trim_suffix(".").cut_text(" (").0 }
+
+// The first number runs from the first digit or point, through all the digits and marks after it.
+spec fn number_start(amount: [u8]) -> Int {
+  amount.find_where(byte => byte is '0'..='9' | '.') else amount.size
+}
+
+spec fn number_end(amount: [u8]) -> Int {
+  rest = amount[number_start(amount)..]
+  number_start(amount)
+    + (rest.find_where(byte => byte is not ('0'..='9' | '.' | ',')) else rest.size)
+}
+
+const number_bytes = ascii_set("0123456789.,")
+
 // Reads a total as a receipt gives it, such as "$1,234.50" or "12,5 EUR (incl. VAT)".
 pub fn parse_total(text: Str) -> Cents {
-  (amount, _) = text.trim_suffix(".").cut_text(" (")
-  (before, rest) = unicode.split_prefix_where(amount, c => not (c.is_digit() or c == '.'))
-  (number, after) = unicode.split_prefix_where(rest, c => c.is_digit() or c is '.' | ',')
-  if not (is_currency(before.replace("-", " ")) and is_currency(after)) {
-    fail AmountError.not_an_amount
+  spec stated = amount_in(text)
+  spec from = number_start(stated)
+  spec to = number_end(stated)
+
+  // A total is read if it's a well-formed number with only a currency around it, and not otherwise.
+  claim succeeds
+    == (is_amount(stated.bytes[from..to])
+      and is_currency(stated[..from])
+      and is_currency(stated[to..]))
+
+  // It's read to the exact cent, and no digit or minus sign is passed over.
+  claim if succeeds {
+    is_number_worth(stated.bytes[from..to], result)
+      and every at, byte in stated.bytes { from <= at < to or byte is not ('0'..='9' | '-') }
   }
 
-  cents = parse_number(number)
-  if before.has('-') { fail AmountError.negative }
+  // Whatever is around it, a number that ends in a point and three or more digits is never read.
+  claim every point in 0..stated.size - 3 {
+    if stated[point] == '.'
+        and are_digits(stated.bytes[point + 1..point + 4])
+        and not stated.bytes[point..].has(',') {
+      fails
+    }
+  }
+
+  (amount, _) = text.trim_suffix(".").cut_text(" (")
+  start = amount.bytes.find_where(byte => byte.is_digit() or byte == '.')
+    else fail AmountError.not_an_amount
+  end = amount.skip(start, number_bytes)
+  prove start == from and end == to
+  before = amount[..start]
+  is_negative = before.has('-')
+  has_currency_before = if is_negative {
+    is_currency(before.replace("-", " "))
+  } else {
+    is_currency(before)
+  }
+
+  if not (has_currency_before and is_currency(amount[end..])) { fail AmountError.not_an_amount }
+
+  cents = parse_number(amount[start..end])
+  if is_negative { fail AmountError.negative }
 
   cents
 }

@@ -59,3 +59,24 @@ test "any total reads back, and never with a third decimal" (cents: Cents, extra
   expect parse_total(format(cents).with_commas()) == cents
   expect parse_total("{format(cents)}{extra}") fails :too_many_decimals
 }
+
+type Notation = plain | commas | decimal_comma | points_and_comma
+
+fn written(cents: Cents, notation: Notation, is_short: Bool) -> Text {
+  whole = match notation {
+    :plain | :decimal_comma => "{cents / 100}"
+    :commas => (cents / 100).with_commas()
+    :points_and_comma => (cents / 100).with_commas().replace(",", ".")
+  }
+
+  mark = if notation is :plain | :commas { "." } else { "," }
+  decimals = (cents % 100).zero_pad(2)
+  whole + mark + if is_short { decimals.trim_suffix("0") } else { decimals }
+}
+
+test "any total reads back in every notation" (cents: Cents, notation: Notation, is_short: Bool) {
+  (before, after) =
+    each(("", ""), ("$", "."), ("", " €"), ("CHF ", " (incl. 1.005 VAT)"), ("£ ", "gbp"))
+  expect parse_total(before + written(cents, notation, is_short) + after) == cents
+  expect parse_total("-" + before + written(cents, notation, is_short) + after) fails :negative
+}
