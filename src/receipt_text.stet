@@ -18,6 +18,8 @@ pub type Reading = receipt(Receipt) | rejected(Rejection)
 // Keeps each field's mentions of its best rank. If there's enough for two receipts, it keeps every
 // vendor, so that one shop's labels can't hide another shop's receipt.
 fn best_mentions(mentions: [Mention]) -> List<Mention> {
+  claim every mention in result { mentions.has(mention) }
+
   may_be_two = Field.all.all(field => mentions.count(mention => mention.field == field) > 1)
   var best = Map<Field, Size>()
   for mention in mentions {
@@ -34,9 +36,10 @@ fn missing_fields(mentions: [Mention]) -> List<Field> {
   Field.all.filter(field => not mentions.any(mention => mention.field == field))
 }
 
-// Whether the mentions are whole receipts, one after another.
+// Whether the mentions are one or more whole receipts, one after another.
 fn are_whole_receipts(mentions: [Mention]) -> Bool {
-  mentions.chunks(Field.all.size).all(chunk => missing_fields(chunk).is_empty())
+  not mentions.is_empty()
+    and mentions.chunks(Field.all.size).all(chunk => missing_fields(chunk).is_empty())
 }
 
 // A total is enough. A date, a shop or a number alone turns up in ordinary notes.
@@ -51,6 +54,10 @@ fn read_field<T: Equal, E>(
   field: Field,
   read: fn(Str) -> T fails E | Rejection,
 ) -> Text? fails E | Rejection {
+  claim if succeeds and result is some(value) {
+    any mention in mentions { mention.field == field and mention.value == value }
+  }
+
   first = try mentions.first_where(mention => mention.field == field)
   meaning = read(first.value)
   for mention in mentions {
@@ -70,7 +77,23 @@ fn read_date(text: Str, order: DateOrder) -> time.Date {
   dates.parse_date(text, order) else fail Rejection.bad_date(text)
 }
 
+// Whether each of the receipt's fields is what one of the mentions says.
+spec fn is_stated(found: Receipt, mentions: [Mention], order: DateOrder) -> Bool {
+  (any mention in mentions { mention.field is :vendor and mention.value == found.vendor })
+    and (any mention in mentions { mention.field is :number and mention.value == found.number })
+    and (any mention in mentions {
+      mention.field is :date and dates.parse_date(mention.value, order) == some(found.date)
+    })
+    and (any mention in mentions {
+      mention.field is :total
+        and money.parse_total(mention.value) returns cents
+        and cents == found.total
+    })
+}
+
 fn assemble(mentions: [Mention], order: DateOrder) -> Receipt {
+  claim if succeeds { is_stated(result, mentions, order) }
+
   fields = (
     read_field(mentions, :total, text => read_total(text)),
     read_field(mentions, :date, text => read_date(text, order)),
@@ -88,11 +111,26 @@ fn read_one(mentions: [Mention], order: DateOrder) -> Reading {
 }
 
 fn read_each(mentions: [Mention], order: DateOrder) -> List<Reading> {
+  claim result.is_empty() == mentions.is_empty()
+  claim every reading in result {
+    if reading is :receipt(found) { is_stated(found, mentions, order) }
+  }
+
   mentions.chunks(Field.all.size).map(chunk => read_one(chunk, order))
 }
 
 // `lines` are from `labels.plain_line`.
 pub fn read_receipts(lines: [Text], order: DateOrder) -> List<Reading> {
+  spec given = labels.find_mentions(lines)
+
+  // No field is made up or changed on its way into a receipt.
+  claim every reading in result {
+    if reading is :receipt(found) { is_stated(found, given, order) }
+  }
+
+  // A passage that gives a total is read or rejected, and never passed over.
+  claim if given.any(mention => mention.field is :total) { not result.is_empty() }
+
   mentions = labels.find_mentions(lines)
   if not looks_like_receipt(mentions) { return [] }
 
