@@ -104,13 +104,77 @@ fn read_body(message: Part, place: Place, order: DateOrder) -> List<Finding> {
   if usefulness(plain) > usefulness(rich) { plain } else { rich }
 }
 
+// Whether the search owes `finding` for `message`, which is at `depth`. It owes all that's in the
+// message's own text, and whatever it owes for each attached message. Those come from the parser.
+spec fn is_owed(
+  finding: Finding,
+  message: Part,
+  place: Place,
+  depth: Int,
+  settings: Settings,
+) -> Bool {
+  decreases (settings.max_depth - depth, 1)
+
+  read_body(message, place, settings.date_order).has(finding)
+    or any index, part in message.attachments() {
+      is_message(part.headers)
+        and is_owed_for_attached(finding, part, index + 1, place, depth, settings)
+    }
+}
+
+// An attached message is searched if it's within the limit, and is reported if it isn't.
+spec fn is_owed_for_attached(
+  finding: Finding,
+  part: Part,
+  number: Size,
+  outer: Place,
+  outer_depth: Int,
+  settings: Settings,
+) -> Bool {
+  decreases (settings.max_depth - outer_depth, 0)
+
+  place = place_of(part, number, outer)
+  if outer_depth >= settings.max_depth {
+    finding.place == place and finding.outcome == :problem(:too_deep(settings.max_depth))
+  } else if parsed_message(part) is some(message) {
+    is_owed(finding, message, place, outer_depth + 1, settings)
+  } else {
+    is_owed(
+      finding,
+      mime.parse(part.decoded_body_lossy(), parser_limits).0,
+      place,
+      outer_depth + 1,
+      settings,
+    )
+  }
+}
+
+spec fn place_of(part: Part, number: Size, outer: Place) -> Place {
+  headers = parsed_message(part)?.headers else mime.Headers.parse(part.decoded_body_lossy())
+  outer.then(:attached(number, heading_of(headers)))
+}
+
 type Search { settings: Settings, findings: List<Finding> = [] }
+
+// Whether it has found something since `before`, and has lost nothing.
+spec fn Search.has_added_to(self, before: Search) -> Bool {
+  @settings == before.settings
+    and before.findings.is_prefix_of(@findings)
+    and @findings.size > before.findings.size
+}
 
 fn Search.report(edit self, place: Place, take problem: Problem) {
   @findings.push(problem_at(place, problem))
 }
 
 fn Search.parse_and_visit(edit self, bytes: [u8], place: Place, depth: Depth) {
+  claim @has_added_to(old self)
+  claim every finding: Finding {
+    if is_owed(finding, mime.parse(bytes, parser_limits).0, place, depth, @settings) {
+      @findings.has(finding)
+    }
+  }
+
   (message, flaws) = mime.parse(bytes, parser_limits)
 
   // What was too deep for the parser is parsed again, or reported, when the search gets to it.
@@ -122,9 +186,29 @@ fn Search.parse_and_visit(edit self, bytes: [u8], place: Place, depth: Depth) {
 }
 
 fn Search.visit(edit self, message: Part, place: Place, depth: Depth) {
+  claim @has_added_to(old self)
+  claim every finding: Finding {
+    if is_owed(finding, message, place, depth, @settings) { @findings.has(finding) }
+  }
+
   count_before = @findings.size
   @findings.append(read_body(message, place, @settings.date_order))
-  for index, part in message.attachments() {
+  parts = message.attachments()
+  for index, part in parts {
+    invariant @settings == old @settings and (old @findings).is_prefix_of(@findings)
+    invariant every finding in read_body(message, place, @settings.date_order) {
+      @findings.has(finding)
+    }
+
+    invariant every done in 0..index {
+      every finding: Finding {
+        if is_message(parts[done].headers)
+            and is_owed_for_attached(finding, parts[done], done + 1, place, depth, @settings) {
+          @findings.has(finding)
+        }
+      }
+    }
+
     if is_message(part.headers) {
       @visit_attached(part, index + 1, place, depth)
     } else if not is_decoration(part.headers) {
@@ -136,6 +220,13 @@ fn Search.visit(edit self, message: Part, place: Place, depth: Depth) {
 }
 
 fn Search.visit_attached(edit self, part: Part, number: Size, outer: Place, outer_depth: Depth) {
+  claim @has_added_to(old self)
+  claim every finding: Finding {
+    if is_owed_for_attached(finding, part, number, outer, outer_depth, @settings) {
+      @findings.has(finding)
+    }
+  }
+
   var decoded = List<u8>()
   parsed = parsed_message(part)
   if parsed is none { decoded = part.decoded_body_lossy() }
@@ -162,6 +253,16 @@ fn Search.visit_file(edit self, part: Part, place: Place) {
 
 // Returns the receipts and problems in a submission. A message's own come before its attachments'.
 pub fn search(bytes: [u8], place: Place, settings: Settings) -> List<Finding> {
+  // Every attached message is searched, down to the limit, and one that's deeper is reported.
+  claim every finding: Finding {
+    if is_owed(finding, mime.parse(bytes, parser_limits).0, place, 0, settings) {
+      result.has(finding)
+    }
+  }
+
+  // No submission is passed over in silence.
+  claim not result.is_empty()
+
   var state = Search { settings }
   state.parse_and_visit(bytes, place, 0)
   state.findings
