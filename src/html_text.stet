@@ -27,8 +27,14 @@ type Page {
   is_preformatted: Bool = false,
 }
 
+// Every line repeats its quote marks, so without a limit a small page could fill the memory.
+const max_quote_marks = 100
+
 fn Page.end_line(edit self) {
-  if @open_quotes > 0 { @text.add("> ") }
+  if @open_quotes > 0 {
+    @text.add(">".repeat(min(@open_quotes, max_quote_marks)) + " ")
+  }
+
   @text.add("{@line.trim()}\n")
   @line.clear()
 }

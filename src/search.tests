@@ -1,3 +1,4 @@
+import ./drawn_mail { Drawn }
 import ./sample_mail {
   attached, base64_part, forward, mail, multipart, receipt_body, shop_mail, text_part,
 }
@@ -119,4 +120,21 @@ fn expected_outline(tree: Tree, path: Str, levels_left: Int) -> List<Text> {
 test "every message in a tree is searched or reported" (tree: Tree) {
   limit = each(0, 1, 2, 100)
   expect outline(write_tree(tree, ""), limit) == expected_outline(tree, "", limit)
+}
+
+test "however a receipt is laid out and forwarded, it keeps its identity" (drawn: Drawn) {
+  top = Place.submitted(Heading { sender: "", subject: "" })
+  settings = Settings { max_depth: 3, date_order: :month_first }
+  var identities = List<receipt.Identity>()
+  for finding in search(mail("ann@x", "Claim", drawn.part()), top, settings) {
+    if finding.outcome is :receipt(found) {
+      identities.push(found.identity())
+      expect finding.place.steps().size == 1 + drawn.chain().size
+    } else {
+      // Only a forwarder's summary, which has no receipt number, is left to check by hand.
+      expect finding.outcome == :problem(:rejected(:missing([:number])))
+    }
+  }
+
+  expect identities == drawn.sales.map(((sale, _)) => sale.identity())
 }

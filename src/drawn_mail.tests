@@ -1,0 +1,203 @@
+// Writes drawn receipts and forwards as mail, and says what a reader should find there. Nothing
+// here calls the code that reads mail.
+
+import time
+import ./money { Cents }
+import ./receipt { Identity }
+import ./sample_mail { attached, base64_part, mail, multipart, text_part }
+
+pub table Shop | title: Str   | retyped: Str     | key: Str {
+  acme         | "Acme, Inc." | "ACME INC"       | "acmeinc"
+  cafe         | "Café & Co"  | "cafe\u{301}-co" | "cafe\u{301}co"
+  wine         | "Total Wine" | "total  wine"    | "totalwine"
+}
+
+pub data Sale { shop: Shop, date: time.Date, total: Cents, number: u16 }
+
+pub fn Sale.identity(self) -> Identity {
+  Identity { vendor: @shop.key, date: @date, total: @total, number: "r{@number}" }
+}
+
+pub type Layout = colon | columns | bold | value_below
+
+// How a shop lays its receipts out. `order` picks one of the 24 orders of the four fields.
+pub data Style { order: u8, labels: [u8; 4], layout: Layout, is_retyped: Bool, has_items: Bool }
+
+type Content = text(Text) | field(Text, Text, Layout) | gap
+type Row { quote_depth: Size = 0, content: Content }
+
+fn text_rows(text: Str) -> List<Row> {
+  text.lines().map(line => Row { content: if line.is_empty() { :gap } else { :text(line) } })
+}
+
+fn pick(choices: Str, drawn: u8) -> Text {
+  names = choices.split_text(", ")
+  names[Int(drawn) % names.size]
+}
+
+fn receipt_rows(sale: Sale, style: Style) -> List<Row> {
+  (units, cents) = (sale.total / 100, (sale.total % 100).zero_pad(2))
+  month = time.month_names[sale.date.month - 1]
+  values: List<Text> = if style.is_retyped {
+    date = "{sale.date.day} {month} {sale.date.year.zero_pad(4)}"
+    [sale.shop.retyped, date, "{units},{cents.trim_suffix("0")} EUR", "r{sale.number}"]
+  } else {
+    [sale.shop.title, "{sale.date}", "${units.with_commas()}.{cents}", "R-{sale.number}"]
+  }
+
+  labels = [
+    "Vendor, MERCHANT, Sold by, Receipt from",
+    "Date, Date paid, Order date",
+    "Grand total, Total, Amount paid, Amount due",
+    "Receipt number, Invoice no., Order ID",
+  ]
+  var rows = List<Row>(), left: List<Int> = [0, 1, 2, 3], order = Int(style.order)
+  while not left.is_empty() {
+    (choice, rest) = (order % left.size, order / left.size)
+    field = left.remove(choice)
+    order = rest
+    if style.has_items { rows.append(text_rows("2 coffees  7.00\nSubtotal: 7.00")) }
+
+    label = pick(labels[field], style.labels[field])
+    rows.push(Row { content: :field(label, values[field], style.layout) })
+  }
+
+  rows
+}
+
+pub type Program = gmail | outlook | apple | thunderbird | date_first
+
+fn header_text(program: Program, sender: Str, subject: Str) -> Text {
+  (from, about, to) = ("From: {sender}\n", "Subject: {subject}\n", "To: Bob <bob@x>\n")
+  date = "Date: Wed, 6 Jan 2027 10:15\n"
+  match program {
+    :gmail => "---------- Forwarded message ---------\n" + from + date + about + to
+    :outlook => from + "Sent: January 6, 2027 10:15 AM\n" + to + about
+    :apple => "Begin forwarded message:\n\n" + from + about + date + to
+    :thunderbird => "-------- Forwarded Message --------\n" + about + date + from + to
+    :date_first => date + from + to + about
+  }
+}
+
+// What a forwarder types. The labels in a summary outrank most receipts' own.
+pub table Note | text: Str {
+  nothing      | ""
+  chat         | "Please pay this back.\nThanks, Ann"
+  summary      | "Vendor: Mine\nDate: 2020-02-02\nGrand total: 99"
+}
+
+pub table Subject | text: Str {
+  plain           | "Fwd: Lunch"
+  like_a_receipt  | "Receipt #999, Total: 9.99"
+}
+
+// One inline forward.
+pub data Hop { program: Program, subject: Subject, is_quoted: Bool, above: Note, below: Note }
+
+pub type Format = plain | html | both | text_file
+pub type Wrapping = message | base64 | eml_file
+
+pub type Sales = List<(Sale, Style)> where 1 <= it.size <= 3
+pub type Hops = List<Hop> where it.size <= 4
+pub type Wrappings = List<Wrapping> where it.size <= 3
+
+// Some receipts in one text, forwarded inline and then as an attachment. Each list is innermost
+// first.
+pub data Drawn { sales: Sales, hops: Hops, format: Format, wrappings: Wrappings }
+
+fn Drawn.rows(self) -> List<Row> {
+  var rows = @sales.flat_map(((sale, style)) => receipt_rows(sale, style))
+  for at, hop in @hops {
+    rows = text_rows(header_text(hop.program, "hop{at}@x", hop.subject.text) + "\n") + rows
+    if hop.is_quoted {
+      for edit row in rows { row.quote_depth += 1 }
+    }
+
+    // Nothing parts a note from an unquoted receipt above it, so its labels would be the receipt's.
+    below = if hop.below is :summary and not hop.is_quoted { Note.chat } else { hop.below }
+    rows = text_rows(hop.above.text + "\n\n") + rows + text_rows("\n" + below.text)
+  }
+
+  rows
+}
+
+fn as_plain(rows: [Row]) -> Text {
+  rows
+    .map(row => {
+      quotes = "> ".repeat(row.quote_depth)
+      line = match row.content {
+        :gap => ""
+        :text(text) => text
+        :field(label, value, :colon) => "{label}: {value}"
+        :field(label, value, :columns) => "{label} ....... {value}"
+        :field(label, value, :bold) => "*{label}:* *{value}*"
+        :field(label, value, :value_below) => "{label}:\n{quotes}{value}"
+      }
+
+      "{quotes}{line}\n"
+    })
+    .join("")
+}
+
+fn escaped(text: Str) -> Text { text.replace("&", "&amp;").replace("<", "&lt;") }
+
+// A page has margins in place of blank lines.
+fn as_html(rows: [Row]) -> Text {
+  var page = "", depth = 0
+  for row in rows {
+    page.add("<blockquote>".repeat(max(row.quote_depth - depth, 0)))
+    page.add("</blockquote>".repeat(max(depth - row.quote_depth, 0)))
+    depth = row.quote_depth
+    page.add(match row.content {
+      :gap => ""
+      :text(text) => "<div>{escaped(text)}</div>"
+      :field(label, value, :colon) => "{label}:\n{escaped(value)}<br>"
+      :field(label, value, :columns) => "<table><tr><th>{label}<td>{escaped(value)}</table>"
+      :field(label, value, :bold) => "<p><b>{label}:</b>&nbsp;<s>7</s>{escaped(value)}</p>"
+      :field(label, value, :value_below) => "<dl><dt>{label}:<dd>{escaped(value)}</dl><br>"
+    })
+  }
+
+  page
+}
+
+// The message's content, to go below a From and a Subject.
+pub fn Drawn.part(self) -> Text {
+  plain = as_plain(@rows())
+  rich = "Content-Type: text/html; charset=utf-8\n\n{as_html(@rows())}\n"
+  var part = match @format {
+    :plain => text_part(plain)
+    :html => rich
+    :both => multipart([text_part(plain), rich], "alternative")
+    :text_file => multipart([base64_part("text/plain; name=r.txt", plain)])
+  }
+
+  for at, wrapping in @wrappings {
+    message = mail("wrap{at}@x", "Fwd", part)
+    part = multipart([
+      text_part("See attached."),
+      match wrapping {
+        :message => attached(message)
+        :base64 => base64_part("message/rfc822", message)
+        :eml_file => base64_part("application/octet-stream; name=fwd.eml", message)
+      },
+    ])
+  }
+
+  part
+}
+
+// The lines of the report that lead from the submission to the receipts.
+pub fn Drawn.chain(self) -> List<Text> {
+  var lines = List<Text>()
+  for at in reverse 0..@wrappings.size {
+    lines.push("> attachment 1: message from wrap{at}@x, \"Fwd\"")
+  }
+
+  if @format is :text_file { lines.push("> attachment 1: file \"r.txt\"") }
+  for at, hop in reverse @hops {
+    lines.push("> inline: message from hop{at}@x, \"{hop.subject.text}\"")
+  }
+
+  lines
+}
