@@ -91,8 +91,15 @@ pub table Subject | text: Str {
   like_a_receipt  | "Receipt #999, Total: 9.99"
 }
 
-// One inline forward.
-pub data Hop { program: Program, subject: Subject, is_quoted: Bool, above: Note, below: Note }
+// One inline forward. A receipt of the forwarder's `own` takes the place of the note above.
+pub data Hop {
+  program: Program,
+  subject: Subject,
+  is_quoted: Bool,
+  above: Note,
+  own: (Sale, Style)?,
+  below: Note,
+}
 
 pub type Format = plain | html | both | text_file
 pub type Wrapping = message | base64 | eml_file
@@ -115,7 +122,8 @@ fn Drawn.rows(self) -> List<Row> {
 
     // Nothing parts a note from an unquoted receipt above it, so its labels would be the receipt's.
     below = if hop.below is :summary and not hop.is_quoted { Note.chat } else { hop.below }
-    rows = text_rows(hop.above.text + "\n\n") + rows + text_rows("\n" + below.text)
+    above = hop.own.map(((sale, style)) => receipt_rows(sale, style)) else text_rows(hop.above.text)
+    rows = above + text_rows("\n") + rows + text_rows("\n" + below.text)
   }
 
   rows
@@ -187,17 +195,20 @@ pub fn Drawn.part(self) -> Text {
   part
 }
 
-// The lines of the report that lead from the submission to the receipts.
-pub fn Drawn.chain(self) -> List<Text> {
-  var lines = List<Text>()
+// A receipt, and the lines of the report that lead to it from its submission.
+pub data Expected { sale: Sale, chain: List<Text> }
+
+pub fn Drawn.expected(self) -> List<Expected> {
+  var receipts = List<Expected>(), chain = List<Text>()
   for at in reverse 0..@wrappings.size {
-    lines.push("> attachment 1: message from wrap{at}@x, \"Fwd\"")
+    chain.push("> attachment 1: message from wrap{at}@x, \"Fwd\"")
   }
 
-  if @format is :text_file { lines.push("> attachment 1: file \"r.txt\"") }
+  if @format is :text_file { chain.push("> attachment 1: file \"r.txt\"") }
   for at, hop in reverse @hops {
-    lines.push("> inline: message from hop{at}@x, \"{hop.subject.text}\"")
+    if hop.own is some((sale, _)) { receipts.push(Expected { sale, chain }) }
+    chain.push("> inline: message from hop{at}@x, \"{hop.subject.text}\"")
   }
 
-  lines
+  receipts + @sales.map(((sale, _)) => Expected { sale, chain })
 }

@@ -41,13 +41,23 @@ fn may_be_wrapped(text: Text) -> Bool {
   not text.is_empty() and not is_forward_marker(text) and labels.find_mentions([text]).is_empty()
 }
 
+// A receipt that ends with its date can run straight into a forward's header. That shows when a
+// second date turns up, and the header goes on with a new field in the lines `after` it.
+fn is_date_taken_from_above(fields: Map<Text, Text>, after: [Line]) -> Bool {
+  fields.keys().first() == some("date")
+    and header_field(after.first()?.text else "") is some((name, _))
+    and not fields.has(name)
+}
+
 type QuotedHeader { heading: Heading, line_count: Size }
 
 // Reads the header that a mail program writes above an inline forward, if `lines` begin with one.
 fn read_header(lines: [Line]) -> QuotedHeader? {
   var fields = Map<Text, Text>(), line_count = 0
   for at, line in lines {
+    if line.quote_depth != lines[0].quote_depth { break }
     if header_field(line.text) is some((name, value)) {
+      if name == "date" and is_date_taken_from_above(fields, lines[at + 1..]) { return none }
       if fields.has(name) { break }
       fields[name] = value
       line_count = at + 1

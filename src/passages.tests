@@ -53,3 +53,14 @@ test "a header with no date doesn't reach into the receipt for one" {
   expect outline("From: a@x\nSubject: S\nVendor: V\nDate: 1/5/27")
     == ["[S] Vendor: V / Date: 1/5/27"]
 }
+
+test "a header doesn't take the date of a receipt that's straight above it" {
+  header = each(
+    "From: a@x\nSent: 6 Jan 2027\nTo: b@x\nSubject: S\nbelow",
+    "From: a@x\nSubject: S\nDate: 6 Jan 2027\nTo: b@x\nbelow",
+    "Date: 6 Jan 2027\nFrom: a@x\nSubject: S\nbelow",
+    "> From: a@x\n> Subject: S\n> below",
+  )
+  expect outline("Date: 1/5/27\n{header}") == ["Date: 1/5/27", "[S] below"]
+  expect outline("Date: 1/5/27\nThanks\n{header}") == ["Date: 1/5/27 / Thanks", "[S] below"]
+}

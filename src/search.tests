@@ -125,16 +125,15 @@ test "every message in a tree is searched or reported" (tree: Tree) {
 test "however a receipt is laid out and forwarded, it keeps its identity" (drawn: Drawn) {
   top = Place.submitted(Heading { sender: "", subject: "" })
   settings = Settings { max_depth: 3, date_order: :month_first }
-  var identities = List<receipt.Identity>()
+  var found_at = List<(receipt.Identity, Int)>()
   for finding in search(mail("ann@x", "Claim", drawn.part()), top, settings) {
     if finding.outcome is :receipt(found) {
-      identities.push(found.identity())
-      expect finding.place.steps().size == 1 + drawn.chain().size
+      found_at.push((found.identity(), finding.place.steps().size - 1))
     } else {
       // Only a forwarder's summary, which has no receipt number, is left to check by hand.
       expect finding.outcome == :problem(:rejected(:missing([:number])))
     }
   }
 
-  expect identities == drawn.sales.map(((sale, _)) => sale.identity())
+  expect found_at == drawn.expected().map(due => (due.sale.identity(), due.chain.size))
 }
