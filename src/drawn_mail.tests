@@ -79,11 +79,12 @@ fn header_text(program: Program, sender: Str, subject: Str) -> Text {
   }
 }
 
-// What a forwarder types. The labels in a summary outrank most receipts' own.
+// What a forwarder types. The labels in a summary or a signature outrank most receipts' own.
 pub table Note | text: Str {
   nothing      | ""
   chat         | "Please pay this back.\nThanks, Ann"
   summary      | "Vendor: Mine\nDate: 2020-02-02\nGrand total: 99"
+  signature    | "-- \nAnn Lee\nMerchant: Mine"
 }
 
 pub table Subject | text: Str {

@@ -73,6 +73,25 @@ fn read_header(lines: [Line]) -> QuotedHeader? {
   QuotedHeader { heading: Heading { sender, subject: fields.get("subject") else "" }, line_count }
 }
 
+// Mail programs put the forwarder's signature below an inline forward, under a line of two dashes.
+// A shop's signature may be what names the vendor, so it's only cut off below a whole receipt.
+fn cut_at_signatures(passage: Passage) -> List<Passage> {
+  var pieces = List<Passage>(), fields = Set<labels.Field>(), start = 0, checked = 0
+  for at, line in passage.lines {
+    if line != "--" { continue }
+
+    for mention in labels.find_mentions(passage.lines[checked..at]) { fields.add(mention.field) }
+    checked = at
+    if fields.size == labels.Field.all.size {
+      pieces.push(Passage { place: passage.place, lines: copy passage.lines[start..at] })
+      start = at
+      fields.clear()
+    }
+  }
+
+  pieces + [Passage { place: passage.place, lines: copy passage.lines[start..] }]
+}
+
 type OpenForward { quote_depth: Size, place: Place }
 
 // `place` is that of the whole text.
@@ -107,5 +126,5 @@ pub fn split(text: Str, place: Place) -> List<Passage> {
 
   passages.push(current)
   passages.retain(passage => not passage.lines.is_empty())
-  passages
+  passages.flat_map(passage => cut_at_signatures(passage))
 }

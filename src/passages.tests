@@ -64,3 +64,9 @@ test "a header doesn't take the date of a receipt that's straight above it" {
   expect outline("Date: 1/5/27\n{header}") == ["Date: 1/5/27", "[S] below"]
   expect outline("Date: 1/5/27\nThanks\n{header}") == ["Date: 1/5/27 / Thanks", "[S] below"]
 }
+
+test "a signature is only cut off below a whole receipt" {
+  fields = "Date: 1/5/27\nOrder #1\nTotal: 2\n"
+  expect outline("{fields}-- \nReceipt from Acme\n-- \nStore: Downtown")
+    == ["Date: 1/5/27 / Order #1 / Total: 2 / -- / Receipt from Acme", "-- / Store: Downtown"]
+}
