@@ -90,6 +90,7 @@ pub table Note | text: Str {
 pub table Subject | text: Str {
   plain           | "Fwd: Lunch"
   like_a_receipt  | "Receipt #999, Total: 9.99"
+  long            | "Fwd: Fwd: What we spent in Lisbon last week, with a copy of your receipt #999"
 }
 
 // One inline forward. A receipt of the forwarder's `own` takes the place of the note above.
@@ -130,13 +131,20 @@ fn Drawn.rows(self) -> List<Row> {
   rows
 }
 
+fn wrapped(text: Str) -> List<Text> {
+  if text.size <= 76 { return [text] }
+
+  (line, rest) = text[..76].cut_last(' ')
+  [line, (rest else "") + text[76..]]
+}
+
 fn as_plain(rows: [Row]) -> Text {
   rows
     .map(row => {
       quotes = "> ".repeat(row.quote_depth)
       line = match row.content {
         :gap => ""
-        :text(text) => text
+        :text(text) => wrapped(text).join("\n{quotes}")
         :field(label, value, :colon) => "{label}: {value}"
         :field(label, value, :columns) => "{label} ....... {value}"
         :field(label, value, :bold) => "*{label}:* *{value}*"

@@ -6,7 +6,12 @@ import ./place { Heading, Place }
 
 pub data Passage { place: Place, lines: List<Text> }
 
-type Line { quote_depth: Size, text: Text }
+// `is_full` is true if the next word wouldn't have fitted, so the line may go on below.
+type Line { quote_depth: Size, text: Text, is_full: Bool = false }
+
+// Mail programs wrap plain text at a column from 72 to 80.
+const min_wrap_width = 72
+const max_wrap_width = 80
 
 const quote_marks = ascii_set("> \t")
 
@@ -14,6 +19,21 @@ fn read_line(line: Str) -> Line {
   plain = labels.plain_line(line)
   text_start = plain.skip(0, quote_marks)
   Line { quote_depth: plain[..text_start].count(">"), text: plain[text_start..] }
+}
+
+fn read_lines(text: Str, may_wrap: Bool) -> List<Line> {
+  written = text.lines()
+  var lines = written.map(line => read_line(line))
+  if not may_wrap { return lines }
+
+  for at in 1..lines.size {
+    next_word = lines[at].text.words().first() else continue
+    width = written[at - 1].trim_end().char_count()
+    lines[at - 1].is_full = width + 1 + next_word.char_count() > min_wrap_width
+      and lines[at - 1].text.char_count() <= max_wrap_width
+  }
+
+  lines
 }
 
 const marker_decoration = ascii_set("-_=: ")
@@ -41,6 +61,17 @@ fn may_be_wrapped(text: Text) -> Bool {
   not text.is_empty() and not is_forward_marker(text) and labels.find_mentions([text]).is_empty()
 }
 
+// Counts the lines after the first that are the rest of a wrapped subject, whatever they say. They
+// have to lead up to a blank line or another field, which a receipt's first line seldom does.
+fn wrapped_count(lines: [Line]) -> Size {
+  for at in 1..lines.size {
+    if lines[at].text.is_empty() or header_field(lines[at].text) is not none { return at - 1 }
+    if not lines[at - 1].is_full or lines[at].quote_depth != lines[0].quote_depth { break }
+  }
+
+  0
+}
+
 // A receipt that ends with its date can run straight into a forward's header. That shows when a
 // second date turns up, and the header goes on with a new field in the lines `after` it.
 fn is_date_taken_from_above(fields: Map<Text, Text>, after: [Line]) -> Bool {
@@ -52,15 +83,16 @@ fn is_date_taken_from_above(fields: Map<Text, Text>, after: [Line]) -> Bool {
 type QuotedHeader { heading: Heading, line_count: Size }
 
 // Reads the header that a mail program writes above an inline forward, if `lines` begin with one.
-fn read_header(lines: [Line]) -> QuotedHeader? {
+fn read_header(lines: [Line], follows_marker: Bool) -> QuotedHeader? {
   var fields = Map<Text, Text>(), line_count = 0
   for at, line in lines {
+    if at < line_count { continue }
     if line.quote_depth != lines[0].quote_depth { break }
     if header_field(line.text) is some((name, value)) {
       if name == "date" and is_date_taken_from_above(fields, lines[at + 1..]) { return none }
       if fields.has(name) { break }
-      fields[name] = value
-      line_count = at + 1
+      line_count = at + 1 + if name == "subject" { wrapped_count(lines[at..]) } else { 0 }
+      fields[name] = value + lines[at + 1..line_count].map(rest => " {rest.text}").join("")
     } else if fields.is_empty() or not may_be_wrapped(line.text) {
       break
     }
@@ -68,7 +100,7 @@ fn read_header(lines: [Line]) -> QuotedHeader? {
 
   // A receipt can have a "From:" of its own, which names the shop.
   sender = try fields.get("from")
-  if not (fields.has("subject") or sender.has('@')) { return none }
+  if not (follows_marker or fields.has("subject") or sender.has('@')) { return none }
 
   QuotedHeader { heading: Heading { sender, subject: fields.get("subject") else "" }, line_count }
 }
@@ -94,17 +126,19 @@ fn cut_at_signatures(passage: Passage) -> List<Passage> {
 
 type OpenForward { quote_depth: Size, place: Place }
 
-// `place` is that of the whole text.
-pub fn split(text: Str, place: Place) -> List<Passage> {
-  lines = text.lines().map(line => read_line(line))
+// `place` is that of the whole text. `may_wrap` is false for HTML, whose lines are never wrapped.
+pub fn split(text: Str, place: Place, may_wrap: Bool) -> List<Passage> {
+  lines = read_lines(text, may_wrap)
   var passages = List<Passage>(), current = Passage { place, lines: [] }
-  var forwards = List<OpenForward>(), quote_depth: Size = 0, at = 0
+  var forwards = List<OpenForward>(), quote_depth: Size = 0, at = 0, follows_marker = false
   while at < lines.size {
     line = lines[at]
-    header = read_header(lines[at..])
+    header = read_header(lines[at..], follows_marker)
     at += header?.line_count else 1
     if line.text.is_empty() { continue }
-    if header is none and line.quote_depth == quote_depth and not is_forward_marker(line.text) {
+
+    follows_marker = is_forward_marker(line.text)
+    if header is none and line.quote_depth == quote_depth and not follows_marker {
       current.lines.push(line.text)
       continue
     }
@@ -117,7 +151,7 @@ pub fn split(text: Str, place: Place) -> List<Passage> {
     if header is some(found) {
       next.place = next.place.then(:forwarded_inline(found.heading))
       forwards.push(OpenForward { quote_depth, place: next.place })
-    } else if not is_forward_marker(line.text) {
+    } else if not follows_marker {
       next.lines.push(line.text)
     }
 

@@ -1,6 +1,6 @@
 // Each passage, as the subjects of its inline forwards and then its lines.
 fn outline(text: Str) -> List<Text> {
-  split(text, Place.submitted(Heading { sender: "", subject: "" })).map(passage => {
+  split(text, Place.submitted(Heading { sender: "", subject: "" }), may_wrap: true).map(passage => {
     var shown = ""
     for step in passage.place.steps() {
       if step is :forwarded_inline(heading) { shown.add("[{heading.subject}] ") }
@@ -69,4 +69,19 @@ test "a signature is only cut off below a whole receipt" {
   fields = "Date: 1/5/27\nOrder #1\nTotal: 2\n"
   expect outline("{fields}-- \nReceipt from Acme\n-- \nStore: Downtown")
     == ["Date: 1/5/27 / Order #1 / Total: 2 / -- / Receipt from Acme", "-- / Store: Downtown"]
+}
+
+test "the rest of a wrapped subject isn't part of the receipt" {
+  long = "Fwd: " + "word ".repeat(10) + "on your"
+  after = each("\n", "Date: 6 Jan 2027\nTo: b@x\n\n")
+  expect outline("From: a@x\nSubject: {long}\nreceipt #55\n{after}Order #1")
+    == ["[{long} receipt #55] Order #1"]
+  expect outline("From: a@x\nSubject: {long}\nReceipt #55\nTotal: 2\n")
+    == ["[{long}] Receipt #55 / Total: 2"]
+  expect outline("From: a@x\nSubject: S\nReceipt #55\n\nTotal: 2") == ["[S] Receipt #55 / Total: 2"]
+}
+
+test "below a Forwarded message line, a header needs no subject or address" {
+  expect outline("Begin forwarded message:\n\nFrom: Acme\nDate: 6 Jan 2027\n\nDate paid: 1/5/27")
+    == ["[] Date paid: 1/5/27"]
 }

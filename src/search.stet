@@ -69,9 +69,10 @@ fn read_text(part: Part, place: Place, order: DateOrder) -> List<Finding> {
   var findings = List<Finding>()
   _ = part.decoded_body_strict() catch e { findings.push(problem_at(place, :damaged(e.message))) }
   var text = part.text_lossy()
-  if part.headers.content_type() == "text/html" { text = html_text.to_text(text) }
+  is_html = part.headers.content_type() == "text/html"
+  if is_html { text = html_text.to_text(text) }
 
-  for passage in passages.split(text, place) {
+  for passage in passages.split(text, place, may_wrap: not is_html) {
     for reading in receipt_text.read_receipts(passage.lines, order) {
       findings.push(match reading {
         :receipt(receipt) => Finding { place: passage.place, outcome: :receipt(receipt) }
