@@ -90,20 +90,33 @@ fn has_form_of(field: Field, value: Str) -> Bool {
   }
 }
 
+// A name that links to a mail address is followed by that address in a mail's plain version.
+fn without_address(value: Str) -> Str {
+  if value.cut('<') is (name, some(rest)) and rest.has('@') and not name.is_empty() {
+    name.trim()
+  } else {
+    value
+  }
+}
+
 fn Labelled.mention(self) -> Mention? {
-  if receipt.normalize(@value).is_empty() { return none }
+  value = without_address(@value)
+  if receipt.normalize(value).is_empty() { return none }
 
   is_field = match @label.style {
     :phrase => true
     :label if @has_colon => true
     :label if @label.field is :vendor => @has_gap
-    :label | :bare_noun => has_form_of(@label.field, @value)
+    :label | :bare_noun => has_form_of(@label.field, value)
   }
 
   if not is_field { return none }
 
-  value = if @label.style is :phrase { @value.trim_suffix("!") } else { @value }
-  Mention { field: @label.field, rank: @label.rank, value }
+  Mention {
+    field: @label.field,
+    rank: @label.rank,
+    value: if @label.style is :phrase { value.trim_suffix("!") } else { value },
+  }
 }
 
 // Whether a cell gives a field, or is a label whose value comes later.
@@ -111,9 +124,10 @@ fn starts_field(cell: Str) -> Bool {
   split_label(cell) is some(found) and (found.value.is_empty() or found.mention() is not none)
 }
 
-// The plain version of an HTML mail has each link's address after its words.
+// The plain version of an HTML mail has each link's address after its words. Some mail programs
+// make a link of whatever looks like a phone number, as a receipt number may.
 fn without_links(line: Str) -> Text {
-  pieces = line.split_text("<http")
+  pieces = line.replace("<tel:", "<http").split_text("<http")
   pieces[0] + pieces[1..].map(piece => piece.cut('>').1 else "").join("")
 }
 

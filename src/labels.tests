@@ -57,6 +57,8 @@ test "prose and other amounts aren't fields" {
 expect found_in("Date: 2027-01-05   Receipt #7") == "date=2027-01-05; number=7"
 expect found_in("Vendor:\nDate: 2027-01-05") == "date=2027-01-05"
 expect found_in("Vendor: Acme <https://acme.example/> Ltd") == "vendor=Acme Ltd"
+expect found_in(each("Vendor: Acme<mailto:shop@x>", "Vendor: Acme <shop@x>")) == "vendor=Acme"
+expect found_in("Order #5551234567 <tel:5551234567>") == "number=5551234567"
 expect found_in("Total .50") == "total=.50"
 
 test "a bad total is found, so that it can be rejected" {

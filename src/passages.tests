@@ -85,3 +85,5 @@ test "below a Forwarded message line, a header needs no subject or address" {
   expect outline("Begin forwarded message:\n\nFrom: Acme\nDate: 6 Jan 2027\n\nDate paid: 1/5/27")
     == ["[] Date paid: 1/5/27"]
 }
+
+expect outline("From: A <mailto:a@x>\nSent: 6 Jan 2027\n\nbelow") == ["[] below"]
