@@ -103,7 +103,7 @@ pub data Hop {
   below: Note,
 }
 
-pub type Format = plain | html | both | text_file
+pub type Format = plain | flowed | html | both | text_file
 pub type Wrapping = message | base64 | eml_file
 
 pub type Sales = List<(Sale, Style)> where 1 <= it.size <= 3
@@ -156,6 +156,22 @@ fn as_plain(rows: [Row]) -> Text {
     .join("")
 }
 
+// Breaks each line after every word, as the narrowest window would.
+fn as_flowed(rows: [Row]) -> Text {
+  rows
+    .map(row => {
+      quotes = ">".repeat(row.quote_depth) + " "
+      line = match row.content {
+        :gap => ""
+        :text(text) => text
+        :field(label, value, _) => "{label}: {value}"
+      }
+
+      "{quotes}{if line == "-- " { line } else { line.replace(" ", " \n{quotes}") }}\n"
+    })
+    .join("")
+}
+
 fn escaped(text: Str) -> Text { text.replace("&", "&amp;").replace("<", "&lt;") }
 
 // A page has margins in place of blank lines.
@@ -184,6 +200,7 @@ pub fn Drawn.part(self) -> Text {
   rich = "Content-Type: text/html; charset=utf-8\n\n{as_html(@rows())}\n"
   var part = match @format {
     :plain => text_part(plain)
+    :flowed => "Content-Type: text/plain; charset=utf-8; format=flowed\n\n{as_flowed(@rows())}"
     :html => rich
     :both => multipart([text_part(plain), rich], "alternative")
     :text_file => multipart([base64_part("text/plain; name=r.txt", plain)])

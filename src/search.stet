@@ -3,6 +3,7 @@
 import system
 import extra/mime { Part }
 import ./dates { DateOrder }
+import ./flowed
 import ./html_text
 import ./passages
 import ./place { Heading, Place }
@@ -65,12 +66,20 @@ fn parsed_message(part: Part) -> read Part? {
   if is_cut_off { none } else { message }
 }
 
+fn has_setting(headers: mime.Headers, name: Str, value: Str) -> Bool {
+  (headers.param_lossy("content-type", name) else "").equals_no_case_ascii(value)
+}
+
 fn read_text(part: Part, place: Place, order: DateOrder) -> List<Finding> {
   var findings = List<Finding>()
   _ = part.decoded_body_strict() catch e { findings.push(problem_at(place, :damaged(e.message))) }
   var text = part.text_lossy()
   is_html = part.headers.content_type() == "text/html"
-  if is_html { text = html_text.to_text(text) }
+  if is_html {
+    text = html_text.to_text(text)
+  } else if has_setting(part.headers, "format", "flowed") {
+    text = flowed.unwrap(text, deletes_space: has_setting(part.headers, "delsp", "yes"))
+  }
 
   for passage in passages.split(text, place, may_wrap: not is_html) {
     for reading in receipt_text.read_receipts(passage.lines, order) {
