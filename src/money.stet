@@ -165,6 +165,11 @@ const currency_names: List<Text> = """
   """.words()
   .map(word => copy word)
 
+// A symbol for a fraction of a unit doesn't count, or 50¢ would be read as 50.00.
+fn is_unit_symbol(c: Char) -> Bool {
+  unicode.category(c) is :currency_symbol and c is not ('¢' | '￠' | '₥' | '₰')
+}
+
 fn is_currency(text: Str) -> Bool {
   claim if result {
     every byte in text.bytes { not ('0' <= byte <= '9' or byte == '-') }
@@ -175,8 +180,7 @@ fn is_currency(text: Str) -> Bool {
   if text.bytes.any(byte => byte.is_digit() or byte == '-') { return false }
 
   text.words().all(word => {
-    word.char_list().all(c => unicode.category(c) is :currency_symbol)
-      or currency_names.has(word.lower_ascii())
+    word.char_list().all(c => is_unit_symbol(c)) or currency_names.has(word.lower_ascii())
   })
 }
 

@@ -80,3 +80,7 @@ test "any total reads back in every notation" (cents: Cents, notation: Notation,
   expect parse_total(before + written(cents, notation, is_short) + after) == cents
   expect parse_total("-" + before + written(cents, notation, is_short) + after) fails :negative
 }
+
+test "cents aren't read as whole units" {
+  expect parse_total(each("50¢", "¢50", "50 ￠")) fails :not_an_amount
+}
