@@ -238,3 +238,9 @@ pub fn Drawn.expected(self) -> List<Expected> {
 
   receipts + @sales.map(((sale, _)) => Expected { sale, chain })
 }
+
+// A receipt's text, with a line that repeats its total under a lesser label if `repeats_total`.
+pub fn receipt_text(sale: Sale, style: Style, repeats_total: Bool) -> Text {
+  again = "Amount: {sale.total / 100}.{(sale.total % 100).zero_pad(2)}\n"
+  as_plain(receipt_rows(sale, style)) + if repeats_total { again } else { "" }
+}

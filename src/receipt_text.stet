@@ -42,6 +42,24 @@ fn are_whole_receipts(mentions: [Mention]) -> Bool {
     and mentions.chunks(Field.all.size).all(chunk => missing_fields(chunk).is_empty())
 }
 
+// Whether each receipt gives its fields in the same order. If they don't, a field that one receipt
+// repeats could pass for the next one's.
+fn are_laid_out_alike(mentions: [Mention]) -> Bool {
+  fields = mentions.map(mention => mention.field)
+  fields.chunks(Field.all.size).all(chunk => chunk == fields.first_items(Field.all.size))
+}
+
+// Whether the mentions can be cut in two, with all four fields on each side.
+fn can_be_cut_in_two(mentions: [Mention]) -> Bool {
+  var seen = Set<Field>()
+  for at, mention in mentions {
+    seen.add(mention.field)
+    if seen.size == Field.all.size { return missing_fields(mentions[at + 1..]).is_empty() }
+  }
+
+  false
+}
+
 // A total is enough. A date, a shop or a number alone turns up in ordinary notes.
 fn looks_like_receipt(mentions: [Mention]) -> Bool {
   missing = missing_fields(mentions)
@@ -138,5 +156,18 @@ pub fn read_receipts(lines: [Text], order: DateOrder) -> List<Reading> {
   if are_whole_receipts(mentions) { return read_each(mentions, order) }
 
   best = best_mentions(mentions)
-  if are_whole_receipts(best) { read_each(best, order) } else { [read_one(best, order)] }
+  if best.size > Field.all.size and are_whole_receipts(best) and are_laid_out_alike(best) {
+    return read_each(best, order)
+  }
+
+  // If these are two receipts, the ranking hid the one with worse labels. So every label has to
+  // agree.
+  reading = read_one(best, order)
+  [
+    if reading is :receipt(_) and can_be_cut_in_two(mentions) {
+      read_one(mentions, order)
+    } else {
+      reading
+    },
+  ]
 }

@@ -1,3 +1,5 @@
+import ./drawn_mail { Sale, Style }
+
 fn read(text: Str) -> List<Reading> {
   read_receipts(text.lines().map(line => labels.plain_line(line)), :month_first)
 }
@@ -52,4 +54,40 @@ test "one receipt's labels don't outrank another's in the same passage" {
   bolt = "Receipt from Bolt\nOrder #9\nAmount paid: 3\nOrder date: 5 Jan 2027\n"
   expect read(acme_text + "Amount paid: 12.50\n" + bolt)
     == [:rejected(:conflicting(:vendor, "Acme", "Bolt"))]
+}
+
+test "one receipt doesn't hide another from the same shop" {
+  other = "Receipt from Acme\nOrder #9\nAmount paid: 3\nOrder date: 5 Jan 2027\n"
+  expect read(acme_text + "Amount paid: 12.50\n" + other)
+    == [:rejected(:conflicting(:total, "12.5", "3"))]
+}
+
+test "a total that's repeated isn't lent to the next receipt" {
+  bolt = "Vendor: Bolt\nDate: 2027-01-05\nReceipt #9\nAmount paid: 3\n"
+  expect read(acme_text + "Total: 12.5\n" + bolt)
+    == [:rejected(:conflicting(:vendor, "Acme", "Bolt"))]
+}
+
+test "receipts that are laid out alike may each have extra labels" {
+  first = acme_text + "Amount paid: 2\n"
+  expect read(first + first.replace("R-1", "R-2"))
+    == [whole("Acme", 1250, "R-1"), whole("Acme", 1250, "R-2")]
+}
+
+type RunTogether = List<(Sale, Style, Bool)> where 1 <= it.size <= 3
+
+test "receipts that run together are all read, or their passage is rejected" (drawn: RunTogether) {
+  readings = read(
+    drawn
+      .map(((sale, style, repeats_total)) => drawn_mail.receipt_text(sale, style, repeats_total))
+      .join("")
+  )
+  if drawn.size > 1 and readings is [:rejected(:conflicting(_, _, _))] { return }
+
+  var identities = Set<receipt.Identity>()
+  for reading in readings {
+    if reading is :receipt(found) { identities.add(found.identity()) }
+  }
+
+  expect identities == Set.of(drawn.map(((sale, _, _)) => sale.identity()))
 }
