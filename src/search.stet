@@ -93,13 +93,20 @@ fn read_text(part: Part, place: Place, order: DateOrder) -> List<Finding> {
   findings
 }
 
-// Reads one version of a message's own text. A part with a file name is left to be read as an
-// attachment.
-fn read_version(message: Part, content_type: Str, place: Place, order: DateOrder) -> List<Finding> {
-  attached = Set.of(message.attachments().map(part => (part.body_start, part.end)))
-  message.body_parts(content_type)
-    .filter(part => not attached.has((part.body_start, part.end)))
-    .flat_map(part => read_text(part, place, order))
+// Where each of a message's attachments begins and ends.
+type Spans = Set<(Size, Size)>
+
+// Reads one version of a part's text. A part with a file name is left to be read as an attachment.
+fn read_version(
+  part: Part,
+  content_type: Str,
+  attached: Spans,
+  place: Place,
+  order: DateOrder,
+) -> List<Finding> {
+  part.body_parts(content_type)
+    .filter(text => not attached.has((text.body_start, text.end)))
+    .flat_map(text => read_text(text, place, order))
 }
 
 fn usefulness(findings: [Finding]) -> (Int, Int) {
@@ -107,11 +114,21 @@ fn usefulness(findings: [Finding]) -> (Int, Int) {
 }
 
 // The plain and HTML versions are one claim, so only one of them counts. Either may be a stub. A
-// tie goes to the HTML, which is what the clerk sees.
-fn read_body(message: Part, place: Place, order: DateOrder) -> List<Finding> {
-  plain = read_version(message, "text/plain", place, order)
-  rich = read_version(message, "text/html", place, order)
+// tie goes to the HTML, which is what the clerk sees. Texts that follow one another each have
+// versions of their own.
+fn read_best_version(part: Part, attached: Spans, place: Place, order: DateOrder) -> List<Finding> {
+  if part.is_multipart and part.headers.content_type() == "multipart/mixed" {
+    return part.parts.flat_map(inner => read_best_version(inner, attached, place, order))
+  }
+
+  plain = read_version(part, "text/plain", attached, place, order)
+  rich = read_version(part, "text/html", attached, place, order)
   if usefulness(plain) > usefulness(rich) { plain } else { rich }
+}
+
+fn read_body(message: Part, place: Place, order: DateOrder) -> List<Finding> {
+  attached = Set.of(message.attachments().map(part => (part.body_start, part.end)))
+  read_best_version(message, attached, place, order)
 }
 
 // Whether the search owes `finding` for `message`, which is at `depth`. It owes all that's in the

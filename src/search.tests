@@ -61,6 +61,12 @@ test "a receipt in either version of a message, or in both, is found once" {
   expect outline(multipart([text_part(plain), html_part(rich)], "alternative")) == ["R1"]
 }
 
+test "each text in a message has its own best version" {
+  first = multipart([text_part(receipt_body("R1")), html_part("Hi")], "alternative")
+  second = multipart([text_part("See the HTML."), html_part(receipt_body("R2"))], "alternative")
+  expect outline(with_parts([first, second])) == ["R1", "R2"]
+}
+
 test "a message that's attached inside one version is searched" {
   rich = multipart([html_part("Here it is"), attached(shop_mail("R1"))])
   expect outline(multipart([text_part("Here it is"), rich], "alternative")) == ["1/R1"]
@@ -79,14 +85,20 @@ test "damage is reported, and what's left is still read" {
     == ["damaged", "R1"]
 }
 
+test "a damaged encoding of an attached message is reported" {
+  part = base64_part("message/rfc822", shop_mail("R1")).replace("\n\n", "\n\n!")
+  expect outline(with_parts([part])) == ["1/damaged", "1/R1"]
+}
+
 test "parts that nest too deeply for the parser are reported" {
   var part = text_part(receipt_body("R1"))
   for _ in 0..101 { part = multipart([part]) }
   expect outline(mail("ann@x", "Claim", part)) == ["1:/multipart/mixed"]
 }
 
-type Wrapping = plain | base64 | eml_file
-type Tree { wrapping: Wrapping, has_receipt: Bool, children: List<Tree> }
+type Wrapping = plain | base64 | eml_file | text_eml_file | global
+type Container = mixed | related | alternative | signed | report
+type Tree { wrapping: Wrapping, inside: Container?, has_receipt: Bool, children: List<Tree> }
 
 // Writes a tree as a message whose receipts are numbered by their paths.
 fn write_tree(tree: Tree, path: Str) -> Text {
@@ -95,11 +107,15 @@ fn write_tree(tree: Tree, path: Str) -> Text {
   ]
   for index, child in tree.children {
     message = write_tree(child, "{path}{index + 1}/")
-    parts.push(match child.wrapping {
+    part = match child.wrapping {
       :plain => attached(message)
       :base64 => base64_part("message/rfc822", message)
       :eml_file => base64_part("application/octet-stream; name=Fwd.EML", message)
-    })
+      :text_eml_file => "Content-Type: text/plain; name=fwd.eml\n\n{message}"
+      :global => "Content-Type: message/global\n\n{message}"
+    }
+
+    parts.push(if child.inside is some(kind) { multipart([part], kind.name) } else { part })
   }
 
   with_parts(parts)
