@@ -9,7 +9,7 @@ import ./sample_mail { attached, base64_part, mail, multipart, text_part }
 pub table Shop | title: Str   | retyped: Str     | key: Str {
   acme         | "Acme, Inc." | "ACME INC"       | "acmeinc"
   cafe         | "Café & Co"  | "cafe\u{301}-co" | "cafe\u{301}co"
-  wine         | "Total Wine" | "total  wine"    | "totalwine"
+  wine         | "Total Wine" | "total wine"     | "totalwine"
 }
 
 pub data Sale { shop: Shop, date: time.Date, total: Cents, number: u16 }
@@ -221,8 +221,16 @@ pub fn Drawn.part(self) -> Text {
   part
 }
 
+// Swaps each sale for one of `sales`, so that copies are common.
+pub fn Drawn.choose_from(edit self, sales: [Sale]) {
+  for edit pair in @sales { pair.0 = sales[Int(pair.0.number) % sales.size] }
+  for edit hop in @hops {
+    if edit hop.own is some(pair) { pair.0 = sales[Int(pair.0.number) % sales.size] }
+  }
+}
+
 // A receipt, and the lines of the report that lead to it from its submission.
-pub data Expected { sale: Sale, chain: List<Text> }
+pub data Expected { sale: Sale, style: Style, chain: List<Text> }
 
 pub fn Drawn.expected(self) -> List<Expected> {
   var receipts = List<Expected>(), chain = List<Text>()
@@ -232,11 +240,11 @@ pub fn Drawn.expected(self) -> List<Expected> {
 
   if @format is :text_file { chain.push("> attachment 1: file \"r.txt\"") }
   for at, hop in reverse @hops {
-    if hop.own is some((sale, _)) { receipts.push(Expected { sale, chain }) }
+    if hop.own is some((sale, style)) { receipts.push(Expected { sale, style, chain }) }
     chain.push("> inline: message from hop{at}@x, \"{hop.subject.text}\"")
   }
 
-  receipts + @sales.map(((sale, _)) => Expected { sale, chain })
+  receipts + @sales.map(((sale, style)) => Expected { sale, style, chain })
 }
 
 // A receipt's text, with a line that repeats its total under a lesser label if `repeats_total`.

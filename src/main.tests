@@ -1,5 +1,7 @@
 // These tests run the real main on a simulated machine.
+import time
 import server/scenarios { CommandResult, run_command }
+import ./drawn_mail { Drawn, Expected, Sale }
 import ./sample_mail { forward, mail, receipt_body, shop_mail, text_part }
 
 const example_mailbox: [u8] = embed "../example/claims.mbox"
@@ -92,5 +94,175 @@ test "errors exit with 2 and print no report" with scenarios {
 
     expect run_command("").exit_code == 2
     expect run_command("--max-depth -1 claims.mbox").exit_code == 2
+  })
+}
+
+type Few = Int where 0 <= it <= 2
+
+// A submission, with the hours that its Received field, separator line and Date field give.
+type Submitted { employee: Few, received: Few?, stored: Few, sent: Few?, content: Drawn }
+type Submissions = List<Submitted> where it.size <= 4
+
+fn Submitted.text(self) -> Text {
+  received = @received.map(hour => "Received: by mx; 7 Jan 2027 0{hour + 1}:00 +0100\n") else ""
+  sent = @sent.map(hour => "Date: 7 Jan 2027 0{hour}:00 +0000\n") else ""
+  message = mail("Someone <e{@employee}@x>", "Claim", @content.part())
+  "From relay@x Thu Jan  7 0{@stored}:00:00 2027\n{received}{sent}{message}\n"
+}
+
+// One sale, and four that each differ from it in one field.
+fn similar_sales() -> List<Sale> {
+  (some(date), some(next_day)) =
+    (time.Date.of(2027, 1, 5), time.Date.of(2027, 1, 6)) else panic("those are dates")
+  sale = Sale { shop: :cafe, date, total: 123_450, number: 7 }
+  [
+    sale,
+    Sale { ..sale, shop: :acme },
+    Sale { ..sale, date: next_day },
+    Sale { ..sale, total: 123_405 },
+    Sale { ..sale, number: 70 },
+  ]
+}
+
+// A receipt that the report should list. `turn` sorts them by when they were submitted.
+type Listed {
+  row: Int,
+  message: Int,
+  employee: Text,
+  hour: Int,
+  turn: (Int, Int, Int),
+  due: Expected,
+}
+
+fn listed_in(submissions: [Submitted]) -> List<Listed> {
+  var all = List<Listed>()
+  for at, submitted in submissions {
+    hour = submitted.received else submitted.stored
+    for due in submitted.content.expected() {
+      row = all.size + 1
+      turn: (Int, Int, Int) = (hour, submitted.sent.map(sent => Int(sent)) else 99, row)
+      all.push(Listed {
+        row,
+        message: at + 1,
+        employee: "e{submitted.employee}@x",
+        hour,
+        turn,
+        due,
+      })
+    }
+  }
+
+  all
+}
+
+// The vendor, date, total and number, as they should be printed.
+fn Listed.fields(self) -> List<Text> {
+  (sale, is_retyped) = (@due.sale, @due.style.is_retyped)
+  [
+    if is_retyped { sale.shop.retyped } else { sale.shop.title },
+    "{sale.date}",
+    "{sale.total / 100}.{(sale.total % 100).zero_pad(2)}",
+    if is_retyped { "r{sale.number}" } else { "R-{sale.number}" },
+  ]
+}
+
+fn Listed.in_group(self, role: Str) -> Text {
+  "  {role} #{@row}: message {@message}, 2027-01-07 0{@hour}:00:00 UTC\n"
+    + "    submitted by {@employee}, \"Claim\"\n"
+    + @due.chain.map(line => "    {line}\n").join("")
+}
+
+fn cells_of(line: Str) -> List<Text> {
+  line.split_text("  ").map(cell => copy cell.trim()).filter(cell => not cell.is_empty())
+}
+
+test "the report gives each receipt's employee, flag and chain" (drawn: Submissions)
+    with scenarios {
+  var submissions = copy drawn
+  for edit submitted in submissions { submitted.content.choose_from(similar_sales()) }
+
+  all = listed_in(submissions)
+  var rows = List<List<Text>>(), groups = List<Text>(), duplicate_count = 0
+  for listed in all {
+    copies = all.filter(other => other.due.sale == listed.due.sale)
+    original = copies.min_by(other => other.turn) else panic("it's a copy of itself")
+    var row = ["{listed.row}", "{listed.message}", listed.employee] + listed.fields()
+    if original.row != listed.row {
+      row.push("DUPLICATE of #{original.row}")
+      duplicate_count += 1
+    } else if copies.size > 1 {
+      row.push("original")
+      fields = listed.fields()
+      title = "Claimed {copies.size} times: {fields[..3].join(", ")}, number {fields[3]}\n"
+      others =
+        copies.filter(other => other.row != listed.row).map(other => other.in_group("duplicate"))
+      groups.push(title + listed.in_group("original") + others.join(""))
+    }
+
+    rows.push(row)
+  }
+
+  with_tool(() => {
+    printed = run_command("-", input: submissions.map(submitted => submitted.text()).join(""))
+    sections = printed.stdout.split_text("\n\n")
+    expect sections[0].lines()[1..].map(line => cells_of(line)) == rows
+    expect sections.filter(section => section.starts_with("Claimed")).map(section => "{section}\n")
+      == groups
+
+    counts = sections[sections.size - 1].split_text(", ").map(count => count.cut(' ').0.to_int())
+    expect counts[..3] == [some(submissions.size), some(all.size), some(duplicate_count)]
+    expect printed.exit_code
+      == if duplicate_count > 0 { 1 } else if counts[3] == some(0) { 0 } else { 3 }
+  })
+}
+
+test "each kind of problem is explained, with its place" with scenarios {
+  with_tool(() => {
+    body = receipt_body("R1")
+    message = sample_mail.multipart([
+      text_part(
+        "Total: 5\n> {body.replace("\n", "\n> ")}Total: 6\n{body.replace("01-05", "02-30")}"
+      ),
+      sample_mail.base64_part("application/pdf; name=r.pdf", "%PDF"),
+      "Content-Type: image/png\n\nPNG",
+      sample_mail.attached(sample_mail.base64_part("text/plain", "Hello") + "!"),
+      sample_mail.attached(mail("bob@x", "Hi", text_part("Lunch?"))),
+    ])
+    printed = run_command("-", input: "From ann@x Thu Jan  1 00:00:00 1970\n{message}")
+    expect printed.exit_code == 3
+    expect printed.stdout == """
+      To check by hand:
+        message 1, undated: receipt rejected: it has no vendor, no date, no receipt number
+          submitted by ann@x, ""
+        message 1, undated: receipt rejected: it gives the total as both "12.50" and "6"
+          submitted by ann@x, ""
+        message 1, undated: receipt rejected: "2027-02-30" can't be read as a date
+          submitted by ann@x, ""
+        message 1, undated: not searched: can't read application/pdf
+          submitted by ann@x, ""
+          > attachment 1: file "r.pdf"
+        message 1, undated: not searched: can't read image/png
+          submitted by ann@x, ""
+          > attachment 2: unnamed file
+        message 1, undated: damaged, so a receipt may be missing or wrong: a part's Base64, quoted-printable or uuencode is damaged
+          submitted by ann@x, ""
+          > attachment 3: message from (unknown sender), ""
+        message 1, undated: no receipt found
+          submitted by ann@x, ""
+          > attachment 4: message from bob@x, "Hi"
+
+      1 message, 0 receipts, 0 duplicates, 7 to check by hand
+
+      """
+  })
+}
+
+test "a false Content-Length can't hide the next claim" with scenarios {
+  with_tool(() => {
+    next = mailbox([shop_mail("R1")])
+    length = "Hi\n\n{next}".size - 1
+    input = mailbox(["From: eve@x\nContent-Length: {length}\n\nHi\n"]) + next
+    expect run_command("-", input: input).stdout
+      .ends_with("2 messages, 1 receipt, 0 duplicates, 1 to check by hand\n")
   })
 }
