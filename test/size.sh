@@ -38,3 +38,10 @@ expect_report 0 "1 message, 50,000 receipts, 0 duplicates, 0 to check by hand"
 # A long subject above many receipts.
 generate 'submit(); printf "Subject:"; for (i = 0; i < 20000; i++) printf " word"; print ""; for (i = 0; i < 20000; i++) receipt(i)'
 expect_report 0 "1 message, 20,000 receipts, 0 duplicates, 0 to check by hand"
+
+# Many signature marks inside one receipt, and many lines inside a deep quotation.
+generate 'submit(); print "\nVendor: Acme"; for (i = 0; i < 200000; i++) print "--\nitem"; receipt(1)'
+expect_report 0 "1 message, 1 receipt, 0 duplicates, 0 to check by hand"
+
+generate 'submit(); print "Content-Type: text/html\n"; for (i = 0; i < 100000; i++) print "<blockquote>item<br>"; print "<pre>"; receipt(1)'
+expect_report 0 "1 message, 1 receipt, 0 duplicates, 0 to check by hand"
