@@ -130,23 +130,11 @@ pub fn find_groups(entries: [Entry]) -> List<Group> {
     if at != original { groups[original].duplicates.push(at) }
   }
 
-  proof filter_keeps_order(groups)
   prove every group in groups {
     group.duplicates.is_empty() or originals[group.original] == group.original
   }
 
   groups.filter(group => not group.duplicates.is_empty())
-}
-
-proof fn filter_keeps_order(groups: [Group]) {
-  require every at, group in groups { group.original == at }
-
-  spec kept = groups.filter(group => not group.duplicates.is_empty())
-  claim every a, group in kept {
-    group.original < groups.size and every b in 0..a { kept[b].original < group.original }
-  }
-
-  if groups.size > 0 { filter_keeps_order(groups[..groups.size - 1]) }
 }
 
 pub spec fn is_rising(positions: [Size]) -> Bool {

@@ -114,13 +114,6 @@ fn ungrouped(whole: [u8], mark: u8) -> List<u8> {
   whole.filter(byte => byte.is_digit())
 }
 
-proof fn grouped_has_no_decimals(number: [u8]) {
-  require is_whole_part(number, ',')
-  claim decimal_mark_at(number) == number.size
-
-  prove are_digits(number) or number.size < 4 or number[number.size - 4] == ','
-}
-
 // Reads a number such as 12.5, 1,234.50 or 1.234,50. A comma is the decimal mark only if it's
 // followed by the number's last one or two digits.
 pub fn parse_number(number: [u8]) -> Cents {
@@ -148,11 +141,7 @@ pub fn parse_number(number: [u8]) -> Cents {
   }
 
   (whole, decimals) = number.cut('.')
-  prove if decimals is none and is_whole_part(whole, ',') {
-    decimal_mark_at(number) == number.size
-  } by {
-    grouped_has_no_decimals(number)
-  }
+  prove if decimals is none and is_whole_part(whole, ',') { decimal_mark_at(number) == number.size }
 
   to_cents(ungrouped(whole, ','), decimals else [])
 }
