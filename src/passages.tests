@@ -87,3 +87,19 @@ test "below a Forwarded message line, a header needs no subject or address" {
 }
 
 expect outline("From: A <mailto:a@x>\nSent: 6 Jan 2027\n\nbelow") == ["[] below"]
+
+test "a subject that's too long to have been wrapped doesn't go on below" {
+  long = "word ".repeat(20).trim()
+  expect outline("From: a@x\nSubject: {long}\nReceipt #55\n\nTotal: 2")
+    == ["[{long}] Receipt #55 / Total: 2"]
+}
+
+test "a header that begins with its date keeps it, above a receipt that has a date and a To" {
+  expect outline("Date: 6 Jan 2027\nFrom: a@x\nTo: b@x\nSubject: S\nDate: 1/5/27\nTo: Ann")
+    == ["[S] Date: 1/5/27 / To: Ann"]
+}
+
+test "a receipt below a signature has to be whole too before it's cut" {
+  whole = "Vendor: A\nDate: 1/5/27\nOrder #1\nTotal: 2\n"
+  expect outline("{whole}--\nVendor: B\n--\nTotal: 3")[1..] == ["-- / Vendor: B / -- / Total: 3"]
+}

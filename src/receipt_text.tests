@@ -91,3 +91,16 @@ test "receipts that run together are all read, or their passage is rejected" (dr
 
   expect identities == Set.of(drawn.map(((sale, _, _)) => sale.identity()))
 }
+
+test "a better label wins, whether it's above or below" {
+  (best, lesser, given) = each(
+    ("Grand total: 12.5\n", "Total: 9\n", "Total: 12.5\n"),
+    ("Total: 12.5\n", "Amount paid: 9\n", "Total: 12.5\n"),
+    ("Receipt #R-1\n", "Invoice #9\n", "Receipt #R-1\n"),
+    ("Receipt #R-1\n", "Order #9\n", "Receipt #R-1\n"),
+    ("Date: 2027-01-05\n", "Order date: 2027-01-01\n", "Date: 2027-01-05\n"),
+    ("Vendor: Acme\n", "Store: Downtown\n", "Vendor: Acme\n"),
+  )
+  text = acme_text.replace(given, each(best + lesser, lesser + best))
+  expect read(text) == [whole("Acme", 1250, "R-1")]
+}

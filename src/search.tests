@@ -61,6 +61,29 @@ test "a receipt in either version of a message, or in both, is found once" {
   expect outline(multipart([text_part(plain), html_part(rich)], "alternative")) == ["R1"]
 }
 
+test "if the two versions differ, the HTML counts" {
+  versions = [text_part(receipt_body("R1")), html_part(receipt_body("R2"))]
+  expect outline(multipart(versions, "alternative")) == ["R2"]
+}
+
+test "a long subject in HTML doesn't go on below" {
+  subject = "word ".repeat(13)
+  text = "From: a@x\nSubject: {subject}\n{receipt_body("R1").replace("Acme\n", "Acme\n\n")}"
+  expect outline(html_part(text)) == ["inline/R1"]
+}
+
+test "only flowed text is rejoined" {
+  body = receipt_body("R1 \n2")
+  expect outline("Content-Type: text/plain; format=Flowed; DelSp=yes\n\n{body}") == ["R12"]
+  expect outline("Content-Type: text/plain; format=flowed\n\n{body}") == ["R1 2"]
+  expect outline(text_part(body)) == ["R1"]
+}
+
+test "a mail's signature isn't reported" {
+  parts = [text_part(receipt_body("R1")), base64_part("application/pkcs7-signature", "sig")]
+  expect outline(multipart(parts, "signed")) == ["R1"]
+}
+
 test "each text in a message has its own best version" {
   first = multipart([text_part(receipt_body("R1")), html_part("Hi")], "alternative")
   second = multipart([text_part("See the HTML."), html_part(receipt_body("R2"))], "alternative")
