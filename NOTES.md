@@ -2,6 +2,7 @@
 
 ## Open questions
 - **What does a receipt look like?** The spec gives no layout. Fields are found by English labels, such as `Vendor:` and `Total`. A receipt that gives its shop only as a heading or a logo is reported for the clerk to check. Guessing from the first line or the sender would let a forwarder's note or address into its identity.
+- **Where does a receipt end?** Nothing marks that in a note that's typed straight above or below it, with no forward header, quoting or signature line between them. The note is read as part of the receipt, so a better label in it, such as "Grand total", changes that field, against rule 2. So does a mail program that wraps a vendor's name without marking the text as flowed.
 - **Which clock says "earliest"?** The mail server's, where there is one, since a sender can backdate a message.
 - **Is 03/04/2027 in March or April?** March, unless `--day-first` is given.
 - **Is a receipt that's in one submission twice claimed twice?** It's flagged, and the clerk sees both places. So is one that a follow-up quotes.
@@ -24,16 +25,18 @@
 - A submission is at depth 0. Only attached messages, including .eml files, count toward the limit. Inline forwards don't.
 - A message that's too deep is reported once, and stands for all that's inside it.
 - Parts that nest more than 100 deep within one message are reported and not searched.
-- Of a message's plain and HTML versions, the one with more receipts counts, then the one with more to report, and then the HTML. Hidden and struck-out HTML isn't read.
+- Of a text's plain and HTML versions, the one with more receipts counts, then the one with more to report, and then the HTML. Hidden and struck-out HTML isn't read.
 - Signatures, and pictures that are embedded in the text by a Content-ID, are passed over without a report.
 
 **Reading a receipt**
-- A forward's header, a "Forwarded message" line or a change of quoting starts a new passage, and fields are never joined across passages. A note that's typed straight onto a pasted receipt, with none of those between them, is read as part of it.
+- A forward's header, a "Forwarded message" line or a change of quoting starts a new passage, and fields are never joined across passages. So does a signature line (`--`) below a whole receipt. HTML quotations more than 100 deep count as one.
+- A forward's header needs a From, and a Subject, an address or a "Forwarded message" line above it. In plain text, a subject that fills its line goes on below, if a blank line or another header field follows that.
+- The lines of format=flowed text are rejoined. A link's web address, mail address or phone number isn't part of a value.
 - A passage is taken for a receipt if it has a total, or any two other fields.
 - Where a field has several labels the best counts: "Grand total" before "Total" before "Amount paid", and a receipt number before an invoice or order number. Two different values under equally good labels reject the receipt.
-- A passage can hold several receipts if each gives its four fields once. Otherwise it's rejected as unclear.
+- A passage can hold several receipts if each gives its four fields once, or if all use the same best labels in the same order. Otherwise, if it can be cut in two with all four fields on each side, it's rejected as unclear unless all its values agree.
 - Vendors and numbers are compared without case, spacing, punctuation or invisible characters. Accents, leading zeros and words such as "Inc" count.
-- The currency isn't part of the identity. A negative total is rejected.
+- The currency isn't part of the identity. A negative total is rejected, and so is one in cents, such as 50¢.
 - "12.500" and "1.234" have three decimals, and are rejected. A comma before three digits marks thousands, so "1,234" is 1234.00.
 - A date in numbers that's only valid one way is read that way. One with dots is read day first. A two-digit year is in the 2000s.
 

@@ -54,10 +54,27 @@ Plain text or HTML that gives all four of these under English labels, in a messa
 PDFs and photos aren't read. Such attachments are listed to check by hand, along with incomplete or unclear receipts, damaged mail and messages that have no receipt. Nothing on that list is compared for duplicates.
 
 ## What's proved
-- Of the receipts that were read, any two with the same identity are in a group together. Whatever is flagged has the same identity as its original.
+**The search**
+- Every attached message down to `--max-depth` has its text read, and all that's found there is kept with its chain. The first one beyond the limit on each branch is reported. Every submission yields a receipt or something to check.
+- That proof starts from the parts that the mail parser lists. Telling which of them are messages, decoding them, naming their senders and reading their text are only tested. So are attached text files, and that the search finds nothing twice.
+
+**Receipts and totals**
+- A total is read exactly when it's a well-formed number that fits in 64 bits, with only a currency around it. That covers `12.5`, `12,5`, `1,234.50` and `1.234,50`. It's read to the exact cent, and no digit or minus sign is passed over, except in a remark in brackets after it.
+- A total that ends in a point and three or more digits is always rejected. A comma before three digits marks thousands. Which words and symbols count as currencies is only tested.
+- Each of a receipt's four fields is read from a value that's labelled as that field in its own passage of text. A passage with a labelled total is read or rejected, never passed over. Finding the passages and the labels, choosing among several values and reading dates are only tested.
+
+**Duplicates**
+- All that the search finds in a submission is kept, once, under that submission's employee and time. Those come from its outermost header and separator line alone. Reading them from there is only tested.
+- Of the receipts that were kept, any two with the same identity are in a group together. Whatever is flagged has the same identity as its original. No receipt has two originals, and no copy is flagged twice.
+- A group's original is the first to arrive. A tie goes to the one that was sent first, and then to the first in the mailbox.
 - Two receipts have the same identity exactly when their dates, totals, normalized vendors and normalized numbers are equal. The normalizing itself is only tested.
-- No duplicate arrived before its original. Reading the arrival times from the mail is only tested.
-- A number that's just digits and up to two decimals after a point is read as its exact cents, and is only refused if it's too large for 64 bits. One that ends in a point and three or more digits is always rejected. Commas, and taking the number out of its line, are only tested.
+
+The proofs are about runs that finish, and assume the claims of Stet's libraries.
 
 ## What's only tested
-Everything else: searching each message down to the limit and reporting the rest, finding the fields in the text, keeping forwarders' notes and headers out of them, naming the employee, and the report itself. The search and the grouping are compared with plain models on generated mail. The built program is run on 100,000 messages and on a chain of 10,000 forwards.
+Everything else, including splitting the mailbox into messages, the report and the exit code.
+- **That forwarding leaves the four fields as they were.** Generated receipts vary in labels, order, layout and number. They're sent as plain, flowed or HTML text or as a file, through five styles of forward header, quoted or not, with notes, signatures and other receipts around them. NOTES.md says where a note can still change a receipt.
+- **The report.** Its rows, employees, flags, chains and counts are read back from generated mailboxes, and compared with a plain model.
+- **Size.** The built program is run on 100,000 messages and on a chain of 10,000 forwards.
+
+All of that mail is made up. None came from a real mail program.

@@ -166,6 +166,7 @@ fn is_currency(text: Str) -> Bool {
 
   claim if text.is_empty() { result }
 
+  // This keeps the claim true whatever is added to the names.
   if text.bytes.any(byte => byte.is_digit() or byte == '-') { return false }
 
   text.words().all(word => {
