@@ -176,3 +176,28 @@ test "however a receipt is laid out and forwarded, it keeps its identity" (drawn
 
   expect found_at == drawn.expected().map(due => (due.sale.identity(), due.chain.size))
 }
+
+const paid_receipt = "Receipt from Acme<br>Date paid: 2027-01-05<br>Receipt #R1<br>"
+
+// Each finding, as its receipt's four fields.
+fn fields_in(message: Str) -> List<Text> {
+  top = Place.submitted(Heading { sender: "", subject: "" })
+  search(message, top, Settings { max_depth: 9, date_order: :month_first }).map(finding => {
+    :receipt(found) = finding.outcome else return "to check"
+    "{found.vendor}; {found.date}; {found.total}; {found.number}"
+  })
+}
+
+test "Outlook's paragraphs inside a table's cells don't change a receipt" {
+  page = each(
+    "{paid_receipt}<table><tr><td>Qty<td>Total<tr><td>2<td>12.50<tr><td>Amount paid<td>12.50",
+    "<table><tr><td>Vendor<td>Acme</table>Date: 1/5/27<br>Total: 12.50<br>Order #R1",
+    "<table><tr><td>Subject:<td>Receipt #9<tr><td>Date:<td>6 Jan 2027<tr><td>From:<td>a@x</table>"
+      + "{paid_receipt}Total: 12.50",
+    "<table><tr><td>Welcome<td>Receipt #R1</table>Vendor: Acme<br>Date: 1/5/27<br>Total: 12.50",
+    "<table><tr><td>Total: 12.50<br>Vendor: Acme<td>1 High St<br>Bath</table>{paid_receipt}",
+    "<table><tr><td>Sold by<td>Acme<br>Bath</table>Date: 1/5/27<br>Total: 12.50<br>Order #R1",
+  )
+  cell = each("<td>", "<td><p class=MsoNormal>")
+  expect fields_in(html_part(page.replace("<td>", cell))) == ["Acme; 2027-01-05; 1250; R1"]
+}
