@@ -124,6 +124,25 @@ fn starts_field(cell: Str) -> Bool {
   split_label(cell) is some(found) and (found.value.is_empty() or found.mention() is not none)
 }
 
+// Whether a table's cell is just a vendor's label, which needs its value beside it.
+pub fn is_vendor_label(cell: Str) -> Bool {
+  not cell.has('\t')
+    and split_label(plain_line(cell)) is some(found)
+    and found.label.field is :vendor
+    and found.value.is_empty()
+}
+
+// Whether a table's cell begins a field, which would be missed in the middle of a line. A total
+// there is an item's own, and a vendor's label with no colon is a heading or part of a menu.
+pub fn needs_own_line(cell: Str) -> Bool {
+  found = split_label(plain_line(cell)) else return false
+  match found.label.field {
+    :total => false
+    :vendor => found.has_colon or found.label.style is :phrase
+    :date | :number => true
+  }
+}
+
 // The plain version of an HTML mail has each link's address after its words. Some mail programs
 // make a link of whatever looks like a phone number, as a receipt number may.
 fn without_links(line: Str) -> Text {

@@ -45,3 +45,6 @@ expect_report 0 "1 message, 1 receipt, 0 duplicates, 0 to check by hand"
 
 generate 'submit(); print "Content-Type: text/html\n"; for (i = 0; i < 100000; i++) print "<blockquote>item<br>"; print "<pre>"; receipt(1)'
 expect_report 0 "1 message, 1 receipt, 0 duplicates, 0 to check by hand"
+
+generate 'submit(); print "Content-Type: text/html\n"; for (i = 0; i < 100000; i++) print "<td><div></div>"; print "<pre>"; receipt(1)'
+expect_report 0 "1 message, 1 receipt, 0 duplicates, 0 to check by hand"
