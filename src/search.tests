@@ -201,3 +201,23 @@ test "Outlook's paragraphs inside a table's cells don't change a receipt" {
   cell = each("<td>", "<td><p class=MsoNormal>")
   expect fields_in(html_part(page.replace("<td>", cell))) == ["Acme; 2027-01-05; 1250; R1"]
 }
+
+test "a hidden element ends where a browser ends it" {
+  page = each(
+    `<div><p style="display:none">Preview</div>Total: 12.50`,
+    "<table><tr><td hidden>x<tr><td>Total<td>12.50</table>",
+  )
+  expect fields_in(html_part("{paid_receipt}Amount: 10{page}")) == ["Acme; 2027-01-05; 1250; R1"]
+}
+
+test "a total that a style hides or strikes out isn't read" {
+  style = each("text-decoration:line-through", "visibility:hidden", "display:\tnone")
+  page = "{paid_receipt}<span style='{style}'>Total: 15</span><br>Amount paid: 12.50"
+  expect fields_in(html_part(page)) == ["Acme; 2027-01-05; 1250; R1"]
+}
+
+test "a block's words don't run into the receipt's" {
+  name = each("nav", "main", "aside", "figure", "form", "button")
+  page = "Total: 12.50<br>{paid_receipt.trim_suffix("<br>")}<{name}>Help</{name}>"
+  expect fields_in(html_part(page)) == ["Acme; 2027-01-05; 1250; R1"]
+}
