@@ -52,3 +52,53 @@ fn words_by_line(text: Str) -> List<Text> {
   lines = text.replace("\u{a0}", " ").lines().map(line => line.words().list().join(" "))
   lines.filter(line => not line.is_empty())
 }
+
+// Each has an element's tags, and those of the list or row that it belongs in.
+table Element | outer: Str    | name: Str | outer_end: Str | may_stay_open: Bool {
+  inline      | "<div>"       | "span"    | "</div>"       | false
+  division    | "<div>"       | "div"     | "</div>"       | false
+  paragraph   | "<div>"       | "p"       | "</div>"       | true
+  item        | "<ul>"        | "li"      | "</ul>"        | true
+  definition  | "<dl>"        | "dd"      | "</dl>"        | true
+  cell        | "<table><tr>" | "td"      | "</table>"     | true
+  row         | "<table>"     | "tr"      | "</table>"     | true
+}
+
+table Hiding | attribute: Str {
+  plain      | "hidden"
+  display    | "style='color: red; DISPLAY :\n none !important'"
+  visibility | "style='visibility: hidden'"
+  struck     | "style='text-decoration: line-through'"
+}
+
+data Child { hiding: Hiding?, has_end_tag: Bool, inside: List<Siblings> }
+data Siblings { element: Element, children: List<Child> }
+
+// Numbers each child's word by its `path`, and adds those that a browser shows to `shown`.
+fn Siblings.html(self, path: Str, is_shown: Bool, edit shown: List<Text>) -> Text {
+  var page = copy @element.outer
+  for at, child in @children {
+    (word, is_child_shown) = ("{path}.{at}", is_shown and child.hiding is none)
+    if is_child_shown { shown.push(word) }
+
+    page.add("<{@element.name} {child.hiding?.attribute else ""}>")
+    page.add(if @element is :row { "<td>{word} " } else { "{word} " })
+
+    // A paragraph can't hold blocks.
+    if @element is not :paragraph {
+      for number, inner in child.inside {
+        page.add(inner.html("{word}/{number}", is_child_shown, edit shown))
+      }
+    }
+
+    if child.has_end_tag or not @element.may_stay_open { page.add("</{@element.name}>") }
+  }
+
+  page + @element.outer_end
+}
+
+test "just the words that a browser shows are read" (drawn: Siblings) {
+  var shown = List<Text>()
+  page = drawn.html("w", true, edit shown) + "end"
+  expect to_text(page).words().map(word => copy word) == shown + ["end"]
+}
