@@ -2,24 +2,60 @@
 
 import html
 import unicode
+import html/appearance
 import ./labels
-
-table is_block(name: Str) -> Bool {
-  "p" or "div" or "table" or "tr" or "li" or "dt" or "dd" or "hr" or "pre" or "blockquote" => true
-  "h1" or "h2" or "h3" or "h4" or "h5" or "h6" or "center" or "address" or "caption" => true
-  "section" or "article" or "header" or "footer" or "td" or "th" => true
-  else => false
-}
 
 // Struck-out text is left out too, since it's an old price.
 fn is_hidden(tag: html.Tag) -> Bool {
+  style = appearance.read_style(tag.get("style") else "", tag.get("hidden"))
   tag.name is "script" | "style" | "title" | "s" | "del" | "strike"
-    or tag.get("hidden") is not none
-    or (tag.get("style") else "").lower_ascii().replace(" ", "").contains("display:none")
+    or style.is_displayed == some(false)
+    or style.is_invisible
+    or style.is_struck
 }
 
-// A hidden element, and how many elements of its name are open.
-type Hidden { name: Text, open_count: Int }
+// A hidden element, and the elements that are open from that one inward, with a count of each name.
+type Hidden { name: Text, open: List<Text> = [], counts: Map<Text, Int> = Map() }
+
+fn Hidden.has_open(self, name: Str) -> Bool { (@counts.get(name) else 0) > 0 }
+
+// An end tag also ends whatever was left open inside its element.
+fn Hidden.add(edit self, token: html.Token) {
+  if token is :start(tag) and not html.is_void(tag.name) {
+    @open.push(tag.name)
+    @counts.increment(tag.name)
+  } else if token is :end(name) and @has_open(name) {
+    while @open.pop() is some(inner) {
+      @counts[inner] -= 1
+      if inner == name { break }
+    }
+  }
+}
+
+// HTML lets some end tags be left out. Such an element ends at the next one of its kind.
+fn Hidden.ends_at_start_of(self, name: Str) -> Bool {
+  match (@name[..], name) {
+    ("p", _) => appearance.separates_words(name) and name is not ("br" | "button")
+    (_, "td" | "th") => not @has_open("table") and not @has_open("tr")
+    (_, "tr") => not @has_open("table") and @name is not ("thead" | "tbody" | "tfoot")
+    ("thead" | "tbody" | "tfoot", "thead" | "tbody" | "tfoot") => not @has_open("table")
+    ("li", "li") => not @has_open("ul") and not @has_open("ol")
+    ("dt" | "dd", "dt" | "dd") => not @has_open("dl")
+    else => false
+  }
+}
+
+// Whether the element has ended by `token`, with no end tag of its own.
+fn Hidden.ends_before(self, token: html.Token) -> Bool {
+  match token {
+    :start(tag) => @ends_at_start_of(tag.name)
+
+    // This ends a block that's around it. A stray </p> or </br> ends nothing.
+    :end(name) =>
+      appearance.separates_words(name) and name is not ("p" | "br") and not @has_open(name)
+    :text(_) | :comment(_) => false
+  }
+}
 
 type Line { quote_depth: Size, text: Text }
 
@@ -101,7 +137,7 @@ fn Page.add_text(edit self, text: Str) {
 }
 
 fn Page.add_tag(edit self, name: Str, is_start: Bool) {
-  if is_block(name) and not @line.is_blank() { @end_line() }
+  if name != "br" and appearance.separates_words(name) and not @line.is_blank() { @end_line() }
   match name {
     "br" => @end_line()
     "table" | "tr" | "td" | "th" => @add_table_tag(name, is_start)
@@ -114,18 +150,18 @@ fn Page.add_tag(edit self, name: Str, is_start: Bool) {
 }
 
 fn Page.add(edit self, token: html.Token) {
+  if @hidden is some(hidden) and hidden.ends_before(token) { @hidden = none }
+  if @hidden is none and token is :start(tag) and is_hidden(tag) and not html.is_void(tag.name) {
+    @hidden = Hidden { name: tag.name }
+  }
+
   if edit @hidden is some(hidden) {
-    if token is :start(tag) and tag.name == hidden.name { hidden.open_count += 1 }
-    if token is :end(name) and name == hidden.name { hidden.open_count -= 1 }
-    if hidden.open_count == 0 { @hidden = none }
+    hidden.add(token)
+    if hidden.open.is_empty() { @hidden = none }
     return
   }
 
   match token {
-    :start(tag) if is_hidden(tag) and not html.is_void(tag.name) => @hidden = Hidden {
-      name: tag.name,
-      open_count: 1,
-    }
     :start(tag) => @add_tag(tag.name, is_start: true)
     :end(name) => @add_tag(name, is_start: false)
     :text(text) => @add_text(text)
