@@ -104,3 +104,15 @@ test "a better label wins, whether it's above or below" {
   text = acme_text.replace(given, each(best + lesser, lesser + best))
   expect read(text) == [whole("Acme", 1250, "R-1")]
 }
+
+const paid_text = "Receipt from Acme\nDate paid: 2027-01-05\nOrder #R-1\nAmount paid: 12.50\n"
+
+test "a menu, a heading or a branch's number isn't the vendor" {
+  line = each("Shop | Help", "Shop | Offers | My account", "Seller    Item    Price", "Store: 0421")
+  expect read("{paid_text}{line}") == [whole("Acme", 1250, "R-1")]
+}
+
+test "a label that's left blank doesn't take the next line" {
+  lines = each("Receipt number:\nThanks, Ann", "Store:\nCashier: Bob", "Receipt no:\nTill:3")
+  expect read("{paid_text}{lines}") == [whole("Acme", 1250, "R-1")]
+}
