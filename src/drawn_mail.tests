@@ -247,6 +247,28 @@ pub fn Drawn.expected(self) -> List<Expected> {
   receipts + @sales.map(((sale, style)) => Expected { sale, style, chain })
 }
 
+// What shops print around a receipt's fields. Each uses a label's word, but gives no field.
+pub type Clutter =
+  | menu(first: u8, links: u8)
+  | heading(first: u8, gap: u8)
+  | branch(label: u8, number: u16)
+  | blank(label: u8, next: u8)
+
+pub fn Clutter.text(self) -> Text {
+  match self {
+    :menu(first, links) => pick("Shop, STORE", first) + " | Help".repeat(1 + Int(links) % 4)
+    :heading(first, gap) => [
+      pick("Vendor, Seller, Store, Date, Total, Order #", first),
+      "Item",
+      "Price",
+    ].join(pick("\t,  | ,     ", gap))
+    :branch(label, number) => "{pick("Store: , Shop: #, Store\t, Merchant: ", label)}{number}"
+    :blank(label, next) => pick("Vendor:, Store:, Receipt number:, Invoice no:", label)
+      + "\n"
+      + pick("Cashier: Bob, Till: 3, Notes:", next)
+  }
+}
+
 // A receipt's text, with a line that repeats its total under a lesser label if `repeats_total`.
 pub fn receipt_text(sale: Sale, style: Style, repeats_total: Bool) -> Text {
   again = "Amount: {sale.total / 100}.{(sale.total % 100).zero_pad(2)}\n"

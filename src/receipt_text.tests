@@ -1,4 +1,4 @@
-import ./drawn_mail { Sale, Style }
+import ./drawn_mail { Clutter, Sale, Style }
 
 fn read(text: Str) -> List<Reading> {
   read_receipts(text.lines().map(line => labels.plain_line(line)), :month_first)
@@ -115,4 +115,20 @@ test "a menu, a heading or a branch's number isn't the vendor" {
 test "a label that's left blank doesn't take the next line" {
   lines = each("Receipt number:\nThanks, Ann", "Store:\nCashier: Bob", "Receipt no:\nTill:3")
   expect read("{paid_text}{lines}") == [whole("Acme", 1250, "R-1")]
+}
+
+fn identities_in(text: Str) -> List<receipt.Identity?> {
+  read(text).map(reading => if reading is :receipt(found) { some(found.identity()) } else { none })
+}
+
+test "what a shop prints around the fields doesn't change them" (
+  sale: Sale,
+  style: Style,
+  above: List<Clutter>,
+  below: List<Clutter>,
+) {
+  lines = above.map(clutter => clutter.text())
+    + [drawn_mail.receipt_text(sale, style, repeats_total: false)]
+    + below.map(clutter => clutter.text())
+  expect identities_in(lines.join("\n")) == [some(sale.identity())]
 }
