@@ -59,10 +59,14 @@ fn continues_word(text: Str, at: Size) -> Bool {
   text.get(at) is some(byte) and (byte.is_letter() or byte.is_digit())
 }
 
-// A label and what follows it. `has_gap` is true if they're laid out in columns.
-type Labelled { label: Label, value: Text, has_colon: Bool, has_gap: Bool }
+// A label and what follows it. `has_gap` is true if they're laid out in columns, and
+// `has_more_columns` if the value is too.
+type Labelled { label: Label, value: Text, has_colon: Bool, has_gap: Bool, has_more_columns: Bool }
 
 const dots_and_spaces = ascii_set(". \t")
+
+// Two spaces may be inside a name.
+const column_gap = "   "
 
 fn split_label(cell: Str) -> Labelled? {
   label = try known_labels.filter(known => known.begins(cell)).max_by(known => known.text.size)
@@ -74,6 +78,7 @@ fn split_label(cell: Str) -> Labelled? {
     value: rest.trim_prefix(":").words().list().join(" "),
     has_colon: rest.starts_with(":"),
     has_gap: has_leader or after.starts_with("\t") or after.starts_with("  "),
+    has_more_columns: rest.trim_end().contains(column_gap),
   }
 }
 
@@ -99,6 +104,17 @@ fn without_address(value: Str) -> Str {
   }
 }
 
+// This is below every label of a vendor.
+const last_vendor_rank = 4
+
+// "Store: 0421" is a branch and "Shop | Help" is a menu, unless nothing else names the vendor.
+fn Labelled.rank(self) -> Size {
+  is_last_resort = @label.field is :vendor
+    and (not @value.char_list().any(c => unicode.is_letter(c))
+      or (@label.text is "shop" | "store" and not @has_colon))
+  if is_last_resort { last_vendor_rank } else { @label.rank }
+}
+
 fn Labelled.mention(self) -> Mention? {
   value = without_address(@value)
   if receipt.normalize(value).is_empty() { return none }
@@ -106,7 +122,7 @@ fn Labelled.mention(self) -> Mention? {
   is_field = match @label.style {
     :phrase => true
     :label if @has_colon => true
-    :label if @label.field is :vendor => @has_gap
+    :label if @label.field is :vendor => @has_gap and not @has_more_columns
     :label | :bare_noun => has_form_of(@label.field, value)
   }
 
@@ -114,7 +130,7 @@ fn Labelled.mention(self) -> Mention? {
 
   Mention {
     field: @label.field,
-    rank: @label.rank,
+    rank: @rank(),
     value: if @label.style is :phrase { value.trim_suffix("!") } else { value },
   }
 }
@@ -122,6 +138,18 @@ fn Labelled.mention(self) -> Mention? {
 // Whether a cell gives a field, or is a label whose value comes later.
 fn starts_field(cell: Str) -> Bool {
   split_label(cell) is some(found) and (found.value.is_empty() or found.mention() is not none)
+}
+
+// Whether the cell below a label is its value, and not what follows a label that was left blank.
+// A date or a total that's wrongly taken can't be read, but any words would pass for the others.
+fn is_value_below(field: Field, below: Str) -> Bool {
+  value = without_address(below)
+  not starts_field(below) and match field {
+    :date | :total => true
+    :vendor => not value.has(':')
+    :number => not value.has(':')
+      and (value.bytes.any(byte => byte.is_digit()) or value == value.upper_ascii())
+  }
 }
 
 // Whether a table's cell is just a vendor's label, which needs its value beside it.
@@ -174,11 +202,11 @@ fn split_cells(line: Str) -> List<Text> {
   if split_label(line) is none { return [line] }
 
   var cells = List<Text>()
-  for piece in line.replace("  ", "\t").split('\t') {
+  for piece in line.replace("\t", column_gap).split_text("  ") {
     is_new = split_label(piece.trim()) is some(found)
       and (found.has_colon or found.label.text.ends_with("#"))
     if not is_new and edit cells.last() is some(cell) {
-      cell.add("\t{piece}")
+      cell.add("  {piece}")
     } else {
       cells.push(piece.trim())
     }
@@ -193,7 +221,9 @@ pub fn find_mentions(lines: [Text]) -> List<Mention> {
   var mentions = List<Mention>()
   for at, cell in cells {
     var found = split_label(cell) else continue
-    if found.value.is_empty() and cells.get(at + 1) is some(below) and not starts_field(below) {
+    if found.value.is_empty()
+        and cells.get(at + 1) is some(below)
+        and is_value_below(found.label.field, below) {
       found.value = below.words().list().join(" ")
     }
 

@@ -65,3 +65,6 @@ test "a bad total is found, so that it can be rejected" {
   expect found_in(each("Total 12.505", "Total\n12.505")) == "total=12.505"
   expect found_in("Total: 2*12.50") == "total=2 12.50"
 }
+
+expect found_in("Receipt no:\nQXZKPL") == "number=QXZKPL"
+expect found_in("Store: 76") == "vendor=76"
