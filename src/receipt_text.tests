@@ -132,3 +132,21 @@ test "what a shop prints around the fields doesn't change them" (
     + below.map(clutter => clutter.text())
   expect identities_in(lines.join("\n")) == [some(sale.identity())]
 }
+
+test "a total or a date that can't be read doesn't give way to a lesser label" {
+  lines = each(
+    "Total 12.505 KWD",
+    "TOTAL   1 234,50 €",
+    "Total    kr 12,50",
+    "Total $9.50 Visa",
+    "Total (3 items): $9.50",
+    "Total USD: 9.50",
+    "Date   14:02 04/01/2027",
+  )
+  expect read("{paid_text}{lines}") is [:rejected(_)]
+}
+
+test "a total isn't taken from the top of a column below its label" {
+  lines = each("Subtotal\nTax\nTotal\n10.00\n2.50\n12.50", "Qty\nItem\nTotal\n2\nCoffee\n12.50")
+  expect read("{paid_text}{lines}") is [:rejected(_)]
+}
