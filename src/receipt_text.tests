@@ -150,3 +150,26 @@ test "a total isn't taken from the top of a column below its label" {
   lines = each("Subtotal\nTax\nTotal\n10.00\n2.50\n12.50", "Qty\nItem\nTotal\n2\nCoffee\n12.50")
   expect read("{paid_text}{lines}") is [:rejected(_)]
 }
+
+// Ways to write a total that the reader may not know, where # is the amount.
+const odd_totals: List<Text> = [
+  "#", "# KWD", "kr #", "$# Visa", "1 #", "#5", "#5 KWD", "(3 items) $#", "3\t#", "USD: #", "#-",
+  "1\n$#", "0.01\n#", "$0.01\n\n$0.02\n$#",
+]
+
+test "a receipt with a Total is never listed at another amount" (
+  sale: Sale,
+  is_paid_first: Bool,
+  follows_another: Bool,
+) {
+  value = each(odd_totals).replace("#", money.format(sale.total))
+  total = "Total{each(": ", "\t", "   ", " .... ", "\n")}{value}\n"
+  paid = "Amount paid: {if sale.total == 700 { 8 } else { 7 }}\n"
+  text = "Vendor: Bolt\nDate: {sale.date}\nReceipt #{sale.number}\n"
+    + if is_paid_first { paid + total } else { total + paid }
+  readings = read(if follows_another { acme_text + text } else { text })
+  expect not readings.is_empty()
+  for reading in readings {
+    if reading is :receipt(found) and found.vendor == "Bolt" { expect found.total == sale.total }
+  }
+}
