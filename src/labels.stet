@@ -12,8 +12,9 @@ pub table Field | title: Str {
   number        | "receipt number"
 }
 
-// A receipt may give a field under several labels. The lowest rank is the one that counts.
-pub data Mention { field: Field, rank: Size, value: Text }
+// A receipt may give a field under several labels. The lowest rank is the one that counts. A
+// doubtful mention seems to give its field, but its value can't be relied on.
+pub data Mention { field: Field, rank: Size, value: Text, is_doubtful: Bool }
 
 // A phrase runs straight into its value. A bare noun has other uses, as in "Order: two coffees".
 type Style = label | phrase | bare_noun
@@ -56,7 +57,7 @@ fn Label.begins(self, cell: Str) -> Bool {
 }
 
 fn continues_word(text: Str, at: Size) -> Bool {
-  text.get(at) is some(byte) and (byte.is_letter() or byte.is_digit())
+  text.bytes.decode_char(at) is some((c, _)) and (unicode.is_letter(c) or c.is_digit())
 }
 
 // A label and what follows it. `has_gap` is true if they're laid out in columns, and
@@ -64,6 +65,7 @@ fn continues_word(text: Str, at: Size) -> Bool {
 type Labelled { label: Label, value: Text, has_colon: Bool, has_gap: Bool, has_more_columns: Bool }
 
 const dots_and_spaces = ascii_set(". \t")
+const letters = ascii_set_where(c => c is 'a'..='z' | 'A'..='Z')
 
 // Two spaces may be inside a name.
 const column_gap = "   "
@@ -92,6 +94,16 @@ fn has_form_of(field: Field, value: Str) -> Bool {
       _ = money.parse_total(value) catch e { return e is not :not_an_amount }
       true
     }
+  }
+}
+
+// Whether a value that lacks its field's form may be that field all the same, as in "Total kr 5".
+fn Labelled.may_be_meant(self) -> Bool {
+  word = @value[..@value.skip(0, letters)]
+  @value.bytes.any(byte => byte.is_digit()) and match @label.field {
+    :total => @has_gap or word.size <= 2 or money.is_currency(word)
+    :date => @has_gap or word.is_empty()
+    :vendor | :number => false
   }
 }
 
@@ -126,12 +138,13 @@ fn Labelled.mention(self) -> Mention? {
     :label | :bare_noun => has_form_of(@label.field, value)
   }
 
-  if not is_field { return none }
+  if not (is_field or @may_be_meant()) { return none }
 
   Mention {
     field: @label.field,
     rank: @rank(),
     value: if @label.style is :phrase { value.trim_suffix("!") } else { value },
+    is_doubtful: not is_field,
   }
 }
 
@@ -215,19 +228,42 @@ fn split_cells(line: Str) -> List<Text> {
   cells
 }
 
+fn amount_of(text: Str) -> money.Cents? {
+  money.parse_total(text) catch _ { return none }
+}
+
+// Whether a total is only the top of a column, as when Subtotal, Tax and Total are above their
+// three amounts.
+fn tops_column(total: Str, next: Str) -> Bool {
+  (next.has('.') or next.has(','))
+    and amount_of(next) is some(cents)
+    and amount_of(total) != some(cents)
+}
+
 // Returns the mentions in the order that they're written. `lines` are from `plain_line`.
 pub fn find_mentions(lines: [Text]) -> List<Mention> {
   cells = lines.filter(line => not line.is_empty()).flat_map(line => split_cells(line))
   var mentions = List<Mention>()
   for at, cell in cells {
     var found = split_label(cell) else continue
-    if found.value.is_empty()
-        and cells.get(at + 1) is some(below)
-        and is_value_below(found.label.field, below) {
-      found.value = below.words().list().join(" ")
+    is_below = found.value.is_empty()
+      and cells.get(at + 1) is some(below)
+      and is_value_below(found.label.field, below)
+    value_at = if is_below { at + 1 } else { at }
+    if is_below { found.value = cells[value_at].words().list().join(" ") }
+
+    var mention = found.mention() else continue
+    if mention.field is :total {
+      // Below a table's last heading comes its first row, which often begins with a quantity.
+      may_be_quantity =
+        is_below and not found.has_colon and mention.value.bytes.all(byte => byte.is_digit())
+      if may_be_quantity
+          or (cells.get(value_at + 1) is some(next) and tops_column(mention.value, next)) {
+        mention.is_doubtful = true
+      }
     }
 
-    if found.mention() is some(mention) { mentions.push(mention) }
+    mentions.push(mention)
   }
 
   mentions

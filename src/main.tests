@@ -266,3 +266,11 @@ test "a false Content-Length can't hide the next claim" with scenarios {
       .ends_with("2 messages, 1 receipt, 0 duplicates, 1 to check by hand\n")
   })
 }
+
+test "a doubtful total is explained" with scenarios {
+  with_tool(() => {
+    input = mailbox([shop_mail("R1", "12.50 Visa").replace("Total:", "Total")])
+    expect run_command("-", input: input).stdout
+      .contains(`receipt rejected: it isn't clear that "12.50 Visa" is the total`)
+  })
+}

@@ -159,7 +159,7 @@ fn is_unit_symbol(c: Char) -> Bool {
   unicode.category(c) is :currency_symbol and c is not ('¢' | '￠' | '₥' | '₰')
 }
 
-fn is_currency(text: Str) -> Bool {
+pub fn is_currency(text: Str) -> Bool {
   claim if result {
     every byte in text.bytes { not ('0' <= byte <= '9' or byte == '-') }
   }

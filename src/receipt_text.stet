@@ -10,17 +10,42 @@ import ./receipt { Receipt }
 pub type Rejection =
   | missing(List<Field>)
   | conflicting(Field, Text, Text)
+  | doubtful(Field, Text)
   | bad_date(Text)
   | bad_total(Text, money.AmountError)
 
 pub type Reading = receipt(Receipt) | rejected(Rejection)
+
+fn is_enough_for_two(mentions: [Mention]) -> Bool {
+  Field.all.all(field => mentions.count(mention => mention.field == field) > 1)
+}
+
+// A doubt is settled by a clear mention whose label is as good, unless that may be another
+// receipt's.
+fn without_settled_doubts(mentions: [Mention]) -> List<Mention> {
+  claim every mention in result { mentions.has(mention) }
+  claim every mention in mentions { result.any(kept => kept.field == mention.field) }
+
+  if is_enough_for_two(mentions) { return copy mentions }
+
+  var clear = Map<Field, Size>()
+  for mention in mentions {
+    if not mention.is_doubtful {
+      clear[mention.field] = min(mention.rank, clear.get(mention.field) else mention.rank)
+    }
+  }
+
+  mentions.filter(mention => {
+    not (mention.is_doubtful and clear.get(mention.field) is some(rank) and rank <= mention.rank)
+  })
+}
 
 // Keeps each field's mentions of its best rank. If there's enough for two receipts, it keeps every
 // vendor, so that one shop's labels can't hide another shop's receipt.
 fn best_mentions(mentions: [Mention]) -> List<Mention> {
   claim every mention in result { mentions.has(mention) }
 
-  may_be_two = Field.all.all(field => mentions.count(mention => mention.field == field) > 1)
+  may_be_two = is_enough_for_two(mentions)
   var best = Map<Field, Size>()
   for mention in mentions {
     edit rank = best.get_or_insert(mention.field, mention.rank)
@@ -74,6 +99,11 @@ fn read_field<T: Equal, E>(
 ) -> Text? fails E | Rejection {
   claim if succeeds and result is some(value) {
     any mention in mentions { mention.field == field and mention.value == value }
+  }
+
+  if mentions.first_where(mention => mention.field == field and mention.is_doubtful)
+      is some(doubt) {
+    fail Rejection.doubtful(field, doubt.value)
   }
 
   first = try mentions.first_where(mention => mention.field == field)
@@ -149,7 +179,7 @@ pub fn read_receipts(lines: [Text], order: DateOrder) -> List<Reading> {
   // A passage that gives a total is read or rejected, and never passed over.
   claim if given.any(mention => mention.field is :total) { not result.is_empty() }
 
-  mentions = labels.find_mentions(lines)
+  mentions = without_settled_doubts(labels.find_mentions(lines))
   if not looks_like_receipt(mentions) { return [] }
 
   // This comes before the ranking, since each shop has its own labels.

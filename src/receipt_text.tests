@@ -173,3 +173,11 @@ test "a receipt with a Total is never listed at another amount" (
     if reading is :receipt(found) and found.vendor == "Bolt" { expect found.total == sale.total }
   }
 }
+
+test "a doubtful total does no harm beside a clear one" {
+  lines = each("Qty\nTotal\n2\nCoffee\n", "Total (3 items) $12.50\n", "Amount   2 coffees\n")
+  expect read(lines + acme_text) == [whole("Acme", 1250, "R-1")]
+}
+
+expect read("{paid_text}Total\n12.50\n$12.50") == [whole("Acme", 1250, "R-1")]
+expect read("{paid_text}Total kr 9") == [:rejected(:doubtful(:total, "kr 9"))]

@@ -33,6 +33,7 @@ fn rejection_text(rejection: Rejection) -> Text {
   match rejection {
     :missing(fields) => "it has no {fields.map(field => field.title).join(", no ")}"
     :conflicting(field, a, b) => "it gives the {field.title} as both \"{a}\" and \"{b}\""
+    :doubtful(field, text) => "it isn't clear that \"{text}\" is the {field.title}"
     :bad_date(text) => "\"{text}\" can't be read as a date"
     :bad_total(text, error) => "the total \"{text}\" {error.message}"
   }
