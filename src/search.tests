@@ -221,3 +221,19 @@ test "a block's words don't run into the receipt's" {
   page = "Total: 12.50<br>{paid_receipt.trim_suffix("<br>")}<{name}>Help</{name}>"
   expect fields_in(html_part(page)) == ["Acme; 2027-01-05; 1250; R1"]
 }
+
+const paid_lines = "Receipt from Acme\nDate paid: 2027-01-05\nReceipt #R1\nTotal: 12.50\n"
+
+test "a receipt doesn't take the date of a header that's double-spaced, or in French" {
+  header = each(
+    "From: Acme <shop@x>\n\nDate: Wed, Jan 6, 2027 at 10:15 AM\n\nSubject: Hi\n\nTo: ann@x\n\n",
+    "Sujet : Hi\nDate : Wed, 6 Jan 2027 10:15:00 +0100\nDe : Acme <shop@x>\nPour : ann@x\n\n",
+    "Von: Acme <shop@x>\nDate: Mi., 6. Jan. 2027 um 10:15 Uhr\nSubject: Hi\nTo: <ann@x>\n\n",
+  )
+  expect fields_in(text_part(header + paid_lines)) == ["Acme; 2027-01-05; 1250; R1"]
+}
+
+test "a note below the end of a forward isn't part of its receipt" {
+  text = "From: shop@x\n\n{paid_lines}\n----- End forwarded message -----\n\nStore: Downtown\n"
+  expect fields_in(text_part(text)) == ["Acme; 2027-01-05; 1250; R1"]
+}
