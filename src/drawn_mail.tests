@@ -65,17 +65,28 @@ fn receipt_rows(sale: Sale, style: Style) -> List<Row> {
   rows
 }
 
-pub type Program = gmail | outlook | apple | thunderbird | date_first
+pub type Program = gmail | outlook | apple | thunderbird | date_first | mutt
 
-fn header_text(program: Program, sender: Str, subject: Str) -> Text {
-  (from, about, to) = ("From: {sender}\n", "Subject: {subject}\n", "To: Bob <bob@x>\n")
-  date = "Date: Wed, 6 Jan 2027 10:15\n"
-  match program {
+pub table Language | from: Str | subject: Str | to: Str | date: Str | sent: Str {
+  english          | "From"    | "Subject"    | "To"    | "Date"    | "Sent"
+  french           | "De "     | "Objet "     | "À "    | "Date "   | "Envoyé "
+  german           | "Von"     | "Betreff"    | "An"    | "Datum"   | "Gesendet"
+  spanish          | "De"      | "Asunto"     | "Para"  | "Fecha"   | "Enviado el"
+}
+
+fn Hop.header_text(self, sender: Str) -> Text {
+  (words, end) = (@language, if @is_double_spaced { "\n\n" } else { "\n" })
+  from = "{words.from}: {sender}{end}"
+  about = "{words.subject}: {@subject.text}{end}"
+  to = "{words.to}: Bob <bob@x>{end}"
+  date = "{words.date}: Wed, 6 Jan 2027 10:15{end}"
+  match @program {
     :gmail => "---------- Forwarded message ---------\n" + from + date + about + to
-    :outlook => from + "Sent: January 6, 2027 10:15 AM\n" + to + about
+    :outlook => from + "{words.sent}: January 6, 2027 10:15 AM{end}" + to + about
     :apple => "Begin forwarded message:\n\n" + from + about + date + to
     :thunderbird => "-------- Forwarded Message --------\n" + about + date + from + to
     :date_first => date + from + to + about
+    :mutt => "----- Forwarded message from {sender} -----\n\n" + date + from + to + about
   }
 }
 
@@ -96,6 +107,8 @@ pub table Subject | text: Str {
 // One inline forward. A receipt of the forwarder's `own` takes the place of the note above.
 pub data Hop {
   program: Program,
+  language: Language,
+  is_double_spaced: Bool,
   subject: Subject,
   is_quoted: Bool,
   above: Note,
@@ -117,13 +130,18 @@ pub data Drawn { sales: Sales, hops: Hops, format: Format, wrappings: Wrappings 
 fn Drawn.rows(self) -> List<Row> {
   var rows = @sales.flat_map(((sale, style)) => receipt_rows(sale, style))
   for at, hop in @hops {
-    rows = text_rows(header_text(hop.program, "hop{at}@x", hop.subject.text) + "\n") + rows
+    rows = text_rows(hop.header_text("hop{at}@x") + "\n") + rows
+    if hop.program is :mutt {
+      rows.append(text_rows("\n----- End forwarded message -----"))
+    }
+
     if hop.is_quoted {
       for edit row in rows { row.quote_depth += 1 }
     }
 
     // Nothing parts a note from an unquoted receipt above it, so its labels would be the receipt's.
-    below = if hop.below is :summary and not hop.is_quoted { Note.chat } else { hop.below }
+    is_parted = hop.is_quoted or hop.program is :mutt
+    below = if hop.below is :summary and not is_parted { Note.chat } else { hop.below }
     above = hop.own.map(((sale, style)) => receipt_rows(sale, style)) else text_rows(hop.above.text)
     rows = above + text_rows("\n") + rows + text_rows("\n" + below.text)
   }
