@@ -1,6 +1,7 @@
 // Splits a message's text where an inline forward or a quotation begins or ends. That keeps a
 // forwarder's note, and the "Date:" of a forwarded header, out of the receipt below them.
 
+import unicode
 import ./labels
 import ./place { Heading, Place }
 
@@ -38,27 +39,36 @@ fn read_lines(text: Str, may_wrap: Bool) -> List<Line> {
 
 const marker_decoration = ascii_set("-_=: ")
 
-fn is_forward_marker(text: Str) -> Bool {
-  text.trim_chars(marker_decoration).lower_ascii() is "forwarded message"
-    | "begin forwarded message" | "original message"
+type Marker = start | end
+
+fn forward_marker(text: Str) -> Marker? {
+  match text.trim_chars(marker_decoration).lower_ascii() {
+    "forwarded message" | "begin forwarded message" | "original message" => :start
+    "end forwarded message" | "end of forwarded message" => :end
+    else => none
+  }
 }
 
-// Outlook writes "Sent" for "Date".
+// A forwarder's mail program writes the header in its own language, whatever the receipt's is.
+table field_name(label: Str) -> Str? {
+  "from" or "de" or "von"                 => "from"
+  "date" or "sent" or "envoyé" or "datum" or "gesendet" or "fecha" or "enviado el" => "date"
+  "subject" or "objet" or "sujet" or "betreff" or "asunto" => "subject"
+  "to" or "à" or "pour" or "an" or "para" => "to"
+  "cc"                                    => "cc"
+  "bcc"                                   => "bcc"
+  "reply-to"                              => "reply-to"
+  else                                    => none
+}
+
 fn header_field(text: Str) -> (Text, Text)? {
-  (label, value) = text.cut(':')
-  name = match label.trim().lower_ascii() {
-    "sent" => "date"
-    other => other
-  }
-
-  if name is not ("from" | "date" | "subject" | "to" | "cc" | "bcc" | "reply-to") { return none }
-
-  (name, (try value).trim())
+  (label, some(value)) = text.cut(':') else return none
+  (copy (try field_name(unicode.lower(label.trim()))), value.trim())
 }
 
 // Whether a line between two fields can be the rest of a long value that was wrapped.
 fn may_be_wrapped(text: Text) -> Bool {
-  not text.is_empty() and not is_forward_marker(text) and labels.find_mentions([text]).is_empty()
+  not text.is_empty() and forward_marker(text) is none and labels.find_mentions([text]).is_empty()
 }
 
 // Counts the lines after the first that are the rest of a wrapped subject, whatever they say. They
@@ -70,6 +80,23 @@ fn wrapped_count(lines: [Line]) -> Size {
   }
 
   0
+}
+
+// If `lines` begin with a field that has one blank line and another field below it, returns where
+// that other field is.
+fn next_spaced_field(lines: [Line]) -> Size? {
+  if header_field((try lines.first()).text) is none { return none }
+
+  blank = 1 + wrapped_count(lines)
+  is_spaced = (try lines.get(blank)).text.is_empty()
+    and header_field((try lines.get(blank + 1)).text) is not none
+  if is_spaced { blank + 1 } else { none }
+}
+
+// The plain version of an HTML mail may have a blank line after each of a header's fields. One gap
+// is no sign of that, since it parts any header from a receipt's date.
+fn is_double_spaced(lines: [Line]) -> Bool {
+  next_spaced_field(lines) is some(second) and next_spaced_field(lines[second..]) is not none
 }
 
 // A receipt that ends with its date can run straight into a forward's header. That shows when a
@@ -85,14 +112,26 @@ type QuotedHeader { heading: Heading, line_count: Size }
 // Reads the header that a mail program writes above an inline forward, if `lines` begin with one.
 fn read_header(lines: [Line], follows_marker: Bool) -> QuotedHeader? {
   var fields = Map<Text, Text>(), line_count = 0
+  gap = if is_double_spaced(lines) { 1 } else { 0 }
   for at, line in lines {
     if at < line_count { continue }
     if line.quote_depth != lines[0].quote_depth { break }
     if header_field(line.text) is some((name, value)) {
-      if name == "date" and is_date_taken_from_above(fields, lines[at + 1..]) { return none }
+      after = lines[min(at + 1 + gap, lines.size)..]
+      if name == "date" and is_date_taken_from_above(fields, after) { return none }
       if fields.has(name) { break }
+
+      // A From with no gap below it begins a header of its own, and no header ends with its date.
+      if gap == 1 and name == "from" and header_field(lines.get(at + 1)?.text else "") is not none {
+        return none
+      }
+
+      if gap == 1 and name == "date" and header_field(after.first()?.text else "") is none { break }
+
       line_count = at + 1 + if name == "subject" { wrapped_count(lines[at..]) } else { 0 }
       fields[name] = value + lines[at + 1..line_count].map(rest => " {rest.text}").join("")
+    } else if gap == 1 and line.text.is_empty() {
+      if header_field(lines.get(at + 1)?.text else "") is none { break }
     } else if fields.is_empty() or not may_be_wrapped(line.text) {
       break
     }
@@ -137,8 +176,9 @@ pub fn split(text: Str, place: Place, may_wrap: Bool) -> List<Passage> {
     at += header?.line_count else 1
     if line.text.is_empty() { continue }
 
-    follows_marker = is_forward_marker(line.text)
-    if header is none and line.quote_depth == quote_depth and not follows_marker {
+    marker = forward_marker(line.text)
+    follows_marker = marker == some(:start)
+    if header is none and line.quote_depth == quote_depth and marker is none {
       current.lines.push(line.text)
       continue
     }
@@ -146,12 +186,13 @@ pub fn split(text: Str, place: Place, may_wrap: Bool) -> List<Passage> {
     // A forward that's quoted ends with its quotation.
     quote_depth = line.quote_depth
     while forwards.last() is some(last) and last.quote_depth > quote_depth { _ = forwards.pop() }
+    if marker == some(:end) { _ = forwards.pop() }
 
     var next = Passage { place: forwards.last()?.place else place, lines: [] }
     if header is some(found) {
       next.place = next.place.then(:forwarded_inline(found.heading))
       forwards.push(OpenForward { quote_depth, place: next.place })
-    } else if not follows_marker {
+    } else if marker is none {
       next.lines.push(line.text)
     }
 

@@ -103,3 +103,13 @@ test "a receipt below a signature has to be whole too before it's cut" {
   whole = "Vendor: A\nDate: 1/5/27\nOrder #1\nTotal: 2\n"
   expect outline("{whole}--\nVendor: B\n--\nTotal: 3")[1..] == ["-- / Vendor: B / -- / Total: 3"]
 }
+
+expect outline("From: a@x\nSubject: S\n\na\n--- End forwarded message ---\nb") == ["[S] a", "b"]
+expect outline("From: a@x\n\nDate: 1/5/27\n\nTotal: 2") == ["[] Date: 1/5/27 / Total: 2"]
+
+test "a double-spaced receipt keeps its date beside a header" {
+  expect outline("From: a@x\n\nSubject: S\n\nDate: 1/5/27\n\nTotal: 2")
+    == ["[S] Date: 1/5/27 / Total: 2"]
+  expect outline("To: Ann\n\nDate: 1/5/27\n\nFrom: a@x\nSent: 6 Jan 2027\nSubject: S\n\nbelow")
+    == ["To: Ann / Date: 1/5/27", "[S] below"]
+}
