@@ -237,3 +237,23 @@ test "a note below the end of a forward isn't part of its receipt" {
   text = "From: shop@x\n\n{paid_lines}\n----- End forwarded message -----\n\nStore: Downtown\n"
   expect fields_in(text_part(text)) == ["Acme; 2027-01-05; 1250; R1"]
 }
+
+test "a link or a picture after the vendor isn't part of its name" {
+  extra = each(
+    "(https://acme.example/?u=1)",
+    "( https://acme.example )",
+    "[https://acme.example/]",
+    "<HTTPS://acme.example>",
+    "[mailto:shop@x]",
+    "[image: logo]",
+    "[cid:image001.png@01D]",
+  )
+  expect fields_in(text_part(paid_lines.replace("Acme", "Acme {extra}")))
+    == ["Acme; 2027-01-05; 1250; R1"]
+}
+
+test "a sentence after the vendor isn't part of its name" {
+  rest = each(". We hope to see you\nagain.", "! Your order is below.", ", we hope you enjoy it")
+  text = paid_lines.replace("Receipt from Acme", "Thank you for shopping at Acme{rest}")
+  expect fields_in(text_part(text)) == ["Acme; 2027-01-05; 1250; R1"]
+}
