@@ -68,3 +68,45 @@ test "a bad total is found, so that it can be rejected" {
 
 expect found_in("Receipt no:\nQXZKPL") == "number=QXZKPL"
 expect found_in("Store: 76") == "vendor=76"
+
+data Aside { brackets: u8, target: u8, is_padded: Bool, is_upper: Bool }
+
+fn Aside.text(self) -> Text {
+  (open, close) = [("<", ">"), ("(", ")"), ("[", "]")][@brackets % 3]
+  target =
+    ["http://a.example", "https://a.example/?u=1", "tel:555", "cid:a@1", "image: A"][@target % 5]
+  pad = if @is_padded { " " } else { "" }
+  open + pad + (if @is_upper { target.upper_ascii() } else { target }) + pad + close
+}
+
+test "links and pictures after any of a line's words leave its field as it was" (
+  asides: [List<Aside>; 6],
+) {
+  line = each("Sold by: Acme (UK) Ltd", "Receipt #A7", "Total: $12.50", "Date: 5 Jan 2027")
+  var marked = ""
+  for at, word in line.words().list() {
+    is_in_label = word == "Sold" or word == "Receipt"
+    marked.add(
+      word + (if is_in_label { "" } else { asides[at].map(aside => aside.text()).join("") })
+    )
+    marked.push(' ')
+  }
+
+  expect found_in(marked) == found_in(line)
+}
+
+test "a vendor after a phrase is the same wherever the rest of the line is wrapped" {
+  name = each("Acme", "St. John's Bakery", "Yum! Brands", "Acme, Inc", "Here We Go", "J. Weber")
+  rest = each(
+    ". We hope to see you again soon.",
+    "! Your order is on its way.",
+    ", please keep this receipt.",
+    ". Here are the details.",
+    "! Thank you!",
+  )
+    .words()
+    .list()
+  cut = each(2..=rest.size)
+  text = "Thanks for shopping at {name}{rest[..cut].join(" ")}\n{rest[cut..].join(" ")}"
+  expect found_in(text) == "vendor={name}"
+}
