@@ -109,12 +109,35 @@ fn Labelled.may_be_meant(self) -> Bool {
 
 // A name that links to a mail address is followed by that address in a mail's plain version.
 fn without_address(value: Str) -> Str {
-  if value.cut('<') is (name, some(rest)) and rest.has('@') and not name.is_empty() {
-    name.trim()
+  if value.replace("[mailto:", "<").cut('<') is (name, some(rest))
+      and rest.has('@')
+      and not name.is_empty() {
+    value[..name.size].trim()
   } else {
     value
   }
 }
+
+const sentence_openers: List<Text> = """
+  we we're we'll you you're your it it's this here here's below if please thank thanks see come have
+  """.words()
+  .map(word => copy word)
+
+// The name that follows a phrase ends where the next sentence begins. A point alone doesn't show
+// that, as in "St. John's".
+fn before_next_sentence(value: Str) -> Text {
+  words = value.words().list()
+  for at in 1..words.size {
+    if sentence_marks.has(words[at - 1][words[at - 1].size - 1])
+        and sentence_openers.has(words[at].lower_ascii().replace("’", "'")) {
+      return words[..at].join(" ").trim_end_chars(sentence_marks)
+    }
+  }
+
+  value.trim_suffix("!")
+}
+
+const sentence_marks = ascii_set(".!,")
 
 // This is below every label of a vendor.
 const last_vendor_rank = 4
@@ -143,7 +166,7 @@ fn Labelled.mention(self) -> Mention? {
   Mention {
     field: @label.field,
     rank: @rank(),
-    value: if @label.style is :phrase { value.trim_suffix("!") } else { value },
+    value: if @label.style is :phrase { before_next_sentence(value) } else { value },
     is_doubtful: not is_field,
   }
 }
@@ -184,11 +207,31 @@ pub fn needs_own_line(cell: Str) -> Bool {
   }
 }
 
-// The plain version of an HTML mail has each link's address after its words. Some mail programs
-// make a link of whatever looks like a phone number, as a receipt number may.
+// Some mail programs make a link of whatever looks like a phone number, as a receipt number may.
+const link_schemes: List<Text> = ["http:", "https:", "tel:", "cid:", "image:"]
+
+table closing_bracket(byte: u8) -> u8? {
+  '<'  => '>'
+  '('  => ')'
+  '['  => ']'
+  else => none
+}
+
+// The plain version of an HTML mail has each link's address, and each picture's name, in brackets.
 fn without_links(line: Str) -> Text {
-  pieces = line.replace("<tel:", "<http").split_text("<http")
-  pieces[0] + pieces[1..].map(piece => piece.cut('>').1 else "").join("")
+  var kept = "", start = 0
+  for at, byte in line.bytes {
+    if at < start { continue }
+
+    closing = closing_bracket(byte) else continue
+    inside = line[at + 1..].trim_start()
+    if link_schemes.any(scheme => inside.first_bytes(scheme.size).equals_no_case_ascii(scheme)) {
+      kept.add(line[start..at])
+      start = line.bytes[at..].find(closing).map(length => at + length + 1) else line.size
+    }
+  }
+
+  kept + line[start..]
 }
 
 // Undoes what mail programs and tills add: links, *bold*, column rules, odd spaces and invisible
