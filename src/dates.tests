@@ -51,3 +51,10 @@ test "any date reads back" (date: time.Date, order: DateOrder) {
   expect parse_date("{date.day}/{date.month}/{year}", :day_first) == date
   expect parse_date("{date.month}/{date.day}/{year}", :month_first) == date
 }
+
+test "an hour or the end of a range isn't taken for the year" {
+  text = each("Jan 5, 10 AM", "5 Jan 11am", "Jan 5-10")
+  expect shown(text, each(DateOrder.all)) == "none"
+}
+
+expect shown("05. 01. 2027", :month_first) == "2027-01-05"
