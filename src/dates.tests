@@ -58,3 +58,21 @@ test "an hour or the end of a range isn't taken for the year" {
 }
 
 expect shown("05. 01. 2027", :month_first) == "2027-01-05"
+
+type HourOrDay = Int where 1 <= it <= 31
+
+test "a date is read whatever follows it, and never without its year" (
+  date: time.Date,
+  number: HourOrDay,
+) {
+  month = time.month_names[date.month - 1]
+  after = each("", " #am", ", # PM", " at # p.m.", " #h", " #:30", " #.30", "-#", " – #")
+    .replace("#", number.zero_pad(2))
+  without_year = each("{month} {date.day}", "{date.day} {month}")
+  expect parse_date(without_year + after, :month_first) is none
+
+  year = date.year.zero_pad(4)
+  dot = each(".", ". ")
+  with_year = each("{without_year} {year}", "{date.day}{dot}{date.month}{dot}{year}")
+  expect parse_date(with_year + after, :month_first) == date
+}
