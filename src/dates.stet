@@ -47,6 +47,15 @@ fn date_of(year: Str, month: Str, day: Str) -> time.Date? {
   time.Date.of(century + (try year.parse_digits(10)), try month_number, try day.parse_digits(10))
 }
 
+// Whether the two digits that are a date's third word are its year. The 10 isn't in "Jan 5, 10 AM",
+// "Jan 5 - 10, 2027" or "Jan 5-10". `tight` is the date without spaces.
+fn is_short_year(words: [Str], tight: Str) -> Bool {
+  is_hour = (words.get(3) else "").lower_ascii() is "am" | "pm" | "a" | "p" | "h"
+  ends_range =
+    tight.contains("{words[1]}-{words[2]}") and not tight.contains("{words[0]}-{words[1]}")
+  not (is_hour or ends_range or words[3..].any(word => word.parse_digits(10) is not none))
+}
+
 // Reads the date that `text` begins with, such as 2027-01-05, "Tue, 5th Jan 2027 14:02" or 1/5/27.
 // `order` only decides a date that's valid both ways. One with dots is taken to be European.
 pub fn parse_date(text: Str, order: DateOrder) -> time.Date? {
@@ -54,12 +63,12 @@ pub fn parse_date(text: Str, order: DateOrder) -> time.Date? {
   [first, second, third, ..] = words else return none
   if first.size == 4 and first.parse_digits(10) is not none { return date_of(first, second, third) }
 
-  // In "Jan 5 - 10, 2027", the 10 isn't a year.
-  if third.size == 2 and words[3..].any(word => word.parse_digits(10) is not none) { return none }
+  tight = text.replace(" ", "").replace("–", "-")
+  if third.size == 2 and not is_short_year(words, tight) { return none }
 
   day_first = date_of(third, second, first)
   month_first = date_of(third, first, second)
-  if order is :day_first or text.contains("{first}.{second}.") {
+  if order is :day_first or tight.contains("{first}.{second}.") {
     day_first else month_first
   } else {
     month_first else day_first
