@@ -257,3 +257,10 @@ test "a sentence after the vendor isn't part of its name" {
   text = paid_lines.replace("Receipt from Acme", "Thank you for shopping at Acme{rest}")
   expect fields_in(text_part(text)) == ["Acme; 2027-01-05; 1250; R1"]
 }
+
+test "a signed mail's texts each have their own best version" {
+  first = multipart([text_part(receipt_body("R1")), html_part("Hi")], "alternative")
+  second = multipart([text_part("See the HTML."), html_part(receipt_body("R2"))], "alternative")
+  signature = base64_part("application/pgp-signature", "sig")
+  expect outline(multipart([multipart([first, second]), signature], "signed")) == ["R1", "R2"]
+}
