@@ -264,3 +264,31 @@ test "a signed mail's texts each have their own best version" {
   signature = base64_part("application/pgp-signature", "sig")
   expect outline(multipart([multipart([first, second]), signature], "signed")) == ["R1", "R2"]
 }
+
+// A text that's either a receipt, or several texts. It may have a version that's only a stub.
+data DrawnText { container: Container, is_html: Bool, stub: Stub?, texts: List<DrawnText> }
+data Stub { is_html: Bool, is_first: Bool }
+
+fn DrawnText.part(self, number: Str, edit numbers: List<Text>) -> Text {
+  var parts = List<Text>()
+  for at, text in @texts { parts.push(text.part("{number}.{at}", edit numbers)) }
+  if parts.is_empty() { numbers.push(number) }
+
+  part = if not parts.is_empty() {
+    multipart(parts, if @container is :alternative { "parallel" } else { @container.name })
+  } else if @is_html {
+    html_part(receipt_body(number))
+  } else {
+    text_part(receipt_body(number))
+  }
+
+  stub = @stub else return part
+  other = if stub.is_html { html_part("Hi") } else { text_part("Hi") }
+  multipart(if stub.is_first { [other, part] } else { [part, other] }, "alternative")
+}
+
+test "each receipt is found once, however texts and their versions nest" (text: DrawnText) {
+  var numbers = List<Text>()
+  message = text.part("1", edit numbers)
+  expect outline(message) == numbers
+}
