@@ -96,39 +96,46 @@ fn read_text(part: Part, place: Place, order: DateOrder) -> List<Finding> {
 // Where each of a message's attachments begins and ends.
 type Spans = Set<(Size, Size)>
 
-// Reads one version of a part's text. A part with a file name is left to be read as an attachment.
-fn read_version(
-  part: Part,
-  content_type: Str,
-  attached: Spans,
-  place: Place,
-  order: DateOrder,
-) -> List<Finding> {
-  part.body_parts(content_type)
-    .filter(text => not attached.has((text.body_start, text.end)))
-    .flat_map(text => read_text(text, place, order))
+// What one version of a text holds.
+type Version { findings: List<Finding> = [], has_html: Bool = false }
+
+// Either version may be a stub. A tie goes to the HTML, which is what the clerk sees.
+fn Version.usefulness(self) -> (Int, Int, Bool) {
+  (@findings.count(finding => finding.outcome is :receipt(_)), @findings.size, @has_html)
 }
 
-fn usefulness(findings: [Finding]) -> (Int, Int) {
-  (findings.count(finding => finding.outcome is :receipt(_)), findings.size)
-}
+// The versions of a text are one claim, so only the best of them counts, or the last of equals. A
+// part with a file name is left to be read as an attachment.
+fn read_best_version(part: Part, attached: Spans, place: Place, order: DateOrder) -> Version {
+  var best = Version {}
+  if not part.is_multipart {
+    for text in part.body_parts("text/plain") {
+      if attached.has((text.body_start, text.end)) { continue }
 
-// The plain and HTML versions are one claim, so only one of them counts. Either may be a stub. A
-// tie goes to the HTML, which is what the clerk sees. Texts that follow one another each have
-// versions of their own.
-fn read_best_version(part: Part, attached: Spans, place: Place, order: DateOrder) -> List<Finding> {
-  if part.is_multipart and part.headers.content_type() == "multipart/mixed" {
-    return part.parts.flat_map(inner => read_best_version(inner, attached, place, order))
+      best.findings.append(read_text(text, place, order))
+      best.has_html = text.headers.content_type() == "text/html"
+    }
+
+    return best
   }
 
-  plain = read_version(part, "text/plain", attached, place, order)
-  rich = read_version(part, "text/html", attached, place, order)
-  if usefulness(plain) > usefulness(rich) { plain } else { rich }
+  are_versions = part.headers.content_type() == "multipart/alternative"
+  for inner in part.parts {
+    version = read_best_version(inner, attached, place, order)
+    if not are_versions {
+      best.has_html = best.has_html or version.has_html
+      best.findings.append(version.findings)
+    } else if version.usefulness() >= best.usefulness() {
+      best = version
+    }
+  }
+
+  best
 }
 
 fn read_body(message: Part, place: Place, order: DateOrder) -> List<Finding> {
   attached = Set.of(message.attachments().map(part => (part.body_start, part.end)))
-  read_best_version(message, attached, place, order)
+  read_best_version(message, attached, place, order).findings
 }
 
 // Whether the search owes `finding` for `message`, which is at `depth`. It owes all that's in the
