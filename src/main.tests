@@ -274,3 +274,19 @@ test "a doubtful total is explained" with scenarios {
       .contains(`receipt rejected: it isn't clear that "12.50 Visa" is the total`)
   })
 }
+
+test "a receipt that was cut short or garbled is reported as damaged" with scenarios {
+  (whole, _) = sample_mail.multipart([text_part(receipt_body("R1", "12.55"))]).cut_text("12.55")
+  input = each(
+    mailbox([forward("ann@x", "Fwd", mail("shop@x", "Receipt", whole + "12.5"))]),
+    mailbox([shop_mail("R1", "12.55")]).trim_suffix("5\n\n"),
+    mailbox([
+      "Content-Type: text/plain; charset=utf-8\nContent-Transfer-Encoding: quoted-printable\n\n"
+        + receipt_body("R1").replace("Acme", "Caf=E9"),
+    ]),
+  )
+  with_tool(() => {
+    printed = run_command("-", input: input)
+    expect printed.exit_code == 3 and printed.stdout.contains("damaged")
+  })
+}
