@@ -290,3 +290,46 @@ test "a receipt that was cut short or garbled is reported as damaged" with scena
     expect printed.exit_code == 3 and printed.stdout.contains("damaged")
   })
 }
+
+// Whether a mailbox's report asks for a check, or else lists its one receipt as it was written.
+fn is_right_or_reported(input: [u8]) -> Bool {
+  printed = run_command("-", input: input)
+  printed.exit_code == 3
+    or (printed.exit_code == 0
+      and cells_of(printed.stdout.lines()[1])[3..] == ["Acme", "2027-01-05", "1234.56", "R123"])
+}
+
+type Harm = cut_mailbox | cut_attached | bad_byte
+
+test "damage anywhere in a receipt never changes it in silence" (
+  harm: Harm,
+  depth: Few,
+  is_encoded: Bool,
+  from_end: u8,
+) with scenarios {
+  body = receipt_body("R123", "1234.56")
+  at = body.size - 1 - Int(from_end) % body.size
+  marked = "{body[..at]}~{body[at..]}"
+  var message = text_part(marked)
+  if harm is :cut_attached { message = sample_mail.multipart([message]).cut('~').0 }
+
+  for _ in 0..depth {
+    is_base64 = is_encoded and harm is :cut_attached
+    message = sample_mail.multipart([
+      if is_base64 {
+        sample_mail.base64_part("message/rfc822", message)
+      } else {
+        sample_mail.attached(message)
+      },
+    ])
+  }
+
+  (before, after) = mailbox([message]).cut('~')
+  input = if harm is :bad_byte {
+    concat([before, [0xe9], after else ""])
+  } else {
+    copy before.bytes
+  }
+
+  with_tool(() => { expect is_right_or_reported(input) })
+}
