@@ -46,6 +46,14 @@ fn submitter_of(message: mbox.Message, headers: mime.Headers) -> Heading {
   if heading.sender.is_empty() { Heading { ..heading, sender: message.sender } } else { heading }
 }
 
+// Only a mailbox that was cut short, or is still being written, has a message that ends in
+// mid-line.
+fn cut_short(message: mbox.Message, place: Place) -> List<Finding> {
+  if message.bytes.is_empty() or message.bytes.ends_with("\n") { return [] }
+
+  [Finding { place, outcome: :problem(:damaged("the mailbox ends in the middle of a line")) }]
+}
+
 spec fn receipts_in(findings: [Finding], submission: Frozen<Submission>) -> [Claim] {
   findings.flat_map(finding => match finding.outcome {
     :receipt(receipt) => [Claim { submission, place: finding.place, receipt }]
@@ -67,7 +75,8 @@ pub fn Audit.add(edit self, message: mbox.Message, settings: search.Settings) {
   // sender in the outermost header, and at that header's time.
   spec outermost = mime.Headers.parse(message.bytes)
   spec submitter = submitter_of(message, outermost)
-  spec found = search.search(message.bytes, Place.submitted(submitter), settings)
+  spec top = Place.submitted(submitter)
+  spec found = search.search(message.bytes, top, settings) + cut_short(message, top)
   spec credited = Frozen.of(Submission {
     number: old @message_count + 1,
     employee: submitter.sender,
@@ -82,7 +91,8 @@ pub fn Audit.add(edit self, message: mbox.Message, settings: search.Settings) {
   @message_count += 1
   timing = timing_of(message, headers)
   submission = Frozen.of(Submission { number: @message_count, employee: heading.sender, timing })
-  findings = search.search(message.bytes, Place.submitted(heading), settings)
+  place = Place.submitted(heading)
+  findings = search.search(message.bytes, place, settings) + cut_short(message, place)
   for at, finding in findings {
     invariant @claims == old @claims + receipts_in(findings[..at], submission)
     invariant @notices == old @notices + problems_in(findings[..at], submission)

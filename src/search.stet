@@ -66,6 +66,22 @@ fn parsed_message(part: Part) -> read Part? {
   if is_cut_off { none } else { message }
 }
 
+// Whether one of a message's own multiparts ends with no closing boundary. The parser only reports
+// that for the outermost message.
+fn is_truncated(part: Part) -> Bool {
+  part.is_multipart and part.parts.any(inner => inner.end == part.end or is_truncated(inner))
+}
+
+// U+FFFD stands for bytes that couldn't be decoded, and it doesn't count in an identity.
+fn with_garbling_reported(take findings: List<Finding>) -> List<Finding> {
+  reason = "a character of a vendor or a receipt number couldn't be decoded"
+  garbled = findings.filter(finding => {
+    finding.outcome is :receipt(found) and (found.vendor + found.number).contains("\u{fffd}")
+  })
+
+  findings + garbled.map(finding => problem_at(finding.place, :damaged(reason)))
+}
+
 fn has_setting(headers: mime.Headers, name: Str, value: Str) -> Bool {
   (headers.param_lossy("content-type", name) else "").equals_no_case_ascii(value)
 }
@@ -135,7 +151,7 @@ fn read_best_version(part: Part, attached: Spans, place: Place, order: DateOrder
 
 fn read_body(message: Part, place: Place, order: DateOrder) -> List<Finding> {
   attached = Set.of(message.attachments().map(part => (part.body_start, part.end)))
-  read_best_version(message, attached, place, order).findings
+  with_garbling_reported(read_best_version(message, attached, place, order).findings)
 }
 
 // Whether the search owes `finding` for `message`, which is at `depth`. It owes all that's in the
@@ -268,7 +284,13 @@ fn Search.visit_attached(edit self, part: Part, number: Size, outer: Place, oute
   headers = parsed?.headers else mime.Headers.parse(decoded)
   place = outer.then(:attached(number, heading_of(headers)))
   if outer_depth >= @settings.max_depth { return @report(place, :too_deep(@settings.max_depth)) }
-  if parsed is some(message) { return @visit(message, place, outer_depth + 1) }
+  if parsed is some(message) {
+    if is_truncated(message) {
+      @report(place, :damaged("{mime.RecoverableError.missing_final_boundary}"))
+    }
+
+    return @visit(message, place, outer_depth + 1)
+  }
 
   _ = part.decoded_body_strict() catch e { @report(place, :damaged(e.message)) }
   @parse_and_visit(decoded, place, outer_depth + 1)
@@ -280,7 +302,7 @@ fn Search.visit_file(edit self, part: Part, place: Place) {
     return @report(place, :unread_file(content_type))
   }
 
-  findings = read_text(part, place, @settings.date_order)
+  findings = with_garbling_reported(read_text(part, place, @settings.date_order))
   if findings.is_empty() { @report(place, :no_receipt) }
   @findings.append(findings)
 }

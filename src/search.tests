@@ -295,3 +295,11 @@ test "each receipt is found once, however texts and their versions nest" (text: 
   found = outline(message).map(line => copy (line.cut_last('/').1 else line))
   expect found.filter(number => number != "no receipt").sorted() == numbers.sorted()
 }
+
+test "a garbled receipt is reported, unless it's only in a version that doesn't count" {
+  garbled = receipt_body("R\u{fffd}1")
+  versions = [text_part(garbled), html_part(receipt_body("R1"))]
+  expect outline(multipart(versions, "alternative")) == ["R1"]
+  expect outline(base64_part("text/plain; name=r.txt", garbled))
+    == ["1:r.txt/R\u{fffd}1", "1:r.txt/damaged"]
+}
