@@ -303,3 +303,10 @@ test "a garbled receipt is reported, unless it's only in a version that doesn't 
   expect outline(base64_part("text/plain; name=r.txt", garbled))
     == ["1:r.txt/R\u{fffd}1", "1:r.txt/damaged"]
 }
+
+test "an inline photo that no text shows is reported" {
+  photo = "Content-Type: image/jpeg\nContent-Disposition: inline; filename=IMG_1.jpg\n"
+    + "Content-ID: <a@phone>\n\nJPEG"
+  expect outline(with_parts([text_part(receipt_body("R1")), photo]))
+    == ["R1", "1:IMG_1.jpg/image/jpeg"]
+}
