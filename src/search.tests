@@ -310,3 +310,27 @@ test "an inline photo that no text shows is reported" {
   expect outline(with_parts([text_part(receipt_body("R1")), photo]))
     == ["R1", "1:IMG_1.jpg/image/jpeg"]
 }
+
+data Picture { has_id: Bool, is_attachment: Bool, is_shown: Bool }
+
+test "a picture is reported unless it's inline and the message's HTML shows it" (
+  pictures: List<Picture>,
+) {
+  (open, close) =
+    each((`<img src="cid:`, `">`), ("<img src=CID:", ">"), ("<p style='background:url(cid:", ")'>"))
+  mark = each("@", "%40")
+  var page = receipt_body("R1"), parts = List<Text>(), expected: List<Text> = ["R1"]
+  for at, picture in pictures {
+    // Each ID begins with all the earlier ones.
+    domain = "x".repeat(at + 1)
+    id = if picture.has_id { "Content-ID: <p@{domain}>\n" } else { "" }
+    disposition = if picture.is_attachment { "attachment" } else { "inline" }
+    parts.push("Content-Type: image/png\nContent-Disposition: {disposition}\n{id}\nPNG")
+    if picture.is_shown { page.add("{open}p{mark}{domain}{close}") }
+    if picture.is_attachment or not (picture.has_id and picture.is_shown) {
+      expected.push("{at + 1}:/image/png")
+    }
+  }
+
+  expect outline(multipart([html_part(page)] + parts, "related")) == expected
+}
