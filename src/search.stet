@@ -48,10 +48,28 @@ fn is_message(headers: mime.Headers) -> Bool {
     or (headers.file_name() is some(name) and name.lower_ascii().ends_with(".eml"))
 }
 
+const url_ends = ascii_set("\"'>) \t\r\n")
+
+// The Content-IDs of the pictures that a message's HTML shows, in lowercase.
+fn shown_ids(message: Part) -> Set<Text> {
+  var ids = Set<Text>()
+  for part in message.body_parts("text/html") {
+    if part.headers.content_type() != "text/html" { continue }
+
+    for rest in part.text_lossy().lower_ascii().split_text("cid:")[1..] {
+      id = rest[..rest.find_in(url_ends) else rest.size]
+      ids.add(id.percent_decode() else id)
+    }
+  }
+
+  ids
+}
+
 // Signatures, and the pictures that a page shows, come with most mail and aren't worth reporting.
-fn is_decoration(headers: mime.Headers) -> Bool {
+fn is_decoration(headers: mime.Headers, shown: Set<Text>) -> Bool {
   content_type = headers.content_type()
-  is_embedded = headers.get("content-id") is not none
+  is_embedded = headers.get_text("content-id") is some(id)
+    and shown.has(id.trim_prefix("<").trim_suffix(">").lower_ascii())
     and not (headers.get("content-disposition") else []).lower_ascii().starts_with("attachment")
   content_type.ends_with("-signature") or (content_type.starts_with("image/") and is_embedded)
 }
@@ -244,6 +262,7 @@ fn Search.visit(edit self, message: Part, place: Place, depth: Depth) {
   count_before = @findings.size
   @findings.append(read_body(message, place, @settings.date_order))
   parts = message.attachments()
+  shown = shown_ids(message)
   for index, part in parts {
     invariant @settings == old @settings and (old @findings).is_prefix_of(@findings)
     invariant every finding in read_body(message, place, @settings.date_order) {
@@ -261,7 +280,7 @@ fn Search.visit(edit self, message: Part, place: Place, depth: Depth) {
 
     if is_message(part.headers) {
       @visit_attached(part, index + 1, place, depth)
-    } else if not is_decoration(part.headers) {
+    } else if not is_decoration(part.headers, shown) {
       @visit_file(part, place.then(:file(index + 1, part.headers.file_name() else "")))
     }
   }

@@ -48,6 +48,7 @@ test "text files are read once, and other files are reported" {
     "Content-Type: image/png\nContent-ID: <logo>\n\nPNG",
     "Content-Type: image/png\nContent-ID: <a>\nContent-Disposition: attachment\n\nPNG",
     "Content-Type: text/plain\nContent-Disposition: attachment; filename=n.txt\n\nhello",
+    html_part("<img src=cid:logo><img src=cid:a>"),
   ])
   expect outline(message)
     == ["1:r.txt/R1", "2:r.pdf/application/pdf", "4:/image/png", "5:n.txt/no receipt"]
