@@ -335,3 +335,10 @@ test "a picture is reported unless it's inline and the message's HTML shows it" 
 
   expect outline(multipart([html_part(page)] + parts, "related")) == expected
 }
+
+test "a total is found in the middle of a row" {
+  row = each("<td>2 items<td>Total<td>$12.50", "<td>Date<td>1/5/27<td>Total:<td>$<td>12.50")
+  cell = each("<td>", "<td><p>")
+  page = "{paid_receipt}<table><tr>{row.replace("<td>", cell)}</table>Amount paid: 20"
+  expect fields_in(html_part(page)) == ["Acme; 2027-01-05; 1250; R1"]
+}
