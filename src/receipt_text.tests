@@ -163,7 +163,11 @@ test "a receipt with a Total is never listed at another amount" (
   follows_another: Bool,
 ) {
   value = each(odd_totals).replace("#", money.format(sale.total))
-  total = "Total{each(": ", "\t", "   ", " .... ", "\n")}{value}\n"
+  gap = each(": ", "\t", "   ", " .... ", "\n")
+
+  // A label at the end of a row is a column's heading.
+  beside = if gap == "\n" { "" } else { each("", "2 items\t", "Thanks!     ", "Order no | 7 | ") }
+  total = "{beside}Total{gap}{value}\n"
   paid = "Amount paid: {if sale.total == 700 { 8 } else { 7 }}\n"
   text = "Vendor: Bolt\nDate: {sale.date}\nReceipt #{sale.number}\n"
     + if is_paid_first { paid + total } else { total + paid }
