@@ -196,8 +196,8 @@ pub fn is_vendor_label(cell: Str) -> Bool {
     and found.value.is_empty()
 }
 
-// Whether a table's cell begins a field, which would be missed in the middle of a line. A total
-// there is an item's own, and a vendor's label with no colon is a heading or part of a menu.
+// Whether a table's cell begins a field, which would be missed in the middle of a line. A total is
+// found there, and a vendor's label with no colon is a heading or part of a menu.
 pub fn needs_own_line(cell: Str) -> Bool {
   found = split_label(plain_line(cell)) else return false
   match found.label.field {
@@ -271,6 +271,28 @@ fn split_cells(line: Str) -> List<Text> {
   cells
 }
 
+type Cell { text: Text, may_be_an_items: Bool = false }
+
+// Parts a total in a later column from what's before it, as in "2 items   Total   $12.50". One that
+// shares a column with its label may be an item's own.
+fn split_off_total(cell: Str) -> List<Cell> {
+  columns = cell.replace("\t", column_gap).split_text(column_gap).map(column => copy column.trim())
+  for at in 1..columns.size {
+    found = split_label(columns[at]) else continue
+    if found.label.field is not :total { continue }
+
+    rest = columns[at..].join(column_gap)
+    if split_label(rest)?.mention() is none { break }
+
+    return [
+      Cell { text: columns[..at].join(column_gap).trim() },
+      Cell { text: rest, may_be_an_items: not found.value.is_empty() },
+    ]
+  }
+
+  [Cell { text: cell }]
+}
+
 fn amount_of(text: Str) -> money.Cents? {
   money.parse_total(text) catch _ { return none }
 }
@@ -285,15 +307,18 @@ fn tops_column(total: Str, next: Str) -> Bool {
 
 // Returns the mentions in the order that they're written. `lines` are from `plain_line`.
 pub fn find_mentions(lines: [Text]) -> List<Mention> {
-  cells = lines.filter(line => not line.is_empty()).flat_map(line => split_cells(line))
+  cells = lines
+    .filter(line => not line.is_empty())
+    .flat_map(line => split_cells(line))
+    .flat_map(cell => split_off_total(cell))
   var mentions = List<Mention>()
   for at, cell in cells {
-    var found = split_label(cell) else continue
+    var found = split_label(cell.text) else continue
     is_below = found.value.is_empty()
       and cells.get(at + 1) is some(below)
-      and is_value_below(found.label.field, below)
+      and is_value_below(found.label.field, below.text)
     value_at = if is_below { at + 1 } else { at }
-    if is_below { found.value = cells[value_at].words().list().join(" ") }
+    if is_below { found.value = cells[value_at].text.words().list().join(" ") }
 
     var mention = found.mention() else continue
     if mention.field is :total {
@@ -301,7 +326,8 @@ pub fn find_mentions(lines: [Text]) -> List<Mention> {
       may_be_quantity =
         is_below and not found.has_colon and mention.value.bytes.all(byte => byte.is_digit())
       if may_be_quantity
-          or (cells.get(value_at + 1) is some(next) and tops_column(mention.value, next)) {
+          or cell.may_be_an_items
+          or (cells.get(value_at + 1) is some(next) and tops_column(mention.value, next.text)) {
         mention.is_doubtful = true
       }
     }

@@ -185,3 +185,9 @@ test "a doubtful total does no harm beside a clear one" {
 
 expect read("{paid_text}Total\n12.50\n$12.50") == [whole("Acme", 1250, "R-1")]
 expect read("{paid_text}Total kr 9") == [:rejected(:doubtful(:total, "kr 9"))]
+
+test "an item's own total isn't the receipt's" {
+  item = "Pens\tTotal: 4.00\n"
+  expect read(item + acme_text) == [whole("Acme", 1250, "R-1")]
+  expect read(item + paid_text) == [:rejected(:doubtful(:total, "4.00"))]
+}
