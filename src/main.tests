@@ -333,3 +333,10 @@ test "damage anywhere in a receipt never changes it in silence" (
 
   with_tool(() => { expect is_right_or_reported(input) })
 }
+
+test "a first claim that poses as the folder's own data is still read" with scenarios {
+  with_tool(() => {
+    input = mailbox(["X-IMAP: 1 2\n" + shop_mail("R1"), shop_mail("R1")])
+    expect run_command("-", input: input).exit_code == 1
+  })
+}
