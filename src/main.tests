@@ -340,3 +340,24 @@ test "a first claim that poses as the folder's own data is still read" with scen
     expect run_command("-", input: input).exit_code == 1
   })
 }
+
+test "no bookkeeping field hides a claim, wherever it is in the mailbox" (drawn: List<(u8, Bool)>)
+    with scenarios {
+  fields = [
+    "X-IMAP: 1 2",
+    "X-IMAPbase: 1 2",
+    "X-Status: D",
+    "X-Mozilla-Status: 0008",
+    "X-IMAP: 1 2\nSubject: DON'T DELETE THIS MESSAGE -- FOLDER INTERNAL DATA",
+  ]
+  messages = drawn.map(((field, is_bad)) => {
+    "{fields[field % 5]}\n" + shop_mail("R1", if is_bad { "1.005" } else { "1" })
+  })
+
+  bad_count = drawn.count(((_, is_bad)) => is_bad)
+  with_tool(() => {
+    summary = copy (run_command("-", input: mailbox(messages)).stdout.lines().last() else "")
+    expect summary.contains(", {drawn.size - bad_count} receipt")
+    expect summary.ends_with(", {bad_count} to check by hand")
+  })
+}
