@@ -5,6 +5,7 @@ import io
 import system
 import extra/mbox
 import ./audit { Audit }
+import ./place { Heading, Place }
 import ./report
 import ./search
 
@@ -26,6 +27,14 @@ table Exit         | code: u8 {
   needs_checking   | 3
 }
 
+// A sender can write the fields that mark a folder's own data, so it also has to hold nothing.
+fn is_only_folder_data(message: mbox.Message, settings: search.Settings) -> Bool {
+  place = Place.submitted(Heading { sender: "", subject: "" })
+  message.is_folder_data()
+    and search.search(message.bytes, place, settings)
+      .all(finding => finding.outcome is :problem(:no_receipt))
+}
+
 fn read_mailbox(path: Path?, settings: search.Settings) -> Audit {
   var input = io.reader_or_stdin(path), reader = mbox.Reader.new(), result = Audit.new()
   reader.max_message_bytes = system.no_limit
@@ -36,7 +45,7 @@ fn read_mailbox(path: Path?, settings: search.Settings) -> Audit {
   var is_first = true
   while reader.next(() => input.next()) is some(message) {
     // The folder's own data comes first. A later message that looks like it is still a claim.
-    if not (is_first and message.is_folder_data()) { result.add(message, settings) }
+    if not (is_first and is_only_folder_data(message, settings)) { result.add(message, settings) }
     is_first = false
   }
 
