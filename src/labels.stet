@@ -118,6 +118,8 @@ fn without_address(value: Str) -> Str {
   }
 }
 
+const sentence_marks = ascii_set(".!,")
+
 const sentence_openers: List<Text> = """
   we we're we'll you you're your it it's this here here's below if please thank thanks see come have
   """.words()
@@ -136,8 +138,6 @@ fn before_next_sentence(value: Str) -> Text {
 
   value.trim_suffix("!")
 }
-
-const sentence_marks = ascii_set(".!,")
 
 // This is below every label of a vendor.
 const last_vendor_rank = 4
@@ -271,7 +271,7 @@ fn split_cells(line: Str) -> List<Text> {
   cells
 }
 
-type Cell { text: Text, may_be_an_items: Bool = false }
+type Cell { text: Text, may_belong_to_item: Bool = false }
 
 // Parts a total in a later column from what's before it, as in "2 items   Total   $12.50". One that
 // shares a column with its label may be an item's own.
@@ -286,7 +286,7 @@ fn split_off_total(cell: Str) -> List<Cell> {
 
     return [
       Cell { text: columns[..at].join(column_gap).trim() },
-      Cell { text: rest, may_be_an_items: not found.value.is_empty() },
+      Cell { text: rest, may_belong_to_item: not found.value.is_empty() },
     ]
   }
 
@@ -326,7 +326,7 @@ pub fn find_mentions(lines: [Text]) -> List<Mention> {
       may_be_quantity =
         is_below and not found.has_colon and mention.value.bytes.all(byte => byte.is_digit())
       if may_be_quantity
-          or cell.may_be_an_items
+          or cell.may_belong_to_item
           or (cells.get(value_at + 1) is some(next) and tops_column(mention.value, next.text)) {
         mention.is_doubtful = true
       }

@@ -112,25 +112,29 @@ type QuotedHeader { heading: Heading, line_count: Size }
 // Reads the header that a mail program writes above an inline forward, if `lines` begin with one.
 fn read_header(lines: [Line], follows_marker: Bool) -> QuotedHeader? {
   var fields = Map<Text, Text>(), line_count = 0
-  gap = if is_double_spaced(lines) { 1 } else { 0 }
+  is_spaced = is_double_spaced(lines)
   for at, line in lines {
     if at < line_count { continue }
     if line.quote_depth != lines[0].quote_depth { break }
     if header_field(line.text) is some((name, value)) {
-      after = lines[min(at + 1 + gap, lines.size)..]
+      after = lines[min(at + if is_spaced { 2 } else { 1 }, lines.size)..]
       if name == "date" and is_date_taken_from_above(fields, after) { return none }
       if fields.has(name) { break }
 
       // A From with no gap below it begins a header of its own, and no header ends with its date.
-      if gap == 1 and name == "from" and header_field(lines.get(at + 1)?.text else "") is not none {
+      if is_spaced
+          and name == "from"
+          and header_field(lines.get(at + 1)?.text else "") is not none {
         return none
       }
 
-      if gap == 1 and name == "date" and header_field(after.first()?.text else "") is none { break }
+      if is_spaced and name == "date" and header_field(after.first()?.text else "") is none {
+        break
+      }
 
       line_count = at + 1 + if name == "subject" { wrapped_count(lines[at..]) } else { 0 }
       fields[name] = value + lines[at + 1..line_count].map(rest => " {rest.text}").join("")
-    } else if gap == 1 and line.text.is_empty() {
+    } else if is_spaced and line.text.is_empty() {
       if header_field(lines.get(at + 1)?.text else "") is none { break }
     } else if fields.is_empty() or not may_be_wrapped(line.text) {
       break
