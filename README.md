@@ -51,14 +51,16 @@ Plain text or HTML that gives all four of these under English labels, in a messa
 | Total | `Total`, `Grand total`, `Amount paid` | `12.5`, `$1,234.50`, `1.234,50 EUR` |
 | Number | `Receipt #`, `Invoice no.`, `Order ID` | `R-1001`, which is the same as `r1001` |
 
-PDFs and photos aren't read. Such attachments are listed to check by hand, along with incomplete or unclear receipts, damaged mail and messages that have no receipt. Nothing on that list is compared for duplicates.
+PDFs and photos aren't read. Such attachments are listed to check by hand, along with incomplete or unclear receipts, damaged mail and messages that have no receipt. Only the receipts in the table are compared for duplicates. A picture that's pasted into a message's text is taken for a logo, and isn't listed.
 
 ## What's proved
 **The search**
 - Every attached message down to `--max-depth` has its text read, and all that's found there is kept with its chain. The first one beyond the limit on each branch is reported. Every submission yields a receipt or something to check.
-- That proof starts from the parts that the mail parser lists. Telling which of them are messages, decoding them, naming their senders and reading their text are only tested. So are attached text files, and that the search finds nothing twice.
+- That proof starts from the parts that the mail parser lists. Telling which of them are messages, decoding them, naming their senders, choosing between plain and HTML versions and reading their text are only tested. So are attached files, noticing damage, skipping a mail server's own first message, and that the search finds nothing twice.
 
 **Receipts and totals**
+
+These start from the value that was found beside a label. That it's the right value is only tested.
 - A total is read exactly when it's a well-formed number that fits in 64 bits, with only a currency around it. That covers `12.5`, `12,5`, `1,234.50` and `1.234,50`. It's read to the exact cent, and no digit or minus sign is passed over, except in a remark in brackets after it.
 - A total that ends in a point and three or more digits is always rejected. A comma before three digits marks thousands. Which words and symbols count as currencies is only tested.
 - Each of a receipt's four fields is read from a value that's labelled as that field in its own passage of text. A passage with a labelled total is read or rejected, never passed over. Finding the passages and the labels, choosing among several values and reading dates are only tested.
@@ -73,7 +75,8 @@ The proofs are about runs that finish, and assume the claims of Stet's libraries
 
 ## What's only tested
 Everything else, including splitting the mailbox into messages, the report and the exit code.
-- **That forwarding leaves the four fields as they were.** Generated receipts vary in labels, order, layout and number. They're sent as plain, flowed or HTML text or as a file, through five styles of forward header, quoted or not, with notes, signatures and other receipts around them. NOTES.md says where a note can still change a receipt.
+- **That forwarding leaves the four fields as they were.** Generated receipts vary in labels, order, layout and number. They're sent as plain, flowed or HTML text or as a file, through six styles of forward header in four languages, quoted or not, with notes, signatures and other receipts around them. NOTES.md says where a note can still change a receipt.
+- **That a receipt is read as the clerk sees it.** Generated tables, hidden HTML, menus, links and pictures leave its fields alone. A total that's written oddly, cut short or garbled is either read rightly or listed to check.
 - **The report.** Its rows, employees, flags, chains and counts are read back from generated mailboxes, and compared with a plain model.
 - **Size.** The built program is run on 100,000 messages and on a chain of 10,000 forwards.
 
