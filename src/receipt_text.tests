@@ -191,3 +191,18 @@ test "an item's own total isn't the receipt's" {
   expect read(item + acme_text) == [whole("Acme", 1250, "R-1")]
   expect read(item + paid_text) == [:rejected(:doubtful(:total, "4.00"))]
 }
+
+const cafe_fields = "Vendor: Corner Cafe\nDate: 2027-01-05\nReceipt number: R-1001\n"
+
+test "a total that includes tax counts as a Total" {
+  label = each("Total incl. tax", "Total including tax")
+  expect read("{cafe_fields}{label}: 12.50\nAmount due: 0.00")
+    == [whole("Corner Cafe", 1250, "R-1001")]
+}
+
+test "a lesser label doesn't count beside an unknown Total that's larger" {
+  expect read("{cafe_fields}Amount: 40.00\nTip: 8.00\nTotal with tip: 48.00")
+    == [:rejected(:conflicting(:total, "40.00", "48.00"))]
+  expect read("{cafe_fields}Total savings $3.00\nAmount paid: 9.00")
+    == [whole("Corner Cafe", 900, "R-1001")]
+}
