@@ -206,3 +206,72 @@ test "a lesser label doesn't count beside an unknown Total that's larger" {
   expect read("{cafe_fields}Total savings $3.00\nAmount paid: 9.00")
     == [whole("Corner Cafe", 900, "R-1001")]
 }
+
+type Price = Int where 0 <= it <= 3
+
+// A receipt with a known label, and a line that begins with "Total" but has no label that's known.
+data Bill { known: u8, paid: Price, other: Price, wording: u8, layout: u8, is_other_first: Bool }
+
+const known_totals: List<Text> = ["Amount paid", "Total due", "Amount", "Total including tax"]
+
+// The first few are the start of a label that's known.
+const unknown_totals: List<Text> = [
+  "Total paid today",
+  "Total amount payable",
+  "Total incl. taxes",
+  "Total with tip",
+  "TOTAL SAVINGS",
+  "Total with 7.5% service",
+  "Total price (2 items)",
+]
+
+// Each has % for the label, and # for the amount.
+const total_layouts: List<Text> = [
+  "%: #",
+  "%:#",
+  "% #",
+  "%\t#",
+  "% ....#",
+  "%:\n#",
+  "%\n#",
+  "2 items\t%\t#",
+  "%: #   Cashier: Sam",
+  "Total items: 3   %: #",
+]
+
+fn Bill.amounts(self) -> (Text, Text) { ("{@paid}.50", "${@other}.50") }
+
+fn Bill.text(self, number: Int) -> Text {
+  (paid, other) = @amounts()
+  known = "{known_totals[@known % 4]}: {paid}\n"
+  unknown = total_layouts[@layout % 10]
+      .replace("#", other)
+      .replace("%", unknown_totals[@wording % 7])
+    + "\n"
+  "Vendor: Acme\nDate: 2027-01-05\nReceipt #{number}\nTotal points: 900\n"
+    + if @is_other_first { unknown + known } else { known + unknown }
+}
+
+fn Bill.reading(self, number: Int) -> Reading {
+  (paid, other) = @amounts()
+  is_lesser = @known % 4 != 3
+  if not is_lesser or @other <= @paid { return whole("Acme", @paid * 100 + 50, "{number}") }
+
+  :rejected(
+    if @is_other_first {
+      :conflicting(:total, other, paid)
+    } else {
+      :conflicting(:total, paid, other)
+    }
+  )
+}
+
+test "no receipt is listed under a lesser label at less than its own Total" (bills: List<Bill>) {
+  var text = "", expected = List<Reading>()
+  for number, bill in bills {
+    text.add(bill.text(number))
+    expected.push(bill.reading(number))
+  }
+
+  expect read(text) == expected
+}
