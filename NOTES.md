@@ -38,7 +38,8 @@ None.
 - A vendor's label with no colon needs exactly one column beside it. "Shop" or "Store" with no colon, and a name with no letters, only count if nothing else names the vendor.
 - A passage is taken for a receipt if it has a total, or any two other fields.
 - Where a field has several labels the best counts: "Grand total" before "Total" before "Amount paid", a receipt number before an invoice or order number, and "Store:" before "Receipt from". Two different values under equally good labels reject the receipt.
-- A total or a date that's in doubt rejects its receipt, unless a label that's as good gives it clearly. It's in doubt if it can't be read, as in "Total kr 12,50". So is a total with another amount straight below it, a bare whole number below a "Total" heading, or a "Total: 4.00" in a row's later column. A label that isn't known, such as "Total incl. tax", is passed over.
+- A total or a date that's in doubt rejects its receipt, unless a label that's as good gives it clearly. It's in doubt if it can't be read, as in "Total kr 12,50". So is a total with another amount straight below it, a bare whole number below a "Total" heading, or a "Total: 4.00" in a row's later column.
+- "Total incl. tax" and "Total including tax" count as "Total". A label that isn't known is passed over, unless it begins with the word "Total" and gives a larger amount, with decimals, than a label lesser than "Total" that would count. That rejects the receipt. Such a label between two receipts is the upper one's, and the lower one's too if that begins with its total.
 - A passage can hold several receipts if each gives its four fields once, or if all use the same best labels in the same order. Otherwise, if it can be cut in two with all four fields on each side, it's rejected as unclear unless all its values agree.
 - Vendors and numbers are compared without case, spacing, punctuation or invisible characters. Accents, leading zeros and words such as "Inc" count.
 - The currency isn't part of the identity. A negative total is rejected, and so is one in cents, such as 50¢.

@@ -13,8 +13,14 @@ pub table Field | title: Str {
 }
 
 // A receipt may give a field under several labels. The lowest rank is the one that counts. A
-// doubtful mention seems to give its field, but its value can't be relied on.
-pub data Mention { field: Field, rank: Size, value: Text, is_doubtful: Bool }
+// doubtful mention seems to give its field, but its value can't be relied on. Positions rise
+// through the text.
+pub data Mention { field: Field, rank: Size, value: Text, is_doubtful: Bool, position: Size = 0 }
+
+const plain_total_rank = 1
+
+// Whether it's a total whose label ranks below "Total".
+pub fn Mention.is_lesser_total(self) -> Bool { @field is :total and @rank > plain_total_rank }
 
 // A phrase runs straight into its value. A bare noun has other uses, as in "Order: two coffees".
 type Style = label | phrase | bare_noun
@@ -43,7 +49,8 @@ const known_labels: List<Label> = labels_for(
   + labels_for(:date, 1, "date paid, payment date, paid on")
   + labels_for(:date, 2, "invoice date, date of issue, order date")
   + labels_for(:total, 0, "grand total")
-  + labels_for(:total, 1, "total, total amount, order total, total incl. vat, total (incl. vat)")
+  + labels_for(:total, plain_total_rank, "total, total amount, order total, total (incl. vat)")
+  + labels_for(:total, plain_total_rank, "total incl. vat, total incl. tax, total including tax")
   + labels_for(:total, 2, "total paid, amount paid, total charged, amount charged")
   + labels_for(:total, 3, "total due, amount due, amount")
   + number_labels("receipt", 0)
@@ -69,6 +76,30 @@ const letters = ascii_set_where(c => c is 'a'..='z' | 'A'..='Z')
 
 // Two spaces may be inside a name.
 const column_gap = "   "
+
+fn split_columns(cell: Str) -> List<Text> {
+  cell.replace("\t", column_gap).split_text(column_gap).map(column => copy column.trim())
+}
+
+fn has_letter(text: Str) -> Bool { text.char_list().any(c => unicode.is_letter(c)) }
+
+// Leaves off the first later column that begins with words and a colon, and all that follows it.
+fn before_labelled_column(text: Str) -> Str {
+  var start = 0
+  for at, byte in text.bytes {
+    if byte != ':' { continue }
+
+    (before, column) = text[start..at].trim_end().cut_last_text(column_gap)
+    if column is some(label) and has_letter(label.words().first() else "") {
+      is_in_time = text[at - 1].is_digit() and text.get(at + 1) is some('0'..='9')
+      if not is_in_time { return text[..start + before.size].trim_end() }
+    }
+
+    start = at + 1
+  }
+
+  text
+}
 
 fn split_label(cell: Str) -> Labelled? {
   label = try known_labels.filter(known => known.begins(cell)).max_by(known => known.text.size)
@@ -145,8 +176,7 @@ const last_vendor_rank = 4
 // "Store: 0421" is a branch and "Shop | Help" is a menu, unless nothing else names the vendor.
 fn Labelled.rank(self) -> Size {
   is_last_resort = @label.field is :vendor
-    and (not @value.char_list().any(c => unicode.is_letter(c))
-      or (@label.text is "shop" | "store" and not @has_colon))
+    and (not has_letter(@value) or (@label.text is "shop" | "store" and not @has_colon))
   if is_last_resort { last_vendor_rank } else { @label.rank }
 }
 
@@ -276,7 +306,7 @@ type Cell { text: Text, may_belong_to_item: Bool = false }
 // Parts a total in a later column from what's before it, as in "2 items   Total   $12.50". One that
 // shares a column with its label may be an item's own.
 fn split_off_total(cell: Str) -> List<Cell> {
-  columns = cell.replace("\t", column_gap).split_text(column_gap).map(column => copy column.trim())
+  columns = split_columns(cell)
   for at in 1..columns.size {
     found = split_label(columns[at]) else continue
     if found.label.field is not :total { continue }
@@ -293,6 +323,13 @@ fn split_off_total(cell: Str) -> List<Cell> {
   [Cell { text: cell }]
 }
 
+fn cells_of(lines: [Text]) -> List<Cell> {
+  lines
+    .filter(line => not line.is_empty())
+    .flat_map(line => split_cells(line))
+    .flat_map(cell => split_off_total(cell))
+}
+
 fn amount_of(text: Str) -> money.Cents? {
   money.parse_total(text) catch _ { return none }
 }
@@ -307,10 +344,7 @@ fn tops_column(total: Str, next: Str) -> Bool {
 
 // Returns the mentions in the order that they're written. `lines` are from `plain_line`.
 pub fn find_mentions(lines: [Text]) -> List<Mention> {
-  cells = lines
-    .filter(line => not line.is_empty())
-    .flat_map(line => split_cells(line))
-    .flat_map(cell => split_off_total(cell))
+  cells = cells_of(lines)
   var mentions = List<Mention>()
   for at, cell in cells {
     var found = split_label(cell.text) else continue
@@ -321,6 +355,7 @@ pub fn find_mentions(lines: [Text]) -> List<Mention> {
     if is_below { found.value = cells[value_at].text.words().list().join(" ") }
 
     var mention = found.mention() else continue
+    mention.position = at
     if mention.field is :total {
       // Below a table's last heading comes its first row, which often begins with a quantity.
       may_be_quantity =
@@ -336,4 +371,62 @@ pub fn find_mentions(lines: [Text]) -> List<Mention> {
   }
 
   mentions
+}
+
+// An amount whose label begins with the word "Total" but isn't known, such as "Total with tip".
+pub data UnknownTotal { value: Text, position: Size }
+
+const total_word = "total"
+
+fn begins_with_total(text: Str) -> Bool {
+  text.first_bytes(total_word.size).equals_no_case_ascii(total_word)
+    and not continues_word(text, total_word.size)
+}
+
+// Whether `text` begins with a label that only starts as a known one does.
+fn has_unknown_label(text: Str) -> Bool {
+  split_label(text) is some(found)
+    and not (found.value.is_empty() or found.has_colon or has_form_of(:total, found.value))
+}
+
+// The amount that ends `text`, with its currency and any remark in brackets.
+fn last_amount(text: Str) -> Text? {
+  (_, after_dots) = text.cut_last_text("..")
+  spaced = (after_dots else text).replace(":", " : ")
+  (amount, remark) = if spaced.ends_with(")") { spaced.cut_last_text(" (") } else { (spaced, none) }
+  words = amount.words().list()
+  number_at = try words.find_last_where(word => not money.is_currency(word))
+  label_end = words[..number_at].find_last_where(word => not money.is_currency(word))
+  value =
+    words[label_end.map(at => at + 1) else 0..].join(" ") + (remark.map(rest => " ({rest}") else "")
+  if has_form_of(:total, value) { value } else { none }
+}
+
+// Returns them in the order that they're written, with positions like those of `find_mentions`.
+pub fn find_unknown_totals(lines: [Text]) -> List<UnknownTotal> {
+  cells = cells_of(lines)
+  var totals = List<UnknownTotal>()
+  for position, cell in cells {
+    columns = split_columns(cell.text)
+    for at, column in columns {
+      if not begins_with_total(column) { continue }
+
+      later = columns[at + 1..]
+      end = at + 1 + (later.find_where(next => begins_with_total(next)) else later.size)
+      row = columns[at..end].join(column_gap)
+      text = before_labelled_column(row)
+      if not has_unknown_label(text) { continue }
+
+      if last_amount(text) is some(value) {
+        totals.push(UnknownTotal { value, position })
+      } else if columns.size == 1
+          and (text.cut(':').1 else "").is_empty()
+          and cells.get(position + 1) is some(below)
+          and has_form_of(:total, below.text) {
+        totals.push(UnknownTotal { value: below.text.words().list().join(" "), position })
+      }
+    }
+  }
+
+  totals
 }

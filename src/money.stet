@@ -238,4 +238,17 @@ pub fn parse_total(text: Str) -> Cents {
   cents
 }
 
+// Whether `total`, which has a total's form, is written with decimals and is more than `cents`. It
+// may have too many decimals or digits to be read.
+pub fn has_decimals_and_exceeds(total: Str, cents: Cents) -> Bool {
+  start = total.bytes.find_where(byte => byte.is_digit() or byte == '.') else return false
+  number = total[start..total.skip(start, number_bytes)].trim_suffix(".")
+  mark = number.bytes.find_last_where(byte => byte is '.' | ',') else return false
+  if number[mark] == ',' and number.size - mark == 4 { return false }
+
+  to_the_cent = number.first_bytes(mark + 3)
+  amount = parse_total(total[..start + to_the_cent.size]) catch e { return e is :too_large }
+  amount > cents or (amount == cents and number.bytes[to_the_cent.size..].any(byte => byte != '0'))
+}
+
 pub fn format(cents: Cents) -> Text { "{cents / 100}.{(cents % 100).zero_pad(2)}" }

@@ -84,3 +84,11 @@ test "any total reads back in every notation" (cents: Cents, notation: Notation,
 test "cents aren't read as whole units" {
   expect parse_total(each("50¢", "¢50", "50 ￠")) fails :not_an_amount
 }
+
+test "an amount exceeds 40.00 if it's larger and has decimals, however many" {
+  larger = each("40.01", "$40.1", "40,01 EUR", "1,234.50.", "40.001", "99999999999999999999.00")
+  expect has_decimals_and_exceeds(larger, 4000)
+
+  other = each("40.00", "40.000", "39.999", "48", "48.", "1,234", "48 (or 50.00)", "-$48.00")
+  expect not has_decimals_and_exceeds(other, 4000)
+}

@@ -3,7 +3,7 @@
 
 import time
 import ./dates { DateOrder }
-import ./labels { Field, Mention }
+import ./labels { Field, Mention, UnknownTotal }
 import ./money
 import ./receipt { Receipt }
 
@@ -158,13 +158,56 @@ fn read_one(mentions: [Mention], order: DateOrder) -> Reading {
   :receipt(assemble(mentions, order) catch rejection { return :rejected(rejection) })
 }
 
-fn read_each(mentions: [Mention], order: DateOrder) -> List<Reading> {
+// Rejects a receipt whose total has a lesser label, if an unknown Total gives more.
+fn unless_understated(
+  take reading: Reading,
+  mentions: [Mention],
+  unknown: [UnknownTotal],
+) -> Reading {
+  if reading is :receipt(found)
+      and mentions.first_where(mention => mention.field is :total) is some(given)
+      and given.is_lesser_total()
+      and unknown.first_where(other => money.has_decimals_and_exceeds(other.value, found.total))
+        is some(larger) {
+    return :rejected(
+      if larger.position < given.position {
+        :conflicting(:total, larger.value, given.value)
+      } else {
+        :conflicting(:total, given.value, larger.value)
+      }
+    )
+  }
+
+  reading
+}
+
+// The unknown totals of the receipt whose mentions begin at `first`. One that's between two
+// receipts is the upper one's, and the lower one's too if that begins with its total.
+fn totals_beside(mentions: [Mention], first: Size, unknown: [UnknownTotal]) -> [UnknownTotal] {
+  start = if first == 0 {
+    0
+  } else if mentions[first].field is :total {
+    mentions[first - 1].position + 1
+  } else {
+    mentions[first].position
+  }
+
+  rest = unknown[unknown.partition_point(total => total.position < start)..]
+  next = mentions.get(first + Field.all.size) else return rest
+  rest[..rest.partition_point(total => total.position < next.position)]
+}
+
+fn read_each(mentions: [Mention], unknown: [UnknownTotal], order: DateOrder) -> List<Reading> {
   claim result.is_empty() == mentions.is_empty()
   claim every reading in result {
     if reading is :receipt(found) { is_stated(found, mentions, order) }
   }
 
-  mentions.chunks(Field.all.size).map(chunk => read_one(chunk, order))
+  List.filled_by(mentions.size.ceil_div(Field.all.size), at => {
+    first = at * Field.all.size
+    own = mentions[first..].first_items(Field.all.size)
+    unless_understated(read_one(own, order), own, totals_beside(mentions, first, unknown))
+  })
 }
 
 // `lines` are from `labels.plain_line`.
@@ -182,22 +225,21 @@ pub fn read_receipts(lines: [Text], order: DateOrder) -> List<Reading> {
   mentions = without_settled_doubts(labels.find_mentions(lines))
   if not looks_like_receipt(mentions) { return [] }
 
+  has_lesser_total = mentions.any(mention => mention.is_lesser_total())
+  unknown = if has_lesser_total { labels.find_unknown_totals(lines) } else { List<UnknownTotal>() }
+
   // This comes before the ranking, since each shop has its own labels.
-  if are_whole_receipts(mentions) { return read_each(mentions, order) }
+  if are_whole_receipts(mentions) { return read_each(mentions, unknown, order) }
 
   best = best_mentions(mentions)
   if best.size > Field.all.size and are_whole_receipts(best) and are_laid_out_alike(best) {
-    return read_each(best, order)
+    return read_each(best, unknown, order)
   }
 
   // If these are two receipts, the ranking hid the one with worse labels. So every label has to
   // agree.
-  reading = read_one(best, order)
-  [
-    if reading is :receipt(_) and can_be_cut_in_two(mentions) {
-      read_one(mentions, order)
-    } else {
-      reading
-    },
-  ]
+  var reading = read_one(best, order)
+  if reading is :receipt(_) and can_be_cut_in_two(mentions) { reading = read_one(mentions, order) }
+
+  [unless_understated(reading, best, unknown)]
 }

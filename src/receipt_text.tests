@@ -275,3 +275,33 @@ test "no receipt is listed under a lesser label at less than its own Total" (bil
 
   expect read(text) == expected
 }
+
+test "an unknown Total is quoted as it's written" {
+  value = each("48.005", "USD 48.00", "48,00 €", "48.00 (incl. 4.00 VAT)")
+  expect read("{paid_text}Total with 8.00 tip {value}")
+    == [:rejected(:conflicting(:total, "12.50", value))]
+}
+
+test "an unknown Total that's only a doubt under a lesser label still rejects the receipt" {
+  expect read("{paid_text}Total paid in cash: 48.00")
+    == [:rejected(:conflicting(:total, "12.50", "48.00"))]
+}
+
+test "a larger number does no harm unless it's an unknown Total's amount" {
+  lines = each(
+    "Total due: 48.00",
+    "Total due\n48.00",
+    "Totals: 48.00",
+    "Subtotal: 48.00",
+    "Total weight: 48.50 kg\n48.50",
+    "Total items 3\n48.00",
+    "Total items: 3   Cash: 50.00",
+    "Item\tTotal price\n48.00",
+  )
+  expect read("{paid_text}{lines}") == [whole("Acme", 1250, "R-1")]
+}
+
+test "an unknown Total above a receipt that begins with its total is that receipt's" {
+  expect read("{acme_text}Total with tip: 48.00\nAmount: 40.00\n{cafe_fields}")
+    == [whole("Acme", 1250, "R-1"), :rejected(:conflicting(:total, "48.00", "40.00"))]
+}
