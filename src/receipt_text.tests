@@ -305,3 +305,19 @@ test "an unknown Total above a receipt that begins with its total is that receip
   expect read("{acme_text}Total with tip: 48.00\nAmount: 40.00\n{cafe_fields}")
     == [whole("Acme", 1250, "R-1"), :rejected(:conflicting(:total, "48.00", "40.00"))]
 }
+
+const cabs_text = "Store: City Cabs\nDate: 2027-01-06\nInvoice no. 77\nAmount paid: 31.00\n"
+
+test "a receipt that lacks a field doesn't merge with another in its passage" {
+  expect read("{cabs_text}Vendor: Corner Cafe\nReceipt number: R-1001\nTotal: 12.50")
+    == [:rejected(:conflicting(:total, "31.00", "12.50"))]
+
+  no_vendor = "CITY CABS\nOrder date: 2027-01-06\nInvoice no. 77\nAmount paid: 31.00"
+  expect read("{cafe_fields}Total: 3.00\n{no_vendor}")
+    == [:rejected(:conflicting(:total, "3.00", "31.00"))]
+}
+
+test "a payment's details for the same total are part of the receipt" {
+  payment = "Transaction ID: 555\nPayment date: 2027-01-05\nAmount paid: 12.50\nAmount due: 0.00"
+  expect read("{cafe_fields}Total: 12.50\n{payment}") == [whole("Corner Cafe", 1250, "R-1001")]
+}
