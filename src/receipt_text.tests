@@ -321,3 +321,32 @@ test "a payment's details for the same total are part of the receipt" {
   payment = "Transaction ID: 555\nPayment date: 2027-01-05\nAmount paid: 12.50\nAmount due: 0.00"
   expect read("{cafe_fields}Total: 12.50\n{payment}") == [whole("Corner Cafe", 1250, "R-1001")]
 }
+
+// Each field's labels, best first. The total's are last.
+const ranked_labels: List<List<Text>> = [
+  ["Vendor", "Store", "Receipt from"],
+  ["Date", "Date paid", "Order date"],
+  ["Receipt no", "Invoice no", "Order no"],
+  ["Grand total", "Total", "Amount paid"],
+]
+
+type Choice = Int where 0 <= it <= 2
+
+// A receipt that may lack one field, though not its total. `turns` sorts its lines.
+data Scrap { ranks: [Choice; 4], turns: [Price; 4], lacks: Choice?, total: Price }
+
+fn Scrap.text(self, day: Int) -> Text {
+  values: List<Text> = ["Shop{day}", "2027-01-0{day}", "{day}", "{@total}.50"]
+  fields: List<Int> = [0, 1, 2, 3]
+  fields
+    .filter(field => @lacks != Choice.of(field) or field == 3)
+    .sorted_by(field => @turns[field])
+    .map(field => "{ranked_labels[field][@ranks[field]]}: {values[field]}\n")
+    .join("")
+}
+
+test "two receipts for different totals are never listed as one" (upper: Scrap, lower: Scrap) {
+  readings = read(upper.text(1) + lower.text(2))
+  expect not readings.is_empty()
+  if upper.total != lower.total { expect readings is not [:receipt(_)] }
+}
