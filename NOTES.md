@@ -12,6 +12,7 @@ None.
 6. A receipt is credited to the employee who sent it to the claims mailbox, and not to anyone further down its chain.
 7. Two listed receipts that differ only in vendor, only in date or only in total never leave the report all clear, and are never flagged as duplicates of each other.
 8. A receipt that's rejected always appears on the hand list.
+9. Two receipts in one passage don't become one. If a passage would give one receipt, but can be cut in two with a total and at least two other fields on each side, it's rejected when the sides' best totals differ.
 
 ## Other rules
 **Submissions**
@@ -41,6 +42,7 @@ None.
 - A total or a date that's in doubt rejects its receipt, unless a label that's as good gives it clearly. It's in doubt if it can't be read, as in "Total kr 12,50". So is a total with another amount straight below it, a bare whole number below a "Total" heading, or a "Total: 4.00" in a row's later column.
 - "Total incl. tax" and "Total including tax" count as "Total". A label that isn't known is passed over, unless it begins with the word "Total" and gives a larger amount, with decimals, than a label lesser than "Total" that would count. That rejects the receipt. Such a label between two receipts is the upper one's, and the lower one's too if that begins with its total.
 - A passage can hold several receipts if each gives its four fields once, or if all use the same best labels in the same order. Otherwise, if it can be cut in two with all four fields on each side, it's rejected as unclear unless all its values agree.
+- Where a passage is cut as in rule 9, a total or a date that's in doubt counts as a field. If a side has several equally good totals, they all have to agree with the other side's. The first cut whose totals differ is the one that's reported. A card slip that gives all four fields once is listed as a second receipt.
 - Vendors and numbers are compared without case, spacing, punctuation or invisible characters. Accents, leading zeros and words such as "Inc" count.
 - The currency isn't part of the identity. A negative total is rejected, and so is one in cents, such as 50¢.
 - "12.500" and "1.234" have three decimals, and are rejected. A comma before three digits marks thousands, so "1,234" is 1234.00.

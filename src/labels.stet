@@ -330,16 +330,12 @@ fn cells_of(lines: [Text]) -> List<Cell> {
     .flat_map(cell => split_off_total(cell))
 }
 
-fn amount_of(text: Str) -> money.Cents? {
-  money.parse_total(text) catch _ { return none }
-}
-
 // Whether a total is only the top of a column, as when Subtotal, Tax and Total are above their
 // three amounts.
 fn tops_column(total: Str, next: Str) -> Bool {
   (next.has('.') or next.has(','))
-    and amount_of(next) is some(cents)
-    and amount_of(total) != some(cents)
+    and money.amount_of(next) is some(cents)
+    and money.amount_of(total) != some(cents)
 }
 
 // Returns the mentions in the order that they're written. `lines` are from `plain_line`.

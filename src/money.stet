@@ -238,6 +238,10 @@ pub fn parse_total(text: Str) -> Cents {
   cents
 }
 
+pub fn amount_of(text: Str) -> Cents? {
+  parse_total(text) catch _ { return none }
+}
+
 // Whether `total`, which has a total's form, is written with decimals and is more than `cents`. It
 // may have too many decimals or digits to be read.
 pub fn has_decimals_and_exceeds(total: Str, cents: Cents) -> Bool {

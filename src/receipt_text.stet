@@ -210,24 +210,7 @@ fn read_each(mentions: [Mention], unknown: [UnknownTotal], order: DateOrder) -> 
   })
 }
 
-// `lines` are from `labels.plain_line`.
-pub fn read_receipts(lines: [Text], order: DateOrder) -> List<Reading> {
-  spec given = labels.find_mentions(lines)
-
-  // No field is made up or changed on its way into a receipt.
-  claim every reading in result {
-    if reading is :receipt(found) { is_stated(found, given, order) }
-  }
-
-  // A passage that gives a total is read or rejected, and never passed over.
-  claim if given.any(mention => mention.field is :total) { not result.is_empty() }
-
-  mentions = without_settled_doubts(labels.find_mentions(lines))
-  if not looks_like_receipt(mentions) { return [] }
-
-  has_lesser_total = mentions.any(mention => mention.is_lesser_total())
-  unknown = if has_lesser_total { labels.find_unknown_totals(lines) } else { List<UnknownTotal>() }
-
+fn read_mentions(mentions: [Mention], unknown: [UnknownTotal], order: DateOrder) -> List<Reading> {
   // This comes before the ranking, since each shop has its own labels.
   if are_whole_receipts(mentions) { return read_each(mentions, unknown, order) }
 
@@ -242,4 +225,78 @@ pub fn read_receipts(lines: [Text], order: DateOrder) -> List<Reading> {
   if reading is :receipt(_) and can_be_cut_in_two(mentions) { reading = read_one(mentions, order) }
 
   [unless_understated(reading, best, unknown)]
+}
+
+// One side of a cut may be a receipt if it has this many fields, including a total.
+const min_side_fields = 3
+
+// The mention `at` a position, as a candidate for a side's best total. The least is the best, so
+// among equal labels, one that agrees with the receipt's total can't hide one that doesn't.
+data Candidate { rank: Size, is_doubtful: Bool, agrees: Bool, at: Size }
+
+Candidate is Ordered
+
+// After each of `candidates`, the best total so far, if there's enough so far for a receipt.
+fn running_best(candidates: [Candidate], mentions: [Mention]) -> List<Candidate?> {
+  var so_far = List<Candidate?>(), fields = Set<Field>(), best: Candidate? = none
+  for candidate in candidates {
+    field = mentions[candidate.at].field
+    fields.add(field)
+    if field is :total and candidate <= (best else candidate) { best = candidate }
+    so_far.push(if fields.size >= min_side_fields { best } else { none })
+  }
+
+  so_far
+}
+
+// Finds the first cut that shows two receipts in mentions that were read as one, for `total`.
+fn conflict_across_cut(mentions: [Mention], total: money.Cents) -> Rejection? {
+  if mentions.size < 2 * min_side_fields { return none }
+
+  candidates = List.filled_by(mentions.size, at => Candidate {
+    rank: mentions[at].rank,
+    is_doubtful: mentions[at].is_doubtful,
+    agrees: money.amount_of(mentions[at].value) == some(total),
+    at,
+  })
+
+  above = running_best(candidates, mentions)
+  below = running_best(candidates.reversed(), mentions).reversed()
+  for cut in 1..mentions.size {
+    if above[cut - 1] is some(upper)
+        and below[cut] is some(lower)
+        and upper.agrees != lower.agrees {
+      return :conflicting(:total, mentions[upper.at].value, mentions[lower.at].value)
+    }
+  }
+
+  none
+}
+
+// `lines` are from `labels.plain_line`.
+pub fn read_receipts(lines: [Text], order: DateOrder) -> List<Reading> {
+  spec given = labels.find_mentions(lines)
+
+  // No field is made up or changed on its way into a receipt.
+  claim every reading in result {
+    if reading is :receipt(found) { is_stated(found, given, order) }
+  }
+
+  // A passage that gives a total is read or rejected, and never passed over.
+  claim if given.any(mention => mention.field is :total) { not result.is_empty() }
+
+  written = labels.find_mentions(lines)
+  mentions = without_settled_doubts(written)
+  if not looks_like_receipt(mentions) { return [] }
+
+  has_lesser_total = mentions.any(mention => mention.is_lesser_total())
+  unknown = if has_lesser_total { labels.find_unknown_totals(lines) } else { List<UnknownTotal>() }
+  readings = read_mentions(mentions, unknown, order)
+
+  // The doubts count here, since what settled one may be the other receipt's.
+  if readings is [:receipt(found)] and conflict_across_cut(written, found.total) is some(conflict) {
+    return [:rejected(conflict)]
+  }
+
+  readings
 }

@@ -350,3 +350,18 @@ test "two receipts for different totals are never listed as one" (upper: Scrap, 
   expect not readings.is_empty()
   if upper.total != lower.total { expect readings is not [:receipt(_)] }
 }
+
+test "a second receipt isn't hidden by a repeated total, or by a doubt about its own" {
+  (lines, total) = each(
+    ("Amount paid: 12.5\nOrder date: 2027-01-06\nOrder #7\nAmount due: 31.00", "31.00"),
+    ("Order date: 2027-01-06\nOrder #7\nAmount: 12.50\nAmount: 31.00", "31.00"),
+    ("Order date: 2027-01-06\nOrder #7\nAmount paid kr 31,00", "kr 31,00"),
+    ("Date   14:02 06/01/2027\nOrder #7\nAmount paid: 31.00", "31.00"),
+  )
+  expect read(acme_text + lines) == [:rejected(:conflicting(:total, "12.5", total))]
+}
+
+test "another total with only one other field isn't a second receipt" {
+  lines = "Transaction ID: 555\nOrder #7\nAmount paid: 20.00\n"
+  expect read(acme_text + lines) == [whole("Acme", 1250, "R-1")]
+}
