@@ -87,3 +87,9 @@ test "receipts that differ in any one field aren't duplicates" {
   audit = audit_of([stored(first), stored(first.replace(before, after))])
   expect audit.claims.size == 2 and audit.groups() == []
 }
+
+test "a Received date with a fraction of a second, or a semicolon in its comment, is read" {
+  date = each("Tue, 5 Jan 2027 10:00:00.923 +0100", "Tue, 5 Jan 2027 09:00:00 +0000 (UTC; tls)")
+  expect arrival_of("Received: by mx.example.com; {date}\n", "2027-01-09T09:00:00Z")
+    == "2027-01-05T09:00:00.000Z"
+}
