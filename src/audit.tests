@@ -93,3 +93,41 @@ test "a Received date with a fraction of a second, or a semicolon in its comment
   expect arrival_of("Received: by mx.example.com; {date}\n", "2027-01-09T09:00:00Z")
     == "2027-01-05T09:00:00.000Z"
 }
+
+// The ways that servers write a Received field. `comments` go before the semicolon, after it, and
+// at the end.
+data Stamp { second: u8, fraction: u32?, comments: [u8; 3], is_folded: Bool }
+
+const stamp_comments: List<Text> = [
+  "",
+  "(UTC)",
+  "(UTC; tls)",
+  "(a (b; c); d)",
+  `(a \); b)`,
+  `(a; \\)`,
+  "(a; b) (c; 10:00:00.5)",
+  "(was; 1 Jan 2020 00:00:00 +0000 (UTC))",
+]
+
+fn Stamp.field(self) -> Text {
+  comments = @comments.map(drawn => copy stamp_comments[drawn % 8])
+  fraction = @fraction.map(digits => ".{digits}") else ""
+  clock = "10:0{@second / 60}:{(@second % 60).zero_pad(2)}{fraction}"
+  date = "{comments[1]} Tue, 5 Jan 2027 {clock} +0100 {comments[2]}"
+
+  // The sender chooses the name after "from", so its brackets needn't match.
+  "Received: from :-( by mx {comments[0]};{if @is_folded { "\n\t" } else { " " }}{date}\n"
+}
+
+test "the first claim that the server received is the original, however it wrote the time" (
+  stamps: List<Stamp>,
+) {
+  nine = time.parse("2027-01-05T09:00:00Z") else panic("that's a time")
+  audit = audit_of(stamps.map(stamp => stored(stamp.field() + shop_mail("R1"), nine + 24h)))
+  expect audit.claims.map(found => found.submission.timing.arrived)
+    == stamps.map(stamp => some(nine + 1s * Int(stamp.second)))
+
+  for group in audit.groups() {
+    expect stamps.find_min_by(stamp => stamp.second) == some(group.original)
+  }
+}
