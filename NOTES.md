@@ -18,7 +18,7 @@ None.
 **Submissions**
 - The employee is the address in the outermost From field, or else the one on the mbox separator line. It isn't authenticated.
 - A redirected mail's employee is its topmost Resent-From, if its topmost Resent-To has any other address. Addresses are compared without case.
-- A submission's time is that of its top Received field, or else of its separator line, or else of its Date field. A time with no zone is UTC. A tie goes to the earlier Date, and then to the first in the mailbox. An undated submission comes last.
+- A submission's time is that of its top Received field, or else of its separator line, or else of its Date field. A time with no zone is UTC, and a fraction of a second is dropped. A tie goes to the earlier Date, and then to the first in the mailbox. An undated submission comes last.
 - Messages that are marked as deleted are still read, since a sender can write that mark. A mail server's own data at the start of the file is skipped, if there's nothing in it to list or check.
 - A mailbox that ends in the middle of a line, an attached message with no closing boundary, and a vendor or number with a character that can't be decoded are reported as damaged. Their receipts are still listed and compared.
 

@@ -23,16 +23,49 @@ pub type Audit {
 
 pub fn Audit.new() -> Audit { Audit {} }
 
+const digits = ascii_set("0123456789")
+
+// Turns 10:00:00.923 into 10:00:00.
+fn without_fractions(text: Str) -> Text {
+  var kept = "", start = 0
+  for at in 6..text.size {
+    if text[at] == '.' and text[at - 3] == ':' and text[at - 6] == ':' {
+      kept.add(text[start..at])
+      start = text.skip(at + 1, digits)
+    }
+  }
+
+  kept + text[start..]
+}
+
 // A date that has no known zone is taken as UTC.
 fn parse_moment(text: Str) -> Moment? {
-  parsed = try zone.parse_email_date(text.trim())
+  parsed = try zone.parse_email_date(without_fractions(text.trim()))
   local = parsed.local_time()
   parsed.moment() else local.date.at(local.time)
 }
 
+// The date follows the last semicolon that's outside a comment. The search starts from the end,
+// because the sender chooses some of the words before it.
+fn received_date(field: Str) -> Str? {
+  var depth = 0
+  for at, byte in reverse field.bytes {
+    if byte == ';' and depth == 0 { return field[at + 1..] }
+    if byte is not ('(' | ')') { continue }
+
+    is_escaped = (at - field[..at].trim_end_chars("\\").size) % 2 == 1
+    if not is_escaped {
+      depth = if byte == ')' { depth + 1 } else { max(depth - 1, 0) }
+    }
+  }
+
+  // A bracket that closes nothing doesn't make a comment.
+  field.cut_last(';').1
+}
+
 // The top Received field is the claims server's own, so unlike the Date it can't be backdated.
 fn timing_of(message: mbox.Message, headers: mime.Headers) -> Timing {
-  received = parse_moment((headers.get_text("received") else "").cut_last(';').1 else "")
+  received = parse_moment(received_date(headers.get_text("received") else "") else "")
   sent = parse_moment(headers.get_text("date") else "")
 
   // Programs write the start of 1970 on the separator line when they don't know the time.

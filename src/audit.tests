@@ -131,3 +131,12 @@ test "the first claim that the server received is the original, however it wrote
     expect stamps.find_min_by(stamp => stamp.second) == some(group.original)
   }
 }
+
+test "a stray bracket doesn't hide the server's time, and a Date may have a fraction too" {
+  header = each(
+    "Received: by mx (a); 5 Jan 2027 09:00:00 +0000)\n",
+    "Received: by mx (a); 5 Jan 2027 09:00:00 +0000 (UTC\n",
+    "Date: 5 Jan 2027 09:00:00.999 +0000\n",
+  )
+  expect arrival_of(header, "") == "2027-01-05T09:00:00.000Z"
+}
