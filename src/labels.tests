@@ -110,3 +110,6 @@ test "a vendor after a phrase is the same wherever the rest of the line is wrapp
   text = "Thanks for shopping at {name}{rest[..cut].join(" ")}\n{rest[cut..].join(" ")}"
   expect found_in(text) == "vendor={name}"
 }
+
+expect found_in("Receipt number: R-1001   Cashier: Sam") == "number=R-1001"
+expect found_in("Vendor: Corner Cafe https://cafe.example/?u=bob") == "vendor=Corner Cafe"
