@@ -113,3 +113,35 @@ test "a vendor after a phrase is the same wherever the rest of the line is wrapp
 
 expect found_in("Receipt number: R-1001   Cashier: Sam") == "number=R-1001"
 expect found_in("Vendor: Corner Cafe https://cafe.example/?u=bob") == "vendor=Corner Cafe"
+
+// Something that a shop prints after a value, on the same line.
+type Trailer = address(space: u8, target: u8) | column(gap: u8, label: u8)
+
+fn Trailer.text(self) -> Text {
+  match self {
+    :address(space, target) => [" ", "\t", "   "][space % 3]
+      + ["http://a.example", "https://a.example/?u=1", "HTTPS://A.EXAMPLE for more"][target % 3]
+    :column(gap, label) => ["\t", "   ", "      ", " | "][gap % 4]
+      + ["Cashier: Sam", "Served by:Sam", "Till 2:\t7", "Caissière   : Zoé", "Time:"][label % 5]
+  }
+}
+
+test "a vendor or a number is the same whatever addresses and labelled columns follow it" (
+  trailers: List<Trailer>,
+) {
+  (line, expected) = each(
+    ("Vendor: Corner Cafe", "vendor=Corner Cafe"),
+    ("Vendor:   Corner   Cafe", "vendor=Corner Cafe"),
+    ("Vendor: Cafe  Two: Beans", "vendor=Cafe Two: Beans"),
+    ("Vendor: https://cafe.example", "vendor=https://cafe.example"),
+    ("Seller\tCorner Cafe", "vendor=Corner Cafe"),
+    ("Store:\nCorner Cafe", "vendor=Corner Cafe"),
+    ("Thanks for shopping at Corner Cafe!", "vendor=Corner Cafe"),
+    ("Receipt number:   R:1001", "number=R:1001"),
+    ("Receipt number: R-1001   A12:30", "number=R-1001 A12:30"),
+    ("Receipt #R-1001", "number=R-1001"),
+    ("Invoice 77", "number=77"),
+    ("Order ID\nR-1001", "number=R-1001"),
+  )
+  expect found_in(line + trailers.map(trailer => trailer.text()).join("")) == expected
+}
