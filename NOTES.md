@@ -35,8 +35,8 @@ None.
 - A forward's header needs a From, and a Subject, an address or a "Forwarded message" line above it. It may be in English, French, German or Spanish, and may be double-spaced. In plain text, a subject that fills its line goes on below, if a blank line or another header field follows that.
 - The lines of format=flowed text are rejoined. A link's web address, mail address or phone number, or a picture's name, isn't part of a value if it's in brackets.
 - In an HTML table, a row's one-line cells make one line, and a cell of several lines stands apart.
-- A value runs to the end of its line or to the next known label, so "Vendor: Acme   Cashier: Bob" keeps the cashier in the vendor. After a phrase such as "Receipt from", it ends at a sentence that begins with a word such as "We" or "Your".
-- A vendor's label with no colon needs exactly one column beside it. "Shop" or "Store" with no colon, and a name with no letters, only count if nothing else names the vendor.
+- A value runs to the end of its line or to the next known label. After its first word, a vendor or a number also ends at a word that begins with `http://` or `https://`, in any case, or at a later column (a tab or three spaces) that begins with words and a colon. The colon in a time such as 10:30 doesn't count. After a phrase such as "Receipt from", it ends at a sentence that begins with a word such as "We" or "Your".
+- A vendor's label with no colon needs its value to be exactly one column beside it. "Shop" or "Store" with no colon, and a name with no letters, only count if nothing else names the vendor.
 - A passage is taken for a receipt if it has a total, or any two other fields.
 - Where a field has several labels the best counts: "Grand total" before "Total" before "Amount paid", a receipt number before an invoice or order number, and "Store:" before "Receipt from". Two different values under equally good labels reject the receipt.
 - A total or a date that's in doubt rejects its receipt, unless a label that's as good gives it clearly. It's in doubt if it can't be read, as in "Total kr 12,50". So is a total with another amount straight below it, a bare whole number below a "Total" heading, or a "Total: 4.00" in a row's later column.

@@ -81,6 +81,8 @@ fn split_columns(cell: Str) -> List<Text> {
   cell.replace("\t", column_gap).split_text(column_gap).map(column => copy column.trim())
 }
 
+fn single_spaced(text: Str) -> Text { text.words().list().join(" ") }
+
 fn has_letter(text: Str) -> Bool { text.char_list().any(c => unicode.is_letter(c)) }
 
 // Leaves off the first later column that begins with words and a colon, and all that follows it.
@@ -101,17 +103,39 @@ fn before_labelled_column(text: Str) -> Str {
   text
 }
 
+fn before_web_address(text: Str) -> Str {
+  for at, byte in text.bytes {
+    if byte != ' ' { continue }
+
+    scheme = text[at + 1..].first_bytes("https://".size).lower_ascii()
+    if scheme == "https://" or scheme.starts_with("http://") { return text[..at].trim_end() }
+  }
+
+  text
+}
+
+// The part of `rest` that's the field's value, with its columns. A date or a total has a form of
+// its own, but any words that follow a vendor or a number would pass for part of it.
+fn value_in(field: Field, rest: Str) -> Text {
+  text = rest.trim().replace("\t", column_gap)
+  match field {
+    :date | :total => text
+    :vendor | :number => copy before_labelled_column(before_web_address(text))
+  }
+}
+
 fn split_label(cell: Str) -> Labelled? {
   label = try known_labels.filter(known => known.begins(cell)).max_by(known => known.text.size)
   after = cell[label.text.size..]
   has_leader = after.trim_start().starts_with("..")
   rest = if has_leader { after.trim_start_chars(dots_and_spaces) } else { after.trim_start() }
+  value = value_in(label.field, rest.trim_prefix(":"))
   Labelled {
     label,
-    value: rest.trim_prefix(":").words().list().join(" "),
+    value: single_spaced(value),
     has_colon: rest.starts_with(":"),
     has_gap: has_leader or after.starts_with("\t") or after.starts_with("  "),
-    has_more_columns: rest.trim_end().contains(column_gap),
+    has_more_columns: value.contains(column_gap),
   }
 }
 
@@ -209,7 +233,8 @@ fn starts_field(cell: Str) -> Bool {
 // Whether the cell below a label is its value, and not what follows a label that was left blank.
 // A date or a total that's wrongly taken can't be read, but any words would pass for the others.
 fn is_value_below(field: Field, below: Str) -> Bool {
-  value = without_address(below)
+  written = value_in(field, below)
+  value = without_address(written)
   not starts_field(below) and match field {
     :date | :total => true
     :vendor => not value.has(':')
@@ -348,7 +373,9 @@ pub fn find_mentions(lines: [Text]) -> List<Mention> {
       and cells.get(at + 1) is some(below)
       and is_value_below(found.label.field, below.text)
     value_at = if is_below { at + 1 } else { at }
-    if is_below { found.value = cells[value_at].text.words().list().join(" ") }
+    if is_below {
+      found.value = single_spaced(value_in(found.label.field, cells[value_at].text))
+    }
 
     var mention = found.mention() else continue
     mention.position = at
@@ -419,7 +446,7 @@ pub fn find_unknown_totals(lines: [Text]) -> List<UnknownTotal> {
           and (text.cut(':').1 else "").is_empty()
           and cells.get(position + 1) is some(below)
           and has_form_of(:total, below.text) {
-        totals.push(UnknownTotal { value: below.text.words().list().join(" "), position })
+        totals.push(UnknownTotal { value: single_spaced(below.text), position })
       }
     }
   }
