@@ -76,3 +76,5 @@ test "a date is read whatever follows it, and never without its year" (
   with_year = each("{without_year} {year}", "{date.day}{dot}{date.month}{dot}{year}")
   expect parse_date(with_year + after, :month_first) == date
 }
+
+expect shown(each("Jan 5, 1030 hrs", "Jan 5, 2030 hrs"), :month_first) == "none"
