@@ -59,6 +59,8 @@ fn is_short_year(words: [Str], tight: Str) -> Bool {
 // Reads the date that `text` begins with, such as 2027-01-05, "Tue, 5th Jan 2027 14:02" or 1/5/27.
 // `order` only decides a date that's valid both ways. One with dots is taken to be European.
 pub fn parse_date(text: Str, order: DateOrder) -> time.Date? {
+  claim if result is some(date) { 2000 <= date.year <= 2099 }
+
   words = date_words(text)
   [first, second, third, ..] = words else return none
   if first.size == 4 and first.parse_digits(10) is not none { return date_of(first, second, third) }

@@ -78,3 +78,16 @@ test "a date is read whatever follows it, and never without its year" (
 }
 
 expect shown(each("Jan 5, 1030 hrs", "Jan 5, 2030 hrs"), :month_first) == "none"
+
+type FourDigits = Int where 0 <= it <= 9999
+
+test "four digits are only a year from 2000 to 2099, and never before hrs" (drawn: FourDigits) {
+  number = each(Int(drawn), 1999, 2000, 2000 + drawn % 100, 2099, 2100)
+  year = number.zero_pad(4)
+  text = each("Jan 5, {year}", "5 Jan {year}", "05.01.{year}", "1/5/{year}", "{year}-01-05")
+  expected: Text = if 2000 <= number <= 2099 { "{year}-01-05" } else { "none" }
+  expect shown(text + each("", " 1030 hrs", " 10:30 hrs"), :month_first) == expected
+
+  hours = each("Jan 5, {year}", "5 Jan {year}", "Jan 5, {year[..2]}") + each(" hrs", "hrs", " HRS.")
+  expect shown(hours, :month_first) == "none"
+}

@@ -365,3 +365,10 @@ test "another total with only one other field isn't a second receipt" {
   lines = "Transaction ID: 555\nOrder #7\nAmount paid: 20.00\n"
   expect read(acme_text + lines) == [whole("Acme", 1250, "R-1")]
 }
+
+test "a date whose year can't be right rejects its receipt, and doesn't give way to another" {
+  gap = each(": ", " ", "\t", "\n")
+  date = each("Jan 5, 1030 hrs", "Jan 5, 2030 hrs", "5 Jan 1999", "2100-01-05")
+  expect read("{paid_text}Date{gap}{date}")
+    == [:rejected(if gap == ": " { :bad_date(date) } else { :doubtful(:date, date) })]
+}
