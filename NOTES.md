@@ -46,7 +46,7 @@ None.
 - Vendors and numbers are compared without case, spacing, punctuation or invisible characters. Accents, leading zeros and words such as "Inc" count.
 - The currency isn't part of the identity. A negative total is rejected, and so is one in cents, such as 50¢.
 - "12.500" and "1.234" have three decimals, and are rejected. A comma before three digits marks thousands, so "1,234" is 1234.00.
-- A date in numbers that's only valid one way is read that way. One with dots is read day first, and any other month first, unless `--day-first` is given. A two-digit year is in the 2000s, and comes last. A date with no year is rejected.
+- A date in numbers that's only valid one way is read that way. One with dots is read day first, and any other month first, unless `--day-first` is given. A two-digit year is in the 2000s, and comes last. A date can't be read if it has no year, or its year is outside 2000 to 2099 or is followed by "hrs".
 
 **The report**
 - Receipts, groups and the copies in a group are in the mailbox's order, apart from each group's original, which comes first.

@@ -56,12 +56,9 @@ fn is_short_year(words: [Str], tight: Str) -> Bool {
   not (is_hour or ends_range or words[3..].any(word => word.parse_digits(10) is not none))
 }
 
-// Reads the date that `text` begins with, such as 2027-01-05, "Tue, 5th Jan 2027 14:02" or 1/5/27.
-// `order` only decides a date that's valid both ways. One with dots is taken to be European.
-pub fn parse_date(text: Str, order: DateOrder) -> time.Date? {
-  claim if result is some(date) { 2000 <= date.year <= 2099 }
-
-  words = date_words(text)
+// `words` are those of `text`. `order` only decides a date that's valid both ways. One with dots is
+// taken to be European.
+fn date_in_any_year(text: Str, words: [Str], order: DateOrder) -> time.Date? {
   [first, second, third, ..] = words else return none
   if first.size == 4 and first.parse_digits(10) is not none { return date_of(first, second, third) }
 
@@ -75,4 +72,20 @@ pub fn parse_date(text: Str, order: DateOrder) -> time.Date? {
   } else {
     month_first else day_first
   }
+}
+
+// Whether `text` begins like a date, even if its year can't be right.
+pub fn looks_like_date(text: Str) -> Bool {
+  date_in_any_year(text, date_words(text), :month_first) is not none
+}
+
+// Reads the date that `text` begins with, such as 2027-01-05, "Tue, 5th Jan 2027 14:02" or 1/5/27.
+pub fn parse_date(text: Str, order: DateOrder) -> time.Date? {
+  claim if result is some(date) { 2000 <= date.year <= 2099 }
+
+  words = date_words(text)
+  date = try date_in_any_year(text, words, order)
+  starts_with_year = words[0].size == 4 and words[0][0].is_digit()
+  is_year_an_hour = not starts_with_year and (words.get(3) else "").equals_no_case_ascii("hrs")
+  if is_year_an_hour or date.year is not 2000..=2099 { none } else { date }
 }

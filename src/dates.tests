@@ -1,3 +1,5 @@
+import ./drawn_mail { RecentDate }
+
 fn shown(text: Str, order: DateOrder) -> Text {
   parse_date(text, order).map(date => "{date}") else "none"
 }
@@ -42,7 +44,7 @@ test "an impossible or partial date isn't read" {
   expect shown(text, each(DateOrder.all)) == "none"
 }
 
-test "any date reads back" (date: time.Date, order: DateOrder) {
+test "any date reads back" (date: RecentDate, order: DateOrder) {
   year = date.year.zero_pad(4)
   month = time.month_names[date.month - 1]
   expect parse_date("{date}", order) == date
@@ -62,7 +64,7 @@ expect shown("05. 01. 2027", :month_first) == "2027-01-05"
 type HourOrDay = Int where 1 <= it <= 31
 
 test "a date is read whatever follows it, and never without its year" (
-  date: time.Date,
+  date: RecentDate,
   number: HourOrDay,
 ) {
   month = time.month_names[date.month - 1]
@@ -91,3 +93,5 @@ test "four digits are only a year from 2000 to 2099, and never before hrs" (draw
   hours = each("Jan 5, {year}", "5 Jan {year}", "Jan 5, {year[..2]}") + each(" hrs", "hrs", " HRS.")
   expect shown(hours, :month_first) == "none"
 }
+
+expect shown("2027-01-05 hrs 10:30", :month_first) == "2027-01-05"

@@ -12,7 +12,8 @@ pub table Shop | title: Str   | retyped: Str     | key: Str {
   wine         | "Total Wine" | "total wine"     | "totalwine"
 }
 
-pub data Sale { shop: Shop, date: time.Date, total: Cents, number: u16 }
+pub type RecentDate = time.Date where 2000 <= it.year <= 2099
+pub data Sale { shop: Shop, date: RecentDate, total: Cents, number: u16 }
 
 pub fn Sale.identity(self) -> Identity {
   Identity { vendor: @shop.key, date: @date, total: @total, number: "r{@number}" }

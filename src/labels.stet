@@ -157,7 +157,7 @@ fn Labelled.may_be_meant(self) -> Bool {
   word = @value[..@value.skip(0, letters)]
   @value.bytes.any(byte => byte.is_digit()) and match @label.field {
     :total => @has_gap or word.size <= 2 or money.is_currency(word)
-    :date => @has_gap or word.is_empty()
+    :date => @has_gap or word.is_empty() or dates.looks_like_date(@value)
     :vendor | :number => false
   }
 }
