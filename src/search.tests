@@ -342,3 +342,18 @@ test "a total is found in the middle of a row" {
   page = "{paid_receipt}<table><tr>{row.replace("<td>", cell)}</table>Amount paid: 20"
   expect fields_in(html_part(page)) == ["Acme; 2027-01-05; 1250; R1"]
 }
+
+fn encoded_shop_mail() -> Text {
+  mail("till@x", "Receipt", base64_part("text/plain", receipt_body("R1")))
+}
+
+test "an attached message's encoded receipt is found below a blank line or a >From line" {
+  part = each(
+    attached("\n" + encoded_shop_mail()),
+    base64_part(
+      "application/octet-stream; name=a.eml",
+      ">From till@x Mon Jan  4 09:00:00 2027\n" + encoded_shop_mail(),
+    ),
+  )
+  expect outline(with_parts([part])) == ["1/R1"]
+}
