@@ -122,7 +122,24 @@ test "parts that nest too deeply for the parser are reported" {
 
 type Wrapping = plain | base64 | eml_file | text_eml_file | global
 type Container = mixed | related | alternative | signed | report
-type Tree { wrapping: Wrapping, inside: Container?, has_receipt: Bool, children: List<Tree> }
+
+// What a mail program may leave above an attached message's header.
+table FirstLine | text: Str {
+  nothing       | ""
+  blank         | "\n"
+  blank_crlf    | "\r\n"
+  spaces        | " \t\n"
+  separator     | "From till@x Mon Jan  4 09:00:00 2027\n"
+  escaped       | ">From till@x Mon Jan  4 09:00:00 2027\n"
+}
+
+type Tree {
+  wrapping: Wrapping,
+  first_line: FirstLine,
+  inside: Container?,
+  has_receipt: Bool,
+  children: List<Tree>,
+}
 
 // Writes a tree as a message whose receipts are numbered by their paths.
 fn write_tree(tree: Tree, path: Str) -> Text {
@@ -130,7 +147,7 @@ fn write_tree(tree: Tree, path: Str) -> Text {
     text_part(if tree.has_receipt { receipt_body("0/{path}") } else { "Hi" }),
   ]
   for index, child in tree.children {
-    message = write_tree(child, "{path}{index + 1}/")
+    message = child.first_line.text + write_tree(child, "{path}{index + 1}/")
     part = match child.wrapping {
       :plain => attached(message)
       :base64 => base64_part("message/rfc822", message)
