@@ -24,6 +24,7 @@ None.
 
 **Searching**
 - A submission is at depth 0. Only attached messages, including .eml files, count toward the limit. Inline forwards don't.
+- An attached message's first line is skipped if it's blank or begins with `>From `, and a header with a `Content-` field follows it.
 - A message that's too deep is reported once, and stands for all that's inside it.
 - Parts that nest more than 100 deep within one message are reported and not searched.
 - Of a text's plain and HTML versions, the one with more receipts counts, then the one with more to report, and then the HTML. The other isn't mentioned, even if it disagrees. HTML that's hidden or struck out by its own tag or attributes isn't read. Style sheets aren't applied.

@@ -74,9 +74,28 @@ fn is_decoration(headers: mime.Headers, shown: Set<Text>) -> Bool {
   content_type.ends_with("-signature") or (content_type.starts_with("image/") and is_embedded)
 }
 
+// Returns what follows a blank line or a ">From " line that was left above a message's header. The
+// parser would take that header for text, and wouldn't decode what's below it.
+fn after_stray_first_line(message: [u8]) -> [u8]? {
+  (line, some(rest)) = message.cut('\n') else return none
+  if not (line.trim().is_empty() or line.starts_with(">From ")) { return none }
+
+  headers = mime.Headers.parse(rest)
+  is_mime = headers.fields().any(field => field.name.lower_ascii().starts_with("content-"))
+  if is_mime { rest } else { none }
+}
+
+// The bytes of the message that's attached as `part`.
+fn decoded_message(part: Part) -> List<u8> {
+  decoded = part.decoded_body_lossy()
+  if after_stray_first_line(decoded) is some(rest) { return copy rest }
+
+  decoded
+}
+
 // The message that's attached as `part`, if the parser has been through all of its own parts.
 fn parsed_message(part: Part) -> read Part? {
-  if part.is_multipart { return none }
+  if part.is_multipart or after_stray_first_line(part.body) is not none { return none }
 
   message = try part.parts.first()
   is_cut_off =
@@ -88,6 +107,29 @@ fn parsed_message(part: Part) -> read Part? {
 // that for the outermost message.
 fn is_truncated(part: Part) -> Bool {
   part.is_multipart and part.parts.any(inner => inner.end == part.end or is_truncated(inner))
+}
+
+// The attached messages inside `part` that have a stray first line, as the spans of their bytes.
+fn spans_with_stray_first_line(part: Part) -> List<(Size, Size)> {
+  is_parsed_message = not part.is_multipart and not part.parts.is_empty()
+  if is_parsed_message and after_stray_first_line(part.body) is not none {
+    return [(part.body_start, part.end)]
+  }
+
+  part.parts.flat_map(inner => spans_with_stray_first_line(inner))
+}
+
+// Whether the parser finds a stray line outside those messages. Each of them is parsed again
+// without its first line, and reports its own damage then.
+fn has_other_stray_line(bytes: [u8], message: Part) -> Bool {
+  var others = List<u8>(), start = 0
+  for (from, to) in spans_with_stray_first_line(message) {
+    others.extend(bytes[start..from])
+    start = to
+  }
+
+  others.extend(bytes[start..])
+  mime.parse(others, parser_limits).1.has(:stray_line)
 }
 
 // U+FFFD stands for bytes that couldn't be decoded, and it doesn't count in an identity.
@@ -209,7 +251,7 @@ spec fn is_owed_for_attached(
   } else {
     is_owed(
       finding,
-      mime.parse(part.decoded_body_lossy(), parser_limits).0,
+      mime.parse(decoded_message(part), parser_limits).0,
       place,
       outer_depth + 1,
       settings,
@@ -218,7 +260,7 @@ spec fn is_owed_for_attached(
 }
 
 spec fn place_of(part: Part, number: Size, outer: Place) -> Place {
-  headers = parsed_message(part)?.headers else mime.Headers.parse(part.decoded_body_lossy())
+  headers = parsed_message(part)?.headers else mime.Headers.parse(decoded_message(part))
   outer.then(:attached(number, heading_of(headers)))
 }
 
@@ -247,7 +289,11 @@ fn Search.parse_and_visit(edit self, bytes: [u8], place: Place, depth: Depth) {
 
   // What was too deep for the parser is parsed again, or reported, when the search gets to it.
   for flaw in flaws {
-    if flaw is not :too_deep { @report(place, :damaged("{flaw}")) }
+    if flaw is :too_deep or (flaw is :stray_line and not has_other_stray_line(bytes, message)) {
+      continue
+    }
+
+    @report(place, :damaged("{flaw}"))
   }
 
   @visit(message, place, depth)
@@ -298,7 +344,7 @@ fn Search.visit_attached(edit self, part: Part, number: Size, outer: Place, oute
 
   var decoded = List<u8>()
   parsed = parsed_message(part)
-  if parsed is none { decoded = part.decoded_body_lossy() }
+  if parsed is none { decoded = decoded_message(part) }
 
   headers = parsed?.headers else mime.Headers.parse(decoded)
   place = outer.then(:attached(number, heading_of(headers)))
