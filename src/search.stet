@@ -65,13 +65,20 @@ fn shown_ids(message: Part) -> Set<Text> {
   ids
 }
 
-// Signatures, and the pictures that a page shows, come with most mail and aren't worth reporting.
-fn is_decoration(headers: mime.Headers, shown: Set<Text>) -> Bool {
+// A picture of this many bytes may be a pasted receipt, and a smaller one is taken for a logo.
+const min_photo_bytes = 20_000
+
+// Signatures, and the logos that a page shows, come with most mail and aren't worth reporting.
+fn is_decoration(part: Part, shown: Set<Text>) -> Bool {
+  headers = part.headers
   content_type = headers.content_type()
   is_embedded = headers.get_text("content-id") is some(id)
     and shown.has(id.trim_prefix("<").trim_suffix(">").lower_ascii())
     and not (headers.get("content-disposition") else []).lower_ascii().starts_with("attachment")
-  content_type.ends_with("-signature") or (content_type.starts_with("image/") and is_embedded)
+  is_logo = content_type.starts_with("image/")
+    and is_embedded
+    and part.decoded_body_lossy().size < min_photo_bytes
+  content_type.ends_with("-signature") or is_logo
 }
 
 // Returns what follows a blank line or a ">From " line that was left above a message's header. The
@@ -326,7 +333,7 @@ fn Search.visit(edit self, message: Part, place: Place, depth: Depth) {
 
     if is_message(part.headers) {
       @visit_attached(part, index + 1, place, depth)
-    } else if not is_decoration(part.headers, shown) {
+    } else if not is_decoration(part, shown) {
       @visit_file(part, place.then(:file(index + 1, part.headers.file_name() else "")))
     }
   }

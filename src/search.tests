@@ -81,7 +81,10 @@ test "only flowed text is rejoined" {
 }
 
 test "a mail's signature isn't reported" {
-  parts = [text_part(receipt_body("R1")), base64_part("application/pkcs7-signature", "sig")]
+  parts = [
+    text_part(receipt_body("R1")),
+    base64_part("application/pkcs7-signature", each("sig", "s".repeat(20_000))),
+  ]
   expect outline(multipart(parts, "signed")) == ["R1"]
 }
 
@@ -331,7 +334,7 @@ test "an inline photo that no text shows is reported" {
 
 data Picture { has_id: Bool, is_attachment: Bool, is_shown: Bool }
 
-test "a picture is reported unless it's inline and the message's HTML shows it" (
+test "a small picture is reported unless it's inline and the message's HTML shows it" (
   pictures: List<Picture>,
 ) {
   (open, close) =
@@ -351,6 +354,19 @@ test "a picture is reported unless it's inline and the message's HTML shows it" 
   }
 
   expect outline(multipart([html_part(page)] + parts, "related")) == expected
+}
+
+test "a pasted picture is reported if it has 20,000 bytes once it's decoded" {
+  size = each(19_999, 20_000)
+  picture = "Content-ID: <a>\n" + each(
+    base64_part("image/png; name=shot.png", "x".repeat(size)),
+    "Content-Type: image/png; name=shot.png\n\n{"x".repeat(size)}",
+  )
+  page = html_part(receipt_body("R1") + `<img src="cid:a">`)
+  expected: List<Text> = if size == 20_000 { ["R1", "1:shot.png/image/png"] } else { ["R1"] }
+  expect outline(multipart([page, picture], "related")) == expected
+  expect outline(multipart([text_part("Hi"), multipart([page, picture], "related")], "alternative"))
+    == expected
 }
 
 test "a total is found in the middle of a row" {
