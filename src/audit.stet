@@ -1,5 +1,6 @@
 // Collects what each submission holds, and groups the receipts that were claimed more than once.
 
+import unicode
 import zone
 import extra/mbox
 import extra/mime
@@ -73,9 +74,27 @@ fn timing_of(message: mbox.Message, headers: mime.Headers) -> Timing {
   Timing { arrived: received else stored else sent, sent }
 }
 
+fn addresses_in(headers: mime.Headers, name: Str) -> List<Text> {
+  mailboxes = mime.parse_mailboxes_lossy(headers.get(name) else [])
+  mailboxes.map(mailbox => mailbox.address).filter(address => not address.is_empty())
+}
+
+// Who redirected a mail. Some servers put the claims address in Resent-From, so that only counts if
+// the mail was resent to another address.
+fn redirector_of(headers: mime.Headers) -> Text? {
+  senders = addresses_in(headers, "resent-from")
+  if senders.is_empty() { return none }
+
+  own = Set.of(senders.map(address => unicode.lower(address)))
+  goes_elsewhere =
+    addresses_in(headers, "resent-to").any(address => not own.has(unicode.lower(address)))
+  if goes_elsewhere { senders.join(", ") } else { none }
+}
+
 // Who submitted `message`, going only by its outermost header and its separator line.
 fn submitter_of(message: mbox.Message, headers: mime.Headers) -> Heading {
   heading = search.heading_of(headers)
+  if redirector_of(headers) is some(sender) { return Heading { ..heading, sender } }
   if heading.sender.is_empty() { Heading { ..heading, sender: message.sender } } else { heading }
 }
 

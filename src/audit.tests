@@ -140,3 +140,40 @@ test "a stray bracket doesn't hide the server's time, and a Date may have a frac
   )
   expect arrival_of(header, "") == "2027-01-05T09:00:00.000Z"
 }
+
+fn employee_of(message: Str) -> Text {
+  found = audit_of([stored(message)]).claims[0]
+  [:submitted(heading), ..] = found.place.steps() else panic("a chain begins with its submission")
+  expect heading.sender == found.submission.employee
+  found.submission.employee
+}
+
+const resent = "Resent-From: Ann Lee <ann@x>\nResent-To: claims@x\n"
+
+test "a redirected mail is credited to the employee who last resent it" {
+  header: Text = each(
+    resent,
+    "Resent-To: Ann <ann@x>, claims@x\nresent-from: ann@x\n",
+    resent + "Resent-From: bob@x\nResent-To: ann@x\n",
+  )
+  expect employee_of(header + shop_mail("R1")) == "ann@x"
+}
+
+test "a Resent-From doesn't count unless the mail was resent to another address" {
+  header: Text = each(
+    "Resent-From: claims@x\n",
+    "Resent-To: claims@x\n",
+    "Resent-From: <>\nResent-To: claims@x\n",
+    "Resent-From: claims@x\nResent-To: undisclosed-recipients:;\n",
+    "Resent-From: claims@x\nResent-To: Accounts <CLAIMS@X>\n",
+    "Resent-From: claims@x\nResent-To: claims@x\n" + resent,
+  )
+  expect employee_of(header + mail("bob@x", "Claim", text_part(receipt_body("R1")))) == "bob@x"
+}
+
+test "an attached message's Resent-From names nobody in its chain" {
+  message = forward("bob@x", "Fwd", resent + shop_mail("R1"))
+  expect employee_of(message) == "bob@x"
+  expect audit_of([stored(message)]).claims[0].place.steps()[1]
+    == :attached(1, Heading { sender: "shop@acme.example", subject: "Your receipt" })
+}
