@@ -5,6 +5,7 @@ import zone
 import extra/mbox
 import extra/mime
 import ./duplicates { Group, Timing, comes_first, is_member, is_rising }
+import ./near_matches { NearMatch }
 import ./place { Heading, Place }
 import ./receipt { Receipt }
 import ./search { Finding }
@@ -194,4 +195,13 @@ pub fn Audit.groups(self) -> List<Group> {
     identity: found.receipt.identity(),
     timing: found.submission.timing,
   }))
+}
+
+// Returns a near match for each receipt that's like one above it, unless `groups` flags it.
+pub fn Audit.near_matches(self, groups: [Group]) -> List<NearMatch> {
+  flagged = Set.of(groups.flat_map(group => group.duplicates))
+  near_matches.find(
+    @claims.map(found => found.receipt.identity()),
+    List.filled_by(@claims.size, at => flagged.has(at)),
+  )
 }

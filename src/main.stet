@@ -5,6 +5,8 @@ import io
 import system
 import extra/mbox
 import ./audit { Audit }
+import ./duplicates { Group }
+import ./near_matches { NearMatch }
 import ./place { Heading, Place }
 import ./report
 import ./search
@@ -52,6 +54,11 @@ fn read_mailbox(path: Path?, settings: search.Settings) -> Audit {
   result
 }
 
+fn exit_for(result: Audit, groups: [Group], near: [NearMatch]) -> Exit {
+  if not groups.is_empty() { return :found_duplicates }
+  if result.notices.is_empty() and near.is_empty() { :all_clear } else { :needs_checking }
+}
+
 fn main() -> u8 {
   options = cli.read<Options>("receipts") catch e { return cli.report(e) }
   settings = search.Settings {
@@ -70,10 +77,10 @@ fn main() -> u8 {
   }
 
   groups = result.groups()
-  io.with_stdout(add => report.write(result, groups, add)) catch e {
+  near = result.near_matches(groups)
+  io.with_stdout(add => report.write(result, groups, near, add)) catch e {
     return io.report(Exit.error.code, "receipts: the report is incomplete: {e}")
   }
 
-  if not groups.is_empty() { return Exit.found_duplicates.code }
-  if result.notices.is_empty() { Exit.all_clear.code } else { Exit.needs_checking.code }
+  exit_for(result, groups, near).code
 }

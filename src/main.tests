@@ -166,10 +166,30 @@ fn Listed.fields(self) -> List<Text> {
   ]
 }
 
-fn Listed.in_group(self, role: Str) -> Text {
-  "  {role} #{@row}: message {@message}, 2027-01-07 0{@hour}:00:00 UTC\n"
-    + "    submitted by {@employee}, \"Claim\"\n"
-    + @due.chain.map(line => "    {line}\n").join("")
+fn Listed.heading(self) -> Text { "message {@message}, 2027-01-07 0{@hour}:00:00 UTC" }
+
+fn Listed.chain(self) -> Text {
+  "    submitted by {@employee}, \"Claim\"\n" + @due.chain.map(line => "    {line}\n").join("")
+}
+
+fn Listed.in_group(self, role: Str) -> Text { "  {role} #{@row}: {@heading()}\n{@chain()}" }
+
+// Its entry on the hand list, if it's like one of the `higher` rows.
+fn Listed.near_match(self, higher: [Listed]) -> Text? {
+  mine = @due.sale
+  for other in higher {
+    theirs = other.due.sale
+    fields = [
+      ("vendor", mine.shop != theirs.shop),
+      ("date", mine.date != theirs.date),
+      ("total", mine.total != theirs.total),
+    ]
+    if mine.number == theirs.number and fields.filter(field => field.1) is [(name, _)] {
+      return "  {@heading()}: #{@row} is like #{other.row}, but for its {name}\n{@chain()}"
+    }
+  }
+
+  none
 }
 
 fn cells_of(line: Str) -> List<Text> {
@@ -182,7 +202,7 @@ test "the report gives each receipt's employee, flag and chain" (drawn: Submissi
   for edit submitted in submissions { submitted.content.choose_from(similar_sales()) }
 
   all = listed_in(submissions)
-  var rows = List<List<Text>>(), groups = List<Text>(), duplicate_count = 0
+  var rows = List<List<Text>>(), groups = List<Text>(), near = List<Text>(), duplicate_count = 0
   for listed in all {
     copies = all.filter(other => other.due.sale == listed.due.sale)
     original = copies.min_by(other => other.turn) else panic("it's a copy of itself")
@@ -200,6 +220,9 @@ test "the report gives each receipt's employee, flag and chain" (drawn: Submissi
     }
 
     rows.push(row)
+    if original.row == listed.row and listed.near_match(all[..listed.row - 1]) is some(entry) {
+      near.push(entry)
+    }
   }
 
   with_tool(() => {
@@ -209,8 +232,12 @@ test "the report gives each receipt's employee, flag and chain" (drawn: Submissi
     expect sections.filter(section => section.starts_with("Claimed")).map(section => "{section}\n")
       == groups
 
+    by_hand = "{sections.first_where(section => section.starts_with("To check")) else ""}\n"
+    expect by_hand.ends_with(near.join("")) and by_hand.count(" is like ") == near.size
+
     counts = sections[sections.size - 1].split_text(", ").map(count => count.cut(' ').0.to_int())
     expect counts[..3] == [some(submissions.size), some(all.size), some(duplicate_count)]
+    expect counts[3] == some(by_hand.count("\n  message "))
     expect printed.exit_code
       == if duplicate_count > 0 { 1 } else if counts[3] == some(0) { 0 } else { 3 }
   })
@@ -359,5 +386,42 @@ test "no bookkeeping field hides a claim, wherever it is in the mailbox" (drawn:
     summary = copy (run_command("-", input: mailbox(messages)).stdout.lines().last() else "")
     expect summary.contains(", {drawn.size - bad_count} receipt")
     expect summary.ends_with(", {bad_count} to check by hand")
+  })
+}
+
+test "a receipt that a note or a wrapped vendor changed is listed as a near match" with scenarios {
+  cafe = "Vendor: Corner Cafe\nDate: 2027-01-04\nReceipt number: R-1001\nTotal: 12.50\n"
+  bodies: List<Text> = [
+    cafe,
+    "Lunch with a client.\nGrand total: 40.00\n\n{cafe}",
+    cafe.replace(" Cafe", "\nCafe").replace("R-1001", "r1001"),
+    cafe.replace("1001", "1002"),
+    cafe.replace("Corner Cafe", "City Cabs").replace("01-04", "01-06"),
+    "Any news?\n",
+  ]
+  with_tool(() => {
+    input = mailbox(bodies.map(body => mail("ann@x", "Claim", text_part(body))))
+    expect run_command("-", input: input) == CommandResult {
+      exit_code: 3,
+      stdout: """
+        #  Message  Employee  Vendor       Date        Total  Number  Flag
+        1        1  ann@x     Corner Cafe  2027-01-04  12.50  R-1001
+        2        2  ann@x     Corner Cafe  2027-01-04  40.00  R-1001
+        3        3  ann@x     Corner       2027-01-04  12.50  r1001
+        4        4  ann@x     Corner Cafe  2027-01-04  12.50  R-1002
+        5        5  ann@x     City Cabs    2027-01-06  12.50  R-1001
+
+        To check by hand:
+          message 6, 2027-01-07 08:00:00 UTC: no receipt found
+            submitted by ann@x, "Claim"
+          message 2, 2027-01-07 08:00:00 UTC: #2 is like #1, but for its total
+            submitted by ann@x, "Claim"
+          message 3, 2027-01-07 08:00:00 UTC: #3 is like #1, but for its vendor
+            submitted by ann@x, "Claim"
+
+        6 messages, 5 receipts, 0 duplicates, 3 to check by hand
+
+        """,
+    }
   })
 }

@@ -6,6 +6,7 @@ import zone
 import ./audit { Audit, Claim, Submission }
 import ./duplicates { Group }
 import ./money
+import ./near_matches { NearMatch }
 import ./place { Heading, Place, Step }
 import ./receipt_text { Rejection }
 import ./search { Problem }
@@ -99,18 +100,26 @@ fn copy_text(claims: [Claim], at: Size, role: Str) -> Text {
   "  {role} #{at + 1}: {submission_text(claims[at].submission)}\n{chain_text(claims[at].place)}"
 }
 
-fn summary(result: Audit, groups: [Group]) -> Text {
+fn near_match_text(near: NearMatch) -> Text {
+  "#{near.at + 1} is like #{near.like + 1}, but for its {near.difference.name}"
+}
+
+fn hand_entry(submission: Submission, place: Place, reason: Str) -> Text {
+  safe_line("  {submission_text(submission)}: {reason}") + chain_text(place)
+}
+
+fn summary(result: Audit, groups: [Group], to_check: Int) -> Text {
   counts = [
     result.message_count.with_noun("message", "messages"),
     result.claims.size.with_noun("receipt", "receipts"),
     groups.sum(group => group.duplicates.size).with_noun("duplicate", "duplicates"),
-    "{result.notices.size.with_commas()} to check by hand",
+    "{to_check.with_commas()} to check by hand",
   ]
   counts.join(", ") + "\n"
 }
 
 // Passes the report to `add`, a piece at a time.
-pub fn write<E>(result: Audit, groups: [Group], add: fn([u8]) fails E) {
+pub fn write<E>(result: Audit, groups: [Group], alike: [NearMatch], add: fn([u8]) fails E) {
   if not result.claims.is_empty() { add(receipt_table(result.claims, groups) + "\n") }
 
   for group in groups {
@@ -120,15 +129,20 @@ pub fn write<E>(result: Audit, groups: [Group], add: fn([u8]) fails E) {
     add("\n")
   }
 
-  if not result.notices.is_empty() {
+  to_check = result.notices.size + alike.size
+  if to_check > 0 {
     add("To check by hand:\n")
     for notice in result.notices {
-      add(safe_line("  {submission_text(notice.submission)}: {problem_text(notice.problem)}"))
-      add(chain_text(notice.place))
+      add(hand_entry(notice.submission, notice.place, problem_text(notice.problem)))
+    }
+
+    for near in alike {
+      found = result.claims[near.at]
+      add(hand_entry(found.submission, found.place, near_match_text(near)))
     }
 
     add("\n")
   }
 
-  add(summary(result, groups))
+  add(summary(result, groups, to_check))
 }

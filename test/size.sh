@@ -48,3 +48,14 @@ expect_report 0 "1 message, 1 receipt, 0 duplicates, 0 to check by hand"
 
 generate 'submit(); print "Content-Type: text/html\n"; for (i = 0; i < 100000; i++) print "<td><div></div>"; print "<pre>"; receipt(1)'
 expect_report 0 "1 message, 1 receipt, 0 duplicates, 0 to check by hand"
+
+# One number for all: copies of one receipt, then other totals, and then other shops and totals.
+generate 'for (i = 0; i < 90000; i++) { submit(); print "\nVendor: Shop " (i < 60000 ? 0 : i) "\nDate: 2027-01-05\nReceipt #1\nTotal: " (i < 30000 ? 0 : i) "\n" }'
+expect_report 1 "90,000 messages, 90,000 receipts, 29,999 duplicates, 30,000 to check by hand"
+
+# Many receipts with an unknown Total in one passage, and one receipt that can be cut in many places.
+generate 'submit(); for (i = 0; i < 50000; i++) print "\nVendor: Acme\nDate: 2027-01-05\nReceipt #" i "\nAmount: 5.00\nTotal with tip: " (i % 2 ? "6.00" : "5.00")'
+expect_report 3 "1 message, 25,000 receipts, 0 duplicates, 25,000 to check by hand"
+
+generate 'submit(); receipt(1); for (i = 0; i < 50000; i++) print "Order #" i "\nDate paid: 2027-01-05\nAmount paid: 12.50"'
+expect_report 0 "1 message, 1 receipt, 0 duplicates, 0 to check by hand"
