@@ -13,8 +13,8 @@ pub table Field | title: Str {
 }
 
 // A receipt may give a field under several labels. The lowest rank is the one that counts. A
-// doubtful mention seems to give its field, but its value can't be relied on. Positions rise
-// through the text.
+// doubtful mention seems to give its field, but its value can't be relied on. Its position is that
+// of its label's cell.
 pub data Mention { field: Field, rank: Size, value: Text, is_doubtful: Bool, position: Size = 0 }
 
 const plain_total_rank = 1
@@ -125,7 +125,10 @@ fn value_in(field: Field, rest: Str) -> Text {
 }
 
 fn split_label(cell: Str) -> Labelled? {
-  label = try known_labels.filter(known => known.begins(cell)).max_by(known => known.text.size)
+  // Testing the first letter is much quicker than the whole label, and rules most of them out.
+  initial = (try cell.get(0)).lower_ascii()
+  fitting = known_labels.filter(known => known.text[0] == initial and known.begins(cell))
+  label = try fitting.max_by(known => known.text.size)
   after = cell[label.text.size..]
   has_leader = after.trim_start().starts_with("..")
   rest = if has_leader { after.trim_start_chars(dots_and_spaces) } else { after.trim_start() }
@@ -326,7 +329,7 @@ fn split_cells(line: Str) -> List<Text> {
   cells
 }
 
-type Cell { text: Text, may_belong_to_item: Bool = false }
+pub type Cell { text: Text, may_belong_to_item: Bool = false }
 
 // Parts a total in a later column from what's before it, as in "2 items   Total   $12.50". One that
 // shares a column with its label may be an item's own.
@@ -348,7 +351,8 @@ fn split_off_total(cell: Str) -> List<Cell> {
   [Cell { text: cell }]
 }
 
-fn cells_of(lines: [Text]) -> List<Cell> {
+// `lines` are from `plain_line`.
+pub fn cells_of(lines: [Text]) -> List<Cell> {
   lines
     .filter(line => not line.is_empty())
     .flat_map(line => split_cells(line))
@@ -363,9 +367,10 @@ fn tops_column(total: Str, next: Str) -> Bool {
     and money.amount_of(total) != some(cents)
 }
 
-// Returns the mentions in the order that they're written. `lines` are from `plain_line`.
-pub fn find_mentions(lines: [Text]) -> List<Mention> {
-  cells = cells_of(lines)
+pub fn find_mentions(lines: [Text]) -> List<Mention> { mentions_in(cells_of(lines)) }
+
+// Returns the mentions in the order that they're written.
+pub fn mentions_in(cells: [Cell]) -> List<Mention> {
   var mentions = List<Mention>()
   for at, cell in cells {
     var found = split_label(cell.text) else continue
@@ -425,9 +430,8 @@ fn last_amount(text: Str) -> Text? {
   if has_form_of(:total, value) { value } else { none }
 }
 
-// Returns them in the order that they're written, with positions like those of `find_mentions`.
-pub fn find_unknown_totals(lines: [Text]) -> List<UnknownTotal> {
-  cells = cells_of(lines)
+// Returns the unknown totals in the order that they're written.
+pub fn unknown_totals_in(cells: [Cell]) -> List<UnknownTotal> {
   var totals = List<UnknownTotal>()
   for position, cell in cells {
     columns = split_columns(cell.text)

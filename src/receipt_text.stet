@@ -256,7 +256,7 @@ fn conflict_across_cut(mentions: [Mention], total: money.Cents) -> Rejection? {
   candidates = List.filled_by(mentions.size, at => Candidate {
     rank: mentions[at].rank,
     is_doubtful: mentions[at].is_doubtful,
-    agrees: money.amount_of(mentions[at].value) == some(total),
+    agrees: mentions[at].field is :total and money.amount_of(mentions[at].value) == some(total),
     at,
   })
 
@@ -285,12 +285,13 @@ pub fn read_receipts(lines: [Text], order: DateOrder) -> List<Reading> {
   // A passage that gives a total is read or rejected, and never passed over.
   claim if given.any(mention => mention.field is :total) { not result.is_empty() }
 
-  written = labels.find_mentions(lines)
+  cells = labels.cells_of(lines)
+  written = labels.mentions_in(cells)
   mentions = without_settled_doubts(written)
   if not looks_like_receipt(mentions) { return [] }
 
   has_lesser_total = mentions.any(mention => mention.is_lesser_total())
-  unknown = if has_lesser_total { labels.find_unknown_totals(lines) } else { List<UnknownTotal>() }
+  unknown = if has_lesser_total { labels.unknown_totals_in(cells) } else { List<UnknownTotal>() }
   readings = read_mentions(mentions, unknown, order)
 
   // The doubts count here, since what settled one may be the other receipt's.
