@@ -5,7 +5,7 @@ import zone
 import extra/mbox
 import extra/mime
 import ./duplicates { Group, Timing, comes_first, is_member, is_rising }
-import ./near_matches { NearMatch }
+import ./near_matches { NearMatch, are_alike, differ_only_in }
 import ./place { Heading, Place }
 import ./receipt { Receipt }
 import ./search { Finding }
@@ -197,8 +197,40 @@ pub fn Audit.groups(self) -> List<Group> {
   }))
 }
 
+pub spec fn is_flagged(at: Int, groups: [Group]) -> Bool {
+  any group in groups {
+    any other in group.duplicates { other == at }
+  }
+}
+
 // Returns a near match for each receipt that's like one above it, unless `groups` flags it.
 pub fn Audit.near_matches(self, groups: [Group]) -> List<NearMatch> {
+  // Each names the highest row that it's like, and the one field that differs.
+  claim every near in result {
+    near.like < near.at < @claims.size
+      and not is_flagged(near.at, groups)
+      and differ_only_in(
+        @claims[near.like].receipt.identity(),
+        @claims[near.at].receipt.identity(),
+        near.difference,
+      )
+      and every higher in 0..near.like {
+        not are_alike(@claims[higher].receipt.identity(), @claims[near.at].receipt.identity())
+      }
+  }
+
+  // None is missed.
+  claim every at in 0..@claims.size {
+    every higher in 0..at {
+      if are_alike(@claims[higher].receipt.identity(), @claims[at].receipt.identity()) {
+        is_flagged(at, groups) or any near in result { near.at == at }
+      }
+    }
+  }
+
+  // They're in the table's order, and no receipt has two.
+  claim every i in 1..result.size { result[i - 1].at < result[i].at }
+
   flagged = Set.of(groups.flat_map(group => group.duplicates))
   near_matches.find(
     @claims.map(found => found.receipt.identity()),

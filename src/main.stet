@@ -5,8 +5,8 @@ import io
 import system
 import extra/mbox
 import ./audit { Audit }
-import ./duplicates { Group }
-import ./near_matches { NearMatch }
+import ./duplicates { Group, is_member }
+import ./near_matches { NearMatch, are_alike }
 import ./place { Heading, Place }
 import ./report
 import ./search
@@ -54,9 +54,27 @@ fn read_mailbox(path: Path?, settings: search.Settings) -> Audit {
   result
 }
 
-fn exit_for(result: Audit, groups: [Group], near: [NearMatch]) -> Exit {
+fn exit_for(audited: Audit, groups: [Group], near: [NearMatch]) -> Exit {
+  claim if not audited.notices.is_empty() { result is not :all_clear }
+
   if not groups.is_empty() { return :found_duplicates }
-  if result.notices.is_empty() and near.is_empty() { :all_clear } else { :needs_checking }
+  if audited.notices.is_empty() and near.is_empty() { :all_clear } else { :needs_checking }
+}
+
+// Two receipts that differ only in vendor, only in date or only in total never leave the report all
+// clear, and are never in a group together.
+pub proof fn alike_receipts_are_noticed(audited: Audit, upper: Size, lower: Size) {
+  require upper < lower < audited.claims.size
+  require are_alike(
+    audited.claims[upper].receipt.identity(),
+    audited.claims[lower].receipt.identity(),
+  )
+
+  claim exit_for(audited, audited.groups(), audited.near_matches(audited.groups()))
+    is not :all_clear
+  claim every group in audited.groups() {
+    not (is_member(group, upper) and is_member(group, lower))
+  }
 }
 
 fn main() -> u8 {

@@ -33,11 +33,55 @@ fn key_without(identity: Identity, difference: Difference) -> Key {
   }
 }
 
+spec fn is_first_differing(
+  identities: [Identity],
+  at: Int,
+  found: Size?,
+  difference: Difference,
+) -> Bool {
+  (if found is some(like) {
+    like < at and differ_only_in(identities[like], identities[at], difference)
+  })
+    and every other in 0..at {
+      if differ_only_in(identities[other], identities[at], difference) {
+        found is some(like) and like <= other
+      }
+    }
+}
+
 // Returns for each identity the first one before it that differs only in `difference`.
 fn first_differing(identities: [Identity], difference: Difference) -> List<Size?> {
+  claim result.size == identities.size
+  claim every at in 0..identities.size {
+    is_first_differing(identities, at, result[at], difference)
+  }
+
   // The answer is a key's first identity, or for a copy of that one, the first that isn't a copy.
   var first = Map<Key, Size>(), second = Map<Key, Size>(), found = List<Size?>()
   for at, identity in identities {
+    invariant found.size == at
+    invariant every done in 0..at {
+      is_first_differing(identities, done, found[done], difference)
+    }
+
+    invariant every key, top in first {
+      top < at and key_without(identities[top], difference) == key
+    }
+
+    invariant every key, next in second {
+      next < at
+        and key_without(identities[next], difference) == key
+        and first.get(key) is some(top)
+        and identities[top] != identities[next]
+    }
+
+    invariant every done in 0..at {
+      first.get(key_without(identities[done], difference)) is some(top)
+        and top <= done
+        and (identities[top] == identities[done]
+          or (second.get(key_without(identities[done], difference)) is some(next) and next <= done))
+    }
+
     key = key_without(identity, difference)
     top = first.get(key) else at
     if identities[top] != identity {
@@ -52,15 +96,47 @@ fn first_differing(identities: [Identity], difference: Difference) -> List<Size?
   found
 }
 
+// Whether it names the first receipt that its own is like, and the field that they differ in.
+pub spec fn is_right(near: NearMatch, identities: [Identity]) -> Bool {
+  near.like < near.at < identities.size
+    and differ_only_in(identities[near.like], identities[near.at], near.difference)
+    and every higher in 0..near.like { not are_alike(identities[higher], identities[near.at]) }
+}
+
 // Returns a near match for each receipt that's like one before it, unless it `is_flagged`.
 pub fn find(identities: [Identity], is_flagged: [Bool]) -> List<NearMatch> {
   require is_flagged.size == identities.size
+
+  claim every near in result { is_right(near, identities) and not is_flagged[near.at] }
+  claim every at in 0..identities.size {
+    every higher in 0..at {
+      if are_alike(identities[higher], identities[at]) and not is_flagged[at] {
+        any near in result { near.at == at }
+      }
+    }
+  }
+
+  // They're in order, and no receipt has two.
+  claim every i in 1..result.size { result[i - 1].at < result[i].at }
 
   by_vendor = first_differing(identities, :vendor)
   by_date = first_differing(identities, :date)
   by_total = first_differing(identities, :total)
   var matches = List<NearMatch>()
   for at in 0..identities.size {
+    invariant every near in matches {
+      near.at < at and is_right(near, identities) and not is_flagged[near.at]
+    }
+
+    invariant every i in 1..matches.size { matches[i - 1].at < matches[i].at }
+    invariant every done in 0..at {
+      every higher in 0..done {
+        if are_alike(identities[higher], identities[done]) and not is_flagged[done] {
+          any near in matches { near.at == done }
+        }
+      }
+    }
+
     if is_flagged[at] { continue }
 
     like = min(by_vendor[at] else at, min(by_date[at] else at, by_total[at] else at))
