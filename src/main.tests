@@ -425,3 +425,33 @@ test "a receipt that a note or a wrapped vendor changed is listed as a near matc
     }
   })
 }
+
+test "a receipt that's rejected is on the hand list, wherever it sits" with scenarios {
+  good = receipt_body("R1")
+  (body, reason) = each(
+    (
+      good.replace("Total:", "Amount:") + "Total with tip: 48.00\n",
+      `it gives the total as both "12.50" and "48.00"`,
+    ),
+    (
+      "Store: City Cabs\nInvoice no. 77\nAmount paid: 31.00\n\n{good}",
+      `it gives the total as both "31.00" and "12.50"`,
+    ),
+    (good.replace("2027-01-05", "Jan 5, 1030 hrs"), `"Jan 5, 1030 hrs" can't be read as a date`),
+  )
+  page = "Content-Type: text/html\n\n{body.replace("\n", "<br>")}"
+  part = each(
+    text_part(body),
+    text_part("{good.replace("R1", "R3")}\nFrom: shop@x\nSubject: Receipt\n\n{body}"),
+    sample_mail.multipart([text_part(each(body, "See the HTML.")), page], "alternative"),
+    sample_mail.base64_part("text/plain; name=r.txt", body),
+    sample_mail.attached("\n" + sample_mail.base64_part("text/plain", body)),
+  )
+  with_tool(() => {
+    message = mail("ann@x", "Claim", sample_mail.multipart([text_part(receipt_body("R2")), part]))
+    printed = run_command("-", input: mailbox([message]))
+    expect printed.exit_code == 3
+    expect printed.stdout.contains("UTC: receipt rejected: {reason}\n")
+    expect printed.stdout.ends_with(" 0 duplicates, 1 to check by hand\n")
+  })
+}
