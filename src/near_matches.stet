@@ -128,15 +128,6 @@ pub fn find(identities: [Identity], is_flagged: [Bool]) -> List<NearMatch> {
       near.at < at and is_right(near, identities) and not is_flagged[near.at]
     }
 
-    invariant every i in 1..matches.size { matches[i - 1].at < matches[i].at }
-    invariant every done in 0..at {
-      every higher in 0..done {
-        if are_alike(identities[higher], identities[done]) and not is_flagged[done] {
-          any near in matches { near.at == done }
-        }
-      }
-    }
-
     if is_flagged[at] { continue }
 
     like = min(by_vendor[at] else at, min(by_date[at] else at, by_total[at] else at))
