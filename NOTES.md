@@ -1,7 +1,8 @@
 # Notes
 
 ## Open questions
-None.
+- **Should a rejection in a text's other version be listed?** If only one of the plain and HTML versions is rejected, as when only the HTML has a "Total with tip", the other counts and nothing is reported. That follows the ruling on versions that disagree, so rule 8 is taken to be about the version that counts.
+- **Should rule 9 cover a passage that gives several receipts?** Beside two whole receipts that are laid out alike, a third that lacks a field and has lesser labels can still be missed.
 
 ## Rules that must always hold
 1. A receipt that's claimed twice is flagged, and two different receipts are never flagged as one.
@@ -11,8 +12,8 @@ None.
 5. Every attached message is searched down to the depth limit, and one that's deeper is reported.
 6. A receipt is credited to the employee who sent it to the claims mailbox, and not to anyone further down its chain.
 7. Two listed receipts that differ only in vendor, only in date or only in total never leave the report all clear, and are never flagged as duplicates of each other.
-8. A receipt that's rejected always appears on the hand list.
-9. Two receipts in one passage don't become one. If a passage would give one receipt, but can be cut in two with a total and at least two other fields on each side, it's rejected when the sides' best totals differ.
+8. A receipt that's rejected always appears on the hand list. Of a text's versions, that means the one that counts.
+9. If a passage would give one receipt, but can be cut in two with a total and at least two other fields on each side, it's rejected when the sides' best totals differ.
 
 ## Other rules
 **Submissions**
@@ -36,14 +37,15 @@ None.
 - A forward's header needs a From, and a Subject, an address or a "Forwarded message" line above it. It may be in English, French, German or Spanish, and may be double-spaced. In plain text, a subject that fills its line goes on below, if a blank line or another header field follows that.
 - The lines of format=flowed text are rejoined. A link's web address, mail address or phone number, or a picture's name, isn't part of a value if it's in brackets.
 - In an HTML table, a row's one-line cells make one line, and a cell of several lines stands apart.
-- A value runs to the end of its line or to the next known label. After its first word, a vendor or a number also ends at a word that begins with `http://` or `https://`, in any case, or at a later column (a tab or three spaces) that begins with words and a colon. The colon in a time such as 10:30 doesn't count. After a phrase such as "Receipt from", it ends at a sentence that begins with a word such as "We" or "Your".
+- A value runs to the end of its line or to the next known label. After its first word, a vendor or a number also ends at a word that begins with `http://` or `https://`, in any case, or at a later column (a tab or three spaces) that begins with words and a colon. The colon in a time such as 10:30 doesn't count. After a phrase such as "Receipt from", a vendor ends at a sentence that begins with a word such as "We" or "Your".
 - A vendor's label with no colon needs its value to be exactly one column beside it. "Shop" or "Store" with no colon, and a name with no letters, only count if nothing else names the vendor.
 - A passage is taken for a receipt if it has a total, or any two other fields.
 - Where a field has several labels the best counts: "Grand total" before "Total" before "Amount paid", a receipt number before an invoice or order number, and "Store:" before "Receipt from". Two different values under equally good labels reject the receipt.
 - A total or a date that's in doubt rejects its receipt, unless a label that's as good gives it clearly. It's in doubt if it can't be read, as in "Total kr 12,50". So is a total with another amount straight below it, a bare whole number below a "Total" heading, or a "Total: 4.00" in a row's later column.
 - "Total incl. tax" and "Total including tax" count as "Total". A label that isn't known is passed over, unless it begins with the word "Total" and gives a larger amount, with decimals, than a label lesser than "Total" that would count. That rejects the receipt. Such a label between two receipts is the upper one's, and the lower one's too if that begins with its total.
 - A passage can hold several receipts if each gives its four fields once, or if all use the same best labels in the same order. Otherwise, if it can be cut in two with all four fields on each side, it's rejected as unclear unless all its values agree.
-- Where a passage is cut as in rule 9, a total or a date that's in doubt counts as a field. If a side has several equally good totals, they all have to agree with the other side's. The first cut whose totals differ is the one that's reported. A card slip that gives all four fields once is listed as a second receipt.
+- Where a passage is cut as in rule 9, a total or a date that's in doubt counts as a field. If a side has several equally good totals, they all have to agree with the other side's. The first cut whose totals differ is the one that's reported.
+- A card slip that gives all four fields once is listed as a second receipt.
 - Vendors and numbers are compared without case, spacing, punctuation or invisible characters. Accents, leading zeros and words such as "Inc" count.
 - The currency isn't part of the identity. A negative total is rejected, and so is one in cents, such as 50¢.
 - "12.500" and "1.234" have three decimals, and are rejected. A comma before three digits marks thousands, so "1,234" is 1234.00.

@@ -48,22 +48,37 @@ Plain text or HTML that gives all four of these under English labels, in a messa
 |-|-|-|
 | Vendor | `Vendor:`, `Merchant:`, `Store:`, `Receipt from` | `Acme, Inc.`, which is the same as `ACME INC` |
 | Date | `Date`, `Date paid`, `Order date` | `2027-01-05`, `5 Jan 2027`, `1/5/27`, `05.01.2027` |
-| Total | `Total`, `Grand total`, `Amount paid` | `12.5`, `$1,234.50`, `1.234,50 EUR` |
+| Total | `Total`, `Total incl. tax`, `Grand total`, `Amount paid` | `12.5`, `$1,234.50`, `1.234,50 EUR` |
 | Number | `Receipt #`, `Invoice no.`, `Order ID` | `R-1001`, which is the same as `r1001` |
 
-PDFs and photos aren't read. Such attachments are listed to check by hand, along with incomplete or unclear receipts, damaged mail and messages that have no receipt. Only the receipts in the table are compared for duplicates. A picture that's pasted into a message's text is taken for a logo, and isn't listed.
+PDFs and photos aren't read. Such attachments are listed to check by hand, along with incomplete or unclear receipts, damaged mail and messages that have no receipt. So is a pasted picture of 20,000 bytes or more. Only the receipts in the table are compared for duplicates.
+
+A receipt that has the same number as a higher row, and differs from it only in vendor, only in date or only in total, may be a copy that was misread. Unless it's flagged as a duplicate, it's listed to check too, as in `#2 is like #1, but for its total`.
+
+## Limits
+These come with no warning.
+- **Notes and wrapped lines.** A note that's typed straight against a receipt is read as part of it, and a vendor that's wrapped in plain text is cut short. A copy is missed if that changes its number, or two of its other fields.
+- **Receipts that run together.** A second receipt with lesser labels can be taken for part of the first if it has the same total and lacks a field, or if it lacks two fields or its total. So can one that lacks a field beside two that are whole. A card slip with all four fields is listed as a receipt of its own.
+- **Labels.** Only English ones are known. An unknown one that doesn't begin with "Total", such as "Balance", gives way to any that's known. "Store: Downtown" is the vendor, even below "Receipt from Acme".
+- **Amounts and dates.** `12,505` is read as 12505.00, and `03/04/2027` as March 4 unless `--day-first` is given.
+- **Pictures.** A pasted one of under 20,000 bytes is taken for a logo. One that's linked from the web, or written into the HTML as a `data:` address, isn't noticed.
+- **Versions.** If a text's plain and HTML versions disagree, only one counts, even if the other would be rejected. Style sheets aren't applied, so text that one hides is read.
+- **Senders and times.** From and Resent-From aren't authenticated, and the mail server's clock is trusted.
+
+Chains that are thousands deep are costly. 10,000 nested .eml files can take 6 GB of memory, and 3,000 duplicates in one chain of inline forwards print 160 MB.
 
 ## What's proved
 **The search**
 - Every attached message down to `--max-depth` has its text read, and all that's found there is kept with its chain. The first one beyond the limit on each branch is reported. Every submission yields a receipt or something to check.
-- That proof starts from the parts that the mail parser lists. Telling which of them are messages, decoding them, naming their senders, choosing between plain and HTML versions and reading their text are only tested. So are attached files, noticing damage, skipping a mail server's own first message, and that the search finds nothing twice.
+- That proof starts from the parts that the mail parser lists. Telling which of them are messages, decoding them, skipping a stray first line, naming their senders, choosing between plain and HTML versions and reading their text are only tested. So are attached files, noticing damage, skipping a mail server's own first message, and that the search finds nothing twice.
 
 **Receipts and totals**
 
 These start from the value that was found beside a label. That it's the right value is only tested.
 - A total is read exactly when it's a well-formed number that fits in 64 bits, with only a currency around it. That covers `12.5`, `12,5`, `1,234.50` and `1.234,50`. It's read to the exact cent, and no digit or minus sign is passed over, except in a remark in brackets after it.
 - A total that ends in a point and three or more digits is always rejected. A comma before three digits marks thousands. Which words and symbols count as currencies is only tested.
-- Each of a receipt's four fields is read from a value that's labelled as that field in its own passage of text. A passage with a labelled total is read or rejected, never passed over. Finding the passages and the labels, choosing among several values and reading dates are only tested.
+- Each of a receipt's four fields is read from a value that's labelled as that field in its own passage of text. A passage with a labelled total is read or rejected, never passed over. Finding the passages and the labels, choosing among several values and telling two receipts apart are only tested.
+- A receipt's year is from 2000 to 2099. The rest of reading a date is only tested.
 
 **Duplicates**
 - All that the search finds in a submission is kept, once, under that submission's employee and time. Those come from its outermost header and separator line alone. Reading them from there is only tested.
@@ -71,13 +86,18 @@ These start from the value that was found beside a label. That it's the right va
 - A group's original is the first to arrive. A tie goes to the one that was sent first, and then to the first in the mailbox.
 - Two receipts have the same identity exactly when their dates, totals, normalized vendors and normalized numbers are equal. The normalizing itself is only tested.
 
+**Near matches and the exit code**
+- A receipt is a near match exactly when it isn't flagged as a duplicate and is like a higher row. It's one just once, in the table's order, and names the highest such row and the field that differs.
+- Two receipts in the table that differ only in vendor, only in date or only in total are never in a group together, and the result is never all clear. Nor is it if the search found anything to check, such as a rejected receipt. Printing those, and exiting with that result's code, are only tested.
+
 The proofs are about runs that finish, and assume the claims of Stet's libraries.
 
 ## What's only tested
-Everything else, including splitting the mailbox into messages, the report and the exit code.
-- **That forwarding leaves the four fields as they were.** Generated receipts vary in labels, order, layout and number. They're sent as plain, flowed or HTML text or as a file, through six styles of forward header in four languages, quoted or not, with notes, signatures and other receipts around them. NOTES.md says where a note can still change a receipt.
-- **That a receipt is read as the clerk sees it.** Generated tables, hidden HTML, menus, links and pictures leave its fields alone. A total that's written oddly, cut short or garbled is either read rightly or listed to check.
-- **The report.** Its rows, employees, flags, chains and counts are read back from generated mailboxes, and compared with a plain model.
-- **Size.** The built program is run on 100,000 messages and on a chain of 10,000 forwards.
+Everything else, including splitting the mailbox into messages and writing the report.
+- **That forwarding leaves the four fields as they were.** Generated receipts vary in labels, order, layout and number. They're sent as plain, flowed or HTML text or as a file, through six styles of forward header in four languages, quoted or not, with notes, signatures and other receipts around them. The limits above say where a note can still change a receipt.
+- **That a receipt is read as the clerk sees it.** Generated tables, hidden HTML, menus, links and pictures leave its fields alone. A total that's written oddly, cut short or garbled is either read rightly or listed to check. A lesser label doesn't count beside a larger, unknown Total, and two receipts for different totals that each lack up to one other field aren't listed as one.
+- **Who submitted a claim and when.** Generated Received fields have fractions of a second and nested comments. Redirected mail is tested by examples.
+- **The report.** Its rows, employees, flags, near matches, chains and counts are read back from generated mailboxes, and compared with a plain model.
+- **Size.** The built program is run on 100,000 messages, on 90,000 receipts that share a number and on a chain of 10,000 forwards.
 
 All of that mail is made up. None came from a real mail program.
