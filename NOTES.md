@@ -1,19 +1,19 @@
 # Notes
 
 ## Open questions
-- **Should a rejection in a text's other version be listed?** If only one of the plain and HTML versions is rejected, as when only the HTML has a "Total with tip", the other counts and nothing is reported. That follows the ruling on versions that disagree, so rule 8 is taken to be about the version that counts.
-- **Should rule 9 cover a passage that gives several receipts?** Beside two whole receipts that are laid out alike, a third that lacks a field and has lesser labels can still be missed.
+None.
 
 ## Rules that must always hold
 1. A receipt that's claimed twice is flagged, and two different receipts are never flagged as one.
 2. A receipt's identity is its normalized vendor, date, total and number. Who forwarded it, under what subject and how deeply make no difference.
 3. A total is read to the exact cent. One with more than two decimals is rejected, never rounded.
-4. The original in each group of duplicates is its earliest submission.
+4. The original in each group of duplicates is its earliest submission, whether read or entered.
 5. Every attached message is searched down to the depth limit, and one that's deeper is reported.
 6. A receipt is credited to the employee who sent it to the claims mailbox, and not to anyone further down its chain.
 7. Two listed receipts that differ only in vendor, only in date or only in total never leave the report all clear, and are never flagged as duplicates of each other.
-8. A receipt that's rejected always appears on the hand list. Of a text's versions, that means the one that counts.
-9. If a passage would give one receipt, but can be cut in two with a total and at least two other fields on each side, it's rejected when the sides' best totals differ.
+8. Every item (a `receipt rejected`, `can't read` or `no receipt found` entry) is on the hand list unless a row of the entered file has its code. Of a text's versions, that means the one that counts.
+9. If a passage would give one receipt, but can be cut in two with a total and at least two other fields on each side, it's rejected when the sides' best totals differ. That doesn't cover a passage that gives several receipts.
+10. No row removes a receipt that was read from the mail, or changes its four fields.
 
 ## Other rules
 **Submissions**
@@ -28,7 +28,7 @@
 - An attached message's first line is skipped if it's blank or begins with `>From `, and a header with a `Content-` field follows it.
 - A message that's too deep is reported once, and stands for all that's inside it.
 - Parts that nest more than 100 deep within one message are reported and not searched.
-- Of a text's plain and HTML versions, the one with more receipts counts, then the one with more to report, and then the HTML. The other isn't mentioned, even if it disagrees. HTML that's hidden or struck out by its own tag or attributes isn't read. Style sheets aren't applied.
+- Of a text's plain and HTML versions, the one with more receipts counts, then the one with more to report, and then the HTML. The other isn't mentioned, even if it disagrees or would be rejected. HTML that's hidden or struck out by its own tag or attributes isn't read. Style sheets aren't applied.
 - Signatures and logos are passed over without a report. A logo is an inline picture of under 20,000 bytes, once decoded, that the message's HTML shows by its Content-ID.
 
 **Reading a receipt**
@@ -51,8 +51,23 @@
 - "12.500" and "1.234" have three decimals, and are rejected. A comma before three digits marks thousands, so "1,234" is 1234.00.
 - A date in numbers that's only valid one way is read that way. One with dots is read day first, and any other month first, unless `--day-first` is given. A two-digit year is in the 2000s, and comes last. A date can't be read if it has no year, or its year is outside 2000 to 2099 or is followed by "hrs".
 
+**Codes**
+- An item's code is `x` and the first 12 lowercase hex digits of a SHA-256. That's of a rejected receipt's passage's words, joined by single spaces, or else of a file's decoded bytes, or else of the message's bytes without its separator line or ASCII white space at its end. Damage, messages that are too deep and near matches have none.
+- A passage's words are those that are read for its receipts, so they have no quoting, forward's header, bracketed links, `*`, `|` or invisible characters.
+- An .eml file is coded as a message. An attached message's separator is a first line that begins with `From ` and isn't a field. A first line that the search skips doesn't count either.
+- An item whose code a higher entry has names the highest one's message, even if that's its own. One passage's rejected receipts aren't repeats of each other.
+
+**Entering**
+- A row's receipt is listed in place of every item with its code. A passage takes its rows once, at its first rejected receipt.
+- A file's entered receipt isn't listed if the message that it's directly attached to gives one with the same identity, read or entered, in its own text or inline forwards. That goes for a rejected receipt in an attached text file too. Another file's receipts don't count.
+- The count of items that were set aside includes each of a passage's rejected receipts.
+- The header, a code and `none` have to be in lowercase. A `none` row may be repeated, and `none` with all the later cells filled is a vendor's name. A row repeats a receipt if it has the same code and identity.
+- Cells are trimmed of any Unicode white space. A row whose cells are all empty is skipped, however many it has, even above the header. A file with no header is bad at line 1.
+- Spaces around a quoted cell are allowed, and so is a quote inside an unquoted one. A row is bad if it isn't UTF-8, leaves a quote open, has text after a closing quote or has a lone CR outside quotes.
+- Lines are counted as a text editor counts them, and a bad row is named by the line that it starts on.
+
 **The report**
 - Receipts, groups and the copies in a group are in the mailbox's order, apart from each group's original, which comes first.
-- A receipt that's in one submission twice is flagged. So is one that a follow-up quotes.
+- A receipt that's in one submission twice is flagged, and so is one that a follow-up quotes. The exception is a file's entered receipt that its message's text gives too.
 - A receipt is like another if they have the same normalized number, and differ in exactly one of normalized vendor, date and total. One that isn't marked DUPLICATE, and is like a higher row of the table, goes on the hand list once, naming the highest such row. These near matches come last, in the table's order, and count toward the summary and the exit code.
 - A cell of the table is cut short at 100 columns. The whole value is still compared.
