@@ -13,7 +13,7 @@ Claimed 2 times: Corner Cafe, 2027-01-04, 12.50, number R-1001
     > inline: message from till@cafe.example, "Copy of your receipt"
 
 To check by hand:
-  message 3, 2027-01-07 08:15:00 UTC: receipt rejected: the total "40.125" has more than two decimals
+  message 3, 2027-01-07 08:15:00 UTC: receipt rejected: the total "40.125" has more than two decimals [xb3c84093e283]
     submitted by cy@example.com, "Fuel"
 
 3 messages, 3 receipts, 1 duplicate, 1 to check by hand

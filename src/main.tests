@@ -1,6 +1,7 @@
 // These tests run the real main on a simulated machine.
 import time
 import server/scenarios { CommandResult, run_command }
+import ./code
 import ./drawn_mail { Drawn, Expected, Sale }
 import ./sample_mail { forward, mail, receipt_body, shop_mail, text_part }
 
@@ -259,22 +260,22 @@ test "each kind of problem is explained, with its place" with scenarios {
     expect printed.exit_code == 3
     expect printed.stdout == """
       To check by hand:
-        message 1, undated: receipt rejected: it has no vendor, no date, no receipt number
+        message 1, undated: receipt rejected: it has no vendor, no date, no receipt number [xca51775197bf]
           submitted by ann@x, ""
-        message 1, undated: receipt rejected: it gives the total as both "12.50" and "6"
+        message 1, undated: receipt rejected: it gives the total as both "12.50" and "6" [xbb317c014731]
           submitted by ann@x, ""
-        message 1, undated: receipt rejected: "2027-02-30" can't be read as a date
+        message 1, undated: receipt rejected: "2027-02-30" can't be read as a date [xca324b660940]
           submitted by ann@x, ""
-        message 1, undated: not searched: can't read application/pdf
+        message 1, undated: not searched: can't read application/pdf [x315d429b7714]
           submitted by ann@x, ""
           > attachment 1: file "r.pdf"
-        message 1, undated: not searched: can't read image/png
+        message 1, undated: not searched: can't read image/png [x796120837694]
           submitted by ann@x, ""
           > attachment 2: unnamed file
         message 1, undated: damaged, so a receipt may be missing or wrong: a part's Base64, quoted-printable or uuencode is damaged
           submitted by ann@x, ""
           > attachment 3: message from (unknown sender), ""
-        message 1, undated: no receipt found
+        message 1, undated: no receipt found [xad30f2b8709a]
           submitted by ann@x, ""
           > attachment 4: message from bob@x, "Hi"
 
@@ -412,7 +413,7 @@ test "a receipt that a note or a wrapped vendor changed is listed as a near matc
         5        5  ann@x     City Cabs    2027-01-06  12.50  R-1001
 
         To check by hand:
-          message 6, 2027-01-07 08:00:00 UTC: no receipt found
+          message 6, 2027-01-07 08:00:00 UTC: no receipt found [xeb2cb8e81ae3]
             submitted by ann@x, "Claim"
           message 2, 2027-01-07 08:00:00 UTC: #2 is like #1, but for its total
             submitted by ann@x, "Claim"
@@ -451,7 +452,8 @@ test "a receipt that's rejected is on the hand list, wherever it sits" with scen
     message = mail("ann@x", "Claim", sample_mail.multipart([text_part(receipt_body("R2")), part]))
     printed = run_command("-", input: mailbox([message]))
     expect printed.exit_code == 3
-    expect printed.stdout.contains("UTC: receipt rejected: {reason}\n")
+    tag = code.of_bytes(body.words().list().join(" "))
+    expect printed.stdout.contains("UTC: receipt rejected: {reason} [{tag}]\n")
     expect printed.stdout.ends_with(" 0 duplicates, 1 to check by hand\n")
   })
 }

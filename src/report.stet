@@ -42,10 +42,10 @@ fn rejection_text(rejection: Rejection) -> Text {
 
 fn problem_text(problem: Problem) -> Text {
   match problem {
-    :rejected(rejection) => "receipt rejected: {rejection_text(rejection)}"
+    :rejected(rejection, _) => "receipt rejected: {rejection_text(rejection)}"
     :too_deep(limit) => "not searched: this message is deeper than --max-depth {limit}"
-    :no_receipt => "no receipt found"
-    :unread_file(content_type) => "not searched: can't read {content_type}"
+    :no_receipt(_) => "no receipt found"
+    :unread_file(content_type, _) => "not searched: can't read {content_type}"
     :damaged(reason) => "damaged, so a receipt may be missing or wrong: {reason}"
   }
 }
@@ -133,7 +133,8 @@ pub fn write<E>(result: Audit, groups: [Group], alike: [NearMatch], add: fn([u8]
   if to_check > 0 {
     add("To check by hand:\n")
     for notice in result.notices {
-      add(hand_entry(notice.submission, notice.place, problem_text(notice.problem)))
+      tag = notice.problem.code().map(code => " [{code}]") else ""
+      add(hand_entry(notice.submission, notice.place, problem_text(notice.problem) + tag))
     }
 
     for near in alike {

@@ -2,6 +2,7 @@
 
 import system
 import extra/mime { Part }
+import ./code { Code }
 import ./dates { DateOrder }
 import ./flowed
 import ./html_text
@@ -18,11 +19,19 @@ pub data Settings { max_depth: Depth, date_order: DateOrder }
 
 // Something that the clerk has to look at by hand.
 pub type Problem =
-  | rejected(receipt_text.Rejection)
+  | rejected(receipt_text.Rejection, Code)
   | too_deep(limit: Depth)
-  | no_receipt
-  | unread_file(content_type: Text)
+  | no_receipt(Code)
+  | unread_file(content_type: Text, Code)
   | damaged(Text)
+
+// A problem that has a code is called an item.
+pub fn Problem.code(self) -> read Code? {
+  match self {
+    :rejected(_, found) | :no_receipt(found) | :unread_file(_, found) => found
+    :too_deep(_) | :damaged(_) => none
+  }
+}
 
 pub type Outcome = receipt(Receipt) | problem(Problem)
 
@@ -100,6 +109,13 @@ fn decoded_message(part: Part) -> List<u8> {
   decoded
 }
 
+// An attached message may still have the separator line of the mailbox that it was saved from.
+fn without_separator(message: [u8]) -> [u8] {
+  rest = message.strip_prefix("From ") else return message
+  is_field = rest.trim_start().starts_with(":")
+  if is_field { message } else { rest.cut('\n').1 else [] }
+}
+
 // The message that's attached as `part`, if the parser has been through all of its own parts.
 fn parsed_message(part: Part) -> read Part? {
   if part.is_multipart or after_stray_first_line(part.body) is not none { return none }
@@ -153,6 +169,23 @@ fn has_setting(headers: mime.Headers, name: Str, value: Str) -> Bool {
   (headers.param_lossy("content-type", name) else "").equals_no_case_ascii(value)
 }
 
+fn read_passage(passage: passages.Passage, order: DateOrder) -> List<Finding> {
+  var findings = List<Finding>(), passage_code: Code? = none
+  for reading in receipt_text.read_receipts(passage.lines, order) {
+    match reading {
+      :receipt(receipt) =>
+        findings.push(Finding { place: passage.place, outcome: :receipt(receipt) })
+      :rejected(why) => {
+        shared_code = passage_code else code.of_passage(passage.lines)
+        findings.push(problem_at(passage.place, :rejected(why, shared_code)))
+        passage_code = shared_code
+      }
+    }
+  }
+
+  findings
+}
+
 fn read_text(part: Part, place: Place, order: DateOrder) -> List<Finding> {
   var findings = List<Finding>()
   _ = part.decoded_body_strict() catch e { findings.push(problem_at(place, :damaged(e.message))) }
@@ -165,12 +198,7 @@ fn read_text(part: Part, place: Place, order: DateOrder) -> List<Finding> {
   }
 
   for passage in passages.split(text, place, may_wrap: not is_html) {
-    for reading in receipt_text.read_receipts(passage.lines, order) {
-      findings.push(match reading {
-        :receipt(receipt) => Finding { place: passage.place, outcome: :receipt(receipt) }
-        :rejected(why) => problem_at(passage.place, :rejected(why))
-      })
-    }
+    findings.append(read_passage(passage, order))
   }
 
   findings
@@ -303,10 +331,11 @@ fn Search.parse_and_visit(edit self, bytes: [u8], place: Place, depth: Depth) {
     @report(place, :damaged("{flaw}"))
   }
 
-  @visit(message, place, depth)
+  @visit(message, bytes, place, depth)
 }
 
-fn Search.visit(edit self, message: Part, place: Place, depth: Depth) {
+// `message` was parsed from `bytes`.
+fn Search.visit(edit self, message: Part, bytes: [u8], place: Place, depth: Depth) {
   claim @has_added_to(old self)
   claim every finding: Finding {
     if is_owed(finding, message, place, depth, @settings) { @findings.has(finding) }
@@ -338,7 +367,11 @@ fn Search.visit(edit self, message: Part, place: Place, depth: Depth) {
     }
   }
 
-  if @findings.size == count_before { @report(place, :no_receipt) }
+  if @findings.size == count_before {
+    // The mailbox's reader has taken off a submission's separator line.
+    own_bytes = if depth == 0 { bytes } else { without_separator(bytes) }
+    @report(place, :no_receipt(code.of_message(own_bytes)))
+  }
 }
 
 fn Search.visit_attached(edit self, part: Part, number: Size, outer: Place, outer_depth: Depth) {
@@ -361,7 +394,7 @@ fn Search.visit_attached(edit self, part: Part, number: Size, outer: Place, oute
       @report(place, :damaged("{mime.RecoverableError.missing_final_boundary}"))
     }
 
-    return @visit(message, place, outer_depth + 1)
+    return @visit(message, part.body, place, outer_depth + 1)
   }
 
   _ = part.decoded_body_strict() catch e { @report(place, :damaged(e.message)) }
@@ -371,11 +404,14 @@ fn Search.visit_attached(edit self, part: Part, number: Size, outer: Place, oute
 fn Search.visit_file(edit self, part: Part, place: Place) {
   content_type = part.headers.content_type()
   if content_type is not ("text/plain" | "text/html") {
-    return @report(place, :unread_file(content_type))
+    return @report(place, :unread_file(content_type, code.of_bytes(part.decoded_body_lossy())))
   }
 
   findings = with_garbling_reported(read_text(part, place, @settings.date_order))
-  if findings.is_empty() { @report(place, :no_receipt) }
+  if findings.is_empty() {
+    @report(place, :no_receipt(code.of_bytes(part.decoded_body_lossy())))
+  }
+
   @findings.append(findings)
 }
 

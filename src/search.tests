@@ -16,10 +16,10 @@ fn outline(message: Str, max_depth: Depth = 100) -> List<Text> {
 
     path.join("") + match finding.outcome {
       :receipt(receipt) => receipt.number
-      :problem(:rejected(_)) => "rejected"
+      :problem(:rejected(_, _)) => "rejected"
       :problem(:too_deep(_)) => "too deep"
-      :problem(:no_receipt) => "no receipt"
-      :problem(:unread_file(content_type)) => content_type
+      :problem(:no_receipt(_)) => "no receipt"
+      :problem(:unread_file(content_type, _)) => content_type
       :problem(:damaged(_)) => "damaged"
     }
   })
@@ -191,7 +191,7 @@ test "however a receipt is laid out and forwarded, it keeps its identity" (drawn
       found_at.push((found.identity(), finding.place.steps().size - 1))
     } else {
       // Only a forwarder's summary, which has no receipt number, is left to check by hand.
-      expect finding.outcome == :problem(:rejected(:missing([:number])))
+      expect finding.outcome is :problem(:rejected(:missing([:number]), _))
     }
   }
 
@@ -406,4 +406,56 @@ test "a skipped first line doesn't hide another stray line" {
   expect outline(stray + with_parts([attached(skipped)])) == ["damaged", "1/R1"]
   expect outline(with_parts([attached(skipped.replace("Subject:", "{stray}To:"))]))
     == ["1/damaged", "1/R1"]
+}
+
+// Each finding's code, or "" if it has none.
+fn codes_in(message: Str, max_depth: Depth = 100) -> List<Text> {
+  top = Place.submitted(Heading { sender: "", subject: "" })
+  search(message, top, Settings { max_depth, date_order: :month_first }).map(finding => {
+    :problem(problem) = finding.outcome else return ""
+    "{problem.code() else ""}"
+  })
+}
+
+test "a rejected receipt's code is that of its passage's words, however they were sent" {
+  body = "CAFÉ\n\nDate:\t2027-01-04\nTotal   12.50\n"
+  part = each(
+    text_part(body),
+    text_part("See below.\n> > {body.replace("\n", "\r\n> > ")}\nThanks"),
+    text_part("Hi\n\nFrom: till@x\nSubject: Receipt\n\n{body.replace("Total", "*Total*")}"),
+    html_part(body),
+    base64_part("text/plain; name=r.txt", body),
+    attached(mail("till@x", "Receipt", text_part(body))),
+  )
+  expect codes_in(with_parts([part])) == [code.of_bytes("CAFÉ Date: 2027-01-04 Total 12.50")]
+}
+
+test "a file's code is that of its decoded bytes, whatever its name or type" {
+  content_type = each("application/pdf; name=a.pdf", "image/png", "text/plain; name=b.txt")
+  part = each(
+    base64_part(content_type, "a=b \n"),
+    "Content-Type: {content_type}\n\na=b \n",
+    "Content-Type: {content_type}\nContent-Transfer-Encoding: quoted-printable\n\na=3Db=20\n",
+  )
+  expect codes_in(with_parts([part])) == [code.of_bytes("a=b \n")]
+}
+
+test "a message with no receipt has one code, whether it's submitted or attached" (
+  first_line: FirstLine,
+) {
+  message = mail("ann@x", "Hello", text_part("Lunch?"))
+  saved = first_line.text + message + each("", " \r\n\n")
+  part = each(attached(saved), base64_part("application/octet-stream; name=a.eml", saved))
+  expect codes_in(message + "\n\n") == [code.of_bytes(message)]
+  expect codes_in(with_parts([part])) == [code.of_bytes(message)]
+}
+
+test "a From field with a space before its colon isn't a separator line" {
+  message = "From : ann@x\n\nLunch?"
+  expect codes_in(with_parts([attached(message)])) == [code.of_bytes(message)]
+}
+
+test "damage and a message that's too deep have no code" {
+  whole = forward("ann@x", "Fwd", shop_mail("R1"))
+  expect codes_in(whole.cut_last_text("--b").0, 0) == ["", ""]
 }

@@ -1,0 +1,20 @@
+// The codes that the clerk enters receipts under. They're kept for months in the clerk's own file,
+// so a change to how they're worked out would put old items back on the hand list.
+
+import codec
+import sha256
+
+const digit_count = 12
+
+pub type Code = Text
+  where it.size == 1 + digit_count
+    and it.starts_with("x")
+    and it.bytes[1..].all(byte => byte is '0'..='9' | 'a'..='f')
+
+pub fn of_bytes(bytes: [u8]) -> Code { "x{codec.hex(sha256.sha256(bytes))[..digit_count]}" }
+
+// `lines` have no quoting.
+pub fn of_passage(lines: [Text]) -> Code { of_bytes(lines.join(" ").words().list().join(" ")) }
+
+// `bytes` have no separator line.
+pub fn of_message(bytes: [u8]) -> Code { of_bytes(bytes.trim_end()) }
