@@ -457,3 +457,43 @@ test "a receipt that's rejected is on the hand list, wherever it sits" with scen
     expect printed.stdout.ends_with(" 0 duplicates, 1 to check by hand\n")
   })
 }
+
+// What follows the reason on each line of the hand list that has a code.
+fn tags_in(output: Str) -> List<Text> {
+  output.lines().filter_map(line => line.cut_text(" [").1.map(rest => "[{rest}"))
+}
+
+test "an item names the highest entry with its code, unless that's in its own passage"
+    with scenarios {
+  passage = receipt_body("R1", "1.005") + receipt_body("R2") + receipt_body("R3", "3.005")
+  pdf = sample_mail.base64_part("application/pdf", "abc")
+  input = mailbox([
+    shop_mail("R9"),
+    sample_mail.multipart([text_part(passage), pdf, text_part(passage), pdf]),
+    sample_mail.multipart([pdf]),
+    text_part(passage),
+  ])
+  words = "[{code.of_bytes(passage.words().list().join(" "))}]"
+  (file, again) = ("[xba7816bf8f01]", " same as in message 2")
+  with_tool(() => {
+    expect tags_in(run_command("-", input: input).stdout) == [
+      words,
+      words,
+      words + again,
+      words + again,
+      file,
+      file + again,
+      file + again,
+      words + again,
+      words + again,
+    ]
+  })
+}
+
+test "a repeated item isn't a duplicate" with scenarios {
+  with_tool(() => {
+    printed = run_command("-", input: mailbox([shop_mail("R1", "1.005"), shop_mail("R1", "1.005")]))
+    expect printed.exit_code == 3
+    expect printed.stdout.ends_with("0 receipts, 0 duplicates, 2 to check by hand\n")
+  })
+}

@@ -3,7 +3,8 @@
 import printf
 import unicode
 import zone
-import ./audit { Audit, Claim, Submission }
+import ./audit { Audit, Claim, Notice, Submission }
+import ./code { Code }
 import ./duplicates { Group }
 import ./money
 import ./near_matches { NearMatch }
@@ -42,7 +43,7 @@ fn rejection_text(rejection: Rejection) -> Text {
 
 fn problem_text(problem: Problem) -> Text {
   match problem {
-    :rejected(rejection, _) => "receipt rejected: {rejection_text(rejection)}"
+    :rejected(rejection, _, _) => "receipt rejected: {rejection_text(rejection)}"
     :too_deep(limit) => "not searched: this message is deeper than --max-depth {limit}"
     :no_receipt(_) => "no receipt found"
     :unread_file(content_type, _) => "not searched: can't read {content_type}"
@@ -108,6 +109,23 @@ fn hand_entry(submission: Submission, place: Place, reason: Str) -> Text {
   safe_line("  {submission_text(submission)}: {reason}") + chain_text(place)
 }
 
+fn write_notices<E>(notices: [Notice], add: fn([u8]) fails E) {
+  var first_messages = Map<Code, Size>(), same_as: Size? = none
+  for notice in notices {
+    var reason = problem_text(notice.problem)
+    if notice.problem.code() is some(item_code) {
+      // One passage's rejected receipts aren't repeats of each other.
+      if not notice.problem.continues_passage() { same_as = first_messages.get(item_code) }
+      if same_as is none { first_messages[item_code] = notice.submission.number }
+
+      reason.add(" [{item_code}]")
+      if same_as is some(number) { reason.add(" same as in message {number}") }
+    }
+
+    add(hand_entry(notice.submission, notice.place, reason))
+  }
+}
+
 fn summary(result: Audit, groups: [Group], to_check: Int) -> Text {
   counts = [
     result.message_count.with_noun("message", "messages"),
@@ -132,11 +150,7 @@ pub fn write<E>(result: Audit, groups: [Group], alike: [NearMatch], add: fn([u8]
   to_check = result.notices.size + alike.size
   if to_check > 0 {
     add("To check by hand:\n")
-    for notice in result.notices {
-      tag = notice.problem.code().map(code => " [{code}]") else ""
-      add(hand_entry(notice.submission, notice.place, problem_text(notice.problem) + tag))
-    }
-
+    write_notices(result.notices, add)
     for near in alike {
       found = result.claims[near.at]
       add(hand_entry(found.submission, found.place, near_match_text(near)))

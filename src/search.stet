@@ -19,7 +19,7 @@ pub data Settings { max_depth: Depth, date_order: DateOrder }
 
 // Something that the clerk has to look at by hand.
 pub type Problem =
-  | rejected(receipt_text.Rejection, Code)
+  | rejected(receipt_text.Rejection, Code, is_first_in_passage: Bool)
   | too_deep(limit: Depth)
   | no_receipt(Code)
   | unread_file(content_type: Text, Code)
@@ -28,10 +28,13 @@ pub type Problem =
 // A problem that has a code is called an item.
 pub fn Problem.code(self) -> read Code? {
   match self {
-    :rejected(_, found) | :no_receipt(found) | :unread_file(_, found) => found
+    :rejected(_, found, _) | :no_receipt(found) | :unread_file(_, found) => found
     :too_deep(_) | :damaged(_) => none
   }
 }
+
+// Whether it's a rejected receipt whose passage has another one above it.
+pub fn Problem.continues_passage(self) -> Bool { self is :rejected(_, _, false) }
 
 pub type Outcome = receipt(Receipt) | problem(Problem)
 
@@ -177,7 +180,7 @@ fn read_passage(passage: passages.Passage, order: DateOrder) -> List<Finding> {
         findings.push(Finding { place: passage.place, outcome: :receipt(receipt) })
       :rejected(why) => {
         shared_code = passage_code else code.of_passage(passage.lines)
-        findings.push(problem_at(passage.place, :rejected(why, shared_code)))
+        findings.push(problem_at(passage.place, :rejected(why, shared_code, passage_code is none)))
         passage_code = shared_code
       }
     }

@@ -16,7 +16,7 @@ fn outline(message: Str, max_depth: Depth = 100) -> List<Text> {
 
     path.join("") + match finding.outcome {
       :receipt(receipt) => receipt.number
-      :problem(:rejected(_, _)) => "rejected"
+      :problem(:rejected(_, _, _)) => "rejected"
       :problem(:too_deep(_)) => "too deep"
       :problem(:no_receipt(_)) => "no receipt"
       :problem(:unread_file(content_type, _)) => content_type
@@ -191,7 +191,7 @@ test "however a receipt is laid out and forwarded, it keeps its identity" (drawn
       found_at.push((found.identity(), finding.place.steps().size - 1))
     } else {
       // Only a forwarder's summary, which has no receipt number, is left to check by hand.
-      expect finding.outcome is :problem(:rejected(:missing([:number]), _))
+      expect finding.outcome is :problem(:rejected(:missing([:number]), _, _))
     }
   }
 
