@@ -117,11 +117,11 @@ fn read_field<T: Equal, E>(
   first.value
 }
 
-fn read_total(text: Str) -> money.Cents {
+pub fn read_total(text: Str) -> money.Cents {
   money.parse_total(text) catch e { fail Rejection.bad_total(text, e) }
 }
 
-fn read_date(text: Str, order: DateOrder) -> time.Date {
+pub fn read_date(text: Str, order: DateOrder) -> time.Date {
   dates.parse_date(text, order) else fail Rejection.bad_date(text)
 }
 
