@@ -5,6 +5,7 @@ import zone
 import extra/mbox
 import extra/mime
 import ./duplicates { Group, Timing, comes_first, is_member, is_rising }
+import ./entered { Entered }
 import ./near_matches { NearMatch, are_alike, differ_only_in }
 import ./place { Heading, Place }
 import ./receipt { Receipt }
@@ -13,7 +14,7 @@ import ./search { Finding }
 // One message in the claims mailbox. `number` counts from 1.
 pub data Submission { number: Size, employee: Text, timing: Timing }
 
-pub data Claim { submission: Frozen<Submission>, place: Place, receipt: Receipt }
+pub data Claim { submission: Frozen<Submission>, place: Place, receipt: Receipt, is_entered: Bool }
 pub data Notice { submission: Frozen<Submission>, place: Place, problem: search.Problem }
 
 // Both lists are in the mailbox's order.
@@ -21,6 +22,7 @@ pub type Audit {
   pub readonly message_count: Size = 0,
   pub readonly claims: List<Claim> = [],
   pub readonly notices: List<Notice> = [],
+  pub readonly set_aside_count: Size = 0,
 }
 
 pub fn Audit.new() -> Audit { Audit {} }
@@ -107,21 +109,28 @@ fn cut_short(message: mbox.Message, place: Place) -> List<Finding> {
   [Finding { place, outcome: :problem(:damaged("the mailbox ends in the middle of a line")) }]
 }
 
-spec fn receipts_in(findings: [Finding], submission: Frozen<Submission>) -> [Claim] {
+spec fn receipts_in(findings: [Finding], submission: Frozen<Submission>, rows: Entered) -> [Claim] {
   findings.flat_map(finding => match finding.outcome {
-    :receipt(receipt) => [Claim { submission, place: finding.place, receipt }]
-    :problem(_) => []
+    :receipt(receipt) => [Claim { submission, place: finding.place, receipt, is_entered: false }]
+    :problem(problem) => rows.receipts_for(problem)
+      .map(receipt => Claim { submission, place: finding.place, receipt, is_entered: true })
   })
 }
 
-spec fn problems_in(findings: [Finding], submission: Frozen<Submission>) -> [Notice] {
+spec fn problems_in(
+  findings: [Finding],
+  submission: Frozen<Submission>,
+  rows: Entered,
+) -> [Notice] {
   findings.flat_map(finding => match finding.outcome {
-    :receipt(_) => []
-    :problem(problem) => [Notice { submission, place: finding.place, problem }]
+    :problem(problem) if rows.answer_for(problem) is none => [
+      Notice { submission, place: finding.place, problem },
+    ]
+    else => []
   })
 }
 
-pub fn Audit.add(edit self, message: mbox.Message, settings: search.Settings) {
+pub fn Audit.add(edit self, message: mbox.Message, settings: search.Settings, rows: Entered) {
   claim @message_count == old @message_count + 1
 
   // All that the search finds is kept, once, and nothing is made up or lost. It's credited to the
@@ -136,8 +145,8 @@ pub fn Audit.add(edit self, message: mbox.Message, settings: search.Settings) {
     timing: timing_of(message, outermost),
   })
 
-  claim @claims == old @claims + receipts_in(found, credited)
-  claim @notices == old @notices + problems_in(found, credited)
+  claim @claims == old @claims + receipts_in(found, credited, rows)
+  claim @notices == old @notices + problems_in(found, credited, rows)
 
   headers = mime.Headers.parse(message.bytes)
   heading = submitter_of(message, headers)
@@ -147,12 +156,18 @@ pub fn Audit.add(edit self, message: mbox.Message, settings: search.Settings) {
   place = Place.submitted(heading)
   findings = search.search(message.bytes, place, settings) + cut_short(message, place)
   for at, finding in findings {
-    invariant @claims == old @claims + receipts_in(findings[..at], submission)
-    invariant @notices == old @notices + problems_in(findings[..at], submission)
+    invariant @claims == old @claims + receipts_in(findings[..at], submission, rows)
+    invariant @notices == old @notices + problems_in(findings[..at], submission, rows)
 
     match finding.outcome {
-      :receipt(receipt) => @claims.push(Claim { submission, place: finding.place, receipt })
-      :problem(problem) => @notices.push(Notice { submission, place: finding.place, problem })
+      :receipt(receipt) =>
+        @claims.push(Claim { submission, place: finding.place, receipt, is_entered: false })
+      :problem(problem) => match rows.answer_for(problem) {
+        none => @notices.push(Notice { submission, place: finding.place, problem })
+        some(:set_aside) => @set_aside_count += 1
+        some(:receipts(_)) => @claims.append(rows.receipts_for(problem)
+          .map(receipt => Claim { submission, place: finding.place, receipt, is_entered: true }))
+      }
     }
   }
 }

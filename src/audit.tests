@@ -4,7 +4,11 @@ import ./sample_mail { forward, mail, receipt_body, shop_mail, text_part }
 fn audit_of(messages: [mbox.Message]) -> Audit {
   var audit = Audit.new()
   for message in messages {
-    audit.add(message, search.Settings { max_depth: 10_000, date_order: :month_first })
+    audit.add(
+      message,
+      search.Settings { max_depth: 10_000, date_order: :month_first },
+      Entered.new(),
+    )
   }
 
   audit

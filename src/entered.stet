@@ -1,4 +1,5 @@
-// Reads the CSV file in which the clerk enters what couldn't be read.
+// Reads the CSV file in which the clerk enters what couldn't be read, and says what it means for
+// each item.
 
 import csv
 import system
@@ -8,6 +9,7 @@ import ./dates { DateOrder }
 import ./labels { Field }
 import ./receipt { Identity, Receipt }
 import ./receipt_text { Rejection }
+import ./search { Problem }
 
 // What the rows for one code say. The receipts are in the file's order.
 pub type Answer = set_aside | receipts(Receipts)
@@ -16,6 +18,17 @@ pub type Receipts = List<Receipt> where not it.is_empty()
 pub type Entered { answers: Map<Code, Answer> = Map() }
 
 pub fn Entered.new() -> Entered { Entered {} }
+
+// Returns none if no row has the problem's code, or it has no code.
+pub fn Entered.answer_for(self, problem: Problem) -> read Answer? {
+  @answers.get(try problem.code())
+}
+
+// The receipts that take a problem's place. A passage takes its rows just once.
+pub fn Entered.receipts_for(self, problem: Problem) -> [Receipt] {
+  if problem.continues_passage() { return [] }
+  if @answer_for(problem) is some(:receipts(receipts)) { receipts } else { [] }
+}
 
 pub const header: List<Text> = ["code", "vendor", "date", "total", "number"]
 

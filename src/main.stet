@@ -1,4 +1,4 @@
-// receipts [--max-depth N] [--day-first] MAILBOX
+// receipts [--max-depth N] [--day-first] [--entered FILE] MAILBOX
 
 import cli
 import io
@@ -6,6 +6,7 @@ import system
 import extra/mbox
 import ./audit { Audit }
 import ./duplicates { Group, is_member }
+import ./entered { Entered }
 import ./near_matches { NearMatch, are_alike }
 import ./place { Heading, Place }
 import ./report
@@ -18,9 +19,12 @@ data Options {
   mailbox: cli.FileOrDash,        // the mbox file, or - for standard input
   max_depth: search.Depth = 100,  // search attached messages down to N levels
   day_first: Bool,                // read 03/04/2027 as 3 April
+  entered: cli.File?,             // a CSV file of the receipts that were typed in, by their codes
 }
 
-Options is cli.Cli { mailbox as "MAILBOX", max_depth as "--max-depth N" }
+Options is cli.Cli {
+  mailbox as "MAILBOX", max_depth as "--max-depth N", entered as "--entered FILE"
+}
 
 table Exit         | code: u8 {
   all_clear        | 0
@@ -37,7 +41,7 @@ fn is_only_folder_data(message: mbox.Message, settings: search.Settings) -> Bool
       .all(finding => finding.outcome is :problem(:no_receipt(_)))
 }
 
-fn read_mailbox(path: Path?, settings: search.Settings) -> Audit {
+fn read_mailbox(path: Path?, settings: search.Settings, rows: Entered) -> Audit {
   var input = io.reader_or_stdin(path), reader = mbox.Reader.new(), result = Audit.new()
   reader.max_message_bytes = system.no_limit
 
@@ -47,7 +51,10 @@ fn read_mailbox(path: Path?, settings: search.Settings) -> Audit {
   var is_first = true
   while reader.next(() => input.next()) is some(message) {
     // The folder's own data comes first. A later message that looks like it is still a claim.
-    if not (is_first and is_only_folder_data(message, settings)) { result.add(message, settings) }
+    if not (is_first and is_only_folder_data(message, settings)) {
+      result.add(message, settings, rows)
+    }
+
     is_first = false
   }
 
@@ -84,7 +91,19 @@ fn main() -> u8 {
     date_order: if options.day_first { :day_first } else { :month_first },
   }
 
-  result = read_mailbox(options.mailbox.path(), settings) catch e {
+  var rows = Entered.new()
+  if options.entered is some(file) {
+    rows = entered.parse(io.read(file.path()), settings.date_order) catch e {
+      reason: LogLine = match e {
+        io.Error(cause) => "{cause.reason}"
+        entered.BadLine(bad) => system.unquoted_line(report.bad_line_text(bad))
+      }
+
+      return io.report(Exit.error.code, "receipts: {file}: {reason}")
+    }
+  }
+
+  result = read_mailbox(options.mailbox.path(), settings, rows) catch e {
     reason: LogLine = match e {
       io.Error(cause) => "{cause.reason}"
       mbox.FormatError(_) => "this isn't an mbox file, since it doesn't begin with a From line"

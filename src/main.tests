@@ -497,3 +497,293 @@ test "a repeated item isn't a duplicate" with scenarios {
     expect printed.stdout.ends_with("0 receipts, 0 duplicates, 2 to check by hand\n")
   })
 }
+
+fn run_entered(rows: Str, input: Str, options: Str = "") -> CommandResult {
+  scenarios.write_file("entered.csv", "code,vendor,date,total,number\n{rows}")
+  run_command("{options} --entered entered.csv -", input: input)
+}
+
+const unread_claims = """
+  From ann@example.com Wed Jan  6 09:00:00 2027
+  From: ann@example.com
+  Subject: Lunch
+  Content-Type: text/plain
+
+  Please pay this back.
+
+  ---------- Forwarded message ---------
+  From: till@cafe.example
+  Subject: Your receipt
+
+  CORNER CAFE
+  12 High St
+
+  Receipt #4471
+  Date: 2027-01-04
+  Latte and a sandwich 12.50
+  TOTAL 12.50
+
+  From bob@example.com Tue Jan  5 09:00:00 2027
+  From: bob@example.com
+  Subject: Client
+  Content-Type: text/plain
+
+  See below.
+
+  > CORNER CAFE
+  > 12 High St
+  >
+  > Receipt #4471
+  > Date: 2027-01-04
+  > Latte   and
+  > a sandwich 12.50
+  > TOTAL 12.50
+
+  From cy@example.com Thu Jan  7 09:00:00 2027
+  From: cy@example.com
+  Subject: Hotel
+  Content-Type: multipart/mixed; boundary=b
+
+  --b
+  Content-Type: text/plain
+
+  Attached.
+  --b
+  Content-Type: application/pdf; name=folio.pdf
+  Content-Transfer-Encoding: base64
+
+  JVBERi0xLjQgaG90ZWwK
+
+  --b--
+
+  From di@example.com Fri Jan  8 09:00:00 2027
+  From: di@example.com
+  Subject: Trip
+  Content-Type: multipart/mixed; boundary=b
+
+  --b
+  Content-Type: text/plain
+
+  Attached.
+  --b
+  Content-Type: message/rfc822
+
+  From: desk@inn.example
+  Subject: Your stay
+  Content-Type: multipart/mixed; boundary=c
+
+  --c
+  Content-Type: application/pdf; name=stay.pdf
+  Content-Transfer-Encoding: base64
+
+  JVBERi0xLjQgaG90ZWwK
+
+  --c--
+
+  --b--
+
+  From ann@example.com Sat Jan  9 09:00:00 2027
+  From: ann@example.com
+  Subject: Chasing
+  Content-Type: text/plain
+
+  Any news?
+
+
+  """
+
+test "the round trip: items get codes, and rows with those codes take their place" with scenarios {
+  rows = """
+    x8541611e6df5,Corner Cafe,2027-01-04,12.5,4471
+    x4c1cebe43c66,Harbor Inn,4 Jan 2027,"$1,412.18",99812
+    xfa81ead36757,none,,,
+
+    """
+  with_tool(() => {
+    expect run_command("-", input: unread_claims) == CommandResult {
+      exit_code: 3,
+      stdout: """
+        To check by hand:
+          message 1, 2027-01-06 09:00:00 UTC: receipt rejected: it has no vendor [x8541611e6df5]
+            submitted by ann@example.com, "Lunch"
+            > inline: message from till@cafe.example, "Your receipt"
+          message 2, 2027-01-05 09:00:00 UTC: receipt rejected: it has no vendor [x8541611e6df5] same as in message 1
+            submitted by bob@example.com, "Client"
+          message 3, 2027-01-07 09:00:00 UTC: not searched: can't read application/pdf [x4c1cebe43c66]
+            submitted by cy@example.com, "Hotel"
+            > attachment 1: file "folio.pdf"
+          message 4, 2027-01-08 09:00:00 UTC: not searched: can't read application/pdf [x4c1cebe43c66] same as in message 3
+            submitted by di@example.com, "Trip"
+            > attachment 1: message from desk@inn.example, "Your stay"
+            > attachment 1: file "stay.pdf"
+          message 5, 2027-01-09 09:00:00 UTC: no receipt found [xfa81ead36757]
+            submitted by ann@example.com, "Chasing"
+
+        5 messages, 0 receipts, 0 duplicates, 5 to check by hand
+
+        """,
+    }
+
+    expect run_entered(rows, unread_claims) == CommandResult {
+      exit_code: 1,
+      stdout: """
+        #  Message  Employee         Vendor       Date          Total  Number  Flag
+        1        1  ann@example.com  Corner Cafe  2027-01-04    12.50  4471    DUPLICATE of #2, entered
+        2        2  bob@example.com  Corner Cafe  2027-01-04    12.50  4471    original, entered
+        3        3  cy@example.com   Harbor Inn   2027-01-04  1412.18  99812   original, entered
+        4        4  di@example.com   Harbor Inn   2027-01-04  1412.18  99812   DUPLICATE of #3, entered
+
+        Claimed 2 times: Corner Cafe, 2027-01-04, 12.50, number 4471
+          original #2: message 2, 2027-01-05 09:00:00 UTC
+            submitted by bob@example.com, "Client"
+          duplicate #1: message 1, 2027-01-06 09:00:00 UTC
+            submitted by ann@example.com, "Lunch"
+            > inline: message from till@cafe.example, "Your receipt"
+
+        Claimed 2 times: Harbor Inn, 2027-01-04, 1412.18, number 99812
+          original #3: message 3, 2027-01-07 09:00:00 UTC
+            submitted by cy@example.com, "Hotel"
+            > attachment 1: file "folio.pdf"
+          duplicate #4: message 4, 2027-01-08 09:00:00 UTC
+            submitted by di@example.com, "Trip"
+            > attachment 1: message from desk@inn.example, "Your stay"
+            > attachment 1: file "stay.pdf"
+
+        5 messages, 4 receipts, 2 duplicates, 0 to check by hand, 1 set aside
+
+        """,
+    }
+  })
+}
+
+fn with_files(sender: Str, day: Int, text: Str, files: [(Str, Str)]) -> Text {
+  parts =
+    files.map(((name, bytes)) => sample_mail.base64_part("application/pdf; name={name}", bytes))
+  message = mail(sender, "Claim", sample_mail.multipart([text_part(text)] + parts))
+  "From {sender} Tue Jan  {day} 09:00:00 2027\n{message}\n"
+}
+
+const cafe_receipt = "Vendor: Corner Cafe\nDate: 2027-01-04\nReceipt number: R-1001\nTotal: 12.50\n"
+
+test "a spreadsheet's file gives one scan two receipts, and sets a leaflet aside" with scenarios {
+  leaflet = ("offers.pdf", "%PDF-1.4 leaflet\n")
+  input = with_files("ann@example.com", 5, "Attached.", [("scan.pdf", "%PDF-1.4 scan\n"), leaflet])
+    + with_files("bob@example.com", 6, cafe_receipt, [leaflet])
+  file = """
+    code,vendor,date,total,number
+    xd24cf0d76607,"Acme, Inc.",03/01/2027,8,A-1
+    x4cccd5d20f95,none,,,
+    ,,,,
+
+    x0123456789ab,Corner Cafe,2027-01-04,12.50,R-1001
+    xd24cf0d76607, City Cabs ,2027-01-02,"31,50", 77
+
+    """
+  with_tool(() => {
+    scenarios.write_file("entered.csv", "\u{feff}" + file.replace("\n", "\r\n"))
+    expect run_command("--day-first --entered entered.csv -", input: input) == CommandResult {
+      stdout: """
+        #  Message  Employee         Vendor       Date        Total  Number  Flag
+        1        1  ann@example.com  Acme, Inc.   2027-01-03   8.00  A-1     entered
+        2        1  ann@example.com  City Cabs    2027-01-02  31.50  77      entered
+        3        2  bob@example.com  Corner Cafe  2027-01-04  12.50  R-1001
+
+        2 messages, 3 receipts, 0 duplicates, 0 to check by hand, 2 set aside
+
+        """,
+    }
+  })
+}
+
+fn fuel_claim(sender: Str, day: Int, totals: [Str]) -> Text {
+  var body = ""
+  for at, total in totals {
+    body.add(
+      "Vendor: Fuel Stop\nDate: 2027-01-0{4 + at}\nReceipt number: {8 + at}\nTotal: {total}\n\n"
+    )
+  }
+
+  "From {sender} Tue Jan  {day} 09:00:00 2027\n{mail(sender, "Fuel", text_part(body))}"
+}
+
+fn fuel_claims() -> Text {
+  fuel_claim("ann@example.com", 5, ["40.12"])
+    + fuel_claim("bob@example.com", 6, ["40.125", "20.375"])
+}
+
+const first_fuel_row = "x91d2e67d1f57,Fuel Stop,2027-01-04,40.13,8\n"
+
+test "a passage takes its rows once, and they're checked for near matches" with scenarios {
+  rows = first_fuel_row + "x91d2e67d1f57,Fuel Stop,2027-01-05,20.38,9\n"
+  with_tool(() => {
+    expect run_entered(rows, fuel_claims()) == CommandResult {
+      exit_code: 3,
+      stdout: """
+        #  Message  Employee         Vendor     Date        Total  Number  Flag
+        1        1  ann@example.com  Fuel Stop  2027-01-04  40.12  8
+        2        2  bob@example.com  Fuel Stop  2027-01-04  40.13  8       entered
+        3        2  bob@example.com  Fuel Stop  2027-01-05  20.38  9       entered
+
+        To check by hand:
+          message 2, 2027-01-06 09:00:00 UTC: #2 is like #1, but for its total
+            submitted by bob@example.com, "Fuel"
+
+        2 messages, 3 receipts, 0 duplicates, 1 to check by hand
+
+        """,
+    }
+  })
+}
+
+test "a row doesn't reach into a message that's too deep" with scenarios {
+  stay = sample_mail.base64_part("application/pdf; name=stay.pdf", "%PDF-1.4 hotel\n")
+  trip = forward("di@example.com", "Trip", mail("desk@inn.example", "Your stay", stay))
+  input = fuel_claim("bob@example.com", 6, ["40.125", "20.375"])
+    + fuel_claim("cy@example.com", 7, ["40.125", "20.375"])
+    + "From di@example.com Fri Jan  8 09:00:00 2027\n{trip}"
+  with_tool(() => {
+    expect run_entered("x4c1cebe43c66,none,,,\n", input, "--max-depth 0") == CommandResult {
+      exit_code: 3,
+      stdout: """
+        To check by hand:
+          message 1, 2027-01-06 09:00:00 UTC: receipt rejected: the total "40.125" has more than two decimals [x91d2e67d1f57]
+            submitted by bob@example.com, "Fuel"
+          message 1, 2027-01-06 09:00:00 UTC: receipt rejected: the total "20.375" has more than two decimals [x91d2e67d1f57]
+            submitted by bob@example.com, "Fuel"
+          message 2, 2027-01-07 09:00:00 UTC: receipt rejected: the total "40.125" has more than two decimals [x91d2e67d1f57] same as in message 1
+            submitted by cy@example.com, "Fuel"
+          message 2, 2027-01-07 09:00:00 UTC: receipt rejected: the total "20.375" has more than two decimals [x91d2e67d1f57] same as in message 1
+            submitted by cy@example.com, "Fuel"
+          message 3, 2027-01-08 09:00:00 UTC: not searched: this message is deeper than --max-depth 0
+            submitted by di@example.com, "Trip"
+            > attachment 1: message from desk@inn.example, "Your stay"
+
+        3 messages, 0 receipts, 0 duplicates, 5 to check by hand
+
+        """,
+    }
+  })
+}
+
+test "a bad or unreadable entered file exits with 2 and prints no report" with scenarios {
+  (rows, reason) = each(
+    (
+      "x0123456789ab,Fuel Stop,2027-01-05,20.375,9\n",
+      `line 3: the total "20.375" has more than two decimals`,
+    ),
+    (
+      "x4c1cebe43c66,none,,,\nx91d2e67d1f57,none,,,\n",
+      "line 4: its code has both none and a receipt",
+    ),
+    (first_fuel_row, "line 3: it repeats a receipt for its code"),
+    ("x4c1cebe43c66,none\n", "line 3: it has 2 cells, and not 5"),
+    ("x\u{1b},none,,,\n", `line 3: "x\x1b" isn't a code, which is x and 12 lowercase hex digits`),
+    ("\"", "line 3: a quote isn't closed"),
+  )
+  with_tool(() => {
+    expect run_command("--entered entered.csv claims.mbox")
+      == CommandResult { exit_code: 2, stderr: "receipts: entered.csv: no such file or folder\n" }
+    expect run_entered(first_fuel_row + rows, fuel_claims())
+      == CommandResult { exit_code: 2, stderr: "receipts: entered.csv: {reason}\n" }
+  })
+}

@@ -6,6 +6,7 @@ import zone
 import ./audit { Audit, Claim, Notice, Submission }
 import ./code { Code }
 import ./duplicates { Group }
+import ./entered
 import ./money
 import ./near_matches { NearMatch }
 import ./place { Heading, Place, Step }
@@ -51,6 +52,21 @@ fn problem_text(problem: Problem) -> Text {
   }
 }
 
+pub fn bad_line_text(bad: entered.BadLine) -> Text {
+  reason: Text = match bad.flaw {
+    :not_csv(kind) => "{kind.message()}"
+    :wrong_header => "the header has to be {entered.header.join(",")}"
+    :wrong_cell_count(count) =>
+      "it has {count.with_noun("cell", "cells")}, and not {entered.header.size}"
+    :malformed_code(text) => "\"{text}\" isn't a code, which is x and 12 lowercase hex digits"
+    :bad_receipt(rejection) => rejection_text(rejection)
+    :repeated_receipt => "it repeats a receipt for its code"
+    :none_and_receipt => "its code has both none and a receipt"
+  }
+
+  "line {bad.number}: {reason}"
+}
+
 fn submission_text(submission: Submission) -> Text {
   arrived = submission.timing.arrived.map(at => zone.format("%F %T UTC", at)) else "undated"
   "message {submission.number}, {arrived}"
@@ -63,10 +79,10 @@ fn chain_text(place: Place) -> Text {
 }
 
 fn receipt_table(claims: [Claim], groups: [Group]) -> Text {
-  var flags = List.filled(claims.size, Text())
+  var flags = List.filled(claims.size, List<Text>())
   for group in groups {
-    flags[group.original] = "original"
-    for at in group.duplicates { flags[at] = "DUPLICATE of #{group.original + 1}" }
+    flags[group.original].push("original")
+    for at in group.duplicates { flags[at].push("DUPLICATE of #{group.original + 1}") }
   }
 
   var rows: List<List<Text>> = [
@@ -83,7 +99,8 @@ fn receipt_table(claims: [Claim], groups: [Group]) -> Text {
       found.receipt.number,
     ]
     var row = cells.map(cell => unicode.truncate(cell, max_cell_width))
-    if not flags[at].is_empty() { row.push(flags[at]) }
+    if found.is_entered { flags[at].push("entered") }
+    if not flags[at].is_empty() { row.push(flags[at].join(", ")) }
     rows.push(row)
   }
 
@@ -127,12 +144,16 @@ fn write_notices<E>(notices: [Notice], add: fn([u8]) fails E) {
 }
 
 fn summary(result: Audit, groups: [Group], to_check: Int) -> Text {
-  counts = [
+  var counts: List<Text> = [
     result.message_count.with_noun("message", "messages"),
     result.claims.size.with_noun("receipt", "receipts"),
     groups.sum(group => group.duplicates.size).with_noun("duplicate", "duplicates"),
     "{to_check.with_commas()} to check by hand",
   ]
+  if result.set_aside_count > 0 {
+    counts.push("{result.set_aside_count.with_commas()} set aside")
+  }
+
   counts.join(", ") + "\n"
 }
 
