@@ -109,10 +109,29 @@ fn cut_short(message: mbox.Message, place: Place) -> List<Finding> {
   [Finding { place, outcome: :problem(:damaged("the mailbox ends in the middle of a line")) }]
 }
 
-spec fn receipts_in(findings: [Finding], submission: Frozen<Submission>, rows: Entered) -> [Claim] {
+// Whether the text that `finding` is beside gives the same receipt, read or entered.
+spec fn is_in_text(receipt: Receipt, finding: Finding, all: [Finding], rows: Entered) -> Bool {
+  finding.beside is some(text) and any at, own in all {
+    text.start <= at < text.end and match own.outcome {
+      :receipt(other) => other.identity() == receipt.identity()
+      :problem(problem) => any other in rows.receipts_for(problem) {
+        other.identity() == receipt.identity()
+      }
+    }
+  }
+}
+
+// `findings` are some of `all` that a submission holds.
+spec fn receipts_in(
+  findings: [Finding],
+  all: [Finding],
+  submission: Frozen<Submission>,
+  rows: Entered,
+) -> [Claim] {
   findings.flat_map(finding => match finding.outcome {
     :receipt(receipt) => [Claim { submission, place: finding.place, receipt, is_entered: false }]
     :problem(problem) => rows.receipts_for(problem)
+      .filter(receipt => not is_in_text(receipt, finding, all, rows))
       .map(receipt => Claim { submission, place: finding.place, receipt, is_entered: true })
   })
 }
@@ -145,7 +164,7 @@ pub fn Audit.add(edit self, message: mbox.Message, settings: search.Settings, ro
     timing: timing_of(message, outermost),
   })
 
-  claim @claims == old @claims + receipts_in(found, credited, rows)
+  claim @claims == old @claims + receipts_in(found, found, credited, rows)
   claim @notices == old @notices + problems_in(found, credited, rows)
 
   headers = mime.Headers.parse(message.bytes)
@@ -155,8 +174,9 @@ pub fn Audit.add(edit self, message: mbox.Message, settings: search.Settings, ro
   submission = Frozen.of(Submission { number: @message_count, employee: heading.sender, timing })
   place = Place.submitted(heading)
   findings = search.search(message.bytes, place, settings) + cut_short(message, place)
+  texts = rows.texts_in(findings)
   for at, finding in findings {
-    invariant @claims == old @claims + receipts_in(findings[..at], submission, rows)
+    invariant @claims == old @claims + receipts_in(findings[..at], findings, submission, rows)
     invariant @notices == old @notices + problems_in(findings[..at], submission, rows)
 
     match finding.outcome {
@@ -165,8 +185,16 @@ pub fn Audit.add(edit self, message: mbox.Message, settings: search.Settings, ro
       :problem(problem) => match rows.answer_for(problem) {
         none => @notices.push(Notice { submission, place: finding.place, problem })
         some(:set_aside) => @set_aside_count += 1
-        some(:receipts(_)) => @claims.append(rows.receipts_for(problem)
-          .map(receipt => Claim { submission, place: finding.place, receipt, is_entered: true }))
+        some(:receipts(_)) => {
+          listed =
+            rows.receipts_for(problem).filter(receipt => not texts.give(receipt, finding.beside))
+          @claims.append(listed.map(receipt => Claim {
+            submission,
+            place: finding.place,
+            receipt,
+            is_entered: true,
+          }))
+        }
       }
     }
   }

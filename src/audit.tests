@@ -1,14 +1,11 @@
 import time
-import ./sample_mail { forward, mail, receipt_body, shop_mail, text_part }
+import ./code
+import ./sample_mail { attached, forward, mail, multipart, receipt_body, shop_mail, text_part }
 
-fn audit_of(messages: [mbox.Message]) -> Audit {
+fn audit_of(messages: [mbox.Message], rows: Entered = Entered.new()) -> Audit {
   var audit = Audit.new()
   for message in messages {
-    audit.add(
-      message,
-      search.Settings { max_depth: 10_000, date_order: :month_first },
-      Entered.new(),
-    )
+    audit.add(message, search.Settings { max_depth: 10_000, date_order: :month_first }, rows)
   }
 
   audit
@@ -180,4 +177,55 @@ test "an attached message's Resent-From names nobody in its chain" {
   expect employee_of(message) == "bob@x"
   expect audit_of([stored(message)]).claims[0].place.steps()[1]
     == :attached(1, Heading { sender: "shop@acme.example", subject: "Your receipt" })
+}
+
+// The numbers that are listed for a message, with a * for each that was entered. Each of the files
+// "scan" and "copy", and the passage "Total: 5", is entered as receipts r1 and r2.
+fn numbers_listed(parts: [Text]) -> Text {
+  var file = "code,vendor,date,total,number\n"
+  for content in ["scan", "copy", "Total: 5"] {
+    for number in 1..=2 {
+      file.add("{code.of_bytes(content)},ACME,2027-01-05,12.5,r{number}\n")
+    }
+  }
+
+  audit = audit_of([stored(multipart(parts))], entered.parse(file, :month_first))
+  expect audit.notices.is_empty() and audit.set_aside_count == 0
+  audit.claims
+    .map(found => found.receipt.number + if found.is_entered { "*" } else { "" })
+    .join(" ")
+}
+
+fn pdf(content: Str) -> Text { sample_mail.base64_part("application/pdf", content) }
+fn text_file(text: Str) -> Text { sample_mail.base64_part("text/plain; name=r.txt", text) }
+
+test "a file's entered receipt isn't listed if its message's own text gives it" {
+  file =
+    each(pdf("scan"), text_file("scan"), text_file("Total: 5"), text_file("From: a@x\n\nTotal: 5"))
+  header = each("", "From: shop@x\nSubject: Receipt\n\n")
+  (text, expected) = each(
+    (receipt_body("R1"), "R1 r2*"),
+    (receipt_body("R1", "12.51"), "R1 r1* r2*"),
+    ("Total: 5", "r1* r2*"),
+  )
+  parts = [text_part(header + text), file]
+  expect numbers_listed(parts) == expected
+  expect numbers_listed(parts.reversed()) == expected
+  expect numbers_listed([attached(shop_mail("R9")), attached(multipart(parts))]) == "R9 {expected}"
+}
+
+test "no other text or file keeps a file's entered receipt from being listed" {
+  (text, scan) = (text_part(receipt_body("R1")), pdf("scan"))
+  expect numbers_listed([text, attached(scan)]) == "R1 r1* r2*"
+  expect numbers_listed([attached(text), scan]) == "R1 r1* r2*"
+  expect numbers_listed([attached(text), attached(scan)]) == "R1 r1* r2*"
+  expect numbers_listed([attached(multipart([text, scan])), scan]) == "R1 r2* r1* r2*"
+  expect numbers_listed([text_file(receipt_body("R1")), scan]) == "R1 r1* r2*"
+  expect numbers_listed([scan, each(scan, pdf("copy"))]) == "r1* r2* r1* r2*"
+}
+
+test "only a file's entered receipt gives way to the text" {
+  text = text_part(receipt_body("R1"))
+  expect numbers_listed([text, text_file(receipt_body("R1"))]) == "R1 R1"
+  expect numbers_listed([text, text_part("Total: 5")]) == "R1 r1* r2*"
 }

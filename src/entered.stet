@@ -9,7 +9,7 @@ import ./dates { DateOrder }
 import ./labels { Field }
 import ./receipt { Identity, Receipt }
 import ./receipt_text { Rejection }
-import ./search { Problem }
+import ./search { Finding, OwnText, Problem }
 
 // What the rows for one code say. The receipts are in the file's order.
 pub type Answer = set_aside | receipts(Receipts)
@@ -28,6 +28,37 @@ pub fn Entered.answer_for(self, problem: Problem) -> read Answer? {
 pub fn Entered.receipts_for(self, problem: Problem) -> [Receipt] {
   if problem.continues_passage() { return [] }
   if @answer_for(problem) is some(:receipts(receipts)) { receipts } else { [] }
+}
+
+fn Entered.given_by(self, finding: Finding) -> List<Receipt> {
+  match finding.outcome {
+    :receipt(found) => [found]
+    :problem(problem) => copy @receipts_for(problem)
+  }
+}
+
+// What a submission's texts give, read or entered. It only has those that are beside an entered
+// receipt, and has each once, since a message may have many files.
+pub type Texts { identities: Map<OwnText, Set<Identity>> }
+
+pub fn Entered.texts_in(self, findings: [Finding]) -> Texts {
+  var identities = Map<OwnText, Set<Identity>>()
+  for finding in findings {
+    if finding.beside is some(text)
+        and finding.outcome is :problem(problem)
+        and not @receipts_for(problem).is_empty()
+        and not identities.has(text) {
+      given = findings[text.start..text.end].flat_map(own => @given_by(own))
+      identities[text] = Set.of(given.map(found => found.identity()))
+    }
+  }
+
+  Texts { identities }
+}
+
+// Whether a file's entered receipt is also in the text that it's `beside`. Shops often send both.
+pub fn Texts.give(self, found: Receipt, beside: OwnText?) -> Bool {
+  beside is some(text) and @identities[text].has(found.identity())
 }
 
 pub const header: List<Text> = ["code", "vendor", "date", "total", "number"]

@@ -787,3 +787,33 @@ test "a bad or unreadable entered file exits with 2 and prints no report" with s
       == CommandResult { exit_code: 2, stderr: "receipts: entered.csv: {reason}\n" }
   })
 }
+
+test "a receipt that's sent as both text and PDF is listed once" with scenarios {
+  header = "---------- Forwarded message ---------\nFrom: till@cafe.example\nSubject: Your receipt"
+  pdf = "%PDF-1.4 cafe\n"
+  input = with_files("ann@example.com", 6, "{header}\n\n{cafe_receipt}", [("r.pdf", pdf)])
+      .replace("Claim", "Lunch")
+    + with_files("bob@example.com", 5, "Attached.", [("lunch.pdf", pdf)]).replace("Claim", "Client")
+  with_tool(() => {
+    expect run_entered("xa1bc80ef8f77,CORNER CAFE,2027-01-04,12.50,r1001\n", input)
+      == CommandResult {
+        exit_code: 1,
+        stdout: """
+          #  Message  Employee         Vendor       Date        Total  Number  Flag
+          1        1  ann@example.com  Corner Cafe  2027-01-04  12.50  R-1001  DUPLICATE of #2
+          2        2  bob@example.com  CORNER CAFE  2027-01-04  12.50  r1001   original, entered
+
+          Claimed 2 times: CORNER CAFE, 2027-01-04, 12.50, number r1001
+            original #2: message 2, 2027-01-05 09:00:00 UTC
+              submitted by bob@example.com, "Client"
+              > attachment 1: file "lunch.pdf"
+            duplicate #1: message 1, 2027-01-06 09:00:00 UTC
+              submitted by ann@example.com, "Lunch"
+              > inline: message from till@cafe.example, "Your receipt"
+
+          2 messages, 2 receipts, 1 duplicate, 0 to check by hand
+
+          """,
+      }
+  })
+}

@@ -38,7 +38,11 @@ pub fn Problem.continues_passage(self) -> Bool { self is :rejected(_, _, false) 
 
 pub type Outcome = receipt(Receipt) | problem(Problem)
 
-pub data Finding { place: Place, outcome: Outcome }
+// Where a message's own findings, from its text and inline forwards, are among its submission's.
+pub data OwnText { start: Size, end: Size }
+
+// What's found in a file is `beside` the text of the message that the file is directly attached to.
+pub data Finding { place: Place, outcome: Outcome, beside: OwnText? = none }
 
 // The parser keeps its own limit on depth. It only says how much of a chain is parsed in one go.
 const parser_limits = mime.Limits { max_header_bytes: system.no_limit, max_parts: system.no_limit }
@@ -252,6 +256,18 @@ fn read_body(message: Part, place: Place, order: DateOrder) -> List<Finding> {
   with_garbling_reported(read_best_version(message, attached, place, order).findings)
 }
 
+fn read_file(part: Part, place: Place, order: DateOrder) -> List<Finding> {
+  content_type = part.headers.content_type()
+  if content_type is not ("text/plain" | "text/html") {
+    return [problem_at(place, :unread_file(content_type, code.of_bytes(part.decoded_body_lossy())))]
+  }
+
+  findings = with_garbling_reported(read_text(part, place, order))
+  if not findings.is_empty() { return findings }
+
+  [problem_at(place, :no_receipt(code.of_bytes(part.decoded_body_lossy())))]
+}
+
 // Whether the search owes `finding` for `message`, which is at `depth`. It owes all that's in the
 // message's own text, and whatever it owes for each attached message. Those come from the parser.
 spec fn is_owed(
@@ -346,6 +362,7 @@ fn Search.visit(edit self, message: Part, bytes: [u8], place: Place, depth: Dept
 
   count_before = @findings.size
   @findings.append(read_body(message, place, @settings.date_order))
+  own_text = OwnText { start: count_before, end: @findings.size }
   parts = message.attachments()
   shown = shown_ids(message)
   for index, part in parts {
@@ -366,7 +383,9 @@ fn Search.visit(edit self, message: Part, bytes: [u8], place: Place, depth: Dept
     if is_message(part.headers) {
       @visit_attached(part, index + 1, place, depth)
     } else if not is_decoration(part, shown) {
-      @visit_file(part, place.then(:file(index + 1, part.headers.file_name() else "")))
+      file_place = place.then(:file(index + 1, part.headers.file_name() else ""))
+      in_file = read_file(part, file_place, @settings.date_order)
+      @findings.append(in_file.map(finding => Finding { ..finding, beside: own_text }))
     }
   }
 
@@ -402,20 +421,6 @@ fn Search.visit_attached(edit self, part: Part, number: Size, outer: Place, oute
 
   _ = part.decoded_body_strict() catch e { @report(place, :damaged(e.message)) }
   @parse_and_visit(decoded, place, outer_depth + 1)
-}
-
-fn Search.visit_file(edit self, part: Part, place: Place) {
-  content_type = part.headers.content_type()
-  if content_type is not ("text/plain" | "text/html") {
-    return @report(place, :unread_file(content_type, code.of_bytes(part.decoded_body_lossy())))
-  }
-
-  findings = with_garbling_reported(read_text(part, place, @settings.date_order))
-  if findings.is_empty() {
-    @report(place, :no_receipt(code.of_bytes(part.decoded_body_lossy())))
-  }
-
-  @findings.append(findings)
 }
 
 // Returns the receipts and problems in a submission. A message's own come before its attachments'.
