@@ -2,6 +2,7 @@
 import time
 import server/scenarios { CommandResult, run_command }
 import ./code
+import ./drawn_entries
 import ./drawn_mail { Drawn, Expected, Sale }
 import ./sample_mail { forward, mail, receipt_body, shop_mail, text_part }
 
@@ -815,5 +816,68 @@ test "a receipt that's sent as both text and PDF is listed once" with scenarios 
 
           """,
       }
+  })
+}
+
+// Each has the hour that it arrived.
+type Claims = List<(Few, drawn_entries.Message)> where it.size <= 4
+type Rows = List<drawn_entries.Row> where it.size <= 12
+
+data Counted { message: Int, hour: Int, number: Int, is_entered: Bool }
+
+// The table's rows, as their cells.
+fn table_of(all: [Counted]) -> List<List<Text>> {
+  List.filled_by(all.size, at => {
+    mine = all[at]
+    first = all.find_min_by(other => (other.number != mine.number, other.hour)) else at
+    var flags = List<Text>()
+    if first != at {
+      flags.push("DUPLICATE of #{first + 1}")
+    } else if all.count(other => other.number == mine.number) > 1 {
+      flags.push("original")
+    }
+
+    if mine.is_entered { flags.push("entered") }
+    vendor = if mine.is_entered { "ACME" } else { "Acme" }
+    cells_of(
+      "{at + 1}  {mine.message}  ann@x  {vendor}  2027-01-05  12.50  {mine.number}  {flags.join(", ")}"
+    )
+  })
+}
+
+test "the report agrees with a plain model of codes and rows" (claims: Claims, drawn: Rows)
+    with scenarios {
+  rows = drawn_entries.good_rows(drawn)
+  var all = List<Counted>(), tags = List<Text>(), higher = List<(Text, Int)>(), set_aside_count = 0
+  for at, (hour, message) in claims {
+    for due in message.due(rows) {
+      match due {
+        :listed(number, is_entered) =>
+          all.push(Counted { message: at + 1, hour, number, is_entered })
+        :set_aside => set_aside_count += 1
+        :by_hand(item_code, continues) => {
+          // A drawn passage has at most two rejected receipts.
+          others = higher[..higher.size - Int(continues)]
+          first = others.first_where(other => other.0 == item_code)
+          tags.push("[{item_code}]" + (first.map(other => " same as in message {other.1}") else ""))
+          higher.push((item_code, at + 1))
+        }
+      }
+    }
+  }
+
+  duplicate_count = all.size - Set.of(all.map(counted => counted.number)).size
+  ending = "{duplicate_count.with_noun("duplicate", "duplicates")}, {tags.size} to check by hand"
+    + if set_aside_count > 0 { ", {set_aside_count} set aside\n" } else { "\n" }
+  input =
+    claims.map(((hour, message)) => "From ann@x Thu Jan  7 0{hour}:00:00 2027\n{message.text()}\n")
+  with_tool(() => {
+    printed = run_entered(rows.map(row => row.line()).join(""), input.join(""))
+    table_lines = printed.stdout.lines().filter(line => line.contains("  ann@x  "))
+    expect table_lines.map(line => cells_of(line)) == table_of(all)
+    expect tags_in(printed.stdout) == tags
+    expect printed.stdout.ends_with(", {ending}")
+    expect printed.exit_code
+      == if duplicate_count > 0 { 1 } else if tags.is_empty() { 0 } else { 3 }
   })
 }
