@@ -59,3 +59,29 @@ expect_report 3 "1 message, 25,000 receipts, 0 duplicates, 25,000 to check by ha
 
 generate 'submit(); receipt(1); for (i = 0; i < 50000; i++) print "Order #" i "\nDate paid: 2027-01-05\nAmount paid: 12.50"'
 expect_report 0 "1 message, 1 receipt, 0 duplicates, 0 to check by hand"
+
+# Writes the file `rows` with an awk statement, which is run for each `code` on the last hand list.
+enter() {
+  sed -n 's/.* \[\(x[0-9a-f]*\)\].*/\1/p' out | awk '
+    function row(n) { print code ",Acme,2027-01-05,12.50," n }
+    BEGIN { print "code,vendor,date,total,number" }
+    { code = $0; '"$1"' }' > rows
+}
+
+# The round trip, for items that all differ.
+generate 'for (i = 0; i < 100000; i++) { submit(); print "Content-Type: application/pdf\n\n" i "\n" }'
+expect_report 3 "100,000 messages, 0 receipts, 0 duplicates, 100,000 to check by hand"
+enter 'if (NR % 10) row(NR % 80000); else print code ",none,,,"'
+expect_report 1 "100,000 messages, 90,000 receipts, 18,000 duplicates, 0 to check by hand, 10,000 set aside" --entered rows
+
+# One passage, and so one code, for all the items and rows.
+generate 'submit(); for (i = 0; i < 100000; i++) print "\nVendor: Acme\nDate: 2027-01-05\nReceipt #" i "\nTotal: 1.005"'
+expect_report 3 "1 message, 0 receipts, 0 duplicates, 100,000 to check by hand"
+enter 'row(NR)'
+expect_report 0 "1 message, 100,000 receipts, 0 duplicates, 0 to check by hand" --entered rows
+
+# Many files beside a long text, which gives half of their receipts.
+generate 'submit(); print "Content-Type: multipart/mixed; boundary=b\n\n--b"; for (i = 1; i <= 50000; i++) receipt(i); for (i = 0; i < 100000; i++) print "--b\nContent-Type: application/pdf\n\n" i; print "--b--"'
+expect_report 3 "1 message, 50,000 receipts, 0 duplicates, 100,000 to check by hand"
+enter 'row(NR)'
+expect_report 0 "1 message, 100,000 receipts, 0 duplicates, 0 to check by hand" --entered rows
