@@ -109,16 +109,11 @@ fn cut_short(message: mbox.Message, place: Place) -> List<Finding> {
   [Finding { place, outcome: :problem(:damaged("the mailbox ends in the middle of a line")) }]
 }
 
-// Whether the text that `finding` is beside gives the same receipt, read or entered.
-spec fn is_in_text(receipt: Receipt, finding: Finding, all: [Finding], rows: Entered) -> Bool {
-  finding.beside is some(text) and any at, own in all {
-    text.start <= at < text.end and match own.outcome {
-      :receipt(other) => other.identity() == receipt.identity()
-      :problem(problem) => any other in rows.receipts_for(problem) {
-        other.identity() == receipt.identity()
-      }
-    }
-  }
+spec fn read_receipts_in(findings: [Finding], submission: Frozen<Submission>) -> [Claim] {
+  findings.flat_map(finding => match finding.outcome {
+    :receipt(receipt) => [Claim { submission, place: finding.place, receipt, is_entered: false }]
+    :problem(_) => []
+  })
 }
 
 // `findings` are some of `all` that a submission holds.
@@ -130,10 +125,23 @@ spec fn receipts_in(
 ) -> [Claim] {
   findings.flat_map(finding => match finding.outcome {
     :receipt(receipt) => [Claim { submission, place: finding.place, receipt, is_entered: false }]
-    :problem(problem) => rows.receipts_for(problem)
-      .filter(receipt => not is_in_text(receipt, finding, all, rows))
+    :problem(_) => rows.due_for(finding, all)
       .map(receipt => Claim { submission, place: finding.place, receipt, is_entered: true })
   })
+}
+
+proof fn rows_keep_read_receipts(
+  findings: [Finding],
+  all: [Finding],
+  submission: Frozen<Submission>,
+  rows: Entered,
+) {
+  claim receipts_in(findings, all, submission, rows).filter(kept => not kept.is_entered)
+    == read_receipts_in(findings, submission)
+
+  if not findings.is_empty() {
+    rows_keep_read_receipts(findings[..findings.size - 1], all, submission, rows)
+  }
 }
 
 spec fn problems_in(
@@ -149,11 +157,15 @@ spec fn problems_in(
   })
 }
 
+spec fn is_set_aside(finding: Finding, rows: Entered) -> Bool {
+  finding.outcome is :problem(problem) and rows.answer_for(problem) is some(:set_aside)
+}
+
 pub fn Audit.add(edit self, message: mbox.Message, settings: search.Settings, rows: Entered) {
   claim @message_count == old @message_count + 1
 
-  // All that the search finds is kept, once, and nothing is made up or lost. It's credited to the
-  // sender in the outermost header, and at that header's time.
+  // All that the search finds is kept, once, unless a row takes its place. Nothing is made up or
+  // lost. It's credited to the sender in the outermost header, and at that header's time.
   spec outermost = mime.Headers.parse(message.bytes)
   spec submitter = submitter_of(message, outermost)
   spec top = Place.submitted(submitter)
@@ -166,6 +178,12 @@ pub fn Audit.add(edit self, message: mbox.Message, settings: search.Settings, ro
 
   claim @claims == old @claims + receipts_in(found, found, credited, rows)
   claim @notices == old @notices + problems_in(found, credited, rows)
+  claim @set_aside_count
+    == old @set_aside_count + found.count(finding => is_set_aside(finding, rows))
+
+  // Whatever the rows are, they don't remove or change a receipt that was read from the mail.
+  claim @claims.filter(kept => not kept.is_entered)
+    == (old @claims).filter(kept => not kept.is_entered) + read_receipts_in(found, credited)
 
   headers = mime.Headers.parse(message.bytes)
   heading = submitter_of(message, headers)
@@ -174,10 +192,12 @@ pub fn Audit.add(edit self, message: mbox.Message, settings: search.Settings, ro
   submission = Frozen.of(Submission { number: @message_count, employee: heading.sender, timing })
   place = Place.submitted(heading)
   findings = search.search(message.bytes, place, settings) + cut_short(message, place)
-  texts = rows.texts_in(findings)
+  listed = rows.listed_for(findings)
   for at, finding in findings {
     invariant @claims == old @claims + receipts_in(findings[..at], findings, submission, rows)
     invariant @notices == old @notices + problems_in(findings[..at], submission, rows)
+    invariant @set_aside_count
+      == old @set_aside_count + findings[..at].count(done => is_set_aside(done, rows))
 
     match finding.outcome {
       :receipt(receipt) =>
@@ -185,19 +205,17 @@ pub fn Audit.add(edit self, message: mbox.Message, settings: search.Settings, ro
       :problem(problem) => match rows.answer_for(problem) {
         none => @notices.push(Notice { submission, place: finding.place, problem })
         some(:set_aside) => @set_aside_count += 1
-        some(:receipts(_)) => {
-          listed =
-            rows.receipts_for(problem).filter(receipt => not texts.give(receipt, finding.beside))
-          @claims.append(listed.map(receipt => Claim {
-            submission,
-            place: finding.place,
-            receipt,
-            is_entered: true,
-          }))
-        }
+        some(:receipts(_)) => @claims.append(listed[at].map(receipt => Claim {
+          submission,
+          place: finding.place,
+          receipt,
+          is_entered: true,
+        }))
       }
     }
   }
+
+  proof rows_keep_read_receipts(findings, findings, submission, rows)
 }
 
 // Returns a group for each receipt that was claimed more than once.

@@ -21,44 +21,100 @@ pub fn Entered.new() -> Entered { Entered {} }
 
 // Returns none if no row has the problem's code, or it has no code.
 pub fn Entered.answer_for(self, problem: Problem) -> read Answer? {
+  // Only an item is ever answered, and only by the rows with its own code.
+  claim match problem {
+    :rejected(_, own, _) | :no_receipt(own) | :unread_file(_, own) => result == @answers.get(own)
+    :too_deep(_) | :damaged(_) => result is none
+  }
+
   @answers.get(try problem.code())
 }
 
-// The receipts that take a problem's place. A passage takes its rows just once.
-pub fn Entered.receipts_for(self, problem: Problem) -> [Receipt] {
+// The receipts that are entered for a finding. A passage takes its rows just once.
+fn Entered.receipts_for(self, finding: Finding) -> [Receipt] {
+  claim if finding.outcome is :problem(problem)
+      and problem is not :rejected(_, _, false)
+      and @answer_for(problem) is some(:receipts(receipts)) {
+    result == receipts
+  } else {
+    result.is_empty()
+  }
+
+  :problem(problem) = finding.outcome else return []
   if problem.continues_passage() { return [] }
   if @answer_for(problem) is some(:receipts(receipts)) { receipts } else { [] }
 }
 
-fn Entered.given_by(self, finding: Finding) -> List<Receipt> {
-  match finding.outcome {
-    :receipt(found) => [found]
-    :problem(problem) => copy @receipts_for(problem)
+// Whether one of `findings` is a receipt with this identity, or is entered as one.
+spec fn Entered.is_given(self, identity: Identity, findings: [Finding]) -> Bool {
+  any finding in findings {
+    (finding.outcome is :receipt(found) and found.identity() == identity)
+      or any other in @receipts_for(finding) { other.identity() == identity }
   }
 }
 
-// What a submission's texts give, read or entered. It only has those that are beside an entered
-// receipt, and has each once, since a message may have many files.
-pub type Texts { identities: Map<OwnText, Set<Identity>> }
+spec fn findings_of(text: OwnText, all: [Finding]) -> [Finding] {
+  if text.start <= text.end <= all.size { all[text.start..text.end] } else { [] }
+}
 
-pub fn Entered.texts_in(self, findings: [Finding]) -> Texts {
-  var identities = Map<OwnText, Set<Identity>>()
-  for finding in findings {
-    if finding.beside is some(text)
-        and finding.outcome is :problem(problem)
-        and not @receipts_for(problem).is_empty()
-        and not identities.has(text) {
-      given = findings[text.start..text.end].flat_map(own => @given_by(own))
-      identities[text] = Set.of(given.map(found => found.identity()))
+// The entered receipts that should be listed for a finding, which is one of `all` in a submission.
+pub spec fn Entered.due_for(self, finding: Finding, all: [Finding]) -> [Receipt] {
+  text = finding.beside else return @receipts_for(finding)
+  @receipts_for(finding).filter(found => not @is_given(found.identity(), findings_of(text, all)))
+}
+
+spec fn Entered.are_identities_in(self, given: Set<Identity>, findings: [Finding]) -> Bool {
+  every identity: Identity { given.has(identity) == @is_given(identity, findings) }
+}
+
+fn Entered.identities_in(self, findings: [Finding]) -> Set<Identity> {
+  claim @are_identities_in(result, findings)
+
+  var identities = Set<Identity>()
+  for at, finding in findings {
+    invariant @are_identities_in(identities, findings[..at])
+
+    match finding.outcome {
+      :receipt(found) => identities.add(found.identity())
+      :problem(_) => identities.extend(@receipts_for(finding).map(found => found.identity()))
     }
   }
 
-  Texts { identities }
+  identities
 }
 
-// Whether a file's entered receipt is also in the text that it's `beside`. Shops often send both.
-pub fn Texts.give(self, found: Receipt, beside: OwnText?) -> Bool {
-  beside is some(text) and @identities[text].has(found.identity())
+// Returns the entered receipts to list in place of each of a submission's findings. A file's
+// receipt is left out if the text that it's beside gives it too, since shops often send both.
+pub fn Entered.listed_for(self, findings: [Finding]) -> List<List<Receipt>> {
+  claim result.size == findings.size
+  claim every at, finding in findings { result[at] == @due_for(finding, findings) }
+
+  // Each text is gone through just once, since a message may have many files.
+  var listed = List<List<Receipt>>(), texts = Map<OwnText, Set<Identity>>()
+  for at, finding in findings {
+    invariant listed.size == at
+    invariant every done in 0..at { listed[done] == @due_for(findings[done], findings) }
+    invariant every text, given in texts { @are_identities_in(given, findings_of(text, findings)) }
+
+    receipts = @receipts_for(finding)
+    if finding.beside is some(text) and not receipts.is_empty() {
+      if not texts.has(text) { texts[text] = @identities_in(findings[text.start..text.end]) }
+      given = texts[text]
+      spec own = findings_of(text, findings)
+      var kept = List<Receipt>()
+      for index, found in receipts {
+        invariant kept == receipts[..index].filter(done => not @is_given(done.identity(), own))
+
+        if not given.has(found.identity()) { kept.push(found) }
+      }
+
+      listed.push(kept)
+    } else {
+      listed.push(copy receipts)
+    }
+  }
+
+  listed
 }
 
 pub const header: List<Text> = ["code", "vendor", "date", "total", "number"]

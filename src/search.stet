@@ -299,7 +299,7 @@ spec fn is_owed_for_attached(
 
   place = place_of(part, number, outer)
   if outer_depth >= settings.max_depth {
-    finding.place == place and finding.outcome == :problem(:too_deep(settings.max_depth))
+    finding == Finding { place, outcome: :problem(:too_deep(settings.max_depth)) }
   } else if parsed_message(part) is some(message) {
     is_owed(finding, message, place, outer_depth + 1, settings)
   } else {
