@@ -1,6 +1,6 @@
 # Forwarded Receipt Deduplicator
 
-Reads a mailbox of expense claims, finds the receipts in it however deeply they were forwarded, and flags any that were claimed twice. It only reads the mailbox.
+Reads a mailbox of expense claims, finds the receipts in it however deeply they were forwarded, and flags any that were claimed twice. What it can't read, a clerk can type in once. It never writes to a file.
 
     stet build                        # writes tmp/main
     tmp/main example/claims.mbox
@@ -33,12 +33,13 @@ The mailbox is an mbox file, or `-` for standard input.
 |-|-|
 | `--max-depth N` | Search attached messages down to N levels (0 to 10,000, and 100 by default). A deeper one is reported. |
 | `--day-first` | Read 03/04/2027 as 3 April, and not as March 4. |
+| `--entered FILE` | Count the receipts that are typed into a CSV file, as below. |
 
 | Exit code | |
 |-|-|
 | 0 | There's nothing to flag. |
 | 1 | There are duplicates. |
-| 2 | An option is wrong, the mailbox can't be read, or the report can't be written. |
+| 2 | An option is wrong, the mailbox or the entered file can't be read, the entered file has a bad line, or the report can't be written. |
 | 3 | There are no duplicates, but something has to be checked by hand. |
 
 ## What counts as a receipt
@@ -51,9 +52,38 @@ Plain text or HTML that gives all four of these under English labels, in a messa
 | Total | `Total`, `Total incl. tax`, `Grand total`, `Amount paid` | `12.5`, `$1,234.50`, `1.234,50 EUR` |
 | Number | `Receipt #`, `Invoice no.`, `Order ID` | `R-1001`, which is the same as `r1001` |
 
-PDFs and photos aren't read. Such attachments are listed to check by hand, along with incomplete or unclear receipts, damaged mail and messages that have no receipt. So is a pasted picture of 20,000 bytes or more. Only the receipts in the table are compared for duplicates.
+PDFs and photos aren't read. Such attachments are listed to check by hand, along with incomplete or unclear receipts, damaged mail and messages that have no receipt. So is a pasted picture of 20,000 bytes or more. Only the receipts in the table, read or entered, are compared for duplicates.
 
 A receipt that has the same number as a higher row, and differs from it only in vendor, only in date or only in total, may be a copy that was misread. Unless it's flagged as a duplicate, it's listed to check too, as in `#2 is like #1, but for its total`.
+
+## Entering what can't be read
+An *item* is a `receipt rejected`, `can't read` or `no receipt found` entry on the hand list. Its line ends with a code, such as `[xb3c84093e283]` above. If a higher entry has that code, the line goes on with `same as in message 1`, and one row will do for both.
+
+Look at the mail, and type the code and the receipt into a spreadsheet. Save that as UTF-8 CSV, like example/entered.csv:
+
+    code,vendor,date,total,number
+    xb3c84093e283,Fuel Stop,2027-01-06,40.13,5512
+
+Then run it again:
+
+    tmp/main --entered example/entered.csv example/claims.mbox
+
+Every item with that code leaves the hand list. The receipt takes its place, with its employee, time and chain, and is compared like any other:
+
+    #  Message  Employee         Vendor       Date        Total  Number  Flag
+    1        1  ann@example.com  Corner Cafe  2027-01-04  12.50  R-1001  original
+    2        2  bob@example.com  CORNER CAFE  2027-01-04  12.50  R1001   DUPLICATE of #1
+    3        2  bob@example.com  City Cabs    2027-01-06  31.00  77
+    4        3  cy@example.com   Fuel Stop    2027-01-06  40.13  5512    entered
+    ...
+    3 messages, 4 receipts, 1 duplicate, 0 to check by hand
+
+- **Dates and totals** are read as in a receipt, and `--day-first` applies.
+- **Several receipts** in one file or passage take a row each, with the same code.
+- **Not a receipt.** A row such as `xfa81ead36757,none,,,` sets its items aside. The summary counts them, as in `, 2 set aside`, and they don't affect the exit code. Damage, messages that are too deep and near matches have no code, and can't be set aside.
+- **Text and PDF.** A file's entered receipt isn't listed if the message that it's directly attached to gives the same one in its own text or inline forwards.
+- **Old rows** whose code no item has do nothing, so one file serves for months.
+- **A bad line** stops the run, and the first is named. That's a wrong header, broken CSV, the wrong number of cells, a malformed code, a missing field, a date or total that can't be read, a receipt that's repeated for its code, or a code with both `none` and a receipt.
 
 ## Limits
 These come with no warning.
@@ -63,6 +93,8 @@ These come with no warning.
 - **Amounts and dates.** `12,505` is read as 12505.00, and `03/04/2027` as March 4 unless `--day-first` is given.
 - **Pictures.** A pasted one of under 20,000 bytes is taken for a logo. One that's linked from the web, or written into the HTML as a `data:` address, isn't noticed.
 - **Versions.** If a text's plain and HTML versions disagree, only one counts, even if the other would be rejected. Style sheets aren't applied, so text that one hides is read.
+- **Codes.** A code stands for a rejected receipt's passage's words, or else for a file's or a message's bytes. Identical words share a code, even if they're from different purchases, as a bare "Total: 5.00" may be. One row then lists them all as copies of one receipt. Changed words or bytes get a new code, so a second scan, or a note typed against a receipt, needs its own row.
+- **Rows.** They're trusted, and not checked against the mail. If some of a passage's receipts were read, enter only the rejected ones, or the others will be flagged as duplicates. A spreadsheet may drop a number's leading zeros unless that column is text.
 - **Senders and times.** From and Resent-From aren't authenticated, and the mail server's clock is trusted.
 
 Chains that are thousands deep are costly. 10,000 nested .eml files can take 6 GB of memory, and 3,000 duplicates in one chain of inline forwards print 160 MB.
@@ -81,14 +113,22 @@ These start from the value that was found beside a label. That it's the right va
 - A receipt's year is from 2000 to 2099. The rest of reading a date is only tested.
 
 **Duplicates**
-- All that the search finds in a submission is kept, once, under that submission's employee and time. Those come from its outermost header and separator line alone. Reading them from there is only tested.
+- All that the search finds in a submission is kept, once, unless a row takes its place. It's kept under that submission's employee and time. Those come from its outermost header and separator line alone. Reading them from there is only tested.
 - Of the receipts that were kept, any two with the same identity are in a group together. Whatever is flagged has the same identity as its original. No receipt has two originals, and no copy is flagged twice.
-- A group's original is the first to arrive. A tie goes to the one that was sent first, and then to the first in the mailbox.
+- A group's original is the first to arrive, whether it was read or entered. A tie goes to the one that was sent first, and then to the first in the mailbox.
 - Two receipts have the same identity exactly when their dates, totals, normalized vendors and normalized numbers are equal. The normalizing itself is only tested.
+
+**Entered receipts**
+
+These start from the rows as they were read, and the codes that the search gave. Reading the file and working out the codes are only tested.
+- Every item is kept to check by hand unless a row has its code. Damage and messages that are too deep are kept whatever the rows say.
+- No row removes a receipt that was read from the mail, or changes it.
+- An item's rows give their receipts in its place, in order, with its employee, time and chain. An item that's set aside gives none, and is counted.
+- Those receipts are left out in just two cases: the item is a rejected receipt that isn't its passage's first, or it's in a file and its message's text gives the same receipt. Telling which is a passage's first, and which text a file belongs to, are only tested.
 
 **Near matches and the exit code**
 - A receipt is a near match exactly when it isn't flagged as a duplicate and is like a higher row. It's one just once, in the table's order, and names the highest such row and the field that differs.
-- Two receipts in the table that differ only in vendor, only in date or only in total are never in a group together, and the result is never all clear. Nor is it if the search found anything to check, such as a rejected receipt. Printing those, and exiting with that result's code, are only tested.
+- Two receipts in the table that differ only in vendor, only in date or only in total are never in a group together, and the result is never all clear. Nor is it if anything was kept to check, such as a rejected receipt with no row. Printing those, and exiting with that result's code, are only tested.
 
 The proofs are about runs that finish, and assume the claims of Stet's libraries.
 
@@ -98,6 +138,7 @@ Everything else, including splitting the mailbox into messages and writing the r
 - **That a receipt is read as the clerk sees it.** Generated tables, hidden HTML, menus, links and pictures leave its fields alone. A total that's written oddly, cut short or garbled is either read rightly or listed to check. A lesser label doesn't count beside a larger, unknown Total, and two receipts for different totals that each lack up to one other field aren't listed as one.
 - **Who submitted a claim and when.** Generated Received fields have fractions of a second and nested comments. Redirected mail is tested by examples.
 - **The report.** Its rows, employees, flags, near matches, chains and counts are read back from generated mailboxes, and compared with a plain model.
-- **Size.** The built program is run on 100,000 messages, on 90,000 receipts that share a number and on a chain of 10,000 forwards.
+- **Codes and rows.** Generated claims have rejected receipts, files and attached messages. Their codes, `same as` remarks, entered flags and counts are compared with a plain model. Bad files are tested by examples.
+- **Size.** The built program is run on 100,000 messages, on 100,000 items and rows, on 90,000 receipts that share a number and on a chain of 10,000 forwards.
 
 All of that mail is made up. None came from a real mail program.

@@ -22,5 +22,12 @@ diff "$example/report.txt" out
 expect_exit 3 "$PROGRAM" --max-depth 0 claims.mbox
 [ "$(grep -c 'deeper than --max-depth 0' out)" = 3 ]
 
+# The round trip in README.md.
+cp "$example/entered.csv" .
+expect_exit 1 "$PROGRAM" --entered entered.csv claims.mbox
+grep -qx '4        3  cy@example.com   Fuel Stop    2027-01-06  40.13  5512    entered' out
+grep -qx '3 messages, 4 receipts, 1 duplicate, 0 to check by hand' out
+cmp "$example/entered.csv" entered.csv
+
 expect_exit 2 "$PROGRAM" missing.mbox
 [ ! -c /dev/full ] || expect_exit 2 sh -c '"$PROGRAM" claims.mbox > /dev/full'
