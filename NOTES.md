@@ -1,19 +1,22 @@
 # Notes
 
 ## Open questions
-None.
+- With `--since`, should a recent copy of an older receipt be flagged? The ticket says that older submissions' "duplicates are no longer reported", which could cover it. But then it would be paid twice, against rule 1. So it's flagged, its group names the older original, and the run exits with 1.
+- With `--since`, what of a recent receipt that's like an older one *below* it, as in a mailbox that's sorted newest first? The full report's entry is the older one's, and leaves the hand list. To keep rule 7, the recent one gets an entry in its place.
 
 ## Rules that must always hold
-1. A receipt that's claimed twice is flagged, and two different receipts are never flagged as one.
+1. A receipt that's claimed twice is flagged, and two different receipts are never flagged as one. With `--since`, a copy is flagged only if it's recent, however old its original is.
 2. A receipt's identity is its normalized vendor, date, total and number. Who forwarded it, under what subject and how deeply make no difference.
 3. A total is read to the exact cent. One with more than two decimals is rejected, never rounded.
-4. The original in each group of duplicates is its earliest submission, whether read or entered.
-5. Every attached message is searched down to the depth limit, and one that's deeper is reported.
+4. The original in each group of duplicates is its earliest submission, whether read or entered, recent or older.
+5. Every attached message is searched down to the depth limit, and one that's deeper is reported, unless its submission is older.
 6. A receipt is credited to the employee who sent it to the claims mailbox, and not to anyone further down its chain.
-7. Two listed receipts that differ only in vendor, only in date or only in total never leave the report all clear, and are never flagged as duplicates of each other.
-8. Every item (a `receipt rejected`, `can't read` or `no receipt found` entry) is on the hand list unless a row of the entered file has its code. Of a text's versions, that means the one that counts.
+7. Two listed receipts that differ only in vendor, only in date or only in total never leave the report all clear, and are never flagged as duplicates of each other. With `--since`, they're the full report's receipts, and may leave it all clear only if both are older.
+8. Every item (a `receipt rejected`, `can't read` or `no receipt found` entry) is on the hand list unless a row of the entered file has its code, or its submission is older. Of a text's versions, that means the one that counts.
 9. If a passage would give one receipt, but can be cut in two with a total and at least two other fields on each side, it's rejected when the sides' best totals differ. That doesn't cover a passage that gives several receipts.
 10. No row removes a receipt that was read from the mail, or changes its four fields.
+11. Every receipt that a recent submission has in the full report is in the table, with the same number.
+12. Without `--since`, or when no submission is older, the report is the full one, and so is the exit code.
 
 ## Other rules
 **Submissions**
@@ -71,3 +74,10 @@ None.
 - A receipt that's in one submission twice is flagged, and so is one that a follow-up quotes. The exception is a file's entered receipt that its message's text gives too.
 - A receipt is like another if they have the same normalized number, and differ in exactly one of normalized vendor, date and total. One that isn't marked DUPLICATE, and is like a higher row of the table, goes on the hand list once, naming the highest such row. These near matches come last, in the table's order, and count toward the summary and the exit code.
 - A cell of the table is cut short at 100 columns. The whole value is still compared.
+
+**Recent claims**
+- With `--since DATE`, a submission is *older* if its time is before 00:00:00 UTC on DATE. Every other one is *recent*, undated ones included. The *full report* is the one without `--since`.
+- A group is shown if it has a recent duplicate. It lists its original and its recent duplicates, and its title counts all the copies, older ones included.
+- A recent entry on the hand list reads as it does in the full report, so `is like` may name an older row, and `same as` an older message.
+- A recent receipt that isn't marked DUPLICATE, and is like no higher row, goes on the hand list if it's like a lower row that's older. It names the highest such row.
+- DATE's year needn't be from 2000 to 2099.
