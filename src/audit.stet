@@ -1,5 +1,6 @@
 // Collects what each submission holds, and groups the receipts that were claimed more than once.
 
+import time
 import unicode
 import zone
 import extra/mbox
@@ -17,15 +18,27 @@ pub data Submission { number: Size, employee: Text, timing: Timing }
 pub data Claim { submission: Frozen<Submission>, place: Place, receipt: Receipt, is_entered: Bool }
 pub data Notice { submission: Frozen<Submission>, place: Place, problem: search.Problem }
 
-// Both lists are in the mailbox's order.
+// Both lists are in the mailbox's order. They include what older submissions hold, since that
+// decides the rows' numbers, and a recent claim may repeat it.
 pub type Audit {
+  pub readonly since: time.Date?,
   pub readonly message_count: Size = 0,
+  pub readonly older_count: Size = 0,
   pub readonly claims: List<Claim> = [],
   pub readonly notices: List<Notice> = [],
-  pub readonly set_aside_count: Size = 0,
+  pub readonly set_aside_count: Size = 0,  // only those in recent submissions
 }
 
-pub fn Audit.new() -> Audit { Audit {} }
+pub fn Audit.new(since: time.Date? = none) -> Audit { Audit { since } }
+
+// An undated submission is recent, and so is every one if there's no `since`.
+pub fn Submission.is_recent(self, since: time.Date?) -> Bool {
+  date = since else return true
+  arrived = @timing.arrived else return true
+  arrived >= date.start_of_day()
+}
+
+pub fn Audit.is_recent_row(self, at: Size) -> Bool { @claims[at].submission.is_recent(@since) }
 
 const digits = ascii_set("0123456789")
 
@@ -178,8 +191,16 @@ pub fn Audit.add(edit self, message: mbox.Message, settings: search.Settings, ro
 
   claim @claims == old @claims + receipts_in(found, found, credited, rows)
   claim @notices == old @notices + problems_in(found, credited, rows)
-  claim @set_aside_count
-    == old @set_aside_count + found.count(finding => is_set_aside(finding, rows))
+
+  // An older submission is counted, and what it has set aside isn't.
+  claim @since == old @since
+  claim if credited.is_recent(@since) {
+    @older_count == old @older_count
+      and @set_aside_count
+        == old @set_aside_count + found.count(finding => is_set_aside(finding, rows))
+  } else {
+    @older_count == old @older_count + 1 and @set_aside_count == old @set_aside_count
+  }
 
   // Whatever the rows are, they don't remove or change a receipt that was read from the mail.
   claim @claims.filter(kept => not kept.is_entered)
@@ -190,6 +211,9 @@ pub fn Audit.add(edit self, message: mbox.Message, settings: search.Settings, ro
   @message_count += 1
   timing = timing_of(message, headers)
   submission = Frozen.of(Submission { number: @message_count, employee: heading.sender, timing })
+  is_recent = submission.is_recent(@since)
+  if not is_recent { @older_count += 1 }
+
   place = Place.submitted(heading)
   findings = search.search(message.bytes, place, settings) + cut_short(message, place)
   listed = rows.listed_for(findings)
@@ -197,14 +221,15 @@ pub fn Audit.add(edit self, message: mbox.Message, settings: search.Settings, ro
     invariant @claims == old @claims + receipts_in(findings[..at], findings, submission, rows)
     invariant @notices == old @notices + problems_in(findings[..at], submission, rows)
     invariant @set_aside_count
-      == old @set_aside_count + findings[..at].count(done => is_set_aside(done, rows))
+      == old @set_aside_count
+        + if is_recent { findings[..at].count(done => is_set_aside(done, rows)) } else { 0 }
 
     match finding.outcome {
       :receipt(receipt) =>
         @claims.push(Claim { submission, place: finding.place, receipt, is_entered: false })
       :problem(problem) => match rows.answer_for(problem) {
         none => @notices.push(Notice { submission, place: finding.place, problem })
-        some(:set_aside) => @set_aside_count += 1
+        some(:set_aside) => if is_recent { @set_aside_count += 1 }
         some(:receipts(_)) => @claims.append(listed[at].map(receipt => Claim {
           submission,
           place: finding.place,

@@ -1,14 +1,16 @@
-// receipts [--max-depth N] [--day-first] [--entered FILE] MAILBOX
+// receipts [--max-depth N] [--day-first] [--entered FILE] [--since DATE] MAILBOX
 
 import cli
 import io
 import system
+import time
 import extra/mbox
 import ./audit { Audit }
-import ./duplicates { Group, is_member }
+import ./duplicates { is_member }
 import ./entered { Entered }
-import ./near_matches { NearMatch, are_alike }
+import ./near_matches { are_alike }
 import ./place { Heading, Place }
+import ./recent { Recent }
 import ./report
 import ./search
 
@@ -20,10 +22,14 @@ data Options {
   max_depth: search.Depth = 100,  // search attached messages down to N levels
   day_first: Bool,                // read 03/04/2027 as 3 April
   entered: cli.File?,             // a CSV file of the receipts that were typed in, by their codes
+  since: time.Date?,              // show only claims submitted from DATE on (YYYY-MM-DD, UTC)
 }
 
 Options is cli.Cli {
-  mailbox as "MAILBOX", max_depth as "--max-depth N", entered as "--entered FILE"
+  mailbox as "MAILBOX",
+  max_depth as "--max-depth N",
+  entered as "--entered FILE",
+  since as "--since DATE"
 }
 
 table Exit         | code: u8 {
@@ -41,8 +47,8 @@ fn is_only_folder_data(message: mbox.Message, settings: search.Settings) -> Bool
       .all(finding => finding.outcome is :problem(:no_receipt(_)))
 }
 
-fn read_mailbox(path: Path?, settings: search.Settings, rows: Entered) -> Audit {
-  var input = io.reader_or_stdin(path), reader = mbox.Reader.new(), result = Audit.new()
+fn read_mailbox(path: Path?, settings: search.Settings, rows: Entered, since: time.Date?) -> Audit {
+  var input = io.reader_or_stdin(path), reader = mbox.Reader.new(), result = Audit.new(since)
   reader.max_message_bytes = system.no_limit
 
   // A sender could set Content-Length so that the next claim is read as part of theirs.
@@ -61,15 +67,19 @@ fn read_mailbox(path: Path?, settings: search.Settings, rows: Entered) -> Audit 
   result
 }
 
-fn exit_for(audited: Audit, groups: [Group], near: [NearMatch]) -> Exit {
-  claim if not audited.notices.is_empty() { result is not :all_clear }
+fn exit_for(shown: Recent) -> Exit {
+  if not shown.groups.is_empty() { return :found_duplicates }
+  if shown.to_check_count() == 0 { :all_clear } else { :needs_checking }
+}
 
-  if not groups.is_empty() { return :found_duplicates }
-  if audited.notices.is_empty() and near.is_empty() { :all_clear } else { :needs_checking }
+pub proof fn recent_problems_are_noticed(audited: Audit) {
+  claim if any notice in audited.notices { notice.submission.is_recent(audited.since) } {
+    exit_for(recent.select(audited)) is not :all_clear
+  }
 }
 
 // Two receipts that differ only in vendor, only in date or only in total never leave the report all
-// clear, and are never in a group together.
+// clear if the lower one is recent, and are never in a group together.
 pub proof fn alike_receipts_are_noticed(audited: Audit, upper: Size, lower: Size) {
   require upper < lower < audited.claims.size
   require are_alike(
@@ -77,8 +87,7 @@ pub proof fn alike_receipts_are_noticed(audited: Audit, upper: Size, lower: Size
     audited.claims[lower].receipt.identity(),
   )
 
-  claim exit_for(audited, audited.groups(), audited.near_matches(audited.groups()))
-    is not :all_clear
+  claim if audited.is_recent_row(lower) { exit_for(recent.select(audited)) is not :all_clear }
   claim every group in audited.groups() {
     not (is_member(group, upper) and is_member(group, lower))
   }
@@ -103,7 +112,7 @@ fn main() -> u8 {
     }
   }
 
-  result = read_mailbox(options.mailbox.path(), settings, rows) catch e {
+  result = read_mailbox(options.mailbox.path(), settings, rows, options.since) catch e {
     reason: LogLine = match e {
       io.Error(cause) => "{cause.reason}"
       mbox.FormatError(_) => "this isn't an mbox file, since it doesn't begin with a From line"
@@ -113,11 +122,10 @@ fn main() -> u8 {
     return io.report(Exit.error.code, "receipts: {options.mailbox}: {reason}")
   }
 
-  groups = result.groups()
-  near = result.near_matches(groups)
-  io.with_stdout(add => report.write(result, groups, near, add)) catch e {
+  shown = recent.select(result)
+  io.with_stdout(add => report.write(result, shown, add)) catch e {
     return io.report(Exit.error.code, "receipts: the report is incomplete: {e}")
   }
 
-  exit_for(result, groups, near).code
+  exit_for(shown).code
 }

@@ -881,3 +881,255 @@ test "the report agrees with a plain model of codes and rows" (claims: Claims, d
       == if duplicate_count > 0 { 1 } else if tags.is_empty() { 0 } else { 3 }
   })
 }
+
+// `stored` is the time on the separator line.
+fn claim_at(stored: Str, name: Str, subject: Str, part: Str) -> Text {
+  "From {name}@example.com {stored}\n{mail("{name}@example.com", subject, part)}\n"
+}
+
+fn plain(body: Str) -> Text { "Content-Type: text/plain\n\n{body}" }
+
+fn receipt_part(vendor: Str, date: Str, number: Str, total: Str) -> Text {
+  plain("Vendor: {vendor}\nDate: {date}\nReceipt number: {number}\nTotal: {total}\n")
+}
+
+fn lunch(total: Str = "12.50") -> Text {
+  receipt_part("Corner Cafe", "2027-01-04", "R-1001", total)
+}
+
+fn cab() -> Text { receipt_part("City Cabs", "2027-02-02", "77", "31.00") }
+
+fn hotel() -> Text {
+  receipt_part("The Grand Station Hotel", "2027-01-11", "99812", "412.18")
+}
+
+const note = "See you on Friday.\n"
+
+fn below_note(part: Str) -> Text { sample_mail.multipart([plain(note), part]) }
+
+fn pdf_below_note(number: Int) -> Text {
+  below_note(sample_mail.base64_part(`application/pdf; name="r.pdf"`, "%PDF {number}\n"))
+}
+
+fn january_lunches(second_total: Str = "12.50") -> Text {
+  claim_at("Tue Jan  5 09:00:00 2027", "ann", "Lunch", lunch())
+    + claim_at("Wed Jan  6 09:00:00 2027", "bob", "Lunch", lunch(second_total))
+}
+
+fn run_since_february(input: Str) -> CommandResult {
+  run_command("--since 2027-02-01 -", input: input)
+}
+
+test "older receipts, duplicates and entries are left out, and the rest keep their numbers"
+    with scenarios {
+  fuel = receipt_part("Fuel Stop", "2027-01-06", "8", "40.125")
+  stay = below_note(sample_mail.attached(mail("till@shop.example", "Your receipt", hotel())))
+  input = january_lunches()
+    + claim_at("Thu Jan  7 09:00:00 2027", "cy", "Fuel", fuel)
+    + claim_at("Tue Jan 12 09:00:00 2027", "dee", "Hotel", stay)
+    + claim_at("Wed Feb  3 09:00:00 2027", "ann", "Cab", cab())
+  with_tool(() => {
+    expect run_command("--since 2027-02-01 --max-depth 0 -", input: input) == CommandResult {
+      stdout: """
+        #  Message  Employee         Vendor     Date        Total  Number  Flag
+        3        5  ann@example.com  City Cabs  2027-02-02  31.00  77
+
+        1 message, 1 receipt, 0 duplicates, 0 to check by hand, 4 older messages
+
+        """,
+    }
+  })
+}
+
+test "a duplicate among the recent claims is reported" with scenarios {
+  again = below_note(sample_mail.attached(mail("ann@example.com", "Cab", cab())))
+  input = claim_at("Tue Jan 12 09:00:00 2027", "dee", "Hotel", hotel())
+    + claim_at("Wed Feb  3 09:00:00 2027", "ann", "Cab", cab())
+    + claim_at("Thu Feb  4 09:00:00 2027", "bob", "Fwd: Cab", again)
+  with_tool(() => {
+    expect run_since_february(input) == CommandResult {
+      exit_code: 1,
+      stdout: """
+        #  Message  Employee         Vendor     Date        Total  Number  Flag
+        2        2  ann@example.com  City Cabs  2027-02-02  31.00  77      original
+        3        3  bob@example.com  City Cabs  2027-02-02  31.00  77      DUPLICATE of #2
+
+        Claimed 2 times: City Cabs, 2027-02-02, 31.00, number 77
+          original #2: message 2, 2027-02-03 09:00:00 UTC
+            submitted by ann@example.com, "Cab"
+          duplicate #3: message 3, 2027-02-04 09:00:00 UTC
+            submitted by bob@example.com, "Fwd: Cab"
+            > attachment 1: message from ann@example.com, "Cab"
+
+        2 messages, 2 receipts, 1 duplicate, 0 to check by hand, 1 older message
+
+        """,
+    }
+  })
+}
+
+test "a submission is recent from midnight UTC, or if it's undated" with scenarios {
+  deli = "Received: by mx; Sun, 31 Jan 2027 20:30:00 -0500\n"
+    + receipt_part("Deli", "2027-01-30", "5", "9.00")
+  stay = "Received: by mx; Mon, 1 Feb 2027 08:00:00 +0900\n" + hotel()
+  parking = receipt_part("Parking Co", "2026-12-20", "31", "15.00")
+  input = claim_at("Mon Feb  1 00:00:00 2027", "ann", "Midnight", lunch())
+    + claim_at("Sun Jan 31 23:59:59 2027", "bob", "A second before", cab())
+    + claim_at("Sun Jan 31 20:30:00 2027", "cy", "Evening in New York", deli)
+    + claim_at("Mon Feb  1 08:00:00 2027", "dee", "Morning in Tokyo", stay)
+    + claim_at("Thu Jan  1 00:00:00 1970", "eve", "No time", parking)
+  with_tool(() => {
+    expect run_since_february(input) == CommandResult {
+      stdout: """
+        #  Message  Employee         Vendor       Date        Total  Number  Flag
+        1        1  ann@example.com  Corner Cafe  2027-01-04  12.50  R-1001
+        3        3  cy@example.com   Deli         2027-01-30   9.00  5
+        5        5  eve@example.com  Parking Co   2026-12-20  15.00  31
+
+        3 messages, 3 receipts, 0 duplicates, 0 to check by hand, 2 older messages
+
+        """,
+    }
+  })
+}
+
+test "an older entered receipt takes a number, and an older item isn't counted as set aside"
+    with scenarios {
+  rows = """
+    x587baecabe28,none,,,
+    x33dcaa09c8b6,The Grand Station Hotel,2027-01-11,412.18,99812
+    xb6b39434ea82,none,,,
+    xe7e8f9f50b35,City Cabs,2027-02-02,31.00,77
+
+    """
+  input = claim_at("Tue Jan  5 09:00:00 2027", "ann", "Hello", plain(note))
+    + claim_at("Tue Jan 12 09:00:00 2027", "bob", "Hotel", pdf_below_note(0))
+    + claim_at("Tue Feb  2 09:00:00 2027", "cy", "Hello again", plain(note))
+    + claim_at("Wed Feb  3 09:00:00 2027", "dee", "Cab", pdf_below_note(1))
+    + claim_at("Thu Feb  4 09:00:00 2027", "eve", "Parking", pdf_below_note(2))
+  with_tool(() => {
+    expect run_entered(rows, input).stdout.ends_with(", 1 to check by hand, 2 set aside\n")
+    expect run_entered(rows, input, "--since 2027-02-01") == CommandResult {
+      exit_code: 3,
+      stdout: """
+        #  Message  Employee         Vendor     Date        Total  Number  Flag
+        2        4  dee@example.com  City Cabs  2027-02-02  31.00  77      entered
+
+        To check by hand:
+          message 5, 2027-02-04 09:00:00 UTC: not searched: can't read application/pdf [xbc78b992239e]
+            submitted by eve@example.com, "Parking"
+            > attachment 1: file "r.pdf"
+
+        3 messages, 1 receipt, 0 duplicates, 1 to check by hand, 1 set aside, 2 older messages
+
+        """,
+    }
+  })
+}
+
+test "if every submission is older, there's only a summary" with scenarios {
+  with_tool(() => {
+    expect run_since_february(january_lunches(each("14.50", "12.50"))) == CommandResult {
+      stdout: "0 messages, 0 receipts, 0 duplicates, 0 to check by hand, 2 older messages\n",
+    }
+  })
+}
+
+test "if no submission is older, the report is the full one" with scenarios {
+  options = each("--since 2027-01-03 --day-first", "--since 2027-01-05", "--since 1900-01-01", "")
+  with_tool(() => {
+    expect run_command("{options} -", input: january_lunches()) == CommandResult {
+      exit_code: 1,
+      stdout: """
+        #  Message  Employee         Vendor       Date        Total  Number  Flag
+        1        1  ann@example.com  Corner Cafe  2027-01-04  12.50  R-1001  original
+        2        2  bob@example.com  Corner Cafe  2027-01-04  12.50  R-1001  DUPLICATE of #1
+
+        Claimed 2 times: Corner Cafe, 2027-01-04, 12.50, number R-1001
+          original #1: message 1, 2027-01-05 09:00:00 UTC
+            submitted by ann@example.com, "Lunch"
+          duplicate #2: message 2, 2027-01-06 09:00:00 UTC
+            submitted by bob@example.com, "Lunch"
+
+        2 messages, 2 receipts, 1 duplicate, 0 to check by hand
+
+        """,
+    }
+  })
+}
+
+test "--since takes only a real date that's written as 2027-02-01" with scenarios {
+  date = each(
+    "2027-02-30",
+    "2027-02-29",
+    "2027-13-01",
+    "01/02/2027",
+    "2027/02/01",
+    "2027-2-1",
+    "27-02-01",
+    "20270201",
+    "2027-02",
+    "2027-02-01T00:00:00Z",
+    "+2027-02-01",
+    "-2027-02-01",
+    "12027-02-01",
+    "2027-+2-01",
+    "",
+  )
+  with_tool(() => {
+    printed = run_command("{each("", "--day-first")} --since={date} claims.mbox")
+    expect printed.exit_code == 2 and printed.stdout == "" and printed.stderr.contains("--since")
+  })
+}
+
+test "--help describes --since" with scenarios {
+  with_tool(() => { expect run_command("--help").stdout.contains("--since DATE") })
+}
+
+test "a recent copy of an older receipt is still flagged" with scenarios {
+  input = january_lunches() + claim_at("Wed Feb  3 09:00:00 2027", "cy", "Again", lunch())
+  with_tool(() => {
+    expect run_since_february(input) == CommandResult {
+      exit_code: 1,
+      stdout: """
+        #  Message  Employee        Vendor       Date        Total  Number  Flag
+        3        3  cy@example.com  Corner Cafe  2027-01-04  12.50  R-1001  DUPLICATE of #1
+
+        Claimed 3 times: Corner Cafe, 2027-01-04, 12.50, number R-1001
+          original #1: message 1, 2027-01-05 09:00:00 UTC
+            submitted by ann@example.com, "Lunch"
+          duplicate #3: message 3, 2027-02-03 09:00:00 UTC
+            submitted by cy@example.com, "Again"
+
+        1 message, 1 receipt, 1 duplicate, 0 to check by hand, 2 older messages
+
+        """,
+    }
+  })
+}
+
+test "a recent entry still names the older row or message that it resembles" with scenarios {
+  input = january_lunches()
+    + claim_at("Thu Jan  7 09:00:00 2027", "cy", "Parking", pdf_below_note(2))
+    + claim_at("Wed Feb  3 09:00:00 2027", "dee", "Lunch", lunch("14.50"))
+    + claim_at("Thu Feb  4 09:00:00 2027", "eve", "Parking", pdf_below_note(2))
+  with_tool(() => {
+    expect run_since_february(input) == CommandResult {
+      exit_code: 3,
+      stdout: """
+        #  Message  Employee         Vendor       Date        Total  Number  Flag
+        3        4  dee@example.com  Corner Cafe  2027-01-04  14.50  R-1001
+
+        To check by hand:
+          message 5, 2027-02-04 09:00:00 UTC: not searched: can't read application/pdf [xbc78b992239e] same as in message 3
+            submitted by eve@example.com, "Parking"
+            > attachment 1: file "r.pdf"
+          message 4, 2027-02-03 09:00:00 UTC: #3 is like #1, but for its total
+            submitted by dee@example.com, "Lunch"
+
+        2 messages, 1 receipt, 0 duplicates, 2 to check by hand, 3 older messages
+
+        """,
+    }
+  })
+}

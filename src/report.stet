@@ -3,7 +3,7 @@
 import printf
 import unicode
 import zone
-import ./audit { Audit, Claim, Notice, Submission }
+import ./audit { Audit, Claim, Submission }
 import ./code { Code }
 import ./duplicates { Group }
 import ./entered
@@ -11,6 +11,7 @@ import ./money
 import ./near_matches { NearMatch }
 import ./place { Heading, Place, Step }
 import ./receipt_text { Rejection }
+import ./recent { Recent }
 import ./search { Problem }
 
 // One long value would otherwise widen every row of the table.
@@ -78,9 +79,9 @@ fn chain_text(place: Place) -> Text {
   place.steps().map(step => safe_line("    {step_text(step)}")).join("")
 }
 
-fn receipt_table(claims: [Claim], groups: [Group]) -> Text {
+fn receipt_table(claims: [Claim], shown: Recent) -> Text {
   var flags = List.filled(claims.size, List<Text>())
-  for group in groups {
+  for group in shown.groups {
     flags[group.original].push("original")
     for at in group.duplicates { flags[at].push("DUPLICATE of #{group.original + 1}") }
   }
@@ -88,7 +89,8 @@ fn receipt_table(claims: [Claim], groups: [Group]) -> Text {
   var rows: List<List<Text>> = [
     ["#", "Message", "Employee", "Vendor", "Date", "Total", "Number", "Flag"],
   ]
-  for at, found in claims {
+  for at in shown.rows {
+    found = claims[at]
     cells: List<Text> = [
       "{at + 1}",
       "{found.submission.number}",
@@ -126,9 +128,10 @@ fn hand_entry(submission: Submission, place: Place, reason: Str) -> Text {
   safe_line("  {submission_text(submission)}: {reason}") + chain_text(place)
 }
 
-fn write_notices<E>(notices: [Notice], add: fn([u8]) fails E) {
+// An older entry isn't written, but a recent one still says if it's the same.
+fn write_notices<E>(result: Audit, add: fn([u8]) fails E) {
   var first_messages = Map<Code, Size>(), same_as: Size? = none
-  for notice in notices {
+  for notice in result.notices {
     var reason = problem_text(notice.problem)
     if notice.problem.code() is some(item_code) {
       // One passage's rejected receipts aren't repeats of each other.
@@ -139,40 +142,48 @@ fn write_notices<E>(notices: [Notice], add: fn([u8]) fails E) {
       if same_as is some(number) { reason.add(" same as in message {number}") }
     }
 
-    add(hand_entry(notice.submission, notice.place, reason))
+    if notice.submission.is_recent(result.since) {
+      add(hand_entry(notice.submission, notice.place, reason))
+    }
   }
 }
 
-fn summary(result: Audit, groups: [Group], to_check: Int) -> Text {
+fn summary(result: Audit, shown: Recent) -> Text {
   var counts: List<Text> = [
-    result.message_count.with_noun("message", "messages"),
-    result.claims.size.with_noun("receipt", "receipts"),
-    groups.sum(group => group.duplicates.size).with_noun("duplicate", "duplicates"),
-    "{to_check.with_commas()} to check by hand",
+    (result.message_count - result.older_count).with_noun("message", "messages"),
+    shown.rows.size.with_noun("receipt", "receipts"),
+    shown.duplicate_count.with_noun("duplicate", "duplicates"),
+    "{shown.to_check_count().with_commas()} to check by hand",
   ]
   if result.set_aside_count > 0 {
     counts.push("{result.set_aside_count.with_commas()} set aside")
+  }
+
+  if result.older_count > 0 {
+    counts.push(result.older_count.with_noun("older message", "older messages"))
   }
 
   counts.join(", ") + "\n"
 }
 
 // Passes the report to `add`, a piece at a time.
-pub fn write<E>(result: Audit, groups: [Group], alike: [NearMatch], add: fn([u8]) fails E) {
-  if not result.claims.is_empty() { add(receipt_table(result.claims, groups) + "\n") }
+pub fn write<E>(result: Audit, shown: Recent, add: fn([u8]) fails E) {
+  if not shown.rows.is_empty() { add(receipt_table(result.claims, shown) + "\n") }
 
-  for group in groups {
+  for group in shown.groups {
     add(group_title(result.claims, group))
     add(copy_text(result.claims, group.original, "original"))
-    for at in group.duplicates { add(copy_text(result.claims, at, "duplicate")) }
+    for at in group.duplicates {
+      if result.is_recent_row(at) { add(copy_text(result.claims, at, "duplicate")) }
+    }
+
     add("\n")
   }
 
-  to_check = result.notices.size + alike.size
-  if to_check > 0 {
+  if shown.to_check_count() > 0 {
     add("To check by hand:\n")
-    write_notices(result.notices, add)
-    for near in alike {
+    write_notices(result, add)
+    for near in shown.near {
       found = result.claims[near.at]
       add(hand_entry(found.submission, found.place, near_match_text(near)))
     }
@@ -180,5 +191,5 @@ pub fn write<E>(result: Audit, groups: [Group], alike: [NearMatch], add: fn([u8]
     add("\n")
   }
 
-  add(summary(result, groups, to_check))
+  add(summary(result, shown))
 }
