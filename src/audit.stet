@@ -289,26 +289,34 @@ pub spec fn is_flagged(at: Int, groups: [Group]) -> Bool {
   }
 }
 
-// Returns a near match for each receipt that's like one above it, unless `groups` flags it.
+// Returns a near match for each recent receipt that's like a higher or an older one, unless
+// `groups` flags it.
 pub fn Audit.near_matches(self, groups: [Group]) -> List<NearMatch> {
-  // Each names the highest row that it's like, and the one field that differs.
+  // Each names the highest such row that it's like, and the one field that differs.
   claim every near in result {
-    near.like < near.at < @claims.size
+    near.at < @claims.size
+      and near.like < @claims.size
+      and @is_recent_row(near.at)
+      and (near.like < near.at or not @is_recent_row(near.like))
       and not is_flagged(near.at, groups)
       and differ_only_in(
         @claims[near.like].receipt.identity(),
         @claims[near.at].receipt.identity(),
         near.difference,
       )
-      and every higher in 0..near.like {
-        not are_alike(@claims[higher].receipt.identity(), @claims[near.at].receipt.identity())
+      and every other in 0..near.like {
+        if other < near.at or not @is_recent_row(other) {
+          not are_alike(@claims[other].receipt.identity(), @claims[near.at].receipt.identity())
+        }
       }
   }
 
   // None is missed.
   claim every at in 0..@claims.size {
-    every higher in 0..at {
-      if are_alike(@claims[higher].receipt.identity(), @claims[at].receipt.identity()) {
+    every other in 0..@claims.size {
+      if @is_recent_row(at)
+          and (other < at or not @is_recent_row(other))
+          and are_alike(@claims[other].receipt.identity(), @claims[at].receipt.identity()) {
         is_flagged(at, groups) or any near in result { near.at == at }
       }
     }
@@ -321,5 +329,6 @@ pub fn Audit.near_matches(self, groups: [Group]) -> List<NearMatch> {
   near_matches.find(
     @claims.map(found => found.receipt.identity()),
     List.filled_by(@claims.size, at => flagged.has(at)),
+    @claims.map(found => not found.submission.is_recent(@since)),
   )
 }

@@ -79,7 +79,7 @@ pub proof fn recent_problems_are_noticed(audited: Audit) {
 }
 
 // Two receipts that differ only in vendor, only in date or only in total never leave the report all
-// clear if the lower one is recent, and are never in a group together.
+// clear if either is recent, and are never in a group together.
 pub proof fn alike_receipts_are_noticed(audited: Audit, upper: Size, lower: Size) {
   require upper < lower < audited.claims.size
   require are_alike(
@@ -87,7 +87,10 @@ pub proof fn alike_receipts_are_noticed(audited: Audit, upper: Size, lower: Size
     audited.claims[lower].receipt.identity(),
   )
 
-  claim if audited.is_recent_row(lower) { exit_for(recent.select(audited)) is not :all_clear }
+  claim if audited.is_recent_row(upper) or audited.is_recent_row(lower) {
+    exit_for(recent.select(audited)) is not :all_clear
+  }
+
   claim every group in audited.groups() {
     not (is_member(group, upper) and is_member(group, lower))
   }

@@ -1133,3 +1133,23 @@ test "a recent entry still names the older row or message that it resembles" wit
     }
   })
 }
+
+test "a recent receipt that's like an older one below it has to be checked" with scenarios {
+  input = claim_at("Wed Feb  3 09:00:00 2027", "dee", "Lunch", lunch("14.50")) + january_lunches()
+  with_tool(() => {
+    expect run_since_february(input) == CommandResult {
+      exit_code: 3,
+      stdout: """
+        #  Message  Employee         Vendor       Date        Total  Number  Flag
+        1        1  dee@example.com  Corner Cafe  2027-01-04  14.50  R-1001
+
+        To check by hand:
+          message 1, 2027-02-03 09:00:00 UTC: #1 is like #2, but for its total
+            submitted by dee@example.com, "Lunch"
+
+        1 message, 1 receipt, 0 duplicates, 1 to check by hand, 2 older messages
+
+        """,
+    }
+  })
+}

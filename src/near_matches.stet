@@ -1,5 +1,5 @@
-// Finds the receipts that are like one above them, but for one field. A note or a wrapped line can
-// change a field, so these may be copies of one receipt.
+// Finds the receipts that are like a higher or an older one, but for one field. A note or a wrapped
+// line can change a field, so these may be copies of one receipt.
 
 import time
 import ./money
@@ -7,7 +7,7 @@ import ./receipt { Identity }
 
 pub type Difference = vendor | date | total
 
-// The receipt `at` a position is `like` the one at an earlier position.
+// The receipt `at` a position is `like` the one at another.
 pub data NearMatch { at: Size, like: Size, difference: Difference }
 
 pub spec fn differ_only_in(a: Identity, b: Identity, difference: Difference) -> Bool {
@@ -96,21 +96,71 @@ fn first_differing(identities: [Identity], difference: Difference) -> List<Size?
   found
 }
 
-// Whether it names the first receipt that its own is like, and the field that they differ in.
-pub spec fn is_right(near: NearMatch, identities: [Identity]) -> Bool {
-  near.like < near.at < identities.size
-    and differ_only_in(identities[near.like], identities[near.at], near.difference)
-    and every higher in 0..near.like { not are_alike(identities[higher], identities[near.at]) }
+// Returns for each identity the first one that differs only in `difference`, and is either before
+// it or older. An older one counts even if it's lower, since it gets no near match of its own.
+fn first_rival(identities: [Identity], is_older: [Bool], difference: Difference) -> List<Size?> {
+  require is_older.size == identities.size
+
+  claim result.size == identities.size
+  claim every at, found in result {
+    if found is some(like) {
+      like < identities.size
+        and (like < at or is_older[like])
+        and differ_only_in(identities[like], identities[at], difference)
+    }
+  }
+
+  claim every at, found in result {
+    every other in 0..identities.size {
+      if (other < at or is_older[other])
+          and differ_only_in(identities[other], identities[at], difference) {
+        found is some(like) and like <= other
+      }
+    }
+  }
+
+  higher = first_differing(identities, difference)
+  older = List.filled_by(identities.size, at => Size(at)).filter(at => is_older[at])
+  if older.is_empty() { return higher }
+
+  // With the older ones put first, each of them is before every row.
+  after_older = first_differing(older.map(at => identities[at]) + identities, difference)
+  List.filled_by(identities.size, at => {
+    if higher[at] is some(like) { return some(like) }
+    older.get(try after_older[older.size + at])
+  })
 }
 
-// Returns a near match for each receipt that's like one before it, unless it `is_flagged`.
-pub fn find(identities: [Identity], is_flagged: [Bool]) -> List<NearMatch> {
-  require is_flagged.size == identities.size
+// Whether it names the first higher or older receipt that its own is like, and the field that they
+// differ in.
+pub spec fn is_right(near: NearMatch, identities: [Identity], is_older: [Bool]) -> Bool {
+  near.at < identities.size
+    and near.like < identities.size
+    and is_older.size == identities.size
+    and (near.like < near.at or is_older[near.like])
+    and differ_only_in(identities[near.like], identities[near.at], near.difference)
+    and every other in 0..near.like {
+      if other < near.at or is_older[other] {
+        not are_alike(identities[other], identities[near.at])
+      }
+    }
+}
 
-  claim every near in result { is_right(near, identities) and not is_flagged[near.at] }
+// Returns a near match for each receipt that's like a higher or an older one, unless it
+// `is_flagged` or `is_older` itself.
+pub fn find(identities: [Identity], is_flagged: [Bool], is_older: [Bool]) -> List<NearMatch> {
+  require is_flagged.size == identities.size, is_older.size == identities.size
+
+  claim every near in result {
+    is_right(near, identities, is_older) and not is_flagged[near.at] and not is_older[near.at]
+  }
+
   claim every at in 0..identities.size {
-    every higher in 0..at {
-      if are_alike(identities[higher], identities[at]) and not is_flagged[at] {
+    every other in 0..identities.size {
+      if (other < at or is_older[other])
+          and are_alike(identities[other], identities[at])
+          and not is_flagged[at]
+          and not is_older[at] {
         any near in result { near.at == at }
       }
     }
@@ -119,19 +169,23 @@ pub fn find(identities: [Identity], is_flagged: [Bool]) -> List<NearMatch> {
   // They're in order, and no receipt has two.
   claim every i in 1..result.size { result[i - 1].at < result[i].at }
 
-  by_vendor = first_differing(identities, :vendor)
-  by_date = first_differing(identities, :date)
-  by_total = first_differing(identities, :total)
+  by_vendor = first_rival(identities, is_older, :vendor)
+  by_date = first_rival(identities, is_older, :date)
+  by_total = first_rival(identities, is_older, :total)
   var matches = List<NearMatch>()
   for at in 0..identities.size {
     invariant every near in matches {
-      near.at < at and is_right(near, identities) and not is_flagged[near.at]
+      near.at < at
+        and is_right(near, identities, is_older)
+        and not is_flagged[near.at]
+        and not is_older[near.at]
     }
 
-    if is_flagged[at] { continue }
+    if is_flagged[at] or is_older[at] { continue }
 
-    like = min(by_vendor[at] else at, min(by_date[at] else at, by_total[at] else at))
-    if like == at { continue }
+    end = identities.size
+    like = min(by_vendor[at] else end, min(by_date[at] else end, by_total[at] else end))
+    if like == end { continue }
 
     difference: Difference = if by_vendor[at] == some(like) {
       :vendor

@@ -18,26 +18,32 @@ fn Row.differences(self, other: Row) -> List<Difference> {
   differences
 }
 
-test "the near matches are those that comparing every pair finds" (rows: List<Row>) {
+test "the near matches are those that comparing every pair finds" (drawn: List<(Row, Bool)>) {
+  has_since = each(false, true)
+  rows = drawn.map(((row, _)) => row)
+  is_older = drawn.map(((_, is_early)) => has_since and is_early)
   var expected = List<NearMatch>()
   for at, row in rows {
-    if row.is_flagged { continue }
+    if row.is_flagged or is_older[at] { continue }
 
-    for like, higher in rows[..at] {
-      if row.is_other_number == higher.is_other_number and row.differences(higher) is [difference] {
+    for like, other in rows {
+      if like >= at and not is_older[like] { continue }
+
+      if row.is_other_number == other.is_other_number and row.differences(other) is [difference] {
         expected.push(NearMatch { at, like, difference })
         break
       }
     }
   }
 
-  expect find(rows.map(row => row.identity()), rows.map(row => row.is_flagged)) == expected
+  expect find(rows.map(row => row.identity()), rows.map(row => row.is_flagged), is_older)
+    == expected
 }
 
 test "an original below its own copy is like the first row that differs" {
   row = Row { vendor: 0, day: 0, total: 0, is_other_number: false, is_flagged: false }
   rows = [row, Row { ..row, total: 1 }, Row { ..row, total: 2 }, row]
-  expect find(rows.map(listed => listed.identity()), [true, false, false, false]) == [
+  expect find(rows.map(listed => listed.identity()), [true, false, false, false], [false; 4]) == [
     NearMatch { at: 1, like: 0, difference: :total },
     NearMatch { at: 2, like: 0, difference: :total },
     NearMatch { at: 3, like: 1, difference: :total },

@@ -23,7 +23,7 @@ pub fn select(audited: Audit) -> Recent {
     groups: groups.filter(group => group.duplicates.any(at => audited.is_recent_row(at))),
     duplicate_count: groups.sum(group => group.duplicates.count(at => audited.is_recent_row(at))),
     notice_count: audited.notices.count(notice => notice.submission.is_recent(audited.since)),
-    near: audited.near_matches(groups).filter(near => audited.is_recent_row(near.at)),
+    near: audited.near_matches(groups),
   }
 }
 
