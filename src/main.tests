@@ -1153,3 +1153,103 @@ test "a recent receipt that's like an older one below it has to be checked" with
     }
   })
 }
+
+// A row sets the leaflet aside, and enters the scan as a receipt. The photo has no row.
+type Piece = receipt(is_other_number: Bool, total: Few) | leaflet | scan | photo | too_deep
+type Pieces = List<Piece> where 1 <= it.size <= 2
+
+// `day` counts from January 5.
+type Dated { day: Few?, is_last_second: Bool, pieces: Pieces }
+type Year = List<Dated> where it.size <= 6
+
+fn Dated.text(self) -> Text {
+  parts = @pieces.map(piece => match piece {
+    :receipt(is_other_number, total) =>
+      text_part(receipt_body("{Int(is_other_number)}", "1{total}"))
+    :leaflet => sample_mail.base64_part("application/pdf", "leaflet")
+    :scan => sample_mail.base64_part("application/pdf", "scan")
+    :photo => sample_mail.base64_part("image/png", "photo")
+    :too_deep => sample_mail.attached(shop_mail("R1"))
+  })
+
+  clock = if @is_last_second { "23:59:59" } else { "00:00:00" }
+  stored = @day.map(day => "Tue Jan  {5 + day} {clock} 2027") else "Thu Jan  1 00:00:00 1970"
+  claim_at(stored, "ann", "Claim", sample_mail.multipart(parts))
+}
+
+// A report's parts. An entry, or a copy in a group, is its first line and then its chain.
+type Parts { rows: List<List<Text>>, groups: List<(Text, List<Text>)>, entries: List<Text> }
+
+fn parts_of(output: Str) -> Parts {
+  var parts = Parts { rows: [], groups: [], entries: [] }
+  for section in output.split_text("\n\n") {
+    lines = section.replace("\n    ", " / ").lines().map(line => copy line)
+    (title, below) = (lines[0], lines[1..])
+    if title.contains("#  Message") { parts.rows = below.map(line => cells_of(line)) }
+    if title.starts_with("Claimed") { parts.groups.push((title, below)) }
+    if title == "To check by hand:" { parts.entries = below }
+  }
+
+  parts
+}
+
+// The number of the first message that a line names.
+fn message_in(line: Str) -> Int {
+  (line.cut_text("message ").1 else "").cut(',').0.to_int() else panic("no message in {line}")
+}
+
+// The entry for a row that's like a lower, older one. Drawn receipts only differ in two fields.
+fn entry_for_lower(row: [Text], older_rows: [List<Text>]) -> Text? {
+  like = try older_rows.first_where(other => other[6] == row[6] and other[5] != row[5])
+  "#{row[0]} is like #{like[0]}, but for its total"
+}
+
+test "the recent report is the full one without what's older" (year: Year, first_day: Few)
+    with scenarios {
+  is_recent = [false] + year.map(dated => (dated.day else first_day) >= first_day)
+  input = year.map(dated => dated.text()).join("")
+  rows = "{code.of_bytes("leaflet")},none,,,\n{code.of_bytes("scan")},Acme,2027-01-05,10,0\n"
+  with_tool(() => {
+    in_full = run_entered(rows, input, "--max-depth 0")
+    printed = run_entered(rows, input, "--max-depth 0 --since 2027-01-0{5 + first_day}")
+    (full, shown) = (parts_of(in_full.stdout), parts_of(printed.stdout))
+    older_rows =
+      full.rows.filter(row => not is_recent[row[1].to_int() else panic("that's a number")])
+    expect shown.rows == full.rows.filter(row => not older_rows.has(row))
+
+    groups = full.groups.map(((title, copies)) => {
+      (title, copies.filter(line => line.starts_with("  original") or is_recent[message_in(line)]))
+    })
+
+    expect shown.groups == groups.filter(group => group.1.size > 1)
+
+    kept = full.entries.filter(line => is_recent[message_in(line)])
+    duplicates = shown.rows.filter(row => row.any(cell => cell.starts_with("DUPLICATE")))
+    added = shown.rows
+      .filter(
+        row => not duplicates.has(row) and not kept.any(line => line.contains(": #{row[0]} "))
+      )
+      .filter_map(row => entry_for_lower(row, older_rows))
+    expect shown.entries.filter(line => not added.any(entry => line.contains(entry))) == kept
+    expect shown.entries.size == kept.size + added.size
+
+    waiting = year.filter(dated => (dated.day else first_day) >= first_day)
+    set_aside_count = waiting.sum(dated => dated.pieces.count(piece => piece is :leaflet))
+    var counts: List<Text> = [
+      waiting.size.with_noun("message", "messages"),
+      shown.rows.size.with_noun("receipt", "receipts"),
+      duplicates.size.with_noun("duplicate", "duplicates"),
+      "{shown.entries.size} to check by hand",
+    ]
+    if set_aside_count > 0 { counts.push("{set_aside_count} set aside") }
+    if waiting.size < year.size {
+      counts.push((year.size - waiting.size).with_noun("older message", "older messages"))
+    } else {
+      expect printed == in_full
+    }
+
+    expect (printed.stdout.lines().last() else "") == counts.join(", ")
+    expect printed.exit_code
+      == if not duplicates.is_empty() { 1 } else if shown.entries.is_empty() { 0 } else { 3 }
+  })
+}
