@@ -33,6 +33,12 @@ pub fn Audit.new(since: time.Date? = none) -> Audit { Audit { since } }
 
 // An undated submission is recent, and so is every one if there's no `since`.
 pub fn Submission.is_recent(self, since: time.Date?) -> Bool {
+  // It's older exactly when it arrived on an earlier day, in UTC.
+  claim result
+    != (since is some(first)
+      and @timing.arrived is some(at)
+      and at.micros().floor_div(24h.micros()) < first.day_number())
+
   date = since else return true
   arrived = @timing.arrived else return true
   arrived >= date.start_of_day()

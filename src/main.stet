@@ -68,14 +68,25 @@ fn read_mailbox(path: Path?, settings: search.Settings, rows: Entered, since: ti
 }
 
 fn exit_for(shown: Recent) -> Exit {
+  claim (result is :found_duplicates) == not shown.groups.is_empty()
+  claim (result is :all_clear)
+    == (shown.groups.is_empty() and shown.notice_count == 0 and shown.near.is_empty())
+
   if not shown.groups.is_empty() { return :found_duplicates }
   if shown.to_check_count() == 0 { :all_clear } else { :needs_checking }
 }
 
 pub proof fn recent_problems_are_noticed(audited: Audit) {
-  claim if any notice in audited.notices { notice.submission.is_recent(audited.since) } {
-    exit_for(recent.select(audited)) is not :all_clear
-  }
+  require any notice in audited.notices { notice.submission.is_recent(audited.since) }
+
+  claim if recent.select(audited) returns shown { exit_for(shown) is not :all_clear }
+}
+
+pub proof fn older_submissions_alone_are_all_clear(audited: Audit) {
+  require every found in audited.claims { not found.submission.is_recent(audited.since) }
+  require every notice in audited.notices { not notice.submission.is_recent(audited.since) }
+
+  claim if recent.select(audited) returns shown { exit_for(shown) is :all_clear }
 }
 
 // Two receipts that differ only in vendor, only in date or only in total never leave the report all
@@ -88,7 +99,7 @@ pub proof fn alike_receipts_are_noticed(audited: Audit, upper: Size, lower: Size
   )
 
   claim if audited.is_recent_row(upper) or audited.is_recent_row(lower) {
-    exit_for(recent.select(audited)) is not :all_clear
+    if recent.select(audited) returns shown { exit_for(shown) is not :all_clear }
   }
 
   claim every group in audited.groups() {
