@@ -85,3 +85,9 @@ generate 'submit(); print "Content-Type: multipart/mixed; boundary=b\n\n--b"; fo
 expect_report 3 "1 message, 50,000 receipts, 0 duplicates, 100,000 to check by hand"
 enter 'row(NR)'
 expect_report 0 "1 message, 100,000 receipts, 0 duplicates, 0 to check by hand" --entered rows
+
+# Newest first, with --since: a third of the recent receipts are copies of older ones, a third are
+# like older ones, and a third are new.
+generate 'for (i = 0; i < 120000; i++) { print "From ann@x " (i < 60000 ? "Wed Feb  3" : "Thu Jan  7") " 08:00:00 2027"; print "\nVendor: Acme\nDate: 2027-01-05\nReceipt #" (i < 20000 ? "new" : "") i % 60000 "\nTotal: " (i < 40000 ? 2 : 1) "\n" }'
+expect_report 1 "60,000 messages, 60,000 receipts, 20,000 duplicates, 20,000 to check by hand, 60,000 older messages" --since 2027-02-01
+expect_report 0 "0 messages, 0 receipts, 0 duplicates, 0 to check by hand, 120,000 older messages" --since 2027-03-01
