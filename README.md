@@ -34,6 +34,7 @@ The mailbox is an mbox file, or `-` for standard input.
 | `--max-depth N` | Search attached messages down to N levels (0 to 10,000, and 100 by default). A deeper one is reported. |
 | `--day-first` | Read 03/04/2027 as 3 April, and not as March 4. |
 | `--entered FILE` | Count the receipts that are typed into a CSV file, as below. |
+| `--since DATE` | Show only the claims that were submitted from DATE on, as below. It's written as `2027-02-01`, even with `--day-first`. |
 
 | Exit code | |
 |-|-|
@@ -52,7 +53,7 @@ Plain text or HTML that gives all four of these under English labels, in a messa
 | Total | `Total`, `Total incl. tax`, `Grand total`, `Amount paid` | `12.5`, `$1,234.50`, `1.234,50 EUR` |
 | Number | `Receipt #`, `Invoice no.`, `Order ID` | `R-1001`, which is the same as `r1001` |
 
-PDFs and photos aren't read. Such attachments are listed to check by hand, along with incomplete or unclear receipts, damaged mail and messages that have no receipt. So is a pasted picture of 20,000 bytes or more. Only the receipts in the table, read or entered, are compared for duplicates.
+PDFs and photos aren't read. Such attachments are listed to check by hand, along with incomplete or unclear receipts, damaged mail and messages that have no receipt. So is a pasted picture of 20,000 bytes or more. Only the receipts in the table, read or entered, and those that `--since` leaves out of it, are compared for duplicates.
 
 A receipt that has the same number as a higher row, and differs from it only in vendor, only in date or only in total, may be a copy that was misread. Unless it's flagged as a duplicate, it's listed to check too, as in `#2 is like #1, but for its total`.
 
@@ -84,6 +85,24 @@ Every item with that code leaves the hand list. The receipt takes its place, wit
 - **Text and PDF.** A file's entered receipt isn't listed if the message that it's directly attached to gives the same one in its own text or inline forwards.
 - **Old rows** whose code no item has do nothing, so one file serves for months.
 - **A bad line** stops the run, and the first is named. That's a wrong header, broken CSV, the wrong number of cells, a malformed code, a missing field, a date or total that can't be read, a receipt that's repeated for its code, or a code with both `none` and a receipt.
+
+## Showing only the recent claims
+With `--since DATE`, a submission is *older* if its time is before 00:00:00 UTC on DATE. Every other one is *recent*, undated ones included. The date on a receipt plays no part.
+
+    tmp/main --since 2027-01-06 example/claims.mbox
+
+That leaves out message 1:
+
+    #  Message  Employee         Vendor       Date        Total  Number  Flag
+    2        2  bob@example.com  CORNER CAFE  2027-01-04  12.50  R1001   DUPLICATE of #1
+    3        2  bob@example.com  City Cabs    2027-01-06  31.00  77
+    ...
+    2 messages, 2 receipts, 1 duplicate, 1 to check by hand, 1 older message
+
+- **Older submissions** have no rows, no duplicates reported and no entries on the hand list, even if nobody ever checked them. The exit code and the summary's counts cover only recent ones, and the summary ends with how many are older.
+- **Numbers** of messages and rows are those of the full report, so the table may have gaps. Keep passing the same `--entered` file, since older entered receipts take numbers and are compared too.
+- **A recent copy of an older receipt is still flagged,** as #2 is above, so that it isn't paid twice. Its group shows the older original. Older duplicates aren't listed there, but `Claimed 3 times` counts them.
+- **A recent receipt that's like an older one** is listed to check, even if the older one is lower in the mailbox. `is like` and `same as` may name a row or a message that isn't shown. Run without `--since` to see it.
 
 ## Limits
 These come with no warning.
@@ -123,12 +142,21 @@ These start from the value that was found beside a label. That it's the right va
 These start from the rows as they were read, and the codes that the search gave. Reading the file and working out the codes are only tested.
 - Every item is kept to check by hand unless a row has its code. Damage and messages that are too deep are kept whatever the rows say.
 - No row removes a receipt that was read from the mail, or changes it.
-- An item's rows give their receipts in its place, in order, with its employee, time and chain. An item that's set aside gives none, and is counted.
+- An item's rows give their receipts in its place, in order, with its employee, time and chain. An item that's set aside gives none, and is counted if it's recent.
 - Those receipts are left out in just two cases: the item is a rejected receipt that isn't its passage's first, or it's in a file and its message's text gives the same receipt. Telling which is a passage's first, and which text a file belongs to, are only tested.
 
+**Recent claims**
+
+These are about what's chosen for the report. Reading DATE and printing are only tested. So are leaving older copies and entries out of the printed groups and hand list, the count of duplicates, and that the report is unchanged when nothing is older.
+- A submission is older exactly when its time is on a day before DATE, in UTC. Without `--since`, every one is recent.
+- The table's rows are exactly the recent receipts, once each and in order.
+- A group is shown exactly when it has a recent duplicate. A recent receipt is in a shown group with every other copy of it, however old.
+- If all the receipts and all that was kept to check are older, the result is all clear.
+
 **Near matches and the exit code**
-- A receipt is a near match exactly when it isn't flagged as a duplicate and is like a higher row. It's one just once, in the table's order, and names the highest such row and the field that differs.
-- Two receipts in the table that differ only in vendor, only in date or only in total are never in a group together, and the result is never all clear. Nor is it if anything was kept to check, such as a rejected receipt with no row. Printing those, and exiting with that result's code, are only tested.
+- The result is that there are duplicates exactly when a group is shown.
+- A receipt is a near match exactly when it's recent, isn't flagged as a duplicate and is like a higher or an older row. It's one just once, in the table's order, and names the highest such row and the field that differs.
+- Two receipts that differ only in vendor, only in date or only in total are never in a group together, and if either is recent, the result is never all clear. Nor is it if anything recent was kept to check, such as a rejected receipt with no row. Printing those, and exiting with that result's code, are only tested.
 
 The proofs are about runs that finish, and assume the claims of Stet's libraries.
 
@@ -139,6 +167,7 @@ Everything else, including splitting the mailbox into messages and writing the r
 - **Who submitted a claim and when.** Generated Received fields have fractions of a second and nested comments. Redirected mail is tested by examples.
 - **The report.** Its rows, employees, flags, near matches, chains and counts are read back from generated mailboxes, and compared with a plain model.
 - **Codes and rows.** Generated claims have rejected receipts, files and attached messages. Their codes, `same as` remarks, entered flags and counts are compared with a plain model. Bad files are tested by examples.
-- **Size.** The built program is run on 100,000 messages, on 100,000 items and rows, on 90,000 receipts that share a number and on a chain of 10,000 forwards.
+- **`--since`.** On generated mailboxes in any order of time, the report is compared with the full one, less what's older.
+- **Size.** The built program is run on 100,000 messages, on 100,000 items and rows, on 90,000 receipts that share a number, on 120,000 messages with `--since` and on a chain of 10,000 forwards.
 
 All of that mail is made up. None came from a real mail program.
