@@ -119,20 +119,25 @@ These come with no warning.
 Chains that are thousands deep are costly. 10,000 nested .eml files can take 6 GB of memory, and 3,000 duplicates in one chain of inline forwards print 160 MB.
 
 ## What's proved
+In all of these rules, working out a submission's employee and time is only tested. So are printing the report and exiting with the right code.
+
 **The search**
-- Every attached message down to `--max-depth` has its text read, and all that's found there is kept with its chain. The first one beyond the limit on each branch is reported. Every submission yields a receipt or something to check.
-- That proof starts from the parts that the mail parser lists. Telling which of them are messages, decoding them, skipping a stray first line, naming their senders, choosing between plain and HTML versions and reading their text are only tested. So are attached files, noticing damage, skipping a mail server's own first message, and that the search finds nothing twice.
+
+These start from the parts that the mail parser lists. Telling which of them are messages, decoding them, skipping a stray first line, naming their senders, choosing between plain and HTML versions and reading their text are only tested. So are attached files, noticing damage, skipping a mail server's own first message, and that the search finds nothing twice.
+- Every attached message down to `--max-depth` has its text read, and all that's found there is kept with its chain. The first one beyond the limit on each branch is reported.
+- Every submission yields at least one receipt or something to check. That doesn't mean that every receipt in it is noticed.
 
 **Receipts and totals**
 
-These start from the value that was found beside a label. That it's the right value is only tested.
-- A total is read exactly when it's a well-formed number that fits in 64 bits, with only a currency around it. That covers `12.5`, `12,5`, `1,234.50` and `1.234,50`. It's read to the exact cent, and no digit or minus sign is passed over, except in a remark in brackets after it.
-- A total that ends in a point and three or more digits is always rejected. A comma before three digits marks thousands. Which words and symbols count as currencies is only tested.
-- Each of a receipt's four fields is read from a value that's labelled as that field in its own passage of text. A passage with a labelled total is read or rejected, never passed over. Finding the passages and the labels, choosing among several values and telling two receipts apart are only tested.
+These start from the values that were picked out of the text, so they don't prove that a listed total is the one on the receipt. Turning HTML into text, splitting it into passages at forwards and quotations, finding each label and its value, choosing among several values and telling two receipts apart are only tested.
+- A value is accepted as a total if, and only if, it's a well-formed number whose cents fit in 64 bits, with only a currency around it. That covers `12.5`, `12,5`, `1,234.50` and `1.234,50`. Which words and symbols count as currencies is only tested.
+- It's read to the exact cent, and no digit or minus sign is passed over, except in a remark in brackets after it.
+- A number that ends in a point and three or more digits is never accepted as a total. A comma before three digits marks thousands.
+- Each of a receipt's four fields comes from a value that was found for that field in its own passage. A passage in which a total was found is read or rejected, never passed over.
 - A receipt's year is from 2000 to 2099. The rest of reading a date is only tested.
 
 **Duplicates**
-- All that the search finds in a submission is kept, once, unless a row takes its place. It's kept under that submission's employee and time. Those come from its outermost header and separator line alone. Reading them from there is only tested.
+- All that the search finds in a submission is kept, once, unless a row takes its place. It's kept under that submission's employee and time.
 - Of the receipts that were kept, any two with the same identity are in a group together. Whatever is flagged has the same identity as its original. No receipt has two originals, and no copy is flagged twice.
 - A group's original is the first to arrive, whether it was read or entered. A tie goes to the one that was sent first, and then to the first in the mailbox.
 - Two receipts have the same identity exactly when their dates, totals, normalized vendors and normalized numbers are equal. The normalizing itself is only tested.
@@ -147,16 +152,17 @@ These start from the rows as they were read, and the codes that the search gave.
 
 **Recent claims**
 
-These are about what's chosen for the report. Reading DATE and printing are only tested. So are leaving older copies and entries out of the printed groups and hand list, the count of duplicates, and that the report is unchanged when nothing is older.
+Reading DATE and counting the duplicates are only tested. So are leaving older duplicates and entries out of the printed groups and hand list, and that the report is unchanged when nothing is older.
 - A submission is older exactly when its time is on a day before DATE, in UTC. Without `--since`, every one is recent.
 - The table's rows are exactly the recent receipts, once each and in order.
-- A group is shown exactly when it has a recent duplicate. A recent receipt is in a shown group with every other copy of it, however old.
+- A group is shown exactly when it has a recent duplicate. If a recent receipt has another copy, however old, the two are grouped and that group is shown.
 - If all the receipts and all that was kept to check are older, the result is all clear.
 
 **Near matches and the exit code**
-- The result is that there are duplicates exactly when a group is shown.
-- A receipt is a near match exactly when it's recent, isn't flagged as a duplicate and is like a higher or an older row. It's one just once, in the table's order, and names the highest such row and the field that differs.
-- Two receipts that differ only in vendor, only in date or only in total are never in a group together, and if either is recent, the result is never all clear. Nor is it if anything recent was kept to check, such as a rejected receipt with no row. Printing those, and exiting with that result's code, are only tested.
+- The result is "duplicates" exactly when a group is shown.
+- A receipt is a near match exactly when it's recent, isn't flagged as a duplicate and is like a higher or an older row. Near matches come once each, in the table's order. Each names the highest such row and the field that differs.
+- Two receipts that differ only in vendor, only in date or only in total are never in a group together. If either is recent, the result is never all clear.
+- The result is never all clear if anything recent was kept to check, such as a rejected receipt with no row.
 
 The proofs are about runs that finish, and assume the claims of Stet's libraries.
 
