@@ -1,9 +1,5 @@
 # Notes
 
-## Open questions
-- With `--since`, should a recent copy of an older receipt be flagged? The ticket says that older submissions' "duplicates are no longer reported", which could cover it. But then it would be paid twice, against rule 1. So it's flagged, its group names the older original, and the run exits with 1.
-- With `--since`, what of a recent receipt that's like an older one *below* it, as in a mailbox that's sorted newest first? The full report's entry is the older one's, and leaves the hand list. To keep rule 7, the recent one gets an entry in its place.
-
 ## Rules that must always hold
 1. A receipt that's claimed twice is flagged, and two different receipts are never flagged as one. With `--since`, a copy is flagged only if it's recent, however old its original is.
 2. A receipt's identity is its normalized vendor, date, total and number. Who forwarded it, under what subject and how deeply make no difference.
