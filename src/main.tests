@@ -1253,3 +1253,78 @@ test "the recent report is the full one without what's older" (year: Year, first
       == if not duplicates.is_empty() { 1 } else if shown.entries.is_empty() { 0 } else { 3 }
   })
 }
+
+fn terms() -> Text {
+  sample_mail.base64_part("application/pdf; name=terms.pdf", "%PDF-1.4 terms\n")
+}
+
+const terms_row = "x2d37f559acca,none,,,\n"
+
+fn above_terms(part: Text, boundary: Str = "b") -> Text {
+  sample_mail.with_boundary(boundary, [part, terms()])
+}
+
+fn unread_cab_claim() -> Text {
+  claim_at("Wed Jan  6 09:00:00 2027", "bob", "Cab", above_terms(plain("You paid $31.00\n")))
+}
+
+test "a message whose files are all set aside has no receipt found" with scenarios {
+  stay =
+    mail("desk@inn.example", "Your stay", above_terms(plain("We charged your card $90.00\n"), "c"))
+  scan = sample_mail.base64_part("application/pdf; name=scan.pdf", "%PDF-1.4 folio\n")
+  with_stay = sample_mail.multipart([plain("Attached.\n"), sample_mail.attached(stay)])
+  with_scan = sample_mail.multipart([plain("Attached.\n"), terms(), scan])
+  input = claim_at("Tue Jan  5 09:00:00 2027", "ann", "Lunch", above_terms(lunch()))
+    + unread_cab_claim()
+    + claim_at("Thu Jan  7 09:00:00 2027", "cy", "Hotel", with_stay)
+    + claim_at("Fri Jan  8 09:00:00 2027", "di", "Trip", with_scan)
+  with_tool(() => {
+    expect run_entered(terms_row, input) == CommandResult {
+      exit_code: 3,
+      stdout: """
+        #  Message  Employee         Vendor       Date        Total  Number  Flag
+        1        1  ann@example.com  Corner Cafe  2027-01-04  12.50  R-1001
+
+        To check by hand:
+          message 2, 2027-01-06 09:00:00 UTC: no receipt found [x4fe865935d95]
+            submitted by bob@example.com, "Cab"
+          message 3, 2027-01-07 09:00:00 UTC: no receipt found [xc72c7b952246]
+            submitted by cy@example.com, "Hotel"
+            > attachment 1: message from desk@inn.example, "Your stay"
+          message 4, 2027-01-08 09:00:00 UTC: not searched: can't read application/pdf [x6e2b14f56ccf]
+            submitted by di@example.com, "Trip"
+            > attachment 2: file "scan.pdf"
+
+        4 messages, 1 receipt, 0 duplicates, 3 to check by hand, 4 set aside
+
+        """,
+    }
+  })
+}
+
+fn january_cab() -> Text { receipt_part("City Cabs", "2027-01-04", "77", "31.00") }
+
+test "a message whose files are set aside can be entered or set aside itself" with scenarios {
+  rows = terms_row + "x4fe865935d95,City Cabs,2027-01-04,31.00,77\nx5a4d2b241f29,none,,,\n"
+  input = unread_cab_claim()
+    + claim_at("Tue Feb  2 09:00:00 2027", "eve", "Hello", above_terms(plain(note)))
+    + claim_at("Wed Feb  3 09:00:00 2027", "ann", "Cab", january_cab())
+  with_tool(() => {
+    expect run_entered(rows, input, "--since 2027-02-01") == CommandResult {
+      exit_code: 1,
+      stdout: """
+        #  Message  Employee         Vendor     Date        Total  Number  Flag
+        2        3  ann@example.com  City Cabs  2027-01-04  31.00  77      DUPLICATE of #1
+
+        Claimed 2 times: City Cabs, 2027-01-04, 31.00, number 77
+          original #1: message 1, 2027-01-06 09:00:00 UTC
+            submitted by bob@example.com, "Cab"
+          duplicate #2: message 3, 2027-02-03 09:00:00 UTC
+            submitted by ann@example.com, "Cab"
+
+        2 messages, 1 receipt, 1 duplicate, 0 to check by hand, 2 set aside, 1 older message
+
+        """,
+    }
+  })
+}

@@ -16,7 +16,10 @@ pub fn attached(message: Str) -> Text { "Content-Type: message/rfc822\n\n{messag
 
 // The boundary comes from the size, so it differs from every boundary inside.
 pub fn multipart(parts: [Text], subtype: Str = "mixed") -> Text {
-  boundary = "b{parts.sum(part => part.size)}b"
+  with_boundary("b{parts.sum(part => part.size)}b", parts, subtype)
+}
+
+pub fn with_boundary(boundary: Str, parts: [Text], subtype: Str = "mixed") -> Text {
   body = parts.map(part => "--{boundary}\n{part}\n").join("")
   "Content-Type: multipart/{subtype}; boundary={boundary}\n\n{body}--{boundary}--\n"
 }
