@@ -1,5 +1,6 @@
 import time
 import ./code
+import ./drawn_entries
 import ./sample_mail { attached, forward, mail, multipart, receipt_body, shop_mail, text_part }
 
 fn audit_of(messages: [mbox.Message], rows: Entered = Entered.new()) -> Audit {
@@ -228,4 +229,30 @@ test "only a file's entered receipt gives way to the text" {
   text = text_part(receipt_body("R1"))
   expect numbers_listed([text, text_file(receipt_body("R1"))]) == "R1 R1"
   expect numbers_listed([text, text_part("Total: 5")]) == "R1 r1* r2*"
+}
+
+fn is_in_file(place: Place) -> Bool { place.steps().any(step => step is :file(_, _)) }
+
+// The depth of each `no receipt found` entry that's a whole message's.
+fn depths_without_receipt(audit: Audit) -> List<Int> {
+  audit.notices
+    .filter(notice => notice.problem is :no_receipt(_) and not is_in_file(notice.place))
+    .map(notice => notice.place.steps().size)
+}
+
+test "with every file set aside, the messages to check are those of mail with no files" (
+  message: drawn_entries.Message,
+) {
+  var file = "code,vendor,date,total,number\n"
+  in_full = audit_of([stored(message.text())])
+  for notice in in_full.notices {
+    if is_in_file(notice.place) { file.add("{notice.problem.code() else ""},none,,,\n") }
+  }
+
+  // A file with a receipt that was read can't be set aside.
+  if in_full.claims.any(found => is_in_file(found.place)) { return }
+
+  rows = entered.parse(file, :month_first)
+  expect depths_without_receipt(audit_of([stored(message.text())], rows))
+    == depths_without_receipt(audit_of([stored(message.without_files().text())]))
 }

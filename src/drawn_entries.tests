@@ -45,25 +45,32 @@ fn code_of(text: Str) -> Text { "x" + codec.hex(sha256.sha256(text))[..12] }
 
 fn Passage.code(self) -> Text { code_of(@text().trim().replace("\n", " ")) }
 
-// Every code that a drawn item can have.
+fn Message.code(self) -> Text { code_of(@text().trim()) }
+
+// Every code that a drawn row can have.
 fn all_codes() -> List<Text> {
   passages: List<Passage> = [:one_rejected] + [1, 2, 3].map(n => Passage.two_rejected_around(n))
-  empty = Message { passages: [], attachments: [] }
-  others: List<Text> = [pdf_bytes(false), pdf_bytes(true), text_of([]), empty.text().trim()]
-  passages.map(passage => passage.code()) + others.map(text => code_of(text))
+  files: List<Text> = [pdf_bytes(false), pdf_bytes(true), text_of([])]
+  messages = [
+    Message { passages: [], attachments: [] },
+    Message { passages: [], attachments: [:pdf(false)] },
+  ]
+  passages.map(passage => passage.code())
+    + files.map(text => code_of(text))
+    + messages.map(message => message.code())
 }
 
 // A row with no number is a `none`.
 pub data Row { code: u8, number: Number? }
 
-fn Row.code_text(self) -> Text { all_codes()[@code % 8] }
+fn Row.code_text(self) -> Text { all_codes()[@code % 9] }
 
 // Leaves out each row that would make the file bad.
 pub fn good_rows(drawn: [Row]) -> List<Row> {
   var rows = List<Row>()
   for row in drawn {
     is_bad = rows.any(above => {
-      above.code % 8 == row.code % 8
+      above.code % 9 == row.code % 9
         and (above.number == row.number or above.number is none or row.number is none)
     })
 
@@ -100,10 +107,6 @@ fn Passage.due(self, rows: [Row]) -> List<Due> {
 }
 
 pub fn Message.due(self, rows: [Row]) -> List<Due> {
-  if @passages.is_empty() and @attachments.is_empty() {
-    return due_for_item(code_of(@text().trim()), false, rows)
-  }
-
   own = @passages.flat_map(passage => passage.due(rows))
   var all = copy own
   for attachment in @attachments {
@@ -124,5 +127,20 @@ pub fn Message.due(self, rows: [Row]) -> List<Due> {
     }
   }
 
+  has_only_files = @passages.is_empty() and not @attachments.any(inner => inner is :message(_))
+  if has_only_files and all.all(due => due is :set_aside) {
+    all.append(due_for_item(@code(), false, rows))
+  }
+
   all
+}
+
+// The same chain of messages, with no files at any depth.
+pub fn Message.without_files(self) -> Message {
+  var attachments: Attachments = []
+  for attachment in @attachments {
+    if attachment is :message(inner) { attachments.push(:message(inner.without_files())) }
+  }
+
+  Message { passages: @passages, attachments }
 }
