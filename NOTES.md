@@ -13,6 +13,7 @@
 10. No row removes a receipt that was read from the mail, or changes its four fields.
 11. Every receipt that a recent submission has in the full report is in the table, with the same number.
 12. Without `--since`, or when no submission is older, the report is the full one, and so is the exit code.
+13. A message whose files are all set aside has a `no receipt found` item whenever it would have one without those files.
 
 ## Other rules
 **Submissions**
@@ -59,6 +60,7 @@
 **Entering**
 - A row's receipt is listed in place of every item with its code. A passage takes its rows once, at its first rejected receipt.
 - A file's entered receipt isn't listed if the message that it's directly attached to gives one with the same identity, read or entered, in its own text or inline forwards. That goes for a rejected receipt in an attached text file too. Another file's receipts don't count.
+- A file is set aside if all that's found in it is, so a damaged one never is. The `no receipt found` item of a message with such files has the code of the whole message, files and all. An attached message that's set aside gives its carrier no item.
 - The count of items that were set aside includes each of a passage's rejected receipts.
 - The header, a code and `none` have to be in lowercase. A `none` row may be repeated, and `none` with all the later cells filled is a vendor's name. A row repeats a receipt if it has the same code and identity.
 - Cells are trimmed of any Unicode white space. A row whose cells are all empty is skipped, however many it has, even above the header. A file with no header is bad at line 1.

@@ -82,6 +82,7 @@ Every item with that code leaves the hand list. The receipt takes its place, wit
 - **Dates and totals** are read as in a receipt, and `--day-first` applies.
 - **Several receipts** in one file or passage take a row each, with the same code.
 - **Not a receipt.** A row such as `xfa81ead36757,none,,,` sets its items aside. The summary counts them, as in `, 2 set aside`, and they don't affect the exit code. Damage, messages that are too deep and near matches have no code, and can't be set aside.
+- **A message whose files are all set aside** gets `no receipt found` if nothing else was found in it, as if it had no files. That's an item with its own code.
 - **Text and PDF.** A file's entered receipt isn't listed if the message that it's directly attached to gives the same one in its own text or inline forwards.
 - **Old rows** whose code no item has do nothing, so one file serves for months.
 - **A bad line** stops the run, and the first is named. That's a wrong header, broken CSV, the wrong number of cells, a malformed code, a missing field, a date or total that can't be read, a receipt that's repeated for its code, or a code with both `none` and a receipt.
@@ -137,7 +138,7 @@ These start from the values that were picked out of the text, so they don't prov
 - A receipt's year is from 2000 to 2099. The rest of reading a date is only tested.
 
 **Duplicates**
-- All that the search finds in a submission is kept, once, unless a row takes its place. It's kept under that submission's employee and time.
+- Every receipt and problem that the search finds in a submission is kept, once, unless a row takes its place. It's kept under that submission's employee and time.
 - Of the receipts that were kept, any two with the same identity are in a group together. Whatever is flagged has the same identity as its original. No receipt has two originals, and no copy is flagged twice.
 - A group's original is the first to arrive, whether it was read or entered. A tie goes to the one that was sent first, and then to the first in the mailbox.
 - Two receipts have the same identity exactly when their dates, totals, normalized vendors and normalized numbers are equal. The normalizing itself is only tested.
@@ -148,6 +149,7 @@ These start from the rows as they were read, and the codes that the search gave.
 - Every item is kept to check by hand unless a row has its code. Damage and messages that are too deep are kept whatever the rows say.
 - No row removes a receipt that was read from the mail, or changes it.
 - An item's rows give their receipts in its place, in order, with its employee, time and chain. An item that's set aside gives none, and is counted if it's recent.
+- A message that the search found only files' items in becomes a `no receipt found` item exactly when rows set them all aside. Telling which messages those are is only tested.
 - Those receipts are left out in just two cases: the item is a rejected receipt that isn't its passage's first, or it's in a file and its message's text gives the same receipt. Telling which is a passage's first, and which text a file belongs to, are only tested.
 
 **Recent claims**
@@ -172,7 +174,7 @@ Everything else, including splitting the mailbox into messages and writing the r
 - **That a receipt is read as the clerk sees it.** Generated tables, hidden HTML, menus, links and pictures leave its fields alone. A total that's written oddly, cut short or garbled is either read rightly or listed to check. A lesser label doesn't count beside a larger, unknown Total, and two receipts for different totals that each lack up to one other field aren't listed as one.
 - **Who submitted a claim and when.** Generated Received fields have fractions of a second and nested comments. Redirected mail is tested by examples.
 - **The report.** Its rows, employees, flags, near matches, chains and counts are read back from generated mailboxes, and compared with a plain model.
-- **Codes and rows.** Generated claims have rejected receipts, files and attached messages. Their codes, `same as` remarks, entered flags and counts are compared with a plain model. Bad files are tested by examples.
+- **Codes and rows.** Generated claims have rejected receipts, files and attached messages. Their codes, `same as` remarks, entered flags and counts are compared with a plain model. With every file set aside, the messages to check are compared with those of the same mail without files. Bad files are tested by examples.
 - **`--since`.** On generated mailboxes in any order of time, the report is compared with the full one, less what's older.
 - **Size.** The built program is run on 100,000 messages, on 100,000 items and rows, on 90,000 receipts that share a number, on 120,000 messages with `--since` and on a chain of 10,000 forwards.
 

@@ -131,7 +131,7 @@ fn cut_short(message: mbox.Message, place: Place) -> List<Finding> {
 spec fn read_receipts_in(findings: [Finding], submission: Frozen<Submission>) -> [Claim] {
   findings.flat_map(finding => match finding.outcome {
     :receipt(receipt) => [Claim { submission, place: finding.place, receipt, is_entered: false }]
-    :problem(_) => []
+    :problem(_) | :only_files(_, _) => []
   })
 }
 
@@ -146,7 +146,25 @@ spec fn receipts_in(
     :receipt(receipt) => [Claim { submission, place: finding.place, receipt, is_entered: false }]
     :problem(_) => rows.due_for(finding, all)
       .map(receipt => Claim { submission, place: finding.place, receipt, is_entered: true })
+    :only_files(_, _) => []
   })
+}
+
+proof fn uncovering_keeps_read_receipts(
+  before: [Finding],
+  after: [Finding],
+  submission: Frozen<Submission>,
+) {
+  require after.size == before.size and every at, finding in before {
+    after[at] == finding
+      or (finding.outcome is :only_files(_, _) and after[at].outcome is :problem(_))
+  }
+
+  claim read_receipts_in(after, submission) == read_receipts_in(before, submission)
+
+  if not before.is_empty() {
+    uncovering_keeps_read_receipts(before[..before.size - 1], after[..after.size - 1], submission)
+  }
 }
 
 proof fn rows_keep_read_receipts(
@@ -183,12 +201,13 @@ spec fn is_set_aside(finding: Finding, rows: Entered) -> Bool {
 pub fn Audit.add(edit self, message: mbox.Message, settings: search.Settings, rows: Entered) {
   claim @message_count == old @message_count + 1
 
-  // All that the search finds is kept, once, unless a row takes its place. Nothing is made up or
+  // Every receipt and problem is kept, once, unless a row takes its place. Nothing is made up or
   // lost. It's credited to the sender in the outermost header, and at that header's time.
   spec outermost = mime.Headers.parse(message.bytes)
   spec submitter = submitter_of(message, outermost)
   spec top = Place.submitted(submitter)
-  spec found = search.search(message.bytes, top, settings) + cut_short(message, top)
+  spec searched = search.search(message.bytes, top, settings) + cut_short(message, top)
+  spec found = searched.map(finding => rows.uncover(finding))
   spec credited = Frozen.of(Submission {
     number: old @message_count + 1,
     employee: submitter.sender,
@@ -210,7 +229,7 @@ pub fn Audit.add(edit self, message: mbox.Message, settings: search.Settings, ro
 
   // Whatever the rows are, they don't remove or change a receipt that was read from the mail.
   claim @claims.filter(kept => not kept.is_entered)
-    == (old @claims).filter(kept => not kept.is_entered) + read_receipts_in(found, credited)
+    == (old @claims).filter(kept => not kept.is_entered) + read_receipts_in(searched, credited)
 
   headers = mime.Headers.parse(message.bytes)
   heading = submitter_of(message, headers)
@@ -221,7 +240,9 @@ pub fn Audit.add(edit self, message: mbox.Message, settings: search.Settings, ro
   if not is_recent { @older_count += 1 }
 
   place = Place.submitted(heading)
-  findings = search.search(message.bytes, place, settings) + cut_short(message, place)
+  findings = (search.search(message.bytes, place, settings) + cut_short(message, place)).map(
+    finding => rows.uncover(finding)
+  )
   listed = rows.listed_for(findings)
   for at, finding in findings {
     invariant @claims == old @claims + receipts_in(findings[..at], findings, submission, rows)
@@ -243,9 +264,11 @@ pub fn Audit.add(edit self, message: mbox.Message, settings: search.Settings, ro
           is_entered: true,
         }))
       }
+      :only_files(_, _) => {}
     }
   }
 
+  proof uncovering_keeps_read_receipts(searched, findings, submission)
   proof rows_keep_read_receipts(findings, findings, submission, rows)
 }
 

@@ -30,6 +30,21 @@ pub fn Entered.answer_for(self, problem: Problem) -> read Answer? {
   @answers.get(try problem.code())
 }
 
+// A message whose files are all set aside becomes an item, as if it had no files.
+pub fn Entered.uncover(self, finding: Finding) -> Finding {
+  claim if finding.outcome is :only_files(file_codes, _)
+      and every own in file_codes { @answers.get(own) == some(:set_aside) } {
+    result.place == finding.place and result.outcome is :problem(:no_receipt(_))
+  } else {
+    result == finding
+  }
+
+  :only_files(file_codes, message) = finding.outcome else return finding
+  if not file_codes.all(own => @answers.get(own) is some(:set_aside)) { return finding }
+
+  Finding { place: finding.place, outcome: :problem(:no_receipt(code.of_message(message))) }
+}
+
 // The receipts that are entered for a finding. A passage takes its rows just once.
 fn Entered.receipts_for(self, finding: Finding) -> [Receipt] {
   claim if finding.outcome is :problem(problem)
@@ -77,6 +92,7 @@ fn Entered.identities_in(self, findings: [Finding]) -> Set<Identity> {
     match finding.outcome {
       :receipt(found) => identities.add(found.identity())
       :problem(_) => identities.extend(@receipts_for(finding).map(found => found.identity()))
+      :only_files(_, _) => {}
     }
   }
 

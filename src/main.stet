@@ -44,7 +44,7 @@ fn is_only_folder_data(message: mbox.Message, settings: search.Settings) -> Bool
   place = Place.submitted(Heading { sender: "", subject: "" })
   message.is_folder_data()
     and search.search(message.bytes, place, settings)
-      .all(finding => finding.outcome is :problem(:no_receipt(_)))
+      .all(finding => finding.outcome is :problem(:no_receipt(_)) | :only_files(_, _))
 }
 
 fn read_mailbox(path: Path?, settings: search.Settings, rows: Entered, since: time.Date?) -> Audit {

@@ -36,13 +36,29 @@ pub fn Problem.code(self) -> read Code? {
 // Whether it's a rejected receipt whose passage has another one above it.
 pub fn Problem.continues_passage(self) -> Bool { self is :rejected(_, _, false) }
 
-pub type Outcome = receipt(Receipt) | problem(Problem)
+// `only_files` is a message whose findings are all items in its files. It has no receipt if rows
+// set those aside, but the search isn't given the rows, so that they can't change what it reads.
+// The message's code is seldom needed, and is slow to work out, so its bytes are kept instead.
+pub type Outcome =
+  | receipt(Receipt)
+  | problem(Problem)
+  | only_files(file_codes: List<Code>, message: Frozen<List<u8>>)
 
 // Where a message's own findings, from its text and inline forwards, are among its submission's.
 pub data OwnText { start: Size, end: Size }
 
 // What's found in a file is `beside` the text of the message that the file is directly attached to.
 pub data Finding { place: Place, outcome: Outcome, beside: OwnText? = none }
+
+pub fn Finding.code(self) -> Code? {
+  :problem(problem) = @outcome else return none
+  problem.code()
+}
+
+// Whether each is a receipt or a problem.
+spec fn are_reportable(findings: [Finding]) -> Bool {
+  every finding in findings { finding.outcome is not :only_files(_, _) }
+}
 
 // The parser keeps its own limit on depth. It only says how much of a chain is parsed in one go.
 const parser_limits = mime.Limits { max_header_bytes: system.no_limit, max_parts: system.no_limit }
@@ -194,6 +210,8 @@ fn read_passage(passage: passages.Passage, order: DateOrder) -> List<Finding> {
 }
 
 fn read_text(part: Part, place: Place, order: DateOrder) -> List<Finding> {
+  claim are_reportable(result)
+
   var findings = List<Finding>()
   _ = part.decoded_body_strict() catch e { findings.push(problem_at(place, :damaged(e.message))) }
   var text = part.text_lossy()
@@ -225,6 +243,8 @@ fn Version.usefulness(self) -> (Int, Int, Bool) {
 // The versions of a text are one claim, so only the best of them counts, or the last of equals. A
 // part with a file name is left to be read as an attachment.
 fn read_best_version(part: Part, attached: Spans, place: Place, order: DateOrder) -> Version {
+  claim are_reportable(result.findings)
+
   var best = Version {}
   if not part.is_multipart {
     for text in part.body_parts("text/plain") {
@@ -252,11 +272,15 @@ fn read_best_version(part: Part, attached: Spans, place: Place, order: DateOrder
 }
 
 fn read_body(message: Part, place: Place, order: DateOrder) -> List<Finding> {
+  claim are_reportable(result)
+
   attached = Set.of(message.attachments().map(part => (part.body_start, part.end)))
   with_garbling_reported(read_best_version(message, attached, place, order).findings)
 }
 
 fn read_file(part: Part, place: Place, order: DateOrder) -> List<Finding> {
+  claim not result.is_empty() and are_reportable(result)
+
   content_type = part.headers.content_type()
   if content_type is not ("text/plain" | "text/html") {
     return [problem_at(place, :unread_file(content_type, code.of_bytes(part.decoded_body_lossy())))]
@@ -325,6 +349,7 @@ spec fn Search.has_added_to(self, before: Search) -> Bool {
   @settings == before.settings
     and before.findings.is_prefix_of(@findings)
     and @findings.size > before.findings.size
+    and @findings[before.findings.size].outcome is not :only_files(_, _)
 }
 
 fn Search.report(edit self, place: Place, take problem: Problem) {
@@ -343,6 +368,8 @@ fn Search.parse_and_visit(edit self, bytes: [u8], place: Place, depth: Depth) {
 
   // What was too deep for the parser is parsed again, or reported, when the search gets to it.
   for flaw in flaws {
+    invariant @has_added_to(old self) or identical(self, old self)
+
     if flaw is :too_deep or (flaw is :stray_line and not has_other_stray_line(bytes, message)) {
       continue
     }
@@ -367,6 +394,9 @@ fn Search.visit(edit self, message: Part, bytes: [u8], place: Place, depth: Dept
   shown = shown_ids(message)
   for index, part in parts {
     invariant @settings == old @settings and (old @findings).is_prefix_of(@findings)
+    invariant @has_added_to(old self)
+      or (@findings.size == count_before
+        and not parts[..index].any(done => is_message(done.headers)))
     invariant every finding in read_body(message, place, @settings.date_order) {
       @findings.has(finding)
     }
@@ -389,10 +419,16 @@ fn Search.visit(edit self, message: Part, bytes: [u8], place: Place, depth: Dept
     }
   }
 
-  if @findings.size == count_before {
-    // The mailbox's reader has taken off a submission's separator line.
-    own_bytes = if depth == 0 { bytes } else { without_separator(bytes) }
+  if own_text.end > count_before or parts.any(part => is_message(part.headers)) { return }
+
+  // The mailbox's reader has taken off a submission's separator line.
+  own_bytes = if depth == 0 { bytes } else { without_separator(bytes) }
+  in_files = @findings[count_before..]
+  if in_files.is_empty() {
     @report(place, :no_receipt(code.of_message(own_bytes)))
+  } else if in_files.all(finding => finding.code() is not none) {
+    file_codes = in_files.filter_map(finding => finding.code())
+    @findings.push(Finding { place, outcome: :only_files(file_codes, Frozen.of(copy own_bytes)) })
   }
 }
 
@@ -433,7 +469,7 @@ pub fn search(bytes: [u8], place: Place, settings: Settings) -> List<Finding> {
   }
 
   // No submission is passed over in silence.
-  claim not result.is_empty()
+  claim not result.is_empty() and result[0].outcome is not :only_files(_, _)
 
   var state = Search { settings }
   state.parse_and_visit(bytes, place, 0)

@@ -3,10 +3,16 @@ import ./sample_mail {
   attached, base64_part, forward, mail, multipart, receipt_body, shop_mail, text_part,
 }
 
+// What's found in a submission if no row sets a file aside.
+fn findings_in(message: Str, max_depth: Depth) -> List<Finding> {
+  top = Place.submitted(Heading { sender: "", subject: "" })
+  search(message, top, Settings { max_depth, date_order: :month_first })
+    .filter(finding => finding.outcome is not :only_files(_, _))
+}
+
 // Each finding, as the attachment numbers that lead to it and what was there.
 fn outline(message: Str, max_depth: Depth = 100) -> List<Text> {
-  top = Place.submitted(Heading { sender: "", subject: "" })
-  search(message, top, Settings { max_depth, date_order: :month_first }).map(finding => {
+  findings_in(message, max_depth).map(finding => {
     path = finding.place.steps().map(step => match step {
       :submitted(_) => ""
       :attached(number, _) => "{number}/"
@@ -21,6 +27,7 @@ fn outline(message: Str, max_depth: Depth = 100) -> List<Text> {
       :problem(:no_receipt(_)) => "no receipt"
       :problem(:unread_file(content_type, _)) => content_type
       :problem(:damaged(_)) => "damaged"
+      :only_files(_, _) => panic("those are left out")
     }
   })
 }
@@ -410,11 +417,7 @@ test "a skipped first line doesn't hide another stray line" {
 
 // Each finding's code, or "" if it has none.
 fn codes_in(message: Str, max_depth: Depth = 100) -> List<Text> {
-  top = Place.submitted(Heading { sender: "", subject: "" })
-  search(message, top, Settings { max_depth, date_order: :month_first }).map(finding => {
-    :problem(problem) = finding.outcome else return ""
-    "{problem.code() else ""}"
-  })
+  findings_in(message, max_depth).map(finding => "{finding.code() else ""}")
 }
 
 test "a rejected receipt's code is that of its passage's words, however they were sent" {

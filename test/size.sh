@@ -72,7 +72,7 @@ enter() {
 generate 'for (i = 0; i < 100000; i++) { submit(); print "Content-Type: application/pdf\n\n" i "\n" }'
 expect_report 3 "100,000 messages, 0 receipts, 0 duplicates, 100,000 to check by hand"
 enter 'if (NR % 10) row(NR % 80000); else print code ",none,,,"'
-expect_report 1 "100,000 messages, 90,000 receipts, 18,000 duplicates, 0 to check by hand, 10,000 set aside" --entered rows
+expect_report 1 "100,000 messages, 90,000 receipts, 18,000 duplicates, 10,000 to check by hand, 10,000 set aside" --entered rows
 
 # One passage, and so one code, for all the items and rows.
 generate 'submit(); for (i = 0; i < 100000; i++) print "\nVendor: Acme\nDate: 2027-01-05\nReceipt #" i "\nTotal: 1.005"'
