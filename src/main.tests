@@ -1328,3 +1328,47 @@ test "a message whose files are set aside can be entered or set aside itself" wi
     }
   })
 }
+
+fn acme_page(body: Str) -> Text {
+  "Content-Type: text/html\n\n<p>Vendor: Acme<p>Date: 2027-01-04{body}\n"
+}
+
+fn page_with_total(number: Str, total: Str) -> Text {
+  acme_page("<p>Receipt number: {number}</p><p>Total: {total}</p>")
+}
+
+test "a total with a tag between two digits is in doubt" with scenarios {
+  raised = page_with_total("1", `$12<span style="vertical-align:super">50</span>`)
+  tiny = page_with_total("2", `$<span style="font-size:0">9</span>12.50`)
+  versions = sample_mail.multipart(
+    [
+      receipt_part("Acme", "2027-01-04", "3", "12.50"),
+      page_with_total("3", "$12<small>50</small>"),
+    ],
+    "alternative",
+  )
+  bold = page_with_total("10<wbr>04", "$<b>12</b>.50")
+  input = claim_at("Tue Jan  5 09:00:00 2027", "ann", "Ink", raised)
+    + claim_at("Wed Jan  6 09:00:00 2027", "bob", "Pens", tiny)
+    + claim_at("Thu Jan  7 09:00:00 2027", "cy", "Paper", versions)
+    + claim_at("Fri Jan  8 09:00:00 2027", "di", "Tape", bold)
+  with_tool(() => {
+    expect run_command("-", input: input) == CommandResult {
+      exit_code: 3,
+      stdout: """
+        #  Message  Employee        Vendor  Date        Total  Number  Flag
+        1        3  cy@example.com  Acme    2027-01-04  12.50  3
+        2        4  di@example.com  Acme    2027-01-04  12.50  1004
+
+        To check by hand:
+          message 1, 2027-01-05 09:00:00 UTC: receipt rejected: it isn't clear that "$1250" is the total [x6e8be1351fd0]
+            submitted by ann@example.com, "Ink"
+          message 2, 2027-01-06 09:00:00 UTC: receipt rejected: it isn't clear that "$912.50" is the total [xcf15e4512147]
+            submitted by bob@example.com, "Pens"
+
+        4 messages, 2 receipts, 0 duplicates, 2 to check by hand
+
+        """,
+    }
+  })
+}
