@@ -462,3 +462,77 @@ test "damage and a message that's too deep have no code" {
   whole = forward("ann@x", "Fwd", shop_mail("R1"))
   expect codes_in(whole.cut_last_text("--b").0, 0) == ["", ""]
 }
+
+// Each finding, as its receipt's four fields, or as the field and the value that are in doubt.
+fn readings_in(page: Str) -> List<Text> {
+  findings_in(html_part(page), 0).map(finding => match finding.outcome {
+    :receipt(found) => "{found.vendor}; {found.date}; {found.total}; {found.number}"
+    :problem(:rejected(:doubtful(field, value), _, _)) => "{field.name} {value}?"
+    else => "to check"
+  })
+}
+
+// What a page may have inside a value. None of it adds a character that's read.
+table Insert   | html: Str                             | is_shown_tag: Bool {
+  raised       | "<span style='vertical-align:super'>" | true
+  small        | "<small>"                             | true
+  end_tag      | "</b>"                                | true
+  unknown      | "<o:p></o:p>"                         | true
+  word_break   | "<wbr>"                               | true
+  picture      | "<img src=a.png>"                     | true
+  struck       | "<s><b>9</b></s>"                     | false
+  hidden       | "<i style='display:none'>9</i>"       | false
+  hidden_image | "<img hidden>"                        | false
+  comment      | "<!-- 9 -->"                          | false
+  soft_hyphen  | "&shy;"                               | false
+  link         | "(https://a.example/77)"              | false
+}
+
+// Each goes before the character at a position, which wraps around.
+type Inserts = List<(u8, Insert)> where it.size <= 3
+
+fn inserts_at(at: Size, value: Str, inserts: Inserts) -> List<Insert> {
+  inserts.filter(insert => Int(insert.0) % value.size == at).map(insert => insert.1)
+}
+
+fn with_inserts(value: Str, inserts: Inserts) -> Text {
+  List
+    .filled_by(value.size, at => {
+      inserts_at(at, value, inserts).map(insert => copy insert.html).join("") + value[at..at + 1]
+    })
+    .join("")
+}
+
+// Each has # for the total, and % for the other fields' lines.
+const total_places: List<Text> = [
+  "%<p>Total: #",
+  "<p>Total #</p>%",
+  "%<p>Total<p>#",
+  "%<p>Total: # (incl. 2<b>0</b> VAT)",
+  "%<table><tr><td>1<b>2</b> items<td>Total<td>#</table>",
+  "<blockquote>%<pre>Order no: 1<b>2</b>   Total: #   Invoice no: 3<b>4</b></pre>",
+]
+
+test "a total is in doubt just when a tag that's shown is between two of its digits" (
+  inserts: [Inserts; 4],
+) {
+  (total, place) = (each("$1,234.56", "1234,56EUR"), each(total_places))
+  others = "<p>Vendor: {with_inserts("Shop24", inserts[1])}"
+    + "<p>Date: {with_inserts("2027-01-05", inserts[2])}"
+    + "<p>Receipt no: {with_inserts("1004", inserts[3])}</p>"
+  is_split = List.filled_by(total.size - 1, at => at + 1).any(at => {
+    total[at - 1].is_digit()
+      and total[at].is_digit()
+      and inserts_at(at, total, inserts[0]).any(insert => insert.is_shown_tag)
+  })
+
+  remark = if place.contains("VAT") { " (incl. 20 VAT)" } else { "" }
+  expected: Text = if is_split {
+    "total {total}{remark}?"
+  } else {
+    "Shop24; 2027-01-05; 123456; 1004"
+  }
+
+  expect readings_in(place.replace("#", with_inserts(total, inserts[0])).replace("%", others))
+    == [expected]
+}
