@@ -42,6 +42,7 @@
 - A passage is taken for a receipt if it has a total, or any two other fields.
 - Where a field has several labels the best counts: "Grand total" before "Total" before "Amount paid", a receipt number before an invoice or order number, and "Store:" before "Receipt from". Two different values under equally good labels reject the receipt.
 - A total or a date that's in doubt rejects its receipt, unless a label that's as good gives it clearly. It's in doubt if it can't be read, as in "Total kr 12,50". So is a total with another amount straight below it, a bare whole number below a "Total" heading, or a "Total: 4.00" in a row's later column.
+- A total is in doubt if an HTML tag is between two of its digits that are side by side, so `$<b>12</b>.50` is clear. A comment, an element that isn't read and a tag in a remark in brackets don't count. `<sup>` is read as a space.
 - "Total incl. tax" and "Total including tax" count as "Total". A label that isn't known is passed over, unless it begins with the word "Total" and gives a larger amount, with decimals, than a label lesser than "Total" that would count. That rejects the receipt. Such a label between two receipts is the upper one's, and the lower one's too if that begins with its total.
 - A passage can hold several receipts if each gives its four fields once, or if all use the same best labels in the same order. Otherwise, if it can be cut in two with all four fields on each side, it's rejected as unclear unless all its values agree.
 - Where a passage is cut as in rule 9, a total or a date that's in doubt counts as a field. If a side has several equally good totals, they all have to agree with the other side's. The first cut whose totals differ is the one that's reported.

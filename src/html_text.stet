@@ -57,7 +57,7 @@ fn Hidden.ends_before(self, token: html.Token) -> Bool {
   }
 }
 
-type Line { quote_depth: Size, text: Text }
+type Line { quote_depth: Size, text: Text, markup: labels.Markup }
 
 // Where in the page's lines a table's open cell starts, and which line it may be joined to.
 type Table { cell_start: Size? = none, row_line: Size? = none }
@@ -66,6 +66,8 @@ type Table { cell_start: Size? = none, row_line: Size? = none }
 type Page {
   lines: List<Line> = [],
   line: Text = "",
+  markup: labels.Markup = labels.Markup {},
+  has_tag_since_digit: Bool = false,
   tables: List<Table> = [Table {}],
   hidden: Hidden? = none,
   open_quotes: Size = 0,
@@ -80,7 +82,12 @@ fn is_blank(text: Str) -> Bool { unicode.trim(text).is_empty() }
 fn Page.end_line(edit self) {
   starts_cell = @tables[@tables.size - 1].cell_start == some(@lines.size)
   if not (starts_cell and is_blank(@line)) {
-    @lines.push(Line { quote_depth: min(@open_quotes, max_quote_marks), text: @line.trim() })
+    quote_depth = min(@open_quotes, max_quote_marks)
+    @lines.push(Line {
+      quote_depth,
+      text: @line.trim(),
+      markup: replace(edit @markup, labels.Markup {}),
+    })
   }
 
   @line.clear()
@@ -105,7 +112,9 @@ fn Page.end_cell(edit self) {
   is_one_line = @lines.size == start + 1
   if open.row_line == some(start - 1) and continues_row(@lines[start - 1], @lines[start..]) {
     first = replace(edit @lines[start].text, "")
+    markup = replace(edit @lines[start].markup, labels.Markup {})
     @lines[start - 1].text.add("\t{first}")
+    @lines[start - 1].markup.follows_tag.append(markup.follows_tag)
     if is_one_line { _ = @lines.pop() }
   }
 
@@ -126,6 +135,10 @@ fn Page.add_table_tag(edit self, name: Str, is_start: Bool) {
 
 fn Page.add_text(edit self, text: Str) {
   for c in text.chars {
+    if c is '0'..='9' {
+      @markup.follows_tag.push(replace(edit @has_tag_since_digit, false))
+    }
+
     if @is_preformatted {
       if c == '\n' { @end_line() } else { @line.push_char(c) }
     } else if c is not (' ' | '\t' | '\r' | '\n') {
@@ -151,8 +164,12 @@ fn Page.add_tag(edit self, name: Str, is_start: Bool) {
 
 fn Page.add(edit self, token: html.Token) {
   if @hidden is some(hidden) and hidden.ends_before(token) { @hidden = none }
-  if @hidden is none and token is :start(tag) and is_hidden(tag) and not html.is_void(tag.name) {
-    @hidden = Hidden { name: tag.name }
+  if @hidden is none {
+    if token is :start(tag) and is_hidden(tag) {
+      if not html.is_void(tag.name) { @hidden = Hidden { name: tag.name } }
+    } else if token is :start(_) | :end(_) {
+      @has_tag_since_digit = true
+    }
   }
 
   if edit @hidden is some(hidden) {
@@ -169,16 +186,13 @@ fn Page.add(edit self, token: html.Token) {
   }
 }
 
-pub fn to_text(source: Str) -> Text {
+pub fn to_lines(source: Str) -> List<labels.Line> {
   var page = Page {}
   for token in html.tokenizer(source) { page.add(token) }
   for _ in 0..page.tables.size { page.add_tag("table", is_start: false) }
 
-  var text = ""
-  for line in page.lines {
-    if line.quote_depth > 0 { text.add(">".repeat(line.quote_depth) + " ") }
-    text.add("{line.text}\n")
-  }
-
-  text
+  page.lines.map(line => {
+    quotes = if line.quote_depth > 0 { ">".repeat(line.quote_depth) + " " } else { "" }
+    labels.Line { text: quotes + line.text, markup: line.markup }
+  })
 }

@@ -1,3 +1,5 @@
+fn to_text(source: Str) -> Text { to_lines(source).map(line => "{line.text}\n").join("") }
+
 expect to_text("<p>Fish &amp;\n  <b>Chips</b></p><div><div>a<br><br>b") == "Fish & Chips\na\n\nb\n"
 expect to_text("<table><tr><th>Total<td>$1<tr><td>Date</td></table>") == "Total\t$1\nDate\n"
 expect to_text("<pre>a  b\nc</pre>d\ne") == "a  b\nc\nd e\n"

@@ -276,17 +276,27 @@ table closing_bracket(byte: u8) -> u8? {
 }
 
 // The plain version of an HTML mail has each link's address, and each picture's name, in brackets.
-fn without_links(line: Str) -> Text {
-  var kept = "", start = 0
+fn link_spans(line: Str) -> List<(Size, Size)> {
+  var spans = List<(Size, Size)>(), end = 0
   for at, byte in line.bytes {
-    if at < start { continue }
+    if at < end { continue }
 
     closing = closing_bracket(byte) else continue
     inside = line[at + 1..].trim_start()
     if link_schemes.any(scheme => inside.first_bytes(scheme.size).equals_no_case_ascii(scheme)) {
-      kept.add(line[start..at])
-      start = line.bytes[at..].find(closing).map(length => at + length + 1) else line.size
+      end = line.bytes[at..].find(closing).map(length => at + length + 1) else line.size
+      spans.push((at, end))
     }
+  }
+
+  spans
+}
+
+fn without_links(line: Str) -> Text {
+  var kept = "", start = 0
+  for (from, to) in link_spans(line) {
+    kept.add(line[start..from])
+    start = to
   }
 
   kept + line[start..]
@@ -309,6 +319,37 @@ pub fn plain_line(line: Str) -> Text {
   plain.trim()
 }
 
+// What a line's HTML shows that its words don't. It's kept apart from them, so that it can't change
+// a value or a code.
+pub data Markup {
+  follows_tag: List<Bool> = [],  // for each digit, whether there's a tag since the digit before it
+}
+
+pub data Line { text: Text, markup: Markup = Markup {} }
+
+pub fn lines_of(text: Str) -> List<Line> { text.lines().map(line => Line { text: line }) }
+
+fn digit_count(text: Str) -> Size { text.bytes.count(byte => byte.is_digit()) }
+
+// Applies `plain_line`, and keeps the markup of the digits that are left.
+pub fn Line.plain(self) -> Line {
+  text = plain_line(@text)
+  if @markup.follows_tag.is_empty() { return Line { text, markup: @markup } }
+
+  var flags = copy @markup.follows_tag, kept = List<Bool>(), done = 0, start = 0
+  for (from, to) in link_spans(@text) {
+    first = done + digit_count(@text[start..from])
+    kept.extend(flags[done..first])
+    done = first + digit_count(@text[from..to])
+    start = to
+
+    // A tag before one of the link's digits is now before the next digit.
+    if done < flags.size and flags[first..done].has(true) { flags[done] = true }
+  }
+
+  Line { text, markup: Markup { follows_tag: kept + flags[done..] } }
+}
+
 // Splits a line that has several fields, as "Date: 2027-01-05   Receipt #7" does. A line that
 // doesn't begin with a label stays whole, so that an item's own "Total:" isn't taken for the
 // receipt's.
@@ -329,7 +370,7 @@ fn split_cells(line: Str) -> List<Text> {
   cells
 }
 
-pub type Cell { text: Text, may_belong_to_item: Bool = false }
+pub type Cell { text: Text, markup: Markup = Markup {}, may_belong_to_item: Bool = false }
 
 // Parts a total in a later column from what's before it, as in "2 items   Total   $12.50". One that
 // shares a column with its label may be an item's own.
@@ -351,12 +392,39 @@ fn split_off_total(cell: Str) -> List<Cell> {
   [Cell { text: cell }]
 }
 
-// `lines` are from `plain_line`.
-pub fn cells_of(lines: [Text]) -> List<Cell> {
-  lines
-    .filter(line => not line.is_empty())
-    .flat_map(line => split_cells(line))
-    .flat_map(cell => split_off_total(cell))
+fn Line.cells(self) -> List<Cell> {
+  if @text.is_empty() { return [] }
+
+  var cells = split_cells(@text).flat_map(cell => split_off_total(cell))
+  var rest = @markup.follows_tag[..]
+  if not rest.is_empty() {
+    for edit cell in cells {
+      count = digit_count(cell.text)
+      cell.markup.follows_tag = rest[..count]
+      rest = rest[count..]
+    }
+  }
+
+  cells
+}
+
+// `lines` are from `Line.plain`.
+pub fn cells_of(lines: [Line]) -> List<Cell> { lines.flat_map(line => line.cells()) }
+
+// Whether a tag is between two digits of `total`, which begins with the cell's first digit. It may
+// raise the cents or hide a digit. A remark in brackets isn't part of the amount.
+fn Cell.has_tag_inside(self, total: Str) -> Bool {
+  (amount, _) = total.cut_text(" (")
+  var count = 0
+  for at, byte in amount.bytes {
+    if not byte.is_digit() { continue }
+
+    touches_digit = at > 0 and amount[at - 1].is_digit()
+    if touches_digit and @markup.follows_tag.get(count) == some(true) { return true }
+    count += 1
+  }
+
+  false
 }
 
 // Whether a total is only the top of a column, as when Subtotal, Tax and Total are above their
@@ -367,7 +435,7 @@ fn tops_column(total: Str, next: Str) -> Bool {
     and money.amount_of(total) != some(cents)
 }
 
-pub fn find_mentions(lines: [Text]) -> List<Mention> { mentions_in(cells_of(lines)) }
+pub fn find_mentions(lines: [Line]) -> List<Mention> { mentions_in(cells_of(lines)) }
 
 // Returns the mentions in the order that they're written.
 pub fn mentions_in(cells: [Cell]) -> List<Mention> {
@@ -390,6 +458,7 @@ pub fn mentions_in(cells: [Cell]) -> List<Mention> {
         is_below and not found.has_colon and mention.value.bytes.all(byte => byte.is_digit())
       if may_be_quantity
           or cell.may_belong_to_item
+          or cells[value_at].has_tag_inside(mention.value)
           or (cells.get(value_at + 1) is some(next) and tops_column(mention.value, next.text)) {
         mention.is_doubtful = true
       }

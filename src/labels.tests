@@ -1,5 +1,5 @@
 fn found_in(text: Str) -> Text {
-  mentions = find_mentions(text.lines().map(line => plain_line(line)))
+  mentions = find_mentions(lines_of(text).map(line => line.plain()))
   mentions.map(mention => "{mention.field.name}={mention.value}").join("; ")
 }
 

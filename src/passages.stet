@@ -5,10 +5,12 @@ import unicode
 import ./labels
 import ./place { Heading, Place }
 
-pub data Passage { place: Place, lines: List<Text> }
+pub data Passage { place: Place, lines: List<labels.Line> }
 
 // `is_full` is true if the next word wouldn't have fitted, so the line may go on below.
-type Line { quote_depth: Size, text: Text, is_full: Bool = false }
+type Line { quote_depth: Size, text: Text, markup: labels.Markup, is_full: Bool = false }
+
+fn Line.unquoted(self) -> labels.Line { labels.Line { text: @text, markup: @markup } }
 
 // Mail programs wrap plain text at a column from 72 to 80.
 const min_wrap_width = 72
@@ -16,20 +18,19 @@ const max_wrap_width = 80
 
 const quote_marks = ascii_set("> \t")
 
-fn read_line(line: Str) -> Line {
-  plain = labels.plain_line(line)
+fn read_line(line: labels.Line) -> Line {
+  labels.Line { text: plain, markup } = line.plain()
   text_start = plain.skip(0, quote_marks)
-  Line { quote_depth: plain[..text_start].count(">"), text: plain[text_start..] }
+  Line { quote_depth: plain[..text_start].count(">"), text: plain[text_start..], markup }
 }
 
-fn read_lines(text: Str, may_wrap: Bool) -> List<Line> {
-  written = text.lines()
+fn read_lines(written: [labels.Line], may_wrap: Bool) -> List<Line> {
   var lines = written.map(line => read_line(line))
   if not may_wrap { return lines }
 
   for at in 1..lines.size {
     next_word = lines[at].text.words().first() else continue
-    width = written[at - 1].trim_end().char_count()
+    width = written[at - 1].text.trim_end().char_count()
     lines[at - 1].is_full = width + 1 + next_word.char_count() > min_wrap_width
       and lines[at - 1].text.char_count() <= max_wrap_width
   }
@@ -68,7 +69,9 @@ fn header_field(text: Str) -> (Text, Text)? {
 
 // Whether a line between two fields can be the rest of a long value that was wrapped.
 fn may_be_wrapped(text: Text) -> Bool {
-  not text.is_empty() and forward_marker(text) is none and labels.find_mentions([text]).is_empty()
+  not text.is_empty()
+    and forward_marker(text) is none
+    and labels.find_mentions([labels.Line { text }]).is_empty()
 }
 
 // Counts the lines after the first that are the rest of a wrapped subject, whatever they say. They
@@ -153,7 +156,7 @@ fn read_header(lines: [Line], follows_marker: Bool) -> QuotedHeader? {
 fn cut_at_signatures(passage: Passage) -> List<Passage> {
   var pieces = List<Passage>(), fields = Set<labels.Field>(), start = 0, checked = 0
   for at, line in passage.lines {
-    if line != "--" { continue }
+    if line.text != "--" { continue }
 
     for mention in labels.find_mentions(passage.lines[checked..at]) { fields.add(mention.field) }
     checked = at
@@ -170,8 +173,8 @@ fn cut_at_signatures(passage: Passage) -> List<Passage> {
 type OpenForward { quote_depth: Size, place: Place }
 
 // `place` is that of the whole text. `may_wrap` is false for HTML, whose lines are never wrapped.
-pub fn split(text: Str, place: Place, may_wrap: Bool) -> List<Passage> {
-  lines = read_lines(text, may_wrap)
+pub fn split(written: [labels.Line], place: Place, may_wrap: Bool) -> List<Passage> {
+  lines = read_lines(written, may_wrap)
   var passages = List<Passage>(), current = Passage { place, lines: [] }
   var forwards = List<OpenForward>(), quote_depth: Size = 0, at = 0, follows_marker = false
   while at < lines.size {
@@ -183,7 +186,7 @@ pub fn split(text: Str, place: Place, may_wrap: Bool) -> List<Passage> {
     marker = forward_marker(line.text)
     follows_marker = marker == some(:start)
     if header is none and line.quote_depth == quote_depth and marker is none {
-      current.lines.push(line.text)
+      current.lines.push(line.unquoted())
       continue
     }
 
@@ -197,7 +200,7 @@ pub fn split(text: Str, place: Place, may_wrap: Bool) -> List<Passage> {
       next.place = next.place.then(:forwarded_inline(found.heading))
       forwards.push(OpenForward { quote_depth, place: next.place })
     } else if marker is none {
-      next.lines.push(line.text)
+      next.lines.push(line.unquoted())
     }
 
     passages.push(replace(edit current, next))

@@ -1,12 +1,13 @@
 // Each passage, as the subjects of its inline forwards and then its lines.
 fn outline(text: Str) -> List<Text> {
-  split(text, Place.submitted(Heading { sender: "", subject: "" }), may_wrap: true).map(passage => {
+  top = Place.submitted(Heading { sender: "", subject: "" })
+  split(labels.lines_of(text), top, may_wrap: true).map(passage => {
     var shown = ""
     for step in passage.place.steps() {
       if step is :forwarded_inline(heading) { shown.add("[{heading.subject}] ") }
     }
 
-    shown + passage.lines.join(" / ")
+    shown + passage.lines.map(line => line.text).join(" / ")
   })
 }
 

@@ -273,8 +273,8 @@ fn conflict_across_cut(mentions: [Mention], total: money.Cents) -> Rejection? {
   none
 }
 
-// `lines` are from `labels.plain_line`.
-pub fn read_receipts(lines: [Text], order: DateOrder) -> List<Reading> {
+// `lines` are from `labels.Line.plain`.
+pub fn read_receipts(lines: [labels.Line], order: DateOrder) -> List<Reading> {
   spec given = labels.find_mentions(lines)
 
   // No field is made up or changed on its way into a receipt.

@@ -1,7 +1,7 @@
 import ./drawn_mail { Clutter, Sale, Style }
 
 fn read(text: Str) -> List<Reading> {
-  read_receipts(text.lines().map(line => labels.plain_line(line)), :month_first)
+  read_receipts(labels.lines_of(text).map(line => line.plain()), :month_first)
 }
 
 const acme_text = "Vendor: Acme\nDate: 2027-01-05\nReceipt #R-1\nTotal: 12.5\n"

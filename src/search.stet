@@ -6,6 +6,7 @@ import ./code { Code }
 import ./dates { DateOrder }
 import ./flowed
 import ./html_text
+import ./labels
 import ./passages
 import ./place { Heading, Place }
 import ./receipt { Receipt }
@@ -199,7 +200,7 @@ fn read_passage(passage: passages.Passage, order: DateOrder) -> List<Finding> {
       :receipt(receipt) =>
         findings.push(Finding { place: passage.place, outcome: :receipt(receipt) })
       :rejected(why) => {
-        shared_code = passage_code else code.of_passage(passage.lines)
+        shared_code = passage_code else code.of_passage(passage.lines.map(line => line.text))
         findings.push(problem_at(passage.place, :rejected(why, shared_code, passage_code is none)))
         passage_code = shared_code
       }
@@ -214,15 +215,17 @@ fn read_text(part: Part, place: Place, order: DateOrder) -> List<Finding> {
 
   var findings = List<Finding>()
   _ = part.decoded_body_strict() catch e { findings.push(problem_at(place, :damaged(e.message))) }
-  var text = part.text_lossy()
+  text = part.text_lossy()
   is_html = part.headers.content_type() == "text/html"
-  if is_html {
-    text = html_text.to_text(text)
+  lines = if is_html {
+    html_text.to_lines(text)
   } else if has_setting(part.headers, "format", "flowed") {
-    text = flowed.unwrap(text, deletes_space: has_setting(part.headers, "delsp", "yes"))
+    labels.lines_of(flowed.unwrap(text, deletes_space: has_setting(part.headers, "delsp", "yes")))
+  } else {
+    labels.lines_of(text)
   }
 
-  for passage in passages.split(text, place, may_wrap: not is_html) {
+  for passage in passages.split(lines, place, may_wrap: not is_html) {
     findings.append(read_passage(passage, order))
   }
 

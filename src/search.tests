@@ -536,3 +536,8 @@ test "a total is in doubt just when a tag that's shown is between two of its dig
   expect readings_in(place.replace("#", with_inserts(total, inserts[0])).replace("%", others))
     == [expected]
 }
+
+test "a link doesn't hide a tag between a total's digits" {
+  page = "Amount paid: $12<small>(https://a.example/77)50"
+  expect readings_in(paid_receipt + page) == ["total $1250?"]
+}
