@@ -1372,3 +1372,82 @@ test "a total with a tag between two digits is in doubt" with scenarios {
     }
   })
 }
+
+fn stacked(labels: Str, values: Str) -> Text {
+  "<table><tr><td>{labels.replace(", ", "<br>")}</td><td>{values.replace(", ", "<br>")}</td></tr></table>"
+}
+
+// Ann, Bob, Cy and Di each send one of `parts`, from January 5 to 8.
+fn four_orders(parts: [Text; 4]) -> Text {
+  claim_at("Tue Jan  5 09:00:00 2027", "ann", "Order", parts[0])
+    + claim_at("Wed Jan  6 09:00:00 2027", "bob", "Order", parts[1])
+    + claim_at("Thu Jan  7 09:00:00 2027", "cy", "Order", parts[2])
+    + claim_at("Fri Jan  8 09:00:00 2027", "di", "Order", parts[3])
+}
+
+test "a label that's stacked beside stacked values is in doubt" with scenarios {
+  input = four_orders([
+    acme_page(
+      "<p>Receipt number: 1" + stacked("Subtotal, Discount, Total", "$50.00, -$10.00, $40.00")
+    ),
+    acme_page(
+      "<p>Receipt number: 2"
+        + stacked("Subtotal, Delivery, Tax, Total", "$20.00, Free, $2.00, $22.00")
+    ),
+    acme_page(stacked("Customer no.:, Invoice no.:", "5001, 77") + "\n<p>Total: 12.50</p>"),
+    acme_page("<p>Receipt number: 4" + stacked("Thank you, Total", "$9.00")),
+  ])
+  with_tool(() => {
+    expect run_command("-", input: input) == CommandResult {
+      exit_code: 3,
+      stdout: """
+        #  Message  Employee        Vendor  Date        Total  Number  Flag
+        1        4  di@example.com  Acme    2027-01-04   9.00  4
+
+        To check by hand:
+          message 1, 2027-01-05 09:00:00 UTC: receipt rejected: it isn't clear that "$50.00" is the total [xe31d2b3d09f3]
+            submitted by ann@example.com, "Order"
+          message 2, 2027-01-06 09:00:00 UTC: receipt rejected: it isn't clear that "$20.00" is the total [xc7171c860db9]
+            submitted by bob@example.com, "Order"
+          message 3, 2027-01-07 09:00:00 UTC: receipt rejected: it isn't clear that "5001" is the receipt number [x5a22fb3795a0]
+            submitted by cy@example.com, "Order"
+
+        4 messages, 1 receipt, 0 duplicates, 3 to check by hand
+
+        """,
+    }
+  })
+}
+
+fn acme_lines(number: Int, lines: Str) -> Text {
+  plain("Vendor: Acme\nDate: 2027-01-04\nReceipt number: {number}\n{lines.replace(", ", "\n")}\n")
+}
+
+test "a total below its label is in doubt above any amount" with scenarios {
+  input = four_orders([
+    acme_lines(1, "Subtotal, Discount, Total, $50.00, -$10.00, $40.00"),
+    acme_lines(2, "Subtotal, Tax, Total, $10, $2, $12"),
+    acme_lines(3, "Room, Room, Total, $20.00, $20.00, $40.00"),
+    acme_lines(4, "Total, $9.00, Thank you"),
+  ])
+  with_tool(() => {
+    expect run_command("-", input: input) == CommandResult {
+      exit_code: 3,
+      stdout: """
+        #  Message  Employee        Vendor  Date        Total  Number  Flag
+        1        4  di@example.com  Acme    2027-01-04   9.00  4
+
+        To check by hand:
+          message 1, 2027-01-05 09:00:00 UTC: receipt rejected: it isn't clear that "$50.00" is the total [xe31d2b3d09f3]
+            submitted by ann@example.com, "Order"
+          message 2, 2027-01-06 09:00:00 UTC: receipt rejected: it isn't clear that "$10" is the total [xc44d38ca46ef]
+            submitted by bob@example.com, "Order"
+          message 3, 2027-01-07 09:00:00 UTC: receipt rejected: it isn't clear that "$20.00" is the total [x4e2538708bce]
+            submitted by cy@example.com, "Order"
+
+        4 messages, 1 receipt, 0 duplicates, 3 to check by hand
+
+        """,
+    }
+  })
+}
