@@ -372,3 +372,28 @@ test "a date whose year can't be right rejects its receipt, and doesn't give way
   expect read("{paid_text}Date{gap}{date}")
     == [:rejected(if gap == ": " { :bad_date(date) } else { :doubtful(:date, date) })]
 }
+
+// Each has # for the units.
+const amount_forms: List<Text> = ["#", "$#", "$#.00", "#,50 EUR", "¥#,000", "#.125"]
+
+// Each has # for the amount.
+const sign_forms: List<Text> = ["#", "-#", "\u{2212}#", "\u{2013} #", "#-", "(#)", "+#"]
+
+data Amount { units: Price, form: u8, sign: u8 }
+
+fn Amount.unsigned(self) -> Text { amount_forms[@form % 6].replace("#", "{@units + 1}") }
+fn Amount.text(self) -> Text { sign_forms[@sign % 7].replace("#", @unsigned()) }
+
+test "the top of a column of amounts is never taken for the total" (top: Amount, next: Amount) {
+  (label, gap) = (each("Total", "Total:", "Grand total"), each("\n", "\n\n"))
+  lines: List<Text> = ["Subtotal", "Other", label, top.unsigned(), next.text(), "$99.00"]
+  expect read(paid_text + lines.join(gap)) == [:rejected(:doubtful(:total, top.unsigned()))]
+}
+
+test "a total is clear above a line that isn't an amount, or beside its label above a whole one" {
+  lines = each(
+    "Total\n12.50\n" + each("555-1234", "2027-01-05", "2 items", "-----"),
+    "Total: 12.50\n" + each("$12.50", "2", "-$2.00"),
+  )
+  expect read(paid_text + lines) == [whole("Acme", 1250, "R-1")]
+}

@@ -541,3 +541,74 @@ test "a link doesn't hide a tag between a total's digits" {
   page = "Amount paid: $12<small>(https://a.example/77)50"
   expect readings_in(paid_receipt + page) == ["total $1250?"]
 }
+
+// How a cell's lines are written. The last has a line that's only an invisible character.
+const cell_styles: List<(Text, Text, Text)> = [
+  ("", "<br>", ""),
+  ("<p>", "<p>", "<p>&nbsp;"),
+  ("<div>", "</div><div>", "</div>"),
+  ("<table><tr><td>", "<tr><td>", "</table>"),
+  ("", "<br>", "<br>&zwnj;"),
+]
+
+fn cell_of(lines: [Text], style: u8) -> Text {
+  (open, between, close) = cell_styles[style % 5]
+  "<td>{open}{lines.join(between)}{close}</td>"
+}
+
+// The labels and values that are above a receipt's own. Each value has some field's form, or none.
+const other_rows: List<(Text, Text)> = [
+  ("Subtotal", "$50.00"),
+  ("Delivery", "Free"),
+  ("Discount", "-"),
+  ("Customer no.:", "5001"),
+  ("Buyer:", "Ann Lee"),
+  ("Due", "2027-02-01"),
+]
+
+// In the order of the fields. Each outranks the label that `lesser_fields` has.
+const own_rows: List<(Text, Text)> = [
+  ("Sold by", "Acme"),
+  ("Date", "2027-01-05"),
+  ("Total", "12.50"),
+  ("Invoice no.", "R1"),
+]
+
+const lesser_fields = "Receipt from Bolt<br>Date paid: 1/9/27<br>Amount due: 0.00<br>Order #9"
+
+data Stack {
+  field: labels.Field,
+  has_colon: Bool,
+  above: Others,
+  styles: [u8; 2],
+  has_spacer: Bool,
+}
+
+type Others = List<u8> where 1 <= it.size <= 3
+
+test "a label at the foot of a stack takes no value from the stack beside it" (stack: Stack) {
+  (label, value) = own_rows[Int(stack.field)]
+  above = stack.above.map(drawn => copy other_rows[drawn % 6])
+  row = cell_of(
+    above.map(pair => copy pair.0) + [label + if stack.has_colon { ":" } else { "" }],
+    stack.styles[0],
+  )
+    + (if stack.has_spacer { "<td>&nbsp;</td>" } else { "" })
+    + cell_of(above.map(pair => copy pair.1) + [value], stack.styles[1])
+  expect readings_in("{lesser_fields}<table><tr>{row}</table>")
+    == ["{stack.field.name} {above[0].1}?"]
+}
+
+test "a label at the foot of a cell keeps its value if there's no stack beside it" {
+  rest = each(
+    "<td>R1<td>1 High St<br>Bath",
+    "<td><br>R1<br><br>",
+    "<tr><td>R1<br>Thanks",
+    "</table><table><tr><td>R1<br>Thanks",
+    " R1<td>1 High St<br>Bath",
+    "<td>Receipt #R1<br>Thanks",
+    "<td>5001<br>R1</table>Invoice no: R1",
+  )
+  page = "Vendor: Acme<br>Date: 1/5/27<br>Total: 12.50<table><tr><td>Welcome<br>Invoice no:{rest}"
+  expect readings_in(page) == ["Acme; 2027-01-05; 1250; R1"]
+}
