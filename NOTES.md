@@ -41,11 +41,13 @@
 - A vendor's label with no colon needs its value to be exactly one column beside it. "Shop" or "Store" with no colon, and a name with no letters, only count if nothing else names the vendor.
 - A passage is taken for a receipt if it has a total, or any two other fields.
 - Where a field has several labels the best counts: "Grand total" before "Total" before "Amount paid", a receipt number before an invoice or order number, and "Store:" before "Receipt from". Two different values under equally good labels reject the receipt.
-- A total or a date that's in doubt rejects its receipt, unless a label that's as good gives it clearly. It's in doubt if it can't be read, as in "Total kr 12,50". So is a total with another amount straight below it, a bare whole number below a "Total" heading, or a "Total: 4.00" in a row's later column.
+- A field that's in doubt rejects its receipt, unless a label that's as good gives it clearly. A total or a date is in doubt if it can't be read, as in "Total kr 12,50". So is a bare whole number below a "Total" heading, or a "Total: 4.00" in a row's later column.
+- A total that's below its label is in doubt if the next line is any amount, even a whole or equal one, or one with a sign or in brackets. One that's beside its label is only in doubt above a different amount that has a point or a comma, and no sign.
+- If a table's cell of several lines ends with a label, and the next cell in its row has several lines too, that label's value is in doubt, whatever the field. The value is that cell's first line, whatever its form, unless it's a field of its own. Empty cells are passed over.
 - A total is in doubt if an HTML tag is between two of its digits that are side by side, so `$<b>12</b>.50` is clear. A comment, an element that isn't read and a tag in a remark in brackets don't count. `<sup>` is read as a space.
 - "Total incl. tax" and "Total including tax" count as "Total". A label that isn't known is passed over, unless it begins with the word "Total" and gives a larger amount, with decimals, than a label lesser than "Total" that would count. That rejects the receipt. Such a label between two receipts is the upper one's, and the lower one's too if that begins with its total.
 - A passage can hold several receipts if each gives its four fields once, or if all use the same best labels in the same order. Otherwise, if it can be cut in two with all four fields on each side, it's rejected as unclear unless all its values agree.
-- Where a passage is cut as in rule 9, a total or a date that's in doubt counts as a field. If a side has several equally good totals, they all have to agree with the other side's. The first cut whose totals differ is the one that's reported.
+- Where a passage is cut as in rule 9, a field that's in doubt counts too. If a side has several equally good totals, they all have to agree with the other side's. The first cut whose totals differ is the one that's reported.
 - A card slip that gives all four fields once is listed as a second receipt.
 - Vendors and numbers are compared without case, spacing, punctuation or invisible characters. Accents, leading zeros and words such as "Inc" count.
 - The currency isn't part of the identity. A negative total is rejected, and so is one in cents, such as 50¢.

@@ -59,8 +59,9 @@ fn Hidden.ends_before(self, token: html.Token) -> Bool {
 
 type Line { quote_depth: Size, text: Text, markup: labels.Markup }
 
-// Where in the page's lines a table's open cell starts, and which line it may be joined to.
-type Table { cell_start: Size? = none, row_line: Size? = none }
+// Where in the page's lines a table's open cell starts, and which line it may be joined to. If the
+// cell before it in its row has several lines, `stack_end` is the last of them.
+type Table { cell_start: Size? = none, row_line: Size? = none, stack_end: Size? = none }
 
 // The first table stands for the page itself, which may have cells with no table around them.
 type Page {
@@ -118,7 +119,10 @@ fn Page.end_cell(edit self) {
     if is_one_line { _ = @lines.pop() }
   }
 
+  if not is_one_line and open.stack_end is some(at) { @lines[at].markup.ends_stack = true }
+
   open.row_line = if is_one_line { @lines.size - 1 } else { none }
+  open.stack_end = if is_one_line { none } else { @lines.size - 1 }
 }
 
 fn Page.add_table_tag(edit self, name: Str, is_start: Bool) {
@@ -129,7 +133,7 @@ fn Page.add_table_tag(edit self, name: Str, is_start: Bool) {
   match name {
     "td" | "th" => if is_start { @tables[innermost].cell_start = @lines.size }
     "table" if innermost > 0 => _ = @tables.pop()
-    else => @tables[innermost].row_line = none
+    else => @tables[innermost] = Table {}
   }
 }
 

@@ -68,8 +68,16 @@ fn continues_word(text: Str, at: Size) -> Bool {
 }
 
 // A label and what follows it. `has_gap` is true if they're laid out in columns, and
-// `has_more_columns` if the value is too.
-type Labelled { label: Label, value: Text, has_colon: Bool, has_gap: Bool, has_more_columns: Bool }
+// `has_more_columns` if the value is too. If it `is_stacked`, the value is the top of a stack and
+// may be another label's, so its form says nothing.
+type Labelled {
+  label: Label,
+  value: Text,
+  has_colon: Bool,
+  has_gap: Bool,
+  has_more_columns: Bool,
+  is_stacked: Bool = false,
+}
 
 const dots_and_spaces = ascii_set(". \t")
 const letters = ascii_set_where(c => c is 'a'..='z' | 'A'..='Z')
@@ -202,12 +210,25 @@ const last_vendor_rank = 4
 
 // "Store: 0421" is a branch and "Shop | Help" is a menu, unless nothing else names the vendor.
 fn Labelled.rank(self) -> Size {
-  is_last_resort = @label.field is :vendor
-    and (not has_letter(@value) or (@label.text is "shop" | "store" and not @has_colon))
+  is_branch = not @is_stacked and not has_letter(@value)
+  is_menu = @label.text is "shop" | "store" and not @has_colon
+  is_last_resort = @label.field is :vendor and (is_branch or is_menu)
   if is_last_resort { last_vendor_rank } else { @label.rank }
 }
 
+fn Labelled.to_mention(self, is_doubtful: Bool) -> Mention {
+  value = without_address(@value)
+  Mention {
+    field: @label.field,
+    rank: @rank(),
+    value: if @label.style is :phrase { before_next_sentence(value) } else { value },
+    is_doubtful,
+  }
+}
+
 fn Labelled.mention(self) -> Mention? {
+  if @is_stacked { return @to_mention(is_doubtful: true) }
+
   value = without_address(@value)
   if receipt.normalize(value).is_empty() { return none }
 
@@ -218,14 +239,7 @@ fn Labelled.mention(self) -> Mention? {
     :label | :bare_noun => has_form_of(@label.field, value)
   }
 
-  if not (is_field or @may_be_meant()) { return none }
-
-  Mention {
-    field: @label.field,
-    rank: @rank(),
-    value: if @label.style is :phrase { before_next_sentence(value) } else { value },
-    is_doubtful: not is_field,
-  }
+  if is_field or @may_be_meant() { @to_mention(is_doubtful: not is_field) } else { none }
 }
 
 // Whether a cell gives a field, or is a label whose value comes later.
@@ -323,6 +337,7 @@ pub fn plain_line(line: Str) -> Text {
 // a value or a code.
 pub data Markup {
   follows_tag: List<Bool> = [],  // for each digit, whether there's a tag since the digit before it
+  ends_stack: Bool = false,  // it ends a cell of several lines, and the next cell has several too
 }
 
 pub data Line { text: Text, markup: Markup = Markup {} }
@@ -347,7 +362,7 @@ pub fn Line.plain(self) -> Line {
     if done < flags.size and flags[first..done].has(true) { flags[done] = true }
   }
 
-  Line { text, markup: Markup { follows_tag: kept + flags[done..] } }
+  Line { text, markup: Markup { ..@markup, follows_tag: kept + flags[done..] } }
 }
 
 // Splits a line that has several fields, as "Date: 2027-01-05   Receipt #7" does. A line that
@@ -396,6 +411,7 @@ fn Line.cells(self) -> List<Cell> {
   if @text.is_empty() { return [] }
 
   var cells = split_cells(@text).flat_map(cell => split_off_total(cell))
+  cells[cells.size - 1].markup.ends_stack = @markup.ends_stack
   var rest = @markup.follows_tag[..]
   if not rest.is_empty() {
     for edit cell in cells {
@@ -427,9 +443,21 @@ fn Cell.has_tag_inside(self, total: Str) -> Bool {
   false
 }
 
+// Whether `text` is an amount, however its sign is written.
+fn is_signed_amount(text: Str) -> Bool {
+  var unsigned = ""
+  for c in text.chars {
+    unsigned.push_char(if c is '+' | '-' | '\u{2212}' | '–' | '(' | ')' { ' ' } else { c })
+  }
+
+  has_form_of(:total, text) or has_form_of(:total, unsigned.trim())
+}
+
 // Whether a total is only the top of a column, as when Subtotal, Tax and Total are above their
-// three amounts.
-fn tops_column(total: Str, next: Str) -> Bool {
+// three amounts. That's less likely if it's beside its label.
+fn tops_column(total: Str, next: Str, is_below_label: Bool) -> Bool {
+  if is_below_label { return is_signed_amount(next) }
+
   (next.has('.') or next.has(','))
     and money.amount_of(next) is some(cents)
     and money.amount_of(total) != some(cents)
@@ -444,10 +472,16 @@ pub fn mentions_in(cells: [Cell]) -> List<Mention> {
     var found = split_label(cell.text) else continue
     is_below = found.value.is_empty()
       and cells.get(at + 1) is some(below)
-      and is_value_below(found.label.field, below.text)
+      and if cell.markup.ends_stack {
+        not starts_field(below.text)
+      } else {
+        is_value_below(found.label.field, below.text)
+      }
+
     value_at = if is_below { at + 1 } else { at }
     if is_below {
       found.value = single_spaced(value_in(found.label.field, cells[value_at].text))
+      found.is_stacked = cell.markup.ends_stack
     }
 
     var mention = found.mention() else continue
@@ -459,7 +493,8 @@ pub fn mentions_in(cells: [Cell]) -> List<Mention> {
       if may_be_quantity
           or cell.may_belong_to_item
           or cells[value_at].has_tag_inside(mention.value)
-          or (cells.get(value_at + 1) is some(next) and tops_column(mention.value, next.text)) {
+          or (cells.get(value_at + 1) is some(next)
+            and tops_column(mention.value, next.text, is_below)) {
         mention.is_doubtful = true
       }
     }

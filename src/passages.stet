@@ -181,7 +181,14 @@ pub fn split(written: [labels.Line], place: Place, may_wrap: Bool) -> List<Passa
     line = lines[at]
     header = read_header(lines[at..], follows_marker)
     at += header?.line_count else 1
-    if line.text.is_empty() { continue }
+    if line.text.is_empty() {
+      // A cell's last line may have only invisible characters.
+      if line.markup.ends_stack and edit current.lines.last() is some(last) {
+        last.markup.ends_stack = true
+      }
+
+      continue
+    }
 
     marker = forward_marker(line.text)
     follows_marker = marker == some(:start)

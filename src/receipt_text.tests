@@ -183,7 +183,7 @@ test "a doubtful total does no harm beside a clear one" {
   expect read(lines + acme_text) == [whole("Acme", 1250, "R-1")]
 }
 
-expect read("{paid_text}Total\n12.50\n$12.50") == [whole("Acme", 1250, "R-1")]
+expect read("{paid_text}Total\n12.50\n$12.50") == [:rejected(:doubtful(:total, "12.50"))]
 expect read("{paid_text}Total kr 9") == [:rejected(:doubtful(:total, "kr 9"))]
 
 test "an item's own total isn't the receipt's" {
