@@ -1451,3 +1451,43 @@ test "a total below its label is in doubt above any amount" with scenarios {
     }
   })
 }
+
+test "a mail program's own fields don't change a message's code" with scenarios {
+  opened = "From ann@example.com Tue Jan  5 09:00:00 2027\nFrom: ann@example.com\n"
+    + "Status: RO\nx-mozilla-status: 0001\nX-Keywords: claims\n january\nContent-Length: 16\n"
+    + "Lines: 1\nSubject: Cab\n{plain("You paid $31.00\n")}\n"
+  paid = plain("Parking was $4.00\nStatus: paid\n")
+  labelled = "X-Gmail-Labels: Inbox,Opened\nX-UID: 7\n{paid}"
+  input = opened
+    + claim_at("Tue Feb  2 09:00:00 2027", "bob", "Cab", january_cab())
+    + claim_at("Wed Feb  3 09:00:00 2027", "cy", "Parking", "X-Status: A\n{paid}")
+    + claim_at("Thu Feb  4 09:00:00 2027", "cy", "Parking", labelled)
+    + claim_at("Fri Feb  5 09:00:00 2027", "cy", "Parking", paid.replace("paid", "open"))
+  rows = "x6388d337fd08,City Cabs,2027-01-04,31.00,77\n"
+  with_tool(() => {
+    expect run_entered(rows, input, "--since 2027-02-01") == CommandResult {
+      exit_code: 1,
+      stdout: """
+        #  Message  Employee         Vendor     Date        Total  Number  Flag
+        2        2  bob@example.com  City Cabs  2027-01-04  31.00  77      DUPLICATE of #1
+
+        Claimed 2 times: City Cabs, 2027-01-04, 31.00, number 77
+          original #1: message 1, 2027-01-05 09:00:00 UTC
+            submitted by ann@example.com, "Cab"
+          duplicate #2: message 2, 2027-02-02 09:00:00 UTC
+            submitted by bob@example.com, "Cab"
+
+        To check by hand:
+          message 3, 2027-02-03 09:00:00 UTC: no receipt found [xf0f60ed13952]
+            submitted by cy@example.com, "Parking"
+          message 4, 2027-02-04 09:00:00 UTC: no receipt found [xf0f60ed13952] same as in message 3
+            submitted by cy@example.com, "Parking"
+          message 5, 2027-02-05 09:00:00 UTC: no receipt found [x77aa66da1ac1]
+            submitted by cy@example.com, "Parking"
+
+        4 messages, 1 receipt, 1 duplicate, 3 to check by hand, 1 older message
+
+        """,
+    }
+  })
+}
