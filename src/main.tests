@@ -1491,3 +1491,67 @@ test "a mail program's own fields don't change a message's code" with scenarios 
     }
   })
 }
+
+// What mail programs add to the messages that they store.
+const stored_fields: List<Text> = [
+  "Status: RO",
+  "X-Status: D",
+  "X-Keywords: claims\n january\n\tpaid",
+  "X-UID:7",
+  "X-Gmail-Labels: Inbox,\n Opened",
+  "Content-Length: 16",
+  "Lines : 1",
+  "X-Mozilla-Status2: 00000000",
+  "X-Mozilla-Keys:      \n      ",
+  "X-Keywords: a\rb",
+]
+
+const header_lines: List<Text> = [
+  "From: ann@x",
+  "Subject: Cab\n fare",
+  "X-IMAP: 1 2",
+  "Received: by mx; 8 Jan 2027 09:00 +0000",
+]
+
+data StoredField { field: u8, at: u8, is_upper: Bool }
+type Body = unread | read | rejected | leaflet | forwarded
+data Stored { header: List<u8>, stray_at: u8?, body: Body, fields: List<StoredField> }
+type Folder = List<Stored> where it.size <= 3
+
+fn Stored.text(self, has_fields: Bool) -> Text {
+  part = match @body {
+    :unread => plain("You paid $31.00\nStatus: paid\n")
+    :read => lunch()
+    :rejected => lunch("1.005")
+    :leaflet => above_terms(plain(note))
+    :forwarded => below_note(sample_mail.attached(plain(note)))
+  }
+
+  (own_field, body) = part.cut_text("\n\n")
+  var lines = @header.map(drawn => copy header_lines[drawn % 4])
+
+  // The parser decides where a header with a stray line ends by the fields that follow that line.
+  if @stray_at is some(at) { lines.insert(Int(at) % (lines.size + 1), "To: a@x,\nb@x") }
+  if @body is :leaflet | :forwarded { lines.insert(0, own_field) }
+  for added in if has_fields { @fields[..] } else { [] } {
+    field = stored_fields[added.field % 10]
+    lines.insert(
+      Int(added.at) % (lines.size + 1),
+      if added.is_upper { field.upper_ascii() } else { field },
+    )
+  }
+
+  lines.map(line => "{line}\n").join("") + "\n" + (body else "")
+}
+
+test "the fields that mail programs keep in a header never change the report" (
+  folder: Folder,
+  is_crlf: Bool,
+) with scenarios {
+  ending = if is_crlf { "\r\n" } else { "\n" }
+  before = mailbox(folder.map(stored => stored.text(has_fields: false))).replace("\n", ending)
+  after = mailbox(folder.map(stored => stored.text(has_fields: true))).replace("\n", ending)
+  with_tool(() => {
+    expect run_entered(terms_row, after) == run_entered(terms_row, before)
+  })
+}

@@ -612,3 +612,15 @@ test "a label at the foot of a cell keeps its value if there's no stack beside i
   page = "Vendor: Acme<br>Date: 1/5/27<br>Total: 12.50<table><tr><td>Welcome<br>Invoice no:{rest}"
   expect readings_in(page) == ["Acme; 2027-01-05; 1250; R1"]
 }
+
+test "an attached message's code leaves out its mail program's fields too" (first_line: FirstLine) {
+  message = mail("ann@x", "Hello", text_part("Lunch?"))
+  saved = first_line.text + "Status: RO\n" + message.replace("Subject", "Lines: 1\n 2\nSubject")
+  part = each(attached(saved), base64_part("application/octet-stream; name=a.eml", saved))
+  expect codes_in(with_parts([part])) == [code.of_bytes(message)]
+}
+
+test "a file's code keeps such fields" {
+  expect codes_in(base64_part("text/plain; name=a.txt", "Status: RO\n\nHi"))
+    == [code.of_bytes("Status: RO\n\nHi")]
+}
