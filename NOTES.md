@@ -14,6 +14,7 @@
 11. Every receipt that a recent submission has in the full report is in the table, with the same number.
 12. Without `--since`, or when no submission is older, the report is the full one, and so is the exit code.
 13. A message whose files are all set aside has a `no receipt found` item whenever it would have one without those files.
+14. Adding, changing or removing a mail program's fields in a submission's header never changes the report. They're `Status`, `X-Status`, `X-Keywords`, `X-UID`, `X-Gmail-Labels`, `Content-Length`, `Lines` and any that begins `X-Mozilla-`, in any case.
 
 ## Other rules
 **Submissions**
@@ -57,6 +58,7 @@
 **Codes**
 - An item's code is `x` and the first 12 lowercase hex digits of a SHA-256. That's of a rejected receipt's passage's words, joined by single spaces, or else of a file's decoded bytes, or else of the message's bytes without its separator line or ASCII white space at its end. Damage, messages that are too deep and near matches have none.
 - A passage's words are those that are read for its receipts, so they have no quoting, forward's header, bracketed links, `*`, `|` or invisible characters.
+- A message's code, whether it's submitted or attached, leaves out the fields in rule 14 of its own header, with their indented continuation lines. A file's code and a passage's leave out nothing. If a malformed header ends at a line that isn't a field, what follows is the body, and counts.
 - An .eml file is coded as a message. An attached message's separator is a first line that begins with `From ` and isn't a field. A first line that the search skips doesn't count either.
 - An item whose code a higher entry has names the highest one's message, even if that's its own. One passage's rejected receipts aren't repeats of each other.
 

@@ -113,7 +113,7 @@ These come with no warning.
 - **Amounts and dates.** `12,505` is read as 12505.00, and `03/04/2027` as March 4 unless `--day-first` is given.
 - **Pictures.** A pasted one of under 20,000 bytes is taken for a logo. One that's linked from the web, or written into the HTML as a `data:` address, isn't noticed.
 - **Versions.** If a text's plain and HTML versions disagree, only one counts, even if the other would be rejected. Style sheets aren't applied, so text that one hides is read.
-- **Codes.** A code stands for a rejected receipt's passage's words, or else for a file's or a message's bytes. Identical words share a code, even if they're from different purchases, as a bare "Total: 5.00" may be. One row then lists them all as copies of one receipt. Changed words or bytes get a new code, so a second scan, or a note typed against a receipt, needs its own row.
+- **Codes.** A code stands for a rejected receipt's passage's words, or else for a file's or a message's bytes. Identical words share a code, even if they're from different purchases, as a bare "Total: 5.00" may be. One row then lists them all as copies of one receipt. Changed words or bytes get a new code, so a second scan, or a note typed against a receipt, needs its own row. A message's code leaves out the fields that a mail program keeps in its header: `Status`, `X-Status`, `X-Keywords`, `X-UID`, `X-Gmail-Labels`, `Content-Length`, `Lines` and any that begins `X-Mozilla-`. Any other field that's added changes it.
 - **Rows.** They're trusted, and not checked against the mail. If some of a passage's receipts were read, enter only the rejected ones, or the others will be flagged as duplicates. A spreadsheet may drop a number's leading zeros unless that column is text.
 - **Senders and times.** From and Resent-From aren't authenticated, and the mail server's clock is trusted.
 

@@ -5,6 +5,7 @@ import unicode
 import zone
 import extra/mbox
 import extra/mime
+import ./bookkeeping
 import ./duplicates { Group, Timing, comes_first, is_member, is_rising }
 import ./entered { Entered }
 import ./near_matches { NearMatch, are_alike, differ_only_in }
@@ -203,10 +204,11 @@ pub fn Audit.add(edit self, message: mbox.Message, settings: search.Settings, ro
 
   // Every receipt and problem is kept, once, unless a row takes its place. Nothing is made up or
   // lost. It's credited to the sender in the outermost header, and at that header's time.
-  spec outermost = mime.Headers.parse(message.bytes)
+  spec stripped = bookkeeping.strip(message.bytes)
+  spec outermost = mime.Headers.parse(stripped)
   spec submitter = submitter_of(message, outermost)
   spec top = Place.submitted(submitter)
-  spec searched = search.search(message.bytes, top, settings) + cut_short(message, top)
+  spec searched = search.search(stripped, top, settings) + cut_short(message, top)
   spec found = searched.map(finding => rows.uncover(finding))
   spec credited = Frozen.of(Submission {
     number: old @message_count + 1,
@@ -231,7 +233,9 @@ pub fn Audit.add(edit self, message: mbox.Message, settings: search.Settings, ro
   claim @claims.filter(kept => not kept.is_entered)
     == (old @claims).filter(kept => not kept.is_entered) + read_receipts_in(searched, credited)
 
-  headers = mime.Headers.parse(message.bytes)
+  // A mail program's fields could also change where the parser ends a malformed header.
+  bytes = bookkeeping.strip(message.bytes)
+  headers = mime.Headers.parse(bytes)
   heading = submitter_of(message, headers)
   @message_count += 1
   timing = timing_of(message, headers)
@@ -240,7 +244,7 @@ pub fn Audit.add(edit self, message: mbox.Message, settings: search.Settings, ro
   if not is_recent { @older_count += 1 }
 
   place = Place.submitted(heading)
-  findings = (search.search(message.bytes, place, settings) + cut_short(message, place)).map(
+  findings = (search.search(bytes, place, settings) + cut_short(message, place)).map(
     finding => rows.uncover(finding)
   )
   listed = rows.listed_for(findings)

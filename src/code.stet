@@ -3,6 +3,7 @@
 
 import codec
 import sha256
+import ./bookkeeping
 
 const digit_count = 12
 
@@ -17,4 +18,4 @@ pub fn of_bytes(bytes: [u8]) -> Code { "x{codec.hex(sha256.sha256(bytes))[..digi
 pub fn of_passage(lines: [Text]) -> Code { of_bytes(lines.join(" ").words().list().join(" ")) }
 
 // `bytes` have no separator line.
-pub fn of_message(bytes: [u8]) -> Code { of_bytes(bytes.trim_end()) }
+pub fn of_message(bytes: [u8]) -> Code { of_bytes(bookkeeping.strip(bytes).trim_end()) }

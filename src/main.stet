@@ -6,6 +6,7 @@ import system
 import time
 import extra/mbox
 import ./audit { Audit }
+import ./bookkeeping
 import ./duplicates { is_member }
 import ./entered { Entered }
 import ./near_matches { are_alike }
@@ -43,7 +44,7 @@ table Exit         | code: u8 {
 fn is_only_folder_data(message: mbox.Message, settings: search.Settings) -> Bool {
   place = Place.submitted(Heading { sender: "", subject: "" })
   message.is_folder_data()
-    and search.search(message.bytes, place, settings)
+    and search.search(bookkeeping.strip(message.bytes), place, settings)
       .all(finding => finding.outcome is :problem(:no_receipt(_)) | :only_files(_, _))
 }
 

@@ -1555,3 +1555,11 @@ test "the fields that mail programs keep in a header never change the report" (
     expect run_entered(terms_row, after) == run_entered(terms_row, before)
   })
 }
+
+test "a mailbox that ends inside a mail program's field is still reported as damaged"
+    with scenarios {
+  with_tool(() => {
+    input = "From ann@x Thu Jan  7 08:00:00 2027\nFrom: ann@x\nStatus: R"
+    expect run_command("-", input: input).stdout.contains("ends in the middle of a line")
+  })
+}
