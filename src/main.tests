@@ -1563,3 +1563,63 @@ test "a mailbox that ends inside a mail program's field is still reported as dam
     expect run_command("-", input: input).stdout.contains("ends in the middle of a line")
   })
 }
+
+fn cafe_numbered(number: Str, total: Str = "12.50") -> Text {
+  receipt_part("Corner Cafe", "2027-01-04", number, total)
+}
+
+fn cab_numbered(number: Str) -> Text { receipt_part("City Cabs", "2027-01-04", number, "31.00") }
+
+test "a receipt with a word after its number is like the one without it" with scenarios {
+  input = claim_at("Tue Jan  5 09:00:00 2027", "ann", "Lunch", cafe_numbered("R-1001 (copy)"))
+    + claim_at("Wed Jan  6 09:00:00 2027", "bob", "Lunch", cafe_numbered("r1001"))
+    + claim_at("Thu Jan  7 09:00:00 2027", "cy", "Cab", cab_numbered("77"))
+    + claim_at("Fri Jan  8 09:00:00 2027", "di", "Cab", cab_numbered("771"))
+    + claim_at("Sat Jan  9 09:00:00 2027", "eve", "Cab", cab_numbered("80 (1)"))
+    + claim_at("Sun Jan 10 09:00:00 2027", "ann", "Cab", cab_numbered("80 (2)"))
+  with_tool(() => {
+    expect run_command("-", input: input) == CommandResult {
+      exit_code: 3,
+      stdout: """
+        #  Message  Employee         Vendor       Date        Total  Number         Flag
+        1        1  ann@example.com  Corner Cafe  2027-01-04  12.50  R-1001 (copy)
+        2        2  bob@example.com  Corner Cafe  2027-01-04  12.50  r1001
+        3        3  cy@example.com   City Cabs    2027-01-04  31.00  77
+        4        4  di@example.com   City Cabs    2027-01-04  31.00  771
+        5        5  eve@example.com  City Cabs    2027-01-04  31.00  80 (1)
+        6        6  ann@example.com  City Cabs    2027-01-04  31.00  80 (2)
+
+        To check by hand:
+          message 2, 2027-01-06 09:00:00 UTC: #2 is like #1, but for its receipt number
+            submitted by bob@example.com, "Lunch"
+
+        6 messages, 6 receipts, 0 duplicates, 1 to check by hand
+
+        """,
+    }
+  })
+}
+
+test "a recent receipt with a word after its number is like an older one below it" with scenarios {
+  reprint = cafe_numbered("R-1001 (reprint)", "9.00")
+  input = claim_at("Wed Feb  3 09:00:00 2027", "bob", "Lunch", cafe_numbered("R-1001 (copy)"))
+    + claim_at("Tue Feb  2 09:00:00 2027", "cy", "Lunch", reprint)
+    + claim_at("Tue Jan  5 09:00:00 2027", "ann", "Lunch", lunch())
+  with_tool(() => {
+    expect run_since_february(input) == CommandResult {
+      exit_code: 3,
+      stdout: """
+        #  Message  Employee         Vendor       Date        Total  Number            Flag
+        1        1  bob@example.com  Corner Cafe  2027-01-04  12.50  R-1001 (copy)
+        2        2  cy@example.com   Corner Cafe  2027-01-04   9.00  R-1001 (reprint)
+
+        To check by hand:
+          message 1, 2027-02-03 09:00:00 UTC: #1 is like #3, but for its receipt number
+            submitted by bob@example.com, "Lunch"
+
+        2 messages, 2 receipts, 0 duplicates, 1 to check by hand, 1 older message
+
+        """,
+    }
+  })
+}
