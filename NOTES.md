@@ -7,7 +7,7 @@
 4. The original in each group of duplicates is its earliest submission, whether read or entered, recent or older.
 5. Every attached message is searched down to the depth limit, and one that's deeper is reported, unless its submission is older.
 6. A receipt is credited to the employee who sent it to the claims mailbox, and not to anyone further down its chain.
-7. Two listed receipts that differ only in vendor, only in date or only in total never leave the report all clear, and are never flagged as duplicates of each other. With `--since`, they're the full report's receipts, and may leave it all clear only if both are older.
+7. Two listed receipts that differ only in vendor, only in date, only in total or only by words after the number never leave the report all clear, and are never flagged as duplicates of each other. With `--since`, they're the full report's receipts, and may leave it all clear only if both are older.
 8. Every item (a `receipt rejected`, `can't read` or `no receipt found` entry) is on the hand list unless a row of the entered file has its code, or its submission is older. Of a text's versions, that means the one that counts.
 9. If a passage would give one receipt, but can be cut in two with a total and at least two other fields on each side, it's rejected when the sides' best totals differ. That doesn't cover a passage that gives several receipts.
 10. No row removes a receipt that was read from the mail, or changes its four fields.
@@ -75,7 +75,8 @@
 **The report**
 - Receipts, groups and the copies in a group are in the mailbox's order, apart from each group's original, which comes first.
 - A receipt that's in one submission twice is flagged, and so is one that a follow-up quotes. The exception is a file's entered receipt that its message's text gives too.
-- A receipt is like another if they have the same normalized number, and differ in exactly one of normalized vendor, date and total. One that isn't marked DUPLICATE, and is like a higher row of the table, goes on the hand list once, naming the highest such row. These near matches come last, in the table's order, and count toward the summary and the exit code.
+- A receipt is like another if they have the same normalized number, and differ in exactly one of normalized vendor, date and total. It's also like one that agrees in those three, if their normalized numbers differ but one's first words, normalized, are the other's whole number. Words are parted by any white space, so `77(copy)` isn't like `77`.
+- A receipt that isn't marked DUPLICATE, and is like a higher row of the table, goes on the hand list once, naming the highest such row. These near matches come last, in the table's order, and count toward the summary and the exit code.
 - A cell of the table is cut short at 100 columns. The whole value is still compared.
 
 **Recent claims**

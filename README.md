@@ -55,7 +55,7 @@ Plain text or HTML that gives all four of these under English labels, in a messa
 
 PDFs and photos aren't read. Such attachments are listed to check by hand, along with incomplete or unclear receipts, damaged mail and messages that have no receipt. So is a pasted picture of 20,000 bytes or more. Only the receipts in the table, read or entered, and those that `--since` leaves out of it, are compared for duplicates.
 
-A receipt that has the same number as a higher row, and differs from it only in vendor, only in date or only in total, may be a copy that was misread. Unless it's flagged as a duplicate, it's listed to check too, as in `#2 is like #1, but for its total`.
+A receipt that has the same number as a higher row, and differs from it only in vendor, only in date or only in total, may be a copy that was misread. Unless it's flagged as a duplicate, it's listed to check too, as in `#2 is like #1, but for its total`. So is one that differs only by words after either's number, as `R-1001 (copy)` does from `R-1001`: `#2 is like #1, but for its receipt number`. `77` isn't like `771`, nor `80 (1)` like `80 (2)`.
 
 ## Entering what can't be read
 An *item* is a `receipt rejected`, `can't read` or `no receipt found` entry on the hand list. Its line ends with a code, such as `[xb3c84093e283]` above. If a higher entry has that code, the line goes on with `same as in message 1`, and one row will do for both.

@@ -333,13 +333,13 @@ pub fn Audit.near_matches(self, groups: [Group]) -> List<NearMatch> {
       and (near.like < near.at or not @is_recent_row(near.like))
       and not is_flagged(near.at, groups)
       and differ_only_in(
-        @claims[near.like].receipt.identity(),
-        @claims[near.at].receipt.identity(),
+        @claims[near.like].receipt.likeness(),
+        @claims[near.at].receipt.likeness(),
         near.difference,
       )
       and every other in 0..near.like {
         if other < near.at or not @is_recent_row(other) {
-          not are_alike(@claims[other].receipt.identity(), @claims[near.at].receipt.identity())
+          not are_alike(@claims[other].receipt.likeness(), @claims[near.at].receipt.likeness())
         }
       }
   }
@@ -349,7 +349,7 @@ pub fn Audit.near_matches(self, groups: [Group]) -> List<NearMatch> {
     every other in 0..@claims.size {
       if @is_recent_row(at)
           and (other < at or not @is_recent_row(other))
-          and are_alike(@claims[other].receipt.identity(), @claims[at].receipt.identity()) {
+          and are_alike(@claims[other].receipt.likeness(), @claims[at].receipt.likeness()) {
         is_flagged(at, groups) or any near in result { near.at == at }
       }
     }
@@ -360,7 +360,7 @@ pub fn Audit.near_matches(self, groups: [Group]) -> List<NearMatch> {
 
   flagged = Set.of(groups.flat_map(group => group.duplicates))
   near_matches.find(
-    @claims.map(found => found.receipt.identity()),
+    @claims.map(found => found.receipt.likeness()),
     List.filled_by(@claims.size, at => flagged.has(at)),
     @claims.map(found => not found.submission.is_recent(@since)),
   )

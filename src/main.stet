@@ -90,13 +90,13 @@ pub proof fn older_submissions_alone_are_all_clear(audited: Audit) {
   claim if recent.select(audited) returns shown { exit_for(shown) is :all_clear }
 }
 
-// Two receipts that differ only in vendor, only in date or only in total never leave the report all
-// clear if either is recent, and are never in a group together.
+// Two receipts that differ only in vendor, only in date, only in total or only by words after the
+// number never leave the report all clear if either is recent, and are never in a group together.
 pub proof fn alike_receipts_are_noticed(audited: Audit, upper: Size, lower: Size) {
   require upper < lower < audited.claims.size
   require are_alike(
-    audited.claims[upper].receipt.identity(),
-    audited.claims[lower].receipt.identity(),
+    audited.claims[upper].receipt.likeness(),
+    audited.claims[lower].receipt.likeness(),
   )
 
   claim if audited.is_recent_row(upper) or audited.is_recent_row(lower) {

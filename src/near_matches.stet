@@ -2,29 +2,40 @@
 // line can change a field, so these may be copies of one receipt.
 
 import time
+import ./labels { Field }
 import ./money
-import ./receipt { Identity }
-
-pub type Difference = vendor | date | total
+import ./receipt { Identity, Likeness }
 
 // The receipt `at` a position is `like` the one at another.
-pub data NearMatch { at: Size, like: Size, difference: Difference }
+pub data NearMatch { at: Size, like: Size, difference: Field }
 
-pub spec fn differ_only_in(a: Identity, b: Identity, difference: Difference) -> Bool {
-  a.number == b.number
-    and (a.vendor != b.vendor) == (difference is :vendor)
-    and (a.date != b.date) == (difference is :date)
-    and (a.total != b.total) == (difference is :total)
+// Whether the first words of `long`'s number are the whole of `number`.
+spec fn begins_with_number(long: Likeness, number: Str) -> Bool {
+  any end in long.word_ends { long.identity.number.first_bytes(end) == number }
 }
 
-pub spec fn are_alike(a: Identity, b: Identity) -> Bool {
-  differ_only_in(a, b, :vendor) or differ_only_in(a, b, :date) or differ_only_in(a, b, :total)
+// Numbers that differ have to begin alike, or any two fares on one day would be a near match.
+pub spec fn differ_only_in(a: Likeness, b: Likeness, difference: Field) -> Bool {
+  (a.identity.vendor != b.identity.vendor) == (difference is :vendor)
+    and (a.identity.date != b.identity.date) == (difference is :date)
+    and (a.identity.total != b.identity.total) == (difference is :total)
+    and (a.identity.number != b.identity.number) == (difference is :number)
+    and if difference is :number {
+      begins_with_number(a, b.identity.number) or begins_with_number(b, a.identity.number)
+    }
+}
+
+pub spec fn are_alike(a: Likeness, b: Likeness) -> Bool {
+  differ_only_in(a, b, :vendor)
+    or differ_only_in(a, b, :date)
+    or differ_only_in(a, b, :total)
+    or differ_only_in(a, b, :number)
 }
 
 // An identity with one field left out.
 data Key { vendor: Text?, date: time.Date?, total: money.Cents?, number: Text }
 
-fn key_without(identity: Identity, difference: Difference) -> Key {
+fn key_without(identity: Identity, difference: Field) -> Key {
   Key {
     vendor: if difference is :vendor { none } else { identity.vendor },
     date: if difference is :date { none } else { identity.date },
@@ -33,58 +44,139 @@ fn key_without(identity: Identity, difference: Difference) -> Key {
   }
 }
 
-spec fn is_first_differing(
-  identities: [Identity],
-  at: Int,
-  found: Size?,
-  difference: Difference,
-) -> Bool {
+spec fn is_first_differing(rows: [Likeness], at: Int, found: Size?, difference: Field) -> Bool {
   (if found is some(like) {
-    like < at and differ_only_in(identities[like], identities[at], difference)
+    like < at and differ_only_in(rows[like], rows[at], difference)
   })
     and every other in 0..at {
-      if differ_only_in(identities[other], identities[at], difference) {
-        found is some(like) and like <= other
-      }
+      if differ_only_in(rows[other], rows[at], difference) { found is some(like) and like <= other }
     }
 }
 
-// Returns for each identity the first one before it that differs only in `difference`.
-fn first_differing(identities: [Identity], difference: Difference) -> List<Size?> {
-  claim result.size == identities.size
-  claim every at in 0..identities.size {
-    is_first_differing(identities, at, result[at], difference)
+// Whether `long` is `short` with more words after its number.
+spec fn adds_words_to(long: Likeness, short: Identity) -> Bool {
+  long.identity != short
+    and long.identity.vendor == short.vendor
+    and long.identity.date == short.date
+    and long.identity.total == short.total
+    and begins_with_number(long, short.number)
+}
+
+// The identities in `listed` that `row` adds words to. Only the `sizes` of their numbers are tried,
+// since a number with very many words would otherwise be copied for each.
+fn shorter_ones(row: Likeness, listed: Set<Identity>, sizes: Set<Size>) -> List<Identity> {
+  proved require every identity in listed { sizes.has(identity.number.size) }
+  claim every short: Identity {
+    result.has(short) == (listed.has(short) and adds_words_to(row, short))
   }
+
+  Identity { vendor, date, total, number } = row.identity
+  var found = List<Identity>()
+  for end in row.word_ends {
+    first_words = number.first_bytes(end)
+    if not sizes.has(first_words.size) { continue }
+
+    short = Identity { vendor, date, total, number: first_words }
+    if short != row.identity and listed.has(short) { found.push(short) }
+  }
+
+  found
+}
+
+// Returns for each row the first one before it that differs only by words after its number.
+fn first_by_number(rows: [Likeness]) -> List<Size?> {
+  claim result.size == rows.size
+  claim every at in 0..rows.size { is_first_differing(rows, at, result[at], :number) }
+
+  if rows.all(row => row.word_ends.is_empty()) { return List.filled(rows.size, none) }
+
+  listed = Set.of(rows.map(row => row.identity))
+  sizes = Set.of(rows.map(row => Size(row.identity.number.size)))
+
+  // For each identity so far, the first row that has it, and the first that adds words to it.
+  var first = Map<Identity, Size>(), first_longer = Map<Identity, Size>(), found = List<Size?>()
+  for at, row in rows {
+    invariant found.size == at
+    invariant every done in 0..at { is_first_differing(rows, done, found[done], :number) }
+    invariant every identity, top in first { top < at and rows[top].identity == identity }
+    invariant every done in 0..at { first.get(rows[done].identity) is some(top) and top <= done }
+    invariant every short, top in first_longer { top < at and adds_words_to(rows[top], short) }
+    invariant every done in 0..at {
+      every short in listed {
+        if adds_words_to(rows[done], short) { first_longer.get(short) is some(top) and top <= done }
+      }
+    }
+
+    shorter = shorter_ones(row, listed, sizes)
+    like = min(
+      first_longer.get(row.identity) else at,
+      shorter.filter_map(short => first.get(short)).min() else at,
+    )
+    prove every other in 0..at {
+      if adds_words_to(row, rows[other].identity) {
+        shorter.has(rows[other].identity) and like <= other
+      }
+    }
+
+    prove every other in 0..at {
+      if adds_words_to(rows[other], row.identity) { like <= other }
+    }
+
+    prove if like < at {
+      adds_words_to(row, rows[like].identity) or adds_words_to(rows[like], row.identity)
+    }
+
+    found.push(if like < at { like } else { none })
+    spec before = first_longer
+    for index, short in shorter {
+      invariant every key, top in before { first_longer.get(key) == some(top) }
+      invariant every key, top in first_longer { top <= at and adds_words_to(rows[top], key) }
+      invariant every done in 0..index { first_longer.has(shorter[done]) }
+
+      if not first_longer.has(short) { first_longer[short] = at }
+    }
+
+    if not first.has(row.identity) { first[row.identity] = at }
+  }
+
+  found
+}
+
+// Returns for each row the first one before it that differs only in `difference`.
+fn first_differing(rows: [Likeness], difference: Field) -> List<Size?> {
+  claim result.size == rows.size
+  claim every at in 0..rows.size { is_first_differing(rows, at, result[at], difference) }
+
+  if difference is :number { return first_by_number(rows) }
 
   // The answer is a key's first identity, or for a copy of that one, the first that isn't a copy.
   var first = Map<Key, Size>(), second = Map<Key, Size>(), found = List<Size?>()
-  for at, identity in identities {
+  for at, row in rows {
     invariant found.size == at
-    invariant every done in 0..at {
-      is_first_differing(identities, done, found[done], difference)
-    }
+    invariant every done in 0..at { is_first_differing(rows, done, found[done], difference) }
 
     invariant every key, top in first {
-      top < at and key_without(identities[top], difference) == key
+      top < at and key_without(rows[top].identity, difference) == key
     }
 
     invariant every key, next in second {
       next < at
-        and key_without(identities[next], difference) == key
+        and key_without(rows[next].identity, difference) == key
         and first.get(key) is some(top)
-        and identities[top] != identities[next]
+        and rows[top].identity != rows[next].identity
     }
 
     invariant every done in 0..at {
-      first.get(key_without(identities[done], difference)) is some(top)
+      first.get(key_without(rows[done].identity, difference)) is some(top)
         and top <= done
-        and (identities[top] == identities[done]
-          or (second.get(key_without(identities[done], difference)) is some(next) and next <= done))
+        and (rows[top].identity == rows[done].identity
+          or (second.get(key_without(rows[done].identity, difference)) is some(next)
+            and next <= done))
     }
 
-    key = key_without(identity, difference)
+    key = key_without(row.identity, difference)
     top = first.get(key) else at
-    if identities[top] != identity {
+    if rows[top].identity != row.identity {
       found.push(top)
       if not second.has(key) { second[key] = at }
     } else {
@@ -96,36 +188,35 @@ fn first_differing(identities: [Identity], difference: Difference) -> List<Size?
   found
 }
 
-// Returns for each identity the first one that differs only in `difference`, and is either before
+// Returns for each row the first one that differs only in `difference`, and is either before
 // it or older. An older one counts even if it's lower, since it gets no near match of its own.
-fn first_rival(identities: [Identity], is_older: [Bool], difference: Difference) -> List<Size?> {
-  require is_older.size == identities.size
+fn first_rival(rows: [Likeness], is_older: [Bool], difference: Field) -> List<Size?> {
+  require is_older.size == rows.size
 
-  claim result.size == identities.size
+  claim result.size == rows.size
   claim every at, found in result {
     if found is some(like) {
-      like < identities.size
+      like < rows.size
         and (like < at or is_older[like])
-        and differ_only_in(identities[like], identities[at], difference)
+        and differ_only_in(rows[like], rows[at], difference)
     }
   }
 
   claim every at, found in result {
-    every other in 0..identities.size {
-      if (other < at or is_older[other])
-          and differ_only_in(identities[other], identities[at], difference) {
+    every other in 0..rows.size {
+      if (other < at or is_older[other]) and differ_only_in(rows[other], rows[at], difference) {
         found is some(like) and like <= other
       }
     }
   }
 
-  higher = first_differing(identities, difference)
-  older = List.filled_by(identities.size, at => Size(at)).filter(at => is_older[at])
+  higher = first_differing(rows, difference)
+  older = List.filled_by(rows.size, at => Size(at)).filter(at => is_older[at])
   if older.is_empty() { return higher }
 
   // With the older ones put first, each of them is before every row.
-  after_older = first_differing(older.map(at => identities[at]) + identities, difference)
-  List.filled_by(identities.size, at => {
+  after_older = first_differing(older.map(at => rows[at]) + rows, difference)
+  List.filled_by(rows.size, at => {
     if higher[at] is some(like) { return some(like) }
     older.get(try after_older[older.size + at])
   })
@@ -133,32 +224,30 @@ fn first_rival(identities: [Identity], is_older: [Bool], difference: Difference)
 
 // Whether it names the first higher or older receipt that its own is like, and the field that they
 // differ in.
-pub spec fn is_right(near: NearMatch, identities: [Identity], is_older: [Bool]) -> Bool {
-  near.at < identities.size
-    and near.like < identities.size
-    and is_older.size == identities.size
+pub spec fn is_right(near: NearMatch, rows: [Likeness], is_older: [Bool]) -> Bool {
+  near.at < rows.size
+    and near.like < rows.size
+    and is_older.size == rows.size
     and (near.like < near.at or is_older[near.like])
-    and differ_only_in(identities[near.like], identities[near.at], near.difference)
+    and differ_only_in(rows[near.like], rows[near.at], near.difference)
     and every other in 0..near.like {
-      if other < near.at or is_older[other] {
-        not are_alike(identities[other], identities[near.at])
-      }
+      if other < near.at or is_older[other] { not are_alike(rows[other], rows[near.at]) }
     }
 }
 
 // Returns a near match for each receipt that's like a higher or an older one, unless it
 // `is_flagged` or `is_older` itself.
-pub fn find(identities: [Identity], is_flagged: [Bool], is_older: [Bool]) -> List<NearMatch> {
-  require is_flagged.size == identities.size, is_older.size == identities.size
+pub fn find(rows: [Likeness], is_flagged: [Bool], is_older: [Bool]) -> List<NearMatch> {
+  require is_flagged.size == rows.size, is_older.size == rows.size
 
   claim every near in result {
-    is_right(near, identities, is_older) and not is_flagged[near.at] and not is_older[near.at]
+    is_right(near, rows, is_older) and not is_flagged[near.at] and not is_older[near.at]
   }
 
-  claim every at in 0..identities.size {
-    every other in 0..identities.size {
+  claim every at in 0..rows.size {
+    every other in 0..rows.size {
       if (other < at or is_older[other])
-          and are_alike(identities[other], identities[at])
+          and are_alike(rows[other], rows[at])
           and not is_flagged[at]
           and not is_older[at] {
         any near in result { near.at == at }
@@ -169,30 +258,36 @@ pub fn find(identities: [Identity], is_flagged: [Bool], is_older: [Bool]) -> Lis
   // They're in order, and no receipt has two.
   claim every i in 1..result.size { result[i - 1].at < result[i].at }
 
-  by_vendor = first_rival(identities, is_older, :vendor)
-  by_date = first_rival(identities, is_older, :date)
-  by_total = first_rival(identities, is_older, :total)
+  by_vendor = first_rival(rows, is_older, :vendor)
+  by_date = first_rival(rows, is_older, :date)
+  by_total = first_rival(rows, is_older, :total)
+  by_number = first_rival(rows, is_older, :number)
   var matches = List<NearMatch>()
-  for at in 0..identities.size {
+  for at in 0..rows.size {
     invariant every near in matches {
       near.at < at
-        and is_right(near, identities, is_older)
+        and is_right(near, rows, is_older)
         and not is_flagged[near.at]
         and not is_older[near.at]
     }
 
     if is_flagged[at] or is_older[at] { continue }
 
-    end = identities.size
-    like = min(by_vendor[at] else end, min(by_date[at] else end, by_total[at] else end))
+    end = rows.size
+    like = min(
+      min(by_vendor[at] else end, by_date[at] else end),
+      min(by_total[at] else end, by_number[at] else end),
+    )
     if like == end { continue }
 
-    difference: Difference = if by_vendor[at] == some(like) {
+    difference: Field = if by_vendor[at] == some(like) {
       :vendor
     } else if by_date[at] == some(like) {
       :date
-    } else {
+    } else if by_total[at] == some(like) {
       :total
+    } else {
+      :number
     }
 
     matches.push(NearMatch { at, like, difference })

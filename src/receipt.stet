@@ -31,6 +31,31 @@ pub fn Receipt.identity(self) -> Identity {
   Identity { vendor: normalize(@vendor), date: @date, total: @total, number: normalize(@number) }
 }
 
+// What near matches go by. `word_ends` has the size of the identity's number after each of the
+// words that it was written with, apart from the last.
+pub data Likeness { identity: Identity, word_ends: List<Size> }
+
+fn word_ends_in(number: Str) -> List<Size> {
+  var ends = List<Size>(), word = "", size: Size = 0
+  for c in number.chars {
+    if not c.is_space() {
+      word.push_char(c)
+      continue
+    }
+
+    added = normalize(word).size
+    word.clear()
+    size += added
+    if added > 0 { ends.push(size) }
+  }
+
+  ends
+}
+
+pub fn Receipt.likeness(self) -> Likeness {
+  Likeness { identity: @identity(), word_ends: word_ends_in(@number) }
+}
+
 pub proof fn four_fields_decide_identity(a: Receipt, b: Receipt) {
   claim (a.identity() == b.identity())
     == (normalize(a.vendor) == normalize(b.vendor)

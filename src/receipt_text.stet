@@ -211,6 +211,11 @@ fn read_each(mentions: [Mention], unknown: [UnknownTotal], order: DateOrder) -> 
 }
 
 fn read_mentions(mentions: [Mention], unknown: [UnknownTotal], order: DateOrder) -> List<Reading> {
+  claim not result.is_empty()
+  claim every reading in result {
+    if reading is :receipt(found) { is_stated(found, mentions, order) }
+  }
+
   // This comes before the ranking, since each shop has its own labels.
   if are_whole_receipts(mentions) { return read_each(mentions, unknown, order) }
 

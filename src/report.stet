@@ -121,7 +121,7 @@ fn copy_text(claims: [Claim], at: Size, role: Str) -> Text {
 }
 
 fn near_match_text(near: NearMatch) -> Text {
-  "#{near.at + 1} is like #{near.like + 1}, but for its {near.difference.name}"
+  "#{near.at + 1} is like #{near.like + 1}, but for its {near.difference.title}"
 }
 
 fn hand_entry(submission: Submission, place: Place, reason: Str) -> Text {

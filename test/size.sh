@@ -91,3 +91,16 @@ expect_report 0 "1 message, 100,000 receipts, 0 duplicates, 0 to check by hand" 
 generate 'for (i = 0; i < 120000; i++) { print "From ann@x " (i < 60000 ? "Wed Feb  3" : "Thu Jan  7") " 08:00:00 2027"; print "\nVendor: Acme\nDate: 2027-01-05\nReceipt #" (i < 20000 ? "new" : "") i % 60000 "\nTotal: " (i < 40000 ? 2 : 1) "\n" }'
 expect_report 1 "60,000 messages, 60,000 receipts, 20,000 duplicates, 20,000 to check by hand, 60,000 older messages" --since 2027-02-01
 expect_report 0 "0 messages, 0 receipts, 0 duplicates, 0 to check by hand, 120,000 older messages" --since 2027-03-01
+
+# One shop, day and total for all. Every other number has a word after it, and a third of those are
+# like the one above.
+generate 'for (i = 0; i < 90000; i++) { submit(); receipt(i % 2 ? (i % 3 ? i : i - 1) " x2" : i) }'
+expect_report 3 "90,000 messages, 90,000 receipts, 0 duplicates, 15,000 to check by hand"
+
+# One first word for all, which only the last receipt has as its whole number.
+generate 'for (i = 0; i < 90000; i++) { submit(); receipt("7 " i) } submit(); receipt(7)'
+expect_report 3 "90,001 messages, 90,001 receipts, 0 duplicates, 1 to check by hand"
+
+# A number with very many words.
+generate 'submit(); receipt("1 1"); submit(); printf "\nVendor: Acme\nDate: 2027-01-05\nTotal: 12.50\nReceipt no:"; for (i = 0; i < 500000; i++) printf " 1"; print ""'
+expect_report 3 "2 messages, 2 receipts, 0 duplicates, 1 to check by hand"
