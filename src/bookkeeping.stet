@@ -3,33 +3,44 @@
 
 import extra/mime
 
+const names: List<Text> = [
+  "Status", "X-Status", "X-Keywords", "X-UID", "X-Gmail-Labels", "Content-Length", "Lines",
+]
+
+const mozilla_prefix = "X-Mozilla-"
+
 fn is_bookkeeping(name: Str) -> Bool {
-  lower = name.lower_ascii()
-  lower is "status" | "x-status" | "x-keywords" | "x-uid" | "x-gmail-labels"
-    or lower is "content-length" | "lines"
-    or lower.starts_with("x-mozilla-")
+  names.any(known => name.equals_no_case_ascii(known))
+    or name.first_bytes(mozilla_prefix.size).equals_no_case_ascii(mozilla_prefix)
 }
 
 // The parser also gives a field any stray lines below it, which aren't indented and aren't its own.
-fn stray_lines_of(field: [u8]) -> [u8] {
+fn own_size(field: [u8]) -> Size {
   for at in 1..field.size {
-    if field[at - 1] == '\n' and field[at] is not (' ' | '\t') { return field[at..] }
+    if field[at - 1] == '\n' and field[at] is not (' ' | '\t') { return at }
   }
 
-  []
+  field.size
 }
 
 // Returns `message` without those fields of its own header, or their continuation lines.
 pub fn strip(message: [u8]) -> List<u8> {
   header = mime.Headers.parse(message)
-  var kept = List<u8>(), rest = message
-  for field in header.fields() {
-    start = rest.find_bytes(field.raw) else panic("a header's fields are in its message, in order")
-    kept.extend(rest[..start])
-    kept.extend(if is_bookkeeping(field.name) { stray_lines_of(field.raw) } else { field.raw })
-    rest = rest[start + field.raw.size..]
+  fields = header.fields()
+  first = fields.first() else return copy message
+
+  // Each field follows the one before it, but the first may follow a byte-order mark.
+  var at = message.find_bytes(first.raw) else panic("a field is part of its message")
+  var kept = List<u8>(), start = 0
+  for field in fields {
+    if is_bookkeeping(field.name) {
+      kept.extend(message[start..at])
+      start = at + own_size(field.raw)
+    }
+
+    at += field.raw.size
   }
 
-  kept.extend(rest)
+  kept.extend(message[start..])
   kept
 }

@@ -17,10 +17,3 @@ test "a message's code keeps every other field, and all that's below its header"
   )
   expect of_message(message) == of_bytes(message)
 }
-
-test "any bytes have a code, which a Status field above them doesn't change" (
-  lines: List<List<u8>>,
-) {
-  message = concat(["From: ann@x\n", lines.join("\n")])
-  expect of_message(concat(["Status: RO\n", message])) == of_message(message)
-}

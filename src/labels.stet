@@ -390,6 +390,8 @@ pub type Cell { text: Text, markup: Markup = Markup {}, may_belong_to_item: Bool
 // Parts a total in a later column from what's before it, as in "2 items   Total   $12.50". One that
 // shares a column with its label may be an item's own.
 fn split_off_total(cell: Str) -> List<Cell> {
+  if not (cell.has('\t') or cell.contains(column_gap)) { return [Cell { text: cell }] }
+
   columns = split_columns(cell)
   for at in 1..columns.size {
     found = split_label(columns[at]) else continue
