@@ -106,21 +106,27 @@ That leaves out message 1:
 - **A recent receipt that's like an older one** is listed to check, even if the older one is lower in the mailbox. `is like` and `same as` may name a row or a message that isn't shown. Run without `--since` to see it.
 
 ## Limits
-These come with no warning.
-- **Notes and wrapped lines.** A note that's typed straight against a receipt is read as part of it, and a vendor that's wrapped in plain text is cut short. A copy is missed if that changes its number, or two of its other fields.
-- **Receipts that run together.** A second receipt with lesser labels can be taken for part of the first if it has the same total and lacks a field, or if it lacks two fields or its total. So can one that lacks a field beside two that are whole. A card slip with all four fields is listed as a receipt of its own.
-- **Labels.** Only English ones are known. An unknown one that doesn't begin with "Total", such as "Balance", gives way to any that's known. "Store: Downtown" is the vendor, even below "Receipt from Acme".
-- **Amounts and dates.** `12,505` is read as 12505.00, and `03/04/2027` as March 4 unless `--day-first` is given.
+These come with no warning. REVIEWS.md has inputs for most of them.
+- **Notes and wrapped lines.** A note that's typed straight against a receipt is read as part of it, and a vendor that's wrapped in plain text is cut short. A copy is missed if that changes two of its fields, or changes its number other than by adding words.
+- **Receipts that run together.** A second receipt with lesser labels can be taken for part of the first if it has the same total and lacks a field, or if it lacks two fields or its total. So can one that lacks a field beside two that are whole. The first one's spare total or number can go to a second that lacks it. A card slip with all four fields is listed as a receipt of its own.
+- **Labels.** Only English ones are known. An unknown one that doesn't begin with "Total", such as "Balance" or a bulleted "- Total", gives way to any that's known, and so does "Total cost: $45". "Total" beats a larger "Total with tip", "Total due" or "Grand total incl. VAT". "Store: Downtown" is the vendor, even below "Receipt from Acme". An inline forward with no known labels isn't mentioned if its message has another receipt.
+- **Tables.** The next column's heading, such as "Ship to:", can be taken for the vendor. A "Total" cell with a second line, or a row of headings above its amounts, gives way to a lesser label. A quantity of `1.00` below a "Total" heading, a count such as `Total: 3`, or the next amount where values are above their labels can be taken for the total. In plain text, the last of some stacked labels still takes the first value, unless it's a total above two amounts.
+- **Amounts and dates.** `12,505` is read as 12505.00, `Total ...... .99` as 99.00, and `$12.50 (refund)` as 12.50 to pay. `03/04/2027` is March 4 unless `--day-first` is given, and `Dec 28, 12 noon` is in 2012.
+- **Numbers.** A copy is missed if it has `0077` for `77`, or `77(copy)`. A number runs on through a label after one space, as in `77 Order ID: 5`, so its copy is only a near match. Different receipts are flagged if both have the number `N/A`, or they differ only as `1-23` and `12-3` do, or only in currency.
 - **Pictures.** A pasted one of under 20,000 bytes is taken for a logo. One that's linked from the web, or written into the HTML as a `data:` address, isn't noticed.
-- **Versions.** If a text's plain and HTML versions disagree, only one counts, even if the other would be rejected. Style sheets aren't applied, so text that one hides is read.
+- **Styles.** Text is read if it's hidden by a style sheet, `font-size:0`, `opacity:0`, `max-height:0` or a `<template>`. That can change any field, though a total is in doubt if it puts a tag between two digits. A line break that's made by a style, such as `white-space:pre-wrap` or `display:block`, is lost, along with any label that follows it.
+- **Versions.** If a text's plain and HTML versions disagree, only one counts, even if the other would be rejected.
+- **Forwards.** Two inline forwards side by side are shown as nested. A saved mail that's attached as a text file, or has two blank lines above its header, is read as text, without its encoded parts.
 - **Codes.** A code stands for a rejected receipt's passage's words, or else for a file's or a message's bytes. Identical words share a code, even if they're from different purchases, as a bare "Total: 5.00" may be. One row then lists them all as copies of one receipt. Changed words or bytes get a new code, so a second scan, or a note typed against a receipt, needs its own row. A message's code leaves out the fields that a mail program keeps in its header: `Status`, `X-Status`, `X-Keywords`, `X-UID`, `X-Gmail-Labels`, `Content-Length`, `Lines` and any that begins `X-Mozilla-`. Any other field that's added changes it.
-- **Rows.** They're trusted, and not checked against the mail. If some of a passage's receipts were read, enter only the rejected ones, or the others will be flagged as duplicates. A spreadsheet may drop a number's leading zeros unless that column is text.
-- **Senders and times.** From and Resent-From aren't authenticated, and the mail server's clock is trusted.
+- **Rows.** They're trusted, and not checked against the mail. If some of a passage's receipts were read, enter only the rejected ones, or the others will be flagged as duplicates. A spreadsheet may drop a number's leading zeros unless that column is text. Entering an older item renumbers the later rows, so the numbers that payment notes quote may then be other receipts'.
+- **Senders and times.** From and Resent-From aren't authenticated, and the mail server's clock is trusted. A redirected mail has the shop's name if it has no Resent-To, and its first arrival's time if no Received field was added. With no Received field, a separator line's placeholder time, such as 1965, is believed, and one that names its zone or has no seconds gives way to the sender's Date. Any of these times can make a new claim older than `--since`, or a copy the original.
+- **Older claims.** With `--since`, a recent copy of an older claim is all clear if that one was never read or entered.
+- **The mailbox.** It's split at any `From ` line that isn't quoted, whatever Content-Length says. A message that's appended to one that was cut in mid-line becomes part of it.
 
-Chains that are thousands deep are costly. 10,000 nested .eml files can take 6 GB of memory, and 3,000 duplicates in one chain of inline forwards print 160 MB.
+Chains that are thousands deep are costly. 10,000 nested .eml files can take 6 GB of memory, and 3,000 duplicates in one chain of inline forwards print 160 MB. So are numbers of thousands of words: 3,000 that each add a word to the last take 7 s.
 
 ## What's proved
-In all of these rules, working out a submission's employee and time is only tested. So are printing the report and exiting with the right code.
+In all of these rules, working out a submission's employee and time is only tested. So are leaving a mail program's fields out of its header, printing the report and exiting with the right code.
 
 **The search**
 
@@ -149,7 +155,7 @@ These start from the rows as they were read, and the codes that the search gave.
 - Every item is kept to check by hand unless a row has its code. Damage and messages that are too deep are kept whatever the rows say.
 - No row removes a receipt that was read from the mail, or changes it.
 - An item's rows give their receipts in its place, in order, with its employee, time and chain. An item that's set aside gives none, and is counted if it's recent.
-- A message that the search found only files' items in becomes a `no receipt found` item exactly when rows set them all aside. Telling which messages those are is only tested.
+- A message that has only items in files becomes a `no receipt found` item exactly when rows set them all aside. Telling which messages those are is only tested.
 - Those receipts are left out in just two cases: the item is a rejected receipt that isn't its passage's first, or it's in a file and its message's text gives the same receipt. Telling which is a passage's first, and which text a file belongs to, are only tested.
 
 **Recent claims**
@@ -163,7 +169,7 @@ Reading DATE and counting the duplicates are only tested. So are leaving older d
 **Near matches and the exit code**
 - The result is "duplicates" exactly when a group is shown.
 - A receipt is a near match exactly when it's recent, isn't flagged as a duplicate and is like a higher or an older row. Near matches come once each, in the table's order. Each names the highest such row and the field that differs.
-- Two receipts that differ only in vendor, only in date or only in total are never in a group together. If either is recent, the result is never all clear.
+- Two receipts that differ only in vendor, only in date, only in total or only by words after the number are never in a group together. If either is recent, the result is never all clear. Finding where a number's words end is only tested.
 - The result is never all clear if anything recent was kept to check, such as a rejected receipt with no row.
 
 The proofs are about runs that finish, and assume the claims of Stet's libraries.
@@ -171,11 +177,12 @@ The proofs are about runs that finish, and assume the claims of Stet's libraries
 ## What's only tested
 Everything else, including splitting the mailbox into messages and writing the report.
 - **That forwarding leaves the four fields as they were.** Generated receipts vary in labels, order, layout and number. They're sent as plain, flowed or HTML text or as a file, through six styles of forward header in four languages, quoted or not, with notes, signatures and other receipts around them. The limits above say where a note can still change a receipt.
-- **That a receipt is read as the clerk sees it.** Generated tables, hidden HTML, menus, links and pictures leave its fields alone. A total that's written oddly, cut short or garbled is either read rightly or listed to check. A lesser label doesn't count beside a larger, unknown Total, and two receipts for different totals that each lack up to one other field aren't listed as one.
+- **That a receipt is read as the clerk sees it.** Generated tables, hidden HTML, menus, links and pictures leave its fields alone. A total that's written oddly, cut short or garbled is either read rightly or listed to check. A lesser label doesn't count beside a larger, unknown Total, and two receipts for different totals that each lack up to one other field aren't listed as one. A total is in doubt just when a generated tag is between two of its digits, and no field takes its value from a generated stack of cells.
 - **Who submitted a claim and when.** Generated Received fields have fractions of a second and nested comments. Redirected mail is tested by examples.
 - **The report.** Its rows, employees, flags, near matches, chains and counts are read back from generated mailboxes, and compared with a plain model.
 - **Codes and rows.** Generated claims have rejected receipts, files and attached messages. Their codes, `same as` remarks, entered flags and counts are compared with a plain model. With every file set aside, the messages to check are compared with those of the same mail without files. Bad files are tested by examples.
+- **A mail program's fields.** Generated mailboxes give the same report with and without them.
 - **`--since`.** On generated mailboxes in any order of time, the report is compared with the full one, less what's older.
-- **Size.** The built program is run on 100,000 messages, on 100,000 items and rows, on 90,000 receipts that share a number, on 120,000 messages with `--since` and on a chain of 10,000 forwards.
+- **Size.** The built program is run on 100,000 messages, on 100,000 items and rows, on 90,000 receipts that share a number or its first word, on 120,000 messages with `--since` and on a chain of 10,000 forwards.
 
 All of that mail is made up. None came from a real mail program.
