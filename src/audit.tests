@@ -1,7 +1,7 @@
 import time
 import ./code
 import ./drawn_entries
-import ./sample_mail { attached, forward, mail, multipart, receipt_body, shop_mail, text_part }
+import ./sample_mail { attached, forward, mail, multipart, pdf, receipt_body, shop_mail, text_part }
 
 fn audit_of(messages: [mbox.Message], rows: Entered = Entered.new()) -> Audit {
   var audit = Audit.new()
@@ -197,7 +197,6 @@ fn numbers_listed(parts: [Text]) -> Text {
     .join(" ")
 }
 
-fn pdf(content: Str) -> Text { sample_mail.base64_part("application/pdf", content) }
 fn text_file(text: Str) -> Text { sample_mail.base64_part("text/plain; name=r.txt", text) }
 
 test "a file's entered receipt isn't listed if its message's own text gives it" {

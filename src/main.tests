@@ -4,7 +4,10 @@ import server/scenarios { CommandResult, run_command }
 import ./code
 import ./drawn_entries
 import ./drawn_mail { Drawn, Expected, Sale }
-import ./sample_mail { forward, mail, receipt_body, shop_mail, text_part }
+import ./sample_mail {
+  attached, base64_part, feb, forward, jan, mail, multipart, pdf, receipt_body, shop_mail,
+  submission, text_part,
+}
 
 const example_mailbox: [u8] = embed "../example/claims.mbox"
 const example_report: [u8] = embed "../example/report.txt"
@@ -12,10 +15,6 @@ const example_report: [u8] = embed "../example/report.txt"
 fn with_tool(scene: fn()) {
   files: [(Str, [u8])] = [("claims.mbox", example_mailbox)]
   scenarios.run(main, autostart: false, files: files, scene)
-}
-
-fn mailbox(messages: [Text]) -> Text {
-  messages.map(message => "From sender@x Thu Jan  7 08:00:00 2027\n{message}\n").join("")
 }
 
 test "the example's report" with scenarios {
@@ -30,13 +29,16 @@ test "a mailbox with nothing wrong exits with 0" with scenarios {
   with_tool(() => {
     expect run_command("-")
       == CommandResult { stdout: "0 messages, 0 receipts, 0 duplicates, 0 to check by hand\n" }
-    expect run_command("-", input: mailbox([shop_mail("R1"), shop_mail("R2")])).exit_code == 0
+    expect run_command(
+      "-",
+      input: submission(shop_mail("R1")) + submission(shop_mail("R2")),
+    ).exit_code == 0
   })
 }
 
 test "a message beyond --max-depth is reported with its chain" with scenarios {
   with_tool(() => {
-    input = mailbox([forward("bob@x", "Mine", forward("ann@x", "Lunch", shop_mail("R1")))])
+    input = submission(forward("bob@x", "Mine", forward("ann@x", "Lunch", shop_mail("R1"))))
     expect run_command("--max-depth 2 -", input: input).exit_code == 0
     expect run_command("--max-depth 1 -", input: input) == CommandResult {
       exit_code: 3,
@@ -56,7 +58,7 @@ test "a message beyond --max-depth is reported with its chain" with scenarios {
 
 test "--day-first decides an ambiguous date" with scenarios {
   with_tool(() => {
-    input = mailbox([shop_mail("R1").replace("2027-01-05", "03/04/2027")])
+    input = submission(shop_mail("R1").replace("2027-01-05", "03/04/2027"))
     expect run_command("-", input: input).stdout.contains("2027-03-04")
     expect run_command("--day-first -", input: input).stdout.contains("2027-04-03")
   })
@@ -66,11 +68,8 @@ test "mail can't add lines or escape codes to the report" with scenarios {
   with_tool(() => {
     body = receipt_body("R1").replace("Acme", "Ac\u{1b}me")
     message = mail("a\u{1b}@x", "=?utf-8?Q?a=0Aforged=1B?=", text_part(body))
-    output = run_command("-", input: mailbox([
-      message,
-      message,
-      message.replace("12.50", "1\u{1b}"),
-    ])).stdout
+    input = submission(message).repeat(2) + submission(message.replace("12.50", "1\u{1b}"))
+    output = run_command("-", input: input).stdout
     expect output.contains("1 duplicate, 1 to check")
     expect not output.contains("\u{1b}") and not output.contains("\nforged")
   })
@@ -79,7 +78,8 @@ test "mail can't add lines or escape codes to the report" with scenarios {
 test "a folder's own data is skipped, but only at the start" with scenarios {
   with_tool(() => {
     header = "X-IMAP: 1 2\n"
-    input = mailbox([header + "Subject: FOLDER INTERNAL DATA\n\n", header + shop_mail("R1")])
+    input = submission(header + "Subject: FOLDER INTERNAL DATA\n\n")
+      + submission(header + shop_mail("R1"))
     expect run_command("-", input: input).stdout
       .ends_with("1 message, 1 receipt, 0 duplicates, 0 to check by hand\n")
   })
@@ -109,7 +109,7 @@ fn Submitted.text(self) -> Text {
   received = @received.map(hour => "Received: by mx; 7 Jan 2027 0{hour + 1}:00 +0100\n") else ""
   sent = @sent.map(hour => "Date: 7 Jan 2027 0{hour}:00 +0000\n") else ""
   message = mail("Someone <e{@employee}@x>", "Claim", @content.part())
-  "From relay@x Thu Jan  7 0{@stored}:00:00 2027\n{received}{sent}{message}\n"
+  submission(received + sent + message, jan(7, "0{@stored}:00:00"))
 }
 
 // One sale, and four that each differ from it in one field.
@@ -248,16 +248,16 @@ test "the report gives each receipt's employee, flag and chain" (drawn: Submissi
 test "each kind of problem is explained, with its place" with scenarios {
   with_tool(() => {
     body = receipt_body("R1")
-    message = sample_mail.multipart([
+    message = multipart([
       text_part(
         "Total: 5\n> {body.replace("\n", "\n> ")}Total: 6\n{body.replace("01-05", "02-30")}"
       ),
-      sample_mail.base64_part("application/pdf; name=r.pdf", "%PDF"),
+      pdf("%PDF", "r.pdf"),
       "Content-Type: image/png\n\nPNG",
-      sample_mail.attached(sample_mail.base64_part("text/plain", "Hello") + "!"),
-      sample_mail.attached(mail("bob@x", "Hi", text_part("Lunch?"))),
+      attached(base64_part("text/plain", "Hello") + "!"),
+      attached(mail("bob@x", "Hi", text_part("Lunch?"))),
     ])
-    printed = run_command("-", input: "From ann@x Thu Jan  1 00:00:00 1970\n{message}")
+    printed = run_command("-", input: submission(message, Moment.epoch(), "ann@x"))
     expect printed.exit_code == 3
     expect printed.stdout == """
       To check by hand:
@@ -288,9 +288,9 @@ test "each kind of problem is explained, with its place" with scenarios {
 
 test "a false Content-Length can't hide the next claim" with scenarios {
   with_tool(() => {
-    next = mailbox([shop_mail("R1")])
+    next = submission(shop_mail("R1"))
     length = "Hi\n\n{next}".size - 1
-    input = mailbox(["From: eve@x\nContent-Length: {length}\n\nHi\n"]) + next
+    input = submission("From: eve@x\nContent-Length: {length}\n\nHi\n") + next
     expect run_command("-", input: input).stdout
       .ends_with("2 messages, 1 receipt, 0 duplicates, 1 to check by hand\n")
   })
@@ -298,21 +298,21 @@ test "a false Content-Length can't hide the next claim" with scenarios {
 
 test "a doubtful total is explained" with scenarios {
   with_tool(() => {
-    input = mailbox([shop_mail("R1", "12.50 Visa").replace("Total:", "Total")])
+    input = submission(shop_mail("R1", "12.50 Visa").replace("Total:", "Total"))
     expect run_command("-", input: input).stdout
       .contains(`receipt rejected: it isn't clear that "12.50 Visa" is the total`)
   })
 }
 
 test "a receipt that was cut short or garbled is reported as damaged" with scenarios {
-  (whole, _) = sample_mail.multipart([text_part(receipt_body("R1", "12.55"))]).cut_text("12.55")
+  (whole, _) = multipart([text_part(receipt_body("R1", "12.55"))]).cut_text("12.55")
   input = each(
-    mailbox([forward("ann@x", "Fwd", mail("shop@x", "Receipt", whole + "12.5"))]),
-    mailbox([shop_mail("R1", "12.55")]).trim_suffix("5\n\n"),
-    mailbox([
+    submission(forward("ann@x", "Fwd", mail("shop@x", "Receipt", whole + "12.5"))),
+    submission(shop_mail("R1", "12.55")).trim_suffix("5\n\n"),
+    submission(
       "Content-Type: text/plain; charset=utf-8\nContent-Transfer-Encoding: quoted-printable\n\n"
-        + receipt_body("R1").replace("Acme", "Caf=E9"),
-    ]),
+        + receipt_body("R1").replace("Acme", "Caf=E9")
+    ),
   )
   with_tool(() => {
     printed = run_command("-", input: input)
@@ -340,20 +340,16 @@ test "damage anywhere in a receipt never changes it in silence" (
   at = body.size - 1 - Int(from_end) % body.size
   marked = "{body[..at]}~{body[at..]}"
   var message = text_part(marked)
-  if harm is :cut_attached { message = sample_mail.multipart([message]).cut('~').0 }
+  if harm is :cut_attached { message = multipart([message]).cut('~').0 }
 
   for _ in 0..depth {
     is_base64 = is_encoded and harm is :cut_attached
-    message = sample_mail.multipart([
-      if is_base64 {
-        sample_mail.base64_part("message/rfc822", message)
-      } else {
-        sample_mail.attached(message)
-      },
+    message = multipart([
+      if is_base64 { base64_part("message/rfc822", message) } else { attached(message) },
     ])
   }
 
-  (before, after) = mailbox([message]).cut('~')
+  (before, after) = submission(message).cut('~')
   input = if harm is :bad_byte {
     concat([before, [0xe9], after else ""])
   } else {
@@ -365,7 +361,7 @@ test "damage anywhere in a receipt never changes it in silence" (
 
 test "a first claim that poses as the folder's own data is still read" with scenarios {
   with_tool(() => {
-    input = mailbox(["X-IMAP: 1 2\n" + shop_mail("R1"), shop_mail("R1")])
+    input = submission("X-IMAP: 1 2\n" + shop_mail("R1")) + submission(shop_mail("R1"))
     expect run_command("-", input: input).exit_code == 1
   })
 }
@@ -380,12 +376,12 @@ test "no bookkeeping field hides a claim, wherever it is in the mailbox" (drawn:
     "X-IMAP: 1 2\nSubject: DON'T DELETE THIS MESSAGE -- FOLDER INTERNAL DATA",
   ]
   messages = drawn.map(((field, is_bad)) => {
-    "{fields[field % 5]}\n" + shop_mail("R1", if is_bad { "1.005" } else { "1" })
+    submission("{fields[field % 5]}\n" + shop_mail("R1", if is_bad { "1.005" } else { "1" }))
   })
 
   bad_count = drawn.count(((_, is_bad)) => is_bad)
   with_tool(() => {
-    summary = copy (run_command("-", input: mailbox(messages)).stdout.lines().last() else "")
+    summary = copy (run_command("-", input: messages.join("")).stdout.lines().last() else "")
     expect summary.contains(", {drawn.size - bad_count} receipt")
     expect summary.ends_with(", {bad_count} to check by hand")
   })
@@ -402,7 +398,7 @@ test "a receipt that a note or a wrapped vendor changed is listed as a near matc
     "Any news?\n",
   ]
   with_tool(() => {
-    input = mailbox(bodies.map(body => mail("ann@x", "Claim", text_part(body))))
+    input = bodies.map(body => submission(mail("ann@x", "Claim", text_part(body)))).join("")
     expect run_command("-", input: input) == CommandResult {
       exit_code: 3,
       stdout: """
@@ -445,13 +441,13 @@ test "a receipt that's rejected is on the hand list, wherever it sits" with scen
   part = each(
     text_part(body),
     text_part("{good.replace("R1", "R3")}\nFrom: shop@x\nSubject: Receipt\n\n{body}"),
-    sample_mail.multipart([text_part(each(body, "See the HTML.")), page], "alternative"),
-    sample_mail.base64_part("text/plain; name=r.txt", body),
-    sample_mail.attached("\n" + sample_mail.base64_part("text/plain", body)),
+    multipart([text_part(each(body, "See the HTML.")), page], "alternative"),
+    base64_part("text/plain; name=r.txt", body),
+    attached("\n" + base64_part("text/plain", body)),
   )
   with_tool(() => {
-    message = mail("ann@x", "Claim", sample_mail.multipart([text_part(receipt_body("R2")), part]))
-    printed = run_command("-", input: mailbox([message]))
+    message = mail("ann@x", "Claim", multipart([text_part(receipt_body("R2")), part]))
+    printed = run_command("-", input: submission(message))
     expect printed.exit_code == 3
     tag = code.of_bytes(body.words().list().join(" "))
     expect printed.stdout.contains("UTC: receipt rejected: {reason} [{tag}]\n")
@@ -467,13 +463,11 @@ fn tags_in(output: Str) -> List<Text> {
 test "an item names the highest entry with its code, unless that's in its own passage"
     with scenarios {
   passage = receipt_body("R1", "1.005") + receipt_body("R2") + receipt_body("R3", "3.005")
-  pdf = sample_mail.base64_part("application/pdf", "abc")
-  input = mailbox([
-    shop_mail("R9"),
-    sample_mail.multipart([text_part(passage), pdf, text_part(passage), pdf]),
-    sample_mail.multipart([pdf]),
-    text_part(passage),
-  ])
+  scan = pdf("abc")
+  input = submission(shop_mail("R9"))
+    + submission(multipart([text_part(passage), scan, text_part(passage), scan]))
+    + submission(multipart([scan]))
+    + submission(text_part(passage))
   words = "[{code.of_bytes(passage.words().list().join(" "))}]"
   (file, again) = ("[xba7816bf8f01]", " same as in message 2")
   with_tool(() => {
@@ -493,7 +487,7 @@ test "an item names the highest entry with its code, unless that's in its own pa
 
 test "a repeated item isn't a duplicate" with scenarios {
   with_tool(() => {
-    printed = run_command("-", input: mailbox([shop_mail("R1", "1.005"), shop_mail("R1", "1.005")]))
+    printed = run_command("-", input: submission(shop_mail("R1", "1.005")).repeat(2))
     expect printed.exit_code == 3
     expect printed.stdout.ends_with("0 receipts, 0 duplicates, 2 to check by hand\n")
   })
@@ -657,19 +651,14 @@ test "the round trip: items get codes, and rows with those codes take their plac
   })
 }
 
-fn with_files(sender: Str, day: Int, text: Str, files: [(Str, Str)]) -> Text {
-  parts =
-    files.map(((name, bytes)) => sample_mail.base64_part("application/pdf; name={name}", bytes))
-  message = mail(sender, "Claim", sample_mail.multipart([text_part(text)] + parts))
-  "From {sender} Tue Jan  {day} 09:00:00 2027\n{message}\n"
-}
-
 const cafe_receipt = "Vendor: Corner Cafe\nDate: 2027-01-04\nReceipt number: R-1001\nTotal: 12.50\n"
 
 test "a spreadsheet's file gives one scan two receipts, and sets a leaflet aside" with scenarios {
-  leaflet = ("offers.pdf", "%PDF-1.4 leaflet\n")
-  input = with_files("ann@example.com", 5, "Attached.", [("scan.pdf", "%PDF-1.4 scan\n"), leaflet])
-    + with_files("bob@example.com", 6, cafe_receipt, [leaflet])
+  leaflet = pdf("%PDF-1.4 leaflet\n", "offers.pdf")
+  scanned = multipart([text_part("Attached."), pdf("%PDF-1.4 scan\n", "scan.pdf"), leaflet])
+  typed = multipart([text_part(cafe_receipt), leaflet])
+  input = submission(mail("ann@example.com", "Claim", scanned), jan(5))
+    + submission(mail("bob@example.com", "Claim", typed), jan(6))
   file = """
     code,vendor,date,total,number
     xd24cf0d76607,"Acme, Inc.",03/01/2027,8,A-1
@@ -696,7 +685,7 @@ test "a spreadsheet's file gives one scan two receipts, and sets a leaflet aside
   })
 }
 
-fn fuel_claim(sender: Str, day: Int, totals: [Str]) -> Text {
+fn fuel_receipts(totals: [Str]) -> Text {
   var body = ""
   for at, total in totals {
     body.add(
@@ -704,12 +693,12 @@ fn fuel_claim(sender: Str, day: Int, totals: [Str]) -> Text {
     )
   }
 
-  "From {sender} Tue Jan  {day} 09:00:00 2027\n{mail(sender, "Fuel", text_part(body))}"
+  text_part(body)
 }
 
 fn fuel_claims() -> Text {
-  fuel_claim("ann@example.com", 5, ["40.12"])
-    + fuel_claim("bob@example.com", 6, ["40.125", "20.375"])
+  submission(mail("ann@example.com", "Fuel", fuel_receipts(["40.12"])), jan(5))
+    + submission(mail("bob@example.com", "Fuel", fuel_receipts(["40.125", "20.375"])), jan(6))
 }
 
 const first_fuel_row = "x91d2e67d1f57,Fuel Stop,2027-01-04,40.13,8\n"
@@ -737,11 +726,12 @@ test "a passage takes its rows once, and they're checked for near matches" with 
 }
 
 test "a row doesn't reach into a message that's too deep" with scenarios {
-  stay = sample_mail.base64_part("application/pdf; name=stay.pdf", "%PDF-1.4 hotel\n")
+  stay = pdf("%PDF-1.4 hotel\n", "stay.pdf")
   trip = forward("di@example.com", "Trip", mail("desk@inn.example", "Your stay", stay))
-  input = fuel_claim("bob@example.com", 6, ["40.125", "20.375"])
-    + fuel_claim("cy@example.com", 7, ["40.125", "20.375"])
-    + "From di@example.com Fri Jan  8 09:00:00 2027\n{trip}"
+  fuel = fuel_receipts(["40.125", "20.375"])
+  input = submission(mail("bob@example.com", "Fuel", fuel), jan(6))
+    + submission(mail("cy@example.com", "Fuel", fuel), jan(7))
+    + submission(trip, jan(8))
   with_tool(() => {
     expect run_entered("x4c1cebe43c66,none,,,\n", input, "--max-depth 0") == CommandResult {
       exit_code: 3,
@@ -791,10 +781,11 @@ test "a bad or unreadable entered file exits with 2 and prints no report" with s
 
 test "a receipt that's sent as both text and PDF is listed once" with scenarios {
   header = "---------- Forwarded message ---------\nFrom: till@cafe.example\nSubject: Your receipt"
-  pdf = "%PDF-1.4 cafe\n"
-  input = with_files("ann@example.com", 6, "{header}\n\n{cafe_receipt}", [("r.pdf", pdf)])
-      .replace("Claim", "Lunch")
-    + with_files("bob@example.com", 5, "Attached.", [("lunch.pdf", pdf)]).replace("Claim", "Client")
+  scan = "%PDF-1.4 cafe\n"
+  both = multipart([text_part("{header}\n\n{cafe_receipt}"), pdf(scan, "r.pdf")])
+  only_file = multipart([text_part("Attached."), pdf(scan, "lunch.pdf")])
+  input = submission(mail("ann@example.com", "Lunch", both), jan(6))
+    + submission(mail("bob@example.com", "Client", only_file), jan(5))
   with_tool(() => {
     expect run_entered("xa1bc80ef8f77,CORNER CAFE,2027-01-04,12.50,r1001\n", input)
       == CommandResult {
@@ -869,8 +860,7 @@ test "the report agrees with a plain model of codes and rows" (claims: Claims, d
   duplicate_count = all.size - Set.of(all.map(counted => counted.number)).size
   ending = "{duplicate_count.with_noun("duplicate", "duplicates")}, {tags.size} to check by hand"
     + if set_aside_count > 0 { ", {set_aside_count} set aside\n" } else { "\n" }
-  input =
-    claims.map(((hour, message)) => "From ann@x Thu Jan  7 0{hour}:00:00 2027\n{message.text()}\n")
+  input = claims.map(((hour, message)) => submission(message.text(), jan(7, "0{hour}:00:00")))
   with_tool(() => {
     printed = run_entered(rows.map(row => row.line()).join(""), input.join(""))
     table_lines = printed.stdout.lines().filter(line => line.contains("  ann@x  "))
@@ -880,11 +870,6 @@ test "the report agrees with a plain model of codes and rows" (claims: Claims, d
     expect printed.exit_code
       == if duplicate_count > 0 { 1 } else if tags.is_empty() { 0 } else { 3 }
   })
-}
-
-// `stored` is the time on the separator line.
-fn claim_at(stored: Str, name: Str, subject: Str, part: Str) -> Text {
-  "From {name}@example.com {stored}\n{mail("{name}@example.com", subject, part)}\n"
 }
 
 fn plain(body: Str) -> Text { "Content-Type: text/plain\n\n{body}" }
@@ -905,15 +890,13 @@ fn hotel() -> Text {
 
 const note = "See you on Friday.\n"
 
-fn below_note(part: Str) -> Text { sample_mail.multipart([plain(note), part]) }
+fn below_note(part: Str) -> Text { multipart([plain(note), part]) }
 
-fn pdf_below_note(number: Int) -> Text {
-  below_note(sample_mail.base64_part(`application/pdf; name="r.pdf"`, "%PDF {number}\n"))
-}
+fn pdf_below_note(number: Int) -> Text { below_note(pdf("%PDF {number}\n", `"r.pdf"`)) }
 
 fn january_lunches(second_total: Str = "12.50") -> Text {
-  claim_at("Tue Jan  5 09:00:00 2027", "ann", "Lunch", lunch())
-    + claim_at("Wed Jan  6 09:00:00 2027", "bob", "Lunch", lunch(second_total))
+  submission(mail("ann@example.com", "Lunch", lunch()), jan(5))
+    + submission(mail("bob@example.com", "Lunch", lunch(second_total)), jan(6))
 }
 
 fn run_since_february(input: Str) -> CommandResult {
@@ -923,11 +906,11 @@ fn run_since_february(input: Str) -> CommandResult {
 test "older receipts, duplicates and entries are left out, and the rest keep their numbers"
     with scenarios {
   fuel = receipt_part("Fuel Stop", "2027-01-06", "8", "40.125")
-  stay = below_note(sample_mail.attached(mail("till@shop.example", "Your receipt", hotel())))
+  stay = below_note(attached(mail("till@shop.example", "Your receipt", hotel())))
   input = january_lunches()
-    + claim_at("Thu Jan  7 09:00:00 2027", "cy", "Fuel", fuel)
-    + claim_at("Tue Jan 12 09:00:00 2027", "dee", "Hotel", stay)
-    + claim_at("Wed Feb  3 09:00:00 2027", "ann", "Cab", cab())
+    + submission(mail("cy@example.com", "Fuel", fuel), jan(7))
+    + submission(mail("dee@example.com", "Hotel", stay), jan(12))
+    + submission(mail("ann@example.com", "Cab", cab()), feb(3))
   with_tool(() => {
     expect run_command("--since 2027-02-01 --max-depth 0 -", input: input) == CommandResult {
       stdout: """
@@ -942,10 +925,10 @@ test "older receipts, duplicates and entries are left out, and the rest keep the
 }
 
 test "a duplicate among the recent claims is reported" with scenarios {
-  again = below_note(sample_mail.attached(mail("ann@example.com", "Cab", cab())))
-  input = claim_at("Tue Jan 12 09:00:00 2027", "dee", "Hotel", hotel())
-    + claim_at("Wed Feb  3 09:00:00 2027", "ann", "Cab", cab())
-    + claim_at("Thu Feb  4 09:00:00 2027", "bob", "Fwd: Cab", again)
+  again = below_note(attached(mail("ann@example.com", "Cab", cab())))
+  input = submission(mail("dee@example.com", "Hotel", hotel()), jan(12))
+    + submission(mail("ann@example.com", "Cab", cab()), feb(3))
+    + submission(mail("bob@example.com", "Fwd: Cab", again), feb(4))
   with_tool(() => {
     expect run_since_february(input) == CommandResult {
       exit_code: 1,
@@ -973,11 +956,11 @@ test "a submission is recent from midnight UTC, or if it's undated" with scenari
     + receipt_part("Deli", "2027-01-30", "5", "9.00")
   stay = "Received: by mx; Mon, 1 Feb 2027 08:00:00 +0900\n" + hotel()
   parking = receipt_part("Parking Co", "2026-12-20", "31", "15.00")
-  input = claim_at("Mon Feb  1 00:00:00 2027", "ann", "Midnight", lunch())
-    + claim_at("Sun Jan 31 23:59:59 2027", "bob", "A second before", cab())
-    + claim_at("Sun Jan 31 20:30:00 2027", "cy", "Evening in New York", deli)
-    + claim_at("Mon Feb  1 08:00:00 2027", "dee", "Morning in Tokyo", stay)
-    + claim_at("Thu Jan  1 00:00:00 1970", "eve", "No time", parking)
+  input = submission(mail("ann@example.com", "Midnight", lunch()), feb(1, "00:00:00"))
+    + submission(mail("bob@example.com", "A second before", cab()), jan(31, "23:59:59"))
+    + submission(mail("cy@example.com", "Evening in New York", deli), jan(31, "20:30:00"))
+    + submission(mail("dee@example.com", "Morning in Tokyo", stay), feb(1, "08:00:00"))
+    + submission(mail("eve@example.com", "No time", parking), Moment.epoch())
   with_tool(() => {
     expect run_since_february(input) == CommandResult {
       stdout: """
@@ -1002,11 +985,11 @@ test "an older entered receipt takes a number, and an older item isn't counted a
     xe7e8f9f50b35,City Cabs,2027-02-02,31.00,77
 
     """
-  input = claim_at("Tue Jan  5 09:00:00 2027", "ann", "Hello", plain(note))
-    + claim_at("Tue Jan 12 09:00:00 2027", "bob", "Hotel", pdf_below_note(0))
-    + claim_at("Tue Feb  2 09:00:00 2027", "cy", "Hello again", plain(note))
-    + claim_at("Wed Feb  3 09:00:00 2027", "dee", "Cab", pdf_below_note(1))
-    + claim_at("Thu Feb  4 09:00:00 2027", "eve", "Parking", pdf_below_note(2))
+  input = submission(mail("ann@example.com", "Hello", plain(note)), jan(5))
+    + submission(mail("bob@example.com", "Hotel", pdf_below_note(0)), jan(12))
+    + submission(mail("cy@example.com", "Hello again", plain(note)), feb(2))
+    + submission(mail("dee@example.com", "Cab", pdf_below_note(1)), feb(3))
+    + submission(mail("eve@example.com", "Parking", pdf_below_note(2)), feb(4))
   with_tool(() => {
     expect run_entered(rows, input).stdout.ends_with(", 1 to check by hand, 2 set aside\n")
     expect run_entered(rows, input, "--since 2027-02-01") == CommandResult {
@@ -1087,7 +1070,7 @@ test "--help describes --since" with scenarios {
 }
 
 test "a recent copy of an older receipt is still flagged" with scenarios {
-  input = january_lunches() + claim_at("Wed Feb  3 09:00:00 2027", "cy", "Again", lunch())
+  input = january_lunches() + submission(mail("cy@example.com", "Again", lunch()), feb(3))
   with_tool(() => {
     expect run_since_february(input) == CommandResult {
       exit_code: 1,
@@ -1110,9 +1093,9 @@ test "a recent copy of an older receipt is still flagged" with scenarios {
 
 test "a recent entry still names the older row or message that it resembles" with scenarios {
   input = january_lunches()
-    + claim_at("Thu Jan  7 09:00:00 2027", "cy", "Parking", pdf_below_note(2))
-    + claim_at("Wed Feb  3 09:00:00 2027", "dee", "Lunch", lunch("14.50"))
-    + claim_at("Thu Feb  4 09:00:00 2027", "eve", "Parking", pdf_below_note(2))
+    + submission(mail("cy@example.com", "Parking", pdf_below_note(2)), jan(7))
+    + submission(mail("dee@example.com", "Lunch", lunch("14.50")), feb(3))
+    + submission(mail("eve@example.com", "Parking", pdf_below_note(2)), feb(4))
   with_tool(() => {
     expect run_since_february(input) == CommandResult {
       exit_code: 3,
@@ -1135,7 +1118,7 @@ test "a recent entry still names the older row or message that it resembles" wit
 }
 
 test "a recent receipt that's like an older one below it has to be checked" with scenarios {
-  input = claim_at("Wed Feb  3 09:00:00 2027", "dee", "Lunch", lunch("14.50")) + january_lunches()
+  input = submission(mail("dee@example.com", "Lunch", lunch("14.50")), feb(3)) + january_lunches()
   with_tool(() => {
     expect run_since_february(input) == CommandResult {
       exit_code: 3,
@@ -1166,15 +1149,15 @@ fn Dated.text(self) -> Text {
   parts = @pieces.map(piece => match piece {
     :receipt(is_other_number, total) =>
       text_part(receipt_body("{Int(is_other_number)}", "1{total}"))
-    :leaflet => sample_mail.base64_part("application/pdf", "leaflet")
-    :scan => sample_mail.base64_part("application/pdf", "scan")
-    :photo => sample_mail.base64_part("image/png", "photo")
-    :too_deep => sample_mail.attached(shop_mail("R1"))
+    :leaflet => pdf("leaflet")
+    :scan => pdf("scan")
+    :photo => base64_part("image/png", "photo")
+    :too_deep => attached(shop_mail("R1"))
   })
 
   clock = if @is_last_second { "23:59:59" } else { "00:00:00" }
-  stored = @day.map(day => "Tue Jan  {5 + day} {clock} 2027") else "Thu Jan  1 00:00:00 1970"
-  claim_at(stored, "ann", "Claim", sample_mail.multipart(parts))
+  stored = @day.map(day => jan(5 + day, clock)) else Moment.epoch()
+  submission(mail("ann@example.com", "Claim", multipart(parts)), stored)
 }
 
 // A report's parts. An entry, or a copy in a group, is its first line and then its chain.
@@ -1254,9 +1237,7 @@ test "the recent report is the full one without what's older" (year: Year, first
   })
 }
 
-fn terms() -> Text {
-  sample_mail.base64_part("application/pdf; name=terms.pdf", "%PDF-1.4 terms\n")
-}
+fn terms() -> Text { pdf("%PDF-1.4 terms\n", "terms.pdf") }
 
 const terms_row = "x2d37f559acca,none,,,\n"
 
@@ -1265,19 +1246,19 @@ fn above_terms(part: Text, boundary: Str = "b") -> Text {
 }
 
 fn unread_cab_claim() -> Text {
-  claim_at("Wed Jan  6 09:00:00 2027", "bob", "Cab", above_terms(plain("You paid $31.00\n")))
+  submission(mail("bob@example.com", "Cab", above_terms(plain("You paid $31.00\n"))), jan(6))
 }
 
 test "a message whose files are all set aside has no receipt found" with scenarios {
   stay =
     mail("desk@inn.example", "Your stay", above_terms(plain("We charged your card $90.00\n"), "c"))
-  scan = sample_mail.base64_part("application/pdf; name=scan.pdf", "%PDF-1.4 folio\n")
-  with_stay = sample_mail.multipart([plain("Attached.\n"), sample_mail.attached(stay)])
-  with_scan = sample_mail.multipart([plain("Attached.\n"), terms(), scan])
-  input = claim_at("Tue Jan  5 09:00:00 2027", "ann", "Lunch", above_terms(lunch()))
+  scan = pdf("%PDF-1.4 folio\n", "scan.pdf")
+  with_stay = multipart([plain("Attached.\n"), attached(stay)])
+  with_scan = multipart([plain("Attached.\n"), terms(), scan])
+  input = submission(mail("ann@example.com", "Lunch", above_terms(lunch())), jan(5))
     + unread_cab_claim()
-    + claim_at("Thu Jan  7 09:00:00 2027", "cy", "Hotel", with_stay)
-    + claim_at("Fri Jan  8 09:00:00 2027", "di", "Trip", with_scan)
+    + submission(mail("cy@example.com", "Hotel", with_stay), jan(7))
+    + submission(mail("di@example.com", "Trip", with_scan), jan(8))
   with_tool(() => {
     expect run_entered(terms_row, input) == CommandResult {
       exit_code: 3,
@@ -1307,8 +1288,8 @@ fn january_cab() -> Text { receipt_part("City Cabs", "2027-01-04", "77", "31.00"
 test "a message whose files are set aside can be entered or set aside itself" with scenarios {
   rows = terms_row + "x4fe865935d95,City Cabs,2027-01-04,31.00,77\nx5a4d2b241f29,none,,,\n"
   input = unread_cab_claim()
-    + claim_at("Tue Feb  2 09:00:00 2027", "eve", "Hello", above_terms(plain(note)))
-    + claim_at("Wed Feb  3 09:00:00 2027", "ann", "Cab", january_cab())
+    + submission(mail("eve@example.com", "Hello", above_terms(plain(note))), feb(2))
+    + submission(mail("ann@example.com", "Cab", january_cab()), feb(3))
   with_tool(() => {
     expect run_entered(rows, input, "--since 2027-02-01") == CommandResult {
       exit_code: 1,
@@ -1340,7 +1321,7 @@ fn page_with_total(number: Str, total: Str) -> Text {
 test "a total with a tag between two digits is in doubt" with scenarios {
   raised = page_with_total("1", `$12<span style="vertical-align:super">50</span>`)
   tiny = page_with_total("2", `$<span style="font-size:0">9</span>12.50`)
-  versions = sample_mail.multipart(
+  versions = multipart(
     [
       receipt_part("Acme", "2027-01-04", "3", "12.50"),
       page_with_total("3", "$12<small>50</small>"),
@@ -1348,10 +1329,10 @@ test "a total with a tag between two digits is in doubt" with scenarios {
     "alternative",
   )
   bold = page_with_total("10<wbr>04", "$<b>12</b>.50")
-  input = claim_at("Tue Jan  5 09:00:00 2027", "ann", "Ink", raised)
-    + claim_at("Wed Jan  6 09:00:00 2027", "bob", "Pens", tiny)
-    + claim_at("Thu Jan  7 09:00:00 2027", "cy", "Paper", versions)
-    + claim_at("Fri Jan  8 09:00:00 2027", "di", "Tape", bold)
+  input = submission(mail("ann@example.com", "Ink", raised), jan(5))
+    + submission(mail("bob@example.com", "Pens", tiny), jan(6))
+    + submission(mail("cy@example.com", "Paper", versions), jan(7))
+    + submission(mail("di@example.com", "Tape", bold), jan(8))
   with_tool(() => {
     expect run_command("-", input: input) == CommandResult {
       exit_code: 3,
@@ -1379,10 +1360,10 @@ fn stacked(labels: Str, values: Str) -> Text {
 
 // Ann, Bob, Cy and Di each send one of `parts`, from January 5 to 8.
 fn four_orders(parts: [Text; 4]) -> Text {
-  claim_at("Tue Jan  5 09:00:00 2027", "ann", "Order", parts[0])
-    + claim_at("Wed Jan  6 09:00:00 2027", "bob", "Order", parts[1])
-    + claim_at("Thu Jan  7 09:00:00 2027", "cy", "Order", parts[2])
-    + claim_at("Fri Jan  8 09:00:00 2027", "di", "Order", parts[3])
+  submission(mail("ann@example.com", "Order", parts[0]), jan(5))
+    + submission(mail("bob@example.com", "Order", parts[1]), jan(6))
+    + submission(mail("cy@example.com", "Order", parts[2]), jan(7))
+    + submission(mail("di@example.com", "Order", parts[3]), jan(8))
 }
 
 test "a label that's stacked beside stacked values is in doubt" with scenarios {
@@ -1453,16 +1434,16 @@ test "a total below its label is in doubt above any amount" with scenarios {
 }
 
 test "a mail program's own fields don't change a message's code" with scenarios {
-  opened = "From ann@example.com Tue Jan  5 09:00:00 2027\nFrom: ann@example.com\n"
+  opened = "From: ann@example.com\n"
     + "Status: RO\nx-mozilla-status: 0001\nX-Keywords: claims\n january\nContent-Length: 16\n"
-    + "Lines: 1\nSubject: Cab\n{plain("You paid $31.00\n")}\n"
+    + "Lines: 1\nSubject: Cab\n{plain("You paid $31.00\n")}"
   paid = plain("Parking was $4.00\nStatus: paid\n")
   labelled = "X-Gmail-Labels: Inbox,Opened\nX-UID: 7\n{paid}"
-  input = opened
-    + claim_at("Tue Feb  2 09:00:00 2027", "bob", "Cab", january_cab())
-    + claim_at("Wed Feb  3 09:00:00 2027", "cy", "Parking", "X-Status: A\n{paid}")
-    + claim_at("Thu Feb  4 09:00:00 2027", "cy", "Parking", labelled)
-    + claim_at("Fri Feb  5 09:00:00 2027", "cy", "Parking", paid.replace("paid", "open"))
+  input = submission(opened, jan(5))
+    + submission(mail("bob@example.com", "Cab", january_cab()), feb(2))
+    + submission(mail("cy@example.com", "Parking", "X-Status: A\n{paid}"), feb(3))
+    + submission(mail("cy@example.com", "Parking", labelled), feb(4))
+    + submission(mail("cy@example.com", "Parking", paid.replace("paid", "open")), feb(5))
   rows = "x6388d337fd08,City Cabs,2027-01-04,31.00,77\n"
   with_tool(() => {
     expect run_entered(rows, input, "--since 2027-02-01") == CommandResult {
@@ -1524,7 +1505,7 @@ fn Stored.text(self, has_fields: Bool) -> Text {
     :read => lunch()
     :rejected => lunch("1.005")
     :leaflet => above_terms(plain(note))
-    :forwarded => below_note(sample_mail.attached(plain(note)))
+    :forwarded => below_note(attached(plain(note)))
   }
 
   (own_field, body) = part.cut_text("\n\n")
@@ -1541,7 +1522,7 @@ fn Stored.text(self, has_fields: Bool) -> Text {
     )
   }
 
-  lines.map(line => "{line}\n").join("") + "\n" + (body else "")
+  submission(lines.map(line => "{line}\n").join("") + "\n" + (body else ""))
 }
 
 test "the fields that mail programs keep in a header never change the report" (
@@ -1549,8 +1530,8 @@ test "the fields that mail programs keep in a header never change the report" (
   is_crlf: Bool,
 ) with scenarios {
   ending = if is_crlf { "\r\n" } else { "\n" }
-  before = mailbox(folder.map(stored => stored.text(has_fields: false))).replace("\n", ending)
-  after = mailbox(folder.map(stored => stored.text(has_fields: true))).replace("\n", ending)
+  before = folder.map(stored => stored.text(has_fields: false)).join("").replace("\n", ending)
+  after = folder.map(stored => stored.text(has_fields: true)).join("").replace("\n", ending)
   with_tool(() => {
     expect run_entered(terms_row, after) == run_entered(terms_row, before)
   })
@@ -1559,7 +1540,7 @@ test "the fields that mail programs keep in a header never change the report" (
 test "a mailbox that ends inside a mail program's field is still reported as damaged"
     with scenarios {
   with_tool(() => {
-    input = "From ann@x Thu Jan  7 08:00:00 2027\nFrom: ann@x\nStatus: R"
+    input = submission("From: ann@x\nStatus: R").trim_suffix("\n")
     expect run_command("-", input: input).stdout.contains("ends in the middle of a line")
   })
 }
@@ -1571,12 +1552,12 @@ fn cafe_numbered(number: Str, total: Str = "12.50") -> Text {
 fn cab_numbered(number: Str) -> Text { receipt_part("City Cabs", "2027-01-04", number, "31.00") }
 
 test "a receipt with a word after its number is like the one without it" with scenarios {
-  input = claim_at("Tue Jan  5 09:00:00 2027", "ann", "Lunch", cafe_numbered("R-1001 (copy)"))
-    + claim_at("Wed Jan  6 09:00:00 2027", "bob", "Lunch", cafe_numbered("r1001"))
-    + claim_at("Thu Jan  7 09:00:00 2027", "cy", "Cab", cab_numbered("77"))
-    + claim_at("Fri Jan  8 09:00:00 2027", "di", "Cab", cab_numbered("771"))
-    + claim_at("Sat Jan  9 09:00:00 2027", "eve", "Cab", cab_numbered("80 (1)"))
-    + claim_at("Sun Jan 10 09:00:00 2027", "ann", "Cab", cab_numbered("80 (2)"))
+  input = submission(mail("ann@example.com", "Lunch", cafe_numbered("R-1001 (copy)")), jan(5))
+    + submission(mail("bob@example.com", "Lunch", cafe_numbered("r1001")), jan(6))
+    + submission(mail("cy@example.com", "Cab", cab_numbered("77")), jan(7))
+    + submission(mail("di@example.com", "Cab", cab_numbered("771")), jan(8))
+    + submission(mail("eve@example.com", "Cab", cab_numbered("80 (1)")), jan(9))
+    + submission(mail("ann@example.com", "Cab", cab_numbered("80 (2)")), jan(10))
   with_tool(() => {
     expect run_command("-", input: input) == CommandResult {
       exit_code: 3,
@@ -1602,9 +1583,9 @@ test "a receipt with a word after its number is like the one without it" with sc
 
 test "a recent receipt with a word after its number is like an older one below it" with scenarios {
   reprint = cafe_numbered("R-1001 (reprint)", "9.00")
-  input = claim_at("Wed Feb  3 09:00:00 2027", "bob", "Lunch", cafe_numbered("R-1001 (copy)"))
-    + claim_at("Tue Feb  2 09:00:00 2027", "cy", "Lunch", reprint)
-    + claim_at("Tue Jan  5 09:00:00 2027", "ann", "Lunch", lunch())
+  input = submission(mail("bob@example.com", "Lunch", cafe_numbered("R-1001 (copy)")), feb(3))
+    + submission(mail("cy@example.com", "Lunch", reprint), feb(2))
+    + submission(mail("ann@example.com", "Lunch", lunch()), jan(5))
   with_tool(() => {
     expect run_since_february(input) == CommandResult {
       exit_code: 3,

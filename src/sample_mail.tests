@@ -1,6 +1,8 @@
 // Builds the mail that tests read.
 
 import codec
+import time
+import zone
 
 pub fn receipt_body(number: Str, total: Str = "12.50") -> Text {
   "Vendor: Acme\nDate: 2027-01-05\nReceipt #{number}\nTotal: {total}\n"
@@ -10,6 +12,13 @@ pub fn text_part(body: Str) -> Text { "Content-Type: text/plain; charset=utf-8\n
 
 pub fn base64_part(content_type: Str, body: Str) -> Text {
   "Content-Type: {content_type}\nContent-Transfer-Encoding: base64\n\n{codec.base64(body)}\n"
+}
+
+pub fn pdf(content: Str, name: Str = "") -> Text {
+  base64_part(
+    if name.is_empty() { "application/pdf" } else { "application/pdf; name={name}" },
+    content,
+  )
 }
 
 pub fn attached(message: Str) -> Text { "Content-Type: message/rfc822\n\n{message}" }
@@ -34,4 +43,16 @@ pub fn shop_mail(number: Str, total: Str = "12.50") -> Text {
 
 pub fn forward(sender: Str, subject: Str, message: Str) -> Text {
   mail(sender, subject, multipart([text_part("Please pay this back."), attached(message)]))
+}
+
+fn in_2027(month: Int, day: Int, clock: Str) -> Moment {
+  time.parse("2027-{month.zero_pad(2)}-{day.zero_pad(2)}T{clock}Z") else panic("that's a time")
+}
+
+pub fn jan(day: Int, clock: Str = "09:00:00") -> Moment { in_2027(1, day, clock) }
+pub fn feb(day: Int, clock: Str = "09:00:00") -> Moment { in_2027(2, day, clock) }
+
+// Writes `message` as a mailbox stores it. A time of `Moment.epoch()` stands for an unknown one.
+pub fn submission(message: Str, at: Moment = jan(7, "08:00:00"), sender: Str = "relay@x") -> Text {
+  "From {sender} {zone.format("%a %b %e %T %Y", at)}\n{message}\n"
 }
