@@ -5,8 +5,8 @@ import ./code
 import ./drawn_entries
 import ./drawn_mail { Drawn, Expected, Sale }
 import ./sample_mail {
-  attached, base64_part, feb, forward, jan, mail, multipart, pdf, receipt_body, shop_mail,
-  submission, text_part,
+  Slip, attached, base64_part, cab, feb, forward, fuel, html_part, jan, lunch, mail, multipart,
+  order, pdf, receipt_body, shop_mail, submission, text_part,
 }
 
 const example_mailbox: [u8] = embed "../example/claims.mbox"
@@ -388,7 +388,7 @@ test "no bookkeeping field hides a claim, wherever it is in the mailbox" (drawn:
 }
 
 test "a receipt that a note or a wrapped vendor changed is listed as a near match" with scenarios {
-  cafe = "Vendor: Corner Cafe\nDate: 2027-01-04\nReceipt number: R-1001\nTotal: 12.50\n"
+  cafe = lunch.text()
   bodies: List<Text> = [
     cafe,
     "Lunch with a client.\nGrand total: 40.00\n\n{cafe}",
@@ -437,11 +437,10 @@ test "a receipt that's rejected is on the hand list, wherever it sits" with scen
     ),
     (good.replace("2027-01-05", "Jan 5, 1030 hrs"), `"Jan 5, 1030 hrs" can't be read as a date`),
   )
-  page = "Content-Type: text/html\n\n{body.replace("\n", "<br>")}"
   part = each(
     text_part(body),
     text_part("{good.replace("R1", "R3")}\nFrom: shop@x\nSubject: Receipt\n\n{body}"),
-    multipart([text_part(each(body, "See the HTML.")), page], "alternative"),
+    multipart([text_part(each(body, "See the HTML.")), html_part(body)], "alternative"),
     base64_part("text/plain; name=r.txt", body),
     attached("\n" + base64_part("text/plain", body)),
   )
@@ -651,12 +650,10 @@ test "the round trip: items get codes, and rows with those codes take their plac
   })
 }
 
-const cafe_receipt = "Vendor: Corner Cafe\nDate: 2027-01-04\nReceipt number: R-1001\nTotal: 12.50\n"
-
 test "a spreadsheet's file gives one scan two receipts, and sets a leaflet aside" with scenarios {
   leaflet = pdf("%PDF-1.4 leaflet\n", "offers.pdf")
   scanned = multipart([text_part("Attached."), pdf("%PDF-1.4 scan\n", "scan.pdf"), leaflet])
-  typed = multipart([text_part(cafe_receipt), leaflet])
+  typed = multipart([text_part(lunch.text()), leaflet])
   input = submission(mail("ann@example.com", "Claim", scanned), jan(5))
     + submission(mail("bob@example.com", "Claim", typed), jan(6))
   file = """
@@ -685,20 +682,15 @@ test "a spreadsheet's file gives one scan two receipts, and sets a leaflet aside
   })
 }
 
-fn fuel_receipts(totals: [Str]) -> Text {
-  var body = ""
-  for at, total in totals {
-    body.add(
-      "Vendor: Fuel Stop\nDate: 2027-01-0{4 + at}\nReceipt number: {8 + at}\nTotal: {total}\n\n"
-    )
-  }
-
-  text_part(body)
+// Two receipts that are rejected, in one passage.
+fn two_fills() -> Text {
+  next_day = Slip { ..fuel, date: "2027-01-05", number: "9", total: "20.375" }
+  text_part("{fuel.text()}\n{next_day.text()}")
 }
 
 fn fuel_claims() -> Text {
-  submission(mail("ann@example.com", "Fuel", fuel_receipts(["40.12"])), jan(5))
-    + submission(mail("bob@example.com", "Fuel", fuel_receipts(["40.125", "20.375"])), jan(6))
+  submission(mail("ann@example.com", "Fuel", Slip { ..fuel, total: "40.12" }.part()), jan(5))
+    + submission(mail("bob@example.com", "Fuel", two_fills()), jan(6))
 }
 
 const first_fuel_row = "x91d2e67d1f57,Fuel Stop,2027-01-04,40.13,8\n"
@@ -728,9 +720,8 @@ test "a passage takes its rows once, and they're checked for near matches" with 
 test "a row doesn't reach into a message that's too deep" with scenarios {
   stay = pdf("%PDF-1.4 hotel\n", "stay.pdf")
   trip = forward("di@example.com", "Trip", mail("desk@inn.example", "Your stay", stay))
-  fuel = fuel_receipts(["40.125", "20.375"])
-  input = submission(mail("bob@example.com", "Fuel", fuel), jan(6))
-    + submission(mail("cy@example.com", "Fuel", fuel), jan(7))
+  input = submission(mail("bob@example.com", "Fuel", two_fills()), jan(6))
+    + submission(mail("cy@example.com", "Fuel", two_fills()), jan(7))
     + submission(trip, jan(8))
   with_tool(() => {
     expect run_entered("x4c1cebe43c66,none,,,\n", input, "--max-depth 0") == CommandResult {
@@ -782,7 +773,7 @@ test "a bad or unreadable entered file exits with 2 and prints no report" with s
 test "a receipt that's sent as both text and PDF is listed once" with scenarios {
   header = "---------- Forwarded message ---------\nFrom: till@cafe.example\nSubject: Your receipt"
   scan = "%PDF-1.4 cafe\n"
-  both = multipart([text_part("{header}\n\n{cafe_receipt}"), pdf(scan, "r.pdf")])
+  both = multipart([text_part("{header}\n\n{lunch.text()}"), pdf(scan, "r.pdf")])
   only_file = multipart([text_part("Attached."), pdf(scan, "lunch.pdf")])
   input = submission(mail("ann@example.com", "Lunch", both), jan(6))
     + submission(mail("bob@example.com", "Client", only_file), jan(5))
@@ -872,31 +863,25 @@ test "the report agrees with a plain model of codes and rows" (claims: Claims, d
   })
 }
 
-fn plain(body: Str) -> Text { "Content-Type: text/plain\n\n{body}" }
+const dearer_lunch = Slip { ..lunch, total: "14.50" }
+const february_cab = Slip { ..cab, date: "2027-02-02" }
 
-fn receipt_part(vendor: Str, date: Str, number: Str, total: Str) -> Text {
-  plain("Vendor: {vendor}\nDate: {date}\nReceipt number: {number}\nTotal: {total}\n")
+const hotel = Slip {
+  vendor: "The Grand Station Hotel",
+  date: "2027-01-11",
+  number: "99812",
+  total: "412.18",
 }
 
-fn lunch(total: Str = "12.50") -> Text {
-  receipt_part("Corner Cafe", "2027-01-04", "R-1001", total)
-}
+const note = text_part("See you on Friday.\n", has_charset: false)
 
-fn cab() -> Text { receipt_part("City Cabs", "2027-02-02", "77", "31.00") }
-
-fn hotel() -> Text {
-  receipt_part("The Grand Station Hotel", "2027-01-11", "99812", "412.18")
-}
-
-const note = "See you on Friday.\n"
-
-fn below_note(part: Str) -> Text { multipart([plain(note), part]) }
+fn below_note(part: Str) -> Text { multipart([note, part]) }
 
 fn pdf_below_note(number: Int) -> Text { below_note(pdf("%PDF {number}\n", `"r.pdf"`)) }
 
-fn january_lunches(second_total: Str = "12.50") -> Text {
-  submission(mail("ann@example.com", "Lunch", lunch()), jan(5))
-    + submission(mail("bob@example.com", "Lunch", lunch(second_total)), jan(6))
+fn january_lunches(second: Slip = lunch) -> Text {
+  submission(mail("ann@example.com", "Lunch", lunch.part()), jan(5))
+    + submission(mail("bob@example.com", "Lunch", second.part()), jan(6))
 }
 
 fn run_since_february(input: Str) -> CommandResult {
@@ -905,12 +890,11 @@ fn run_since_february(input: Str) -> CommandResult {
 
 test "older receipts, duplicates and entries are left out, and the rest keep their numbers"
     with scenarios {
-  fuel = receipt_part("Fuel Stop", "2027-01-06", "8", "40.125")
-  stay = below_note(attached(mail("till@shop.example", "Your receipt", hotel())))
+  stay = below_note(attached(mail("till@shop.example", "Your receipt", hotel.part())))
   input = january_lunches()
-    + submission(mail("cy@example.com", "Fuel", fuel), jan(7))
+    + submission(mail("cy@example.com", "Fuel", fuel.part()), jan(7))
     + submission(mail("dee@example.com", "Hotel", stay), jan(12))
-    + submission(mail("ann@example.com", "Cab", cab()), feb(3))
+    + submission(mail("ann@example.com", "Cab", february_cab.part()), feb(3))
   with_tool(() => {
     expect run_command("--since 2027-02-01 --max-depth 0 -", input: input) == CommandResult {
       stdout: """
@@ -925,9 +909,9 @@ test "older receipts, duplicates and entries are left out, and the rest keep the
 }
 
 test "a duplicate among the recent claims is reported" with scenarios {
-  again = below_note(attached(mail("ann@example.com", "Cab", cab())))
-  input = submission(mail("dee@example.com", "Hotel", hotel()), jan(12))
-    + submission(mail("ann@example.com", "Cab", cab()), feb(3))
+  again = below_note(attached(mail("ann@example.com", "Cab", february_cab.part())))
+  input = submission(mail("dee@example.com", "Hotel", hotel.part()), jan(12))
+    + submission(mail("ann@example.com", "Cab", february_cab.part()), feb(3))
     + submission(mail("bob@example.com", "Fwd: Cab", again), feb(4))
   with_tool(() => {
     expect run_since_february(input) == CommandResult {
@@ -953,11 +937,12 @@ test "a duplicate among the recent claims is reported" with scenarios {
 
 test "a submission is recent from midnight UTC, or if it's undated" with scenarios {
   deli = "Received: by mx; Sun, 31 Jan 2027 20:30:00 -0500\n"
-    + receipt_part("Deli", "2027-01-30", "5", "9.00")
-  stay = "Received: by mx; Mon, 1 Feb 2027 08:00:00 +0900\n" + hotel()
-  parking = receipt_part("Parking Co", "2026-12-20", "31", "15.00")
-  input = submission(mail("ann@example.com", "Midnight", lunch()), feb(1, "00:00:00"))
-    + submission(mail("bob@example.com", "A second before", cab()), jan(31, "23:59:59"))
+    + Slip { vendor: "Deli", date: "2027-01-30", number: "5", total: "9.00" }.part()
+  stay = "Received: by mx; Mon, 1 Feb 2027 08:00:00 +0900\n" + hotel.part()
+  fare = february_cab.part()
+  parking = Slip { vendor: "Parking Co", date: "2026-12-20", number: "31", total: "15.00" }.part()
+  input = submission(mail("ann@example.com", "Midnight", lunch.part()), feb(1, "00:00:00"))
+    + submission(mail("bob@example.com", "A second before", fare), jan(31, "23:59:59"))
     + submission(mail("cy@example.com", "Evening in New York", deli), jan(31, "20:30:00"))
     + submission(mail("dee@example.com", "Morning in Tokyo", stay), feb(1, "08:00:00"))
     + submission(mail("eve@example.com", "No time", parking), Moment.epoch())
@@ -985,9 +970,9 @@ test "an older entered receipt takes a number, and an older item isn't counted a
     xe7e8f9f50b35,City Cabs,2027-02-02,31.00,77
 
     """
-  input = submission(mail("ann@example.com", "Hello", plain(note)), jan(5))
+  input = submission(mail("ann@example.com", "Hello", note), jan(5))
     + submission(mail("bob@example.com", "Hotel", pdf_below_note(0)), jan(12))
-    + submission(mail("cy@example.com", "Hello again", plain(note)), feb(2))
+    + submission(mail("cy@example.com", "Hello again", note), feb(2))
     + submission(mail("dee@example.com", "Cab", pdf_below_note(1)), feb(3))
     + submission(mail("eve@example.com", "Parking", pdf_below_note(2)), feb(4))
   with_tool(() => {
@@ -1012,7 +997,7 @@ test "an older entered receipt takes a number, and an older item isn't counted a
 
 test "if every submission is older, there's only a summary" with scenarios {
   with_tool(() => {
-    expect run_since_february(january_lunches(each("14.50", "12.50"))) == CommandResult {
+    expect run_since_february(january_lunches(each(dearer_lunch, lunch))) == CommandResult {
       stdout: "0 messages, 0 receipts, 0 duplicates, 0 to check by hand, 2 older messages\n",
     }
   })
@@ -1070,7 +1055,7 @@ test "--help describes --since" with scenarios {
 }
 
 test "a recent copy of an older receipt is still flagged" with scenarios {
-  input = january_lunches() + submission(mail("cy@example.com", "Again", lunch()), feb(3))
+  input = january_lunches() + submission(mail("cy@example.com", "Again", lunch.part()), feb(3))
   with_tool(() => {
     expect run_since_february(input) == CommandResult {
       exit_code: 1,
@@ -1094,7 +1079,7 @@ test "a recent copy of an older receipt is still flagged" with scenarios {
 test "a recent entry still names the older row or message that it resembles" with scenarios {
   input = january_lunches()
     + submission(mail("cy@example.com", "Parking", pdf_below_note(2)), jan(7))
-    + submission(mail("dee@example.com", "Lunch", lunch("14.50")), feb(3))
+    + submission(mail("dee@example.com", "Lunch", dearer_lunch.part()), feb(3))
     + submission(mail("eve@example.com", "Parking", pdf_below_note(2)), feb(4))
   with_tool(() => {
     expect run_since_february(input) == CommandResult {
@@ -1118,7 +1103,8 @@ test "a recent entry still names the older row or message that it resembles" wit
 }
 
 test "a recent receipt that's like an older one below it has to be checked" with scenarios {
-  input = submission(mail("dee@example.com", "Lunch", lunch("14.50")), feb(3)) + january_lunches()
+  input =
+    submission(mail("dee@example.com", "Lunch", dearer_lunch.part()), feb(3)) + january_lunches()
   with_tool(() => {
     expect run_since_february(input) == CommandResult {
       exit_code: 3,
@@ -1246,16 +1232,17 @@ fn above_terms(part: Text, boundary: Str = "b") -> Text {
 }
 
 fn unread_cab_claim() -> Text {
-  submission(mail("bob@example.com", "Cab", above_terms(plain("You paid $31.00\n"))), jan(6))
+  text = text_part("You paid $31.00\n", has_charset: false)
+  submission(mail("bob@example.com", "Cab", above_terms(text)), jan(6))
 }
 
 test "a message whose files are all set aside has no receipt found" with scenarios {
-  stay =
-    mail("desk@inn.example", "Your stay", above_terms(plain("We charged your card $90.00\n"), "c"))
+  charged = text_part("We charged your card $90.00\n", has_charset: false)
+  stay = mail("desk@inn.example", "Your stay", above_terms(charged, "c"))
   scan = pdf("%PDF-1.4 folio\n", "scan.pdf")
-  with_stay = multipart([plain("Attached.\n"), attached(stay)])
-  with_scan = multipart([plain("Attached.\n"), terms(), scan])
-  input = submission(mail("ann@example.com", "Lunch", above_terms(lunch())), jan(5))
+  with_stay = multipart([text_part("Attached.\n"), attached(stay)])
+  with_scan = multipart([text_part("Attached.\n"), terms(), scan])
+  input = submission(mail("ann@example.com", "Lunch", above_terms(lunch.part())), jan(5))
     + unread_cab_claim()
     + submission(mail("cy@example.com", "Hotel", with_stay), jan(7))
     + submission(mail("di@example.com", "Trip", with_scan), jan(8))
@@ -1283,13 +1270,11 @@ test "a message whose files are all set aside has no receipt found" with scenari
   })
 }
 
-fn january_cab() -> Text { receipt_part("City Cabs", "2027-01-04", "77", "31.00") }
-
 test "a message whose files are set aside can be entered or set aside itself" with scenarios {
   rows = terms_row + "x4fe865935d95,City Cabs,2027-01-04,31.00,77\nx5a4d2b241f29,none,,,\n"
   input = unread_cab_claim()
-    + submission(mail("eve@example.com", "Hello", above_terms(plain(note))), feb(2))
-    + submission(mail("ann@example.com", "Cab", january_cab()), feb(3))
+    + submission(mail("eve@example.com", "Hello", above_terms(note)), feb(2))
+    + submission(mail("ann@example.com", "Cab", cab.part()), feb(3))
   with_tool(() => {
     expect run_entered(rows, input, "--since 2027-02-01") == CommandResult {
       exit_code: 1,
@@ -1310,25 +1295,23 @@ test "a message whose files are set aside can be entered or set aside itself" wi
   })
 }
 
-fn acme_page(body: Str) -> Text {
-  "Content-Type: text/html\n\n<p>Vendor: Acme<p>Date: 2027-01-04{body}\n"
-}
-
-fn page_with_total(number: Str, total: Str) -> Text {
-  acme_page("<p>Receipt number: {number}</p><p>Total: {total}</p>")
+// Each line is a paragraph.
+fn Slip.page(self) -> Text {
+  html_part(@text().lines().map(line => "<p>{line}</p>").join(""))
 }
 
 test "a total with a tag between two digits is in doubt" with scenarios {
-  raised = page_with_total("1", `$12<span style="vertical-align:super">50</span>`)
-  tiny = page_with_total("2", `$<span style="font-size:0">9</span>12.50`)
+  raised =
+    Slip { ..order, number: "1", total: `$12<span style="vertical-align:super">50</span>` }.page()
+  tiny = Slip { ..order, number: "2", total: `$<span style="font-size:0">9</span>12.50` }.page()
   versions = multipart(
     [
-      receipt_part("Acme", "2027-01-04", "3", "12.50"),
-      page_with_total("3", "$12<small>50</small>"),
+      Slip { ..order, number: "3" }.part(),
+      Slip { ..order, number: "3", total: "$12<small>50</small>" }.page(),
     ],
     "alternative",
   )
-  bold = page_with_total("10<wbr>04", "$<b>12</b>.50")
+  bold = Slip { ..order, number: "10<wbr>04", total: "$<b>12</b>.50" }.page()
   input = submission(mail("ann@example.com", "Ink", raised), jan(5))
     + submission(mail("bob@example.com", "Pens", tiny), jan(6))
     + submission(mail("cy@example.com", "Paper", versions), jan(7))
@@ -1354,6 +1337,7 @@ test "a total with a tag between two digits is in doubt" with scenarios {
   })
 }
 
+// A table with one row, which has a cell of labels and a cell of values.
 fn stacked(labels: Str, values: Str) -> Text {
   "<table><tr><td>{labels.replace(", ", "<br>")}</td><td>{values.replace(", ", "<br>")}</td></tr></table>"
 }
@@ -1367,16 +1351,14 @@ fn four_orders(parts: [Text; 4]) -> Text {
 }
 
 test "a label that's stacked beside stacked values is in doubt" with scenarios {
+  page = order.page()
+  (number, total) = ("<p>Receipt number: 1</p>", "<p>Total: 12.50</p>")
   input = four_orders([
-    acme_page(
-      "<p>Receipt number: 1" + stacked("Subtotal, Discount, Total", "$50.00, -$10.00, $40.00")
-    ),
-    acme_page(
-      "<p>Receipt number: 2"
-        + stacked("Subtotal, Delivery, Tax, Total", "$20.00, Free, $2.00, $22.00")
-    ),
-    acme_page(stacked("Customer no.:, Invoice no.:", "5001, 77") + "\n<p>Total: 12.50</p>"),
-    acme_page("<p>Receipt number: 4" + stacked("Thank you, Total", "$9.00")),
+    page.replace(total, stacked("Subtotal, Discount, Total", "$50.00, -$10.00, $40.00")),
+    Slip { ..order, number: "2" }.page()
+      .replace(total, stacked("Subtotal, Delivery, Tax, Total", "$20.00, Free, $2.00, $22.00")),
+    page.replace(number, stacked("Customer no.:, Invoice no.:", "5001, 77")),
+    Slip { ..order, number: "4" }.page().replace(total, stacked("Thank you, Total", "$9.00")),
   ])
   with_tool(() => {
     expect run_command("-", input: input) == CommandResult {
@@ -1400,16 +1382,17 @@ test "a label that's stacked beside stacked values is in doubt" with scenarios {
   })
 }
 
-fn acme_lines(number: Int, lines: Str) -> Text {
-  plain("Vendor: Acme\nDate: 2027-01-04\nReceipt number: {number}\n{lines.replace(", ", "\n")}\n")
+// Its plain text, with a line for each of `cells` in place of its total.
+fn Slip.ending_in(self, cells: Str) -> Text {
+  @part().replace("Total: {@total}", cells.replace(", ", "\n"))
 }
 
 test "a total below its label is in doubt above any amount" with scenarios {
   input = four_orders([
-    acme_lines(1, "Subtotal, Discount, Total, $50.00, -$10.00, $40.00"),
-    acme_lines(2, "Subtotal, Tax, Total, $10, $2, $12"),
-    acme_lines(3, "Room, Room, Total, $20.00, $20.00, $40.00"),
-    acme_lines(4, "Total, $9.00, Thank you"),
+    order.ending_in("Subtotal, Discount, Total, $50.00, -$10.00, $40.00"),
+    Slip { ..order, number: "2" }.ending_in("Subtotal, Tax, Total, $10, $2, $12"),
+    Slip { ..order, number: "3" }.ending_in("Room, Room, Total, $20.00, $20.00, $40.00"),
+    Slip { ..order, number: "4" }.ending_in("Total, $9.00, Thank you"),
   ])
   with_tool(() => {
     expect run_command("-", input: input) == CommandResult {
@@ -1436,11 +1419,11 @@ test "a total below its label is in doubt above any amount" with scenarios {
 test "a mail program's own fields don't change a message's code" with scenarios {
   opened = "From: ann@example.com\n"
     + "Status: RO\nx-mozilla-status: 0001\nX-Keywords: claims\n january\nContent-Length: 16\n"
-    + "Lines: 1\nSubject: Cab\n{plain("You paid $31.00\n")}"
-  paid = plain("Parking was $4.00\nStatus: paid\n")
+    + "Lines: 1\nSubject: Cab\n{text_part("You paid $31.00\n", has_charset: false)}"
+  paid = text_part("Parking was $4.00\nStatus: paid\n", has_charset: false)
   labelled = "X-Gmail-Labels: Inbox,Opened\nX-UID: 7\n{paid}"
   input = submission(opened, jan(5))
-    + submission(mail("bob@example.com", "Cab", january_cab()), feb(2))
+    + submission(mail("bob@example.com", "Cab", cab.part()), feb(2))
     + submission(mail("cy@example.com", "Parking", "X-Status: A\n{paid}"), feb(3))
     + submission(mail("cy@example.com", "Parking", labelled), feb(4))
     + submission(mail("cy@example.com", "Parking", paid.replace("paid", "open")), feb(5))
@@ -1501,11 +1484,11 @@ type Folder = List<Stored> where it.size <= 3
 
 fn Stored.text(self, has_fields: Bool) -> Text {
   part = match @body {
-    :unread => plain("You paid $31.00\nStatus: paid\n")
-    :read => lunch()
-    :rejected => lunch("1.005")
-    :leaflet => above_terms(plain(note))
-    :forwarded => below_note(attached(plain(note)))
+    :unread => text_part("You paid $31.00\nStatus: paid\n", has_charset: false)
+    :read => lunch.part()
+    :rejected => Slip { ..lunch, total: "1.005" }.part()
+    :leaflet => above_terms(note)
+    :forwarded => below_note(attached(note))
   }
 
   (own_field, body) = part.cut_text("\n\n")
@@ -1545,19 +1528,15 @@ test "a mailbox that ends inside a mail program's field is still reported as dam
   })
 }
 
-fn cafe_numbered(number: Str, total: Str = "12.50") -> Text {
-  receipt_part("Corner Cafe", "2027-01-04", number, total)
-}
-
-fn cab_numbered(number: Str) -> Text { receipt_part("City Cabs", "2027-01-04", number, "31.00") }
+const lunch_copy = Slip { ..lunch, number: "R-1001 (copy)" }
 
 test "a receipt with a word after its number is like the one without it" with scenarios {
-  input = submission(mail("ann@example.com", "Lunch", cafe_numbered("R-1001 (copy)")), jan(5))
-    + submission(mail("bob@example.com", "Lunch", cafe_numbered("r1001")), jan(6))
-    + submission(mail("cy@example.com", "Cab", cab_numbered("77")), jan(7))
-    + submission(mail("di@example.com", "Cab", cab_numbered("771")), jan(8))
-    + submission(mail("eve@example.com", "Cab", cab_numbered("80 (1)")), jan(9))
-    + submission(mail("ann@example.com", "Cab", cab_numbered("80 (2)")), jan(10))
+  input = submission(mail("ann@example.com", "Lunch", lunch_copy.part()), jan(5))
+    + submission(mail("bob@example.com", "Lunch", Slip { ..lunch, number: "r1001" }.part()), jan(6))
+    + submission(mail("cy@example.com", "Cab", cab.part()), jan(7))
+    + submission(mail("di@example.com", "Cab", Slip { ..cab, number: "771" }.part()), jan(8))
+    + submission(mail("eve@example.com", "Cab", Slip { ..cab, number: "80 (1)" }.part()), jan(9))
+    + submission(mail("ann@example.com", "Cab", Slip { ..cab, number: "80 (2)" }.part()), jan(10))
   with_tool(() => {
     expect run_command("-", input: input) == CommandResult {
       exit_code: 3,
@@ -1582,10 +1561,10 @@ test "a receipt with a word after its number is like the one without it" with sc
 }
 
 test "a recent receipt with a word after its number is like an older one below it" with scenarios {
-  reprint = cafe_numbered("R-1001 (reprint)", "9.00")
-  input = submission(mail("bob@example.com", "Lunch", cafe_numbered("R-1001 (copy)")), feb(3))
+  reprint = Slip { ..lunch, number: "R-1001 (reprint)", total: "9.00" }.part()
+  input = submission(mail("bob@example.com", "Lunch", lunch_copy.part()), feb(3))
     + submission(mail("cy@example.com", "Lunch", reprint), feb(2))
-    + submission(mail("ann@example.com", "Lunch", lunch()), jan(5))
+    + submission(mail("ann@example.com", "Lunch", lunch.part()), jan(5))
   with_tool(() => {
     expect run_since_february(input) == CommandResult {
       exit_code: 3,

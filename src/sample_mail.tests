@@ -4,11 +4,43 @@ import codec
 import time
 import zone
 
-pub fn receipt_body(number: Str, total: Str = "12.50") -> Text {
-  "Vendor: Acme\nDate: 2027-01-05\nReceipt #{number}\nTotal: {total}\n"
+// A receipt's four fields, as it spells them.
+pub data Slip {
+  vendor: Text,
+  date: Text,
+  number: Text,
+  total: Text,
+  number_label: Text = "Receipt number: ",
 }
 
-pub fn text_part(body: Str) -> Text { "Content-Type: text/plain; charset=utf-8\n\n{body}" }
+pub const lunch = Slip {
+  vendor: "Corner Cafe",
+  date: "2027-01-04",
+  number: "R-1001",
+  total: "12.50",
+}
+
+pub const cab = Slip { vendor: "City Cabs", date: "2027-01-04", number: "77", total: "31.00" }
+pub const fuel = Slip { vendor: "Fuel Stop", date: "2027-01-04", number: "8", total: "40.125" }
+pub const order = Slip { vendor: "Acme", date: "2027-01-04", number: "1", total: "12.50" }
+
+pub fn Slip.text(self) -> Text {
+  "Vendor: {@vendor}\nDate: {@date}\n{@number_label}{@number}\nTotal: {@total}\n"
+}
+
+pub fn Slip.part(self) -> Text { text_part(@text()) }
+
+// For the many tests that only care about a receipt's number and total.
+pub fn receipt_body(number: Str, total: Str = "12.50") -> Text {
+  Slip { ..order, date: "2027-01-05", number, total, number_label: "Receipt #" }.text()
+}
+
+// The charset is part of a message's bytes, and so of its code.
+pub fn text_part(body: Str, has_charset: Bool = true) -> Text {
+  "Content-Type: text/plain{if has_charset { "; charset=utf-8" } else { "" }}\n\n{body}"
+}
+
+pub fn html_part(text: Str) -> Text { "Content-Type: text/html\n\n{text.replace("\n", "<br>")}" }
 
 pub fn base64_part(content_type: Str, body: Str) -> Text {
   "Content-Type: {content_type}\nContent-Transfer-Encoding: base64\n\n{codec.base64(body)}\n"

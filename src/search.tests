@@ -1,6 +1,6 @@
 import ./drawn_mail { Drawn }
 import ./sample_mail {
-  attached, base64_part, forward, mail, multipart, receipt_body, shop_mail, text_part,
+  attached, base64_part, forward, html_part, mail, multipart, receipt_body, shop_mail, text_part,
 }
 
 // What's found in a submission if no row sets a file aside.
@@ -60,8 +60,6 @@ test "text files are read once, and other files are reported" {
   expect outline(message)
     == ["1:r.txt/R1", "2:r.pdf/application/pdf", "4:/image/png", "5:n.txt/no receipt"]
 }
-
-fn html_part(text: Str) -> Text { "Content-Type: text/html\n\n{text.replace("\n", "<br>")}" }
 
 test "a receipt in either version of a message, or in both, is found once" {
   body = receipt_body("R1")
