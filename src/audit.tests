@@ -1,7 +1,9 @@
 import time
 import ./code
 import ./drawn_entries
-import ./sample_mail { attached, forward, mail, multipart, pdf, receipt_body, shop_mail, text_part }
+import ./sample_mail {
+  attached, entered_file, forward, mail, multipart, pdf, receipt_body, shop_mail, text_part,
+}
 
 fn audit_of(messages: [mbox.Message], rows: Entered = Entered.new()) -> Audit {
   var audit = Audit.new()
@@ -183,7 +185,7 @@ test "an attached message's Resent-From names nobody in its chain" {
 // The numbers that are listed for a message, with a * for each that was entered. Each of the files
 // "scan" and "copy", and the passage "Total: 5", is entered as receipts r1 and r2.
 fn numbers_listed(parts: [Text]) -> Text {
-  var file = "code,vendor,date,total,number\n"
+  var file = entered_file("")
   for content in ["scan", "copy", "Total: 5"] {
     for number in 1..=2 {
       file.add("{code.of_bytes(content)},ACME,2027-01-05,12.5,r{number}\n")
@@ -242,7 +244,7 @@ fn depths_without_receipt(audit: Audit) -> List<Int> {
 test "with every file set aside, the messages to check are those of mail with no files" (
   message: drawn_entries.Message,
 ) {
-  var file = "code,vendor,date,total,number\n"
+  var file = entered_file("")
   in_full = audit_of([stored(message.text())])
   for notice in in_full.notices {
     if is_in_file(notice.place) { file.add("{notice.problem.code() else ""},none,,,\n") }
@@ -306,7 +308,7 @@ fn Numbered.difference(self, other: Numbered) -> Text? {
 
 // Each message arrives in turn, on the first or the second day of 1970.
 fn audit_of_numbered(drawn: [Numbered]) -> Audit {
-  var file = "code,vendor,date,total,number\n", messages = List<mbox.Message>()
+  var file = entered_file(""), messages = List<mbox.Message>()
   for at, numbered in drawn {
     words = numbered.words().map(word => copy word.written)
     total = if numbered.is_dearer { "13" } else { "12" }

@@ -1,7 +1,8 @@
 import ./drawn_mail { Sale }
 import ./money
+import ./sample_mail { entered_file }
 
-const top = "code,vendor,date,total,number\n"
+const top = entered_file("")
 const one = "x0123456789ab"
 const two = "xfedcba987654"
 

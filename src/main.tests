@@ -4,9 +4,10 @@ import server/scenarios { CommandResult, run_command }
 import ./code
 import ./drawn_entries
 import ./drawn_mail { Drawn, Expected, Sale }
+import ./printed { PrintedGroup, read_back }
 import ./sample_mail {
-  Slip, attached, base64_part, cab, feb, forward, fuel, html_part, jan, lunch, mail, multipart,
-  order, pdf, receipt_body, shop_mail, submission, text_part,
+  Slip, attached, base64_part, cab, entered_file, feb, forward, fuel, html_part, jan, lunch, mail,
+  multipart, order, pdf, receipt_body, shop_mail, submission, text_part,
 }
 
 const example_mailbox: [u8] = embed "../example/claims.mbox"
@@ -194,17 +195,16 @@ fn Listed.near_match(self, higher: [Listed]) -> Text? {
   none
 }
 
-fn cells_of(line: Str) -> List<Text> {
-  line.split_text("  ").map(cell => copy cell.trim()).filter(cell => not cell.is_empty())
-}
-
 test "the report gives each receipt's employee, flag and chain" (drawn: Submissions)
     with scenarios {
   var submissions = copy drawn
   for edit submitted in submissions { submitted.content.choose_from(similar_sales()) }
 
   all = listed_in(submissions)
-  var rows = List<List<Text>>(), groups = List<Text>(), near = List<Text>(), duplicate_count = 0
+  var rows = List<List<Text>>()
+  var groups = List<PrintedGroup>()
+  var near = List<Text>()
+  var duplicate_count = 0
   for listed in all {
     copies = all.filter(other => other.due.sale == listed.due.sale)
     original = copies.min_by(other => other.turn) else panic("it's a copy of itself")
@@ -215,10 +215,10 @@ test "the report gives each receipt's employee, flag and chain" (drawn: Submissi
     } else if copies.size > 1 {
       row.push("original")
       fields = listed.fields()
-      title = "Claimed {copies.size} times: {fields[..3].join(", ")}, number {fields[3]}\n"
+      title = "Claimed {copies.size} times: {fields[..3].join(", ")}, number {fields[3]}"
       others =
         copies.filter(other => other.row != listed.row).map(other => other.in_group("duplicate"))
-      groups.push(title + listed.in_group("original") + others.join(""))
+      groups.push(PrintedGroup { title, copies: [listed.in_group("original")] + others })
     }
 
     rows.push(row)
@@ -228,19 +228,17 @@ test "the report gives each receipt's employee, flag and chain" (drawn: Submissi
   }
 
   with_tool(() => {
-    printed = run_command("-", input: submissions.map(submitted => submitted.text()).join(""))
-    sections = printed.stdout.split_text("\n\n")
-    expect sections[0].lines()[1..].map(line => cells_of(line)) == rows
-    expect sections.filter(section => section.starts_with("Claimed")).map(section => "{section}\n")
-      == groups
+    ran = run_command("-", input: submissions.map(submitted => submitted.text()).join(""))
+    printed = read_back(ran.stdout)
+    expect printed.rows == rows
+    expect printed.groups == groups
+    expect printed.entries.last_items(near.size) == near
+    expect printed.entries.count(entry => entry.contains(" is like ")) == near.size
 
-    by_hand = "{sections.first_where(section => section.starts_with("To check")) else ""}\n"
-    expect by_hand.ends_with(near.join("")) and by_hand.count(" is like ") == near.size
-
-    counts = sections[sections.size - 1].split_text(", ").map(count => count.cut(' ').0.to_int())
+    counts = printed.summary.split_text(", ").map(count => count.cut(' ').0.to_int())
     expect counts[..3] == [some(submissions.size), some(all.size), some(duplicate_count)]
-    expect counts[3] == some(by_hand.count("\n  message "))
-    expect printed.exit_code
+    expect counts[3] == some(printed.entries.count(entry => entry.starts_with("  message ")))
+    expect ran.exit_code
       == if duplicate_count > 0 { 1 } else if counts[3] == some(0) { 0 } else { 3 }
   })
 }
@@ -325,7 +323,7 @@ fn is_right_or_reported(input: [u8]) -> Bool {
   printed = run_command("-", input: input)
   printed.exit_code == 3
     or (printed.exit_code == 0
-      and cells_of(printed.stdout.lines()[1])[3..] == ["Acme", "2027-01-05", "1234.56", "R123"])
+      and read_back(printed.stdout).rows[0][3..] == ["Acme", "2027-01-05", "1234.56", "R123"])
 }
 
 type Harm = cut_mailbox | cut_attached | bad_byte
@@ -381,7 +379,7 @@ test "no bookkeeping field hides a claim, wherever it is in the mailbox" (drawn:
 
   bad_count = drawn.count(((_, is_bad)) => is_bad)
   with_tool(() => {
-    summary = copy (run_command("-", input: messages.join("")).stdout.lines().last() else "")
+    summary = read_back(run_command("-", input: messages.join("")).stdout).summary
     expect summary.contains(", {drawn.size - bad_count} receipt")
     expect summary.ends_with(", {bad_count} to check by hand")
   })
@@ -454,11 +452,6 @@ test "a receipt that's rejected is on the hand list, wherever it sits" with scen
   })
 }
 
-// What follows the reason on each line of the hand list that has a code.
-fn tags_in(output: Str) -> List<Text> {
-  output.lines().filter_map(line => line.cut_text(" [").1.map(rest => "[{rest}"))
-}
-
 test "an item names the highest entry with its code, unless that's in its own passage"
     with scenarios {
   passage = receipt_body("R1", "1.005") + receipt_body("R2") + receipt_body("R3", "3.005")
@@ -470,7 +463,7 @@ test "an item names the highest entry with its code, unless that's in its own pa
   words = "[{code.of_bytes(passage.words().list().join(" "))}]"
   (file, again) = ("[xba7816bf8f01]", " same as in message 2")
   with_tool(() => {
-    expect tags_in(run_command("-", input: input).stdout) == [
+    expect read_back(run_command("-", input: input).stdout).tags() == [
       words,
       words,
       words + again,
@@ -493,7 +486,7 @@ test "a repeated item isn't a duplicate" with scenarios {
 }
 
 fn run_entered(rows: Str, input: Str, options: Str = "") -> CommandResult {
-  scenarios.write_file("entered.csv", "code,vendor,date,total,number\n{rows}")
+  scenarios.write_file("entered.csv", entered_file(rows))
   run_command("{options} --entered entered.csv -", input: input)
 }
 
@@ -821,9 +814,17 @@ fn table_of(all: [Counted]) -> List<List<Text>> {
 
     if mine.is_entered { flags.push("entered") }
     vendor = if mine.is_entered { "ACME" } else { "Acme" }
-    cells_of(
-      "{at + 1}  {mine.message}  ann@x  {vendor}  2027-01-05  12.50  {mine.number}  {flags.join(", ")}"
-    )
+    var cells: List<Text> = [
+      "{at + 1}",
+      "{mine.message}",
+      "ann@x",
+      vendor,
+      "2027-01-05",
+      "12.50",
+      "{mine.number}",
+    ]
+    if not flags.is_empty() { cells.push(flags.join(", ")) }
+    cells
   })
 }
 
@@ -850,16 +851,15 @@ test "the report agrees with a plain model of codes and rows" (claims: Claims, d
 
   duplicate_count = all.size - Set.of(all.map(counted => counted.number)).size
   ending = "{duplicate_count.with_noun("duplicate", "duplicates")}, {tags.size} to check by hand"
-    + if set_aside_count > 0 { ", {set_aside_count} set aside\n" } else { "\n" }
+    + if set_aside_count > 0 { ", {set_aside_count} set aside" } else { "" }
   input = claims.map(((hour, message)) => submission(message.text(), jan(7, "0{hour}:00:00")))
   with_tool(() => {
-    printed = run_entered(rows.map(row => row.line()).join(""), input.join(""))
-    table_lines = printed.stdout.lines().filter(line => line.contains("  ann@x  "))
-    expect table_lines.map(line => cells_of(line)) == table_of(all)
-    expect tags_in(printed.stdout) == tags
-    expect printed.stdout.ends_with(", {ending}")
-    expect printed.exit_code
-      == if duplicate_count > 0 { 1 } else if tags.is_empty() { 0 } else { 3 }
+    ran = run_entered(rows.map(row => row.line()).join(""), input.join(""))
+    printed = read_back(ran.stdout)
+    expect printed.rows == table_of(all)
+    expect printed.tags() == tags
+    expect printed.summary.ends_with(", {ending}")
+    expect ran.exit_code == if duplicate_count > 0 { 1 } else if tags.is_empty() { 0 } else { 3 }
   })
 }
 
@@ -1146,22 +1146,6 @@ fn Dated.text(self) -> Text {
   submission(mail("ann@example.com", "Claim", multipart(parts)), stored)
 }
 
-// A report's parts. An entry, or a copy in a group, is its first line and then its chain.
-type Parts { rows: List<List<Text>>, groups: List<(Text, List<Text>)>, entries: List<Text> }
-
-fn parts_of(output: Str) -> Parts {
-  var parts = Parts { rows: [], groups: [], entries: [] }
-  for section in output.split_text("\n\n") {
-    lines = section.replace("\n    ", " / ").lines().map(line => copy line)
-    (title, below) = (lines[0], lines[1..])
-    if title.contains("#  Message") { parts.rows = below.map(line => cells_of(line)) }
-    if title.starts_with("Claimed") { parts.groups.push((title, below)) }
-    if title == "To check by hand:" { parts.entries = below }
-  }
-
-  parts
-}
-
 // The number of the first message that a line names.
 fn message_in(line: Str) -> Int {
   (line.cut_text("message ").1 else "").cut(',').0.to_int() else panic("no message in {line}")
@@ -1181,16 +1165,19 @@ test "the recent report is the full one without what's older" (year: Year, first
   with_tool(() => {
     in_full = run_entered(rows, input, "--max-depth 0")
     printed = run_entered(rows, input, "--max-depth 0 --since 2027-01-0{5 + first_day}")
-    (full, shown) = (parts_of(in_full.stdout), parts_of(printed.stdout))
+    (full, shown) = (read_back(in_full.stdout), read_back(printed.stdout))
     older_rows =
       full.rows.filter(row => not is_recent[row[1].to_int() else panic("that's a number")])
     expect shown.rows == full.rows.filter(row => not older_rows.has(row))
 
-    groups = full.groups.map(((title, copies)) => {
-      (title, copies.filter(line => line.starts_with("  original") or is_recent[message_in(line)]))
+    groups = full.groups.map(group => PrintedGroup {
+      ..group,
+      copies: group.copies.filter(
+        line => line.starts_with("  original") or is_recent[message_in(line)]
+      ),
     })
 
-    expect shown.groups == groups.filter(group => group.1.size > 1)
+    expect shown.groups == groups.filter(group => group.copies.size > 1)
 
     kept = full.entries.filter(line => is_recent[message_in(line)])
     duplicates = shown.rows.filter(row => row.any(cell => cell.starts_with("DUPLICATE")))
@@ -1217,7 +1204,7 @@ test "the recent report is the full one without what's older" (year: Year, first
       expect printed == in_full
     }
 
-    expect (printed.stdout.lines().last() else "") == counts.join(", ")
+    expect shown.summary == counts.join(", ")
     expect printed.exit_code
       == if not duplicates.is_empty() { 1 } else if shown.entries.is_empty() { 0 } else { 3 }
   })

@@ -88,3 +88,6 @@ pub fn feb(day: Int, clock: Str = "09:00:00") -> Moment { in_2027(2, day, clock)
 pub fn submission(message: Str, at: Moment = jan(7, "08:00:00"), sender: Str = "relay@x") -> Text {
   "From {sender} {zone.format("%a %b %e %T %Y", at)}\n{message}\n"
 }
+
+// Each of `rows` ends with a newline.
+pub fn entered_file(rows: Str) -> Text { "code,vendor,date,total,number\n{rows}" }

@@ -205,12 +205,12 @@ test "however a receipt is laid out and forwarded, it keeps its identity" (drawn
 
 const paid_receipt = "Receipt from Acme<br>Date paid: 2027-01-05<br>Receipt #R1<br>"
 
-// Each finding, as its receipt's four fields.
-fn fields_in(message: Str) -> List<Text> {
-  top = Place.submitted(Heading { sender: "", subject: "" })
-  search(message, top, Settings { max_depth: 9, date_order: :month_first }).map(finding => {
-    :receipt(found) = finding.outcome else return "to check"
-    "{found.vendor}; {found.date}; {found.total}; {found.number}"
+// Each finding, as its receipt's four fields, or as the field and the value that are in doubt.
+fn readings_in(message: Str) -> List<Text> {
+  findings_in(message, 0).map(finding => match finding.outcome {
+    :receipt(found) => "{found.vendor}; {found.date}; {found.total}; {found.number}"
+    :problem(:rejected(:doubtful(field, value), _, _)) => "{field.name} {value}?"
+    else => "to check"
   })
 }
 
@@ -225,7 +225,7 @@ test "Outlook's paragraphs inside a table's cells don't change a receipt" {
     "<table><tr><td>Sold by<td>Acme<br>Bath</table>Date: 1/5/27<br>Total: 12.50<br>Order #R1",
   )
   cell = each("<td>", "<td><p class=MsoNormal>")
-  expect fields_in(html_part(page.replace("<td>", cell))) == ["Acme; 2027-01-05; 1250; R1"]
+  expect readings_in(html_part(page.replace("<td>", cell))) == ["Acme; 2027-01-05; 1250; R1"]
 }
 
 test "a hidden element ends where a browser ends it" {
@@ -233,19 +233,19 @@ test "a hidden element ends where a browser ends it" {
     `<div><p style="display:none">Preview</div>Total: 12.50`,
     "<table><tr><td hidden>x<tr><td>Total<td>12.50</table>",
   )
-  expect fields_in(html_part("{paid_receipt}Amount: 10{page}")) == ["Acme; 2027-01-05; 1250; R1"]
+  expect readings_in(html_part("{paid_receipt}Amount: 10{page}")) == ["Acme; 2027-01-05; 1250; R1"]
 }
 
 test "a total that a style hides or strikes out isn't read" {
   style = each("text-decoration:line-through", "visibility:hidden", "display:\tnone")
   page = "{paid_receipt}<span style='{style}'>Total: 15</span><br>Amount paid: 12.50"
-  expect fields_in(html_part(page)) == ["Acme; 2027-01-05; 1250; R1"]
+  expect readings_in(html_part(page)) == ["Acme; 2027-01-05; 1250; R1"]
 }
 
 test "a block's words don't run into the receipt's" {
   name = each("nav", "main", "aside", "figure", "form", "button")
   page = "Total: 12.50<br>{paid_receipt.trim_suffix("<br>")}<{name}>Help</{name}>"
-  expect fields_in(html_part(page)) == ["Acme; 2027-01-05; 1250; R1"]
+  expect readings_in(html_part(page)) == ["Acme; 2027-01-05; 1250; R1"]
 }
 
 const paid_lines = "Receipt from Acme\nDate paid: 2027-01-05\nReceipt #R1\nTotal: 12.50\n"
@@ -256,12 +256,12 @@ test "a receipt doesn't take the date of a header that's double-spaced, or in Fr
     "Sujet : Hi\nDate : Wed, 6 Jan 2027 10:15:00 +0100\nDe : Acme <shop@x>\nPour : ann@x\n\n",
     "Von: Acme <shop@x>\nDate: Mi., 6. Jan. 2027 um 10:15 Uhr\nSubject: Hi\nTo: <ann@x>\n\n",
   )
-  expect fields_in(text_part(header + paid_lines)) == ["Acme; 2027-01-05; 1250; R1"]
+  expect readings_in(text_part(header + paid_lines)) == ["Acme; 2027-01-05; 1250; R1"]
 }
 
 test "a note below the end of a forward isn't part of its receipt" {
   text = "From: shop@x\n\n{paid_lines}\n----- End forwarded message -----\n\nStore: Downtown\n"
-  expect fields_in(text_part(text)) == ["Acme; 2027-01-05; 1250; R1"]
+  expect readings_in(text_part(text)) == ["Acme; 2027-01-05; 1250; R1"]
 }
 
 test "a link or a picture after the vendor isn't part of its name" {
@@ -274,14 +274,14 @@ test "a link or a picture after the vendor isn't part of its name" {
     "[image: logo]",
     "[cid:image001.png@01D]",
   )
-  expect fields_in(text_part(paid_lines.replace("Acme", "Acme {extra}")))
+  expect readings_in(text_part(paid_lines.replace("Acme", "Acme {extra}")))
     == ["Acme; 2027-01-05; 1250; R1"]
 }
 
 test "a sentence after the vendor isn't part of its name" {
   rest = each(". We hope to see you\nagain.", "! Your order is below.", ", we hope you enjoy it")
   text = paid_lines.replace("Receipt from Acme", "Thank you for shopping at Acme{rest}")
-  expect fields_in(text_part(text)) == ["Acme; 2027-01-05; 1250; R1"]
+  expect readings_in(text_part(text)) == ["Acme; 2027-01-05; 1250; R1"]
 }
 
 test "a signed mail's texts each have their own best version" {
@@ -378,7 +378,7 @@ test "a total is found in the middle of a row" {
   row = each("<td>2 items<td>Total<td>$12.50", "<td>Date<td>1/5/27<td>Total:<td>$<td>12.50")
   cell = each("<td>", "<td><p>")
   page = "{paid_receipt}<table><tr>{row.replace("<td>", cell)}</table>Amount paid: 20"
-  expect fields_in(html_part(page)) == ["Acme; 2027-01-05; 1250; R1"]
+  expect readings_in(html_part(page)) == ["Acme; 2027-01-05; 1250; R1"]
 }
 
 fn encoded_shop_mail() -> Text {
@@ -461,15 +461,6 @@ test "damage and a message that's too deep have no code" {
   expect codes_in(whole.cut_last_text("--b").0, 0) == ["", ""]
 }
 
-// Each finding, as its receipt's four fields, or as the field and the value that are in doubt.
-fn readings_in(page: Str) -> List<Text> {
-  findings_in(html_part(page), 0).map(finding => match finding.outcome {
-    :receipt(found) => "{found.vendor}; {found.date}; {found.total}; {found.number}"
-    :problem(:rejected(:doubtful(field, value), _, _)) => "{field.name} {value}?"
-    else => "to check"
-  })
-}
-
 // What a page may have inside a value. None of it adds a character that's read.
 table Insert   | html: Str                             | is_shown_tag: Bool {
   raised       | "<span style='vertical-align:super'>" | true
@@ -531,13 +522,13 @@ test "a total is in doubt just when a tag that's shown is between two of its dig
     "Shop24; 2027-01-05; 123456; 1004"
   }
 
-  expect readings_in(place.replace("#", with_inserts(total, inserts[0])).replace("%", others))
-    == [expected]
+  page = place.replace("#", with_inserts(total, inserts[0])).replace("%", others)
+  expect readings_in(html_part(page)) == [expected]
 }
 
 test "a link doesn't hide a tag between a total's digits" {
   page = "Amount paid: $12<small>(https://a.example/77)50"
-  expect readings_in(paid_receipt + page) == ["total $1250?"]
+  expect readings_in(html_part(paid_receipt + page)) == ["total $1250?"]
 }
 
 // How a cell's lines are written. The last has a line that's only an invisible character.
@@ -593,7 +584,7 @@ test "a label at the foot of a stack takes no value from the stack beside it" (s
   )
     + (if stack.has_spacer { "<td>&nbsp;</td>" } else { "" })
     + cell_of(above.map(pair => copy pair.1) + [value], stack.styles[1])
-  expect readings_in("{lesser_fields}<table><tr>{row}</table>")
+  expect readings_in(html_part("{lesser_fields}<table><tr>{row}</table>"))
     == ["{stack.field.name} {above[0].1}?"]
 }
 
@@ -608,7 +599,7 @@ test "a label at the foot of a cell keeps its value if there's no stack beside i
     "<td>5001<br>R1</table>Invoice no: R1",
   )
   page = "Vendor: Acme<br>Date: 1/5/27<br>Total: 12.50<table><tr><td>Welcome<br>Invoice no:{rest}"
-  expect readings_in(page) == ["Acme; 2027-01-05; 1250; R1"]
+  expect readings_in(html_part(page)) == ["Acme; 2027-01-05; 1250; R1"]
 }
 
 test "an attached message's code leaves out its mail program's fields too" (first_line: FirstLine) {
