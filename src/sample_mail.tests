@@ -65,6 +65,11 @@ pub fn with_boundary(boundary: Str, parts: [Text], subtype: Str = "mixed") -> Te
   "Content-Type: multipart/{subtype}; boundary={boundary}\n\n{body}--{boundary}--\n"
 }
 
+// A text that has no receipt.
+pub const note = text_part("See you on Friday.\n", has_charset: false)
+
+pub fn below_note(part: Str) -> Text { multipart([note, part]) }
+
 pub fn mail(sender: Str, subject: Str, part: Str) -> Text {
   "From: {sender}\nSubject: {subject}\n{part}"
 }
