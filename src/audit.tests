@@ -1,11 +1,8 @@
 import time
 import ./code
-import ./drawn_entries
-import ./sample_mail {
-  attached, entered_file, forward, mail, multipart, pdf, receipt_body, shop_mail, text_part,
-}
+import ./sample_mail { entered_file, forward, mail, pdf, receipt_body, shop_mail, text_part }
 
-fn audit_of(messages: [mbox.Message], rows: Entered = Entered.new()) -> Audit {
+pub fn audit_of(messages: [mbox.Message], rows: Entered = Entered.new()) -> Audit {
   var audit = Audit.new()
   for message in messages {
     audit.add(message, search.Settings { max_depth: 10_000, date_order: :month_first }, rows)
@@ -14,7 +11,7 @@ fn audit_of(messages: [mbox.Message], rows: Entered = Entered.new()) -> Audit {
   audit
 }
 
-fn stored(text: Str, at: Moment? = none) -> mbox.Message {
+pub fn stored(text: Str, at: Moment? = none) -> mbox.Message {
   mbox.Message { bytes: copy text.bytes, sender: "envelope@x", received_at: at }
 }
 
@@ -180,82 +177,6 @@ test "an attached message's Resent-From names nobody in its chain" {
   expect employee_of(message) == "bob@x"
   expect audit_of([stored(message)]).claims[0].place.steps()[1]
     == :attached(1, Heading { sender: "shop@acme.example", subject: "Your receipt" })
-}
-
-// The numbers that are listed for a message, with a * for each that was entered. Each of the files
-// "scan" and "copy", and the passage "Total: 5", is entered as receipts r1 and r2.
-fn numbers_listed(parts: [Text]) -> Text {
-  var file = entered_file("")
-  for content in ["scan", "copy", "Total: 5"] {
-    for number in 1..=2 {
-      file.add("{code.of_bytes(content)},ACME,2027-01-05,12.5,r{number}\n")
-    }
-  }
-
-  audit = audit_of([stored(multipart(parts))], entered.parse(file, :month_first))
-  expect audit.notices.is_empty() and audit.set_aside_count == 0
-  audit.claims
-    .map(found => found.receipt.number + if found.is_entered { "*" } else { "" })
-    .join(" ")
-}
-
-fn text_file(text: Str) -> Text { sample_mail.base64_part("text/plain; name=r.txt", text) }
-
-test "a file's entered receipt isn't listed if its message's own text gives it" {
-  file =
-    each(pdf("scan"), text_file("scan"), text_file("Total: 5"), text_file("From: a@x\n\nTotal: 5"))
-  header = each("", "From: shop@x\nSubject: Receipt\n\n")
-  (text, expected) = each(
-    (receipt_body("R1"), "R1 r2*"),
-    (receipt_body("R1", "12.51"), "R1 r1* r2*"),
-    ("Total: 5", "r1* r2*"),
-  )
-  parts = [text_part(header + text), file]
-  expect numbers_listed(parts) == expected
-  expect numbers_listed(parts.reversed()) == expected
-  expect numbers_listed([attached(shop_mail("R9")), attached(multipart(parts))]) == "R9 {expected}"
-}
-
-test "no other text or file keeps a file's entered receipt from being listed" {
-  (text, scan) = (text_part(receipt_body("R1")), pdf("scan"))
-  expect numbers_listed([text, attached(scan)]) == "R1 r1* r2*"
-  expect numbers_listed([attached(text), scan]) == "R1 r1* r2*"
-  expect numbers_listed([attached(text), attached(scan)]) == "R1 r1* r2*"
-  expect numbers_listed([attached(multipart([text, scan])), scan]) == "R1 r2* r1* r2*"
-  expect numbers_listed([text_file(receipt_body("R1")), scan]) == "R1 r1* r2*"
-  expect numbers_listed([scan, each(scan, pdf("copy"))]) == "r1* r2* r1* r2*"
-}
-
-test "only a file's entered receipt gives way to the text" {
-  text = text_part(receipt_body("R1"))
-  expect numbers_listed([text, text_file(receipt_body("R1"))]) == "R1 R1"
-  expect numbers_listed([text, text_part("Total: 5")]) == "R1 r1* r2*"
-}
-
-fn is_in_file(place: Place) -> Bool { place.steps().any(step => step is :file(_, _)) }
-
-// The depth of each `no receipt found` entry that's a whole message's.
-fn depths_without_receipt(audit: Audit) -> List<Int> {
-  audit.notices
-    .filter(notice => notice.problem is :no_receipt(_) and not is_in_file(notice.place))
-    .map(notice => notice.place.steps().size)
-}
-
-test "with every file set aside, the messages to check are those of mail with no files" (
-  message: drawn_entries.Message,
-) {
-  var file = entered_file("")
-  in_full = audit_of([stored(message.text())])
-  for notice in in_full.notices {
-    if is_in_file(notice.place) { file.add("{notice.problem.code() else ""},none,,,\n") }
-  }
-
-  // A file with a receipt that was read can't be set aside.
-  if in_full.claims.any(found => is_in_file(found.place)) { return }
-
-  rows = entered.parse(file, :month_first)
-  expect depths_without_receipt(audit_of([stored(message.text())], rows))
-    == depths_without_receipt(audit_of([stored(message.without_files().text())]))
 }
 
 // A number's words, as they're written and as they're compared.

@@ -3,12 +3,12 @@
 import time
 import server/scenarios { CommandResult, run_command }
 import ./code
-import ./drawn_entries
 import ./drawn_mail { Drawn, Expected, Sale }
 import ./printed { PrintedGroup, read_back }
 import ./sample_mail {
-  Slip, attached, base64_part, below_note, cab, entered_file, feb, forward, fuel, html_part, jan,
-  lunch, mail, multipart, note, order, pdf, receipt_body, shop_mail, submission, text_part,
+  Slip, attached, base64_part, below_note, cab, entered_file, feb, forward, html_part, jan, lunch,
+  mail, multipart, note, order, pdf, receipt_body, shop_mail, submission, terms, terms_row,
+  text_part,
 }
 
 const example_mailbox: [u8] = embed "../example/claims.mbox"
@@ -462,484 +462,6 @@ test "a receipt that's rejected is on the hand list, wherever it sits" with scen
   })
 }
 
-test "an item names the highest entry with its code, unless that's in its own passage"
-    with scenarios {
-  passage = receipt_body("R1", "1.005") + receipt_body("R2") + receipt_body("R3", "3.005")
-  scan = pdf("abc")
-  input = submission(shop_mail("R9"))
-    + submission(multipart([text_part(passage), scan, text_part(passage), scan]))
-    + submission(multipart([scan]))
-    + submission(text_part(passage))
-  words = "[{code.of_bytes(passage.words().list().join(" "))}]"
-  (file, again) = ("[xba7816bf8f01]", " same as in message 2")
-  with_tool(() => {
-    expect read_back(run_command("-", input: input).stdout).tags() == [
-      words,
-      words,
-      words + again,
-      words + again,
-      file,
-      file + again,
-      file + again,
-      words + again,
-      words + again,
-    ]
-  })
-}
-
-test "a repeated item isn't a duplicate" with scenarios {
-  with_tool(() => {
-    printed = run_command("-", input: submission(shop_mail("R1", "1.005")).repeat(2))
-    expect printed.exit_code == 3
-    expect printed.stdout.ends_with("0 receipts, 0 duplicates, 2 to check by hand\n")
-  })
-}
-
-const unread_claims = """
-  From ann@example.com Wed Jan  6 09:00:00 2027
-  From: ann@example.com
-  Subject: Lunch
-  Content-Type: text/plain
-
-  Please pay this back.
-
-  ---------- Forwarded message ---------
-  From: till@cafe.example
-  Subject: Your receipt
-
-  CORNER CAFE
-  12 High St
-
-  Receipt #4471
-  Date: 2027-01-04
-  Latte and a sandwich 12.50
-  TOTAL 12.50
-
-  From bob@example.com Tue Jan  5 09:00:00 2027
-  From: bob@example.com
-  Subject: Client
-  Content-Type: text/plain
-
-  See below.
-
-  > CORNER CAFE
-  > 12 High St
-  >
-  > Receipt #4471
-  > Date: 2027-01-04
-  > Latte   and
-  > a sandwich 12.50
-  > TOTAL 12.50
-
-  From cy@example.com Thu Jan  7 09:00:00 2027
-  From: cy@example.com
-  Subject: Hotel
-  Content-Type: multipart/mixed; boundary=b
-
-  --b
-  Content-Type: text/plain
-
-  Attached.
-  --b
-  Content-Type: application/pdf; name=folio.pdf
-  Content-Transfer-Encoding: base64
-
-  JVBERi0xLjQgaG90ZWwK
-
-  --b--
-
-  From di@example.com Fri Jan  8 09:00:00 2027
-  From: di@example.com
-  Subject: Trip
-  Content-Type: multipart/mixed; boundary=b
-
-  --b
-  Content-Type: text/plain
-
-  Attached.
-  --b
-  Content-Type: message/rfc822
-
-  From: desk@inn.example
-  Subject: Your stay
-  Content-Type: multipart/mixed; boundary=c
-
-  --c
-  Content-Type: application/pdf; name=stay.pdf
-  Content-Transfer-Encoding: base64
-
-  JVBERi0xLjQgaG90ZWwK
-
-  --c--
-
-  --b--
-
-  From ann@example.com Sat Jan  9 09:00:00 2027
-  From: ann@example.com
-  Subject: Chasing
-  Content-Type: text/plain
-
-  Any news?
-
-
-  """
-
-test "the round trip: items get codes, and rows with those codes take their place" with scenarios {
-  rows = """
-    x8541611e6df5,Corner Cafe,2027-01-04,12.5,4471
-    x4c1cebe43c66,Harbor Inn,4 Jan 2027,"$1,412.18",99812
-    xfa81ead36757,none,,,
-
-    """
-  with_tool(() => {
-    expect run_command("-", input: unread_claims) == CommandResult {
-      exit_code: 3,
-      stdout: """
-        To check by hand:
-          message 1, 2027-01-06 09:00:00 UTC: receipt rejected: it has no vendor [x8541611e6df5]
-            submitted by ann@example.com, "Lunch"
-            > inline: message from till@cafe.example, "Your receipt"
-          message 2, 2027-01-05 09:00:00 UTC: receipt rejected: it has no vendor [x8541611e6df5] same as in message 1
-            submitted by bob@example.com, "Client"
-          message 3, 2027-01-07 09:00:00 UTC: not searched: can't read application/pdf [x4c1cebe43c66]
-            submitted by cy@example.com, "Hotel"
-            > attachment 1: file "folio.pdf"
-          message 4, 2027-01-08 09:00:00 UTC: not searched: can't read application/pdf [x4c1cebe43c66] same as in message 3
-            submitted by di@example.com, "Trip"
-            > attachment 1: message from desk@inn.example, "Your stay"
-            > attachment 1: file "stay.pdf"
-          message 5, 2027-01-09 09:00:00 UTC: no receipt found [xfa81ead36757]
-            submitted by ann@example.com, "Chasing"
-
-        5 messages, 0 receipts, 0 duplicates, 5 to check by hand
-
-        """,
-    }
-
-    expect run_entered(rows, unread_claims) == CommandResult {
-      exit_code: 1,
-      stdout: """
-        #  Message  Employee         Vendor       Date          Total  Number  Flag
-        1        1  ann@example.com  Corner Cafe  2027-01-04    12.50  4471    DUPLICATE of #2, entered
-        2        2  bob@example.com  Corner Cafe  2027-01-04    12.50  4471    original, entered
-        3        3  cy@example.com   Harbor Inn   2027-01-04  1412.18  99812   original, entered
-        4        4  di@example.com   Harbor Inn   2027-01-04  1412.18  99812   DUPLICATE of #3, entered
-
-        Claimed 2 times: Corner Cafe, 2027-01-04, 12.50, number 4471
-          original #2: message 2, 2027-01-05 09:00:00 UTC
-            submitted by bob@example.com, "Client"
-          duplicate #1: message 1, 2027-01-06 09:00:00 UTC
-            submitted by ann@example.com, "Lunch"
-            > inline: message from till@cafe.example, "Your receipt"
-
-        Claimed 2 times: Harbor Inn, 2027-01-04, 1412.18, number 99812
-          original #3: message 3, 2027-01-07 09:00:00 UTC
-            submitted by cy@example.com, "Hotel"
-            > attachment 1: file "folio.pdf"
-          duplicate #4: message 4, 2027-01-08 09:00:00 UTC
-            submitted by di@example.com, "Trip"
-            > attachment 1: message from desk@inn.example, "Your stay"
-            > attachment 1: file "stay.pdf"
-
-        5 messages, 4 receipts, 2 duplicates, 0 to check by hand, 1 set aside
-
-        """,
-    }
-  })
-}
-
-test "a spreadsheet's file gives one scan two receipts, and sets a leaflet aside" with scenarios {
-  leaflet = pdf("%PDF-1.4 leaflet\n", "offers.pdf")
-  scanned = multipart([text_part("Attached."), pdf("%PDF-1.4 scan\n", "scan.pdf"), leaflet])
-  typed = multipart([text_part(lunch.text()), leaflet])
-  input = submission(mail("ann@example.com", "Claim", scanned), jan(5))
-    + submission(mail("bob@example.com", "Claim", typed), jan(6))
-  file = """
-    code,vendor,date,total,number
-    xd24cf0d76607,"Acme, Inc.",03/01/2027,8,A-1
-    x4cccd5d20f95,none,,,
-    ,,,,
-
-    x0123456789ab,Corner Cafe,2027-01-04,12.50,R-1001
-    xd24cf0d76607, City Cabs ,2027-01-02,"31,50", 77
-
-    """
-  with_tool(() => {
-    scenarios.write_file("entered.csv", "\u{feff}" + file.replace("\n", "\r\n"))
-    expect run_command("--day-first --entered entered.csv -", input: input) == CommandResult {
-      stdout: """
-        #  Message  Employee         Vendor       Date        Total  Number  Flag
-        1        1  ann@example.com  Acme, Inc.   2027-01-03   8.00  A-1     entered
-        2        1  ann@example.com  City Cabs    2027-01-02  31.50  77      entered
-        3        2  bob@example.com  Corner Cafe  2027-01-04  12.50  R-1001
-
-        2 messages, 3 receipts, 0 duplicates, 0 to check by hand, 2 set aside
-
-        """,
-    }
-  })
-}
-
-// Two receipts that are rejected, in one passage.
-fn two_fills() -> Text {
-  next_day = Slip { ..fuel, date: "2027-01-05", number: "9", total: "20.375" }
-  text_part("{fuel.text()}\n{next_day.text()}")
-}
-
-fn fuel_claims() -> Text {
-  submission(mail("ann@example.com", "Fuel", Slip { ..fuel, total: "40.12" }.part()), jan(5))
-    + submission(mail("bob@example.com", "Fuel", two_fills()), jan(6))
-}
-
-const first_fuel_row = "x91d2e67d1f57,Fuel Stop,2027-01-04,40.13,8\n"
-
-test "a passage takes its rows once, and they're checked for near matches" with scenarios {
-  rows = first_fuel_row + "x91d2e67d1f57,Fuel Stop,2027-01-05,20.38,9\n"
-  with_tool(() => {
-    expect run_entered(rows, fuel_claims()) == CommandResult {
-      exit_code: 3,
-      stdout: """
-        #  Message  Employee         Vendor     Date        Total  Number  Flag
-        1        1  ann@example.com  Fuel Stop  2027-01-04  40.12  8
-        2        2  bob@example.com  Fuel Stop  2027-01-04  40.13  8       entered
-        3        2  bob@example.com  Fuel Stop  2027-01-05  20.38  9       entered
-
-        To check by hand:
-          message 2, 2027-01-06 09:00:00 UTC: #2 is like #1, but for its total
-            submitted by bob@example.com, "Fuel"
-
-        2 messages, 3 receipts, 0 duplicates, 1 to check by hand
-
-        """,
-    }
-  })
-}
-
-test "a row doesn't reach into a message that's too deep" with scenarios {
-  stay = pdf("%PDF-1.4 hotel\n", "stay.pdf")
-  trip = forward("di@example.com", "Trip", mail("desk@inn.example", "Your stay", stay))
-  input = submission(mail("bob@example.com", "Fuel", two_fills()), jan(6))
-    + submission(mail("cy@example.com", "Fuel", two_fills()), jan(7))
-    + submission(trip, jan(8))
-  with_tool(() => {
-    expect run_entered("x4c1cebe43c66,none,,,\n", input, "--max-depth 0") == CommandResult {
-      exit_code: 3,
-      stdout: """
-        To check by hand:
-          message 1, 2027-01-06 09:00:00 UTC: receipt rejected: the total "40.125" has more than two decimals [x91d2e67d1f57]
-            submitted by bob@example.com, "Fuel"
-          message 1, 2027-01-06 09:00:00 UTC: receipt rejected: the total "20.375" has more than two decimals [x91d2e67d1f57]
-            submitted by bob@example.com, "Fuel"
-          message 2, 2027-01-07 09:00:00 UTC: receipt rejected: the total "40.125" has more than two decimals [x91d2e67d1f57] same as in message 1
-            submitted by cy@example.com, "Fuel"
-          message 2, 2027-01-07 09:00:00 UTC: receipt rejected: the total "20.375" has more than two decimals [x91d2e67d1f57] same as in message 1
-            submitted by cy@example.com, "Fuel"
-          message 3, 2027-01-08 09:00:00 UTC: not searched: this message is deeper than --max-depth 0
-            submitted by di@example.com, "Trip"
-            > attachment 1: message from desk@inn.example, "Your stay"
-
-        3 messages, 0 receipts, 0 duplicates, 5 to check by hand
-
-        """,
-    }
-  })
-}
-
-test "a bad or unreadable entered file exits with 2 and prints no report" with scenarios {
-  (rows, reason) = each(
-    (
-      "x0123456789ab,Fuel Stop,2027-01-05,20.375,9\n",
-      `line 3: the total "20.375" has more than two decimals`,
-    ),
-    (
-      "x4c1cebe43c66,none,,,\nx91d2e67d1f57,none,,,\n",
-      "line 4: its code has both none and a receipt",
-    ),
-    (first_fuel_row, "line 3: it repeats a receipt for its code"),
-    ("x4c1cebe43c66,none\n", "line 3: it has 2 cells, and not 5"),
-    ("x\u{1b},none,,,\n", `line 3: "x\x1b" isn't a code, which is x and 12 lowercase hex digits`),
-    ("\"", "line 3: a quote isn't closed"),
-  )
-  with_tool(() => {
-    expect run_command("--entered entered.csv claims.mbox")
-      == CommandResult { exit_code: 2, stderr: "receipts: entered.csv: no such file or folder\n" }
-    expect run_entered(first_fuel_row + rows, fuel_claims())
-      == CommandResult { exit_code: 2, stderr: "receipts: entered.csv: {reason}\n" }
-  })
-}
-
-test "a receipt that's sent as both text and PDF is listed once" with scenarios {
-  header = "---------- Forwarded message ---------\nFrom: till@cafe.example\nSubject: Your receipt"
-  scan = "%PDF-1.4 cafe\n"
-  both = multipart([text_part("{header}\n\n{lunch.text()}"), pdf(scan, "r.pdf")])
-  only_file = multipart([text_part("Attached."), pdf(scan, "lunch.pdf")])
-  input = submission(mail("ann@example.com", "Lunch", both), jan(6))
-    + submission(mail("bob@example.com", "Client", only_file), jan(5))
-  with_tool(() => {
-    expect run_entered("xa1bc80ef8f77,CORNER CAFE,2027-01-04,12.50,r1001\n", input)
-      == CommandResult {
-        exit_code: 1,
-        stdout: """
-          #  Message  Employee         Vendor       Date        Total  Number  Flag
-          1        1  ann@example.com  Corner Cafe  2027-01-04  12.50  R-1001  DUPLICATE of #2
-          2        2  bob@example.com  CORNER CAFE  2027-01-04  12.50  r1001   original, entered
-
-          Claimed 2 times: CORNER CAFE, 2027-01-04, 12.50, number r1001
-            original #2: message 2, 2027-01-05 09:00:00 UTC
-              submitted by bob@example.com, "Client"
-              > attachment 1: file "lunch.pdf"
-            duplicate #1: message 1, 2027-01-06 09:00:00 UTC
-              submitted by ann@example.com, "Lunch"
-              > inline: message from till@cafe.example, "Your receipt"
-
-          2 messages, 2 receipts, 1 duplicate, 0 to check by hand
-
-          """,
-      }
-  })
-}
-
-// Each has the hour that it arrived.
-type Claims = List<(Few, drawn_entries.Message)> where it.size <= 4
-type Rows = List<drawn_entries.Row> where it.size <= 12
-
-data Counted { message: Int, hour: Int, number: Int, is_entered: Bool }
-
-// The table's rows, as their cells.
-fn table_of(all: [Counted]) -> List<List<Text>> {
-  List.filled_by(all.size, at => {
-    mine = all[at]
-    first = all.find_min_by(other => (other.number != mine.number, other.hour)) else at
-    var flags = List<Text>()
-    if first != at {
-      flags.push("DUPLICATE of #{first + 1}")
-    } else if all.count(other => other.number == mine.number) > 1 {
-      flags.push("original")
-    }
-
-    if mine.is_entered { flags.push("entered") }
-    vendor = if mine.is_entered { "ACME" } else { "Acme" }
-    var cells: List<Text> = [
-      "{at + 1}",
-      "{mine.message}",
-      "ann@x",
-      vendor,
-      "2027-01-05",
-      "12.50",
-      "{mine.number}",
-    ]
-    if not flags.is_empty() { cells.push(flags.join(", ")) }
-    cells
-  })
-}
-
-test "the report agrees with a plain model of codes and rows" (claims: Claims, drawn: Rows)
-    with scenarios {
-  rows = drawn_entries.good_rows(drawn)
-  var all = List<Counted>(), tags = List<Text>(), higher = List<(Text, Int)>(), set_aside_count = 0
-  for at, (hour, message) in claims {
-    for due in message.due(rows) {
-      match due {
-        :listed(number, is_entered) =>
-          all.push(Counted { message: at + 1, hour, number, is_entered })
-        :set_aside => set_aside_count += 1
-        :by_hand(item_code, continues) => {
-          // A drawn passage has at most two rejected receipts.
-          others = higher[..higher.size - Int(continues)]
-          first = others.first_where(other => other.0 == item_code)
-          tags.push("[{item_code}]" + (first.map(other => " same as in message {other.1}") else ""))
-          higher.push((item_code, at + 1))
-        }
-      }
-    }
-  }
-
-  duplicate_count = all.size - Set.of(all.map(counted => counted.number)).size
-  ending = "{duplicate_count.with_noun("duplicate", "duplicates")}, {tags.size} to check by hand"
-    + if set_aside_count > 0 { ", {set_aside_count} set aside" } else { "" }
-  input = claims.map(((hour, message)) => submission(message.text(), jan(7, "0{hour}:00:00")))
-  with_tool(() => {
-    ran = run_entered(rows.map(row => row.line()).join(""), input.join(""))
-    printed = read_back(ran.stdout)
-    expect printed.rows == table_of(all)
-    expect printed.tags() == tags
-    expect printed.summary.ends_with(", {ending}")
-    expect ran.exit_code == if duplicate_count > 0 { 1 } else if tags.is_empty() { 0 } else { 3 }
-  })
-}
-
-fn terms() -> Text { pdf("%PDF-1.4 terms\n", "terms.pdf") }
-
-const terms_row = "x2d37f559acca,none,,,\n"
-
-fn above_terms(part: Text, boundary: Str = "b") -> Text {
-  sample_mail.with_boundary(boundary, [part, terms()])
-}
-
-fn unread_cab_claim() -> Text {
-  text = text_part("You paid $31.00\n", has_charset: false)
-  submission(mail("bob@example.com", "Cab", above_terms(text)), jan(6))
-}
-
-test "a message whose files are all set aside has no receipt found" with scenarios {
-  charged = text_part("We charged your card $90.00\n", has_charset: false)
-  stay = mail("desk@inn.example", "Your stay", above_terms(charged, "c"))
-  scan = pdf("%PDF-1.4 folio\n", "scan.pdf")
-  with_stay = multipart([text_part("Attached.\n"), attached(stay)])
-  with_scan = multipart([text_part("Attached.\n"), terms(), scan])
-  input = submission(mail("ann@example.com", "Lunch", above_terms(lunch.part())), jan(5))
-    + unread_cab_claim()
-    + submission(mail("cy@example.com", "Hotel", with_stay), jan(7))
-    + submission(mail("di@example.com", "Trip", with_scan), jan(8))
-  with_tool(() => {
-    expect run_entered(terms_row, input) == CommandResult {
-      exit_code: 3,
-      stdout: """
-        #  Message  Employee         Vendor       Date        Total  Number  Flag
-        1        1  ann@example.com  Corner Cafe  2027-01-04  12.50  R-1001
-
-        To check by hand:
-          message 2, 2027-01-06 09:00:00 UTC: no receipt found [x4fe865935d95]
-            submitted by bob@example.com, "Cab"
-          message 3, 2027-01-07 09:00:00 UTC: no receipt found [xc72c7b952246]
-            submitted by cy@example.com, "Hotel"
-            > attachment 1: message from desk@inn.example, "Your stay"
-          message 4, 2027-01-08 09:00:00 UTC: not searched: can't read application/pdf [x6e2b14f56ccf]
-            submitted by di@example.com, "Trip"
-            > attachment 2: file "scan.pdf"
-
-        4 messages, 1 receipt, 0 duplicates, 3 to check by hand, 4 set aside
-
-        """,
-    }
-  })
-}
-
-test "a message whose files are set aside can be entered or set aside itself" with scenarios {
-  rows = terms_row + "x4fe865935d95,City Cabs,2027-01-04,31.00,77\nx5a4d2b241f29,none,,,\n"
-  input = unread_cab_claim()
-    + submission(mail("eve@example.com", "Hello", above_terms(note)), feb(2))
-    + submission(mail("ann@example.com", "Cab", cab.part()), feb(3))
-  with_tool(() => {
-    expect run_entered(rows, input, "--since 2027-02-01") == CommandResult {
-      exit_code: 1,
-      stdout: """
-        #  Message  Employee         Vendor     Date        Total  Number  Flag
-        2        3  ann@example.com  City Cabs  2027-01-04  31.00  77      DUPLICATE of #1
-
-        Claimed 2 times: City Cabs, 2027-01-04, 31.00, number 77
-          original #1: message 1, 2027-01-06 09:00:00 UTC
-            submitted by bob@example.com, "Cab"
-          duplicate #2: message 3, 2027-02-03 09:00:00 UTC
-            submitted by ann@example.com, "Cab"
-
-        2 messages, 1 receipt, 1 duplicate, 0 to check by hand, 2 set aside, 1 older message
-
-        """,
-    }
-  })
-}
-
 // Each line is a paragraph.
 fn Slip.page(self) -> Text {
   html_part(@text().lines().map(line => "<p>{line}</p>").join(""))
@@ -1132,7 +654,7 @@ fn Stored.text(self, has_fields: Bool) -> Text {
     :unread => text_part("You paid $31.00\nStatus: paid\n", has_charset: false)
     :read => lunch.part()
     :rejected => Slip { ..lunch, total: "1.005" }.part()
-    :leaflet => above_terms(note)
+    :leaflet => multipart([note, terms])
     :forwarded => below_note(attached(note))
   }
 

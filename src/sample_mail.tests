@@ -65,14 +65,31 @@ pub fn with_boundary(boundary: Str, parts: [Text], subtype: Str = "mixed") -> Te
   "Content-Type: multipart/{subtype}; boundary={boundary}\n\n{body}--{boundary}--\n"
 }
 
+// What a mail program may leave above an attached message's header.
+pub table FirstLine | text: Str {
+  nothing           | ""
+  blank             | "\n"
+  blank_crlf        | "\r\n"
+  spaces            | " \t\n"
+  separator         | "From till@x Mon Jan  4 09:00:00 2027\n"
+  escaped           | ">From till@x Mon Jan  4 09:00:00 2027\n"
+}
+
 // A text that has no receipt.
 pub const note = text_part("See you on Friday.\n", has_charset: false)
 
 pub fn below_note(part: Str) -> Text { multipart([note, part]) }
 
+pub const terms = pdf("%PDF-1.4 terms\n", "terms.pdf")
+
+// Sets `terms` aside.
+pub const terms_row = "x2d37f559acca,none,,,\n"
+
 pub fn mail(sender: Str, subject: Str, part: Str) -> Text {
   "From: {sender}\nSubject: {subject}\n{part}"
 }
+
+pub fn with_parts(parts: [Text]) -> Text { mail("ann@x", "Claim", multipart(parts)) }
 
 pub fn shop_mail(number: Str, total: Str = "12.50") -> Text {
   mail("Acme <shop@acme.example>", "Your receipt", text_part(receipt_body(number, total)))

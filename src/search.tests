@@ -1,10 +1,11 @@
 import ./drawn_mail { Drawn }
 import ./sample_mail {
-  attached, base64_part, forward, html_part, mail, multipart, receipt_body, shop_mail, text_part,
+  FirstLine, attached, base64_part, forward, html_part, mail, multipart, receipt_body, shop_mail,
+  text_part, with_parts,
 }
 
 // What's found in a submission if no row sets a file aside.
-fn findings_in(message: Str, max_depth: Depth) -> List<Finding> {
+pub fn findings_in(message: Str, max_depth: Depth) -> List<Finding> {
   top = Place.submitted(Heading { sender: "", subject: "" })
   search(message, top, Settings { max_depth, date_order: :month_first })
     .filter(finding => finding.outcome is not :only_files(_, _))
@@ -31,8 +32,6 @@ fn outline(message: Str, max_depth: Depth = 100) -> List<Text> {
     }
   })
 }
-
-fn with_parts(parts: [Text]) -> Text { mail("ann@x", "Claim", multipart(parts)) }
 
 expect outline(shop_mail("R1")) == ["R1"]
 expect outline(each("", mail("ann@x", "Hello", text_part("Lunch?")))) == ["no receipt"]
@@ -130,16 +129,6 @@ test "parts that nest too deeply for the parser are reported" {
 
 type Wrapping = plain | base64 | eml_file | text_eml_file | global
 type Container = mixed | related | alternative | signed | report
-
-// What a mail program may leave above an attached message's header.
-table FirstLine | text: Str {
-  nothing       | ""
-  blank         | "\n"
-  blank_crlf    | "\r\n"
-  spaces        | " \t\n"
-  separator     | "From till@x Mon Jan  4 09:00:00 2027\n"
-  escaped       | ">From till@x Mon Jan  4 09:00:00 2027\n"
-}
 
 type Tree {
   wrapping: Wrapping,
@@ -413,54 +402,6 @@ test "a skipped first line doesn't hide another stray line" {
     == ["1/damaged", "1/R1"]
 }
 
-// Each finding's code, or "" if it has none.
-fn codes_in(message: Str, max_depth: Depth = 100) -> List<Text> {
-  findings_in(message, max_depth).map(finding => "{finding.code() else ""}")
-}
-
-test "a rejected receipt's code is that of its passage's words, however they were sent" {
-  body = "CAFÉ\n\nDate:\t2027-01-04\nTotal   12.50\n"
-  part = each(
-    text_part(body),
-    text_part("See below.\n> > {body.replace("\n", "\r\n> > ")}\nThanks"),
-    text_part("Hi\n\nFrom: till@x\nSubject: Receipt\n\n{body.replace("Total", "*Total*")}"),
-    html_part(body),
-    base64_part("text/plain; name=r.txt", body),
-    attached(mail("till@x", "Receipt", text_part(body))),
-  )
-  expect codes_in(with_parts([part])) == [code.of_bytes("CAFÉ Date: 2027-01-04 Total 12.50")]
-}
-
-test "a file's code is that of its decoded bytes, whatever its name or type" {
-  content_type = each("application/pdf; name=a.pdf", "image/png", "text/plain; name=b.txt")
-  part = each(
-    base64_part(content_type, "a=b \n"),
-    "Content-Type: {content_type}\n\na=b \n",
-    "Content-Type: {content_type}\nContent-Transfer-Encoding: quoted-printable\n\na=3Db=20\n",
-  )
-  expect codes_in(with_parts([part])) == [code.of_bytes("a=b \n")]
-}
-
-test "a message with no receipt has one code, whether it's submitted or attached" (
-  first_line: FirstLine,
-) {
-  message = mail("ann@x", "Hello", text_part("Lunch?"))
-  saved = first_line.text + message + each("", " \r\n\n")
-  part = each(attached(saved), base64_part("application/octet-stream; name=a.eml", saved))
-  expect codes_in(message + "\n\n") == [code.of_bytes(message)]
-  expect codes_in(with_parts([part])) == [code.of_bytes(message)]
-}
-
-test "a From field with a space before its colon isn't a separator line" {
-  message = "From : ann@x\n\nLunch?"
-  expect codes_in(with_parts([attached(message)])) == [code.of_bytes(message)]
-}
-
-test "damage and a message that's too deep have no code" {
-  whole = forward("ann@x", "Fwd", shop_mail("R1"))
-  expect codes_in(whole.cut_last_text("--b").0, 0) == ["", ""]
-}
-
 // What a page may have inside a value. None of it adds a character that's read.
 table Insert   | html: Str                             | is_shown_tag: Bool {
   raised       | "<span style='vertical-align:super'>" | true
@@ -600,16 +541,4 @@ test "a label at the foot of a cell keeps its value if there's no stack beside i
   )
   page = "Vendor: Acme<br>Date: 1/5/27<br>Total: 12.50<table><tr><td>Welcome<br>Invoice no:{rest}"
   expect readings_in(html_part(page)) == ["Acme; 2027-01-05; 1250; R1"]
-}
-
-test "an attached message's code leaves out its mail program's fields too" (first_line: FirstLine) {
-  message = mail("ann@x", "Hello", text_part("Lunch?"))
-  saved = first_line.text + "Status: RO\n" + message.replace("Subject", "Lines: 1\n 2\nSubject")
-  part = each(attached(saved), base64_part("application/octet-stream; name=a.eml", saved))
-  expect codes_in(with_parts([part])) == [code.of_bytes(message)]
-}
-
-test "a file's code keeps such fields" {
-  expect codes_in(base64_part("text/plain; name=a.txt", "Status: RO\n\nHi"))
-    == [code.of_bytes("Status: RO\n\nHi")]
 }
