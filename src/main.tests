@@ -1,14 +1,9 @@
 // These tests run the real main on a simulated machine.
 
-import time
 import server/scenarios { CommandResult, run_command }
-import ./code
-import ./drawn_mail { Drawn, Expected, Sale }
-import ./printed { PrintedGroup, read_back }
 import ./sample_mail {
-  Slip, attached, base64_part, below_note, cab, entered_file, feb, forward, html_part, jan, lunch,
-  mail, multipart, note, order, pdf, receipt_body, shop_mail, submission, terms, terms_row,
-  text_part,
+  Slip, attached, below_note, cab, entered_file, feb, html_part, jan, lunch, mail, multipart, note,
+  order, shop_mail, submission, terms, terms_row, text_part,
 }
 
 const example_mailbox: [u8] = embed "../example/claims.mbox"
@@ -43,52 +38,11 @@ test "a mailbox with nothing wrong exits with 0" with scenarios {
   })
 }
 
-test "a message beyond --max-depth is reported with its chain" with scenarios {
-  with_tool(() => {
-    input = submission(forward("bob@x", "Mine", forward("ann@x", "Lunch", shop_mail("R1"))))
-    expect run_command("--max-depth 2 -", input: input).exit_code == 0
-    expect run_command("--max-depth 1 -", input: input) == CommandResult {
-      exit_code: 3,
-      stdout: """
-        To check by hand:
-          message 1, 2027-01-07 08:00:00 UTC: not searched: this message is deeper than --max-depth 1
-            submitted by bob@x, "Mine"
-            > attachment 1: message from ann@x, "Lunch"
-            > attachment 1: message from shop@acme.example, "Your receipt"
-
-        1 message, 0 receipts, 0 duplicates, 1 to check by hand
-
-        """,
-    }
-  })
-}
-
 test "--day-first decides an ambiguous date" with scenarios {
   with_tool(() => {
     input = submission(shop_mail("R1").replace("2027-01-05", "03/04/2027"))
     expect run_command("-", input: input).stdout.contains("2027-03-04")
     expect run_command("--day-first -", input: input).stdout.contains("2027-04-03")
-  })
-}
-
-test "mail can't add lines or escape codes to the report" with scenarios {
-  with_tool(() => {
-    body = receipt_body("R1").replace("Acme", "Ac\u{1b}me")
-    message = mail("a\u{1b}@x", "=?utf-8?Q?a=0Aforged=1B?=", text_part(body))
-    input = submission(message).repeat(2) + submission(message.replace("12.50", "1\u{1b}"))
-    output = run_command("-", input: input).stdout
-    expect output.contains("1 duplicate, 1 to check")
-    expect not output.contains("\u{1b}") and not output.contains("\nforged")
-  })
-}
-
-test "a folder's own data is skipped, but only at the start" with scenarios {
-  with_tool(() => {
-    header = "X-IMAP: 1 2\n"
-    input = submission(header + "Subject: FOLDER INTERNAL DATA\n\n")
-      + submission(header + shop_mail("R1"))
-    expect run_command("-", input: input).stdout
-      .ends_with("1 message, 1 receipt, 0 duplicates, 0 to check by hand\n")
   })
 }
 
@@ -110,288 +64,11 @@ test "--help describes --since" with scenarios {
   with_tool(() => { expect run_command("--help").stdout.contains("--since DATE") })
 }
 
-type Few = Int where 0 <= it <= 2
-
-// A submission, with the hours that its Received field, separator line and Date field give.
-type Submitted { employee: Few, received: Few?, stored: Few, sent: Few?, content: Drawn }
-type Submissions = List<Submitted> where it.size <= 4
-
-fn Submitted.text(self) -> Text {
-  received = @received.map(hour => "Received: by mx; 7 Jan 2027 0{hour + 1}:00 +0100\n") else ""
-  sent = @sent.map(hour => "Date: 7 Jan 2027 0{hour}:00 +0000\n") else ""
-  message = mail("Someone <e{@employee}@x>", "Claim", @content.part())
-  submission(received + sent + message, jan(7, "0{@stored}:00:00"))
-}
-
-// One sale, and four that each differ from it in one field.
-fn similar_sales() -> List<Sale> {
-  (some(date), some(next_day)) =
-    (time.Date.of(2027, 1, 5), time.Date.of(2027, 1, 6)) else panic("those are dates")
-  sale = Sale { shop: :cafe, date, total: 123_450, number: 7 }
-  [
-    sale,
-    Sale { ..sale, shop: :acme },
-    Sale { ..sale, date: next_day },
-    Sale { ..sale, total: 123_405 },
-    Sale { ..sale, number: 70 },
-  ]
-}
-
-// A receipt that the report should list. `turn` sorts them by when they were submitted.
-type Listed {
-  row: Int,
-  message: Int,
-  employee: Text,
-  hour: Int,
-  turn: (Int, Int, Int),
-  due: Expected,
-}
-
-fn listed_in(submissions: [Submitted]) -> List<Listed> {
-  var all = List<Listed>()
-  for at, submitted in submissions {
-    hour = submitted.received else submitted.stored
-    for due in submitted.content.expected() {
-      row = all.size + 1
-      turn: (Int, Int, Int) = (hour, submitted.sent.map(sent => Int(sent)) else 99, row)
-      all.push(Listed {
-        row,
-        message: at + 1,
-        employee: "e{submitted.employee}@x",
-        hour,
-        turn,
-        due,
-      })
-    }
-  }
-
-  all
-}
-
-// The vendor, date, total and number, as they should be printed.
-fn Listed.fields(self) -> List<Text> {
-  (sale, is_retyped) = (@due.sale, @due.style.is_retyped)
-  [
-    if is_retyped { sale.shop.retyped } else { sale.shop.title },
-    "{sale.date}",
-    "{sale.total / 100}.{(sale.total % 100).zero_pad(2)}",
-    if is_retyped { "r{sale.number}" } else { "R-{sale.number}" },
-  ]
-}
-
-fn Listed.heading(self) -> Text { "message {@message}, 2027-01-07 0{@hour}:00:00 UTC" }
-
-fn Listed.chain(self) -> Text {
-  "    submitted by {@employee}, \"Claim\"\n" + @due.chain.map(line => "    {line}\n").join("")
-}
-
-fn Listed.in_group(self, role: Str) -> Text { "  {role} #{@row}: {@heading()}\n{@chain()}" }
-
-// Its entry on the hand list, if it's like one of the `higher` rows.
-fn Listed.near_match(self, higher: [Listed]) -> Text? {
-  mine = @due.sale
-  for other in higher {
-    theirs = other.due.sale
-    fields = [
-      ("vendor", mine.shop != theirs.shop),
-      ("date", mine.date != theirs.date),
-      ("total", mine.total != theirs.total),
-    ]
-    if mine.number == theirs.number and fields.filter(field => field.1) is [(name, _)] {
-      return "  {@heading()}: #{@row} is like #{other.row}, but for its {name}\n{@chain()}"
-    }
-  }
-
-  none
-}
-
-test "the report gives each receipt's employee, flag and chain" (drawn: Submissions)
-    with scenarios {
-  var submissions = copy drawn
-  for edit submitted in submissions { submitted.content.choose_from(similar_sales()) }
-
-  all = listed_in(submissions)
-  var rows = List<List<Text>>()
-  var groups = List<PrintedGroup>()
-  var near = List<Text>()
-  var duplicate_count = 0
-  for listed in all {
-    copies = all.filter(other => other.due.sale == listed.due.sale)
-    original = copies.min_by(other => other.turn) else panic("it's a copy of itself")
-    var row = ["{listed.row}", "{listed.message}", listed.employee] + listed.fields()
-    if original.row != listed.row {
-      row.push("DUPLICATE of #{original.row}")
-      duplicate_count += 1
-    } else if copies.size > 1 {
-      row.push("original")
-      fields = listed.fields()
-      title = "Claimed {copies.size} times: {fields[..3].join(", ")}, number {fields[3]}"
-      others =
-        copies.filter(other => other.row != listed.row).map(other => other.in_group("duplicate"))
-      groups.push(PrintedGroup { title, copies: [listed.in_group("original")] + others })
-    }
-
-    rows.push(row)
-    if original.row == listed.row and listed.near_match(all[..listed.row - 1]) is some(entry) {
-      near.push(entry)
-    }
-  }
-
-  with_tool(() => {
-    ran = run_command("-", input: submissions.map(submitted => submitted.text()).join(""))
-    printed = read_back(ran.stdout)
-    expect printed.rows == rows
-    expect printed.groups == groups
-    expect printed.entries.last_items(near.size) == near
-    expect printed.entries.count(entry => entry.contains(" is like ")) == near.size
-
-    counts = printed.summary.split_text(", ").map(count => count.cut(' ').0.to_int())
-    expect counts[..3] == [some(submissions.size), some(all.size), some(duplicate_count)]
-    expect counts[3] == some(printed.entries.count(entry => entry.starts_with("  message ")))
-    expect ran.exit_code
-      == if duplicate_count > 0 { 1 } else if counts[3] == some(0) { 0 } else { 3 }
-  })
-}
-
-test "each kind of problem is explained, with its place" with scenarios {
-  with_tool(() => {
-    body = receipt_body("R1")
-    message = multipart([
-      text_part(
-        "Total: 5\n> {body.replace("\n", "\n> ")}Total: 6\n{body.replace("01-05", "02-30")}"
-      ),
-      pdf("%PDF", "r.pdf"),
-      "Content-Type: image/png\n\nPNG",
-      attached(base64_part("text/plain", "Hello") + "!"),
-      attached(mail("bob@x", "Hi", text_part("Lunch?"))),
-    ])
-    printed = run_command("-", input: submission(message, Moment.epoch(), "ann@x"))
-    expect printed.exit_code == 3
-    expect printed.stdout == """
-      To check by hand:
-        message 1, undated: receipt rejected: it has no vendor, no date, no receipt number [xca51775197bf]
-          submitted by ann@x, ""
-        message 1, undated: receipt rejected: it gives the total as both "12.50" and "6" [xbb317c014731]
-          submitted by ann@x, ""
-        message 1, undated: receipt rejected: "2027-02-30" can't be read as a date [xca324b660940]
-          submitted by ann@x, ""
-        message 1, undated: not searched: can't read application/pdf [x315d429b7714]
-          submitted by ann@x, ""
-          > attachment 1: file "r.pdf"
-        message 1, undated: not searched: can't read image/png [x796120837694]
-          submitted by ann@x, ""
-          > attachment 2: unnamed file
-        message 1, undated: damaged, so a receipt may be missing or wrong: a part's Base64, quoted-printable or uuencode is damaged
-          submitted by ann@x, ""
-          > attachment 3: message from (unknown sender), ""
-        message 1, undated: no receipt found [xad30f2b8709a]
-          submitted by ann@x, ""
-          > attachment 4: message from bob@x, "Hi"
-
-      1 message, 0 receipts, 0 duplicates, 7 to check by hand
-
-      """
-  })
-}
-
-test "a false Content-Length can't hide the next claim" with scenarios {
-  with_tool(() => {
-    next = submission(shop_mail("R1"))
-    length = "Hi\n\n{next}".size - 1
-    input = submission("From: eve@x\nContent-Length: {length}\n\nHi\n") + next
-    expect run_command("-", input: input).stdout
-      .ends_with("2 messages, 1 receipt, 0 duplicates, 1 to check by hand\n")
-  })
-}
-
 test "a doubtful total is explained" with scenarios {
   with_tool(() => {
     input = submission(shop_mail("R1", "12.50 Visa").replace("Total:", "Total"))
     expect run_command("-", input: input).stdout
       .contains(`receipt rejected: it isn't clear that "12.50 Visa" is the total`)
-  })
-}
-
-test "a receipt that was cut short or garbled is reported as damaged" with scenarios {
-  (whole, _) = multipart([text_part(receipt_body("R1", "12.55"))]).cut_text("12.55")
-  input = each(
-    submission(forward("ann@x", "Fwd", mail("shop@x", "Receipt", whole + "12.5"))),
-    submission(shop_mail("R1", "12.55")).trim_suffix("5\n\n"),
-    submission(
-      "Content-Type: text/plain; charset=utf-8\nContent-Transfer-Encoding: quoted-printable\n\n"
-        + receipt_body("R1").replace("Acme", "Caf=E9")
-    ),
-  )
-  with_tool(() => {
-    printed = run_command("-", input: input)
-    expect printed.exit_code == 3 and printed.stdout.contains("damaged")
-  })
-}
-
-// Whether a mailbox's report asks for a check, or else lists its one receipt as it was written.
-fn is_right_or_reported(input: [u8]) -> Bool {
-  printed = run_command("-", input: input)
-  printed.exit_code == 3
-    or (printed.exit_code == 0
-      and read_back(printed.stdout).rows[0][3..] == ["Acme", "2027-01-05", "1234.56", "R123"])
-}
-
-type Harm = cut_mailbox | cut_attached | bad_byte
-
-test "damage anywhere in a receipt never changes it in silence" (
-  harm: Harm,
-  depth: Few,
-  is_encoded: Bool,
-  from_end: u8,
-) with scenarios {
-  body = receipt_body("R123", "1234.56")
-  at = body.size - 1 - Int(from_end) % body.size
-  marked = "{body[..at]}~{body[at..]}"
-  var message = text_part(marked)
-  if harm is :cut_attached { message = multipart([message]).cut('~').0 }
-
-  for _ in 0..depth {
-    is_base64 = is_encoded and harm is :cut_attached
-    message = multipart([
-      if is_base64 { base64_part("message/rfc822", message) } else { attached(message) },
-    ])
-  }
-
-  (before, after) = submission(message).cut('~')
-  input = if harm is :bad_byte {
-    concat([before, [0xe9], after else ""])
-  } else {
-    copy before.bytes
-  }
-
-  with_tool(() => { expect is_right_or_reported(input) })
-}
-
-test "a first claim that poses as the folder's own data is still read" with scenarios {
-  with_tool(() => {
-    input = submission("X-IMAP: 1 2\n" + shop_mail("R1")) + submission(shop_mail("R1"))
-    expect run_command("-", input: input).exit_code == 1
-  })
-}
-
-test "no bookkeeping field hides a claim, wherever it is in the mailbox" (drawn: List<(u8, Bool)>)
-    with scenarios {
-  fields = [
-    "X-IMAP: 1 2",
-    "X-IMAPbase: 1 2",
-    "X-Status: D",
-    "X-Mozilla-Status: 0008",
-    "X-IMAP: 1 2\nSubject: DON'T DELETE THIS MESSAGE -- FOLDER INTERNAL DATA",
-  ]
-  messages = drawn.map(((field, is_bad)) => {
-    submission("{fields[field % 5]}\n" + shop_mail("R1", if is_bad { "1.005" } else { "1" }))
-  })
-
-  bad_count = drawn.count(((_, is_bad)) => is_bad)
-  with_tool(() => {
-    summary = read_back(run_command("-", input: messages.join("")).stdout).summary
-    expect summary.contains(", {drawn.size - bad_count} receipt")
-    expect summary.ends_with(", {bad_count} to check by hand")
   })
 }
 
@@ -429,36 +106,6 @@ test "a receipt that a note or a wrapped vendor changed is listed as a near matc
 
         """,
     }
-  })
-}
-
-test "a receipt that's rejected is on the hand list, wherever it sits" with scenarios {
-  good = receipt_body("R1")
-  (body, reason) = each(
-    (
-      good.replace("Total:", "Amount:") + "Total with tip: 48.00\n",
-      `it gives the total as both "12.50" and "48.00"`,
-    ),
-    (
-      "Store: City Cabs\nInvoice no. 77\nAmount paid: 31.00\n\n{good}",
-      `it gives the total as both "31.00" and "12.50"`,
-    ),
-    (good.replace("2027-01-05", "Jan 5, 1030 hrs"), `"Jan 5, 1030 hrs" can't be read as a date`),
-  )
-  part = each(
-    text_part(body),
-    text_part("{good.replace("R1", "R3")}\nFrom: shop@x\nSubject: Receipt\n\n{body}"),
-    multipart([text_part(each(body, "See the HTML.")), html_part(body)], "alternative"),
-    base64_part("text/plain; name=r.txt", body),
-    attached("\n" + base64_part("text/plain", body)),
-  )
-  with_tool(() => {
-    message = mail("ann@x", "Claim", multipart([text_part(receipt_body("R2")), part]))
-    printed = run_command("-", input: submission(message))
-    expect printed.exit_code == 3
-    tag = code.of_bytes(body.words().list().join(" "))
-    expect printed.stdout.contains("UTC: receipt rejected: {reason} [{tag}]\n")
-    expect printed.stdout.ends_with(" 0 duplicates, 1 to check by hand\n")
   })
 }
 

@@ -1,7 +1,9 @@
+import server/scenarios { CommandResult, run_command }
 import ./drawn_mail { Drawn }
+import ./main { with_tool }
 import ./sample_mail {
   FirstLine, attached, base64_part, forward, html_part, mail, multipart, receipt_body, shop_mail,
-  text_part, with_parts,
+  submission, text_part, with_parts,
 }
 
 // What's found in a submission if no row sets a file aside.
@@ -45,6 +47,26 @@ test "a chain is searched exactly to the limit, even past the parser's own" {
 
   expect outline(message, depth) == ["1/".repeat(depth) + "R1"]
   expect outline(message, depth - 1) == ["1/".repeat(depth) + "too deep"]
+}
+
+test "a message beyond --max-depth is reported with its chain" with scenarios {
+  with_tool(() => {
+    input = submission(forward("bob@x", "Mine", forward("ann@x", "Lunch", shop_mail("R1"))))
+    expect run_command("--max-depth 2 -", input: input).exit_code == 0
+    expect run_command("--max-depth 1 -", input: input) == CommandResult {
+      exit_code: 3,
+      stdout: """
+        To check by hand:
+          message 1, 2027-01-07 08:00:00 UTC: not searched: this message is deeper than --max-depth 1
+            submitted by bob@x, "Mine"
+            > attachment 1: message from ann@x, "Lunch"
+            > attachment 1: message from shop@acme.example, "Your receipt"
+
+        1 message, 0 receipts, 0 duplicates, 1 to check by hand
+
+        """,
+    }
+  })
 }
 
 test "text files are read once, and other files are reported" {
