@@ -1,6 +1,5 @@
 import time
-import ./code
-import ./sample_mail { entered_file, forward, mail, pdf, receipt_body, shop_mail, text_part }
+import ./sample_mail { forward, mail, receipt_body, shop_mail, text_part }
 
 pub fn audit_of(messages: [mbox.Message], rows: Entered = Entered.new()) -> Audit {
   var audit = Audit.new()
@@ -177,102 +176,4 @@ test "an attached message's Resent-From names nobody in its chain" {
   expect employee_of(message) == "bob@x"
   expect audit_of([stored(message)]).claims[0].place.steps()[1]
     == :attached(1, Heading { sender: "shop@acme.example", subject: "Your receipt" })
-}
-
-// A number's words, as they're written and as they're compared.
-table Word | written: Str | key: Str {
-  one      | "1"          | "1"
-  eleven   | "1-1"        | "11"
-  letter   | "R"          | "r"
-  joined   | "r1"         | "r1"
-  remark   | "(copy)"     | "copy"
-  dash     | "-"          | ""
-}
-
-type LaterWords = List<Word> where it.size <= 2
-
-// One that's entered has no-break spaces between its words.
-data Numbered {
-  later: LaterWords,
-  is_joined: Bool,
-  is_dearer: Bool,
-  is_older: Bool,
-  is_entered: Bool,
-}
-
-type NumberedClaims = List<Numbered> where it.size <= 8
-
-fn Numbered.words(self) -> List<Word> {
-  [if @is_joined { Word.joined } else { Word.letter }] + @later
-}
-
-fn key_of(words: [Word]) -> Text { words.map(word => copy word.key).join("") }
-
-fn Numbered.key(self) -> Text { key_of(@words()) }
-
-fn Numbered.begins_with(self, other: Numbered) -> Bool {
-  words = @words()
-  List.filled_by(words.size, at => key_of(words[..at + 1])).has(other.key())
-}
-
-fn Numbered.difference(self, other: Numbered) -> Text? {
-  if @is_dearer != other.is_dearer {
-    return if @key() == other.key() { "total" } else { none }
-  }
-
-  if @key() != other.key() and (@begins_with(other) or other.begins_with(self)) {
-    "number"
-  } else {
-    none
-  }
-}
-
-// Each message arrives in turn, on the first or the second day of 1970.
-fn audit_of_numbered(drawn: [Numbered]) -> Audit {
-  var file = entered_file(""), messages = List<mbox.Message>()
-  for at, numbered in drawn {
-    words = numbered.words().map(word => copy word.written)
-    total = if numbered.is_dearer { "13" } else { "12" }
-    file.add("{code.of_bytes("{at}")},Acme,2027-01-05,{total},{words.join("\u{a0}")}\n")
-    part = if numbered.is_entered {
-      pdf("{at}")
-    } else {
-      text_part(receipt_body(words.join(" "), total).replace(" #", " no: "))
-    }
-
-    day = if numbered.is_older { 0h } else { 24h }
-    messages.push(stored(part, Moment.epoch() + day + 1m * (at + 1)))
-  }
-
-  rows = entered.parse(file, :month_first)
-  var audit = Audit.new(time.Date.of(1970, 1, 2))
-  for message in messages {
-    audit.add(message, search.Settings { max_depth: 0, date_order: :month_first }, rows)
-  }
-
-  audit
-}
-
-test "numbers are alike just when one is the other's first words" (drawn: NumberedClaims) {
-  var expected = List<(Int, Int, Text)>()
-  for at, mine in drawn {
-    // The original is the first older copy, or else the first copy.
-    original = drawn.find_min_by(other => {
-      (other.key() != mine.key() or other.is_dearer != mine.is_dearer, not other.is_older)
-    })
-
-    if mine.is_older or original != some(at) { continue }
-
-    for like, other in drawn {
-      if (like < at or other.is_older) and mine.difference(other) is some(name) {
-        expected.push((at, like, name))
-        break
-      }
-    }
-  }
-
-  audit = audit_of_numbered(drawn)
-  expect audit.claims.size == drawn.size
-  found = audit.near_matches(audit.groups())
-  expect found.map(near => (Int(near.at), Int(near.like), "{near.difference.name}")) == expected
 }

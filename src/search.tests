@@ -214,10 +214,10 @@ test "however a receipt is laid out and forwarded, it keeps its identity" (drawn
   expect found_at == drawn.expected().map(due => (due.sale.identity(), due.chain.size))
 }
 
-const paid_receipt = "Receipt from Acme<br>Date paid: 2027-01-05<br>Receipt #R1<br>"
+pub const paid_receipt = "Receipt from Acme<br>Date paid: 2027-01-05<br>Receipt #R1<br>"
 
 // Each finding, as its receipt's four fields, or as the field and the value that are in doubt.
-fn readings_in(message: Str) -> List<Text> {
+pub fn readings_in(message: Str) -> List<Text> {
   findings_in(message, 0).map(finding => match finding.outcome {
     :receipt(found) => "{found.vendor}; {found.date}; {found.total}; {found.number}"
     :problem(:rejected(:doubtful(field, value), _, _)) => "{field.name} {value}?"
@@ -422,145 +422,4 @@ test "a skipped first line doesn't hide another stray line" {
   expect outline(stray + with_parts([attached(skipped)])) == ["damaged", "1/R1"]
   expect outline(with_parts([attached(skipped.replace("Subject:", "{stray}To:"))]))
     == ["1/damaged", "1/R1"]
-}
-
-// What a page may have inside a value. None of it adds a character that's read.
-table Insert   | html: Str                             | is_shown_tag: Bool {
-  raised       | "<span style='vertical-align:super'>" | true
-  small        | "<small>"                             | true
-  end_tag      | "</b>"                                | true
-  unknown      | "<o:p></o:p>"                         | true
-  word_break   | "<wbr>"                               | true
-  picture      | "<img src=a.png>"                     | true
-  struck       | "<s><b>9</b></s>"                     | false
-  hidden       | "<i style='display:none'>9</i>"       | false
-  hidden_image | "<img hidden>"                        | false
-  comment      | "<!-- 9 -->"                          | false
-  soft_hyphen  | "&shy;"                               | false
-  link         | "(https://a.example/77)"              | false
-}
-
-// Each goes before the character at a position, which wraps around.
-type Inserts = List<(u8, Insert)> where it.size <= 3
-
-fn inserts_at(at: Size, value: Str, inserts: Inserts) -> List<Insert> {
-  inserts.filter(insert => Int(insert.0) % value.size == at).map(insert => insert.1)
-}
-
-fn with_inserts(value: Str, inserts: Inserts) -> Text {
-  List
-    .filled_by(value.size, at => {
-      inserts_at(at, value, inserts).map(insert => copy insert.html).join("") + value[at..at + 1]
-    })
-    .join("")
-}
-
-// Each has # for the total, and % for the other fields' lines.
-const total_places: List<Text> = [
-  "%<p>Total: #",
-  "<p>Total #</p>%",
-  "%<p>Total<p>#",
-  "%<p>Total: # (incl. 2<b>0</b> VAT)",
-  "%<table><tr><td>1<b>2</b> items<td>Total<td>#</table>",
-  "<blockquote>%<pre>Order no: 1<b>2</b>   Total: #   Invoice no: 3<b>4</b></pre>",
-]
-
-test "a total is in doubt just when a tag that's shown is between two of its digits" (
-  inserts: [Inserts; 4],
-) {
-  (total, place) = (each("$1,234.56", "1234,56EUR"), each(total_places))
-  others = "<p>Vendor: {with_inserts("Shop24", inserts[1])}"
-    + "<p>Date: {with_inserts("2027-01-05", inserts[2])}"
-    + "<p>Receipt no: {with_inserts("1004", inserts[3])}</p>"
-  is_split = List.filled_by(total.size - 1, at => at + 1).any(at => {
-    total[at - 1].is_digit()
-      and total[at].is_digit()
-      and inserts_at(at, total, inserts[0]).any(insert => insert.is_shown_tag)
-  })
-
-  remark = if place.contains("VAT") { " (incl. 20 VAT)" } else { "" }
-  expected: Text = if is_split {
-    "total {total}{remark}?"
-  } else {
-    "Shop24; 2027-01-05; 123456; 1004"
-  }
-
-  page = place.replace("#", with_inserts(total, inserts[0])).replace("%", others)
-  expect readings_in(html_part(page)) == [expected]
-}
-
-test "a link doesn't hide a tag between a total's digits" {
-  page = "Amount paid: $12<small>(https://a.example/77)50"
-  expect readings_in(html_part(paid_receipt + page)) == ["total $1250?"]
-}
-
-// How a cell's lines are written. The last has a line that's only an invisible character.
-const cell_styles: List<(Text, Text, Text)> = [
-  ("", "<br>", ""),
-  ("<p>", "<p>", "<p>&nbsp;"),
-  ("<div>", "</div><div>", "</div>"),
-  ("<table><tr><td>", "<tr><td>", "</table>"),
-  ("", "<br>", "<br>&zwnj;"),
-]
-
-fn cell_of(lines: [Text], style: u8) -> Text {
-  (open, between, close) = cell_styles[style % 5]
-  "<td>{open}{lines.join(between)}{close}</td>"
-}
-
-// The labels and values that are above a receipt's own. Each value has some field's form, or none.
-const other_rows: List<(Text, Text)> = [
-  ("Subtotal", "$50.00"),
-  ("Delivery", "Free"),
-  ("Discount", "-"),
-  ("Customer no.:", "5001"),
-  ("Buyer:", "Ann Lee"),
-  ("Due", "2027-02-01"),
-]
-
-// In the order of the fields. Each outranks the label that `lesser_fields` has.
-const own_rows: List<(Text, Text)> = [
-  ("Sold by", "Acme"),
-  ("Date", "2027-01-05"),
-  ("Total", "12.50"),
-  ("Invoice no.", "R1"),
-]
-
-const lesser_fields = "Receipt from Bolt<br>Date paid: 1/9/27<br>Amount due: 0.00<br>Order #9"
-
-data Stack {
-  field: labels.Field,
-  has_colon: Bool,
-  above: Others,
-  styles: [u8; 2],
-  has_spacer: Bool,
-}
-
-type Others = List<u8> where 1 <= it.size <= 3
-
-test "a label at the foot of a stack takes no value from the stack beside it" (stack: Stack) {
-  (label, value) = own_rows[Int(stack.field)]
-  above = stack.above.map(drawn => copy other_rows[drawn % 6])
-  row = cell_of(
-    above.map(pair => copy pair.0) + [label + if stack.has_colon { ":" } else { "" }],
-    stack.styles[0],
-  )
-    + (if stack.has_spacer { "<td>&nbsp;</td>" } else { "" })
-    + cell_of(above.map(pair => copy pair.1) + [value], stack.styles[1])
-  expect readings_in(html_part("{lesser_fields}<table><tr>{row}</table>"))
-    == ["{stack.field.name} {above[0].1}?"]
-}
-
-test "a label at the foot of a cell keeps its value if there's no stack beside it" {
-  rest = each(
-    "<td>R1<td>1 High St<br>Bath",
-    "<td><br>R1<br><br>",
-    "<tr><td>R1<br>Thanks",
-    "</table><table><tr><td>R1<br>Thanks",
-    " R1<td>1 High St<br>Bath",
-    "<td>Receipt #R1<br>Thanks",
-    "<td>5001<br>R1</table>Invoice no: R1",
-  )
-  page = "Vendor: Acme<br>Date: 1/5/27<br>Total: 12.50<table><tr><td>Welcome<br>Invoice no:{rest}"
-  expect readings_in(html_part(page)) == ["Acme; 2027-01-05; 1250; R1"]
 }
