@@ -1,5 +1,7 @@
 import time
-import ./sample_mail { forward, mail, receipt_body, shop_mail, text_part }
+import server/scenarios { CommandResult, run_command }
+import ./main { with_tool }
+import ./sample_mail { forward, jan, lunch, mail, receipt_body, shop_mail, submission, text_part }
 
 pub fn audit_of(messages: [mbox.Message], rows: Entered = Entered.new()) -> Audit {
   var audit = Audit.new()
@@ -79,6 +81,43 @@ test "receipts are grouped by what they say, however they were forwarded" (plans
   }
 
   expect audit.groups() == expected
+}
+
+test "the original is the first to arrive, then the first sent, and never an undated one"
+    with scenarios {
+  backdated =
+    "Received: by mx; Thu, 7 Jan 2027 09:00:00 +0000\nDate: Mon, 4 Jan 2027 13:00:00 +0000\n"
+  at_eight = "Date: Wed, 6 Jan 2027 08:00:00 +0000\n"
+  at_seven = "Date: Wed, 6 Jan 2027 09:00:00 +0200\n"
+  input = submission(mail("ann@example.com", "No time", lunch.part()), Moment.epoch())
+    + submission(backdated + mail("bob@example.com", "Backdated", lunch.part()), jan(5))
+    + submission(at_eight + mail("cy@example.com", "Sent at eight", lunch.part()), jan(6))
+    + submission(at_seven + mail("di@example.com", "Sent at seven", lunch.part()), jan(6))
+  with_tool(() => {
+    expect run_command("-", input: input) == CommandResult {
+      exit_code: 1,
+      stdout: """
+        #  Message  Employee         Vendor       Date        Total  Number  Flag
+        1        1  ann@example.com  Corner Cafe  2027-01-04  12.50  R-1001  DUPLICATE of #4
+        2        2  bob@example.com  Corner Cafe  2027-01-04  12.50  R-1001  DUPLICATE of #4
+        3        3  cy@example.com   Corner Cafe  2027-01-04  12.50  R-1001  DUPLICATE of #4
+        4        4  di@example.com   Corner Cafe  2027-01-04  12.50  R-1001  original
+
+        Claimed 4 times: Corner Cafe, 2027-01-04, 12.50, number R-1001
+          original #4: message 4, 2027-01-06 09:00:00 UTC
+            submitted by di@example.com, "Sent at seven"
+          duplicate #1: message 1, undated
+            submitted by ann@example.com, "No time"
+          duplicate #2: message 2, 2027-01-07 09:00:00 UTC
+            submitted by bob@example.com, "Backdated"
+          duplicate #3: message 3, 2027-01-06 09:00:00 UTC
+            submitted by cy@example.com, "Sent at eight"
+
+        4 messages, 4 receipts, 3 duplicates, 0 to check by hand
+
+        """,
+    }
+  })
 }
 
 test "receipts that differ in any one field aren't duplicates" {

@@ -1,10 +1,11 @@
 // Tests reading the mailbox itself: a folder's own data, where messages end, and damage.
 
-import server/scenarios { run_command }
+import server/scenarios { CommandResult, run_command }
 import ./main { with_tool }
 import ./printed { read_back }
 import ./sample_mail {
-  attached, base64_part, forward, mail, multipart, receipt_body, shop_mail, submission, text_part,
+  attached, base64_part, forward, jan, lunch, mail, multipart, receipt_body, shop_mail, submission,
+  text_part,
 }
 
 test "a folder's own data is skipped, but only at the start" with scenarios {
@@ -14,6 +15,30 @@ test "a folder's own data is skipped, but only at the start" with scenarios {
       + submission(header + shop_mail("R1"))
     expect run_command("-", input: input).stdout
       .ends_with("1 message, 1 receipt, 0 duplicates, 0 to check by hand\n")
+  })
+}
+
+test "a folder's data is a claim if it comes later, and so is a deleted message" with scenarios {
+  folder_data = "X-IMAP: 1 2\nStatus: RO\n"
+    + mail("daemon@example.com", "FOLDER INTERNAL DATA", "\nThis is not a real message.\n")
+  input = submission(folder_data, jan(4))
+    + submission("X-Status: D\n" + mail("ann@example.com", "Lunch", lunch.part()), jan(5))
+    + submission(folder_data, jan(6))
+  with_tool(() => {
+    expect run_command("-", input: input) == CommandResult {
+      exit_code: 3,
+      stdout: """
+        #  Message  Employee         Vendor       Date        Total  Number  Flag
+        1        1  ann@example.com  Corner Cafe  2027-01-04  12.50  R-1001
+
+        To check by hand:
+          message 2, 2027-01-06 09:00:00 UTC: no receipt found [x5deea304876c]
+            submitted by daemon@example.com, "FOLDER INTERNAL DATA"
+
+        2 messages, 1 receipt, 0 duplicates, 1 to check by hand
+
+        """,
+    }
   })
 }
 
@@ -45,6 +70,13 @@ test "no bookkeeping field hides a claim, wherever it is in the mailbox" (drawn:
   })
 }
 
+test "a message with no separator line isn't a mailbox" with scenarios {
+  with_tool(() => {
+    ran = run_command("-", input: mail("ann@example.com", "Lunch", lunch.part()))
+    expect ran.exit_code == 2 and ran.stdout == "" and ran.stderr.contains("mbox")
+  })
+}
+
 test "a false Content-Length can't hide the next claim" with scenarios {
   with_tool(() => {
     next = submission(shop_mail("R1"))
@@ -68,6 +100,34 @@ test "a receipt that was cut short or garbled is reported as damaged" with scena
   with_tool(() => {
     printed = run_command("-", input: input)
     expect printed.exit_code == 3 and printed.stdout.contains("damaged")
+  })
+}
+
+test "a receipt in a message that was cut short is still compared" with scenarios {
+  input = submission(mail("ann@example.com", "Lunch", lunch.part()), jan(5))
+    + submission(mail("bob@example.com", "Cut", lunch.part()), jan(6)).trim_suffix("0\n\n")
+  with_tool(() => {
+    expect run_command("-", input: input) == CommandResult {
+      exit_code: 1,
+      stdout: """
+        #  Message  Employee         Vendor       Date        Total  Number  Flag
+        1        1  ann@example.com  Corner Cafe  2027-01-04  12.50  R-1001  original
+        2        2  bob@example.com  Corner Cafe  2027-01-04  12.50  R-1001  DUPLICATE of #1
+
+        Claimed 2 times: Corner Cafe, 2027-01-04, 12.50, number R-1001
+          original #1: message 1, 2027-01-05 09:00:00 UTC
+            submitted by ann@example.com, "Lunch"
+          duplicate #2: message 2, 2027-01-06 09:00:00 UTC
+            submitted by bob@example.com, "Cut"
+
+        To check by hand:
+          message 2, 2027-01-06 09:00:00 UTC: damaged, so a receipt may be missing or wrong: the mailbox ends in the middle of a line
+            submitted by bob@example.com, "Cut"
+
+        2 messages, 2 receipts, 1 duplicate, 1 to check by hand
+
+        """,
+    }
   })
 }
 

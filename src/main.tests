@@ -28,10 +28,8 @@ test "a mailbox with nothing wrong exits with 0" with scenarios {
   with_tool(() => {
     expect run_command("-")
       == CommandResult { stdout: "0 messages, 0 receipts, 0 duplicates, 0 to check by hand\n" }
-    expect run_command(
-      "-",
-      input: submission(shop_mail("R1")) + submission(shop_mail("R2")),
-    ).exit_code == 0
+    input = submission(shop_mail("R1")) + submission(shop_mail("R2"))
+    expect run_command("-", input: input).exit_code == 0
   })
 }
 

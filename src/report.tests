@@ -1,12 +1,13 @@
 // Tests the report that the real main prints.
 
 import time
-import server/scenarios { run_command }
+import server/scenarios { CommandResult, run_command }
 import ./drawn_mail { Drawn, Expected, Sale }
 import ./main { with_tool }
 import ./printed { PrintedGroup, read_back }
 import ./sample_mail {
-  attached, base64_part, html_part, jan, mail, multipart, pdf, receipt_body, submission, text_part,
+  Slip, attached, base64_part, cab, html_part, jan, lunch, mail, multipart, pdf, receipt_body,
+  submission, text_part,
 }
 
 test "each kind of problem is explained, with its place" with scenarios {
@@ -77,6 +78,36 @@ test "a receipt that's rejected is on the hand list, wherever it sits" with scen
     tag = code.of_bytes(body.words().list().join(" "))
     expect printed.stdout.contains("UTC: receipt rejected: {reason} [{tag}]\n")
     expect printed.stdout.ends_with(" 0 duplicates, 1 to check by hand\n")
+  })
+}
+
+test "a refund is rejected, a swapped date is a near match, and a signature isn't read"
+    with scenarios {
+  signed = text_part(lunch.text().replace("Vendor", "Store") + "-- \nAnn Lee\nMerchant: Accounts\n")
+  refund = Slip { ..cab, total: "-31.00" }
+  swapped = Slip { ..lunch, date: "04/01/2027" }
+  input = submission(mail("ann@example.com", "Lunch", signed), jan(5))
+    + submission(mail("bob@example.com", "Refund", refund.part()), jan(6))
+    + submission(mail("cy@example.com", "Lunch", swapped.part()), jan(7))
+  with_tool(() => {
+    scenarios.write_file("claims.mbox", input)
+    expect run_command("claims.mbox") == CommandResult {
+      exit_code: 3,
+      stdout: """
+        #  Message  Employee         Vendor       Date        Total  Number  Flag
+        1        1  ann@example.com  Corner Cafe  2027-01-04  12.50  R-1001
+        2        3  cy@example.com   Corner Cafe  2027-04-01  12.50  R-1001
+
+        To check by hand:
+          message 2, 2027-01-06 09:00:00 UTC: receipt rejected: the total "-31.00" is negative [x3e4e718dff60]
+            submitted by bob@example.com, "Refund"
+          message 3, 2027-01-07 09:00:00 UTC: #2 is like #1, but for its date
+            submitted by cy@example.com, "Lunch"
+
+        3 messages, 2 receipts, 0 duplicates, 2 to check by hand
+
+        """,
+    }
   })
 }
 

@@ -2,8 +2,8 @@ import server/scenarios { CommandResult, run_command }
 import ./drawn_mail { Drawn }
 import ./main { with_tool }
 import ./sample_mail {
-  FirstLine, attached, base64_part, forward, html_part, mail, multipart, receipt_body, shop_mail,
-  submission, text_part, with_parts,
+  FirstLine, Slip, attached, base64_part, forward, html_part, jan, lunch, mail, multipart, order,
+  receipt_body, shop_mail, submission, text_part, with_parts,
 }
 
 // What's found in a submission if no row sets a file aside.
@@ -93,6 +93,28 @@ test "if the two versions differ, the HTML counts" {
   expect outline(multipart(versions, "alternative")) == ["R2"]
 }
 
+test "the HTML counts as it's shown, unless only the plain version has a receipt" with scenarios {
+  reduced = "<p>Vendor: Acme</p><p>Date: 2027-01-04</p><p>Receipt number: 1</p>"
+    + `<div style="display:none">Grand total: 99.00</div>`
+    + "<table><tr><td>Total</td><td><s>$20.00</s> $15.00</td></tr></table>"
+  ink = multipart([Slip { ..order, total: "20.00" }.part(), html_part(reduced)], "alternative")
+  with_stub = multipart([lunch.part(), html_part("<p>Total: 12.50</p>")], "alternative")
+  input = submission(mail("ann@example.com", "Ink", ink), jan(5))
+    + submission(mail("bob@example.com", "Lunch", with_stub), jan(6))
+  with_tool(() => {
+    expect run_command("-", input: input) == CommandResult {
+      stdout: """
+        #  Message  Employee         Vendor       Date        Total  Number  Flag
+        1        1  ann@example.com  Acme         2027-01-04  15.00  1
+        2        2  bob@example.com  Corner Cafe  2027-01-04  12.50  R-1001
+
+        2 messages, 2 receipts, 0 duplicates, 0 to check by hand
+
+        """,
+    }
+  })
+}
+
 test "a long subject in HTML doesn't go on below" {
   subject = "word ".repeat(13)
   text = "From: a@x\nSubject: {subject}\n{receipt_body("R1").replace("Acme\n", "Acme\n\n")}"
@@ -129,6 +151,38 @@ test "a message that's attached inside one version is searched" {
 test "a digest's messages are searched" {
   digest = multipart(["\n{shop_mail("R1")}", "\n{shop_mail("R2")}"], "digest")
   expect outline(mail("ann@x", "Claims", digest)) == ["1/R1", "2/R2"]
+}
+
+test "a digest's messages and an .eml file count toward --max-depth" with scenarios {
+  till = mail("till@cafe.example", "Your receipt", lunch.part())
+  saved =
+    multipart([text_part("Here.\n"), base64_part("application/octet-stream; name=saved.EML", till)])
+  passed_on = multipart([attached(mail("di@example.com", "Lunch", multipart([attached(till)])))])
+  messages = [
+    mail("bob@example.com", "Saved", saved),
+    mail("cy@example.com", "Passed on", passed_on),
+  ]
+  digest = multipart(messages.map(message => "\n{message}"), "digest")
+  input = submission(mail("ann@example.com", "Team", digest), jan(5))
+  with_tool(() => {
+    expect run_command("--max-depth 2 -", input: input) == CommandResult {
+      exit_code: 3,
+      stdout: """
+        #  Message  Employee         Vendor       Date        Total  Number  Flag
+        1        1  ann@example.com  Corner Cafe  2027-01-04  12.50  R-1001
+
+        To check by hand:
+          message 1, 2027-01-05 09:00:00 UTC: not searched: this message is deeper than --max-depth 2
+            submitted by ann@example.com, "Team"
+            > attachment 2: message from cy@example.com, "Passed on"
+            > attachment 1: message from di@example.com, "Lunch"
+            > attachment 1: message from till@cafe.example, "Your receipt"
+
+        1 message, 1 receipt, 0 duplicates, 1 to check by hand
+
+        """,
+    }
+  })
 }
 
 test "damage is reported, and what's left is still read" {
@@ -268,6 +322,40 @@ test "a receipt doesn't take the date of a header that's double-spaced, or in Fr
     "Von: Acme <shop@x>\nDate: Mi., 6. Jan. 2027 um 10:15 Uhr\nSubject: Hi\nTo: <ann@x>\n\n",
   )
   expect readings_in(text_part(header + paid_lines)) == ["Acme; 2027-01-05; 1250; R1"]
+}
+
+test "a flowed forward and a German one in Latin-1 give the same receipt" with scenarios {
+  quoted = "Content-Type: text/plain; charset=utf-8; format=flowed\n\n"
+    + "Please pay this.\n\nBegin forwarded message:\n\n"
+    + "> From: till@cafe.example\n> Subject: Your receipt\n> Date: 5 January 2027\n>\n"
+    + "> Receipt from Café \n> Müller\n> Date paid: 2027-01-04\n> Receipt #R-7\n> Total: $1,234.50\n"
+  german = "Content-Type: text/plain; charset=iso-8859-1\n"
+    + "Content-Transfer-Encoding: quoted-printable\n\n"
+    + "Von: till@cafe.example\nGesendet: 5. Januar 2027\nAn: bob@example.com\nBetreff: Beleg\n\n"
+    + "Merchant: CAF=C9 M=DCLLER\nDate: 04.01.2027\nInvoice no. r7\nTotal: 1.234,5 EUR\n"
+  input = submission(mail("ann@example.com", "Lunch", quoted), jan(5))
+    + submission(mail("bob@example.com", "Dinner", german), jan(6))
+  with_tool(() => {
+    expect run_command("-", input: input) == CommandResult {
+      exit_code: 1,
+      stdout: """
+        #  Message  Employee         Vendor       Date          Total  Number  Flag
+        1        1  ann@example.com  Café Müller  2027-01-04  1234.50  R-7     original
+        2        2  bob@example.com  CAFÉ MÜLLER  2027-01-04  1234.50  r7      DUPLICATE of #1
+
+        Claimed 2 times: Café Müller, 2027-01-04, 1234.50, number R-7
+          original #1: message 1, 2027-01-05 09:00:00 UTC
+            submitted by ann@example.com, "Lunch"
+            > inline: message from till@cafe.example, "Your receipt"
+          duplicate #2: message 2, 2027-01-06 09:00:00 UTC
+            submitted by bob@example.com, "Dinner"
+            > inline: message from till@cafe.example, "Beleg"
+
+        2 messages, 2 receipts, 1 duplicate, 0 to check by hand
+
+        """,
+    }
+  })
 }
 
 test "a note below the end of a forward isn't part of its receipt" {
