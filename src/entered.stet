@@ -6,8 +6,8 @@ import system
 import unicode
 import ./code { Code }
 import ./dates { DateOrder }
-import ./labels { Field }
-import ./receipt { Identity, Receipt }
+import ./labels
+import ./receipt { Field, Identity, Receipt }
 import ./receipt_text { Rejection }
 import ./search { Finding, OwnText, Problem }
 

@@ -3,14 +3,7 @@
 import unicode
 import ./dates
 import ./money
-import ./receipt
-
-pub table Field | title: Str {
-  vendor        | "vendor"
-  date          | "date"
-  total         | "total"
-  number        | "receipt number"
-}
+import ./receipt { Field }
 
 // A receipt may give a field under several labels. The lowest rank is the one that counts. A
 // doubtful mention seems to give its field, but its value can't be relied on. Its position is that

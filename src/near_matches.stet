@@ -2,9 +2,8 @@
 // line can change a field, so these may be copies of one receipt.
 
 import time
-import ./labels { Field }
 import ./money
-import ./receipt { Identity, Likeness }
+import ./receipt { Field, Identity, Likeness }
 
 // The receipt `at` a position is `like` the one at another.
 pub data NearMatch { at: Size, like: Size, difference: Field }

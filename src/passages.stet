@@ -4,6 +4,7 @@
 import unicode
 import ./labels
 import ./place { Heading, Place }
+import ./receipt { Field }
 
 pub data Passage { place: Place, lines: List<labels.Line> }
 
@@ -154,13 +155,13 @@ fn read_header(lines: [Line], follows_marker: Bool) -> QuotedHeader? {
 // Mail programs put the forwarder's signature below an inline forward, under a line of two dashes.
 // A shop's signature may be what names the vendor, so it's only cut off below a whole receipt.
 fn cut_at_signatures(passage: Passage) -> List<Passage> {
-  var pieces = List<Passage>(), fields = Set<labels.Field>(), start = 0, checked = 0
+  var pieces = List<Passage>(), fields = Set<Field>(), start = 0, checked = 0
   for at, line in passage.lines {
     if line.text != "--" { continue }
 
     for mention in labels.find_mentions(passage.lines[checked..at]) { fields.add(mention.field) }
     checked = at
-    if fields.size == labels.Field.all.size {
+    if fields.size == Field.all.size {
       pieces.push(Passage { place: passage.place, lines: copy passage.lines[start..at] })
       start = at
       fields.clear()

@@ -4,6 +4,13 @@ import time
 import unicode
 import ./money
 
+pub table Field | title: Str {
+  vendor        | "vendor"
+  date          | "date"
+  total         | "total"
+  number        | "receipt number"
+}
+
 // The vendor and the number are as the receipt spells them.
 pub data Receipt { vendor: Text, date: time.Date, total: money.Cents, number: Text }
 

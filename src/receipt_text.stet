@@ -3,9 +3,9 @@
 
 import time
 import ./dates { DateOrder }
-import ./labels { Field, Mention, UnknownTotal }
+import ./labels { Mention, UnknownTotal }
 import ./money
-import ./receipt { Receipt }
+import ./receipt { Field, Receipt }
 
 pub type Rejection =
   | missing(List<Field>)
