@@ -4,6 +4,7 @@
 import codec
 import sha256
 import ./bookkeeping
+import ./line { single_spaced }
 
 const digit_count = 12
 
@@ -15,7 +16,7 @@ pub type Code = Text
 pub fn of_bytes(bytes: [u8]) -> Code { "x{codec.hex(sha256.sha256(bytes))[..digit_count]}" }
 
 // `lines` have no quoting.
-pub fn of_passage(lines: [Text]) -> Code { of_bytes(lines.join(" ").words().list().join(" ")) }
+pub fn of_passage(lines: [Text]) -> Code { of_bytes(single_spaced(lines.join(" "))) }
 
 // `bytes` have no separator line.
 pub fn of_message(bytes: [u8]) -> Code { of_bytes(bookkeeping.strip(bytes).trim_end()) }

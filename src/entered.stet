@@ -6,7 +6,7 @@ import system
 import unicode
 import ./code { Code }
 import ./dates { DateOrder }
-import ./labels
+import ./line { plain_text, single_spaced }
 import ./receipt { Field, Identity, Receipt }
 import ./receipt_text { Rejection }
 import ./search { Finding, OwnText, Problem }
@@ -148,7 +148,7 @@ pub type Flaw =
 pub data BadLine { number: Int, flaw: Flaw }
 
 // A spreadsheet puts no-break spaces in amounts and dates, as a mail does.
-fn as_in_receipt(cell: Str) -> Text { labels.plain_line(cell).words().list().join(" ") }
+fn as_in_receipt(cell: Str) -> Text { single_spaced(plain_text(cell)) }
 
 fn read_receipt(vendor: Str, date: Str, total: Str, number: Str, order: DateOrder) -> Receipt {
   missing = Field.all.filter(field => match field {

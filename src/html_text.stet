@@ -4,6 +4,7 @@ import html
 import unicode
 import html/appearance
 import ./labels
+import ./line { Line }
 
 // Struck-out text is left out too, since it's an old price.
 fn is_hidden(tag: html.Tag) -> Bool {
@@ -57,8 +58,6 @@ fn Hidden.ends_before(self, token: html.Token) -> Bool {
   }
 }
 
-type Line { quote_depth: Size, text: Text, markup: labels.Markup }
-
 // Where in the page's lines a table's open cell starts, and which line it may be joined to. If the
 // cell before it in its row has several lines, `stack_end` is the last of them.
 type Table { cell_start: Size? = none, row_line: Size? = none, stack_end: Size? = none }
@@ -66,8 +65,7 @@ type Table { cell_start: Size? = none, row_line: Size? = none, stack_end: Size? 
 // The first table stands for the page itself, which may have cells with no table around them.
 type Page {
   lines: List<Line> = [],
-  line: Text = "",
-  markup: labels.Markup = labels.Markup {},
+  line: Line = Line(""),
   has_tag_since_digit: Bool = false,
   tables: List<Table> = [Table {}],
   hidden: Hidden? = none,
@@ -75,23 +73,18 @@ type Page {
   is_preformatted: Bool = false,
 }
 
-// Every line repeats its quote marks, so without a limit a small page could fill the memory.
-const max_quote_marks = 100
+// Quotations that are deeper than this count as one.
+const max_quote_depth = 100
 
 fn is_blank(text: Str) -> Bool { unicode.trim(text).is_empty() }
 
 fn Page.end_line(edit self) {
+  var ended = @line.take_pushed()
   starts_cell = @tables[@tables.size - 1].cell_start == some(@lines.size)
-  if not (starts_cell and is_blank(@line)) {
-    quote_depth = min(@open_quotes, max_quote_marks)
-    @lines.push(Line {
-      quote_depth,
-      text: @line.trim(),
-      markup: replace(edit @markup, labels.Markup {}),
-    })
-  }
+  if starts_cell and is_blank(ended.text) { return }
 
-  @line.clear()
+  ended.quote_depth = min(@open_quotes, max_quote_depth)
+  @lines.push(ended)
 }
 
 // Whether the first line of `cell` goes on the same line as the `row` so far. A cell of several
@@ -112,14 +105,14 @@ fn Page.end_cell(edit self) {
 
   is_one_line = @lines.size == start + 1
   if open.row_line == some(start - 1) and continues_row(@lines[start - 1], @lines[start..]) {
-    first = replace(edit @lines[start].text, "")
-    markup = replace(edit @lines[start].markup, labels.Markup {})
-    @lines[start - 1].text.add("\t{first}")
-    @lines[start - 1].markup.follows_tag.append(markup.follows_tag)
+    var emptied = Line("")
+    emptied.quote_depth = @lines[start].quote_depth
+    first = replace(edit @lines[start], emptied)
+    @lines[start - 1].add_column(first)
     if is_one_line { _ = @lines.pop() }
   }
 
-  if not is_one_line and open.stack_end is some(at) { @lines[at].markup.ends_stack = true }
+  if not is_one_line and open.stack_end is some(at) { @lines[at].ends_stack = true }
 
   open.row_line = if is_one_line { @lines.size - 1 } else { none }
   open.stack_end = if is_one_line { none } else { @lines.size - 1 }
@@ -139,22 +132,19 @@ fn Page.add_table_tag(edit self, name: Str, is_start: Bool) {
 
 fn Page.add_text(edit self, text: Str) {
   for c in text.chars {
-    if c is '0'..='9' {
-      @markup.follows_tag.push(replace(edit @has_tag_since_digit, false))
-    }
-
-    if @is_preformatted {
-      if c == '\n' { @end_line() } else { @line.push_char(c) }
-    } else if c is not (' ' | '\t' | '\r' | '\n') {
-      @line.push_char(c)
-    } else if not @line.ends_with(" ") {
-      @line.push(' ')
+    if @is_preformatted and c == '\n' {
+      @end_line()
+    } else if @is_preformatted or c is not (' ' | '\t' | '\r' | '\n') {
+      @line.push(c, follows_tag: @has_tag_since_digit)
+      if c is '0'..='9' { @has_tag_since_digit = false }
+    } else if not @line.text.ends_with(" ") {
+      @line.push(' ', follows_tag: false)
     }
   }
 }
 
 fn Page.add_tag(edit self, name: Str, is_start: Bool) {
-  if name != "br" and appearance.separates_words(name) and not @line.is_blank() { @end_line() }
+  if name != "br" and appearance.separates_words(name) and not @line.text.is_blank() { @end_line() }
   match name {
     "br" => @end_line()
     "table" | "tr" | "td" | "th" => @add_table_tag(name, is_start)
@@ -190,13 +180,10 @@ fn Page.add(edit self, token: html.Token) {
   }
 }
 
-pub fn to_lines(source: Str) -> List<labels.Line> {
+pub fn to_lines(source: Str) -> List<Line> {
   var page = Page {}
   for token in html.tokenizer(source) { page.add(token) }
   for _ in 0..page.tables.size { page.add_tag("table", is_start: false) }
 
-  page.lines.map(line => {
-    quotes = if line.quote_depth > 0 { ">".repeat(line.quote_depth) + " " } else { "" }
-    labels.Line { text: quotes + line.text, markup: line.markup }
-  })
+  page.lines
 }

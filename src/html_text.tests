@@ -1,4 +1,11 @@
-fn to_text(source: Str) -> Text { to_lines(source).map(line => "{line.text}\n").join("") }
+fn to_text(source: Str) -> Text {
+  to_lines(source)
+    .map(line => {
+      quotes = if line.quote_depth > 0 { ">".repeat(line.quote_depth) + " " } else { "" }
+      "{quotes}{line.text}\n"
+    })
+    .join("")
+}
 
 expect to_text("<p>Fish &amp;\n  <b>Chips</b></p><div><div>a<br><br>b") == "Fish & Chips\na\n\nb\n"
 expect to_text("<table><tr><th>Total<td>$1<tr><td>Date</td></table>") == "Total\t$1\nDate\n"

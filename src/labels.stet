@@ -2,6 +2,7 @@
 
 import unicode
 import ./dates
+import ./line { Line, plain_text, single_spaced }
 import ./money
 import ./receipt { Field }
 
@@ -81,8 +82,6 @@ const column_gap = "   "
 fn split_columns(cell: Str) -> List<Text> {
   cell.replace("\t", column_gap).split_text(column_gap).map(column => copy column.trim())
 }
-
-fn single_spaced(text: Str) -> Text { text.words().list().join(" ") }
 
 fn has_letter(text: Str) -> Bool { text.char_list().any(c => unicode.is_letter(c)) }
 
@@ -256,7 +255,7 @@ fn is_value_below(field: Field, below: Str) -> Bool {
 // Whether a table's cell is just a vendor's label, which needs its value beside it.
 pub fn is_vendor_label(cell: Str) -> Bool {
   not cell.has('\t')
-    and split_label(plain_line(cell)) is some(found)
+    and split_label(plain_text(cell)) is some(found)
     and found.label.field is :vendor
     and found.value.is_empty()
 }
@@ -264,98 +263,12 @@ pub fn is_vendor_label(cell: Str) -> Bool {
 // Whether a table's cell begins a field, which would be missed in the middle of a line. A total is
 // found there, and a vendor's label with no colon is a heading or part of a menu.
 pub fn needs_own_line(cell: Str) -> Bool {
-  found = split_label(plain_line(cell)) else return false
+  found = split_label(plain_text(cell)) else return false
   match found.label.field {
     :total => false
     :vendor => found.has_colon or found.label.style is :phrase
     :date | :number => true
   }
-}
-
-// Some mail programs make a link of whatever looks like a phone number, as a receipt number may.
-const link_schemes: List<Text> = ["http:", "https:", "tel:", "cid:", "image:"]
-
-table closing_bracket(byte: u8) -> u8? {
-  '<'  => '>'
-  '('  => ')'
-  '['  => ']'
-  else => none
-}
-
-// The plain version of an HTML mail has each link's address, and each picture's name, in brackets.
-fn link_spans(line: Str) -> List<(Size, Size)> {
-  var spans = List<(Size, Size)>(), end = 0
-  for at, byte in line.bytes {
-    if at < end { continue }
-
-    closing = closing_bracket(byte) else continue
-    inside = line[at + 1..].trim_start()
-    if link_schemes.any(scheme => inside.first_bytes(scheme.size).equals_no_case_ascii(scheme)) {
-      end = line.bytes[at..].find(closing).map(length => at + length + 1) else line.size
-      spans.push((at, end))
-    }
-  }
-
-  spans
-}
-
-fn without_links(line: Str) -> Text {
-  var kept = "", start = 0
-  for (from, to) in link_spans(line) {
-    kept.add(line[start..from])
-    start = to
-  }
-
-  kept + line[start..]
-}
-
-// Undoes what mail programs and tills add: links, *bold*, column rules, odd spaces and invisible
-// marks.
-pub fn plain_line(line: Str) -> Text {
-  var plain = ""
-  for c in without_links(line).chars {
-    if c is '|' | '\t' {
-      plain.push('\t')
-    } else if c == '*' or c.is_space() {
-      plain.push(' ')
-    } else if not unicode.is_default_ignorable(c) {
-      plain.push_char(c)
-    }
-  }
-
-  plain.trim()
-}
-
-// What a line's HTML shows that its words don't. It's kept apart from them, so that it can't change
-// a value or a code.
-pub data Markup {
-  follows_tag: List<Bool> = [],  // for each digit, whether there's a tag since the digit before it
-  ends_stack: Bool = false,  // it ends a cell of several lines, and the next cell has several too
-}
-
-pub data Line { text: Text, markup: Markup = Markup {} }
-
-pub fn lines_of(text: Str) -> List<Line> { text.lines().map(line => Line { text: line }) }
-
-fn digit_count(text: Str) -> Size { text.bytes.count(byte => byte.is_digit()) }
-
-// Applies `plain_line`, and keeps the markup of the digits that are left.
-pub fn Line.plain(self) -> Line {
-  text = plain_line(@text)
-  if @markup.follows_tag.is_empty() { return Line { text, markup: @markup } }
-
-  var flags = copy @markup.follows_tag, kept = List<Bool>(), done = 0, start = 0
-  for (from, to) in link_spans(@text) {
-    first = done + digit_count(@text[start..from])
-    kept.extend(flags[done..first])
-    done = first + digit_count(@text[from..to])
-    start = to
-
-    // A tag before one of the link's digits is now before the next digit.
-    if done < flags.size and flags[first..done].has(true) { flags[done] = true }
-  }
-
-  Line { text, markup: Markup { ..@markup, follows_tag: kept + flags[done..] } }
 }
 
 // Splits a line that has several fields, as "Date: 2027-01-05   Receipt #7" does. A line that
@@ -378,14 +291,14 @@ fn split_cells(line: Str) -> List<Text> {
   cells
 }
 
-pub type Cell { text: Text, markup: Markup = Markup {}, may_belong_to_item: Bool = false }
+pub data Cell { line: Line, may_belong_to_item: Bool = false }
 
 // Parts a total in a later column from what's before it, as in "2 items   Total   $12.50". One that
 // shares a column with its label may be an item's own.
-fn split_off_total(cell: Str) -> List<Cell> {
-  if not (cell.has('\t') or cell.contains(column_gap)) { return [Cell { text: cell }] }
+fn split_off_total(take line: Line) -> List<Cell> {
+  if not (line.text.has('\t') or line.text.contains(column_gap)) { return [Cell { line }] }
 
-  columns = split_columns(cell)
+  columns = split_columns(line.text)
   for at in 1..columns.size {
     found = split_label(columns[at]) else continue
     if found.label.field is not :total { continue }
@@ -393,49 +306,26 @@ fn split_off_total(cell: Str) -> List<Cell> {
     rest = columns[at..].join(column_gap)
     if split_label(rest)?.mention() is none { break }
 
+    pieces = line.cut_into([columns[..at].join(column_gap).trim(), rest])
     return [
-      Cell { text: columns[..at].join(column_gap).trim() },
-      Cell { text: rest, may_belong_to_item: not found.value.is_empty() },
+      Cell { line: pieces[0] },
+      Cell { line: pieces[1], may_belong_to_item: not found.value.is_empty() },
     ]
   }
 
-  [Cell { text: cell }]
-}
-
-fn Line.cells(self) -> List<Cell> {
-  if @text.is_empty() { return [] }
-
-  var cells = split_cells(@text).flat_map(cell => split_off_total(cell))
-  cells[cells.size - 1].markup.ends_stack = @markup.ends_stack
-  var rest = @markup.follows_tag[..]
-  if not rest.is_empty() {
-    for edit cell in cells {
-      count = digit_count(cell.text)
-      cell.markup.follows_tag = rest[..count]
-      rest = rest[count..]
-    }
-  }
-
-  cells
+  [Cell { line }]
 }
 
 // `lines` are from `Line.plain`.
-pub fn cells_of(lines: [Line]) -> List<Cell> { lines.flat_map(line => line.cells()) }
+pub fn cells_of(lines: [Line]) -> List<Cell> {
+  var cells = List<Cell>()
+  for line in lines {
+    if line.text.is_empty() { continue }
 
-// Whether a tag is between two digits of `total`, which begins with the cell's first digit. It may
-// raise the cents or hide a digit. A remark in brackets isn't part of the amount.
-fn Cell.has_tag_inside(self, total: Str) -> Bool {
-  (amount, _) = total.cut_text(" (")
-  var count = 0
-  for at, byte in amount.bytes {
-    if not byte.is_digit() { continue }
-
-    touches_digit = at > 0 and amount[at - 1].is_digit()
-    if touches_digit and @markup.follows_tag.get(count) == some(true) { return true }
-    count += 1
+    for piece in line.cut_into(split_cells(line.text)) { cells.append(split_off_total(piece)) }
   }
 
-  false
+  cells
 }
 
 // Whether `text` is an amount, however its sign is written.
@@ -464,19 +354,19 @@ pub fn find_mentions(lines: [Line]) -> List<Mention> { mentions_in(cells_of(line
 pub fn mentions_in(cells: [Cell]) -> List<Mention> {
   var mentions = List<Mention>()
   for at, cell in cells {
-    var found = split_label(cell.text) else continue
+    var found = split_label(cell.line.text) else continue
     is_below = found.value.is_empty()
       and cells.get(at + 1) is some(below)
-      and if cell.markup.ends_stack {
-        not starts_field(below.text)
+      and if cell.line.ends_stack {
+        not starts_field(below.line.text)
       } else {
-        is_value_below(found.label.field, below.text)
+        is_value_below(found.label.field, below.line.text)
       }
 
     value_at = if is_below { at + 1 } else { at }
     if is_below {
-      found.value = single_spaced(value_in(found.label.field, cells[value_at].text))
-      found.is_stacked = cell.markup.ends_stack
+      found.value = single_spaced(value_in(found.label.field, cells[value_at].line.text))
+      found.is_stacked = cell.line.ends_stack
     }
 
     var mention = found.mention() else continue
@@ -487,9 +377,9 @@ pub fn mentions_in(cells: [Cell]) -> List<Mention> {
         is_below and not found.has_colon and mention.value.bytes.all(byte => byte.is_digit())
       if may_be_quantity
           or cell.may_belong_to_item
-          or cells[value_at].has_tag_inside(mention.value)
+          or cells[value_at].line.has_tag_inside(mention.value.cut_text(" (").0)
           or (cells.get(value_at + 1) is some(next)
-            and tops_column(mention.value, next.text, is_below)) {
+            and tops_column(mention.value, next.line.text, is_below)) {
         mention.is_doubtful = true
       }
     }
@@ -533,7 +423,7 @@ fn last_amount(text: Str) -> Text? {
 pub fn unknown_totals_in(cells: [Cell]) -> List<UnknownTotal> {
   var totals = List<UnknownTotal>()
   for position, cell in cells {
-    columns = split_columns(cell.text)
+    columns = split_columns(cell.line.text)
     for at, column in columns {
       if not begins_with_total(column) { continue }
 
@@ -548,8 +438,8 @@ pub fn unknown_totals_in(cells: [Cell]) -> List<UnknownTotal> {
       } else if columns.size == 1
           and (text.cut(':').1 else "").is_empty()
           and cells.get(position + 1) is some(below)
-          and has_form_of(:total, below.text) {
-        totals.push(UnknownTotal { value: single_spaced(below.text), position })
+          and has_form_of(:total, below.line.text) {
+        totals.push(UnknownTotal { value: single_spaced(below.line.text), position })
       }
     }
   }

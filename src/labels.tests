@@ -1,3 +1,5 @@
+import ./line { lines_of }
+
 fn found_in(text: Str) -> Text {
   mentions = find_mentions(lines_of(text).map(line => line.plain()))
   mentions.map(mention => "{mention.field.name}={mention.value}").join("; ")

@@ -3,30 +3,18 @@
 
 import unicode
 import ./labels
+import ./line { Line }
 import ./place { Heading, Place }
 import ./receipt { Field }
 
-pub data Passage { place: Place, lines: List<labels.Line> }
-
-// `is_full` is true if the next word wouldn't have fitted, so the line may go on below.
-type Line { quote_depth: Size, text: Text, markup: labels.Markup, is_full: Bool = false }
-
-fn Line.unquoted(self) -> labels.Line { labels.Line { text: @text, markup: @markup } }
+pub data Passage { place: Place, lines: List<Line> }
 
 // Mail programs wrap plain text at a column from 72 to 80.
 const min_wrap_width = 72
 const max_wrap_width = 80
 
-const quote_marks = ascii_set("> \t")
-
-fn read_line(line: labels.Line) -> Line {
-  labels.Line { text: plain, markup } = line.plain()
-  text_start = plain.skip(0, quote_marks)
-  Line { quote_depth: plain[..text_start].count(">"), text: plain[text_start..], markup }
-}
-
-fn read_lines(written: [labels.Line], may_wrap: Bool) -> List<Line> {
-  var lines = written.map(line => read_line(line))
+fn read_lines(written: [Line], may_wrap: Bool) -> List<Line> {
+  var lines = written.map(line => line.plain())
   if not may_wrap { return lines }
 
   for at in 1..lines.size {
@@ -72,7 +60,7 @@ fn header_field(text: Str) -> (Text, Text)? {
 fn may_be_wrapped(text: Text) -> Bool {
   not text.is_empty()
     and forward_marker(text) is none
-    and labels.find_mentions([labels.Line { text }]).is_empty()
+    and labels.find_mentions([Line(text)]).is_empty()
 }
 
 // Counts the lines after the first that are the rest of a wrapped subject, whatever they say. They
@@ -174,7 +162,7 @@ fn cut_at_signatures(passage: Passage) -> List<Passage> {
 type OpenForward { quote_depth: Size, place: Place }
 
 // `place` is that of the whole text. `may_wrap` is false for HTML, whose lines are never wrapped.
-pub fn split(written: [labels.Line], place: Place, may_wrap: Bool) -> List<Passage> {
+pub fn split(written: [Line], place: Place, may_wrap: Bool) -> List<Passage> {
   lines = read_lines(written, may_wrap)
   var passages = List<Passage>(), current = Passage { place, lines: [] }
   var forwards = List<OpenForward>(), quote_depth: Size = 0, at = 0, follows_marker = false
@@ -184,9 +172,7 @@ pub fn split(written: [labels.Line], place: Place, may_wrap: Bool) -> List<Passa
     at += header?.line_count else 1
     if line.text.is_empty() {
       // A cell's last line may have only invisible characters.
-      if line.markup.ends_stack and edit current.lines.last() is some(last) {
-        last.markup.ends_stack = true
-      }
+      if line.ends_stack and edit current.lines.last() is some(last) { last.ends_stack = true }
 
       continue
     }
@@ -194,7 +180,7 @@ pub fn split(written: [labels.Line], place: Place, may_wrap: Bool) -> List<Passa
     marker = forward_marker(line.text)
     follows_marker = marker == some(:start)
     if header is none and line.quote_depth == quote_depth and marker is none {
-      current.lines.push(line.unquoted())
+      current.lines.push(line)
       continue
     }
 
@@ -208,7 +194,7 @@ pub fn split(written: [labels.Line], place: Place, may_wrap: Bool) -> List<Passa
       next.place = next.place.then(:forwarded_inline(found.heading))
       forwards.push(OpenForward { quote_depth, place: next.place })
     } else if marker is none {
-      next.lines.push(line.unquoted())
+      next.lines.push(line)
     }
 
     passages.push(replace(edit current, next))

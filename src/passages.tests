@@ -1,7 +1,9 @@
+import ./line { lines_of }
+
 // Each passage, as the subjects of its inline forwards and then its lines.
 fn outline(text: Str) -> List<Text> {
   top = Place.submitted(Heading { sender: "", subject: "" })
-  split(labels.lines_of(text), top, may_wrap: true).map(passage => {
+  split(lines_of(text), top, may_wrap: true).map(passage => {
     var shown = ""
     for step in passage.place.steps() {
       if step is :forwarded_inline(heading) { shown.add("[{heading.subject}] ") }

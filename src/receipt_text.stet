@@ -4,6 +4,7 @@
 import time
 import ./dates { DateOrder }
 import ./labels { Mention, UnknownTotal }
+import ./line { Line }
 import ./money
 import ./receipt { Field, Receipt }
 
@@ -278,8 +279,8 @@ fn conflict_across_cut(mentions: [Mention], total: money.Cents) -> Rejection? {
   none
 }
 
-// `lines` are from `labels.Line.plain`.
-pub fn read_receipts(lines: [labels.Line], order: DateOrder) -> List<Reading> {
+// `lines` are from `Line.plain`.
+pub fn read_receipts(lines: [Line], order: DateOrder) -> List<Reading> {
   spec given = labels.find_mentions(lines)
 
   // No field is made up or changed on its way into a receipt.

@@ -1,7 +1,8 @@
 import ./drawn_mail { Clutter, Sale, Style }
+import ./line { lines_of }
 
 fn read(text: Str) -> List<Reading> {
-  read_receipts(labels.lines_of(text).map(line => line.plain()), :month_first)
+  read_receipts(lines_of(text).map(line => line.plain()), :month_first)
 }
 
 const acme_text = "Vendor: Acme\nDate: 2027-01-05\nReceipt #R-1\nTotal: 12.5\n"

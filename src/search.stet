@@ -6,7 +6,7 @@ import ./code { Code }
 import ./dates { DateOrder }
 import ./flowed
 import ./html_text
-import ./labels
+import ./line { lines_of }
 import ./passages
 import ./place { Heading, Place }
 import ./receipt { Receipt }
@@ -220,9 +220,9 @@ fn read_text(part: Part, place: Place, order: DateOrder) -> List<Finding> {
   lines = if is_html {
     html_text.to_lines(text)
   } else if has_setting(part.headers, "format", "flowed") {
-    labels.lines_of(flowed.unwrap(text, deletes_space: has_setting(part.headers, "delsp", "yes")))
+    lines_of(flowed.unwrap(text, deletes_space: has_setting(part.headers, "delsp", "yes")))
   } else {
-    labels.lines_of(text)
+    lines_of(text)
   }
 
   for passage in passages.split(lines, place, may_wrap: not is_html) {
