@@ -2,6 +2,7 @@
 
 import unicode
 import ./dates
+import ./cells { Cell, cells_of }
 import ./line { Line, plain_text, single_spaced }
 import ./money
 import ./receipt { Field }
@@ -17,9 +18,9 @@ const plain_total_rank = 1
 pub fn Mention.is_lesser_total(self) -> Bool { @field is :total and @rank > plain_total_rank }
 
 // A phrase runs straight into its value. A bare noun has other uses, as in "Order: two coffees".
-type Style = label | phrase | bare_noun
+pub type Style = label | phrase | bare_noun
 
-type Label { text: Text, field: Field, rank: Size, style: Style }
+pub data Label { text: Text, field: Field, rank: Size, style: Style }
 
 fn labels_for(field: Field, rank: Size, texts: Str, style: Style = :label) -> List<Label> {
   texts.split_text(", ").map(text => Label { text, field, rank, style })
@@ -57,14 +58,14 @@ fn Label.begins(self, cell: Str) -> Bool {
     and (@text.ends_with("#") or @text.ends_with(".") or not continues_word(cell, @text.size))
 }
 
-fn continues_word(text: Str, at: Size) -> Bool {
+pub fn continues_word(text: Str, at: Size) -> Bool {
   text.bytes.decode_char(at) is some((c, _)) and (unicode.is_letter(c) or c.is_digit())
 }
 
 // A label and what follows it. `has_gap` is true if they're laid out in columns, and
 // `has_more_columns` if the value is too. If it `is_stacked`, the value is the top of a stack and
 // may be another label's, so its form says nothing.
-type Labelled {
+pub data Labelled {
   label: Label,
   value: Text,
   has_colon: Bool,
@@ -77,16 +78,16 @@ const dots_and_spaces = ascii_set(". \t")
 const letters = ascii_set_where(c => c is 'a'..='z' | 'A'..='Z')
 
 // Two spaces may be inside a name.
-const column_gap = "   "
+pub const column_gap = "   "
 
-fn split_columns(cell: Str) -> List<Text> {
+pub fn split_columns(cell: Str) -> List<Text> {
   cell.replace("\t", column_gap).split_text(column_gap).map(column => copy column.trim())
 }
 
 fn has_letter(text: Str) -> Bool { text.char_list().any(c => unicode.is_letter(c)) }
 
 // Leaves off the first later column that begins with words and a colon, and all that follows it.
-fn before_labelled_column(text: Str) -> Str {
+pub fn before_labelled_column(text: Str) -> Str {
   var start = 0
   for at, byte in text.bytes {
     if byte != ':' { continue }
@@ -124,7 +125,7 @@ fn value_in(field: Field, rest: Str) -> Text {
   }
 }
 
-fn split_label(cell: Str) -> Labelled? {
+pub fn split_label(cell: Str) -> Labelled? {
   // Testing the first letter is much quicker than the whole label, and rules most of them out.
   initial = (try cell.get(0)).lower_ascii()
   fitting = known_labels.filter(known => known.text[0] == initial and known.begins(cell))
@@ -143,7 +144,7 @@ fn split_label(cell: Str) -> Labelled? {
 }
 
 // Whether `value` has the field's form. That tells a field from prose, such as "Total savings $3".
-fn has_form_of(field: Field, value: Str) -> Bool {
+pub fn has_form_of(field: Field, value: Str) -> Bool {
   match field {
     :vendor => true
     :date => dates.parse_date(value, :month_first) is not none
@@ -234,6 +235,8 @@ fn Labelled.mention(self) -> Mention? {
   if is_field or @may_be_meant() { @to_mention(is_doubtful: not is_field) } else { none }
 }
 
+pub fn gives_field(cell: Str) -> Bool { split_label(cell)?.mention() is not none }
+
 // Whether a cell gives a field, or is a label whose value comes later.
 fn starts_field(cell: Str) -> Bool {
   split_label(cell) is some(found) and (found.value.is_empty() or found.mention() is not none)
@@ -269,63 +272,6 @@ pub fn needs_own_line(cell: Str) -> Bool {
     :vendor => found.has_colon or found.label.style is :phrase
     :date | :number => true
   }
-}
-
-// Splits a line that has several fields, as "Date: 2027-01-05   Receipt #7" does. A line that
-// doesn't begin with a label stays whole, so that an item's own "Total:" isn't taken for the
-// receipt's.
-fn split_cells(line: Str) -> List<Text> {
-  if split_label(line) is none { return [line] }
-
-  var cells = List<Text>()
-  for piece in line.replace("\t", column_gap).split_text("  ") {
-    is_new = split_label(piece.trim()) is some(found)
-      and (found.has_colon or found.label.text.ends_with("#"))
-    if not is_new and edit cells.last() is some(cell) {
-      cell.add("  {piece}")
-    } else {
-      cells.push(piece.trim())
-    }
-  }
-
-  cells
-}
-
-pub data Cell { line: Line, may_belong_to_item: Bool = false }
-
-// Parts a total in a later column from what's before it, as in "2 items   Total   $12.50". One that
-// shares a column with its label may be an item's own.
-fn split_off_total(take line: Line) -> List<Cell> {
-  if not (line.text.has('\t') or line.text.contains(column_gap)) { return [Cell { line }] }
-
-  columns = split_columns(line.text)
-  for at in 1..columns.size {
-    found = split_label(columns[at]) else continue
-    if found.label.field is not :total { continue }
-
-    rest = columns[at..].join(column_gap)
-    if split_label(rest)?.mention() is none { break }
-
-    pieces = line.cut_into([columns[..at].join(column_gap).trim(), rest])
-    return [
-      Cell { line: pieces[0] },
-      Cell { line: pieces[1], may_belong_to_item: not found.value.is_empty() },
-    ]
-  }
-
-  [Cell { line }]
-}
-
-// `lines` are from `Line.plain`.
-pub fn cells_of(lines: [Line]) -> List<Cell> {
-  var cells = List<Cell>()
-  for line in lines {
-    if line.text.is_empty() { continue }
-
-    for piece in line.cut_into(split_cells(line.text)) { cells.append(split_off_total(piece)) }
-  }
-
-  cells
 }
 
 // Whether `text` is an amount, however its sign is written.
@@ -388,61 +334,4 @@ pub fn mentions_in(cells: [Cell]) -> List<Mention> {
   }
 
   mentions
-}
-
-// An amount whose label begins with the word "Total" but isn't known, such as "Total with tip".
-pub data UnknownTotal { value: Text, position: Size }
-
-const total_word = "total"
-
-fn begins_with_total(text: Str) -> Bool {
-  text.first_bytes(total_word.size).equals_no_case_ascii(total_word)
-    and not continues_word(text, total_word.size)
-}
-
-// Whether `text` begins with a label that only starts as a known one does.
-fn has_unknown_label(text: Str) -> Bool {
-  split_label(text) is some(found)
-    and not (found.value.is_empty() or found.has_colon or has_form_of(:total, found.value))
-}
-
-// The amount that ends `text`, with its currency and any remark in brackets.
-fn last_amount(text: Str) -> Text? {
-  (_, after_dots) = text.cut_last_text("..")
-  spaced = (after_dots else text).replace(":", " : ")
-  (amount, remark) = if spaced.ends_with(")") { spaced.cut_last_text(" (") } else { (spaced, none) }
-  words = amount.words().list()
-  number_at = try words.find_last_where(word => not money.is_currency(word))
-  label_end = words[..number_at].find_last_where(word => not money.is_currency(word))
-  value =
-    words[label_end.map(at => at + 1) else 0..].join(" ") + (remark.map(rest => " ({rest}") else "")
-  if has_form_of(:total, value) { value } else { none }
-}
-
-// Returns the unknown totals in the order that they're written.
-pub fn unknown_totals_in(cells: [Cell]) -> List<UnknownTotal> {
-  var totals = List<UnknownTotal>()
-  for position, cell in cells {
-    columns = split_columns(cell.line.text)
-    for at, column in columns {
-      if not begins_with_total(column) { continue }
-
-      later = columns[at + 1..]
-      end = at + 1 + (later.find_where(next => begins_with_total(next)) else later.size)
-      row = columns[at..end].join(column_gap)
-      text = before_labelled_column(row)
-      if not has_unknown_label(text) { continue }
-
-      if last_amount(text) is some(value) {
-        totals.push(UnknownTotal { value, position })
-      } else if columns.size == 1
-          and (text.cut(':').1 else "").is_empty()
-          and cells.get(position + 1) is some(below)
-          and has_form_of(:total, below.line.text) {
-        totals.push(UnknownTotal { value: single_spaced(below.line.text), position })
-      }
-    }
-  }
-
-  totals
 }

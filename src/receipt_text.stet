@@ -2,11 +2,13 @@
 // can be read in two ways is rejected.
 
 import time
+import ./cells { cells_of }
 import ./dates { DateOrder }
-import ./labels { Mention, UnknownTotal }
+import ./labels { Mention }
 import ./line { Line }
 import ./money
 import ./receipt { Field, Receipt }
+import ./unknown_totals { UnknownTotal, unknown_totals_in }
 
 pub type Rejection =
   | missing(List<Field>)
@@ -291,13 +293,13 @@ pub fn read_receipts(lines: [Line], order: DateOrder) -> List<Reading> {
   // A passage that gives a total is read or rejected, and never passed over.
   claim if given.any(mention => mention.field is :total) { not result.is_empty() }
 
-  cells = labels.cells_of(lines)
+  cells = cells_of(lines)
   written = labels.mentions_in(cells)
   mentions = without_settled_doubts(written)
   if not looks_like_receipt(mentions) { return [] }
 
   has_lesser_total = mentions.any(mention => mention.is_lesser_total())
-  unknown = if has_lesser_total { labels.unknown_totals_in(cells) } else { List<UnknownTotal>() }
+  unknown = if has_lesser_total { unknown_totals_in(cells) } else { List<UnknownTotal>() }
   readings = read_mentions(mentions, unknown, order)
 
   // The doubts count here, since what settled one may be the other receipt's.

@@ -216,7 +216,7 @@ data Bill { known: u8, paid: Price, other: Price, wording: u8, layout: u8, is_ot
 const known_totals: List<Text> = ["Amount paid", "Total due", "Amount", "Total including tax"]
 
 // The first few are the start of a label that's known.
-const unknown_totals: List<Text> = [
+const unknown_labels: List<Text> = [
   "Total paid today",
   "Total amount payable",
   "Total incl. taxes",
@@ -247,7 +247,7 @@ fn Bill.text(self, number: Int) -> Text {
   known = "{known_totals[@known % 4]}: {paid}\n"
   unknown = total_layouts[@layout % 10]
       .replace("#", other)
-      .replace("%", unknown_totals[@wording % 7])
+      .replace("%", unknown_labels[@wording % 7])
     + "\n"
   "Vendor: Acme\nDate: 2027-01-05\nReceipt #{number}\nTotal points: 900\n"
     + if @is_other_first { unknown + known } else { known + unknown }
