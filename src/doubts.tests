@@ -1,8 +1,5 @@
-// Tests which values are in doubt because of how a page lays them out.
-
 import server/scenarios { CommandResult, run_command }
 import ./main { with_tool }
-import ./receipt { Field }
 import ./sample_mail { Slip, html_part, jan, mail, multipart, order, shop_mail, submission }
 import ./search { paid_receipt, readings_in }
 

@@ -3,8 +3,8 @@
 import html
 import unicode
 import html/appearance
-import ./labels
-import ./line { Line }
+import ./labels { split_label }
+import ./line { Line, plain_text }
 
 // Struck-out text is left out too, since it's an old price.
 fn is_hidden(tag: html.Tag) -> Bool {
@@ -87,13 +87,32 @@ fn Page.end_line(edit self) {
   @lines.push(ended)
 }
 
+// Whether a table's cell is just a vendor's label, which needs its value beside it.
+fn is_vendor_label(cell: Str) -> Bool {
+  not cell.has('\t')
+    and split_label(plain_text(cell)) is some(found)
+    and found.label.field is :vendor
+    and found.value.is_empty()
+}
+
+// Whether a table's cell begins a field, which would be missed in the middle of a line. A total is
+// found there, and a vendor's label with no colon is a heading or part of a menu.
+fn needs_own_line(cell: Str) -> Bool {
+  found = split_label(plain_text(cell)) else return false
+  match found.label.field {
+    :total => false
+    :vendor => found.has_colon or found.label.style is :phrase
+    :date | :number => true
+  }
+}
+
 // Whether the first line of `cell` goes on the same line as the `row` so far. A cell of several
 // lines stands apart, since its first and last have nothing to do with the cells beside them.
 fn continues_row(row: Line, cell: [Line]) -> Bool {
   if row.quote_depth != cell[0].quote_depth { return false }
-  if labels.is_vendor_label(row.text) { return true }
+  if is_vendor_label(row.text) { return true }
 
-  cell.size == 1 and (row.text.ends_with(":") or not labels.needs_own_line(cell[0].text))
+  cell.size == 1 and (row.text.ends_with(":") or not needs_own_line(cell[0].text))
 }
 
 // Lays a cell out by its lines alone, since mail programs wrap its text in blocks of their own.

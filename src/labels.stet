@@ -1,21 +1,16 @@
-// Finds the labelled values in a text's lines, such as "Total: $12.50".
+// The labels that a receipt gives its fields, and how to part one from its value, as in
+// "Total: $12.50".
 
 import unicode
 import ./dates
-import ./cells { Cell, cells_of }
-import ./line { Line, plain_text, single_spaced }
+import ./line { single_spaced }
 import ./money
 import ./receipt { Field }
 
-// A receipt may give a field under several labels. The lowest rank is the one that counts. A
-// doubtful mention seems to give its field, but its value can't be relied on. Its position is that
-// of its label's cell.
-pub data Mention { field: Field, rank: Size, value: Text, is_doubtful: Bool, position: Size = 0 }
+pub const plain_total_rank = 1
 
-const plain_total_rank = 1
-
-// Whether it's a total whose label ranks below "Total".
-pub fn Mention.is_lesser_total(self) -> Bool { @field is :total and @rank > plain_total_rank }
+// This is below every label of a vendor.
+pub const last_vendor_rank = 4
 
 // A phrase runs straight into its value. A bare noun has other uses, as in "Order: two coffees".
 pub type Style = label | phrase | bare_noun
@@ -63,15 +58,13 @@ pub fn continues_word(text: Str, at: Size) -> Bool {
 }
 
 // A label and what follows it. `has_gap` is true if they're laid out in columns, and
-// `has_more_columns` if the value is too. If it `is_stacked`, the value is the top of a stack and
-// may be another label's, so its form says nothing.
+// `has_more_columns` if the value is too.
 pub data Labelled {
   label: Label,
   value: Text,
   has_colon: Bool,
   has_gap: Bool,
   has_more_columns: Bool,
-  is_stacked: Bool = false,
 }
 
 const dots_and_spaces = ascii_set(". \t")
@@ -84,7 +77,7 @@ pub fn split_columns(cell: Str) -> List<Text> {
   cell.replace("\t", column_gap).split_text(column_gap).map(column => copy column.trim())
 }
 
-fn has_letter(text: Str) -> Bool { text.char_list().any(c => unicode.is_letter(c)) }
+pub fn has_letter(text: Str) -> Bool { text.char_list().any(c => unicode.is_letter(c)) }
 
 // Leaves off the first later column that begins with words and a colon, and all that follows it.
 pub fn before_labelled_column(text: Str) -> Str {
@@ -117,7 +110,7 @@ fn before_web_address(text: Str) -> Str {
 
 // The part of `rest` that's the field's value, with its columns. A date or a total has a form of
 // its own, but any words that follow a vendor or a number would pass for part of it.
-fn value_in(field: Field, rest: Str) -> Text {
+pub fn value_in(field: Field, rest: Str) -> Text {
   text = rest.trim().replace("\t", column_gap)
   match field {
     :date | :total => text
@@ -167,7 +160,7 @@ fn Labelled.may_be_meant(self) -> Bool {
 }
 
 // A name that links to a mail address is followed by that address in a mail's plain version.
-fn without_address(value: Str) -> Str {
+pub fn without_address(value: Str) -> Str {
   if value.replace("[mailto:", "<").cut('<') is (name, some(rest))
       and rest.has('@')
       and not name.is_empty() {
@@ -177,161 +170,28 @@ fn without_address(value: Str) -> Str {
   }
 }
 
-const sentence_marks = ascii_set(".!,")
+// How well a value fits its label. One that's `odd` may be the field, but isn't written like it.
+pub type Fit = clear | odd | not_a_field
 
-const sentence_openers: List<Text> = """
-  we we're we'll you you're your it it's this here here's below if please thank thanks see come have
-  """.words()
-  .map(word => copy word)
-
-// The name that follows a phrase ends where the next sentence begins. A point alone doesn't show
-// that, as in "St. John's".
-fn before_next_sentence(value: Str) -> Text {
-  words = value.words().list()
-  for at in 1..words.size {
-    if sentence_marks.has(words[at - 1][words[at - 1].size - 1])
-        and sentence_openers.has(words[at].lower_ascii().replace("’", "'")) {
-      return words[..at].join(" ").trim_end_chars(sentence_marks)
-    }
-  }
-
-  value.trim_suffix("!")
-}
-
-// This is below every label of a vendor.
-const last_vendor_rank = 4
-
-// "Store: 0421" is a branch and "Shop | Help" is a menu, unless nothing else names the vendor.
-fn Labelled.rank(self) -> Size {
-  is_branch = not @is_stacked and not has_letter(@value)
-  is_menu = @label.text is "shop" | "store" and not @has_colon
-  is_last_resort = @label.field is :vendor and (is_branch or is_menu)
-  if is_last_resort { last_vendor_rank } else { @label.rank }
-}
-
-fn Labelled.to_mention(self, is_doubtful: Bool) -> Mention {
+pub fn Labelled.fit(self) -> Fit {
   value = without_address(@value)
-  Mention {
-    field: @label.field,
-    rank: @rank(),
-    value: if @label.style is :phrase { before_next_sentence(value) } else { value },
-    is_doubtful,
-  }
-}
+  if receipt.normalize(value).is_empty() { return :not_a_field }
 
-fn Labelled.mention(self) -> Mention? {
-  if @is_stacked { return @to_mention(is_doubtful: true) }
-
-  value = without_address(@value)
-  if receipt.normalize(value).is_empty() { return none }
-
-  is_field = match @label.style {
+  is_clear = match @label.style {
     :phrase => true
     :label if @has_colon => true
     :label if @label.field is :vendor => @has_gap and not @has_more_columns
     :label | :bare_noun => has_form_of(@label.field, value)
   }
 
-  if is_field or @may_be_meant() { @to_mention(is_doubtful: not is_field) } else { none }
+  if is_clear { :clear } else if @may_be_meant() { :odd } else { :not_a_field }
 }
 
-pub fn gives_field(cell: Str) -> Bool { split_label(cell)?.mention() is not none }
+pub fn gives_field(cell: Str) -> Bool {
+  split_label(cell) is some(found) and found.fit() is not :not_a_field
+}
 
 // Whether a cell gives a field, or is a label whose value comes later.
-fn starts_field(cell: Str) -> Bool {
-  split_label(cell) is some(found) and (found.value.is_empty() or found.mention() is not none)
-}
-
-// Whether the cell below a label is its value, and not what follows a label that was left blank.
-// A date or a total that's wrongly taken can't be read, but any words would pass for the others.
-fn is_value_below(field: Field, below: Str) -> Bool {
-  written = value_in(field, below)
-  value = without_address(written)
-  not starts_field(below) and match field {
-    :date | :total => true
-    :vendor => not value.has(':')
-    :number => not value.has(':')
-      and (value.bytes.any(byte => byte.is_digit()) or value == value.upper_ascii())
-  }
-}
-
-// Whether a table's cell is just a vendor's label, which needs its value beside it.
-pub fn is_vendor_label(cell: Str) -> Bool {
-  not cell.has('\t')
-    and split_label(plain_text(cell)) is some(found)
-    and found.label.field is :vendor
-    and found.value.is_empty()
-}
-
-// Whether a table's cell begins a field, which would be missed in the middle of a line. A total is
-// found there, and a vendor's label with no colon is a heading or part of a menu.
-pub fn needs_own_line(cell: Str) -> Bool {
-  found = split_label(plain_text(cell)) else return false
-  match found.label.field {
-    :total => false
-    :vendor => found.has_colon or found.label.style is :phrase
-    :date | :number => true
-  }
-}
-
-// Whether `text` is an amount, however its sign is written.
-fn is_signed_amount(text: Str) -> Bool {
-  var unsigned = ""
-  for c in text.chars {
-    unsigned.push_char(if c is '+' | '-' | '\u{2212}' | '–' | '(' | ')' { ' ' } else { c })
-  }
-
-  has_form_of(:total, text) or has_form_of(:total, unsigned.trim())
-}
-
-// Whether a total is only the top of a column, as when Subtotal, Tax and Total are above their
-// three amounts. That's less likely if it's beside its label.
-fn tops_column(total: Str, next: Str, is_below_label: Bool) -> Bool {
-  if is_below_label { return is_signed_amount(next) }
-
-  (next.has('.') or next.has(','))
-    and money.amount_of(next) is some(cents)
-    and money.amount_of(total) != some(cents)
-}
-
-pub fn find_mentions(lines: [Line]) -> List<Mention> { mentions_in(cells_of(lines)) }
-
-// Returns the mentions in the order that they're written.
-pub fn mentions_in(cells: [Cell]) -> List<Mention> {
-  var mentions = List<Mention>()
-  for at, cell in cells {
-    var found = split_label(cell.line.text) else continue
-    is_below = found.value.is_empty()
-      and cells.get(at + 1) is some(below)
-      and if cell.line.ends_stack {
-        not starts_field(below.line.text)
-      } else {
-        is_value_below(found.label.field, below.line.text)
-      }
-
-    value_at = if is_below { at + 1 } else { at }
-    if is_below {
-      found.value = single_spaced(value_in(found.label.field, cells[value_at].line.text))
-      found.is_stacked = cell.line.ends_stack
-    }
-
-    var mention = found.mention() else continue
-    mention.position = at
-    if mention.field is :total {
-      // Below a table's last heading comes its first row, which often begins with a quantity.
-      may_be_quantity =
-        is_below and not found.has_colon and mention.value.bytes.all(byte => byte.is_digit())
-      if may_be_quantity
-          or cell.may_belong_to_item
-          or cells[value_at].line.has_tag_inside(mention.value.cut_text(" (").0)
-          or (cells.get(value_at + 1) is some(next)
-            and tops_column(mention.value, next.line.text, is_below)) {
-        mention.is_doubtful = true
-      }
-    }
-
-    mentions.push(mention)
-  }
-
-  mentions
+pub fn starts_field(cell: Str) -> Bool {
+  split_label(cell) is some(found) and (found.value.is_empty() or found.fit() is not :not_a_field)
 }

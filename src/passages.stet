@@ -2,8 +2,8 @@
 // forwarder's note, and the "Date:" of a forwarded header, out of the receipt below them.
 
 import unicode
-import ./labels
 import ./line { Line }
+import ./mentions { find_mentions }
 import ./place { Heading, Place }
 import ./receipt { Field }
 
@@ -58,9 +58,7 @@ fn header_field(text: Str) -> (Text, Text)? {
 
 // Whether a line between two fields can be the rest of a long value that was wrapped.
 fn may_be_wrapped(text: Text) -> Bool {
-  not text.is_empty()
-    and forward_marker(text) is none
-    and labels.find_mentions([Line(text)]).is_empty()
+  not text.is_empty() and forward_marker(text) is none and find_mentions([Line(text)]).is_empty()
 }
 
 // Counts the lines after the first that are the rest of a wrapped subject, whatever they say. They
@@ -147,7 +145,7 @@ fn cut_at_signatures(passage: Passage) -> List<Passage> {
   for at, line in passage.lines {
     if line.text != "--" { continue }
 
-    for mention in labels.find_mentions(passage.lines[checked..at]) { fields.add(mention.field) }
+    for mention in find_mentions(passage.lines[checked..at]) { fields.add(mention.field) }
     checked = at
     if fields.size == Field.all.size {
       pieces.push(Passage { place: passage.place, lines: copy passage.lines[start..at] })

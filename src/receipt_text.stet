@@ -4,8 +4,8 @@
 import time
 import ./cells { cells_of }
 import ./dates { DateOrder }
-import ./labels { Mention }
 import ./line { Line }
+import ./mentions { Mention, find_mentions, mentions_in }
 import ./money
 import ./receipt { Field, Receipt }
 import ./unknown_totals { UnknownTotal, unknown_totals_in }
@@ -283,7 +283,7 @@ fn conflict_across_cut(mentions: [Mention], total: money.Cents) -> Rejection? {
 
 // `lines` are from `Line.plain`.
 pub fn read_receipts(lines: [Line], order: DateOrder) -> List<Reading> {
-  spec given = labels.find_mentions(lines)
+  spec given = find_mentions(lines)
 
   // No field is made up or changed on its way into a receipt.
   claim every reading in result {
@@ -294,7 +294,7 @@ pub fn read_receipts(lines: [Line], order: DateOrder) -> List<Reading> {
   claim if given.any(mention => mention.field is :total) { not result.is_empty() }
 
   cells = cells_of(lines)
-  written = labels.mentions_in(cells)
+  written = mentions_in(cells)
   mentions = without_settled_doubts(written)
   if not looks_like_receipt(mentions) { return [] }
 
