@@ -8,6 +8,7 @@ import extra/mime
 import ./bookkeeping
 import ./duplicates { Group, Timing, comes_first, is_member, is_rising }
 import ./entered { Entered }
+import ./files_only
 import ./near_matches { NearMatch, are_alike, differ_only_in }
 import ./place { Heading, Place }
 import ./receipt { Receipt }
@@ -130,55 +131,35 @@ fn cut_short(message: mbox.Message, place: Place) -> List<Finding> {
 }
 
 spec fn read_receipts_in(findings: [Finding], submission: Frozen<Submission>) -> [Claim] {
-  findings.flat_map(finding => match finding.outcome {
-    :receipt(receipt) => [Claim { submission, place: finding.place, receipt, is_entered: false }]
-    :problem(_) | :only_files(_, _) => []
-  })
+  search.read_in(findings)
+    .map(((place, receipt)) => Claim { submission, place, receipt, is_entered: false })
 }
 
-// `findings` are some of `all` that a submission holds.
+// `findings` are some of those in a submission that was `searched`.
 spec fn receipts_in(
   findings: [Finding],
-  all: [Finding],
+  searched: [Finding],
   submission: Frozen<Submission>,
   rows: Entered,
 ) -> [Claim] {
   findings.flat_map(finding => match finding.outcome {
     :receipt(receipt) => [Claim { submission, place: finding.place, receipt, is_entered: false }]
-    :problem(_) => rows.due_for(finding, all)
+    :problem(_) => rows.due_for(finding, searched)
       .map(receipt => Claim { submission, place: finding.place, receipt, is_entered: true })
-    :only_files(_, _) => []
   })
-}
-
-proof fn uncovering_keeps_read_receipts(
-  before: [Finding],
-  after: [Finding],
-  submission: Frozen<Submission>,
-) {
-  require after.size == before.size and every at, finding in before {
-    after[at] == finding
-      or (finding.outcome is :only_files(_, _) and after[at].outcome is :problem(_))
-  }
-
-  claim read_receipts_in(after, submission) == read_receipts_in(before, submission)
-
-  if not before.is_empty() {
-    uncovering_keeps_read_receipts(before[..before.size - 1], after[..after.size - 1], submission)
-  }
 }
 
 proof fn rows_keep_read_receipts(
   findings: [Finding],
-  all: [Finding],
+  searched: [Finding],
   submission: Frozen<Submission>,
   rows: Entered,
 ) {
-  claim receipts_in(findings, all, submission, rows).filter(kept => not kept.is_entered)
+  claim receipts_in(findings, searched, submission, rows).filter(kept => not kept.is_entered)
     == read_receipts_in(findings, submission)
 
   if not findings.is_empty() {
-    rows_keep_read_receipts(findings[..findings.size - 1], all, submission, rows)
+    rows_keep_read_receipts(findings[..findings.size - 1], searched, submission, rows)
   }
 }
 
@@ -208,15 +189,15 @@ pub fn Audit.add(edit self, message: mbox.Message, settings: search.Settings, ro
   spec outermost = mime.Headers.parse(stripped)
   spec submitter = submitter_of(message, outermost)
   spec top = Place.submitted(submitter)
-  spec searched = search.search(stripped, top, settings) + cut_short(message, top)
-  spec found = searched.map(finding => rows.uncover(finding))
+  spec searched = search.search(stripped, top, settings)
+  spec found = files_only.add_items(searched, rows) + cut_short(message, top)
   spec credited = Frozen.of(Submission {
     number: old @message_count + 1,
     employee: submitter.sender,
     timing: timing_of(message, outermost),
   })
 
-  claim @claims == old @claims + receipts_in(found, found, credited, rows)
+  claim @claims == old @claims + receipts_in(found, searched.findings, credited, rows)
   claim @notices == old @notices + problems_in(found, credited, rows)
 
   // An older submission is counted, and what it has set aside isn't.
@@ -231,7 +212,8 @@ pub fn Audit.add(edit self, message: mbox.Message, settings: search.Settings, ro
 
   // Whatever the rows are, they don't remove or change a receipt that was read from the mail.
   claim @claims.filter(kept => not kept.is_entered)
-    == (old @claims).filter(kept => not kept.is_entered) + read_receipts_in(searched, credited)
+    == (old @claims).filter(kept => not kept.is_entered)
+      + read_receipts_in(searched.findings, credited)
 
   // A mail program's fields could also change where the parser ends a malformed header.
   bytes = bookkeeping.strip(message.bytes)
@@ -244,12 +226,12 @@ pub fn Audit.add(edit self, message: mbox.Message, settings: search.Settings, ro
   if not is_recent { @older_count += 1 }
 
   place = Place.submitted(heading)
-  findings = (search.search(bytes, place, settings) + cut_short(message, place)).map(
-    finding => rows.uncover(finding)
-  )
-  listed = rows.listed_for(findings)
+  in_mail = search.search(bytes, place, settings)
+  findings = files_only.add_items(in_mail, rows) + cut_short(message, place)
+  listed = rows.listed_for(findings, in_mail.findings)
   for at, finding in findings {
-    invariant @claims == old @claims + receipts_in(findings[..at], findings, submission, rows)
+    invariant @claims
+      == old @claims + receipts_in(findings[..at], in_mail.findings, submission, rows)
     invariant @notices == old @notices + problems_in(findings[..at], submission, rows)
     invariant @set_aside_count
       == old @set_aside_count
@@ -268,12 +250,10 @@ pub fn Audit.add(edit self, message: mbox.Message, settings: search.Settings, ro
           is_entered: true,
         }))
       }
-      :only_files(_, _) => {}
     }
   }
 
-  proof uncovering_keeps_read_receipts(searched, findings, submission)
-  proof rows_keep_read_receipts(findings, findings, submission, rows)
+  proof rows_keep_read_receipts(findings, in_mail.findings, submission, rows)
 }
 
 // Returns a group for each receipt that was claimed more than once.

@@ -30,19 +30,10 @@ pub fn Entered.answer_for(self, problem: Problem) -> read Answer? {
   @answers.get(try problem.code())
 }
 
-// A message whose files are all set aside becomes an item, as if it had no files.
-pub fn Entered.uncover(self, finding: Finding) -> Finding {
-  claim if finding.outcome is :only_files(file_codes, _)
-      and every own in file_codes { @answers.get(own) == some(:set_aside) } {
-    result.place == finding.place and result.outcome is :problem(:no_receipt(_))
-  } else {
-    result == finding
-  }
+pub fn Entered.sets_aside(self, item: Code) -> Bool {
+  claim result == (@answers.get(item) == some(:set_aside))
 
-  :only_files(file_codes, message) = finding.outcome else return finding
-  if not file_codes.all(own => @answers.get(own) is some(:set_aside)) { return finding }
-
-  Finding { place: finding.place, outcome: :problem(:no_receipt(code.of_message(message))) }
+  @answers.get(item) is some(:set_aside)
 }
 
 // The receipts that are entered for a finding. A passage takes its rows just once.
@@ -72,10 +63,11 @@ spec fn findings_of(text: OwnText, all: [Finding]) -> [Finding] {
   if text.start <= text.end <= all.size { all[text.start..text.end] } else { [] }
 }
 
-// The entered receipts that should be listed for a finding, which is one of `all` in a submission.
-pub spec fn Entered.due_for(self, finding: Finding, all: [Finding]) -> [Receipt] {
+// The entered receipts that should be listed for a finding in a submission that was `searched`.
+pub spec fn Entered.due_for(self, finding: Finding, searched: [Finding]) -> [Receipt] {
   text = finding.beside else return @receipts_for(finding)
-  @receipts_for(finding).filter(found => not @is_given(found.identity(), findings_of(text, all)))
+  @receipts_for(finding)
+    .filter(found => not @is_given(found.identity(), findings_of(text, searched)))
 }
 
 spec fn Entered.are_identities_in(self, given: Set<Identity>, findings: [Finding]) -> Bool {
@@ -92,7 +84,6 @@ fn Entered.identities_in(self, findings: [Finding]) -> Set<Identity> {
     match finding.outcome {
       :receipt(found) => identities.add(found.identity())
       :problem(_) => identities.extend(@receipts_for(finding).map(found => found.identity()))
-      :only_files(_, _) => {}
     }
   }
 
@@ -100,23 +91,24 @@ fn Entered.identities_in(self, findings: [Finding]) -> Set<Identity> {
 }
 
 // Returns the entered receipts to list in place of each of a submission's findings. A file's
-// receipt is left out if the text that it's beside gives it too, since shops often send both.
-pub fn Entered.listed_for(self, findings: [Finding]) -> List<List<Receipt>> {
+// receipt is left out if the text that it's beside gives it too, since shops often send both. That
+// text is looked up in what was `searched`.
+pub fn Entered.listed_for(self, findings: [Finding], searched: [Finding]) -> List<List<Receipt>> {
   claim result.size == findings.size
-  claim every at, finding in findings { result[at] == @due_for(finding, findings) }
+  claim every at, finding in findings { result[at] == @due_for(finding, searched) }
 
   // Each text is gone through just once, since a message may have many files.
   var listed = List<List<Receipt>>(), texts = Map<OwnText, Set<Identity>>()
   for at, finding in findings {
     invariant listed.size == at
-    invariant every done in 0..at { listed[done] == @due_for(findings[done], findings) }
-    invariant every text, given in texts { @are_identities_in(given, findings_of(text, findings)) }
+    invariant every done in 0..at { listed[done] == @due_for(findings[done], searched) }
+    invariant every text, given in texts { @are_identities_in(given, findings_of(text, searched)) }
 
     receipts = @receipts_for(finding)
     if finding.beside is some(text) and not receipts.is_empty() {
-      if not texts.has(text) { texts[text] = @identities_in(findings[text.start..text.end]) }
+      if not texts.has(text) { texts[text] = @identities_in(searched[text.start..text.end]) }
       given = texts[text]
-      spec own = findings_of(text, findings)
+      spec own = findings_of(text, searched)
       var kept = List<Receipt>()
       for index, found in receipts {
         invariant kept == receipts[..index].filter(done => not @is_given(done.identity(), own))

@@ -1,11 +1,7 @@
-// Tests a message whose only findings are files that are set aside.
-
 import server/scenarios { CommandResult }
 import ./audit { Audit, audit_of, stored }
 import ./drawn_entries
-import ./entered
 import ./main { run_entered, with_tool }
-import ./place { Place }
 import ./sample_mail {
   attached, cab, entered_file, feb, jan, lunch, mail, multipart, note, pdf, submission, terms,
   terms_row, text_part, with_boundary,

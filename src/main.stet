@@ -44,8 +44,8 @@ table Exit         | code: u8 {
 fn is_only_folder_data(message: mbox.Message, settings: search.Settings) -> Bool {
   place = Place.submitted(Heading { sender: "", subject: "" })
   message.is_folder_data()
-    and search.search(bookkeeping.strip(message.bytes), place, settings)
-      .all(finding => finding.outcome is :problem(:no_receipt(_)) | :only_files(_, _))
+    and search.search(bookkeeping.strip(message.bytes), place, settings).findings
+      .all(finding => finding.outcome is :problem(:no_receipt(_)))
 }
 
 fn read_mailbox(path: Path?, settings: search.Settings, rows: Entered, since: time.Date?) -> Audit {

@@ -4,6 +4,7 @@ import system
 import extra/mime { Part }
 import ./code { Code }
 import ./dates { DateOrder }
+import ./files_only
 import ./flowed
 import ./html_text
 import ./line { lines_of }
@@ -37,13 +38,7 @@ pub fn Problem.code(self) -> read Code? {
 // Whether it's a rejected receipt whose passage has another one above it.
 pub fn Problem.continues_passage(self) -> Bool { self is :rejected(_, _, false) }
 
-// `only_files` is a message whose findings are all items in its files. It has no receipt if rows
-// set those aside, but the search isn't given the rows, so that they can't change what it reads.
-// The message's code is seldom needed, and is slow to work out, so its bytes are kept instead.
-pub type Outcome =
-  | receipt(Receipt)
-  | problem(Problem)
-  | only_files(file_codes: List<Code>, message: Frozen<List<u8>>)
+pub type Outcome = receipt(Receipt) | problem(Problem)
 
 // Where a message's own findings, from its text and inline forwards, are among its submission's.
 pub data OwnText { start: Size, end: Size }
@@ -56,9 +51,12 @@ pub fn Finding.code(self) -> Code? {
   problem.code()
 }
 
-// Whether each is a receipt or a problem.
-spec fn are_reportable(findings: [Finding]) -> Bool {
-  every finding in findings { finding.outcome is not :only_files(_, _) }
+// The receipts that were read from the mail, and their places.
+pub spec fn read_in(findings: [Finding]) -> [(Place, Receipt)] {
+  findings.flat_map(finding => match finding.outcome {
+    :receipt(receipt) => [(finding.place, receipt)]
+    :problem(_) => []
+  })
 }
 
 // The parser keeps its own limit on depth. It only says how much of a chain is parsed in one go.
@@ -211,8 +209,6 @@ fn read_passage(passage: passages.Passage, order: DateOrder) -> List<Finding> {
 }
 
 fn read_text(part: Part, place: Place, order: DateOrder) -> List<Finding> {
-  claim are_reportable(result)
-
   var findings = List<Finding>()
   _ = part.decoded_body_strict() catch e { findings.push(problem_at(place, :damaged(e.message))) }
   text = part.text_lossy()
@@ -246,8 +242,6 @@ fn Version.usefulness(self) -> (Int, Int, Bool) {
 // The versions of a text are one claim, so only the best of them counts, or the last of equals. A
 // part with a file name is left to be read as an attachment.
 fn read_best_version(part: Part, attached: Spans, place: Place, order: DateOrder) -> Version {
-  claim are_reportable(result.findings)
-
   var best = Version {}
   if not part.is_multipart {
     for text in part.body_parts("text/plain") {
@@ -275,14 +269,12 @@ fn read_best_version(part: Part, attached: Spans, place: Place, order: DateOrder
 }
 
 fn read_body(message: Part, place: Place, order: DateOrder) -> List<Finding> {
-  claim are_reportable(result)
-
   attached = Set.of(message.attachments().map(part => (part.body_start, part.end)))
   with_garbling_reported(read_best_version(message, attached, place, order).findings)
 }
 
 fn read_file(part: Part, place: Place, order: DateOrder) -> List<Finding> {
-  claim not result.is_empty() and are_reportable(result)
+  claim not result.is_empty()
 
   content_type = part.headers.content_type()
   if content_type is not ("text/plain" | "text/html") {
@@ -345,14 +337,20 @@ spec fn place_of(part: Part, number: Size, outer: Place) -> Place {
   outer.then(:attached(number, heading_of(headers)))
 }
 
-type Search { settings: Settings, findings: List<Finding> = [] }
+// What a submission holds. A message's own findings come before its attachments'.
+pub data Found { findings: List<Finding>, files_only: files_only.Messages }
+
+type Search {
+  settings: Settings,
+  findings: List<Finding> = [],
+  files_only: files_only.Messages = Map(),
+}
 
 // Whether it has found something since `before`, and has lost nothing.
 spec fn Search.has_added_to(self, before: Search) -> Bool {
   @settings == before.settings
     and before.findings.is_prefix_of(@findings)
     and @findings.size > before.findings.size
-    and @findings[before.findings.size].outcome is not :only_files(_, _)
 }
 
 fn Search.report(edit self, place: Place, take problem: Problem) {
@@ -431,7 +429,7 @@ fn Search.visit(edit self, message: Part, bytes: [u8], place: Place, depth: Dept
     @report(place, :no_receipt(code.of_message(own_bytes)))
   } else if in_files.all(finding => finding.code() is not none) {
     file_codes = in_files.filter_map(finding => finding.code())
-    @findings.push(Finding { place, outcome: :only_files(file_codes, Frozen.of(copy own_bytes)) })
+    @files_only[@findings.size - 1] = files_only.Message { place, file_codes, bytes: own_bytes }
   }
 }
 
@@ -462,19 +460,19 @@ fn Search.visit_attached(edit self, part: Part, number: Size, outer: Place, oute
   @parse_and_visit(decoded, place, outer_depth + 1)
 }
 
-// Returns the receipts and problems in a submission. A message's own come before its attachments'.
-pub fn search(bytes: [u8], place: Place, settings: Settings) -> List<Finding> {
+// Returns the receipts and problems in a submission, and notes each message that has only files.
+pub fn search(bytes: [u8], place: Place, settings: Settings) -> Found {
   // Every attached message is searched, down to the limit, and one that's deeper is reported.
   claim every finding: Finding {
     if is_owed(finding, mime.parse(bytes, parser_limits).0, place, 0, settings) {
-      result.has(finding)
+      result.findings.has(finding)
     }
   }
 
   // No submission is passed over in silence.
-  claim not result.is_empty() and result[0].outcome is not :only_files(_, _)
+  claim not result.findings.is_empty()
 
   var state = Search { settings }
   state.parse_and_visit(bytes, place, 0)
-  state.findings
+  Found { findings: take state.findings, files_only: take state.files_only }
 }

@@ -6,11 +6,9 @@ import ./sample_mail {
   receipt_body, shop_mail, submission, text_part, with_parts,
 }
 
-// What's found in a submission if no row sets a file aside.
 pub fn findings_in(message: Str, max_depth: Depth) -> List<Finding> {
   top = Place.submitted(Heading { sender: "", subject: "" })
-  search(message, top, Settings { max_depth, date_order: :month_first })
-    .filter(finding => finding.outcome is not :only_files(_, _))
+  search(message, top, Settings { max_depth, date_order: :month_first }).findings
 }
 
 // Each finding, as the attachment numbers that lead to it and what was there.
@@ -30,7 +28,6 @@ fn outline(message: Str, max_depth: Depth = 100) -> List<Text> {
       :problem(:no_receipt(_)) => "no receipt"
       :problem(:unread_file(content_type, _)) => content_type
       :problem(:damaged(_)) => "damaged"
-      :only_files(_, _) => panic("those are left out")
     }
   })
 }
@@ -253,10 +250,8 @@ test "every message in a tree is searched or reported" (tree: Tree) {
 }
 
 test "however a receipt is laid out and forwarded, it keeps its identity" (drawn: Drawn) {
-  top = Place.submitted(Heading { sender: "", subject: "" })
-  settings = Settings { max_depth: 3, date_order: :month_first }
   var found_at = List<(receipt.Identity, Int)>()
-  for finding in search(mail("ann@x", "Claim", drawn.part()), top, settings) {
+  for finding in findings_in(mail("ann@x", "Claim", drawn.part()), 3) {
     if finding.outcome is :receipt(found) {
       found_at.push((found.identity(), finding.place.steps().size - 1))
     } else {
