@@ -9,16 +9,18 @@ import ./bookkeeping
 import ./duplicates { Group, Timing, comes_first, is_member, is_rising }
 import ./entered { Entered }
 import ./files_only
+import ./finding { Finding, Problem, read_in }
+import ./messages { heading_of }
 import ./near_matches { NearMatch, are_alike, differ_only_in }
 import ./place { Heading, Place }
 import ./receipt { Receipt }
-import ./search { Finding }
+import ./search
 
 // One message in the claims mailbox. `number` counts from 1.
 pub data Submission { number: Size, employee: Text, timing: Timing }
 
 pub data Claim { submission: Frozen<Submission>, place: Place, receipt: Receipt, is_entered: Bool }
-pub data Notice { submission: Frozen<Submission>, place: Place, problem: search.Problem }
+pub data Notice { submission: Frozen<Submission>, place: Place, problem: Problem }
 
 // Both lists are in the mailbox's order. They include what older submissions hold, since that
 // decides the rows' numbers, and a recent claim may repeat it.
@@ -117,7 +119,7 @@ fn redirector_of(headers: mime.Headers) -> Text? {
 
 // Who submitted `message`, going only by its outermost header and its separator line.
 fn submitter_of(message: mbox.Message, headers: mime.Headers) -> Heading {
-  heading = search.heading_of(headers)
+  heading = heading_of(headers)
   if redirector_of(headers) is some(sender) { return Heading { ..heading, sender } }
   if heading.sender.is_empty() { Heading { ..heading, sender: message.sender } } else { heading }
 }
@@ -131,7 +133,7 @@ fn cut_short(message: mbox.Message, place: Place) -> List<Finding> {
 }
 
 spec fn read_receipts_in(findings: [Finding], submission: Frozen<Submission>) -> [Claim] {
-  search.read_in(findings)
+  read_in(findings)
     .map(((place, receipt)) => Claim { submission, place, receipt, is_entered: false })
 }
 

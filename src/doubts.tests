@@ -1,7 +1,7 @@
 import server/scenarios { CommandResult, run_command }
+import ./contents { paid_receipt, readings_in }
 import ./main { with_tool }
 import ./sample_mail { Slip, html_part, jan, mail, multipart, order, shop_mail, submission }
-import ./search { paid_receipt, readings_in }
 
 test "a doubtful total is explained" with scenarios {
   with_tool(() => {

@@ -6,10 +6,10 @@ import system
 import unicode
 import ./code { Code }
 import ./dates { DateOrder }
+import ./finding { Finding, OwnText, Problem }
 import ./line { plain_text, single_spaced }
 import ./receipt { Field, Identity, Receipt }
 import ./receipt_text { Rejection }
-import ./search { Finding, OwnText, Problem }
 
 // What the rows for one code say. The receipts are in the file's order.
 pub type Answer = set_aside | receipts(Receipts)

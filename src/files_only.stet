@@ -4,8 +4,9 @@
 
 import ./code { Code }
 import ./entered { Entered }
+import ./finding { Finding, read_in }
 import ./place { Place }
-import ./search { Finding, Found, read_in }
+import ./search { Found }
 
 // A message whose findings are all items in its files. Its own code is seldom needed, and is slow
 // to work out, so its bytes are kept instead.

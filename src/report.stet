@@ -7,12 +7,12 @@ import ./audit { Audit, Claim, Submission }
 import ./code { Code }
 import ./duplicates { Group }
 import ./entered
+import ./finding { Problem }
 import ./money
 import ./near_matches { NearMatch }
 import ./place { Heading, Place, Step }
 import ./receipt_text { Rejection }
 import ./recent { Recent }
-import ./search { Problem }
 
 // One long value would otherwise widen every row of the table.
 const max_cell_width = 100
