@@ -1,23 +1,15 @@
 // Collects what each submission holds, and groups the receipts that were claimed more than once.
 
 import time
-import unicode
-import zone
-import extra/mbox
-import extra/mime
-import ./bookkeeping
-import ./duplicates { Group, Timing, comes_first, is_member, is_rising }
+import ./duplicates { Group, comes_first, is_member, is_rising }
 import ./entered { Entered }
 import ./files_only
 import ./finding { Finding, Problem, read_in }
-import ./messages { heading_of }
 import ./near_matches { NearMatch, are_alike, differ_only_in }
-import ./place { Heading, Place }
+import ./place { Place }
 import ./receipt { Receipt }
 import ./search
-
-// One message in the claims mailbox. `number` counts from 1.
-pub data Submission { number: Size, employee: Text, timing: Timing }
+import ./submissions { Opened, Submission }
 
 pub data Claim { submission: Frozen<Submission>, place: Place, receipt: Receipt, is_entered: Bool }
 pub data Notice { submission: Frozen<Submission>, place: Place, problem: Problem }
@@ -35,106 +27,77 @@ pub type Audit {
 
 pub fn Audit.new(since: time.Date? = none) -> Audit { Audit { since } }
 
-// An undated submission is recent, and so is every one if there's no `since`.
-pub fn Submission.is_recent(self, since: time.Date?) -> Bool {
-  // It's older exactly when it arrived on an earlier day, in UTC.
-  claim result
-    != (since is some(first)
-      and @timing.arrived is some(at)
-      and at.micros().floor_div(24h.micros()) < first.day_number())
-
-  date = since else return true
-  arrived = @timing.arrived else return true
-  arrived >= date.start_of_day()
-}
-
 pub fn Audit.is_recent_row(self, at: Size) -> Bool { @claims[at].submission.is_recent(@since) }
 
-const digits = ascii_set("0123456789")
+// Searches the mailbox's next message, and keeps what it holds.
+pub fn Audit.add(edit self, message: Opened, settings: search.Settings, rows: Entered) {
+  claim @message_count == old @message_count + 1
 
-// Turns 10:00:00.923 into 10:00:00.
-fn without_fractions(text: Str) -> Text {
-  var kept = "", start = 0
-  for at in 6..text.size {
-    if text[at] == '.' and text[at - 3] == ':' and text[at - 6] == ':' {
-      kept.add(text[start..at])
-      start = text.skip(at + 1, digits)
+  // Every receipt and problem is kept, once, unless a row takes its place. Nothing is made up or
+  // lost. It's credited to the message's employee, and at the message's time.
+  spec searched = search.search(message.stripped, message.place, settings)
+  spec due = files_only.add_items(searched, rows) + message.damage
+  spec credited = Frozen.of(Submission {
+    number: old @message_count + 1,
+    employee: message.employee,
+    timing: message.timing,
+  })
+
+  claim @claims == old @claims + receipts_in(due, searched.findings, credited, rows)
+  claim @notices == old @notices + problems_in(due, credited, rows)
+
+  // An older submission is counted, and what it has set aside isn't.
+  claim @since == old @since
+  claim if credited.is_recent(@since) {
+    @older_count == old @older_count
+      and @set_aside_count
+        == old @set_aside_count + due.count(finding => is_set_aside(finding, rows))
+  } else {
+    @older_count == old @older_count + 1 and @set_aside_count == old @set_aside_count
+  }
+
+  // Whatever the rows are, they don't remove or change a receipt that was read from the mail.
+  claim @claims.filter(kept => not kept.is_entered)
+    == (old @claims).filter(kept => not kept.is_entered)
+      + read_receipts_in(searched.findings, credited)
+
+  @message_count += 1
+  submission = Frozen.of(Submission {
+    number: @message_count,
+    employee: message.employee,
+    timing: message.timing,
+  })
+
+  is_recent = submission.is_recent(@since)
+  if not is_recent { @older_count += 1 }
+
+  found = search.search(message.stripped, message.place, settings)
+  findings = files_only.add_items(found, rows) + message.damage
+  listed = rows.listed_for(findings, found.findings)
+  for at, finding in findings {
+    invariant @claims == old @claims + receipts_in(findings[..at], found.findings, submission, rows)
+    invariant @notices == old @notices + problems_in(findings[..at], submission, rows)
+    invariant @set_aside_count
+      == old @set_aside_count
+        + if is_recent { findings[..at].count(done => is_set_aside(done, rows)) } else { 0 }
+
+    match finding.outcome {
+      :receipt(receipt) =>
+        @claims.push(Claim { submission, place: finding.place, receipt, is_entered: false })
+      :problem(problem) => match rows.answer_for(problem) {
+        none => @notices.push(Notice { submission, place: finding.place, problem })
+        some(:set_aside) => if is_recent { @set_aside_count += 1 }
+        some(:receipts(_)) => @claims.append(listed[at].map(receipt => Claim {
+          submission,
+          place: finding.place,
+          receipt,
+          is_entered: true,
+        }))
+      }
     }
   }
 
-  kept + text[start..]
-}
-
-// A date that has no known zone is taken as UTC.
-fn parse_moment(text: Str) -> Moment? {
-  parsed = try zone.parse_email_date(without_fractions(text.trim()))
-  local = parsed.local_time()
-  parsed.moment() else local.date.at(local.time)
-}
-
-// The date follows the last semicolon that's outside a comment. The search starts from the end,
-// because the sender chooses some of the words before it.
-fn received_date(field: Str) -> Str? {
-  var depth = 0
-  for at, byte in reverse field.bytes {
-    if byte == ';' and depth == 0 { return field[at + 1..] }
-    if byte is not ('(' | ')') { continue }
-
-    is_escaped = (at - field[..at].trim_end_chars("\\").size) % 2 == 1
-    if not is_escaped {
-      depth = if byte == ')' { depth + 1 } else { max(depth - 1, 0) }
-    }
-  }
-
-  // A bracket that closes nothing doesn't make a comment.
-  field.cut_last(';').1
-}
-
-// The top Received field is the claims server's own, so unlike the Date it can't be backdated.
-fn timing_of(message: mbox.Message, headers: mime.Headers) -> Timing {
-  received = parse_moment(received_date(headers.get_text("received") else "") else "")
-  sent = parse_moment(headers.get_text("date") else "")
-
-  // Programs write the start of 1970 on the separator line when they don't know the time.
-  stored = if message.received_at == Moment.epoch() { none } else { message.received_at }
-  Timing { arrived: received else stored else sent, sent }
-}
-
-fn addresses_in(headers: mime.Headers, name: Str) -> List<Text> {
-  mailboxes = mime.parse_mailboxes_lossy(headers.get(name) else [])
-  mailboxes.map(mailbox => mailbox.address).filter(address => not address.is_empty())
-}
-
-// Who redirected a mail. Some servers put the claims address in Resent-From, so that only counts if
-// the mail was resent to another address.
-fn redirector_of(headers: mime.Headers) -> Text? {
-  senders = addresses_in(headers, "resent-from")
-  if senders.is_empty() { return none }
-
-  own = Set.of(senders.map(address => unicode.lower(address)))
-  goes_elsewhere =
-    addresses_in(headers, "resent-to").any(address => not own.has(unicode.lower(address)))
-  if goes_elsewhere { senders.join(", ") } else { none }
-}
-
-// Who submitted `message`, going only by its outermost header and its separator line.
-fn submitter_of(message: mbox.Message, headers: mime.Headers) -> Heading {
-  heading = heading_of(headers)
-  if redirector_of(headers) is some(sender) { return Heading { ..heading, sender } }
-  if heading.sender.is_empty() { Heading { ..heading, sender: message.sender } } else { heading }
-}
-
-// Only a mailbox that was cut short, or is still being written, has a message that ends in
-// mid-line.
-fn cut_short(message: mbox.Message, place: Place) -> List<Finding> {
-  if message.bytes.is_empty() or message.bytes.ends_with("\n") { return [] }
-
-  [Finding { place, outcome: :problem(:damaged("the mailbox ends in the middle of a line")) }]
-}
-
-spec fn read_receipts_in(findings: [Finding], submission: Frozen<Submission>) -> [Claim] {
-  read_in(findings)
-    .map(((place, receipt)) => Claim { submission, place, receipt, is_entered: false })
+  proof rows_keep_read_receipts(findings, found.findings, submission, rows)
 }
 
 // `findings` are some of those in a submission that was `searched`.
@@ -149,6 +112,11 @@ spec fn receipts_in(
     :problem(_) => rows.due_for(finding, searched)
       .map(receipt => Claim { submission, place: finding.place, receipt, is_entered: true })
   })
+}
+
+spec fn read_receipts_in(findings: [Finding], submission: Frozen<Submission>) -> [Claim] {
+  read_in(findings)
+    .map(((place, receipt)) => Claim { submission, place, receipt, is_entered: false })
 }
 
 proof fn rows_keep_read_receipts(
@@ -180,82 +148,6 @@ spec fn problems_in(
 
 spec fn is_set_aside(finding: Finding, rows: Entered) -> Bool {
   finding.outcome is :problem(problem) and rows.answer_for(problem) is some(:set_aside)
-}
-
-pub fn Audit.add(edit self, message: mbox.Message, settings: search.Settings, rows: Entered) {
-  claim @message_count == old @message_count + 1
-
-  // Every receipt and problem is kept, once, unless a row takes its place. Nothing is made up or
-  // lost. It's credited to the sender in the outermost header, and at that header's time.
-  spec stripped = bookkeeping.strip(message.bytes)
-  spec outermost = mime.Headers.parse(stripped)
-  spec submitter = submitter_of(message, outermost)
-  spec top = Place.submitted(submitter)
-  spec searched = search.search(stripped, top, settings)
-  spec found = files_only.add_items(searched, rows) + cut_short(message, top)
-  spec credited = Frozen.of(Submission {
-    number: old @message_count + 1,
-    employee: submitter.sender,
-    timing: timing_of(message, outermost),
-  })
-
-  claim @claims == old @claims + receipts_in(found, searched.findings, credited, rows)
-  claim @notices == old @notices + problems_in(found, credited, rows)
-
-  // An older submission is counted, and what it has set aside isn't.
-  claim @since == old @since
-  claim if credited.is_recent(@since) {
-    @older_count == old @older_count
-      and @set_aside_count
-        == old @set_aside_count + found.count(finding => is_set_aside(finding, rows))
-  } else {
-    @older_count == old @older_count + 1 and @set_aside_count == old @set_aside_count
-  }
-
-  // Whatever the rows are, they don't remove or change a receipt that was read from the mail.
-  claim @claims.filter(kept => not kept.is_entered)
-    == (old @claims).filter(kept => not kept.is_entered)
-      + read_receipts_in(searched.findings, credited)
-
-  // A mail program's fields could also change where the parser ends a malformed header.
-  bytes = bookkeeping.strip(message.bytes)
-  headers = mime.Headers.parse(bytes)
-  heading = submitter_of(message, headers)
-  @message_count += 1
-  timing = timing_of(message, headers)
-  submission = Frozen.of(Submission { number: @message_count, employee: heading.sender, timing })
-  is_recent = submission.is_recent(@since)
-  if not is_recent { @older_count += 1 }
-
-  place = Place.submitted(heading)
-  in_mail = search.search(bytes, place, settings)
-  findings = files_only.add_items(in_mail, rows) + cut_short(message, place)
-  listed = rows.listed_for(findings, in_mail.findings)
-  for at, finding in findings {
-    invariant @claims
-      == old @claims + receipts_in(findings[..at], in_mail.findings, submission, rows)
-    invariant @notices == old @notices + problems_in(findings[..at], submission, rows)
-    invariant @set_aside_count
-      == old @set_aside_count
-        + if is_recent { findings[..at].count(done => is_set_aside(done, rows)) } else { 0 }
-
-    match finding.outcome {
-      :receipt(receipt) =>
-        @claims.push(Claim { submission, place: finding.place, receipt, is_entered: false })
-      :problem(problem) => match rows.answer_for(problem) {
-        none => @notices.push(Notice { submission, place: finding.place, problem })
-        some(:set_aside) => if is_recent { @set_aside_count += 1 }
-        some(:receipts(_)) => @claims.append(listed[at].map(receipt => Claim {
-          submission,
-          place: finding.place,
-          receipt,
-          is_entered: true,
-        }))
-      }
-    }
-  }
-
-  proof rows_keep_read_receipts(findings, in_mail.findings, submission, rows)
 }
 
 // Returns a group for each receipt that was claimed more than once.

@@ -18,5 +18,7 @@ pub fn of_bytes(bytes: [u8]) -> Code { "x{codec.hex(sha256.sha256(bytes))[..digi
 // `lines` have no quoting.
 pub fn of_passage(lines: [Text]) -> Code { of_bytes(single_spaced(lines.join(" "))) }
 
-// `bytes` have no separator line.
+// `bytes` have no separator line. This is the only time that an attached message is stripped. A
+// submission has been stripped already, but that can uncover more fields in a malformed header, so
+// not stripping it again would change some codes.
 pub fn of_message(bytes: [u8]) -> Code { of_bytes(bookkeeping.strip(bytes).trim_end()) }

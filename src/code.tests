@@ -82,6 +82,13 @@ test "an attached message's code leaves out its mail program's fields too" (firs
   expect codes_in(with_parts([part])) == [of_bytes(message)]
 }
 
+test "a submission's code leaves out a field that stripping its header uncovers" with scenarios {
+  with_tool(() => {
+    ran = run_command("-", input: submission("Status: RO\n\u{feff}Status: O\n\nHi\n"))
+    expect read_back(ran.stdout).tags() == ["[{of_bytes("\u{feff}\nHi")}]"]
+  })
+}
+
 test "a file's code keeps such fields" {
   expect codes_in(base64_part("text/plain; name=a.txt", "Status: RO\n\nHi"))
     == [of_bytes("Status: RO\n\nHi")]

@@ -6,14 +6,13 @@ import system
 import time
 import extra/mbox
 import ./audit { Audit }
-import ./bookkeeping
 import ./duplicates { is_member }
 import ./entered { Entered }
 import ./near_matches { are_alike }
-import ./place { Heading, Place }
 import ./recent { Recent }
 import ./report
 import ./search
+import ./submissions { Opened }
 
 // Lists the receipts in an mbox file of expense claims, and flags any that were claimed twice.
 // Exits with 0 if all is well, 1 if there are duplicates, 2 on an error, and 3 if there are no
@@ -40,12 +39,9 @@ table Exit         | code: u8 {
   needs_checking   | 3
 }
 
-// A sender can write the fields that mark a folder's own data, so it also has to hold nothing.
-fn is_only_folder_data(message: mbox.Message, settings: search.Settings) -> Bool {
-  place = Place.submitted(Heading { sender: "", subject: "" })
-  message.is_folder_data()
-    and search.search(bookkeeping.strip(message.bytes), place, settings).findings
-      .all(finding => finding.outcome is :problem(:no_receipt(_)))
+fn holds_nothing(message: Opened, settings: search.Settings) -> Bool {
+  found = search.search(message.stripped, message.place, settings)
+  found.findings.all(finding => finding.outcome is :problem(:no_receipt(_)))
 }
 
 fn read_mailbox(path: Path?, settings: search.Settings, rows: Entered, since: time.Date?) -> Audit {
@@ -57,10 +53,12 @@ fn read_mailbox(path: Path?, settings: search.Settings, rows: Entered, since: ti
 
   var is_first = true
   while reader.next(() => input.next()) is some(message) {
-    // The folder's own data comes first. A later message that looks like it is still a claim.
-    if not (is_first and is_only_folder_data(message, settings)) {
-      result.add(message, settings, rows)
-    }
+    opened = submissions.open(message)
+
+    // The folder's own data comes first. A sender can write the fields that mark it, so it also has
+    // to hold nothing, and a later message that looks like it is still a claim.
+    is_folder_data = is_first and message.is_folder_data() and holds_nothing(opened, settings)
+    if not is_folder_data { result.add(opened, settings, rows) }
 
     is_first = false
   }

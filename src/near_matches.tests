@@ -1,13 +1,12 @@
 import extra/mbox
 import server/scenarios { CommandResult, run_command }
-import ./audit { Audit, stored }
+import ./audit { Audit, audit_of, stored }
 import ./code
 import ./entered
 import ./main { with_tool }
 import ./sample_mail {
   Slip, cab, entered_file, feb, jan, lunch, mail, pdf, receipt_body, submission, text_part,
 }
-import ./search
 
 type Few = Int where 0 <= it <= 2
 data Row { vendor: Few, day: Few, total: Few, is_other_number: Bool, is_flagged: Bool }
@@ -128,13 +127,7 @@ fn audit_of_numbered(drawn: [Numbered]) -> Audit {
     messages.push(stored(part, Moment.epoch() + day + 1m * (at + 1)))
   }
 
-  rows = entered.parse(file, :month_first)
-  var audit = Audit.new(time.Date.of(1970, 1, 2))
-  for message in messages {
-    audit.add(message, search.Settings { max_depth: 0, date_order: :month_first }, rows)
-  }
-
-  audit
+  audit_of(messages, entered.parse(file, :month_first), since: time.Date.of(1970, 1, 2))
 }
 
 test "numbers are alike just when one is the other's first words" (drawn: NumberedClaims) {

@@ -3,7 +3,7 @@
 import printf
 import unicode
 import zone
-import ./audit { Audit, Claim, Submission }
+import ./audit { Audit, Claim }
 import ./code { Code }
 import ./duplicates { Group }
 import ./entered
@@ -13,6 +13,7 @@ import ./near_matches { NearMatch }
 import ./place { Heading, Place, Step }
 import ./receipt_text { Rejection }
 import ./recent { Recent }
+import ./submissions { Submission }
 
 // One long value would otherwise widen every row of the table.
 const max_cell_width = 100
