@@ -69,7 +69,7 @@ fn read_mailbox(path: Path?, settings: search.Settings, rows: Entered, since: ti
 fn exit_for(shown: Recent) -> Exit {
   claim (result is :found_duplicates) == not shown.groups.is_empty()
   claim (result is :all_clear)
-    == (shown.groups.is_empty() and shown.notice_count == 0 and shown.near.is_empty())
+    == (shown.groups.is_empty() and shown.notices.is_empty() and shown.near.is_empty())
 
   if not shown.groups.is_empty() { return :found_duplicates }
   if shown.to_check_count() == 0 { :all_clear } else { :needs_checking }

@@ -4,15 +4,13 @@ import printf
 import unicode
 import zone
 import ./audit { Audit, Claim }
-import ./code { Code }
-import ./duplicates { Group }
 import ./entered
 import ./finding { Problem }
 import ./money
 import ./near_matches { NearMatch }
 import ./place { Heading, Place, Step }
 import ./receipt_text { Rejection }
-import ./recent { Recent }
+import ./recent { Recent, RecentGroup }
 import ./submissions { Submission }
 
 // One long value would otherwise widen every row of the table.
@@ -90,7 +88,7 @@ fn receipt_table(claims: [Claim], shown: Recent) -> Text {
   var rows: List<List<Text>> = [
     ["#", "Message", "Employee", "Vendor", "Date", "Total", "Number", "Flag"],
   ]
-  for at in shown.rows {
+  for at in shown.claims {
     found = claims[at]
     cells: List<Text> = [
       "{at + 1}",
@@ -110,11 +108,11 @@ fn receipt_table(claims: [Claim], shown: Recent) -> Text {
   unicode.format_table(rows, [:right, :right, :left, :left, :left, :right])
 }
 
-fn group_title(claims: [Claim], group: Group) -> Text {
+fn group_title(claims: [Claim], group: RecentGroup) -> Text {
   receipt = claims[group.original].receipt
   fields =
     "{receipt.vendor}, {receipt.date}, {money.format(receipt.total)}, number {receipt.number}"
-  safe_line("Claimed {group.duplicates.size + 1} times: {fields}")
+  safe_line("Claimed {group.copy_count} times: {fields}")
 }
 
 fn copy_text(claims: [Claim], at: Size, role: Str) -> Text {
@@ -125,35 +123,22 @@ fn near_match_text(near: NearMatch) -> Text {
   "#{near.at + 1} is like #{near.like + 1}, but for its {near.difference.title}"
 }
 
+fn notice_text(problem: Problem, same_as: Size?) -> Text {
+  var text = problem_text(problem)
+  if problem.code() is some(item_code) { text.add(" [{item_code}]") }
+  if same_as is some(number) { text.add(" same as in message {number}") }
+  text
+}
+
 fn hand_entry(submission: Submission, place: Place, reason: Str) -> Text {
   safe_line("  {submission_text(submission)}: {reason}") + chain_text(place)
 }
 
-// An older entry isn't written, but a recent one still says if it's the same.
-fn write_notices<E>(result: Audit, add: fn([u8]) fails E) {
-  var first_messages = Map<Code, Size>(), same_as: Size? = none
-  for notice in result.notices {
-    var reason = problem_text(notice.problem)
-    if notice.problem.code() is some(item_code) {
-      // One passage's rejected receipts aren't repeats of each other.
-      if not notice.problem.continues_passage() { same_as = first_messages.get(item_code) }
-      if same_as is none { first_messages[item_code] = notice.submission.number }
-
-      reason.add(" [{item_code}]")
-      if same_as is some(number) { reason.add(" same as in message {number}") }
-    }
-
-    if notice.submission.is_recent(result.since) {
-      add(hand_entry(notice.submission, notice.place, reason))
-    }
-  }
-}
-
 fn summary(result: Audit, shown: Recent) -> Text {
   var counts: List<Text> = [
-    (result.message_count - result.older_count).with_noun("message", "messages"),
-    shown.rows.size.with_noun("receipt", "receipts"),
-    shown.duplicate_count.with_noun("duplicate", "duplicates"),
+    shown.message_count.with_noun("message", "messages"),
+    shown.claims.size.with_noun("receipt", "receipts"),
+    shown.duplicate_count().with_noun("duplicate", "duplicates"),
     "{shown.to_check_count().with_commas()} to check by hand",
   ]
   if result.set_aside_count > 0 {
@@ -167,23 +152,25 @@ fn summary(result: Audit, shown: Recent) -> Text {
   counts.join(", ") + "\n"
 }
 
-// Passes the report to `add`, a piece at a time.
+// Passes the report to `add`, a piece at a time. `shown` says what of the audit is in it.
 pub fn write<E>(result: Audit, shown: Recent, add: fn([u8]) fails E) {
-  if not shown.rows.is_empty() { add(receipt_table(result.claims, shown) + "\n") }
+  if not shown.claims.is_empty() { add(receipt_table(result.claims, shown) + "\n") }
 
   for group in shown.groups {
     add(group_title(result.claims, group))
     add(copy_text(result.claims, group.original, "original"))
-    for at in group.duplicates {
-      if result.is_recent_row(at) { add(copy_text(result.claims, at, "duplicate")) }
-    }
+    for at in group.duplicates { add(copy_text(result.claims, at, "duplicate")) }
 
     add("\n")
   }
 
   if shown.to_check_count() > 0 {
     add("To check by hand:\n")
-    write_notices(result, add)
+    for entry in shown.notices {
+      notice = result.notices[entry.at]
+      add(hand_entry(notice.submission, notice.place, notice_text(notice.problem, entry.same_as)))
+    }
+
     for near in shown.near {
       found = result.claims[near.at]
       add(hand_entry(found.submission, found.place, near_match_text(near)))

@@ -9,6 +9,7 @@ import ./sample_mail {
   Slip, attached, base64_part, cab, html_part, jan, lunch, mail, multipart, pdf, receipt_body,
   submission, text_part,
 }
+import ./code
 
 test "each kind of problem is explained, with its place" with scenarios {
   with_tool(() => {
