@@ -30,28 +30,28 @@ pub fn Audit.new(since: time.Date? = none) -> Audit { Audit { since } }
 pub fn Audit.is_recent_row(self, at: Size) -> Bool { @claims[at].submission.is_recent(@since) }
 
 // Searches the mailbox's next message, and keeps what it holds.
-pub fn Audit.add(edit self, message: Opened, settings: search.Settings, rows: Entered) {
+pub fn Audit.add(edit self, message: Opened, settings: search.Settings, entered: Entered) {
   claim @message_count == old @message_count + 1
 
   // Every receipt and problem is kept, once, unless a row takes its place. Nothing is made up or
   // lost. It's credited to the message's employee, and at the message's time.
   spec searched = search.search(message.stripped, message.place, settings)
-  spec due = files_only.add_items(searched, rows) + message.damage
+  spec due = files_only.add_items(searched, entered) + message.damage
   spec credited = Frozen.of(Submission {
     number: old @message_count + 1,
     employee: message.employee,
     timing: message.timing,
   })
 
-  claim @claims == old @claims + receipts_in(due, searched.findings, credited, rows)
-  claim @notices == old @notices + problems_in(due, credited, rows)
+  claim @claims == old @claims + receipts_in(due, searched.findings, credited, entered)
+  claim @notices == old @notices + problems_in(due, credited, entered)
 
   // An older submission is counted, and what it has set aside isn't.
   claim @since == old @since
   claim if credited.is_recent(@since) {
     @older_count == old @older_count
       and @set_aside_count
-        == old @set_aside_count + due.count(finding => is_set_aside(finding, rows))
+        == old @set_aside_count + due.count(finding => is_set_aside(finding, entered))
   } else {
     @older_count == old @older_count + 1 and @set_aside_count == old @set_aside_count
   }
@@ -72,19 +72,20 @@ pub fn Audit.add(edit self, message: Opened, settings: search.Settings, rows: En
   if not is_recent { @older_count += 1 }
 
   found = search.search(message.stripped, message.place, settings)
-  findings = files_only.add_items(found, rows) + message.damage
-  listed = rows.listed_for(findings, found.findings)
+  findings = files_only.add_items(found, entered) + message.damage
+  listed = entered.listed_for(findings, found.findings)
   for at, finding in findings {
-    invariant @claims == old @claims + receipts_in(findings[..at], found.findings, submission, rows)
-    invariant @notices == old @notices + problems_in(findings[..at], submission, rows)
+    invariant @claims
+      == old @claims + receipts_in(findings[..at], found.findings, submission, entered)
+    invariant @notices == old @notices + problems_in(findings[..at], submission, entered)
     invariant @set_aside_count
       == old @set_aside_count
-        + if is_recent { findings[..at].count(done => is_set_aside(done, rows)) } else { 0 }
+        + if is_recent { findings[..at].count(done => is_set_aside(done, entered)) } else { 0 }
 
     match finding.outcome {
       :receipt(receipt) =>
         @claims.push(Claim { submission, place: finding.place, receipt, is_entered: false })
-      :problem(problem) => match rows.answer_for(problem) {
+      :problem(problem) => match entered.answer_for(problem) {
         none => @notices.push(Notice { submission, place: finding.place, problem })
         some(:set_aside) => if is_recent { @set_aside_count += 1 }
         some(:receipts(_)) => @claims.append(listed[at].map(receipt => Claim {
@@ -97,7 +98,7 @@ pub fn Audit.add(edit self, message: Opened, settings: search.Settings, rows: En
     }
   }
 
-  proof rows_keep_read_receipts(findings, found.findings, submission, rows)
+  proof entering_keeps_read_receipts(findings, found.findings, submission, entered)
 }
 
 // `findings` are some of those in a submission that was `searched`.
@@ -105,11 +106,11 @@ spec fn receipts_in(
   findings: [Finding],
   searched: [Finding],
   submission: Frozen<Submission>,
-  rows: Entered,
+  entered: Entered,
 ) -> [Claim] {
   findings.flat_map(finding => match finding.outcome {
     :receipt(receipt) => [Claim { submission, place: finding.place, receipt, is_entered: false }]
-    :problem(_) => rows.due_for(finding, searched)
+    :problem(_) => entered.due_for(finding, searched)
       .map(receipt => Claim { submission, place: finding.place, receipt, is_entered: true })
   })
 }
@@ -119,35 +120,35 @@ spec fn read_receipts_in(findings: [Finding], submission: Frozen<Submission>) ->
     .map(((place, receipt)) => Claim { submission, place, receipt, is_entered: false })
 }
 
-proof fn rows_keep_read_receipts(
+proof fn entering_keeps_read_receipts(
   findings: [Finding],
   searched: [Finding],
   submission: Frozen<Submission>,
-  rows: Entered,
+  entered: Entered,
 ) {
-  claim receipts_in(findings, searched, submission, rows).filter(kept => not kept.is_entered)
+  claim receipts_in(findings, searched, submission, entered).filter(kept => not kept.is_entered)
     == read_receipts_in(findings, submission)
 
   if not findings.is_empty() {
-    rows_keep_read_receipts(findings[..findings.size - 1], searched, submission, rows)
+    entering_keeps_read_receipts(findings[..findings.size - 1], searched, submission, entered)
   }
 }
 
 spec fn problems_in(
   findings: [Finding],
   submission: Frozen<Submission>,
-  rows: Entered,
+  entered: Entered,
 ) -> [Notice] {
   findings.flat_map(finding => match finding.outcome {
-    :problem(problem) if rows.answer_for(problem) is none => [
+    :problem(problem) if entered.answer_for(problem) is none => [
       Notice { submission, place: finding.place, problem },
     ]
     else => []
   })
 }
 
-spec fn is_set_aside(finding: Finding, rows: Entered) -> Bool {
-  finding.outcome is :problem(problem) and rows.answer_for(problem) is some(:set_aside)
+spec fn is_set_aside(finding: Finding, entered: Entered) -> Bool {
+  finding.outcome is :problem(problem) and entered.answer_for(problem) is some(:set_aside)
 }
 
 // Returns a group for each receipt that was claimed more than once.

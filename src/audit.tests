@@ -7,12 +7,12 @@ import ./sample_mail {
 
 pub fn audit_of(
   messages: [mbox.Message],
-  rows: Entered = Entered.new(),
+  entered: Entered = Entered.new(),
   since: time.Date? = none,
 ) -> Audit {
   settings = search.Settings { max_depth: 10_000, date_order: :month_first }
   var audit = Audit.new(since)
-  for message in messages { audit.add(submissions.open(message), settings, rows) }
+  for message in messages { audit.add(submissions.open(message), settings, entered) }
   audit
 }
 

@@ -224,7 +224,7 @@ fn for_each_row(file: [u8], handle: fn([Text]) fails Flaw) {
 }
 
 // Fails with the first bad line.
-pub fn parse(file: [u8], order: DateOrder) -> Entered {
+pub fn Entered.parse(file: [u8], order: DateOrder) -> Entered {
   var result = Entered.new(), seen = Set<(Code, Identity)>(), has_header = false
   for_each_row(file, cells => {
     if has_header {

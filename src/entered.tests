@@ -8,7 +8,7 @@ const two = "xfedcba987654"
 
 // Each row as it was read, with each code's rows together.
 fn rows_in(file: [u8], order: DateOrder = :month_first) -> List<Text> {
-  parse(file, order).answers.entry_list().flat_map(entry => {
+  Entered.parse(file, order).answers.entry_list().flat_map(entry => {
     :receipts(receipts) = entry.value else return ["{entry.key}: none"]
     receipts.map(
       found => "{entry.key}: {found.vendor}; {found.date}; {found.total}; {found.number}"
@@ -62,7 +62,7 @@ test "a file has to begin with its header" {
 }
 
 fn bad_line_of(file: [u8]) -> BadLine? {
-  _ = parse(file, :month_first) catch e { return e }
+  _ = Entered.parse(file, :month_first) catch e { return e }
   none
 }
 

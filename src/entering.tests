@@ -4,7 +4,7 @@ import server/scenarios { CommandResult, run_command }
 import ./audit { audit_of, stored }
 import ./code
 import ./drawn_entries
-import ./entered
+import ./entered { Entered }
 import ./main { run_entered, with_tool }
 import ./printed { read_back }
 import ./sample_mail {
@@ -397,7 +397,7 @@ fn numbers_listed(parts: [Text]) -> Text {
     }
   }
 
-  audit = audit_of([stored(multipart(parts))], entered.parse(file, :month_first))
+  audit = audit_of([stored(multipart(parts))], Entered.parse(file, :month_first))
   expect audit.notices.is_empty() and audit.set_aside_count == 0
   audit.claims
     .map(found => found.receipt.number + if found.is_entered { "*" } else { "" })

@@ -94,7 +94,7 @@ test "with every file set aside, the messages to check are those of mail with no
   // A file with a receipt that was read can't be set aside.
   if in_full.claims.any(found => is_in_file(found.place)) { return }
 
-  rows = entered.parse(file, :month_first)
+  rows = Entered.parse(file, :month_first)
   expect depths_without_receipt(audit_of([stored(message.text())], rows))
     == depths_without_receipt(audit_of([stored(message.without_files().text())]))
 }

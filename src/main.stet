@@ -7,7 +7,7 @@ import time
 import extra/mbox
 import ./audit { Audit }
 import ./duplicates { is_member }
-import ./entered { Entered }
+import ./entered { BadLine, Entered }
 import ./near_matches { are_alike }
 import ./recent { Recent }
 import ./report
@@ -44,8 +44,13 @@ fn holds_nothing(message: Opened, settings: search.Settings) -> Bool {
   found.findings.all(finding => finding.outcome is :problem(:no_receipt(_)))
 }
 
-fn read_mailbox(path: Path?, settings: search.Settings, rows: Entered, since: time.Date?) -> Audit {
-  var input = io.reader_or_stdin(path), reader = mbox.Reader.new(), result = Audit.new(since)
+fn read_mailbox(
+  path: Path?,
+  settings: search.Settings,
+  entered: Entered,
+  since: time.Date?,
+) -> Audit {
+  var input = io.reader_or_stdin(path), reader = mbox.Reader.new(), audit = Audit.new(since)
   reader.max_message_bytes = system.no_limit
 
   // A sender could set Content-Length so that the next claim is read as part of theirs.
@@ -58,12 +63,12 @@ fn read_mailbox(path: Path?, settings: search.Settings, rows: Entered, since: ti
     // The folder's own data comes first. A sender can write the fields that mark it, so it also has
     // to hold nothing, and a later message that looks like it is still a claim.
     is_folder_data = is_first and message.is_folder_data() and holds_nothing(opened, settings)
-    if not is_folder_data { result.add(opened, settings, rows) }
+    if not is_folder_data { audit.add(opened, settings, entered) }
 
     is_first = false
   }
 
-  result
+  audit
 }
 
 fn exit_for(shown: Recent) -> Exit {
@@ -75,35 +80,30 @@ fn exit_for(shown: Recent) -> Exit {
   if shown.to_check_count() == 0 { :all_clear } else { :needs_checking }
 }
 
-pub proof fn recent_problems_are_noticed(audited: Audit) {
-  require any notice in audited.notices { notice.submission.is_recent(audited.since) }
+pub proof fn recent_problems_are_noticed(audit: Audit) {
+  require any notice in audit.notices { notice.submission.is_recent(audit.since) }
 
-  claim if recent.select(audited) returns shown { exit_for(shown) is not :all_clear }
+  claim if recent.select(audit) returns shown { exit_for(shown) is not :all_clear }
 }
 
-pub proof fn older_submissions_alone_are_all_clear(audited: Audit) {
-  require every found in audited.claims { not found.submission.is_recent(audited.since) }
-  require every notice in audited.notices { not notice.submission.is_recent(audited.since) }
+pub proof fn older_submissions_alone_are_all_clear(audit: Audit) {
+  require every found in audit.claims { not found.submission.is_recent(audit.since) }
+  require every notice in audit.notices { not notice.submission.is_recent(audit.since) }
 
-  claim if recent.select(audited) returns shown { exit_for(shown) is :all_clear }
+  claim if recent.select(audit) returns shown { exit_for(shown) is :all_clear }
 }
 
 // Two receipts that differ only in vendor, only in date, only in total or only by words after the
 // number never leave the report all clear if either is recent, and are never in a group together.
-pub proof fn alike_receipts_are_noticed(audited: Audit, upper: Size, lower: Size) {
-  require upper < lower < audited.claims.size
-  require are_alike(
-    audited.claims[upper].receipt.likeness(),
-    audited.claims[lower].receipt.likeness(),
-  )
+pub proof fn alike_receipts_are_noticed(audit: Audit, upper: Size, lower: Size) {
+  require upper < lower < audit.claims.size
+  require are_alike(audit.claims[upper].receipt.likeness(), audit.claims[lower].receipt.likeness())
 
-  claim if audited.is_recent_row(upper) or audited.is_recent_row(lower) {
-    if recent.select(audited) returns shown { exit_for(shown) is not :all_clear }
+  claim if audit.is_recent_row(upper) or audit.is_recent_row(lower) {
+    if recent.select(audit) returns shown { exit_for(shown) is not :all_clear }
   }
 
-  claim every group in audited.groups() {
-    not (is_member(group, upper) and is_member(group, lower))
-  }
+  claim every group in audit.groups() { not (is_member(group, upper) and is_member(group, lower)) }
 }
 
 fn main() -> u8 {
@@ -113,19 +113,19 @@ fn main() -> u8 {
     date_order: if options.day_first { :day_first } else { :month_first },
   }
 
-  var rows = Entered.new()
+  var entered = Entered.new()
   if options.entered is some(file) {
-    rows = entered.parse(io.read(file.path()), settings.date_order) catch e {
+    entered = Entered.parse(io.read(file.path()), settings.date_order) catch e {
       reason: LogLine = match e {
         io.Error(cause) => "{cause.reason}"
-        entered.BadLine(bad) => system.unquoted_line(report.bad_line_text(bad))
+        BadLine(bad) => system.unquoted_line(report.bad_line_text(bad))
       }
 
       return io.report(Exit.error.code, "receipts: {file}: {reason}")
     }
   }
 
-  result = read_mailbox(options.mailbox.path(), settings, rows, options.since) catch e {
+  audit = read_mailbox(options.mailbox.path(), settings, entered, options.since) catch e {
     reason: LogLine = match e {
       io.Error(cause) => "{cause.reason}"
       mbox.FormatError(_) => "this isn't an mbox file, since it doesn't begin with a From line"
@@ -135,8 +135,8 @@ fn main() -> u8 {
     return io.report(Exit.error.code, "receipts: {options.mailbox}: {reason}")
   }
 
-  shown = recent.select(result)
-  io.with_stdout(add => report.write(result, shown, add)) catch e {
+  shown = recent.select(audit)
+  io.with_stdout(add => report.write(audit, shown, add)) catch e {
     return io.report(Exit.error.code, "receipts: the report is incomplete: {e}")
   }
 

@@ -43,12 +43,14 @@ fn key_without(identity: Identity, difference: Field) -> Key {
   }
 }
 
-spec fn is_first_differing(rows: [Likeness], at: Int, found: Size?, difference: Field) -> Bool {
+spec fn is_first_differing(receipts: [Likeness], at: Int, found: Size?, difference: Field) -> Bool {
   (if found is some(like) {
-    like < at and differ_only_in(rows[like], rows[at], difference)
+    like < at and differ_only_in(receipts[like], receipts[at], difference)
   })
     and every other in 0..at {
-      if differ_only_in(rows[other], rows[at], difference) { found is some(like) and like <= other }
+      if differ_only_in(receipts[other], receipts[at], difference) {
+        found is some(like) and like <= other
+      }
     }
 }
 
@@ -61,121 +63,129 @@ spec fn adds_words_to(long: Likeness, short: Identity) -> Bool {
     and begins_with_number(long, short.number)
 }
 
-// The identities in `listed` that `row` adds words to. Only the `sizes` of their numbers are tried,
-// since a number with very many words would otherwise be copied for each.
-fn shorter_ones(row: Likeness, listed: Set<Identity>, sizes: Set<Size>) -> List<Identity> {
+// The identities in `listed` that `receipt` adds words to. Only the `sizes` of their numbers are
+// tried, since a number with very many words would otherwise be copied for each.
+fn shorter_ones(receipt: Likeness, listed: Set<Identity>, sizes: Set<Size>) -> List<Identity> {
   proved require every identity in listed { sizes.has(identity.number.size) }
   claim every short: Identity {
-    result.has(short) == (listed.has(short) and adds_words_to(row, short))
+    result.has(short) == (listed.has(short) and adds_words_to(receipt, short))
   }
 
-  Identity { vendor, date, total, number } = row.identity
+  Identity { vendor, date, total, number } = receipt.identity
   var found = List<Identity>()
-  for end in row.word_ends {
+  for end in receipt.word_ends {
     first_words = number.first_bytes(end)
     if not sizes.has(first_words.size) { continue }
 
     short = Identity { vendor, date, total, number: first_words }
-    if short != row.identity and listed.has(short) { found.push(short) }
+    if short != receipt.identity and listed.has(short) { found.push(short) }
   }
 
   found
 }
 
 // Returns for each row the first one before it that differs only by words after its number.
-fn first_by_number(rows: [Likeness]) -> List<Size?> {
-  claim result.size == rows.size
-  claim every at in 0..rows.size { is_first_differing(rows, at, result[at], :number) }
+fn first_by_number(receipts: [Likeness]) -> List<Size?> {
+  claim result.size == receipts.size
+  claim every at in 0..receipts.size { is_first_differing(receipts, at, result[at], :number) }
 
-  if rows.all(row => row.word_ends.is_empty()) { return List.filled(rows.size, none) }
+  if receipts.all(receipt => receipt.word_ends.is_empty()) {
+    return List.filled(receipts.size, none)
+  }
 
-  listed = Set.of(rows.map(row => row.identity))
-  sizes = Set.of(rows.map(row => Size(row.identity.number.size)))
+  listed = Set.of(receipts.map(receipt => receipt.identity))
+  sizes = Set.of(receipts.map(receipt => Size(receipt.identity.number.size)))
 
   // For each identity so far, the first row that has it, and the first that adds words to it.
   var first = Map<Identity, Size>(), first_longer = Map<Identity, Size>(), found = List<Size?>()
-  for at, row in rows {
+  for at, receipt in receipts {
     invariant found.size == at
-    invariant every done in 0..at { is_first_differing(rows, done, found[done], :number) }
-    invariant every identity, top in first { top < at and rows[top].identity == identity }
-    invariant every done in 0..at { first.get(rows[done].identity) is some(top) and top <= done }
-    invariant every short, top in first_longer { top < at and adds_words_to(rows[top], short) }
+    invariant every done in 0..at { is_first_differing(receipts, done, found[done], :number) }
+    invariant every identity, top in first { top < at and receipts[top].identity == identity }
+    invariant every done in 0..at {
+      first.get(receipts[done].identity) is some(top) and top <= done
+    }
+
+    invariant every short, top in first_longer { top < at and adds_words_to(receipts[top], short) }
     invariant every done in 0..at {
       every short in listed {
-        if adds_words_to(rows[done], short) { first_longer.get(short) is some(top) and top <= done }
+        if adds_words_to(receipts[done], short) {
+          first_longer.get(short) is some(top) and top <= done
+        }
       }
     }
 
-    shorter = shorter_ones(row, listed, sizes)
+    shorter = shorter_ones(receipt, listed, sizes)
     like = min(
-      first_longer.get(row.identity) else at,
+      first_longer.get(receipt.identity) else at,
       shorter.filter_map(short => first.get(short)).min() else at,
     )
     prove every other in 0..at {
-      if adds_words_to(row, rows[other].identity) {
-        shorter.has(rows[other].identity) and like <= other
+      if adds_words_to(receipt, receipts[other].identity) {
+        shorter.has(receipts[other].identity) and like <= other
       }
     }
 
     prove every other in 0..at {
-      if adds_words_to(rows[other], row.identity) { like <= other }
+      if adds_words_to(receipts[other], receipt.identity) { like <= other }
     }
 
     prove if like < at {
-      adds_words_to(row, rows[like].identity) or adds_words_to(rows[like], row.identity)
+      adds_words_to(receipt, receipts[like].identity)
+        or adds_words_to(receipts[like], receipt.identity)
     }
 
     found.push(if like < at { like } else { none })
     spec before = first_longer
     for index, short in shorter {
       invariant every key, top in before { first_longer.get(key) == some(top) }
-      invariant every key, top in first_longer { top <= at and adds_words_to(rows[top], key) }
+      invariant every key, top in first_longer { top <= at and adds_words_to(receipts[top], key) }
       invariant every done in 0..index { first_longer.has(shorter[done]) }
 
       if not first_longer.has(short) { first_longer[short] = at }
     }
 
-    if not first.has(row.identity) { first[row.identity] = at }
+    if not first.has(receipt.identity) { first[receipt.identity] = at }
   }
 
   found
 }
 
 // Returns for each row the first one before it that differs only in `difference`.
-fn first_differing(rows: [Likeness], difference: Field) -> List<Size?> {
-  claim result.size == rows.size
-  claim every at in 0..rows.size { is_first_differing(rows, at, result[at], difference) }
+fn first_differing(receipts: [Likeness], difference: Field) -> List<Size?> {
+  claim result.size == receipts.size
+  claim every at in 0..receipts.size { is_first_differing(receipts, at, result[at], difference) }
 
-  if difference is :number { return first_by_number(rows) }
+  if difference is :number { return first_by_number(receipts) }
 
   // The answer is a key's first identity, or for a copy of that one, the first that isn't a copy.
   var first = Map<Key, Size>(), second = Map<Key, Size>(), found = List<Size?>()
-  for at, row in rows {
+  for at, receipt in receipts {
     invariant found.size == at
-    invariant every done in 0..at { is_first_differing(rows, done, found[done], difference) }
+    invariant every done in 0..at { is_first_differing(receipts, done, found[done], difference) }
 
     invariant every key, top in first {
-      top < at and key_without(rows[top].identity, difference) == key
+      top < at and key_without(receipts[top].identity, difference) == key
     }
 
     invariant every key, next in second {
       next < at
-        and key_without(rows[next].identity, difference) == key
+        and key_without(receipts[next].identity, difference) == key
         and first.get(key) is some(top)
-        and rows[top].identity != rows[next].identity
+        and receipts[top].identity != receipts[next].identity
     }
 
     invariant every done in 0..at {
-      first.get(key_without(rows[done].identity, difference)) is some(top)
+      first.get(key_without(receipts[done].identity, difference)) is some(top)
         and top <= done
-        and (rows[top].identity == rows[done].identity
-          or (second.get(key_without(rows[done].identity, difference)) is some(next)
+        and (receipts[top].identity == receipts[done].identity
+          or (second.get(key_without(receipts[done].identity, difference)) is some(next)
             and next <= done))
     }
 
-    key = key_without(row.identity, difference)
+    key = key_without(receipt.identity, difference)
     top = first.get(key) else at
-    if rows[top].identity != row.identity {
+    if receipts[top].identity != receipt.identity {
       found.push(top)
       if not second.has(key) { second[key] = at }
     } else {
@@ -189,33 +199,34 @@ fn first_differing(rows: [Likeness], difference: Field) -> List<Size?> {
 
 // Returns for each row the first one that differs only in `difference`, and is either before
 // it or older. An older one counts even if it's lower, since it gets no near match of its own.
-fn first_rival(rows: [Likeness], is_older: [Bool], difference: Field) -> List<Size?> {
-  require is_older.size == rows.size
+fn first_rival(receipts: [Likeness], is_older: [Bool], difference: Field) -> List<Size?> {
+  require is_older.size == receipts.size
 
-  claim result.size == rows.size
+  claim result.size == receipts.size
   claim every at, found in result {
     if found is some(like) {
-      like < rows.size
+      like < receipts.size
         and (like < at or is_older[like])
-        and differ_only_in(rows[like], rows[at], difference)
+        and differ_only_in(receipts[like], receipts[at], difference)
     }
   }
 
   claim every at, found in result {
-    every other in 0..rows.size {
-      if (other < at or is_older[other]) and differ_only_in(rows[other], rows[at], difference) {
+    every other in 0..receipts.size {
+      if (other < at or is_older[other])
+          and differ_only_in(receipts[other], receipts[at], difference) {
         found is some(like) and like <= other
       }
     }
   }
 
-  higher = first_differing(rows, difference)
-  older = List.filled_by(rows.size, at => Size(at)).filter(at => is_older[at])
+  higher = first_differing(receipts, difference)
+  older = List.filled_by(receipts.size, at => Size(at)).filter(at => is_older[at])
   if older.is_empty() { return higher }
 
   // With the older ones put first, each of them is before every row.
-  after_older = first_differing(older.map(at => rows[at]) + rows, difference)
-  List.filled_by(rows.size, at => {
+  after_older = first_differing(older.map(at => receipts[at]) + receipts, difference)
+  List.filled_by(receipts.size, at => {
     if higher[at] is some(like) { return some(like) }
     older.get(try after_older[older.size + at])
   })
@@ -223,30 +234,30 @@ fn first_rival(rows: [Likeness], is_older: [Bool], difference: Field) -> List<Si
 
 // Whether it names the first higher or older receipt that its own is like, and the field that they
 // differ in.
-pub spec fn is_right(near: NearMatch, rows: [Likeness], is_older: [Bool]) -> Bool {
-  near.at < rows.size
-    and near.like < rows.size
-    and is_older.size == rows.size
+pub spec fn is_right(near: NearMatch, receipts: [Likeness], is_older: [Bool]) -> Bool {
+  near.at < receipts.size
+    and near.like < receipts.size
+    and is_older.size == receipts.size
     and (near.like < near.at or is_older[near.like])
-    and differ_only_in(rows[near.like], rows[near.at], near.difference)
+    and differ_only_in(receipts[near.like], receipts[near.at], near.difference)
     and every other in 0..near.like {
-      if other < near.at or is_older[other] { not are_alike(rows[other], rows[near.at]) }
+      if other < near.at or is_older[other] { not are_alike(receipts[other], receipts[near.at]) }
     }
 }
 
 // Returns a near match for each receipt that's like a higher or an older one, unless it
 // `is_flagged` or `is_older` itself.
-pub fn find(rows: [Likeness], is_flagged: [Bool], is_older: [Bool]) -> List<NearMatch> {
-  require is_flagged.size == rows.size, is_older.size == rows.size
+pub fn find(receipts: [Likeness], is_flagged: [Bool], is_older: [Bool]) -> List<NearMatch> {
+  require is_flagged.size == receipts.size, is_older.size == receipts.size
 
   claim every near in result {
-    is_right(near, rows, is_older) and not is_flagged[near.at] and not is_older[near.at]
+    is_right(near, receipts, is_older) and not is_flagged[near.at] and not is_older[near.at]
   }
 
-  claim every at in 0..rows.size {
-    every other in 0..rows.size {
+  claim every at in 0..receipts.size {
+    every other in 0..receipts.size {
       if (other < at or is_older[other])
-          and are_alike(rows[other], rows[at])
+          and are_alike(receipts[other], receipts[at])
           and not is_flagged[at]
           and not is_older[at] {
         any near in result { near.at == at }
@@ -257,22 +268,22 @@ pub fn find(rows: [Likeness], is_flagged: [Bool], is_older: [Bool]) -> List<Near
   // They're in order, and no receipt has two.
   claim every i in 1..result.size { result[i - 1].at < result[i].at }
 
-  by_vendor = first_rival(rows, is_older, :vendor)
-  by_date = first_rival(rows, is_older, :date)
-  by_total = first_rival(rows, is_older, :total)
-  by_number = first_rival(rows, is_older, :number)
+  by_vendor = first_rival(receipts, is_older, :vendor)
+  by_date = first_rival(receipts, is_older, :date)
+  by_total = first_rival(receipts, is_older, :total)
+  by_number = first_rival(receipts, is_older, :number)
   var matches = List<NearMatch>()
-  for at in 0..rows.size {
+  for at in 0..receipts.size {
     invariant every near in matches {
       near.at < at
-        and is_right(near, rows, is_older)
+        and is_right(near, receipts, is_older)
         and not is_flagged[near.at]
         and not is_older[near.at]
     }
 
     if is_flagged[at] or is_older[at] { continue }
 
-    end = rows.size
+    end = receipts.size
     like = min(
       min(by_vendor[at] else end, by_date[at] else end),
       min(by_total[at] else end, by_number[at] else end),

@@ -2,7 +2,7 @@ import extra/mbox
 import server/scenarios { CommandResult, run_command }
 import ./audit { Audit, audit_of, stored }
 import ./code
-import ./entered
+import ./entered { Entered }
 import ./main { with_tool }
 import ./sample_mail {
   Slip, cab, entered_file, feb, jan, lunch, mail, pdf, receipt_body, submission, text_part,
@@ -127,7 +127,7 @@ fn audit_of_numbered(drawn: [Numbered]) -> Audit {
     messages.push(stored(part, Moment.epoch() + day + 1m * (at + 1)))
   }
 
-  audit_of(messages, entered.parse(file, :month_first), since: time.Date.of(1970, 1, 2))
+  audit_of(messages, Entered.parse(file, :month_first), since: time.Date.of(1970, 1, 2))
 }
 
 test "numbers are alike just when one is the other's first words" (drawn: NumberedClaims) {

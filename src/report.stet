@@ -134,32 +134,32 @@ fn hand_entry(submission: Submission, place: Place, reason: Str) -> Text {
   safe_line("  {submission_text(submission)}: {reason}") + chain_text(place)
 }
 
-fn summary(result: Audit, shown: Recent) -> Text {
+fn summary(audit: Audit, shown: Recent) -> Text {
   var counts: List<Text> = [
     shown.message_count.with_noun("message", "messages"),
     shown.claims.size.with_noun("receipt", "receipts"),
     shown.duplicate_count().with_noun("duplicate", "duplicates"),
     "{shown.to_check_count().with_commas()} to check by hand",
   ]
-  if result.set_aside_count > 0 {
-    counts.push("{result.set_aside_count.with_commas()} set aside")
+  if audit.set_aside_count > 0 {
+    counts.push("{audit.set_aside_count.with_commas()} set aside")
   }
 
-  if result.older_count > 0 {
-    counts.push(result.older_count.with_noun("older message", "older messages"))
+  if audit.older_count > 0 {
+    counts.push(audit.older_count.with_noun("older message", "older messages"))
   }
 
   counts.join(", ") + "\n"
 }
 
 // Passes the report to `add`, a piece at a time. `shown` says what of the audit is in it.
-pub fn write<E>(result: Audit, shown: Recent, add: fn([u8]) fails E) {
-  if not shown.claims.is_empty() { add(receipt_table(result.claims, shown) + "\n") }
+pub fn write<E>(audit: Audit, shown: Recent, add: fn([u8]) fails E) {
+  if not shown.claims.is_empty() { add(receipt_table(audit.claims, shown) + "\n") }
 
   for group in shown.groups {
-    add(group_title(result.claims, group))
-    add(copy_text(result.claims, group.original, "original"))
-    for at in group.duplicates { add(copy_text(result.claims, at, "duplicate")) }
+    add(group_title(audit.claims, group))
+    add(copy_text(audit.claims, group.original, "original"))
+    for at in group.duplicates { add(copy_text(audit.claims, at, "duplicate")) }
 
     add("\n")
   }
@@ -167,17 +167,17 @@ pub fn write<E>(result: Audit, shown: Recent, add: fn([u8]) fails E) {
   if shown.to_check_count() > 0 {
     add("To check by hand:\n")
     for entry in shown.notices {
-      notice = result.notices[entry.at]
+      notice = audit.notices[entry.at]
       add(hand_entry(notice.submission, notice.place, notice_text(notice.problem, entry.same_as)))
     }
 
     for near in shown.near {
-      found = result.claims[near.at]
+      found = audit.claims[near.at]
       add(hand_entry(found.submission, found.place, near_match_text(near)))
     }
 
     add("\n")
   }
 
-  add(summary(result, shown))
+  add(summary(audit, shown))
 }
