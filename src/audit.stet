@@ -36,7 +36,7 @@ pub fn Audit.add(edit self, message: Opened, settings: search.Settings, entered:
   // Every receipt and problem is kept, once, unless a row takes its place. Nothing is made up or
   // lost. It's credited to the message's employee, and at the message's time.
   spec searched = search.search(message.stripped, message.place, settings)
-  spec due = files_only.add_items(searched, entered) + message.damage
+  spec due = files_only.add_items(searched, entered) + message.damage()
   spec credited = Frozen.of(Submission {
     number: old @message_count + 1,
     employee: message.employee,
@@ -72,7 +72,7 @@ pub fn Audit.add(edit self, message: Opened, settings: search.Settings, entered:
   if not is_recent { @older_count += 1 }
 
   found = search.search(message.stripped, message.place, settings)
-  findings = files_only.add_items(found, entered) + message.damage
+  findings = files_only.add_items(found, entered) + message.damage()
   listed = entered.listed_for(findings, found.findings)
   for at, finding in findings {
     invariant @claims

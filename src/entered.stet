@@ -90,6 +90,15 @@ fn Entered.identities_in(self, findings: [Finding]) -> Set<Identity> {
   identities
 }
 
+proof fn Entered.filters_agree(self, receipts: [Receipt], given: Set<Identity>, own: [Finding]) {
+  require @are_identities_in(given, own)
+
+  claim receipts.filter(found => not given.has(found.identity()))
+    == receipts.filter(found => not @is_given(found.identity(), own))
+
+  if not receipts.is_empty() { @filters_agree(receipts[..receipts.size - 1], given, own) }
+}
+
 // Returns the entered receipts to list in place of each of a submission's findings. A file's
 // receipt is left out if the text that it's beside gives it too, since shops often send both. That
 // text is looked up in what was `searched`.
@@ -108,15 +117,8 @@ pub fn Entered.listed_for(self, findings: [Finding], searched: [Finding]) -> Lis
     if finding.beside is some(text) and not receipts.is_empty() {
       if not texts.has(text) { texts[text] = @identities_in(searched[text.start..text.end]) }
       given = texts[text]
-      spec own = findings_of(text, searched)
-      var kept = List<Receipt>()
-      for index, found in receipts {
-        invariant kept == receipts[..index].filter(done => not @is_given(done.identity(), own))
-
-        if not given.has(found.identity()) { kept.push(found) }
-      }
-
-      listed.push(kept)
+      proof @filters_agree(receipts, given, findings_of(text, searched))
+      listed.push(receipts.filter(found => not given.has(found.identity())))
     } else {
       listed.push(copy receipts)
     }

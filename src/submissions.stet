@@ -34,7 +34,7 @@ pub type Opened {
   pub readonly employee: Text,
   pub readonly timing: Timing,
   pub readonly place: Place,
-  pub readonly damage: List<Finding>,  // what's wrong with how the mailbox holds it
+  is_cut_short: Bool,
 }
 
 pub fn open(message: mbox.Message) -> Opened {
@@ -44,22 +44,32 @@ pub fn open(message: mbox.Message) -> Opened {
     and result.employee == submitter_of(message, outermost).sender
     and result.timing == timing_of(message, outermost)
     and result.place == Place.submitted(submitter_of(message, outermost))
-    and result.damage == cut_short(message, result.place)
+    and result.is_cut_short == ends_in_mid_line(message)
 
   stripped = bookkeeping.strip(message.bytes)
   headers = mime.Headers.parse(stripped)
   submitter = submitter_of(message, headers)
   timing = timing_of(message, headers)
   place = Place.submitted(submitter)
-  Opened { stripped, employee: submitter.sender, timing, place, damage: cut_short(message, place) }
+  Opened {
+    stripped,
+    employee: submitter.sender,
+    timing,
+    place,
+    is_cut_short: ends_in_mid_line(message),
+  }
 }
 
-// Only a mailbox that was cut short, or is still being written, has a message that ends in
-// mid-line.
-fn cut_short(message: mbox.Message, place: Place) -> List<Finding> {
-  if message.bytes.is_empty() or message.bytes.ends_with("\n") { return [] }
+// Only a mailbox that was cut short, or is still being written, has such a message.
+fn ends_in_mid_line(message: mbox.Message) -> Bool {
+  not (message.bytes.is_empty() or message.bytes.ends_with("\n"))
+}
 
-  [problem_at(place, :damaged("the mailbox ends in the middle of a line"))]
+// What's wrong with how the mailbox holds the message, which the search can't see.
+pub fn Opened.damage(self) -> List<Finding> {
+  if not @is_cut_short { return [] }
+
+  [problem_at(@place, :damaged("the mailbox ends in the middle of a line"))]
 }
 
 // Who submitted `message`, going only by its outermost header and its separator line.
