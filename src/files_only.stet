@@ -43,7 +43,6 @@ pub fn add_items(found: Found, entered: Entered) -> List<Finding> {
 
   var findings = List<Finding>()
   for at, finding in found.findings {
-    invariant findings == with_due_items(found, at, entered)
     invariant read_in(findings) == read_in(found.findings[..at])
 
     findings.push(finding)

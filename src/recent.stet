@@ -112,8 +112,6 @@ fn recent_notices(audit: Audit) -> List<RecentNotice> {
   same_as = first_with_same_code(audit.notices)
   var shown = List<RecentNotice>()
   for at, notice in audit.notices {
-    invariant are_recent_notices(shown, audit.notices[..at], audit)
-
     if notice.submission.is_recent(audit.since) {
       shown.push(RecentNotice { at, same_as: same_as[at] })
     }

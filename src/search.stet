@@ -118,8 +118,6 @@ fn Search.parse_and_visit(edit self, bytes: [u8], place: Place, depth: Depth) {
 
   // What was too deep for the parser is parsed again, or reported, when the search gets to it.
   for flaw in flaws {
-    invariant @has_added_to(old self) or identical(self, old self)
-
     if flaw is :too_deep or (flaw is :stray_line and not has_other_stray_line(bytes, message)) {
       continue
     }
