@@ -3,6 +3,8 @@
 import ./labels { column_gap, split_columns, split_label }
 import ./line { Line }
 
+// A piece of a line. One that `may_belong_to_item` is a total that shares its row with other
+// things.
 pub data Cell { line: Line, may_belong_to_item: Bool = false }
 
 // `lines` are from `Line.plain`.
@@ -18,8 +20,8 @@ pub fn cells_of(lines: [Line]) -> List<Cell> {
 }
 
 // Splits a line that has several fields, as "Date: 2027-01-05   Receipt #7" does. A line that
-// doesn't begin with a label stays whole, so that an item's own "Total:" isn't taken for the
-// receipt's.
+// doesn't begin with a label is left to `split_off_total`, since a "Total:" in it may be an item's
+// own.
 fn split_at_labels(line: Str) -> List<Text> {
   if split_label(line) is none { return [line] }
 

@@ -17,6 +17,7 @@ pub fn read_body(message: Part, place: Place, order: DateOrder) -> List<Finding>
   with_garbling_reported(read_best_version(message, attached, place, order).findings)
 }
 
+// A file that can't be read, or has no receipt, is an item.
 pub fn read_file(part: Part, place: Place, order: DateOrder) -> List<Finding> {
   claim not result.is_empty()
 

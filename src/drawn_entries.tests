@@ -1,5 +1,5 @@
-// Writes drawn claims and the clerk's rows for them, and works out from the ticket's words what the
-// report should say. Nothing here calls the code that reads mail or rows.
+// Writes drawn claims and the clerk's rows for them, and works out from the rules in README.md and
+// NOTES.md what the report should say. Nothing here calls the code that reads mail or rows.
 
 import codec
 import sha256

@@ -9,7 +9,7 @@ import ./place { Place }
 import ./search { Found }
 
 // A message whose findings are all items in its files. Its own code is seldom needed, and is slow
-// to work out, so its bytes are kept instead.
+// to work out, so its bytes are kept instead, without their separator line.
 pub data Message { place: Place, file_codes: List<Code>, bytes: List<u8> }
 
 // Each is under the position of its last finding.

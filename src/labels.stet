@@ -15,6 +15,7 @@ pub const last_vendor_rank = 4
 // A phrase runs straight into its value. A bare noun has other uses, as in "Order: two coffees".
 pub type Style = label | phrase | bare_noun
 
+// Of the labels that a receipt gives one field, the one with the lowest rank counts.
 pub data Label { text: Text, field: Field, rank: Size, style: Style }
 
 fn labels_for(field: Field, rank: Size, texts: Str, style: Style = :label) -> List<Label> {

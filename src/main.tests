@@ -1,4 +1,5 @@
-// These tests run the real main on a simulated machine.
+// Runs the real main on a simulated machine, to test its options and errors. Each feature's own
+// tests run it in the same way, by `with_tool`.
 
 import server/scenarios { CommandResult, run_command }
 import ./sample_mail { entered_file, shop_mail, submission }

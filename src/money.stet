@@ -95,7 +95,7 @@ fn digits_value(digits: [u8]) -> Int {
 }
 
 // Removes the marks between thousands. They have to be in their places, so that a mistyped decimal
-// mark can't multiply the amount.
+// mark is less likely to multiply the amount.
 fn ungrouped(whole: [u8], mark: u8) -> List<u8> {
   require mark is '.' | ','
   claim succeeds == is_whole_part(whole, mark)

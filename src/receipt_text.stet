@@ -1,5 +1,6 @@
-// Puts the labelled values of one passage together into receipts. It never guesses: a passage that
-// can be read in two ways is rejected.
+// Puts the labelled values of one passage together into receipts. It goes by their labels' ranks
+// and their order, and rejects a passage whose best values disagree or are in doubt. Some layouts
+// still mislead it, as README.md's limits say.
 
 import time
 import ./cells { cells_of }
