@@ -29,5 +29,15 @@ grep -qx '4        3  cy@example.com   Fuel Stop    2027-01-06  40.13  5512    e
 grep -qx '3 messages, 4 receipts, 1 duplicate, 0 to check by hand' out
 cmp "$example/entered.csv" entered.csv
 
+# Each of README.md's commands prints the report that's shown below it.
+cp -R "$example" .
+readme=$example/../README.md
+sed -n 's|^    tmp/main ||p' "$readme" | while read -r arguments; do
+  expect_exit 1 "$PROGRAM" $arguments
+  cat out
+done > reports
+sed -n '/^    #  Message/,/^    [0-9]* messages, /{s/^    //;p;}' "$readme" | diff - reports
+[ -s reports ]
+
 expect_exit 2 "$PROGRAM" missing.mbox
 [ ! -c /dev/full ] || expect_exit 2 sh -c '"$PROGRAM" claims.mbox > /dev/full'
