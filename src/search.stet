@@ -167,6 +167,11 @@ fn Search.visit(edit self, message: Part, bytes: [u8], place: Place, depth: Dept
     }
   }
 
+  // All that's owed has been found by now. This step keeps the proof quick.
+  prove every finding: Finding {
+    if is_owed(finding, message, place, depth, @settings) { @findings.has(finding) }
+  }
+
   if own_text.end > count_before or parts.any(part => is_message(part.headers)) { return }
 
   // The mailbox's reader has taken off a submission's separator line.
